@@ -1,0 +1,47 @@
+// What the school office supplies, in minutes. Buildings, teachers, families and requests are known
+// by their positions in the Evening's lists.
+import ./times { Minutes, Period }
+
+// A meeting's possible slots have to fit in one word.
+pub const max_slots = 64
+
+pub type Slot = Int where 0 <= it < max_slots
+
+// The evening is cut into equal slots. A meeting begins with its slot, and whatever is left of the
+// slot can be spent walking.
+pub data Grid {
+  start: Minutes,
+  slot_count: Int where 1 <= it <= max_slots,
+  slot_minutes: Minutes,
+  meeting_minutes: Minutes,
+}
+  where 1 <= meeting_minutes <= slot_minutes,
+    start + slot_count * slot_minutes <= times.minutes_in_a_day
+
+// No two of a person's periods touch, so a meeting has to lie within one of them.
+pub data Teacher { name: Text, building: Size, available: List<Period> }
+pub data Family { name: Text, available: List<Period> }
+
+pub data Request { family: Size, teacher: Size }
+
+pub data Evening {
+  grid: Grid,
+  buildings: List<Text>,
+  walks: List<List<Minutes>>,  // walks[a][b] is the time from building a to building b.
+  teachers: List<Teacher>,
+  families: List<Family>,
+  requests: List<Request>,
+}
+
+// Returns the time that a meeting in this slot takes up.
+pub fn Grid.meeting(self, slot: Slot) -> Period {
+  require slot < @slot_count
+
+  start = @start + slot * @slot_minutes
+  Period { start, end: start + @meeting_minutes }
+}
+
+test "a meeting begins with its slot, and may end before it" {
+  grid = Grid { start: 17 * 60, slot_count: 6, slot_minutes: 10, meeting_minutes: 8 }
+  expect grid.meeting(0).text() == "17:00-17:08" and grid.meeting(5).text() == "17:50-17:58"
+}

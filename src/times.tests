@@ -1,0 +1,40 @@
+test "a period is two times on the 24-hour clock" {
+  expect Period.parse("9:05 - 17:30") == Period { start: 545, end: 1050 }
+  expect Period.parse("00:00-24:00") == all_day
+}
+
+test "anything else is refused" {
+  text = each(
+    "",
+    "17:00",
+    "17-18",
+    "17:00-17:00",
+    "18:00-17:00",
+    "17:60-19:00",
+    "17:0-18:00",
+    ":30-1:00",
+    "23:00-24:01",
+    "017:00-18:00",
+    "+7:00-18:00",
+    "17:00-18:00-19:00",
+  )
+  expect Period.parse(text) is none
+}
+
+test "a period reads back as it's printed" (period: Period) {
+  expect Period.parse(period.text()) == period
+}
+
+// These are short and close together, so they often touch.
+type Small = Int where 0 <= it < 12
+
+test "joined periods cover the same minutes, and none touches the next" (pairs: [(Small, Small)]) {
+  periods = pairs.map(((start, extra)) => Period { start: 2 * start, end: 2 * start + 1 + extra })
+  whole = joined(periods)
+  for minute in 0..40 {
+    expect whole.any(period => period.start <= minute < period.end)
+      == periods.any(period => period.start <= minute < period.end)
+  }
+
+  for at in 1..whole.size { expect whole[at - 1].end < whole[at].start }
+}
