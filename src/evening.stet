@@ -32,6 +32,12 @@ pub data Evening {
   families: List<Family>,
   requests: List<Request>,
 }
+  where walks.size == buildings.size,
+    every onward in walks { onward.size == buildings.size },
+    every teacher in teachers { teacher.building < buildings.size },
+    every request in requests {
+      request.family < families.size and request.teacher < teachers.size
+    }
 
 // Returns the time that a meeting in this slot takes up.
 pub fn Grid.meeting(self, slot: Slot) -> Period {
