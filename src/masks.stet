@@ -1,0 +1,114 @@
+// Sets of slots as words, in which bit n stands for slot n.
+import ./evening { Grid, Slot }
+import ./times { Minutes, Period }
+
+pub type Slots = u64
+
+pub const every_slot: Slots = u64.max_value()
+
+pub inline fn only(slot: Slot) -> Slots { u64(1) << slot }
+
+pub inline fn earliest(slots: Slots) -> Slot { slots.trailing_zeros() }
+
+pub inline fn latest(slots: Slots) -> Slot { 63 - slots.leading_zeros() }
+
+pub inline fn earlier_than(slot: Slot) -> Slots { only(slot) - 1 }
+
+pub inline fn later_than(slot: Slot) -> Slots { ~u64(1) <<% slot }
+
+pub inline fn each_slot(slots: Slots, visit: fn(Slot)) {
+  var left = slots
+  while left != 0 {
+    visit(earliest(left))
+    left &= left - 1
+  }
+}
+
+// Returns the slots whose meeting would lie within one of the periods.
+pub fn available(grid: Grid, periods: [Period]) -> Slots {
+  var slots: Slots = 0
+  for slot in 0..grid.slot_count {
+    meeting = grid.meeting(slot)
+    if periods.any(period => period.start <= meeting.start and meeting.end <= period.end) {
+      slots |= only(slot)
+    }
+  }
+
+  slots
+}
+
+// How many slots apart two meetings have to begin. At 64, they can't share an evening.
+type Distance = Int where 1 <= it <= 64
+
+fn distance(grid: Grid, walk: Minutes) -> Distance {
+  claim every apart in 1..64 {
+    (apart >= result) == (apart * grid.slot_minutes >= grid.meeting_minutes + walk)
+  }
+
+  min((grid.meeting_minutes + walk).ceil_div(grid.slot_minutes), 64)
+}
+
+// The slots that a family's meeting in one building rules out in another. `after` is drawn for a
+// meeting in slot 0 and `before` for one in slot 63, so each takes one shift to put in place.
+pub data Clash { before: Slots, after: Slots }
+
+// `inward` is the walk to the meeting's building, and `outward` is the walk away from it.
+pub fn Clash.of(grid: Grid, inward: Minutes, outward: Minutes) -> Clash {
+  reaching(distance(grid, inward), distance(grid, outward))
+}
+
+fn reaching(before: Distance, after: Distance) -> Clash {
+  Clash { before: every_slot <<% (64 - before), after: every_slot >> (64 - after) }
+}
+
+pub inline fn Clash.around(self, slot: Slot) -> Slots {
+  (@before >> (63 - slot)) | (@after <<% slot)
+}
+
+// The shifted masks rule out a slot exactly when it's the meeting's own, or leaves too few minutes
+// for the walk.
+pub proof fn clashes_are_exact(
+  grid: Grid,
+  inward: Minutes,
+  outward: Minutes,
+  booked: Slot,
+  other: Slot,
+) {
+  claim has_bit(Clash.of(grid, inward, outward).around(booked), other)
+    == (other == booked
+      or (other < booked and (booked - other) * grid.slot_minutes < grid.meeting_minutes + inward)
+      or (other > booked and (other - booked) * grid.slot_minutes < grid.meeting_minutes + outward))
+
+  shifts_are_exact(distance(grid, inward), distance(grid, outward), booked, other)
+}
+
+proof fn shifts_are_exact(before: Distance, after: Distance, booked: Slot, other: Slot) {
+  claim has_bit(reaching(before, after).around(booked), other)
+    == (booked - before < other < booked + after) by bits
+}
+
+// Returns the slots from the earliest of these to the latest.
+inline fn stay(taken: Slots) -> Slots {
+  if taken == 0 { 0 } else { ~(earlier_than(earliest(taken)) | later_than(latest(taken))) }
+}
+
+// Counts the empty slots between someone's first meeting and their last.
+pub inline fn idle_count(taken: Slots) -> Int { (stay(taken) & ~taken).count_ones() }
+
+// Returns the open slot that lengthens the stay least, and the earliest if there's a tie.
+pub fn closest(open: Slots, taken: Slots) -> Slot {
+  require open != 0
+
+  if taken == 0 { return earliest(open) }
+  inside = open & stay(taken)
+  if inside != 0 { return earliest(inside) }
+  before = open & earlier_than(earliest(taken))
+  after = open & later_than(latest(taken))
+  if before == 0 { return earliest(after) }
+  if after == 0 { return latest(before) }
+  if earliest(taken) - latest(before) <= earliest(after) - latest(taken) {
+    latest(before)
+  } else {
+    earliest(after)
+  }
+}
