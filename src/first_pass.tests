@@ -1,0 +1,26 @@
+import ./input
+import ./samples
+
+test "the request with the fewest slots chooses first" {
+  var board = Board.new(input.parse("""
+    evening, 17:00-17:30
+    slot, 10
+    teacher, Oak, Main
+    family, Adams
+    family, Baker, 17:00-17:20
+    family, Clark, 17:00-17:10
+    request, Adams, Oak
+    request, Baker, Oak
+    request, Clark, Oak
+    """))
+  book_all(edit board)
+  expect board.timetable == [2, 1, 0]
+}
+
+test "a request is given up only when no slot is open to it" (seed: u32) {
+  var board = Board.new(samples.evening(seed, 12, 4, 30))
+  book_all(edit board)
+  for request, entry in board.timetable {
+    expect entry is not none or board.open_slots(request) == 0
+  }
+}

@@ -1,0 +1,26 @@
+import ./input
+import ./samples
+
+type SlotCount = Int where 1 <= it <= 64
+type People = Int where 1 <= it <= 8
+
+test "the search keeps every rule" (seed: u32, slots: SlotCount, people: People, requests: u8) {
+  evening = samples.evening(seed, slots, people, requests)
+  expect rules.are_kept(evening, search(evening))
+}
+
+test "a meeting on the way can make a long walk unnecessary" {
+  evening = input.parse("""
+    evening, 17:00-17:30
+    slot, 10
+    teacher, Oak, Main, 17:00-17:10
+    teacher, Ash, Gym, 17:20-17:30
+    teacher, Elm, Annex
+    walk, Main, Annex, 0
+    walk, Annex, Gym, 0
+    walk, Main, Gym, 30
+    family, Adams
+    request, Adams, Oak, Ash, Elm
+    """)
+  expect timetable_for(evening) == [0, 2, 1]
+}
