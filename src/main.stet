@@ -1,10 +1,12 @@
 // parent-evening [FILE]
 //
-// Reads the office's file, or standard input if there's none.
+// Reads the office's file, or standard input if there's none, and prints the timetables.
 import cli
 import io
 import system
 import ./input { Mistake }
+import ./report
+import ./schedule
 
 // Schedules parent-teacher meetings, and prints everyone's timetable.
 data Options {
@@ -31,7 +33,8 @@ fn run(options: Options) {
     fail Failure { exit: :mistake, message: describe(mistake) }
   }
 
-  io.with_stdout(add => add("{evening.requests.size.with_noun("request")}\n")) catch e {
+  timetable = schedule.timetable_for(evening)
+  io.with_stdout(add => add(report.text(evening, timetable))) catch e {
     fail Failure { exit: :write_failed, message: "the output is incomplete: {e.text()}" }
   }
 }

@@ -10,6 +10,22 @@ const school = """
 
   """
 
+const timetables = """
+  FAMILIES
+
+  Adams
+    17:10-17:20  Ms Oak  Main
+
+  TEACHERS
+
+  Ms Oak (Main)
+    17:10-17:20  Adams
+
+  Booked 1 of 1 request.
+  No family waits between meetings.
+
+  """
+
 fn with_tool(scene: fn()) {
   scenarios.run(main, autostart: false, files: [("in", school)], scene)
 }
@@ -20,10 +36,17 @@ fn refusal(exit_code: u8, message: Str) -> CommandResult {
 
 test "it reads a file or standard input" with scenarios {
   with_tool(() => {
-    expected = CommandResult { stdout: "1 request\n" }
+    expected = CommandResult { stdout: timetables }
     expect run_command("in") == expected
     expect run_command("", input: school) == expected
     expect run_command("-", input: school) == expected
+  })
+}
+
+test "an unplaced request isn't a failure" with scenarios {
+  with_tool(() => {
+    result = run_command("", input: school + "request, Adams, Ms Oak")
+    expect result.exit_code == 0 and result.stdout.contains("UNPLACED\n  Adams  Ms Oak  ")
   })
 }
 
