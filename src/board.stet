@@ -8,6 +8,12 @@ pub data Meeting { family: Size, teacher: Size, building: Size, available: Slots
 // One person's evening. `requests` means something only in the slots that are taken.
 pub data Diary { taken: Slots = 0, requests: [u32; max_slots] = [0; max_slots] }
 
+// A step that can be undone, by putting the request back where it was.
+data Change { request: Size, was: Slot? }
+
+// A request's available slots, by how many booked meetings are in its way.
+pub data Choices { open: Slots, one_blocker: Slots, two_blockers: Slots }
+
 pub type Board {
   pub readonly meetings: List<Meeting>,
   pub readonly timetable: List<Slot?>,
@@ -15,6 +21,7 @@ pub type Board {
   pub readonly families: List<Diary>,
   building_count: Size,
   clashes: List<Clash>,  // There's one for each pair of buildings.
+  trail: List<Change> = [],
 }
 
 pub fn Board.new(evening: Evening) -> Board {
@@ -59,12 +66,42 @@ pub inline fn Board.clash(self, booked: Size, other: Size) -> Clash {
 }
 
 pub fn Board.book(edit self, request: Size, slot: Slot) {
+  @enter(request, slot)
+  @trail.push(Change { request, was: none })
+}
+
+pub fn Board.unbook(edit self, request: Size) {
+  was = @erase(request)
+  @trail.push(Change { request, was })
+}
+
+// Returns a point that `undo_to` can go back to.
+pub fn Board.mark(self) -> Size { @trail.size }
+
+pub fn Board.undo_to(edit self, mark: Size) {
+  while @trail.size > mark and @trail.pop() is some(change) {
+    if change.was is some(slot) { @enter(change.request, slot) } else { _ = @erase(change.request) }
+  }
+}
+
+// Makes the changes so far final, so that no earlier mark can be used.
+pub fn Board.commit(edit self) { @trail.clear() }
+
+inline fn Board.enter(edit self, request: Size, slot: Slot) {
   require @timetable[request] is none
 
   meeting = @meetings[request]
   @teachers[meeting.teacher].add(request, slot)
   @families[meeting.family].add(request, slot)
   @timetable[request] = slot
+}
+
+inline fn Board.erase(edit self, request: Size) -> Slot {
+  slot = @timetable[request].take() else panic("only a booked request is unbooked")
+  meeting = @meetings[request]
+  @teachers[meeting.teacher].taken &= ~only(slot)
+  @families[meeting.family].taken &= ~only(slot)
+  slot
 }
 
 inline fn Diary.add(edit self, request: Size, slot: Slot) {
@@ -74,21 +111,48 @@ inline fn Diary.add(edit self, request: Size, slot: Slot) {
   @requests[slot] = u32(request)
 }
 
-// Returns the slots where an unplaced request can go. This leaves time to walk to and from every
-// other meeting of the family, and not just the neighboring ones, so that any of them can be taken
-// away again.
-pub fn Board.open_slots(self, request: Size) -> Slots {
+// Sorts all of an unplaced request's slots at once, by counting clashes a bit at a time. An open
+// slot leaves time to walk to and from every other meeting of the family, and not just the
+// neighboring ones, so that any of them can be unbooked again.
+pub fn Board.choices(self, request: Size) -> Choices {
+  meeting = @meetings[request]
+  teacher = @teacher_of(request)
   family = @family_of(request)
-  var closed = @teacher_of(request).taken
+  var once = teacher.taken, twice: Slots = 0, more: Slots = 0
   each_slot(family.taken, slot => {
-    closed |= @clash(family.requests[slot], request).around(slot)
+    other = family.requests[slot]
+    var ruled_out = @clash(other, request).around(slot)
+    if @meetings[other].teacher == meeting.teacher { ruled_out &= ~only(slot) }  // It's counted.
+    more |= twice & ruled_out
+    twice |= once & ruled_out
+    once |= ruled_out
   })
 
-  @meetings[request].available & ~closed
+  Choices {
+    open: meeting.available & ~once,
+    one_blocker: meeting.available & once & ~twice,
+    two_blockers: meeting.available & twice & ~more,
+  }
 }
 
-// Like `open_slots`, but it only leaves time for the walks that the family would make. That allows
-// more if the office's times make one walk longer than two others with a meeting between them.
+// Returns a booked request that keeps this one out of the slot, or none if the slot is open.
+pub fn Board.blocker(self, request: Size, slot: Slot) -> Size? {
+  teacher = @teacher_of(request)
+  if teacher.taken & only(slot) != 0 { return Size(teacher.requests[slot]) }
+  family = @family_of(request)
+  var left = family.taken
+  while left != 0 {
+    other = family.requests[earliest(left)]
+    if @clash(other, request).around(earliest(left)) & only(slot) != 0 { return Size(other) }
+    left &= left - 1
+  }
+
+  none
+}
+
+// Like the open slots, but it only leaves time for the walks that the family would make. That
+// allows more if the office's times make one walk longer than two others with a meeting between
+// them.
 pub fn Board.legal_slots(self, request: Size) -> Slots {
   family = @family_of(request)
   var closed = @teacher_of(request).taken

@@ -21,6 +21,6 @@ test "a request is given up only when no slot is open to it" (seed: u32) {
   var board = Board.new(samples.evening(seed, 12, 4, 30))
   book_all(edit board)
   for request, entry in board.timetable {
-    expect entry is not none or board.open_slots(request) == 0
+    expect entry is not none or board.choices(request).open == 0
   }
 }

@@ -1,0 +1,78 @@
+import ./samples
+
+const request_count = 12
+
+type RequestNumber = Int where 0 <= it < request_count
+
+// The plain version of the masks, which compares the request with each booked one, in minutes.
+fn plain_blockers(evening: Evening, timetable: [Slot?], request: Int, slot: Int) -> List<Int> {
+  grid = evening.grid
+  own = evening.requests[request]
+  here = evening.teachers[own.teacher].building
+  var found = List<Int>()
+  for at, other in evening.requests {
+    taken = timetable[at] else continue
+    there = evening.teachers[other.teacher].building
+    walk = if taken < slot { evening.walks[there][here] } else { evening.walks[here][there] }
+    is_too_close = (slot - taken).abs() * grid.slot_minutes < grid.meeting_minutes + walk
+    if (other.teacher == own.teacher and taken == slot)
+        or (other.family == own.family and is_too_close) {
+      found.push(at)
+    }
+  }
+
+  found
+}
+
+// Unbooks each request that's booked, and books each other one in an open slot near the given one.
+fn Board.toggle(edit self, steps: [(RequestNumber, Slot)]) {
+  for (request, slot) in steps {
+    if @timetable[request] is not none {
+      @unbook(request)
+      continue
+    }
+
+    open = @choices(request).open
+    if open != 0 { @book(request, masks.closest(open, only(slot))) }
+  }
+}
+
+test "the choices and the blockers match the plain version" (
+  seed: u32,
+  steps: [(RequestNumber, Slot)],
+) {
+  evening = samples.evening(seed, 64, 2, request_count)
+  var board = Board.new(evening)
+  board.toggle(steps)
+  request = board.timetable.find_where(entry => entry is none) else return
+  var by_count: [Slots; 3] = [0; 3]
+  each_slot(board.meetings[request].available, slot => {
+    blockers = plain_blockers(evening, board.timetable, request, slot)
+    if blockers.size < 3 { by_count[blockers.size] |= only(slot) }
+    expect if board.blocker(request, slot) is some(found) {
+      blockers.has(found)
+    } else {
+      blockers.is_empty()
+    }
+  })
+
+  expect board.choices(request)
+    == Choices { open: by_count[0], one_blocker: by_count[1], two_blockers: by_count[2] }
+}
+
+test "undoing goes back to the mark" (
+  seed: u32,
+  kept: [(RequestNumber, Slot)],
+  undone: [(RequestNumber, Slot)],
+) {
+  var board = Board.new(samples.evening(seed, 10, 3, request_count))
+  board.toggle(kept)
+  before = board
+  mark = board.mark()
+  board.toggle(undone)
+  board.undo_to(mark)
+  expect board.timetable == before.timetable
+  for request, entry in board.timetable {
+    if entry is none { expect board.choices(request) == before.choices(request) }
+  }
+}
