@@ -60,6 +60,8 @@ pub inline fn Board.family_of(self, request: Size) -> read Diary {
   @families[@meetings[request].family]
 }
 
+pub fn Board.booked_count(self) -> Int { @timetable.count(entry => entry is not none) }
+
 // Says what one of a family's requests rules out for another, once it's booked.
 pub inline fn Board.clash(self, booked: Size, other: Size) -> Clash {
   @clashes[@meetings[booked].building * @building_count + @meetings[other].building]

@@ -1,28 +1,9 @@
+import ./plain
 import ./samples
 
 const request_count = 12
 
 type RequestNumber = Int where 0 <= it < request_count
-
-// The plain version of the masks, which compares the request with each booked one, in minutes.
-fn plain_blockers(evening: Evening, timetable: [Slot?], request: Int, slot: Int) -> List<Int> {
-  grid = evening.grid
-  own = evening.requests[request]
-  here = evening.teachers[own.teacher].building
-  var found = List<Int>()
-  for at, other in evening.requests {
-    taken = timetable[at] else continue
-    there = evening.teachers[other.teacher].building
-    walk = if taken < slot { evening.walks[there][here] } else { evening.walks[here][there] }
-    is_too_close = (slot - taken).abs() * grid.slot_minutes < grid.meeting_minutes + walk
-    if (other.teacher == own.teacher and taken == slot)
-        or (other.family == own.family and is_too_close) {
-      found.push(at)
-    }
-  }
-
-  found
-}
 
 // Unbooks each request that's booked, and books each other one in an open slot near the given one.
 fn Board.toggle(edit self, steps: [(RequestNumber, Slot)]) {
@@ -47,7 +28,7 @@ test "the choices and the blockers match the plain version" (
   request = board.timetable.find_where(entry => entry is none) else return
   var by_count: [Slots; 3] = [0; 3]
   each_slot(board.meetings[request].available, slot => {
-    blockers = plain_blockers(evening, board.timetable, request, slot)
+    blockers = plain.blockers(evening, board.timetable, request, slot)
     if blockers.size < 3 { by_count[blockers.size] |= only(slot) }
     expect if board.blocker(request, slot) is some(found) {
       blockers.has(found)

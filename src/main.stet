@@ -1,4 +1,4 @@
-// parent-evening [FILE]
+// parent-evening [--work STEPS] [FILE]
 //
 // Reads the office's file, or standard input if there's none, and prints the timetables.
 import cli
@@ -11,9 +11,11 @@ import ./schedule
 // Schedules parent-teacher meetings, and prints everyone's timetable.
 data Options {
   file: cli.FileOrDash?,  // the evening's times, people, walks and requests, as CSV
+  // the most steps to search for (default: 10,000 a request, up to 30 million)
+  work: schedule.Work?,
 }
 
-Options is cli.Cli { file as "FILE" }
+Options is cli.Cli { file as "FILE", work as "--work STEPS" }
 
 table Exit     | code: u8 {
   mistake      | 1
@@ -33,7 +35,7 @@ fn run(options: Options) {
     fail Failure { exit: :mistake, message: describe(mistake) }
   }
 
-  timetable = schedule.timetable_for(evening)
+  timetable = schedule.timetable_for(evening, options.work else schedule.usual_work(evening))
   io.with_stdout(add => add(report.text(evening, timetable))) catch e {
     fail Failure { exit: :write_failed, message: "the output is incomplete: {e.text()}" }
   }

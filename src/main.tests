@@ -50,6 +50,28 @@ test "an unplaced request isn't a failure" with scenarios {
   })
 }
 
+test "--work limits the search" with scenarios {
+  // Booking Adams first, in the earliest slot, leaves only two slots for three families.
+  crowded = """
+    evening, 17:00-17:40
+    slot, 10
+    teacher, Oak, Main
+    family, Adams, 17:00-17:10, 17:30-17:40
+    family, Baker, 17:00-17:30
+    family, Clark, 17:00-17:30
+    family, Davis, 17:00-17:30
+    request, Adams, Oak
+    request, Baker, Oak
+    request, Clark, Oak
+    request, Davis, Oak
+    """
+  with_tool(() => {
+    expect run_command("--work 0", input: crowded).stdout.contains("Booked 3 of 4")
+    expect run_command("", input: crowded).stdout.contains("Booked 4 of 4")
+    expect run_command("--work=-1", input: crowded).exit_code == 2
+  })
+}
+
 test "a mistake exits with 1, and a file that can't be read with 2" with scenarios {
   with_tool(() => {
     expect run_command("", input: school + "request, Adams, Mr Elm")

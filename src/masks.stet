@@ -1,4 +1,5 @@
 // Sets of slots as words, in which bit n stands for slot n.
+import random
 import ./evening { Grid, Slot }
 import ./times { Minutes, Period }
 
@@ -111,4 +112,13 @@ pub fn closest(open: Slots, taken: Slots) -> Slot {
   } else {
     earliest(after)
   }
+}
+
+// Picks one of the slots, each as likely as the others.
+pub fn any_of(slots: Slots, edit rng: random.Rng) -> Slot {
+  require slots != 0
+
+  var left = slots
+  for _ in 0..rng.below(slots.count_ones()) { left &= left - 1 }
+  earliest(left)
 }

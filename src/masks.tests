@@ -39,3 +39,9 @@ test "the closest slot gives the shortest stay" (first: Slot, others: [Slot], bo
   for slot in booked.first_items(3) { taken |= only(slot) }
   expect closest(open, taken) == listed(open).min_by(slot => plain_stay(listed(taken | only(slot))))
 }
+
+test "any of the slots can be picked, and no other" {
+  var rng = random.new(1), picked: Slots = 0
+  for _ in 0..100 { picked |= only(any_of(0x8000_0000_0000_0013, edit rng)) }
+  expect picked == 0x8000_0000_0000_0013
+}

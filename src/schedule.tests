@@ -6,7 +6,7 @@ type People = Int where 1 <= it <= 8
 
 test "the search keeps every rule" (seed: u32, slots: SlotCount, people: People, requests: u8) {
   evening = samples.evening(seed, slots, people, requests)
-  expect rules.are_kept(evening, search(evening))
+  expect rules.are_kept(evening, search(evening, each(0, 500)))
 }
 
 test "a meeting on the way can make a long walk unnecessary" {
@@ -22,5 +22,5 @@ test "a meeting on the way can make a long walk unnecessary" {
     family, Adams
     request, Adams, Oak, Ash, Elm
     """)
-  expect timetable_for(evening) == [0, 2, 1]
+  expect timetable_for(evening, 0) == [0, 2, 1]
 }

@@ -38,6 +38,14 @@ class School:
         rows += [f"request,{family},{teacher}" for family, teacher in self.requests]
         return "\n".join(rows)
 
+    def shortage(self):
+        """Counts the requests that teachers have no slots for. No timetable leaves fewer out."""
+        demand = Counter(teacher for _, teacher in self.requests)
+        return sum(
+            max(0, demand[teacher] - sum(start >= hours[0] for start in self.starts))
+            for teacher, hours in self.teachers.items()
+        )
+
     def can_make(self, meetings):
         """Says whether a family has time for these (start, teacher) pairs."""
         ordered = sorted(meetings)
@@ -138,7 +146,11 @@ def run(name, school):
 
 
 if __name__ == "__main__":
-    run("typical", typical(families=600, teachers=90, slots=42))
-    run("packed", packed(families=500, teachers=60, slots=42))
-    run("overbooked", typical(families=900, teachers=60, slots=64))
-    run("huge", typical(families=20_000, teachers=2_000, slots=64))
+    for name, school in [
+        ("typical", typical(families=600, teachers=90, slots=42)),
+        ("packed", packed(families=500, teachers=60, slots=42)),
+        ("overbooked", typical(families=900, teachers=60, slots=64)),
+        ("huge", typical(families=20_000, teachers=2_000, slots=64)),
+    ]:
+        unplaced, wait = run(name, school)
+        assert unplaced == school.shortage(), "every request that could be booked should be"

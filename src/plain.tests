@@ -1,0 +1,50 @@
+// Slow and obvious versions of the search, for the tests to compare it with. They work in minutes.
+import ./evening { Evening, Slot }
+
+// Lists the booked requests that keep this one out of the slot.
+pub fn blockers(evening: Evening, timetable: [Slot?], request: Int, slot: Int) -> List<Int> {
+  grid = evening.grid
+  own = evening.requests[request]
+  here = evening.teachers[own.teacher].building
+  var found = List<Int>()
+  for at, other in evening.requests {
+    taken = timetable[at] else continue
+    there = evening.teachers[other.teacher].building
+    walk = if taken < slot { evening.walks[there][here] } else { evening.walks[here][there] }
+    is_too_close = (slot - taken).abs() * grid.slot_minutes < grid.meeting_minutes + walk
+    if (other.teacher == own.teacher and taken == slot)
+        or (other.family == own.family and is_too_close) {
+      found.push(at)
+    }
+  }
+
+  found
+}
+
+fn can_come(evening: Evening, request: Int, slot: Int) -> Bool {
+  start = evening.grid.start + slot * evening.grid.slot_minutes
+  end = start + evening.grid.meeting_minutes
+  teacher = evening.teachers[evening.requests[request].teacher]
+  family = evening.families[evening.requests[request].family]
+  teacher.available.any(period => period.start <= start and end <= period.end)
+    and family.available.any(period => period.start <= start and end <= period.end)
+}
+
+// Lists every timetable without a clash, including those that leave requests out.
+pub fn all_timetables(evening: Evening) -> List<List<Slot?>> {
+  var found: List<List<Slot?>> = [List<Slot?>.filled(evening.requests.size, none)]
+  for request in 0..evening.requests.size {
+    for at in 0..found.size {
+      for slot in 0..evening.grid.slot_count {
+        if can_come(evening, request, slot)
+            and blockers(evening, found[at], request, slot).is_empty() {
+          var next = found[at]
+          next[request] = slot
+          found.push(next)
+        }
+      }
+    }
+  }
+
+  found
+}
