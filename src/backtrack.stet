@@ -95,7 +95,7 @@ fn Search.take_slot(
   var displaced: [Size; 2] = [0; 2], count = 0
   while board.blocker(request, slot) is some(other) {
     if @disturbed_in[other] == @attempt { return false }
-    board.unbook(other)
+    _ = board.unbook(other)
     displaced[count] = other
     count += 1
   }
@@ -124,7 +124,7 @@ fn Search.trade(edit self, edit board: Board, request: Size, has_room: Bool) -> 
     lead = board.family_of(other).taken.count_ones() - own_count
     is_neutral = lead == 1 or board.meetings[other].family == board.meetings[request].family
     if lead >= 2 or (has_room and is_neutral) {
-      board.unbook(other)
+      _ = board.unbook(other)
       board.book(request, slot)
       return other
     }

@@ -72,9 +72,11 @@ pub fn Board.book(edit self, request: Size, slot: Slot) {
   @trail.push(Change { request, was: none })
 }
 
-pub fn Board.unbook(edit self, request: Size) {
+// Returns the slot that it had.
+pub fn Board.unbook(edit self, request: Size) -> Slot {
   was = @erase(request)
   @trail.push(Change { request, was })
+  was
 }
 
 // Returns a point that `undo_to` can go back to.

@@ -9,7 +9,7 @@ type RequestNumber = Int where 0 <= it < request_count
 fn Board.toggle(edit self, steps: [(RequestNumber, Slot)]) {
   for (request, slot) in steps {
     if @timetable[request] is not none {
-      @unbook(request)
+      _ = @unbook(request)
       continue
     }
 

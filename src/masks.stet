@@ -89,7 +89,7 @@ proof fn shifts_are_exact(before: Distance, after: Distance, booked: Slot, other
 }
 
 // Returns the slots from the earliest of these to the latest.
-inline fn stay(taken: Slots) -> Slots {
+pub inline fn stay(taken: Slots) -> Slots {
   if taken == 0 { 0 } else { ~(earlier_than(earliest(taken)) | later_than(latest(taken))) }
 }
 

@@ -4,13 +4,14 @@ import ./board { Board }
 import ./evening { Evening, Slot }
 import ./first_pass
 import ./rules
+import ./shorten
 
 // The search's limit is counted in steps, and not in seconds, so that a file gives the same
 // timetable on any machine.
 pub type Work = Int where it >= 0
 
 // This takes a few seconds at most, however large the school is.
-pub fn usual_work(evening: Evening) -> Work { 10_000 * min(evening.requests.size, 3_000) }
+pub fn usual_work(evening: Evening) -> Work { 10_000 * min(evening.requests.size, 2_000) }
 
 pub fn timetable_for(evening: Evening, work: Work) -> List<Slot?> {
   claim result.size == evening.requests.size
@@ -28,6 +29,7 @@ fn search(evening: Evening, work: Work) -> List<Slot?> {
   var board = Board.new(evening)
   first_pass.book_all(edit board)
   backtrack.book_more(edit board, work)
+  shorten.shorten_waits(edit board, work)
   fill_legal_slots(edit board)
   board.timetable
 }

@@ -154,3 +154,4 @@ if __name__ == "__main__":
     ]:
         unplaced, wait = run(name, school)
         assert unplaced == school.shortage(), "every request that could be booked should be"
+        assert wait < 6 * len(school.families), "the waits should be short"
