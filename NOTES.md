@@ -2,7 +2,8 @@
 
 ## Open questions about the spec
 - **Who loses out when a teacher has more requests than slots?** The spec doesn't say. The program
-  books as many requests as it can, and the order of the rows gives no priority.
+  books as many requests as it can, and tries to pass slots from families with many meetings to those
+  with few. Asking first gives no priority.
 - **Is a request that's written twice a mistake?** It's taken as two meetings, as for twins.
 - **Can meetings differ in length?** Here each takes one slot, so a word holds an evening of at most
   64 slots.
@@ -14,3 +15,19 @@
 4. Each request appears exactly once, as booked or unplaced.
 5. A request is never left unplaced while a legal slot for it remains open.
 6. Nobody loses a meeting so that someone's wait can be shorter.
+
+## Other rules
+- Minutes at the end of the evening that don't make a whole slot aren't used.
+- A person's periods that touch or overlap count as one. Any part outside the evening is ignored.
+- Teachers stay in their buildings. No time is set aside for a family to arrive or to leave.
+- Walking times are used as given, and a quicker way through a third building isn't assumed. If one
+  walk takes longer than two others with a meeting between them, the rules still hold, but the
+  searches leave time for the long walk, and only the last pass fills the slots that this wastes.
+- A walk that names a building with no teacher is a mistake, since a misspelling could otherwise
+  leave a walk too short.
+- Names match whatever their case, and are printed as they were declared. Control characters in them
+  are printed as U+FFFD.
+- Only the first mistake that's found is reported, and then no timetable is printed.
+- Families, teachers and unplaced requests are printed in the file's order, and meetings by time.
+- A family's wait is the time between its meetings, less its walks. The search shortens the whole
+  stay, walks included. It weighs long waits more than short ones, and teachers' gaps least.

@@ -11,7 +11,7 @@ import ./schedule
 // Schedules parent-teacher meetings, and prints everyone's timetable.
 data Options {
   file: cli.FileOrDash?,  // the evening's times, people, walks and requests, as CSV
-  // the most steps for each search (default: 10,000 a request, up to 20 million)
+  // the limit on each search, by default 10,000 a request up to 20 million
   work: schedule.Work?,
 }
 

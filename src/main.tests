@@ -43,6 +43,18 @@ test "it reads a file or standard input" with scenarios {
   })
 }
 
+const example: [u8] = embed "../examples/evening.csv"
+
+test "the README's example" with scenarios {
+  with_tool(() => {
+    write_file("example", example)
+    result = run_command("--work 2000 example")
+    expect result.stdout.contains("UNPLACED\n")
+      and result.stdout.contains("Booked 7 of 8 requests.")
+    expect run_command("--work 2000 example") == result
+  })
+}
+
 test "an unplaced request isn't a failure" with scenarios {
   with_tool(() => {
     result = run_command("", input: school + "request, Adams, Ms Oak")

@@ -10,7 +10,7 @@ import ./shorten
 // timetable on any machine.
 pub type Work = Int where it >= 0
 
-// This takes a few seconds at most, however large the school is.
+// The cap keeps the searches to seconds, however large the school is.
 pub fn usual_work(evening: Evening) -> Work { 10_000 * min(evening.requests.size, 2_000) }
 
 pub fn timetable_for(evening: Evening, work: Work) -> List<Slot?> {

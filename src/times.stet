@@ -19,9 +19,10 @@ fn parse_time(text: Str) -> Minutes? {
   Minutes.of(60 * hour + minute)
 }
 
-// Reads a period such as 17:00-18:30.
+// Reads a period such as 17:00-18:30. An office's software may have made the hyphen an en dash.
 pub fn Period.parse(text: Str) -> Period? {
-  (first, some(second)) = text.cut('-') else return none
+  hyphenated = text.replace("–", "-")
+  (first, some(second)) = hyphenated.cut('-') else return none
   start = try parse_time(first)
   end = try parse_time(second)
   if start < end { Period { start, end } } else { none }

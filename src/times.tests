@@ -1,6 +1,6 @@
 test "a period is two times on the 24-hour clock" {
   expect Period.parse("9:05 - 17:30") == Period { start: 545, end: 1050 }
-  expect Period.parse("00:00-24:00") == all_day
+  expect Period.parse("00:00-24:00") == all_day and Period.parse("0:00–24:00") == all_day
 }
 
 test "anything else is refused" {

@@ -22,6 +22,11 @@ printf 'evening, 17:00-18:00\nslot, 10\n' > in
 expect_exit 0 "$PROGRAM" in
 expect_text out '0 requests'
 
+if [ -w /dev/full ]; then
+  expect_exit 3 sh -c '"$PROGRAM" in > /dev/full'
+  expect_text err 'the output is incomplete'
+fi
+
 echo 'slot, 5' >> in
 expect_exit 1 "$PROGRAM" in
 expect_text err 'line 3'
