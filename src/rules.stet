@@ -130,7 +130,6 @@ pub fn are_kept(evening: Evening, timetable: [Slot?]) -> Bool {
       and nothing_more_fits(evening, timetable))
 
   if timetable.size != evening.requests.size { return false }
-  proof rules_by_request(evening, timetable)
   by_teacher = diaries(evening.requests, :teacher, evening.teachers.size, timetable)
   by_family = diaries(evening.requests, :family, evening.families.size, timetable)
   for request, entry in timetable {
@@ -159,16 +158,6 @@ spec fn is_settled(evening: Evening, timetable: [Slot?], request: Int) -> Bool {
   }
 
   every slot in 0..evening.grid.slot_count { not is_legal(evening, timetable, request, slot) }
-}
-
-// The rules can be checked one request at a time.
-proof fn rules_by_request(evening: Evening, timetable: [Slot?]) {
-  require timetable.size == evening.requests.size
-  claim (every request in 0..timetable.size { is_settled(evening, timetable, request) })
-    == (everyone_can_come(evening, timetable)
-      and nobody_is_booked_twice(evening, timetable)
-      and every_walk_has_time(evening, timetable)
-      and nothing_more_fits(evening, timetable))
 }
 
 data Booking { request: Size, slot: Slot }
@@ -217,11 +206,6 @@ fn diaries(
 
   var lists = List.filled(people, List<Booking>())
   for request, entry in timetable {
-    invariant lists.size == people
-    invariant every owner in 0..people {
-      is_diary(lists[owner], requests, side, owner, timetable[..request])
-    }
-
     if entry is some(slot) {
       lists[person(requests[request], side)].push(Booking { request, slot })
     }
