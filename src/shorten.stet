@@ -31,6 +31,7 @@ fn total_cost(board: Board) -> Int {
 
 // Stops after about `work` steps, or sooner if nobody has a gap.
 pub fn shorten_waits(edit board: Board, work: Int) {
+  require board.is_consistent()
   tested claim every request in 0..board.timetable.size {
     (board.timetable[request] is none) == ((old board).timetable[request] is none)
   }
