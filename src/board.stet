@@ -82,7 +82,12 @@ fn Diary.has(self, request: Size, slot: Slot) -> Bool {
 
 // Says what one of a family's requests rules out for another, once it's booked.
 pub inline fn Board.clash(self, booked: Size, other: Size) -> Clash {
-  @clashes[@meetings[booked].building * @building_count + @meetings[other].building]
+  @clash_between(@meetings[booked].building, @meetings[other].building)
+}
+
+// The same, by their buildings.
+pub inline fn Board.clash_between(self, booked: Size, other: Size) -> Clash {
+  @clashes[booked * @building_count + other]
 }
 
 pub fn Board.book(edit self, request: Size, slot: Slot) {

@@ -3,7 +3,8 @@
 import random
 import ./board { Board }
 import ./evening { Slot }
-import ./masks { Slots }
+import ./masks { Slots, only }
+import ./packed { Packed }
 
 const longest_chain = 6
 
@@ -13,7 +14,17 @@ const first_tolerance = 64
 // How many slots before or after a family's stay are worth trying.
 const margin = 3
 
-type Search { rng: random.Rng = random.new(2), steps: Int = 0, cost: Int }
+type Search { packed: Packed, rng: random.Rng = random.new(2), steps: Int = 0, cost: Int }
+
+// What one link of a chain overwrote.
+data Undo {
+  word_at: u32 = 0,
+  word: u64 = 0,
+  teacher: u32 = 0,
+  taken: Slots = 0,
+  slot: Slot = 0,
+  booking: u32 = 0,
+}
 
 // A family's empty slot costs more than a teacher's, and more again the more that it has, so that
 // one family doesn't wait all evening to save others a few minutes.
@@ -29,6 +40,11 @@ fn total_cost(board: Board) -> Int {
     + board.teachers.sum(diary => teacher_cost(diary.taken))
 }
 
+spec fn packed_cost(packed: Packed) -> Int {
+  packed.family_slots().sum(taken => family_cost(taken))
+    + packed.teachers.sum(diary => teacher_cost(diary.taken))
+}
+
 // Stops after about `work` steps, or sooner if nobody has a gap.
 pub fn shorten_waits(edit board: Board, work: Int) {
   require board.is_consistent()
@@ -38,64 +54,111 @@ pub fn shorten_waits(edit board: Board, work: Int) {
 
   tested claim total_cost(board) <= total_cost(old board)
 
-  var booked = List<Size>()
-  for request, entry in board.timetable {
-    if entry is not none { booked.push(request) }
-  }
-
-  board.commit()
-  start = board
-  var search = Search { cost: total_cost(board) }, turn = 0
-  while search.steps < work and search.cost > 0 {
-    tolerance = (work - search.steps) / (work / first_tolerance + 1)
-    search.try_moving(edit board, booked[turn], tolerance)
-    turn = if turn + 1 < booked.size { turn + 1 } else { 0 }
-  }
-
-  if search.cost > total_cost(start) { board = start }
+  cost_at_first = total_cost(board)
+  var search = Search { packed: Packed.of(board), cost: cost_at_first }
+  search.run(board, work)
+  if search.cost <= cost_at_first { search.packed.copy_to(edit board) }
 }
 
-fn Search.try_moving(edit self, edit board: Board, request: Size, tolerance: Int) {
-  tested claim @cost - old @cost == total_cost(board) - total_cost(old board)
-
-  cost_before = @cost
-  if not @move(edit board, request, @cost + @rng.below(tolerance + 1)) {
-    board.undo_to(0)
-    @cost = cost_before
+simd fn Search.run(edit self, board: Board, work: Int) {
+  order = @packed.in_request_order()
+  var turn = 0, trail = [Undo {}; longest_chain]
+  while @steps < work and @cost > 0 {
+    tolerance = (work - @steps) / (work / first_tolerance + 1)
+    @try_moving(board, order[turn], @cost + @rng.below(tolerance + 1), edit trail)
+    turn = if turn + 1 < order.size { turn + 1 } else { 0 }
   }
-
-  board.commit()
 }
 
-// Moves a meeting, then the one that it displaces, and so on. Returns true once all of them are
-// booked again within the cost, and otherwise the caller has to undo what it did.
-fn Search.move(edit self, edit board: Board, first: Size, cost_limit: Int) -> Bool {
-  var request = first, was = @unbook(edit board, first)
-  for link in 0..longest_chain {
+// Moves a meeting, then the one that it displaces, and so on. It takes all of that back unless they
+// are all booked again within the cost.
+inline fn Search.try_moving(
+  edit self,
+  board: Board,
+  first: u32,
+  cost_limit: Int,
+  edit trail: [Undo; longest_chain],
+) {
+  tested claim @cost - old @cost == packed_cost(@packed) - packed_cost(old @packed)
+
+  // The booking at `at` is in hand. `busy` has its teacher's other slots, and `rest` is the cost of
+  // everyone but its teacher and its family.
+  var at = first, was: Slot = @packed.slot_of(@packed.bookings[at])
+  var teacher = @packed.bookings[at].teacher
+  var busy = @packed.teachers[teacher].taken & ~only(was)
+  var view = @packed.view(board, at)
+  var rest = @cost - family_cost(view.others | only(was)) - teacher_cost(busy | only(was))
+  var link = 0
+  loop {
     @steps += 1
-    choices = board.choices(request)
-    if link > 0 and choices.open != 0 {
-      @book(edit board, request, board.handiest(request, choices.open))
-      if @cost <= cost_limit { return true }
-      _ = @unbook(edit board, request)
+    open = view.clear & ~busy
+    if link > 0 and open != 0 {
+      best = masks.closest(open, if view.others != 0 { view.others } else { busy })
+      cost = rest + family_cost(view.others | only(best)) + teacher_cost(busy | only(best))
+      if cost <= cost_limit { return @finish(at, best, busy, cost) }
     }
 
     // A displaced meeting has just had its best open slot tried.
-    open = if link == 0 { choices.open } else { 0 }
-    slots = (open | choices.one_blocker) & ~masks.only(was)
-    if slots == 0 { return false }
-    slot = masks.any_of(nearby(slots, board.family_of(request).taken), edit @rng)
-    displaced = board.blocker(request, slot) else {
-      @book(edit board, request, slot)
-      return @cost <= cost_limit
+    one_blocker = (view.clear & busy) | (view.one_blocker & ~busy)
+    slots = (if link == 0 { one_blocker | open } else { one_blocker }) & ~only(was)
+    if slots == 0 { break }
+    slot = masks.any_of(nearby(slots, view.others), edit @rng)
+    if link == longest_chain - 1 { break }
+    if open & only(slot) != 0 {
+      cost = rest + family_cost(view.others | only(slot)) + teacher_cost(busy | only(slot))
+      if cost <= cost_limit { @finish(at, slot, busy, cost) }
+      return
     }
 
-    was = @unbook(edit board, displaced)
-    @book(edit board, request, slot)
-    request = displaced
+    diary = @packed.teachers[teacher]
+    word_at = @packed.bookings[at].word
+    occupant = diary.bookings[slot]
+    trail[link] = Undo {
+      word_at,
+      word: @packed.words[word_at],
+      teacher,
+      taken: diary.taken,
+      slot,
+      booking: occupant,
+    }
+
+    link += 1
+    @place(at, slot, busy)
+    if busy & only(slot) != 0 {
+      rest += family_cost(view.others | only(slot))
+      (at, was) = (occupant, slot)
+      view = @packed.view(board, at)
+      rest -= family_cost(view.others | only(was))
+    } else {
+      rest += teacher_cost(busy | only(slot))
+      at = @packed.family_blocker(board, at, slot)
+      was = @packed.slot_of(@packed.bookings[at])
+      teacher = @packed.bookings[at].teacher
+      busy = @packed.teachers[teacher].taken & ~only(was)
+      view = @packed.view(board, at)
+      rest -= teacher_cost(busy | only(was))
+    }
   }
 
-  false
+  for undo in reverse trail[..link] {
+    @packed.words[undo.word_at] = undo.word
+    @packed.teachers[undo.teacher].taken = undo.taken
+    @packed.teachers[undo.teacher].bookings[undo.slot] = undo.booking
+  }
+}
+
+inline fn Search.place(edit self, at: u32, slot: Slot, busy: Slots) {
+  booking = @packed.bookings[at]
+  edit word = @packed.words[booking.word]
+  word = (word & ~(u64(0xff) << booking.shift)) | (u64(slot) << booking.shift)
+  edit diary = @packed.teachers[booking.teacher]
+  diary.taken = busy | only(slot)
+  diary.bookings[slot] = at
+}
+
+inline fn Search.finish(edit self, at: u32, slot: Slot, busy: Slots, cost: Int) {
+  @place(at, slot, busy)
+  @cost = cost
 }
 
 // Narrows the slots to those in or near the stay, if there are any.
@@ -103,21 +166,4 @@ inline fn nearby(slots: Slots, taken: Slots) -> Slots {
   var zone = masks.stay(taken)
   for _ in 0..margin { zone |= (zone <<% 1) | (zone >> 1) }
   if slots & zone != 0 { slots & zone } else { slots }
-}
-
-inline fn cost_around(board: Board, request: Size) -> Int {
-  family_cost(board.family_of(request).taken) + teacher_cost(board.teacher_of(request).taken)
-}
-
-fn Search.book(edit self, edit board: Board, request: Size, slot: Slot) {
-  @cost -= cost_around(board, request)
-  board.book(request, slot)
-  @cost += cost_around(board, request)
-}
-
-fn Search.unbook(edit self, edit board: Board, request: Size) -> Slot {
-  @cost -= cost_around(board, request)
-  was = board.unbook(request)
-  @cost += cost_around(board, request)
-  was
 }

@@ -2,6 +2,7 @@ import ./evening { Evening, Request }
 import ./first_pass
 import ./input
 import ./plain
+import ./plain_shorten
 import ./samples
 
 fn booked_board(evening: Evening) -> Board {
@@ -85,4 +86,30 @@ test "on small evenings, it saves nearly as much as trying every timetable does"
   }
 
   expect possible > 200 and saved * 10 >= possible * 9
+}
+
+fn expect_plain_timetable(evening: Evening, work: Int) {
+  var board = booked_board(evening), expected = booked_board(evening)
+  shorten_waits(edit board, work)
+  plain_shorten.shorten_waits(edit expected, work)
+  expect board.is_consistent() and board.timetable == expected.timetable
+}
+
+type SlotCount = Int where 1 <= it <= 64
+type People = Int where 1 <= it <= 30
+type Work = Int where 0 <= it <= 1000
+
+test "it gives the plain version's timetable" (
+  seed: u32,
+  slots: SlotCount,
+  people: People,
+  requests: u8,
+  work: Work,
+) {
+  expect_plain_timetable(samples.evening(seed, slots, people, requests), work)
+}
+
+test "it gives the plain version's timetable for small, large and repeated requests" {
+  (people, requests) = each((30, 150), (20, 170), (4, 120), (2, 6))
+  expect_plain_timetable(samples.evening(each(1, 2, 3), each(20, 64), people, requests), 3000)
 }
