@@ -115,10 +115,27 @@ pub fn closest(open: Slots, taken: Slots) -> Slot {
 }
 
 // Picks one of the slots, each as likely as the others.
-pub fn any_of(slots: Slots, edit rng: random.Rng) -> Slot {
+pub inline fn any_of(slots: Slots, edit rng: random.Rng) -> Slot {
   require slots != 0
 
+  nth(slots, rng.below(slots.count_ones()))
+}
+
+// Returns the slot that has n others before it. For the first eight it takes no branch, since one
+// that follows a random number would be mispredicted.
+inline fn nth(slots: Slots, n: Int) -> Slot {
   var left = slots
-  for _ in 0..rng.below(slots.count_ones()) { left &= left - 1 }
-  earliest(left)
+  for _ in 0..n >> 3 { left = without_earliest(left, 8) }
+  without_four = without_earliest(left, 4)
+  left = if n & 4 != 0 { without_four } else { left }
+  without_two = without_earliest(left, 2)
+  left = if n & 2 != 0 { without_two } else { left }
+  without_one = without_earliest(left, 1)
+  earliest(if n & 1 != 0 { without_one } else { left })
+}
+
+inline fn without_earliest(slots: Slots, count: Int) -> Slots {
+  var left = slots
+  for _ in 0..count { left &= left -% 1 }  // It wraps once there are none left, and stays 0.
+  left
 }

@@ -45,3 +45,8 @@ test "any of the slots can be picked, and no other" {
   for _ in 0..100 { picked |= only(any_of(0x8000_0000_0000_0013, edit rng)) }
   expect picked == 0x8000_0000_0000_0013
 }
+
+test "the nth slot is the nth in the list" (slots: Slots) {
+  for n, slot in listed(slots) { expect nth(slots, n) == slot }
+  for n in 0..64 { expect nth(every_slot, n) == n }
+}
