@@ -2,19 +2,21 @@
 // meetings are numbered together, and their slots are the bytes of its words.
 import ./board { Board }
 import ./evening { Slot, max_slots }
+import ./lanes { Lane, Reach, Word }
 import ./masks { Slots, only }
 
-pub const lanes = 8
-
-// A booking's slot is the byte at `shift` in its word.
+// A booking's slot is in one lane of a word. It has a reach if that word holds its whole family,
+// and no other booking there is with the same teacher.
 pub data Booking {
   available: Slots,
+  reach: Reach = Reach {},
+  has_reach: Bool = false,
   request: u32,
   teacher: u32,
   building: u32,
   family: u32,
   word: u32,
-  shift: u8 where it <= 56,
+  lane: u8 where it < lanes.count,
 }
 
 // `bookings` means something only in the slots that are taken.
@@ -26,7 +28,7 @@ pub data View { clear: Slots, one_blocker: Slots, others: Slots }
 
 pub data Packed {
   bookings: List<Booking>,
-  words: List<u64>,
+  words: List<Word>,
   teachers: List<Diary>,
   family_starts: List<u32>,  // A family's bookings end where the next one's start.
 }
@@ -42,10 +44,14 @@ pub fn Packed.of(board: Board) -> Packed {
   for diary in board.families {
     var count = 0
     masks.each_slot(diary.taken, slot => {
-      if count % lanes == 0 { packed.words.push(0) }
-      packed.add(board, diary.requests[slot], slot, count % lanes)
+      if count % lanes.count == 0 { packed.words.push(lanes.empty) }
+      packed.add(board, diary.requests[slot], slot, count % lanes.count)
       count += 1
     })
+
+    if count <= lanes.count {
+      set_reaches(board, edit packed.bookings[packed.bookings.size - count..])
+    }
 
     packed.family_starts.push(u32(packed.bookings.size))
   }
@@ -53,9 +59,9 @@ pub fn Packed.of(board: Board) -> Packed {
   packed
 }
 
-fn Packed.add(edit self, board: Board, request: u32, slot: Slot, lane: Int) {
+fn Packed.add(edit self, board: Board, request: u32, slot: Slot, lane: Lane) {
   meeting = board.meetings[request]
-  @words[@words.size - 1] |= u64(slot) << (8 * lane)
+  @words[@words.size - 1] = lanes.filled(@words[@words.size - 1], lane, slot)
   @teachers[meeting.teacher].taken |= only(slot)
   @teachers[meeting.teacher].bookings[slot] = u32(@bookings.size)
   @bookings.push(Booking {
@@ -65,12 +71,26 @@ fn Packed.add(edit self, board: Board, request: u32, slot: Slot, lane: Int) {
     building: u32(meeting.building),
     family: u32(meeting.family),
     word: u32(@words.size - 1),
-    shift: u8(8 * lane),
+    lane: u8(lane),
   })
 }
 
+fn set_reaches(board: Board, edit family: [Booking]) {
+  for at in 0..family.size {
+    var reach = Reach {}, has_twin = false
+    for lane, other in family {
+      if lane == at { continue }
+      reach.add(lane, board.clash_between(other.building, family[at].building))
+      has_twin = has_twin or other.teacher == family[at].teacher
+    }
+
+    family[at].reach = reach
+    family[at].has_reach = not has_twin
+  }
+}
+
 pub inline fn Packed.slot_of(self, booking: Booking) -> Slot {
-  Int((@words[booking.word] >> booking.shift) & 0xff)
+  lanes.slot_in(@words[booking.word], booking.lane)
 }
 
 // Lists the slots that each family has.
@@ -94,7 +114,19 @@ pub fn Packed.copy_to(self, edit board: Board) {
   board.commit()
 }
 
-pub fn Packed.view(self, board: Board, at: u32) -> View {
+pub inline fn Packed.view(self, board: Board, at: u32) -> View {
+  booking = @bookings[at]
+  if not booking.has_reach { return @view_one_by_one(board, at) }
+  word = lanes.vacated(@words[booking.word], booking.lane)
+  (once, twice) = booking.reach.rule_out(word)
+  View.of(booking.available, once, twice, lanes.taken(word))
+}
+
+inline fn View.of(available: Slots, once: Slots, twice: Slots, others: Slots) -> View {
+  View { clear: available & ~once, one_blocker: available & once & ~twice, others }
+}
+
+simd fn Packed.view_one_by_one(self, board: Board, at: u32) -> View {
   booking = @bookings[at]
   var once: Slots = 0, twice: Slots = 0, others: Slots = 0
   for other_at in @family_starts[booking.family]..@family_starts[booking.family + 1] {
@@ -108,11 +140,18 @@ pub fn Packed.view(self, board: Board, at: u32) -> View {
     others |= only(slot)
   }
 
-  View { clear: booking.available & ~once, one_blocker: booking.available & once & ~twice, others }
+  View.of(booking.available, once, twice, others)
 }
 
 // Returns the booking of the same family that keeps this one out of the slot.
-pub fn Packed.family_blocker(self, board: Board, at: u32, slot: Slot) -> u32 {
+pub inline fn Packed.family_blocker(self, board: Board, at: u32, slot: Slot) -> u32 {
+  booking = @bookings[at]
+  if not booking.has_reach { return @family_blocker_one_by_one(board, at, slot) }
+  word = lanes.vacated(@words[booking.word], booking.lane)
+  at - booking.lane + u32(booking.reach.blocker(word, slot))
+}
+
+simd fn Packed.family_blocker_one_by_one(self, board: Board, at: u32, slot: Slot) -> u32 {
   booking = @bookings[at]
   for other_at in @family_starts[booking.family]..@family_starts[booking.family + 1] {
     other = @bookings[other_at]

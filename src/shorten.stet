@@ -3,6 +3,7 @@
 import random
 import ./board { Board }
 import ./evening { Slot }
+import ./lanes
 import ./masks { Slots, only }
 import ./packed { Packed }
 
@@ -56,12 +57,11 @@ pub fn shorten_waits(edit board: Board, work: Int) {
 
   cost_at_first = total_cost(board)
   var search = Search { packed: Packed.of(board), cost: cost_at_first }
-  search.run(board, work)
+  search.run(board, search.packed.in_request_order(), work)
   if search.cost <= cost_at_first { search.packed.copy_to(edit board) }
 }
 
-simd fn Search.run(edit self, board: Board, work: Int) {
-  order = @packed.in_request_order()
+simd fn Search.run(edit self, board: Board, order: [u32], work: Int) {
   var turn = 0, trail = [Undo {}; longest_chain]
   while @steps < work and @cost > 0 {
     tolerance = (work - @steps) / (work / first_tolerance + 1)
@@ -150,7 +150,7 @@ inline fn Search.try_moving(
 inline fn Search.place(edit self, at: u32, slot: Slot, busy: Slots) {
   booking = @packed.bookings[at]
   edit word = @packed.words[booking.word]
-  word = (word & ~(u64(0xff) << booking.shift)) | (u64(slot) << booking.shift)
+  word = lanes.filled(lanes.vacated(word, booking.lane), booking.lane, slot)
   edit diary = @packed.teachers[booking.teacher]
   diary.taken = busy | only(slot)
   diary.bookings[slot] = at
