@@ -93,8 +93,29 @@ pub inline fn stay(taken: Slots) -> Slots {
   if taken == 0 { 0 } else { ~(earlier_than(earliest(taken)) | later_than(latest(taken))) }
 }
 
+// The same, with `margin` more slots on each side.
+pub inline fn widened_stay(taken: Slots, margin: Slot) -> Slots {
+  from_first = u64.wrap(Int.wrap(taken | (0 -% taken)) >> margin)  // The sign fills the top.
+  after_last = ~(every_slot >> (taken | 1).leading_zeros()) <<% margin
+  from_first & ~after_last
+}
+
 // Counts the empty slots between someone's first meeting and their last.
 pub inline fn idle_count(taken: Slots) -> Int { (stay(taken) & ~taken).count_ones() }
+
+// The same, once they also have this slot. It needs no test for an empty evening.
+pub inline fn idle_count_with(taken: Slots, slot: Slot) -> Int {
+  all = taken | only(slot)
+  64 - all.leading_zeros() - all.trailing_zeros() - all.count_ones()
+}
+
+// The least that the idle count can be, once they also have one of the open slots.
+pub inline fn least_idle_count(open: Slots, taken: Slots) -> Int {
+  if taken == 0 { return 0 }
+  (below, above) = (taken.trailing_zeros(), taken.leading_zeros())
+  to_next = min((open >> below).trailing_zeros(), (open <<% above).leading_zeros())
+  max(63 - below - above, to_next) - taken.count_ones()
+}
 
 // Returns the open slot that lengthens the stay least, and the earliest if there's a tie.
 pub fn closest(open: Slots, taken: Slots) -> Slot {

@@ -50,3 +50,29 @@ test "the nth slot is the nth in the list" (slots: Slots) {
   for n, slot in listed(slots) { expect nth(slots, n) == slot }
   for n in 0..64 { expect nth(every_slot, n) == n }
 }
+
+test "the least idle count is that of the best open slot" (
+  first: Slot,
+  others: [Slot],
+  booked: [Slot],
+) {
+  var open = only(first), taken: Slots = 0
+  for slot in others { open |= only(slot) }
+  for slot in booked.first_items(3) { taken |= only(slot) & ~open }
+  for slot in listed(open) {
+    expect idle_count_with(taken, slot) == idle_count(taken | only(slot))
+  }
+
+  expect least_idle_count(open, taken)
+    == listed(open).map(slot => idle_count(taken | only(slot))).min()
+}
+
+test "a widened stay has the slots within the margin of it" (booked: [Slot]) {
+  var taken: Slots = 0
+  for slot in booked.first_items(3) { taken |= only(slot) }
+  var expected = stay(taken)
+  for margin in 0..5 {
+    expect widened_stay(taken, margin) == expected
+    expected |= (expected <<% 1) | (expected >> 1)
+  }
+}

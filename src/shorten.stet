@@ -4,7 +4,7 @@ import random
 import ./board { Board }
 import ./evening { Slot }
 import ./lanes
-import ./masks { Slots, only }
+import ./masks { Slots, idle_count, idle_count_with, only }
 import ./packed { Packed }
 
 const longest_chain = 6
@@ -29,21 +29,18 @@ data Undo {
 
 // A family's empty slot costs more than a teacher's, and more again the more that it has, so that
 // one family doesn't wait all evening to save others a few minutes.
-inline fn family_cost(taken: Slots) -> Int {
-  idle = masks.idle_count(taken)
-  idle * (16 + idle)
-}
+inline fn family_cost(idle: Int) -> Int { idle * (16 + idle) }
 
-inline fn teacher_cost(taken: Slots) -> Int { 2 * masks.idle_count(taken) }
+inline fn teacher_cost(idle: Int) -> Int { 2 * idle }
 
 fn total_cost(board: Board) -> Int {
-  board.families.sum(diary => family_cost(diary.taken))
-    + board.teachers.sum(diary => teacher_cost(diary.taken))
+  board.families.sum(diary => family_cost(idle_count(diary.taken)))
+    + board.teachers.sum(diary => teacher_cost(idle_count(diary.taken)))
 }
 
 spec fn packed_cost(packed: Packed) -> Int {
-  packed.family_slots().sum(taken => family_cost(taken))
-    + packed.teachers.sum(diary => teacher_cost(diary.taken))
+  packed.family_slots().sum(taken => family_cost(idle_count(taken)))
+    + packed.teachers.sum(diary => teacher_cost(idle_count(diary.taken)))
 }
 
 // Stops after about `work` steps, or sooner if nobody has a gap.
@@ -87,14 +84,21 @@ inline fn Search.try_moving(
   var teacher = @packed.bookings[at].teacher
   var busy = @packed.teachers[teacher].taken & ~only(was)
   var view = @packed.view(board, at)
-  var rest = @cost - family_cost(view.others | only(was)) - teacher_cost(busy | only(was))
-  var link = 0
+  var rest = @cost
+    - family_cost(idle_count_with(view.others, was))
+    - teacher_cost(idle_count_with(busy, was))
+  var link = 0, least_teacher_cost = teacher_cost(idle_count(busy) - 1)
   loop {
     @steps += 1
     open = view.clear & ~busy
-    if link > 0 and open != 0 {
+
+    // Most open slots cost too much, and this shows that without finding the best of them.
+    least = rest + least_teacher_cost + family_cost(masks.least_idle_count(open, view.others))
+    if link > 0 and least <= cost_limit and open != 0 {
       best = masks.closest(open, if view.others != 0 { view.others } else { busy })
-      cost = rest + family_cost(view.others | only(best)) + teacher_cost(busy | only(best))
+      cost = rest
+        + family_cost(idle_count_with(view.others, best))
+        + teacher_cost(idle_count_with(busy, best))
       if cost <= cost_limit { return @finish(at, best, busy, cost) }
     }
 
@@ -105,7 +109,9 @@ inline fn Search.try_moving(
     slot = masks.any_of(nearby(slots, view.others), edit @rng)
     if link == longest_chain - 1 { break }
     if open & only(slot) != 0 {
-      cost = rest + family_cost(view.others | only(slot)) + teacher_cost(busy | only(slot))
+      cost = rest
+        + family_cost(idle_count_with(view.others, slot))
+        + teacher_cost(idle_count_with(busy, slot))
       if cost <= cost_limit { @finish(at, slot, busy, cost) }
       return
     }
@@ -125,18 +131,19 @@ inline fn Search.try_moving(
     link += 1
     @place(at, slot, busy)
     if busy & only(slot) != 0 {
-      rest += family_cost(view.others | only(slot))
+      rest += family_cost(idle_count_with(view.others, slot))
       (at, was) = (occupant, slot)
       view = @packed.view(board, at)
-      rest -= family_cost(view.others | only(was))
+      rest -= family_cost(idle_count_with(view.others, was))
     } else {
-      rest += teacher_cost(busy | only(slot))
+      rest += teacher_cost(idle_count_with(busy, slot))
       at = @packed.family_blocker(board, at, slot)
       was = @packed.slot_of(@packed.bookings[at])
       teacher = @packed.bookings[at].teacher
       busy = @packed.teachers[teacher].taken & ~only(was)
       view = @packed.view(board, at)
-      rest -= teacher_cost(busy | only(was))
+      rest -= teacher_cost(idle_count_with(busy, was))
+      least_teacher_cost = teacher_cost(idle_count(busy) - 1)
     }
   }
 
@@ -163,7 +170,6 @@ inline fn Search.finish(edit self, at: u32, slot: Slot, busy: Slots, cost: Int) 
 
 // Narrows the slots to those in or near the stay, if there are any.
 inline fn nearby(slots: Slots, taken: Slots) -> Slots {
-  var zone = masks.stay(taken)
-  for _ in 0..margin { zone |= (zone <<% 1) | (zone >> 1) }
+  zone = masks.widened_stay(taken, margin)
   if slots & zone != 0 { slots & zone } else { slots }
 }
