@@ -1,138 +1,195 @@
 // The booked meetings, packed so that moving one and taking that back are a few stores. A family's
-// meetings are numbered together, and their slots are the bytes of its words.
+// slots are the lanes of its words, and a booking is known by its lane.
+import hint
 import ./board { Board }
 import ./evening { Slot, max_slots }
 import ./lanes { Lane, Reach, Word }
 import ./masks { Slots, only }
 
-// A booking's slot is in one lane of a word. It has a reach if that word holds its whole family,
-// and no other booking there is with the same teacher.
-pub data Booking {
-  available: Slots,
-  reach: Reach = Reach {},
-  has_reach: Bool = false,
-  request: u32,
-  teacher: u32,
-  building: u32,
-  family: u32,
-  word: u32,
-  lane: u8 where it < lanes.count,
-}
+// A booking's number is its word's position times eight, plus its lane.
+pub type Id = u32
 
-// `bookings` means something only in the slots that are taken.
-pub data Diary { taken: Slots = 0, bookings: [u32; max_slots] = [0; max_slots] }
+inline fn word_of(id: Id) -> Size { id / lanes.count }
+
+inline fn lane_of(id: Id) -> Lane { id % lanes.count }
 
 // What the rest of its family leaves for a booking: the available slots that none of them rules
 // out, those that exactly one does, and the slots that they have.
-pub data View { clear: Slots, one_blocker: Slots, others: Slots }
+pub data View { clear: Slots = 0, one_blocker: Slots = 0, others: Slots = 0 }
 
-pub data Packed {
+// This is 64 bytes, to fill one cache line.
+data Booking {
+  // The view is right whenever the family's other lanes are `viewed`, so no move has to clear it.
+  // A word with a vacant lane is never 0.
+  viewed: Word = 0,
+  view: View = View {},
+  available: Slots = 0,
+  reach: Reach = Reach {},
+  teacher: u32 = 0,
+  building: u32 = 0,
+}
+
+// A family's bookings. They have a reach if they're in one word, each with a different teacher.
+data Family { first: Id, count: u8, has_reach: Bool }
+
+// `ids` means something only in the slots that are taken.
+pub data Diary { taken: Slots = 0, ids: [Id; max_slots] = [0; max_slots] }
+
+// What a move overwrote.
+pub data Undo {
+  id: Id = 0,
+  word: Word = 0,
+  teacher: u32 = 0,
+  taken: Slots = 0,
+  slot: Slot = 0,
+  occupant: Id = 0,
+}
+
+pub type Packed {
+  pub readonly in_order: List<Id>,  // These are the booked requests, in the file's order.
+  pub readonly teachers: List<Diary>,
   bookings: List<Booking>,
   words: List<Word>,
-  teachers: List<Diary>,
-  family_starts: List<u32>,  // A family's bookings end where the next one's start.
+  families: List<Family>,  // There's an entry for each word.
 }
 
 pub fn Packed.of(board: Board) -> Packed {
-  var packed = Packed {
-    bookings: [],
-    words: [],
-    teachers: List.filled(board.teachers.size, Diary {}),
-    family_starts: [0],
+  var families = List<Family>(), next_ids = List<Id>()
+  for diary in board.families {
+    count = diary.taken.count_ones()
+    family = Family { first: Id(families.size * lanes.count), count: u8(count), has_reach: false }
+    next_ids.push(family.first)
+    families.grow_by(count.ceil_div(lanes.count), family)
   }
 
-  for diary in board.families {
-    var count = 0
-    masks.each_slot(diary.taken, slot => {
-      if count % lanes.count == 0 { packed.words.push(lanes.empty) }
-      packed.add(board, diary.requests[slot], slot, count % lanes.count)
-      count += 1
-    })
+  var packed = Packed {
+    in_order: [],
+    teachers: List.filled(board.teachers.size, Diary {}),
+    bookings: List.filled(families.size * lanes.count, Booking {}),
+    words: List.filled(families.size, lanes.empty),
+    families,
+  }
 
-    if count <= lanes.count {
-      set_reaches(board, edit packed.bookings[packed.bookings.size - count..])
+  for request, meeting in board.meetings {
+    slot = board.timetable[request] else continue
+    id = next_ids[meeting.family]
+    next_ids[meeting.family] += 1
+    teacher = u32(meeting.teacher)
+    packed.in_order.push(id)
+    packed.bookings[id] = Booking {
+      available: meeting.available,
+      teacher,
+      building: u32(meeting.building),
     }
 
-    packed.family_starts.push(u32(packed.bookings.size))
+    _ = packed.move(id, teacher, slot, packed.teachers[teacher].taken)
+  }
+
+  for edit family in packed.families {
+    family.has_reach = family.count <= lanes.count
+      and set_reaches(board, edit packed.bookings[family.first..family.first + family.count])
   }
 
   packed
 }
 
-fn Packed.add(edit self, board: Board, request: u32, slot: Slot, lane: Lane) {
-  meeting = board.meetings[request]
-  @words[@words.size - 1] = lanes.filled(@words[@words.size - 1], lane, slot)
-  @teachers[meeting.teacher].taken |= only(slot)
-  @teachers[meeting.teacher].bookings[slot] = u32(@bookings.size)
-  @bookings.push(Booking {
-    available: meeting.available,
-    request,
-    teacher: u32(meeting.teacher),
-    building: u32(meeting.building),
-    family: u32(meeting.family),
-    word: u32(@words.size - 1),
-    lane: u8(lane),
-  })
-}
-
-fn set_reaches(board: Board, edit family: [Booking]) {
+// Returns false if two of the bookings have the same teacher.
+fn set_reaches(board: Board, edit family: [Booking]) -> Bool {
   for at in 0..family.size {
-    var reach = Reach {}, has_twin = false
+    var reach = Reach {}
     for lane, other in family {
       if lane == at { continue }
+      if other.teacher == family[at].teacher { return false }
       reach.add(lane, board.clash_between(other.building, family[at].building))
-      has_twin = has_twin or other.teacher == family[at].teacher
     }
 
     family[at].reach = reach
-    family[at].has_reach = not has_twin
   }
-}
 
-pub inline fn Packed.slot_of(self, booking: Booking) -> Slot {
-  lanes.slot_in(@words[booking.word], booking.lane)
-}
-
-// Lists the slots that each family has.
-pub fn Packed.family_slots(self) -> List<Slots> {
-  var taken = List.filled(@family_starts.size - 1, Slots(0))
-  for booking in @bookings { taken[booking.family] |= only(@slot_of(booking)) }
-  taken
-}
-
-// Lists the bookings in the order of their requests.
-pub fn Packed.in_request_order(self) -> List<u32> {
-  var order = List.filled_by(@bookings.size, at => u32(at))
-  order.sort_by_int(at => @bookings[at].request)
-  order
+  true
 }
 
 // Moves the board's meetings to where they are here.
 pub fn Packed.copy_to(self, edit board: Board) {
-  for booking in @bookings { _ = board.unbook(booking.request) }
-  for booking in @bookings { board.book(booking.request, @slot_of(booking)) }
+  var booked = List<Size>()
+  for request, entry in board.timetable {
+    if entry is not none { booked.push(request) }
+  }
+
+  for request in booked { _ = board.unbook(request) }
+  for at, request in booked { board.book(request, @slot_of(@in_order[at])) }
   board.commit()
 }
 
-pub inline fn Packed.view(self, board: Board, at: u32) -> View {
-  booking = @bookings[at]
-  if not booking.has_reach { return @view_one_by_one(board, at) }
-  word = lanes.vacated(@words[booking.word], booking.lane)
-  (once, twice) = booking.reach.rule_out(word)
-  View.of(booking.available, once, twice, lanes.taken(word))
+// Lists the slots that each family has.
+pub fn Packed.family_slots(self) -> List<Slots> {
+  var taken = List.filled(@words.size, Slots(0))
+  for at, word in @words { taken[word_of(@families[at].first)] |= lanes.taken(word) }
+  taken
+}
+
+pub inline fn Packed.slot_of(self, id: Id) -> Slot {
+  lanes.slot_in(@words[word_of(id)], lane_of(id))
+}
+
+pub inline fn Packed.teacher_of(self, id: Id) -> u32 { @bookings[id].teacher }
+
+// Returns the booking's word without it.
+inline fn Packed.other_lanes(self, id: Id) -> Word {
+  lanes.vacated(@words[word_of(id)], lane_of(id))
+}
+
+// Puts a booking in a slot, where `busy` has its teacher's other slots. Whatever it displaces has
+// to be moved next.
+pub inline fn Packed.move(edit self, id: Id, teacher: u32, slot: Slot, busy: Slots) -> Undo {
+  edit word = @words[word_of(id)]
+  edit diary = @teachers[teacher]
+  undo = Undo { id, word, teacher, taken: diary.taken, slot, occupant: diary.ids[slot] }
+  word = lanes.filled(lanes.vacated(word, lane_of(id)), lane_of(id), slot)
+  diary.taken = busy | only(slot)
+  diary.ids[slot] = id
+  undo
+}
+
+pub inline fn Packed.take_back(edit self, undo: Undo) {
+  @words[word_of(undo.id)] = undo.word
+  edit diary = @teachers[undo.teacher]
+  diary.taken = undo.taken
+  diary.ids[undo.slot] = undo.occupant
+}
+
+// Most moves are taken back, so the booking's last view is usually still right.
+pub inline fn Packed.view(edit self, board: Board, id: Id) -> View {
+  word = @other_lanes(id)
+  if word == @bookings[id].viewed { return @bookings[id].view }
+  view = @new_view(board, id, lanes.taken(word))
+  if @families[word_of(id)].count <= lanes.count {
+    (@bookings[id].viewed, @bookings[id].view) = (word, view)
+  }
+
+  view
+}
+
+// Works a view out without keeping it. `in_word` has the slots of the word's other lanes.
+pub inline fn Packed.new_view(self, board: Board, id: Id, in_word: Slots) -> View {
+  if not @families[word_of(id)].has_reach { return @view_one_by_one(board, id) }
+  (once, twice) = @bookings[id].reach.rule_out(@other_lanes(id))
+  View.of(@bookings[id].available, once, twice, in_word)
 }
 
 inline fn View.of(available: Slots, once: Slots, twice: Slots, others: Slots) -> View {
   View { clear: available & ~once, one_blocker: available & once & ~twice, others }
 }
 
-simd fn Packed.view_one_by_one(self, board: Board, at: u32) -> View {
-  booking = @bookings[at]
+simd fn Packed.view_one_by_one(self, board: Board, id: Id) -> View {
+  hint.no_inline()
+  booking = @bookings[id]
+  family = @families[word_of(id)]
   var once: Slots = 0, twice: Slots = 0, others: Slots = 0
-  for other_at in @family_starts[booking.family]..@family_starts[booking.family + 1] {
-    if other_at == at { continue }
-    other = @bookings[other_at]
-    slot = @slot_of(other)
+  for other_id in family.first..family.first + family.count {
+    if other_id == id { continue }
+    other = @bookings[other_id]
+    slot = @slot_of(Id(other_id))
     var ruled_out = board.clash_between(other.building, booking.building).around(slot)
     if other.teacher == booking.teacher { ruled_out &= ~only(slot) }  // The teacher's diary has it.
     twice |= once & ruled_out
@@ -144,19 +201,19 @@ simd fn Packed.view_one_by_one(self, board: Board, at: u32) -> View {
 }
 
 // Returns the booking of the same family that keeps this one out of the slot.
-pub inline fn Packed.family_blocker(self, board: Board, at: u32, slot: Slot) -> u32 {
-  booking = @bookings[at]
-  if not booking.has_reach { return @family_blocker_one_by_one(board, at, slot) }
-  word = lanes.vacated(@words[booking.word], booking.lane)
-  at - booking.lane + u32(booking.reach.blocker(word, slot))
+pub inline fn Packed.family_blocker(self, board: Board, id: Id, slot: Slot) -> Id {
+  if not @families[word_of(id)].has_reach { return @family_blocker_one_by_one(board, id, slot) }
+  Id(word_of(id) * lanes.count + @bookings[id].reach.blocker(@other_lanes(id), slot))
 }
 
-simd fn Packed.family_blocker_one_by_one(self, board: Board, at: u32, slot: Slot) -> u32 {
-  booking = @bookings[at]
-  for other_at in @family_starts[booking.family]..@family_starts[booking.family + 1] {
-    other = @bookings[other_at]
-    ruled_out = board.clash_between(other.building, booking.building).around(@slot_of(other))
-    if other_at != at and ruled_out & only(slot) != 0 { return u32(other_at) }
+simd fn Packed.family_blocker_one_by_one(self, board: Board, id: Id, slot: Slot) -> Id {
+  hint.no_inline()
+  family = @families[word_of(id)]
+  for other_id in family.first..family.first + family.count {
+    clash = board.clash_between(@bookings[other_id].building, @bookings[id].building)
+    if other_id != id and clash.around(@slot_of(Id(other_id))) & only(slot) != 0 {
+      return Id(other_id)
+    }
   }
 
   panic("the slot has a blocker")

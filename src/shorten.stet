@@ -3,9 +3,8 @@
 import random
 import ./board { Board }
 import ./evening { Slot }
-import ./lanes
 import ./masks { Slots, idle_count, idle_count_with, only }
-import ./packed { Packed }
+import ./packed { Id, Packed, Undo, View }
 
 const longest_chain = 6
 
@@ -15,16 +14,16 @@ const first_tolerance = 64
 // How many slots before or after a family's stay are worth trying.
 const margin = 3
 
-type Search { packed: Packed, rng: random.Rng = random.new(2), steps: Int = 0, cost: Int }
+type Search { packed: Packed, cost: Int }
 
-// What one link of a chain overwrote.
-data Undo {
-  word_at: u32 = 0,
-  word: u64 = 0,
-  teacher: u32 = 0,
-  taken: Slots = 0,
-  slot: Slot = 0,
-  booking: u32 = 0,
+// The meeting that a chain is finding a slot for.
+data Hand {
+  id: Id,
+  was: Slot,
+  view: View,
+  teacher: u32,
+  busy: Slots,  // These are the teacher's other slots.
+  rest: Int,    // This is the cost of everyone but the teacher and the family.
 }
 
 // A family's empty slot costs more than a teacher's, and more again the more that it has, so that
@@ -54,118 +53,122 @@ pub fn shorten_waits(edit board: Board, work: Int) {
 
   cost_at_first = total_cost(board)
   var search = Search { packed: Packed.of(board), cost: cost_at_first }
-  search.run(board, search.packed.in_request_order(), work)
+  search.run(board, work)
   if search.cost <= cost_at_first { search.packed.copy_to(edit board) }
 }
 
-simd fn Search.run(edit self, board: Board, order: [u32], work: Int) {
-  var turn = 0, trail = [Undo {}; longest_chain]
-  while @steps < work and @cost > 0 {
-    tolerance = (work - @steps) / (work / first_tolerance + 1)
-    @try_moving(board, order[turn], @cost + @rng.below(tolerance + 1), edit trail)
-    turn = if turn + 1 < order.size { turn + 1 } else { 0 }
+// `simd` is for the bit instructions that come with it.
+simd fn Search.run(edit self, board: Board, work: Int) {
+  var rng = random.new(2), trail = [Undo {}; longest_chain], steps = 0, turn = 0
+  while steps < work and @cost > 0 {
+    first = @packed.in_order[turn]
+    turn = if turn + 1 < @packed.in_order.size { turn + 1 } else { 0 }
+    @packed.teachers.prefetch(@packed.teacher_of(@packed.in_order[turn]))
+    tolerance = (work - steps) / (work / first_tolerance + 1)
+    cost_limit = @cost + rng.below(tolerance + 1)
+    steps += @try_moving(board, first, cost_limit, edit rng, edit trail)
   }
 }
 
 // Moves a meeting, then the one that it displaces, and so on. It takes all of that back unless they
-// are all booked again within the cost.
+// are all booked again within the cost. Returns the number of meetings that it tried.
 inline fn Search.try_moving(
   edit self,
   board: Board,
-  first: u32,
+  first: Id,
   cost_limit: Int,
+  edit rng: random.Rng,
   edit trail: [Undo; longest_chain],
-) {
+) -> Int {
   tested claim @cost - old @cost == packed_cost(@packed) - packed_cost(old @packed)
 
-  // The booking at `at` is in hand. `busy` has its teacher's other slots, and `rest` is the cost of
-  // everyone but its teacher and its family.
-  var at = first, was: Slot = @packed.slot_of(@packed.bookings[at])
-  var teacher = @packed.bookings[at].teacher
-  var busy = @packed.teachers[teacher].taken & ~only(was)
-  var view = @packed.view(board, at)
-  var rest = @cost
-    - family_cost(idle_count_with(view.others, was))
-    - teacher_cost(idle_count_with(busy, was))
-  var link = 0, least_teacher_cost = teacher_cost(idle_count(busy) - 1)
-  loop {
-    @steps += 1
-    open = view.clear & ~busy
+  var hand = @pick_up(board, first), link = 0
+  var slots = hand.open() | hand.one_blocker()
+  var least_teacher_cost = teacher_cost(idle_count(hand.busy) - 1)
+  while slots != 0 {
+    slot = masks.any_of(nearby(slots, hand.view.others), edit rng)
 
-    // Most open slots cost too much, and this shows that without finding the best of them.
-    least = rest + least_teacher_cost + family_cost(masks.least_idle_count(open, view.others))
-    if link > 0 and least <= cost_limit and open != 0 {
-      best = masks.closest(open, if view.others != 0 { view.others } else { busy })
-      cost = rest
-        + family_cost(idle_count_with(view.others, best))
-        + teacher_cost(idle_count_with(busy, best))
-      if cost <= cost_limit { return @finish(at, best, busy, cost) }
-    }
-
-    // A displaced meeting has just had its best open slot tried.
-    one_blocker = (view.clear & busy) | (view.one_blocker & ~busy)
-    slots = (if link == 0 { one_blocker | open } else { one_blocker }) & ~only(was)
-    if slots == 0 { break }
-    slot = masks.any_of(nearby(slots, view.others), edit @rng)
+    // The draw is still made, or the later ones would change.
     if link == longest_chain - 1 { break }
-    if open & only(slot) != 0 {
-      cost = rest
-        + family_cost(idle_count_with(view.others, slot))
-        + teacher_cost(idle_count_with(busy, slot))
-      if cost <= cost_limit { @finish(at, slot, busy, cost) }
-      return
-    }
-
-    diary = @packed.teachers[teacher]
-    word_at = @packed.bookings[at].word
-    occupant = diary.bookings[slot]
-    trail[link] = Undo {
-      word_at,
-      word: @packed.words[word_at],
-      teacher,
-      taken: diary.taken,
-      slot,
-      booking: occupant,
-    }
-
-    link += 1
-    @place(at, slot, busy)
-    if busy & only(slot) != 0 {
-      rest += family_cost(idle_count_with(view.others, slot))
-      (at, was) = (occupant, slot)
-      view = @packed.view(board, at)
-      rest -= family_cost(idle_count_with(view.others, was))
+    if hand.busy & only(slot) != 0 {
+      trail[link] = @displace_at_teacher(board, edit hand, slot)
+    } else if hand.view.clear & only(slot) == 0 {
+      trail[link] = @displace_in_family(board, edit hand, slot)
+      least_teacher_cost = teacher_cost(idle_count(hand.busy) - 1)
     } else {
-      rest += teacher_cost(idle_count_with(busy, slot))
-      at = @packed.family_blocker(board, at, slot)
-      was = @packed.slot_of(@packed.bookings[at])
-      teacher = @packed.bookings[at].teacher
-      busy = @packed.teachers[teacher].taken & ~only(was)
-      view = @packed.view(board, at)
-      rest -= teacher_cost(idle_count_with(busy, was))
-      least_teacher_cost = teacher_cost(idle_count(busy) - 1)
+      if @settle(hand, slot, cost_limit) { return link + 1 }
+      break
     }
+
+    // A displaced meeting tries its best open slot. That usually costs too much, which a bound
+    // shows without finding the slot.
+    link += 1
+    open = hand.open()
+    least_family_cost = family_cost(masks.least_idle_count(open, hand.view.others))
+    if hand.rest + least_teacher_cost + least_family_cost <= cost_limit and open != 0 {
+      best = masks.closest(open, if hand.view.others != 0 { hand.view.others } else { hand.busy })
+      if @settle(hand, best, cost_limit) { return link + 1 }
+    }
+
+    slots = hand.one_blocker()
   }
 
-  for undo in reverse trail[..link] {
-    @packed.words[undo.word_at] = undo.word
-    @packed.teachers[undo.teacher].taken = undo.taken
-    @packed.teachers[undo.teacher].bookings[undo.slot] = undo.booking
-  }
+  for undo in reverse trail[..link] { @packed.take_back(undo) }
+  link + 1
 }
 
-inline fn Search.place(edit self, at: u32, slot: Slot, busy: Slots) {
-  booking = @packed.bookings[at]
-  edit word = @packed.words[booking.word]
-  word = lanes.filled(lanes.vacated(word, booking.lane), booking.lane, slot)
-  edit diary = @packed.teachers[booking.teacher]
-  diary.taken = busy | only(slot)
-  diary.bookings[slot] = at
+inline fn Search.pick_up(edit self, board: Board, id: Id) -> Hand {
+  was = @packed.slot_of(id)
+  teacher = @packed.teacher_of(id)
+  busy = @packed.teachers[teacher].taken & ~only(was)
+  var hand = Hand { id, was, view: @packed.view(board, id), teacher, busy, rest: @cost }
+  hand.rest -= hand.family_cost_in(was) + hand.teacher_cost_in(was)
+  hand
 }
 
-inline fn Search.finish(edit self, at: u32, slot: Slot, busy: Slots, cost: Int) {
-  @place(at, slot, busy)
+// Books the meeting, and picks up the one that its teacher had in the slot.
+inline fn Search.displace_at_teacher(edit self, board: Board, edit hand: Hand, slot: Slot) -> Undo {
+  undo = @packed.move(hand.id, hand.teacher, slot, hand.busy)
+  hand.rest += hand.family_cost_in(slot)
+  (hand.id, hand.was, hand.view) = (undo.occupant, slot, @packed.view(board, undo.occupant))
+  hand.rest -= hand.family_cost_in(slot)
+  undo
+}
+
+// Books the meeting, and picks up the one of its family's that was in the way.
+inline fn Search.displace_in_family(edit self, board: Board, edit hand: Hand, slot: Slot) -> Undo {
+  id = @packed.family_blocker(board, hand.id, slot)
+  was = @packed.slot_of(id)
+  undo = @packed.move(hand.id, hand.teacher, slot, hand.busy)
+  view = @packed.new_view(board, id, (hand.view.others & ~only(was)) | only(slot))
+  teacher = @packed.teacher_of(id)
+  busy = @packed.teachers[teacher].taken & ~only(was)
+  hand = Hand { id, was, view, teacher, busy, rest: hand.rest + hand.teacher_cost_in(slot) }
+  hand.rest -= hand.teacher_cost_in(was)
+  undo
+}
+
+// Ends the chain in an open slot, if that's within the cost.
+inline fn Search.settle(edit self, hand: Hand, slot: Slot, cost_limit: Int) -> Bool {
+  cost = hand.rest + hand.family_cost_in(slot) + hand.teacher_cost_in(slot)
+  if cost > cost_limit { return false }
+  _ = @packed.move(hand.id, hand.teacher, slot, hand.busy)
   @cost = cost
+  true
+}
+
+inline fn Hand.open(self) -> Slots { @view.clear & ~@busy & ~only(@was) }
+
+inline fn Hand.one_blocker(self) -> Slots {
+  ((@view.clear & @busy) | (@view.one_blocker & ~@busy)) & ~only(@was)
+}
+
+inline fn Hand.family_cost_in(self, slot: Slot) -> Int {
+  family_cost(idle_count_with(@view.others, slot))
+}
+
+inline fn Hand.teacher_cost_in(self, slot: Slot) -> Int {
+  teacher_cost(idle_count_with(@busy, slot))
 }
 
 // Narrows the slots to those in or near the stay, if there are any.
