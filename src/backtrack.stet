@@ -113,22 +113,46 @@ fn Search.take_slot(
 // family's, or from one that has more meetings, so a shortage is shared out. A trade that's no
 // fairer gives the next attempt a new start, which is no use if the teacher has no room.
 fn Search.trade(edit self, edit board: Board, request: Size, has_room: Bool) -> Size {
-  own_count = board.family_of(request).taken.count_ones()
   var untried = board.choices(request).one_blocker
   @steps += 1
-  while untried != 0 {
+  if @skip_if_no_trade(board, request, untried, has_room) { return request }
+  loop {
     @steps += 1
     slot = masks.any_of(untried, edit @rng)
     untried &= ~masks.only(slot)
     other = board.blocker(request, slot) else panic("the slot has a blocker")
-    lead = board.family_of(other).taken.count_ones() - own_count
-    is_neutral = lead == 1 or board.meetings[other].family == board.meetings[request].family
-    if lead >= 2 or (has_room and is_neutral) {
+    if gives_way(board, other, request, has_room) {
       _ = board.unbook(other)
       board.book(request, slot)
       return other
     }
   }
+}
 
-  request
+// Usually no slot has a trade, and then the order of trying them doesn't matter. This tries them
+// from the earliest, which is much quicker, and makes the draws that a random order would have.
+inline fn Search.skip_if_no_trade(
+  edit self,
+  board: Board,
+  request: Size,
+  slots: Slots,
+  has_room: Bool,
+) -> Bool {
+  var rng = @rng, untried = slots
+  while untried != 0 {
+    other = board.blocker(request, masks.earliest(untried)) else panic("the slot has a blocker")
+    if gives_way(board, other, request, has_room) { return false }
+    _ = rng.below(untried.count_ones())
+    untried &= untried - 1
+  }
+
+  @rng = rng
+  @steps += slots.count_ones()
+  true
+}
+
+inline fn gives_way(board: Board, other: Size, request: Size, has_room: Bool) -> Bool {
+  lead = board.family_of(other).taken.count_ones() - board.family_of(request).taken.count_ones()
+  lead >= 2
+    or (has_room and (lead == 1 or board.meetings[other].family == board.meetings[request].family))
 }

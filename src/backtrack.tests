@@ -1,6 +1,8 @@
+import ./evening { Evening }
 import ./first_pass
 import ./input
 import ./plain
+import ./plain_backtrack
 import ./samples
 
 // The search isn't sure to find the best timetable, so the seeds are fixed.
@@ -43,4 +45,32 @@ test "with no work allowed, nothing changes" (seed: u32) {
   var board = Board.new(samples.evening(seed, 8, 3, 12))
   book_more(edit board, 0)
   expect board.booked_count() == 0
+}
+
+fn expect_plain_timetable(evening: Evening, work: Int) {
+  var board = Board.new(evening)
+  first_pass.book_all(edit board)
+  var expected = copy board
+  book_more(edit board, work)
+  plain_backtrack.book_more(edit expected, work)
+  expect board.is_consistent() and board.timetable == expected.timetable
+}
+
+type SlotCount = Int where 1 <= it <= 64
+type People = Int where 1 <= it <= 30
+type Work = Int where 0 <= it <= 1000
+
+test "it gives the plain version's timetable" (
+  seed: u32,
+  slots: SlotCount,
+  people: People,
+  requests: u8,
+  work: Work,
+) {
+  expect_plain_timetable(samples.evening(seed, slots, people, requests), work)
+}
+
+test "it gives the plain version's timetable on overbooked evenings" {
+  (slots, people, requests) = each((6, 12, 100), (12, 8, 90), (64, 3, 120))
+  expect_plain_timetable(samples.evening(each(1, 2, 3), slots, people, requests), 10_000)
 }

@@ -163,7 +163,7 @@ pub fn Board.choices(self, request: Size) -> Choices {
 }
 
 // Returns a booked request that keeps this one out of the slot, or none if the slot is open.
-pub fn Board.blocker(self, request: Size, slot: Slot) -> Size? {
+pub inline fn Board.blocker(self, request: Size, slot: Slot) -> Size? {
   teacher = @teacher_of(request)
   if teacher.taken & only(slot) != 0 { return Size(teacher.requests[slot]) }
   family = @family_of(request)

@@ -1,5 +1,7 @@
 // Slow and obvious versions of the search, for the tests to compare it with. They work in minutes.
+import random
 import ./evening { Evening, Slot }
+import ./masks { Slots }
 
 // Lists the booked requests that keep this one out of the slot.
 pub fn blockers(evening: Evening, timetable: [Slot?], request: Int, slot: Int) -> List<Int> {
@@ -47,4 +49,11 @@ pub fn all_timetables(evening: Evening) -> List<List<Slot?>> {
   }
 
   found
+}
+
+// Picks one of the slots, each as likely as the others.
+pub fn any_of(slots: Slots, edit rng: random.Rng) -> Slot {
+  var left = slots
+  for _ in 0..rng.below(slots.count_ones()) { left &= left - 1 }
+  masks.earliest(left)
 }

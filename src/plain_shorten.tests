@@ -4,6 +4,7 @@ import random
 import ./board { Board }
 import ./evening { Slot }
 import ./masks { Slots }
+import ./plain
 
 const longest_chain = 6
 
@@ -75,7 +76,7 @@ fn Search.move(edit self, edit board: Board, first: Size, cost_limit: Int) -> Bo
     open = if link == 0 { choices.open } else { 0 }
     slots = (open | choices.one_blocker) & ~masks.only(was)
     if slots == 0 { return false }
-    slot = any_of(nearby(slots, board.family_of(request).taken), edit @rng)
+    slot = plain.any_of(nearby(slots, board.family_of(request).taken), edit @rng)
     displaced = board.blocker(request, slot) else {
       @book(edit board, request, slot)
       return @cost <= cost_limit
@@ -111,10 +112,4 @@ fn Search.unbook(edit self, edit board: Board, request: Size) -> Slot {
   was = board.unbook(request)
   @cost += cost_around(board, request)
   was
-}
-
-fn any_of(slots: Slots, edit rng: random.Rng) -> Slot {
-  var left = slots
-  for _ in 0..rng.below(slots.count_ones()) { left &= left - 1 }
-  masks.earliest(left)
 }

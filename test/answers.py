@@ -50,6 +50,7 @@ def school(seed, families=900, teachers=140, buildings=4, slots=48, asks=(4, 8),
 SCHOOLS = {
     "secondary": (school(1), "ce89ed849cb69541"),
     "secondary-2": (school(2), "a7467fe9fe49563f"),
+    "long-search": (school(17), "90435bfd7efaa391"),
     "tiny": (school(3, families=6, teachers=9, buildings=2, slots=24), "20c5f8efdbcc73de"),
     "twins": (school(4, families=60, teachers=12, has_twins=True, surname="Öz 李"), "7c7aad4df05eedf2"),
     "many-asks": (school(5, families=20, teachers=90, slots=64, asks=(1, 70)), "50aa0a1eaf6db368"),
