@@ -18,8 +18,8 @@ table Kind | form: Str {
   request  | "request, FAMILY, TEACHER[, TEACHER...]"
 }
 
-// The cells are those after the kind, without the empty ones.
-type Row { line: Int, kind: Kind, cells: List<Text> }
+// A row's cells take many times the room of its text, so they're only made when it's used.
+type Row { line: Int, kind: Kind, source: Str }
 
 // Numbers the names of one kind of thing, whatever their case.
 type Names { noun: Text, numbers: Map<Text, Size> = Map() }
@@ -33,15 +33,17 @@ pub fn parse(text: Str) -> Evening {
   var family_names = Names { noun: "family" }, families = List<Family>()
   for row in rows {
     if row.kind is :teacher {
-      [name, place, ..] = row.cells else fail row.wrong_form()
+      cells = row.cells()
+      [name, place, ..] = cells else fail row.wrong_form()
       teacher_names.declare(row, name)
       if building_names.add(place) { buildings.push(place) }
       building = building_names.find(row, place)
-      teachers.push(Teacher { name, building, available: row.availability(row.cells[2..]) })
+      teachers.push(Teacher { name, building, available: row.availability(cells[2..]) })
     } else if row.kind is :family {
-      [name, ..] = row.cells else fail row.wrong_form()
+      cells = row.cells()
+      [name, ..] = cells else fail row.wrong_form()
       family_names.declare(row, name)
-      families.push(Family { name, available: row.availability(row.cells[1..]) })
+      families.push(Family { name, available: row.availability(cells[1..]) })
     }
   }
 
@@ -55,7 +57,7 @@ fn read_rows(text: Str) -> List<Row> {
   for index, source in text.trim_prefix("\u{feff}").lines() {
     line = index + 1
     if source.trim().starts_with("#") { continue }
-    cells = read_cells(source) catch e { fail Mistake { line, message: "{e.kind.message()}" } }
+    cells = read_cells(line, source)
     word = cells.first() else continue
     if word.starts_with("#") { continue }  // A spreadsheet may have put a comment in quotes.
     kind = Kind.from_name(word.lower_ascii()) else {
@@ -63,29 +65,39 @@ fn read_rows(text: Str) -> List<Row> {
       fail Mistake { line, message: "\"{word}\" isn't a kind of row. The kinds are {kinds}" }
     }
 
-    rows.push(Row { line, kind, cells: copy cells[1..] })
+    rows.push(Row { line, kind, source })
   }
 
   rows
 }
 
 // A spreadsheet pads its shorter rows with empty cells, so those are dropped.
-fn read_cells(line: Str) -> List<Text> {
-  strict = csv.repair(line, ',', csv.Leniency { trim_around_quotes: true })
+fn read_cells(line: Int, source: Str) -> List<Text> {
   var cells = List<Text>()
-  for row in csv.rows(strict, ',') {
-    for cell in row {
-      trimmed = unicode.trim(cell)
-      if not trimmed.is_empty() { cells.push(trimmed) }
-    }
+  each_cell(source, cell => {
+    trimmed = unicode.trim(cell)
+    if not trimmed.is_empty() { cells.push(trimmed) }
+  }) catch e {
+    fail Mistake { line, message: "{e.kind.message()}" }
   }
 
   cells
 }
 
+inline fn each_cell(source: Str, visit: fn(Str)) {
+  if source.has('"') or source.has('\r') or source.starts_with("\u{feff}") {
+    strict = csv.repair(source, ',', csv.Leniency { trim_around_quotes: true })
+    for row in csv.rows(strict, ',') {
+      for cell in row { visit(cell) }
+    }
+  } else {
+    for cell in source.split(',') { visit(cell) }  // Nothing else means anything to CSV.
+  }
+}
+
 fn read_grid(rows: [Row]) -> Grid {
   evening_row = only_row(rows, :evening) else fail missing_row(:evening)
-  [hours] = evening_row.cells else fail evening_row.wrong_form()
+  [hours] = evening_row.cells() else fail evening_row.wrong_form()
   period = evening_row.period(hours)
 
   slot_row = only_row(rows, :slot) else fail missing_row(:slot)
@@ -120,7 +132,7 @@ fn read_walks(rows: [Row], names: Names, buildings: [Text]) -> List<List<Minutes
   var given = Map<(Int, Int), Minutes>()
   for row in rows {
     if row.kind is not :walk { continue }
-    [origin, destination, minutes] = row.cells else fail row.wrong_form()
+    [origin, destination, minutes] = row.cells() else fail row.wrong_form()
     route: (Int, Int) = (names.find(row, origin), names.find(row, destination))
     if given.has(route) {
       fail row.mistake("there's already a walk from {origin} to {destination}")
@@ -151,14 +163,22 @@ fn read_requests(rows: [Row], families: Names, teachers: Names) -> List<Request>
   var requests = List<Request>()
   for row in rows {
     if row.kind is not :request { continue }
-    if row.cells.size < 2 { fail row.wrong_form() }
-    family = families.find(row, row.cells[0])
-    for name in row.cells[1..] {
+    cells = row.cells()
+    if cells.size < 2 { fail row.wrong_form() }
+    family = families.find(row, cells[0])
+    for name in cells[1..] {
       requests.push(Request { family, teacher: teachers.find(row, name) })
     }
   }
 
   requests
+}
+
+// Returns the cells after the kind.
+fn Row.cells(self) -> List<Text> {
+  var cells = read_cells(@line, @source)
+  _ = cells.remove(0)
+  cells
 }
 
 fn Row.mistake(self, message: Str) -> Mistake { Mistake { line: @line, message } }
@@ -172,7 +192,7 @@ fn Row.minutes(self, cell: Str) -> Minutes {
 
 // Reads the length of a slot or of a meeting.
 fn Row.length(self) -> Minutes {
-  [cell] = @cells else fail @wrong_form()
+  [cell] = @cells() else fail @wrong_form()
   minutes = @minutes(cell)
   if minutes == 0 {
     fail @mistake("a {@kind.name} has to last at least a minute")

@@ -4,6 +4,7 @@
 import cli
 import io
 import system
+import ./evening { Evening }
 import ./input { Mistake }
 import ./report
 import ./schedule
@@ -25,16 +26,18 @@ table Exit     | code: u8 {
 
 type Failure { exit: Exit, message: Text }
 
-fn run(options: Options) {
+// The file's text is let go on return, before the search needs its memory.
+fn read_evening(options: Options) -> Evening {
   bytes = io.reader_or_stdin(options.file?.path()).read_all() catch e {
     fail Failure { exit: :read_failed, message: "{e}" }
   }
 
   text = bytes.utf8() else fail Failure { exit: :mistake, message: "the file isn't saved as UTF-8" }
-  evening = input.parse(text) catch mistake {
-    fail Failure { exit: :mistake, message: describe(mistake) }
-  }
+  input.parse(text) catch mistake { fail Failure { exit: :mistake, message: describe(mistake) } }
+}
 
+fn run(options: Options) {
+  evening = read_evening(options)
   timetable = schedule.timetable_for(evening, options.work else schedule.usual_work(evening))
   io.with_stdout(add => add(report.text(evening, timetable))) catch e {
     fail Failure { exit: :write_failed, message: "the output is incomplete: {e.text()}" }
