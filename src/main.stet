@@ -39,7 +39,7 @@ fn read_evening(options: Options) -> Evening {
 fn run(options: Options) {
   evening = read_evening(options)
   timetable = schedule.timetable_for(evening, options.work else schedule.usual_work(evening))
-  io.with_stdout(add => add(report.text(evening, timetable))) catch e {
+  io.with_stdout(add => report.write(evening, timetable, piece => add(piece))) catch e {
     fail Failure { exit: :write_failed, message: "the output is incomplete: {e.text()}" }
   }
 }

@@ -15,6 +15,12 @@ const school = """
   request, Clark, Mr Müller, Ms Oak
   """
 
+fn text(evening: Evening, timetable: [Slot?]) -> Text {
+  var out = ""
+  write(evening, timetable, piece => out.add(piece))
+  out
+}
+
 test "it lists each request as booked, or as unplaced with the reason" {
   expect text(input.parse(school), [3, 0, none, none, none, 1]) == """
     FAMILIES
