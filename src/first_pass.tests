@@ -1,4 +1,5 @@
 import ./input
+import ./plain_first_pass
 import ./samples
 
 test "the request with the fewest slots chooses first" {
@@ -23,4 +24,20 @@ test "a request is given up only when no slot is open to it" (seed: u32) {
   for request, entry in board.timetable {
     expect entry is not none or board.choices(request).open == 0
   }
+}
+
+type SlotCount = Int where 1 <= it <= 64
+type People = Int where 1 <= it <= 30
+
+test "it gives the plain version's timetable" (
+  seed: u32,
+  slots: SlotCount,
+  people: People,
+  requests: u8,
+) {
+  var board = Board.new(samples.evening(seed, slots, people, requests))
+  var expected = copy board
+  book_all(edit board)
+  plain_first_pass.book_all(edit expected)
+  expect board.timetable == expected.timetable
 }

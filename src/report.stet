@@ -1,78 +1,72 @@
 // Writes out a timetable for the office to read.
 import printf
 import unicode
-import ./evening { Evening, Request, Slot, Teacher, max_slots }
+import ./evening { Evening, Request, Slot }
+import ./groups { Groups }
 import ./masks { Slots }
 import ./times { Period }
 
-// A booked request.
-data Entry { request: u32, slot: u8 where it < max_slots }
-
-// Everyone's entries by time, in one list. Each person's end where the next one's start.
-type Diaries { entries: List<Entry>, starts: List<u32> }
+data Entry { time: Period, slot: Slot, family: Size, teacher: Size }
 
 // What a family does on the way to a meeting from the one before, in minutes.
 data Gap { walk: Int, wait: Int }
 
 // Passes the report to `add` a piece at a time, so that it's never all in memory.
 pub fn write<E>(evening: Evening, timetable: [Slot?], add: fn(Str) fails E) {
-  by_family = Diaries.of(evening, timetable, evening.families.size, request => request.family)
-  by_teacher = Diaries.of(evening, timetable, evening.teachers.size, request => request.teacher)
+  by_family = booked_by(evening, timetable, evening.families.size, request => request.family)
+  by_teacher = booked_by(evening, timetable, evening.teachers.size, request => request.teacher)
 
   add("FAMILIES\n\n")
   for at, family in evening.families {
-    add(section(family.name, family_rows(evening, by_family.of_person(at))))
+    add(
+      section(family.name, family_rows(evening, diary(evening, timetable, by_family.members(at))))
+    )
   }
 
   add("TEACHERS\n\n")
   for at, teacher in evening.teachers {
     heading = "{teacher.name} ({evening.buildings[teacher.building]})"
-    add(section(heading, teacher_rows(evening, by_teacher.of_person(at))))
+    add(section(heading, teacher_rows(evening, diary(evening, timetable, by_teacher.members(at)))))
   }
 
-  booked = by_family.entries.size
+  booked = timetable.count(entry => entry is not none)
   if booked < timetable.size {
     add(section("UNPLACED", unplaced_rows(evening, timetable, by_teacher)))
   }
 
   add("Booked {booked.with_commas()} of {timetable.size.with_noun("request")}.\n")
-  add(waiting_summary(evening, by_family))
+  add(waiting_summary(evening, timetable, by_family))
 }
 
-fn Diaries.of(
+// Groups the booked requests by one of their two people.
+fn booked_by(
   evening: Evening,
   timetable: [Slot?],
   people: Size,
   person: fn(Request) -> Size,
-) -> Diaries {
-  var starts = List.filled(people + 1, u32(0))
-  for at, request in evening.requests {
-    if timetable[at] is not none { starts[person(request)] += 1 }
-  }
-
-  // Each start begins at its person's end, and moves back as their entries are put in.
-  for at in 0..people { starts[at + 1] += starts[at] }
-  var entries = List.filled(starts[people], Entry { request: 0, slot: 0 })
-  for at, request in reverse evening.requests {
-    slot = timetable[at] else continue
-    edit start = starts[person(request)]
-    start -= 1
-    entries[start] = Entry { request: u32(at), slot: u8(slot) }
-  }
-
-  for at in 0..people {
-    entries[starts[at]..starts[at + 1]].sort_by(entry => entry.slot)
-  }
-
-  Diaries { entries, starts }
+) -> Groups {
+  Groups.of(timetable.size, people, at => if timetable[at] is none {
+    none
+  } else {
+    person(evening.requests[at])
+  })
 }
 
-fn Diaries.of_person(self, at: Size) -> [Entry] { @entries[@starts[at]..@starts[at + 1]] }
+// Lists one person's booked requests by time.
+fn diary(evening: Evening, timetable: [Slot?], booked: [u32]) -> List<Entry> {
+  var entries = booked.map(at => {
+    slot = timetable[at] else panic("the request is booked")
+    request = evening.requests[at]
+    Entry {
+      time: evening.grid.meeting(slot),
+      slot,
+      family: request.family,
+      teacher: request.teacher,
+    }
+  })
 
-fn Entry.time(self, evening: Evening) -> Period { evening.grid.meeting(@slot) }
-
-fn Entry.teacher(self, evening: Evening) -> read Teacher {
-  evening.teachers[evening.requests[@request].teacher]
+  entries.sort_by(entry => entry.slot)
+  entries
 }
 
 fn section(heading: Str, rows: [List<Text>]) -> Text {
@@ -86,12 +80,8 @@ fn section(heading: Str, rows: [List<Text>]) -> Text {
 fn family_rows(evening: Evening, entries: [Entry]) -> List<List<Text>> {
   var rows = List<List<Text>>()
   for at, entry in entries {
-    teacher = entry.teacher(evening)
-    var row: List<Text> = [
-      entry.time(evening).text(),
-      teacher.name,
-      evening.buildings[teacher.building],
-    ]
+    teacher = evening.teachers[entry.teacher]
+    var row: List<Text> = [entry.time.text(), teacher.name, evening.buildings[teacher.building]]
     walk = if at == 0 { 0 } else { gap(evening, entries[at - 1], entry).walk }
     if walk > 0 { row.push("after a {walk}-minute walk") }
     rows.push(row)
@@ -101,18 +91,16 @@ fn family_rows(evening: Evening, entries: [Entry]) -> List<List<Text>> {
 }
 
 fn teacher_rows(evening: Evening, entries: [Entry]) -> List<List<Text>> {
-  entries.map(entry => [
-    entry.time(evening).text(),
-    evening.families[evening.requests[entry.request].family].name,
-  ])
+  entries.map(entry => [entry.time.text(), evening.families[entry.family].name])
 }
 
 fn gap(evening: Evening, first: Entry, second: Entry) -> Gap {
-  walk = evening.walks[first.teacher(evening).building][second.teacher(evening).building]
-  Gap { walk, wait: second.time(evening).start - first.time(evening).end - walk }
+  origin = evening.teachers[first.teacher].building
+  walk = evening.walks[origin][evening.teachers[second.teacher].building]
+  Gap { walk, wait: second.time.start - first.time.end - walk }
 }
 
-fn unplaced_rows(evening: Evening, timetable: [Slot?], by_teacher: Diaries) -> List<List<Text>> {
+fn unplaced_rows(evening: Evening, timetable: [Slot?], by_teacher: Groups) -> List<List<Text>> {
   var rows = List<List<Text>>()
   for at, request in evening.requests {
     if timetable[at] is not none { continue }
@@ -120,29 +108,33 @@ fn unplaced_rows(evening: Evening, timetable: [Slot?], by_teacher: Diaries) -> L
     teacher = evening.teachers[request.teacher]
     shared = masks.available(evening.grid, family.available)
       & masks.available(evening.grid, teacher.available)
-    rows.push([family.name, teacher.name, reason(shared, by_teacher.of_person(request.teacher))])
+    var taken: Slots = 0
+    for other in by_teacher.members(request.teacher) {
+      taken |= masks.only(timetable[other] else panic("the request is booked"))
+    }
+
+    rows.push([family.name, teacher.name, reason(shared, taken)])
   }
 
   rows
 }
 
-// Says why a request is unplaced, given the slots when both people can come.
-fn reason(shared: Slots, teacher_entries: [Entry]) -> Str {
-  var free = shared
-  for entry in teacher_entries { free &= ~masks.only(entry.slot) }
+// Says why a request is unplaced, given the slots when both people can come, and those that the
+// teacher has taken.
+fn reason(shared: Slots, taken: Slots) -> Str {
   if shared == 0 {
     "they have no slot in common"
-  } else if free == 0 {
+  } else if shared & ~taken == 0 {
     "the teacher is booked whenever the family can come"
   } else {
     "the teacher's free slots clash with the family's meetings or walks"
   }
 }
 
-fn waiting_summary(evening: Evening, by_family: Diaries) -> Text {
+fn waiting_summary(evening: Evening, timetable: [Slot?], by_family: Groups) -> Text {
   var total = 0, longest = 0
   for family in 0..evening.families.size {
-    entries = by_family.of_person(family)
+    entries = diary(evening, timetable, by_family.members(family))
     var own = 0
     for at in 1..entries.size { own += gap(evening, entries[at - 1], entries[at]).wait }
     total += own
