@@ -76,7 +76,8 @@ fn Search.place(edit self, edit board: Board, request: Size, chain_left: Int) ->
     slot = masks.any_of(candidates, edit @rng)
     untried &= ~masks.only(slot)
     mark = board.mark()
-    if @take_slot(edit board, request, slot, chain_left) { return true }
+    has_two_blockers = choices.two_blockers & masks.only(slot) != 0
+    if @take_slot(edit board, request, slot, has_two_blockers, chain_left) { return true }
     board.undo_to(mark)
   }
 
@@ -84,29 +85,30 @@ fn Search.place(edit self, edit board: Board, request: Size, chain_left: Int) ->
 }
 
 // The slot has one or two blockers. If this returns false, the caller has to undo what it did.
-fn Search.take_slot(
+inline fn Search.take_slot(
   edit self,
   edit board: Board,
   request: Size,
   slot: Slot,
+  has_two_blockers: Bool,
   chain_left: Int,
 ) -> Bool {
   @steps += 1
-  var displaced: [Size; 2] = [0; 2], count = 0
-  while board.blocker(request, slot) is some(other) {
-    if @disturbed_in[other] == @attempt { return false }
-    _ = board.unbook(other)
-    displaced[count] = other
-    count += 1
-  }
+  first = board.blocker(request, slot) else panic("the slot has a blocker")
+  if @disturbed_in[first] == @attempt { return false }
+  second = if has_two_blockers { board.second_blocker(request, slot, first) } else { none }
+  if second is some(other) and @disturbed_in[other] == @attempt { return false }
 
+  @displace(edit board, first)
+  if second is some(other) { @displace(edit board, other) }
   board.book(request, slot)
-  for other in displaced[..count] { @disturbed_in[other] = @attempt }
-  for other in displaced[..count] {
-    if not @place(edit board, other, chain_left - count) { return false }
-  }
+  last = second else return @place(edit board, first, chain_left - 1)
+  @place(edit board, first, chain_left - 2) and @place(edit board, last, chain_left - 2)
+}
 
-  true
+inline fn Search.displace(edit self, edit board: Board, request: Size) {
+  _ = board.unbook(request)
+  @disturbed_in[request] = @attempt
 }
 
 // Books the request in place of another, and returns whichever is left out. The other is the same

@@ -21,6 +21,7 @@ pub type Board {
   pub readonly families: List<Diary>,
   building_count: Size,
   clashes: List<Clash>,  // There's one for each pair of buildings.
+  widest_clash: Clash,   // Meetings that are further apart than this can't clash.
   trail: List<Change> = [],
 }
 
@@ -35,10 +36,11 @@ pub fn Board.new(evening: Evening) -> Board {
     available: teacher_slots[request.teacher] & family_slots[request.family],
   })
 
-  var clashes = List<Clash>()
+  var clashes = List<Clash>(), longest_walk = 0
   for booked, onward in evening.walks {
     for other, outward in onward {
       clashes.push(Clash.of(grid, evening.walks[other][booked], outward))
+      longest_walk = max(longest_walk, outward)
     }
   }
 
@@ -49,6 +51,7 @@ pub fn Board.new(evening: Evening) -> Board {
     families: List.filled(evening.families.size, Diary {}),
     building_count: evening.buildings.size,
     clashes,
+    widest_clash: Clash.of(grid, longest_walk, longest_walk),
   }
 }
 
@@ -166,8 +169,19 @@ pub fn Board.choices(self, request: Size) -> Choices {
 pub inline fn Board.blocker(self, request: Size, slot: Slot) -> Size? {
   teacher = @teacher_of(request)
   if teacher.taken & only(slot) != 0 { return Size(teacher.requests[slot]) }
+  @family_blocker(request, slot, masks.every_slot)
+}
+
+// Returns the blocker that would be found next, if the first one were unbooked.
+pub inline fn Board.second_blocker(self, request: Size, slot: Slot, first: Size) -> Size? {
+  is_in_family = @meetings[first].family == @meetings[request].family
+  if not is_in_family { return @family_blocker(request, slot, masks.every_slot) }
+  @family_blocker(request, slot, ~only(@timetable[first] else panic("a blocker is booked")))
+}
+
+inline fn Board.family_blocker(self, request: Size, slot: Slot, among: Slots) -> Size? {
   family = @family_of(request)
-  var left = family.taken
+  var left = family.taken & among & @widest_clash.around(slot)
   while left != 0 {
     other = family.requests[earliest(left)]
     if @clash(other, request).around(earliest(left)) & only(slot) != 0 { return Size(other) }

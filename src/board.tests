@@ -35,6 +35,12 @@ test "the choices and the blockers match the plain version" (
     } else {
       blockers.is_empty()
     }
+
+    if board.blocker(request, slot) is some(first) {
+      var without = copy board
+      _ = without.unbook(first)
+      expect board.second_blocker(request, slot, first) == without.blocker(request, slot)
+    }
   })
 
   expect board.choices(request)
