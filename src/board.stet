@@ -1,9 +1,10 @@
 // A timetable that's being worked on. Every question about it is answered with a few words.
+import ./clashes { Clashes }
 import ./evening { Evening, Slot, max_slots }
 import ./masks { Clash, Slots, each_slot, earlier_than, earliest, later_than, latest, only }
 
 // What the search needs to know of a request. Both people can come in the `available` slots.
-pub data Meeting { family: Size, teacher: Size, building: Size, available: Slots }
+pub data Meeting { family: u32, teacher: u32, building: u32, available: Slots }
 
 // One person's evening. `requests` means something only in the slots that are taken.
 pub data Diary { taken: Slots = 0, requests: [u32; max_slots] = [0; max_slots] }
@@ -19,9 +20,7 @@ pub type Board {
   pub readonly timetable: List<Slot?>,
   pub readonly teachers: List<Diary>,
   pub readonly families: List<Diary>,
-  building_count: Size,
-  clashes: List<Clash>,  // There's one for each pair of buildings.
-  widest_clash: Clash,   // Meetings that are further apart than this can't clash.
+  clashes: Clashes,
   trail: List<Change> = [],
 }
 
@@ -30,28 +29,18 @@ pub fn Board.new(evening: Evening) -> Board {
   teacher_slots = evening.teachers.map(teacher => masks.available(grid, teacher.available))
   family_slots = evening.families.map(family => masks.available(grid, family.available))
   meetings = evening.requests.map(request => Meeting {
-    family: request.family,
-    teacher: request.teacher,
-    building: evening.teachers[request.teacher].building,
+    family: u32(request.family),
+    teacher: u32(request.teacher),
+    building: u32(evening.teachers[request.teacher].building),
     available: teacher_slots[request.teacher] & family_slots[request.family],
   })
-
-  var clashes = List<Clash>(), longest_walk = 0
-  for booked, onward in evening.walks {
-    for other, outward in onward {
-      clashes.push(Clash.of(grid, evening.walks[other][booked], outward))
-      longest_walk = max(longest_walk, outward)
-    }
-  }
 
   Board {
     meetings,
     timetable: List<Slot?>.filled(meetings.size, none),
     teachers: List.filled(evening.teachers.size, Diary {}),
     families: List.filled(evening.families.size, Diary {}),
-    building_count: evening.buildings.size,
-    clashes,
-    widest_clash: Clash.of(grid, longest_walk, longest_walk),
+    clashes: Clashes.of(evening),
   }
 }
 
@@ -85,12 +74,7 @@ fn Diary.has(self, request: Size, slot: Slot) -> Bool {
 
 // Says what one of a family's requests rules out for another, once it's booked.
 pub inline fn Board.clash(self, booked: Size, other: Size) -> Clash {
-  @clash_between(@meetings[booked].building, @meetings[other].building)
-}
-
-// The same, by their buildings.
-pub inline fn Board.clash_between(self, booked: Size, other: Size) -> Clash {
-  @clashes[booked * @building_count + other]
+  @clashes.between(@meetings[booked].building, @meetings[other].building)
 }
 
 pub fn Board.book(edit self, request: Size, slot: Slot) {
@@ -116,6 +100,19 @@ pub fn Board.undo_to(edit self, mark: Size) {
 
 // Makes the changes so far final, so that no earlier mark can be used.
 pub fn Board.commit(edit self) { @trail.clear() }
+
+// Lets `move` change the timetable's slots directly, which can't be undone. The diaries are made
+// again afterward, so that it has their memory meanwhile.
+pub fn Board.rearrange(edit self, move: fn([Meeting], Clashes, edit [Slot?])) {
+  (teacher_count, family_count) = (@teachers.size, @families.size)
+  (@teachers, @families, @trail) = ([], [], [])
+  move(@meetings, @clashes, edit @timetable)
+  @teachers = List.filled(teacher_count, Diary {})
+  @families = List.filled(family_count, Diary {})
+  for request in 0..@timetable.size {
+    if @timetable[request].take() is some(slot) { @enter(request, slot) }
+  }
+}
 
 inline fn Board.enter(edit self, request: Size, slot: Slot) {
   require @timetable[request] is none
@@ -181,7 +178,7 @@ pub inline fn Board.second_blocker(self, request: Size, slot: Slot, first: Size)
 
 inline fn Board.family_blocker(self, request: Size, slot: Slot, among: Slots) -> Size? {
   family = @family_of(request)
-  var left = family.taken & among & @widest_clash.around(slot)
+  var left = family.taken & among & @clashes.widest.around(slot)
   while left != 0 {
     other = family.requests[earliest(left)]
     if @clash(other, request).around(earliest(left)) & only(slot) != 0 { return Size(other) }

@@ -1,7 +1,8 @@
 // The booked meetings, packed so that moving one and taking that back are a few stores. A family's
 // slots are the lanes of its words, and a booking is known by its lane.
 import hint
-import ./board { Board }
+import ./board { Meeting }
+import ./clashes { Clashes }
 import ./evening { Slot, max_slots }
 import ./lanes { Lane, Reach, Word }
 import ./masks { Slots, only }
@@ -51,35 +52,44 @@ pub type Packed {
   bookings: List<Booking>,
   words: List<Word>,
   families: List<Family>,  // There's an entry for each word.
+  clashes: Clashes,
 }
 
-pub fn Packed.of(board: Board) -> Packed {
+pub fn Packed.of(meetings: [Meeting], take clashes: Clashes, timetable: [Slot?]) -> Packed {
+  var counts = List<u8>(), teacher_count = 0
+  for request, meeting in meetings {
+    if timetable[request] is none { continue }
+    counts.grow_to(meeting.family + 1, 0)
+    counts[meeting.family] += 1
+    teacher_count = max(teacher_count, meeting.teacher + 1)
+  }
+
   var families = List<Family>(), next_ids = List<Id>()
-  for diary in board.families {
-    count = diary.taken.count_ones()
-    family = Family { first: Id(families.size * lanes.count), count: u8(count), has_reach: false }
+  for count in counts {
+    family = Family { first: Id(families.size * lanes.count), count, has_reach: false }
     next_ids.push(family.first)
     families.grow_by(count.ceil_div(lanes.count), family)
   }
 
   var packed = Packed {
     in_order: [],
-    teachers: List.filled(board.teachers.size, Diary {}),
+    teachers: List.filled(teacher_count, Diary {}),
     bookings: List.filled(families.size * lanes.count, Booking {}),
     words: List.filled(families.size, lanes.empty),
     families,
+    clashes,
   }
 
-  for request, meeting in board.meetings {
-    slot = board.timetable[request] else continue
+  for request, meeting in meetings {
+    slot = timetable[request] else continue
     id = next_ids[meeting.family]
     next_ids[meeting.family] += 1
-    teacher = u32(meeting.teacher)
+    teacher = meeting.teacher
     packed.in_order.push(id)
     packed.bookings[id] = Booking {
       available: meeting.available,
       teacher,
-      building: u32(meeting.building),
+      building: meeting.building,
     }
 
     _ = packed.move(id, teacher, slot, packed.teachers[teacher].taken)
@@ -87,20 +97,23 @@ pub fn Packed.of(board: Board) -> Packed {
 
   for edit family in packed.families {
     family.has_reach = family.count <= lanes.count
-      and set_reaches(board, edit packed.bookings[family.first..family.first + family.count])
+      and set_reaches(
+        packed.clashes,
+        edit packed.bookings[family.first..family.first + family.count],
+      )
   }
 
   packed
 }
 
 // Returns false if two of the bookings have the same teacher.
-fn set_reaches(board: Board, edit family: [Booking]) -> Bool {
+fn set_reaches(clashes: Clashes, edit family: [Booking]) -> Bool {
   for at in 0..family.size {
     var reach = Reach {}
     for lane, other in family {
       if lane == at { continue }
       if other.teacher == family[at].teacher { return false }
-      reach.add(lane, board.clash_between(other.building, family[at].building))
+      reach.add(lane, clashes.between(other.building, family[at].building))
     }
 
     family[at].reach = reach
@@ -109,16 +122,14 @@ fn set_reaches(board: Board, edit family: [Booking]) -> Bool {
   true
 }
 
-// Moves the board's meetings to where they are here.
-pub fn Packed.copy_to(self, edit board: Board) {
-  var booked = List<Size>()
-  for request, entry in board.timetable {
-    if entry is not none { booked.push(request) }
+// Gives the timetable's booked requests the slots that they have here.
+pub fn Packed.copy_to(self, edit timetable: [Slot?]) {
+  var count = 0
+  for edit entry in timetable {
+    if entry is none { continue }
+    entry = @slot_of(@in_order[count])
+    count += 1
   }
-
-  for request in booked { _ = board.unbook(request) }
-  for at, request in booked { board.book(request, @slot_of(@in_order[at])) }
-  board.commit()
 }
 
 // Lists the slots that each family has.
@@ -159,10 +170,10 @@ pub inline fn Packed.take_back(edit self, undo: Undo) {
 }
 
 // Most moves are taken back, so the booking's last view is usually still right.
-pub inline fn Packed.view(edit self, board: Board, id: Id) -> View {
+pub inline fn Packed.view(edit self, id: Id) -> View {
   word = @other_lanes(id)
   if word == @bookings[id].viewed { return @bookings[id].view }
-  view = @new_view(board, id, lanes.taken(word))
+  view = @new_view(id, lanes.taken(word))
   if @families[word_of(id)].count <= lanes.count {
     (@bookings[id].viewed, @bookings[id].view) = (word, view)
   }
@@ -171,8 +182,8 @@ pub inline fn Packed.view(edit self, board: Board, id: Id) -> View {
 }
 
 // Works a view out without keeping it. `in_word` has the slots of the word's other lanes.
-pub inline fn Packed.new_view(self, board: Board, id: Id, in_word: Slots) -> View {
-  if not @families[word_of(id)].has_reach { return @view_one_by_one(board, id) }
+pub inline fn Packed.new_view(self, id: Id, in_word: Slots) -> View {
+  if not @families[word_of(id)].has_reach { return @view_one_by_one(id) }
   (once, twice) = @bookings[id].reach.rule_out(@other_lanes(id))
   View.of(@bookings[id].available, once, twice, in_word)
 }
@@ -181,7 +192,7 @@ inline fn View.of(available: Slots, once: Slots, twice: Slots, others: Slots) ->
   View { clear: available & ~once, one_blocker: available & once & ~twice, others }
 }
 
-simd fn Packed.view_one_by_one(self, board: Board, id: Id) -> View {
+simd fn Packed.view_one_by_one(self, id: Id) -> View {
   hint.no_inline()
   booking = @bookings[id]
   family = @families[word_of(id)]
@@ -190,7 +201,7 @@ simd fn Packed.view_one_by_one(self, board: Board, id: Id) -> View {
     if other_id == id { continue }
     other = @bookings[other_id]
     slot = @slot_of(Id(other_id))
-    var ruled_out = board.clash_between(other.building, booking.building).around(slot)
+    var ruled_out = @clashes.between(other.building, booking.building).around(slot)
     if other.teacher == booking.teacher { ruled_out &= ~only(slot) }  // The teacher's diary has it.
     twice |= once & ruled_out
     once |= ruled_out
@@ -201,16 +212,16 @@ simd fn Packed.view_one_by_one(self, board: Board, id: Id) -> View {
 }
 
 // Returns the booking of the same family that keeps this one out of the slot.
-pub inline fn Packed.family_blocker(self, board: Board, id: Id, slot: Slot) -> Id {
-  if not @families[word_of(id)].has_reach { return @family_blocker_one_by_one(board, id, slot) }
+pub inline fn Packed.family_blocker(self, id: Id, slot: Slot) -> Id {
+  if not @families[word_of(id)].has_reach { return @family_blocker_one_by_one(id, slot) }
   Id(word_of(id) * lanes.count + @bookings[id].reach.blocker(@other_lanes(id), slot))
 }
 
-simd fn Packed.family_blocker_one_by_one(self, board: Board, id: Id, slot: Slot) -> Id {
+simd fn Packed.family_blocker_one_by_one(self, id: Id, slot: Slot) -> Id {
   hint.no_inline()
   family = @families[word_of(id)]
   for other_id in family.first..family.first + family.count {
-    clash = board.clash_between(@bookings[other_id].building, @bookings[id].building)
+    clash = @clashes.between(@bookings[other_id].building, @bookings[id].building)
     if other_id != id and clash.around(@slot_of(Id(other_id))) & only(slot) != 0 {
       return Id(other_id)
     }

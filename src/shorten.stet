@@ -52,13 +52,15 @@ pub fn shorten_waits(edit board: Board, work: Int) {
   tested claim total_cost(board) <= total_cost(old board)
 
   cost_at_first = total_cost(board)
-  var search = Search { packed: Packed.of(board), cost: cost_at_first }
-  search.run(board, work)
-  if search.cost <= cost_at_first { search.packed.copy_to(edit board) }
+  board.rearrange((meetings, clashes, edit timetable) => {
+    var search = Search { packed: Packed.of(meetings, clashes, timetable), cost: cost_at_first }
+    search.run(work)
+    if search.cost <= cost_at_first { search.packed.copy_to(edit timetable) }
+  })
 }
 
 // `simd` is for the bit instructions that come with it.
-simd fn Search.run(edit self, board: Board, work: Int) {
+simd fn Search.run(edit self, work: Int) {
   var rng = random.new(2), trail = [Undo {}; longest_chain], steps = 0, turn = 0
   while steps < work and @cost > 0 {
     first = @packed.in_order[turn]
@@ -66,7 +68,7 @@ simd fn Search.run(edit self, board: Board, work: Int) {
     @packed.teachers.prefetch(@packed.teacher_of(@packed.in_order[turn]))
     tolerance = (work - steps) / (work / first_tolerance + 1)
     cost_limit = @cost + rng.below(tolerance + 1)
-    steps += @try_moving(board, first, cost_limit, edit rng, edit trail)
+    steps += @try_moving(first, cost_limit, edit rng, edit trail)
   }
 }
 
@@ -74,7 +76,6 @@ simd fn Search.run(edit self, board: Board, work: Int) {
 // are all booked again within the cost. Returns the number of meetings that it tried.
 inline fn Search.try_moving(
   edit self,
-  board: Board,
   first: Id,
   cost_limit: Int,
   edit rng: random.Rng,
@@ -82,7 +83,7 @@ inline fn Search.try_moving(
 ) -> Int {
   tested claim @cost - old @cost == packed_cost(@packed) - packed_cost(old @packed)
 
-  var hand = @pick_up(board, first), link = 0
+  var hand = @pick_up(first), link = 0
   var slots = hand.open() | hand.one_blocker()
   var least_teacher_cost = teacher_cost(idle_count(hand.busy) - 1)
   while slots != 0 {
@@ -91,9 +92,9 @@ inline fn Search.try_moving(
     // The draw is still made, or the later ones would change.
     if link == longest_chain - 1 { break }
     if hand.busy & only(slot) != 0 {
-      trail[link] = @displace_at_teacher(board, edit hand, slot)
+      trail[link] = @displace_at_teacher(edit hand, slot)
     } else if hand.view.clear & only(slot) == 0 {
-      trail[link] = @displace_in_family(board, edit hand, slot)
+      trail[link] = @displace_in_family(edit hand, slot)
       least_teacher_cost = teacher_cost(idle_count(hand.busy) - 1)
     } else {
       if @settle(hand, slot, cost_limit) { return link + 1 }
@@ -117,30 +118,30 @@ inline fn Search.try_moving(
   link + 1
 }
 
-inline fn Search.pick_up(edit self, board: Board, id: Id) -> Hand {
+inline fn Search.pick_up(edit self, id: Id) -> Hand {
   was = @packed.slot_of(id)
   teacher = @packed.teacher_of(id)
   busy = @packed.teachers[teacher].taken & ~only(was)
-  var hand = Hand { id, was, view: @packed.view(board, id), teacher, busy, rest: @cost }
+  var hand = Hand { id, was, view: @packed.view(id), teacher, busy, rest: @cost }
   hand.rest -= hand.family_cost_in(was) + hand.teacher_cost_in(was)
   hand
 }
 
 // Books the meeting, and picks up the one that its teacher had in the slot.
-inline fn Search.displace_at_teacher(edit self, board: Board, edit hand: Hand, slot: Slot) -> Undo {
+inline fn Search.displace_at_teacher(edit self, edit hand: Hand, slot: Slot) -> Undo {
   undo = @packed.move(hand.id, hand.teacher, slot, hand.busy)
   hand.rest += hand.family_cost_in(slot)
-  (hand.id, hand.was, hand.view) = (undo.occupant, slot, @packed.view(board, undo.occupant))
+  (hand.id, hand.was, hand.view) = (undo.occupant, slot, @packed.view(undo.occupant))
   hand.rest -= hand.family_cost_in(slot)
   undo
 }
 
 // Books the meeting, and picks up the one of its family's that was in the way.
-inline fn Search.displace_in_family(edit self, board: Board, edit hand: Hand, slot: Slot) -> Undo {
-  id = @packed.family_blocker(board, hand.id, slot)
+inline fn Search.displace_in_family(edit self, edit hand: Hand, slot: Slot) -> Undo {
+  id = @packed.family_blocker(hand.id, slot)
   was = @packed.slot_of(id)
   undo = @packed.move(hand.id, hand.teacher, slot, hand.busy)
-  view = @packed.new_view(board, id, (hand.view.others & ~only(was)) | only(slot))
+  view = @packed.new_view(id, (hand.view.others & ~only(was)) | only(slot))
   teacher = @packed.teacher_of(id)
   busy = @packed.teachers[teacher].taken & ~only(was)
   hand = Hand { id, was, view, teacher, busy, rest: hand.rest + hand.teacher_cost_in(slot) }
