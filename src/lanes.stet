@@ -1,5 +1,4 @@
 // Up to eight of a family's slots in one word, a byte each, so that they can be tested together.
-import arrays
 import ./evening { Slot }
 import ./masks { Clash, Slots }
 
@@ -36,11 +35,18 @@ pub fn Reach.add(edit self, lane: Lane, clash: Clash) {
 }
 
 // Entry n has the slots that are earlier than n - 64, which may be outside the evening.
-const earlier: [Slots; 256] = arrays.filled_by(n => {
+const earlier = by_byte(n => {
   if n <= 64 { 0 } else if n >= 128 { masks.every_slot } else { masks.earlier_than(n - 64) }
 })
 
-const single: [Slots; 256] = arrays.filled_by(n => if n < 64 { masks.only(n) } else { 0 })
+// Entry n has slot n, if there is one.
+const single = by_byte(n => if n < 64 { masks.only(n) } else { 0 })
+
+fn by_byte(entry: fn(Int) -> Slots) -> [Slots; 256] {
+  var entries = [Slots(0); 256]
+  for n in 0..256 { entries[n] = entry(n) }
+  entries
+}
 
 pub inline fn taken(word: Word) -> Slots {
   var slots: Slots = 0

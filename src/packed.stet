@@ -1,6 +1,5 @@
 // The booked meetings, packed so that moving one and taking that back are a few stores. A family's
 // slots are the lanes of its words, and a booking is known by its lane.
-import hint
 import ./board { Meeting }
 import ./clashes { Clashes }
 import ./evening { Slot, max_slots }
@@ -193,7 +192,6 @@ inline fn View.of(available: Slots, once: Slots, twice: Slots, others: Slots) ->
 }
 
 simd fn Packed.view_one_by_one(self, id: Id) -> View {
-  hint.no_inline()
   booking = @bookings[id]
   family = @families[word_of(id)]
   var once: Slots = 0, twice: Slots = 0, others: Slots = 0
@@ -218,7 +216,6 @@ pub inline fn Packed.family_blocker(self, id: Id, slot: Slot) -> Id {
 }
 
 simd fn Packed.family_blocker_one_by_one(self, id: Id, slot: Slot) -> Id {
-  hint.no_inline()
   family = @families[word_of(id)]
   for other_id in family.first..family.first + family.count {
     clash = @clashes.between(@bookings[other_id].building, @bookings[id].building)
