@@ -41,14 +41,17 @@ begin with `#`, are skipped. Put quotes around a name that has a comma.
 ## How it works
 | File in src/ | Its job |
 |-|-|
-| masks.stet, board.stet | A set of slots is one 64-bit word. A meeting's clashes, walks included, are two shifted masks. |
+| masks.stet, clashes.stet, board.stet | A set of slots is one 64-bit word. A meeting's clashes, walks included, are two shifted masks. |
 | first_pass.stet | Books the request with the fewest possible slots, shrinks the others' words, and repeats. |
 | backtrack.stet | Makes room for unplaced requests by moving others, and undoes each dead end. |
-| shorten.stet | Moves meetings to shorten the waits. |
+| shorten.stet | Moves meetings to shorten the waits. Nearly all of the time goes here. |
+| packed.stet, lanes.stet | Hold the meetings for that, with up to eight of a family's slots in one word. |
 | schedule.stet, rules.stet | Runs those, fills any slot that's still legal, and checks the result. |
 
-On one core, 600 families with 2,900 requests take about 3 seconds and 13 MB. A million requests take
-about 20 seconds and 380 MB.
+On one core, 900 families with 5,400 requests take about 0.45 seconds and 2 MB, or up to 0.7 seconds
+if the backtracking uses all of its steps. `test/answers.py secondary` writes that school's file. A
+family with over eight meetings, or two with one teacher, takes a slower path. A million requests take
+about 6 seconds and 200 MB.
 
 ## What's proved, checked and tested
 **Checked on every run,** before anything is printed:
@@ -65,4 +68,6 @@ cover exactly its own slot and those that leave too little time to walk.
 **Only tested:** reading the file, printing the timetables, that the search always passes the check,
 and that shortening the waits unbooks nobody. The searches aren't sure to find the best timetable.
 They're compared with trying every timetable on small evenings, and test/schools.py checks what the
-built program prints for four schools of up to 100,000 requests.
+built program prints for four schools of up to 100,000 requests. The first pass and both searches are
+also compared with the plain versions in src/plain_*.tests, and have to give the same timetables.
+test/answers.py pins every byte that's printed for seven schools.

@@ -103,7 +103,7 @@ pub inline fn widened_stay(taken: Slots, margin: Slot) -> Slots {
 // Counts the empty slots between someone's first meeting and their last.
 pub inline fn idle_count(taken: Slots) -> Int { (stay(taken) & ~taken).count_ones() }
 
-// The same, once they also have this slot. It needs no test for an empty evening.
+// The same, once they also have this slot.
 pub inline fn idle_count_with(taken: Slots, slot: Slot) -> Int {
   all = taken | only(slot)
   64 - all.leading_zeros() - all.trailing_zeros() - all.count_ones()

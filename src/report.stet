@@ -18,15 +18,15 @@ pub fn write<E>(evening: Evening, timetable: [Slot?], add: fn(Str) fails E) {
 
   add("FAMILIES\n\n")
   for at, family in evening.families {
-    add(
-      section(family.name, family_rows(evening, diary(evening, timetable, by_family.members(at))))
-    )
+    entries = diary(evening, timetable, by_family.members(at))
+    add(section(family.name, family_rows(evening, entries)))
   }
 
   add("TEACHERS\n\n")
   for at, teacher in evening.teachers {
     heading = "{teacher.name} ({evening.buildings[teacher.building]})"
-    add(section(heading, teacher_rows(evening, diary(evening, timetable, by_teacher.members(at)))))
+    entries = diary(evening, timetable, by_teacher.members(at))
+    add(section(heading, teacher_rows(evening, entries)))
   }
 
   booked = timetable.count(entry => entry is not none)
@@ -45,10 +45,8 @@ fn booked_by(
   people: Size,
   person: fn(Request) -> Size,
 ) -> Groups {
-  Groups.of(timetable.size, people, at => if timetable[at] is none {
-    none
-  } else {
-    person(evening.requests[at])
+  Groups.of(timetable.size, people, at => {
+    if timetable[at] is none { none } else { person(evening.requests[at]) }
   })
 }
 

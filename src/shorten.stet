@@ -1,5 +1,8 @@
 // Shortens the waits by moving meetings, without unbooking any. This is annealing: at first a move
 // may make things a little worse, to get out of a rut, and by the end none may.
+//
+// Nearly all of a run is spent here. Each draw depends on how the move before it went, so the moves
+// can't be shared among cores without changing the timetable.
 import random
 import ./board { Board }
 import ./evening { Slot }
@@ -89,7 +92,8 @@ inline fn Search.try_moving(
   while slots != 0 {
     slot = masks.any_of(nearby(slots, hand.view.others), edit rng)
 
-    // The draw is still made, or the later ones would change.
+    // The last link can't displace anything. It still draws a slot, or the later draws would
+    // change.
     if link == longest_chain - 1 { break }
     if hand.busy & only(slot) != 0 {
       trail[link] = @displace_at_teacher(edit hand, slot)
