@@ -1,27 +1,102 @@
 // The clash for each pair of buildings.
 import ./evening { Evening }
-import ./masks { Clash }
+import ./masks { Clash, Distance }
 
 pub type Clashes {
-  building_count: Size,
+  pub readonly building_count: Size,
   by_pair: List<Clash>,
   pub readonly widest: Clash,  // Meetings that are further apart than this can't clash.
+  distances: ProofOnly<List<List<Distance>>>,
+  longest: ProofOnly<Distance>,
+}
+  // Each pair has the clash for its two distances, and `widest` has the one for the longest.
+  claim @by_pair.size == @building_count * @building_count
+  claim every booked in 0..@building_count {
+    every other in 0..@building_count {
+      @by_pair.get(pair(@building_count, booked, other)) == masks.reaching(
+        distance_in(@distances, other, booked),
+        distance_in(@distances, booked, other),
+      ) and distance_in(@distances, booked, other) <= @longest
+    }
+  }
+  claim @widest == masks.reaching(@longest, @longest)
+
+spec fn pair(count: Int, booked: Int, other: Int) -> Int { booked * count + other }
+
+spec fn distance_in(distances: [List<Distance>], origin: Int, destination: Int) -> Distance {
+  if distances.get(origin) is some(onward) { onward.get(destination) else 1 } else { 1 }
+}
+
+// How many slots after a family's meeting in one building its meeting in another can begin.
+pub spec fn Clashes.distance(self, origin: Int, destination: Int) -> Distance {
+  distance_in(@distances, origin, destination)
+}
+
+// True if a family can't have both of these meetings, each in a building and a slot.
+pub spec fn Clashes.are_too_close(self, there: Int, taken: Int, here: Int, slot: Int) -> Bool {
+  taken - @distance(here, there) < slot < taken + @distance(there, here)
+}
+
+// True if the distances are those of the evening's walks.
+pub spec fn Clashes.are_for(self, evening: Evening) -> Bool {
+  @building_count == evening.buildings.size and every origin in 0..@building_count {
+    every destination in 0..@building_count {
+      @distance(origin, destination)
+        == masks.distance(evening.grid, evening.walks[origin][destination])
+    }
+  }
 }
 
 pub fn Clashes.of(evening: Evening) -> Clashes {
+  claim result.are_for(evening)
+
+  spec count = evening.buildings.size
+  spec distances =
+    evening.walks.map(onward => onward.map(walk => masks.distance(evening.grid, walk)))
   var by_pair = List<Clash>(), longest_walk = 0
   for booked, onward in evening.walks {
+    invariant by_pair.size == booked * count and 0 <= longest_walk <= 1440
+    invariant every a in 0..booked {
+      every b in 0..count { is_listed(evening, by_pair, longest_walk, a, b) }
+    }
+
     for other, outward in onward {
+      invariant by_pair.size == booked * count + other and 0 <= longest_walk <= 1440
+      invariant every a in 0..booked {
+        every b in 0..count { is_listed(evening, by_pair, longest_walk, a, b) }
+      }
+
+      invariant every b in 0..other { is_listed(evening, by_pair, longest_walk, booked, b) }
+
       by_pair.push(Clash.of(evening.grid, evening.walks[other][booked], outward))
       longest_walk = max(longest_walk, outward)
     }
   }
 
   widest = Clash.of(evening.grid, longest_walk, longest_walk)
-  Clashes { building_count: evening.buildings.size, by_pair, widest }
+  Clashes {
+    building_count: evening.buildings.size,
+    by_pair,
+    widest,
+    distances: proof_only(distances),
+    longest: proof_only(masks.distance(evening.grid, longest_walk)),
+  }
+}
+
+// True if the clash between buildings a and b is in the list, and their walk has been counted.
+spec fn is_listed(evening: Evening, by_pair: [Clash], longest_walk: Int, a: Int, b: Int) -> Bool {
+  0 <= a < evening.buildings.size
+    and 0 <= b < evening.buildings.size
+    and by_pair.get(pair(evening.buildings.size, a, b))
+      == Clash.of(evening.grid, evening.walks[b][a], evening.walks[a][b])
+    and evening.walks[a][b] <= longest_walk
 }
 
 // Says what a family's meeting in one building rules out in another.
 pub inline fn Clashes.between(self, booked: u32, other: u32) -> Clash {
+  claim if booked < @building_count and other < @building_count {
+    result == masks.reaching(@distance(other, booked), @distance(booked, other))
+  }
+
   @by_pair[booked * @building_count + other]
 }

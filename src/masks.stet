@@ -1,21 +1,50 @@
 // Sets of slots as words, in which bit n stands for slot n.
 import random
 import ./evening { Grid, Slot }
+import ./rules
 import ./times { Minutes, Period }
+
+part proofs/masks
 
 pub type Slots = u64
 
 pub const every_slot: Slots = u64.max_value()
 
-pub inline fn only(slot: Slot) -> Slots { u64(1) << slot }
+pub inline fn only(slot: Slot) -> Slots {
+  claim every other in 0..64 { has_bit(result, other) == (other == slot) }
 
-pub inline fn earliest(slots: Slots) -> Slot { slots.trailing_zeros() }
+  u64(1) << slot
+}
 
-pub inline fn latest(slots: Slots) -> Slot { 63 - slots.leading_zeros() }
+pub inline fn earliest(slots: Slots) -> Slot {
+  claim has_bit(slots, result)
+  claim every other in 0..64 {
+    if has_bit(slots, other) { other >= result }
+  }
 
-pub inline fn earlier_than(slot: Slot) -> Slots { only(slot) - 1 }
+  slots.trailing_zeros()
+}
 
-pub inline fn later_than(slot: Slot) -> Slots { ~u64(1) <<% slot }
+pub inline fn latest(slots: Slots) -> Slot {
+  claim has_bit(slots, result)
+  claim every other in 0..64 {
+    if has_bit(slots, other) { other <= result }
+  }
+
+  63 - slots.leading_zeros()
+}
+
+pub inline fn earlier_than(slot: Slot) -> Slots {
+  claim every other in 0..64 { has_bit(result, other) == (other < slot) }
+
+  only(slot) - 1
+}
+
+pub inline fn later_than(slot: Slot) -> Slots {
+  claim every other in 0..64 { has_bit(result, other) == (other > slot) }
+
+  ~u64(1) <<% slot
+}
 
 pub inline fn each_slot(slots: Slots, visit: fn(Slot)) {
   var left = slots
@@ -27,6 +56,10 @@ pub inline fn each_slot(slots: Slots, visit: fn(Slot)) {
 
 // Returns the slots whose meeting would lie within one of the periods.
 pub fn available(grid: Grid, periods: [Period]) -> Slots {
+  claim every slot in 0..64 {
+    has_bit(result, slot) == (slot < grid.slot_count and rules.covers(periods, grid, slot))
+  }
+
   var slots: Slots = 0
   for slot in 0..grid.slot_count {
     meeting = grid.meeting(slot)
@@ -39,9 +72,9 @@ pub fn available(grid: Grid, periods: [Period]) -> Slots {
 }
 
 // How many slots apart two meetings have to begin. At 64, they can't share an evening.
-type Distance = Int where 1 <= it <= 64
+pub type Distance = Int where 1 <= it <= 64
 
-fn distance(grid: Grid, walk: Minutes) -> Distance {
+pub fn distance(grid: Grid, walk: Minutes) -> Distance {
   claim every apart in 1..64 {
     (apart >= result) == (apart * grid.slot_minutes >= grid.meeting_minutes + walk)
   }
@@ -58,7 +91,7 @@ pub fn Clash.of(grid: Grid, inward: Minutes, outward: Minutes) -> Clash {
   reaching(distance(grid, inward), distance(grid, outward))
 }
 
-fn reaching(before: Distance, after: Distance) -> Clash {
+pub fn reaching(before: Distance, after: Distance) -> Clash {
   Clash { before: every_slot <<% (64 - before), after: every_slot >> (64 - after) }
 }
 
@@ -83,7 +116,7 @@ pub proof fn clashes_are_exact(
   shifts_are_exact(distance(grid, inward), distance(grid, outward), booked, other)
 }
 
-proof fn shifts_are_exact(before: Distance, after: Distance, booked: Slot, other: Slot) {
+pub proof fn shifts_are_exact(before: Distance, after: Distance, booked: Slot, other: Slot) {
   claim has_bit(reaching(before, after).around(booked), other)
     == (booked - before < other < booked + after) by bits
 }
@@ -105,7 +138,10 @@ pub inline fn idle_count(taken: Slots) -> Int { (stay(taken) & ~taken).count_one
 
 // The same, once they also have this slot.
 pub inline fn idle_count_with(taken: Slots, slot: Slot) -> Int {
+  claim result == idle_count(taken | only(slot))
+
   all = taken | only(slot)
+  proof idle_count_from_ends(all)
   64 - all.leading_zeros() - all.trailing_zeros() - all.count_ones()
 }
 
@@ -120,6 +156,7 @@ pub inline fn least_idle_count(open: Slots, taken: Slots) -> Int {
 // Returns the open slot that lengthens the stay least, and the earliest if there's a tie.
 pub fn closest(open: Slots, taken: Slots) -> Slot {
   require open != 0
+  claim has_bit(open, result)
 
   if taken == 0 { return earliest(open) }
   inside = open & stay(taken)
@@ -138,6 +175,7 @@ pub fn closest(open: Slots, taken: Slots) -> Slot {
 // Picks one of the slots, each as likely as the others.
 pub inline fn any_of(slots: Slots, edit rng: random.Rng) -> Slot {
   require slots != 0
+  claim has_bit(slots, result)
 
   nth(slots, rng.below(slots.count_ones()))
 }
@@ -145,8 +183,15 @@ pub inline fn any_of(slots: Slots, edit rng: random.Rng) -> Slot {
 // Returns the slot that has n others before it. For the first eight it takes no branch, since one
 // that follows a random number would be mispredicted.
 inline fn nth(slots: Slots, n: Int) -> Slot {
+  claim if 0 <= n < slots.count_ones() { has_bit(slots, result) }
+
   var left = slots
-  for _ in 0..n >> 3 { left = without_earliest(left, 8) }
+  for eights in 0..n >> 3 {
+    invariant left & ~slots == 0 and left.count_ones() == max(slots.count_ones() - 8 * eights, 0)
+
+    left = without_earliest(left, 8)
+  }
+
   without_four = without_earliest(left, 4)
   left = if n & 4 != 0 { without_four } else { left }
   without_two = without_earliest(left, 2)
@@ -156,7 +201,16 @@ inline fn nth(slots: Slots, n: Int) -> Slot {
 }
 
 inline fn without_earliest(slots: Slots, count: Int) -> Slots {
+  claim result & ~slots == 0
+  claim if count >= 0 { result.count_ones() == max(slots.count_ones() - count, 0) }
+
   var left = slots
-  for _ in 0..count { left &= left -% 1 }  // It wraps once there are none left, and stays 0.
+  for done in 0..count {
+    invariant left & ~slots == 0 and left.count_ones() == max(slots.count_ones() - done, 0)
+
+    proof one_fewer(left)
+    left &= left -% 1  // It wraps once there are none left, and stays 0.
+  }
+
   left
 }

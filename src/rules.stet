@@ -87,7 +87,7 @@ spec fn suits_both(evening: Evening, request: Int, slot: Int) -> Bool {
     and covers(evening.families[evening.requests[request].family].available, evening.grid, slot)
 }
 
-spec fn covers(available: [Period], grid: Grid, slot: Int) -> Bool {
+pub spec fn covers(available: [Period], grid: Grid, slot: Int) -> Bool {
   any period in available {
     period.start <= begins(grid, slot) and ends(grid, slot) <= period.end
   }
