@@ -2,6 +2,7 @@
 import ./clashes { Clashes }
 import ./evening { Evening, Slot, max_slots }
 import ./masks { Clash, Slots, each_slot, earlier_than, earliest, later_than, latest, only }
+import ./spacing
 
 // What the search needs to know of a request. Both people can come in the `available` slots.
 pub data Meeting { family: u32, teacher: u32, building: u32, available: Slots }
@@ -20,11 +21,68 @@ pub type Board {
   pub readonly timetable: List<Slot?>,
   pub readonly teachers: List<Diary>,
   pub readonly families: List<Diary>,
-  clashes: Clashes,
+  pub readonly clashes: Clashes,
   trail: List<Change> = [],
+}
+  claim @timetable.size == @meetings.size
+  claim every meeting in @meetings {
+    meeting.teacher < @teachers.size
+      and meeting.family < @families.size
+      and meeting.building < @clashes.building_count
+  }
+  // The diaries hold just what the timetable says, so nobody has two meetings in one slot.
+  claim are_diaries(@teachers, :teacher, @meetings, @timetable)
+  claim are_diaries(@families, :family, @meetings, @timetable)
+
+spec type Side = teacher | family
+
+spec fn owner(meeting: Meeting, side: Side) -> Int {
+  match side {
+    :teacher => meeting.teacher
+    :family => meeting.family
+  }
+}
+
+spec fn are_diaries(diaries: [Diary], side: Side, meetings: [Meeting], timetable: [Slot?]) -> Bool {
+  timetable.size <= meetings.size
+    and (every request in 0..timetable.size {
+      if timetable[request] is some(slot) {
+        diaries.get(owner(meetings[request], side)) is some(diary)
+          and has_bit(diary.taken, slot)
+          and diary.requests[slot] == request
+      }
+    })
+    and every person in 0..diaries.size {
+      every slot in 0..64 {
+        request = diaries[person].requests[slot]
+        if has_bit(diaries[person].taken, slot) {
+          request < timetable.size
+            and timetable[request] == slot
+            and owner(meetings[request], side) == person
+        }
+      }
+    }
+}
+
+pub spec fn Board.blocks(self, booked: Int, request: Int, slot: Int) -> Bool {
+  spacing.blocks(@meetings, @clashes, @timetable, booked, request, slot)
+}
+
+pub spec fn Board.is_spaced(self) -> Bool { spacing.is_spaced(@meetings, @clashes, @timetable) }
+
+pub spec fn Board.is_available(self, request: Int, slot: Int) -> Bool {
+  0 <= request < @meetings.size and has_bit(@meetings[request].available, slot)
+}
+
+pub spec fn Board.is_open(self, request: Int, slot: Int) -> Bool {
+  @is_available(request, slot)
+    and every other in 0..@meetings.size { not @blocks(other, request, slot) }
 }
 
 pub fn Board.new(evening: Evening) -> Board {
+  claim spacing.describes(evening, result.meetings, result.clashes)
+  claim every entry in result.timetable { entry is none }
+
   grid = evening.grid
   teacher_slots = evening.teachers.map(teacher => masks.available(grid, teacher.available))
   family_slots = evening.families.map(family => masks.available(grid, family.available))
@@ -78,12 +136,21 @@ pub inline fn Board.clash(self, booked: Size, other: Size) -> Clash {
 }
 
 pub fn Board.book(edit self, request: Size, slot: Slot) {
+  claim request < @timetable.size and @timetable == (old @timetable).with_item_at(request, slot)
+  claim if (old self).is_spaced() and (old self).is_open(request, slot) { @is_spaced() }
+  claim @follows(old self)
+
   @enter(request, slot)
   @trail.push(Change { request, was: none })
 }
 
 // Returns the slot that it had.
 pub fn Board.unbook(edit self, request: Size) -> Slot {
+  claim request < @timetable.size and @timetable == (old @timetable).with_item_at(request, none)
+  claim (old @timetable)[request] == result
+  claim if (old self).is_spaced() { @is_spaced() }
+  claim @follows(old self)
+
   was = @erase(request)
   @trail.push(Change { request, was })
   was
@@ -92,8 +159,64 @@ pub fn Board.unbook(edit self, request: Size) -> Slot {
 // Returns a point that `undo_to` can go back to.
 pub fn Board.mark(self) -> Size { @trail.size }
 
+// The timetable that `undo_to` would go back to, or none if it couldn't.
+pub spec fn Board.as_of(self, mark: Int) -> [Slot?]? {
+  rewound(@meetings, @timetable, @trail, mark)
+}
+
+// True if every mark of the earlier board still leads back to the same timetable.
+pub spec fn Board.follows(self, earlier: Board) -> Bool {
+  @mark() >= earlier.mark()
+    and every mark in 0..=earlier.mark() { @as_of(mark) == earlier.as_of(mark) }
+}
+
+spec fn rewound(meetings: [Meeting], timetable: [Slot?], trail: [Change], mark: Int) -> [Slot?]? {
+  decreases trail.size
+
+  if trail.size <= max(mark, 0) { return timetable }
+  change = trail[trail.size - 1]
+  if not can_undo(meetings, timetable, change) { return none }
+  rewound(
+    meetings,
+    timetable.with_item_at(change.request, change.was),
+    trail[..trail.size - 1],
+    mark,
+  )
+}
+
+spec fn can_undo(meetings: [Meeting], timetable: [Slot?], change: Change) -> Bool {
+  if change.was is some(slot) {
+    can_enter(meetings, timetable, change.request, slot)
+  } else {
+    timetable.get(change.request) is some(some(_))
+  }
+}
+
+// True if the request is unplaced, and neither of its people has a meeting in the slot.
+spec fn can_enter(meetings: [Meeting], timetable: [Slot?], request: Int, slot: Int) -> Bool {
+  0 <= request < timetable.size == meetings.size
+    and timetable[request] is none
+    and every other in 0..timetable.size {
+      if timetable[other] == slot {
+        meetings[other].teacher != meetings[request].teacher
+          and meetings[other].family != meetings[request].family
+      }
+    }
+}
+
 pub fn Board.undo_to(edit self, mark: Size) {
+  claim if (old self).as_of(mark) is some(timetable) {
+    @timetable == timetable
+      and @mark() == min(mark, (old self).mark())
+      and every earlier in 0..=mark { @as_of(earlier) == (old self).as_of(earlier) }
+  }
+
   while @trail.size > mark and @trail.pop() is some(change) {
+    invariant min(mark, (old @trail).size) <= @trail.size <= (old @trail).size
+    invariant if (old self).as_of(mark) is not none {
+      every earlier in 0..=mark { @as_of(earlier) == (old self).as_of(earlier) }
+    }
+
     if change.was is some(slot) { @enter(change.request, slot) } else { _ = @erase(change.request) }
   }
 }
@@ -109,13 +232,20 @@ pub fn Board.rearrange(edit self, move: fn([Meeting], Clashes, edit [Slot?])) {
   move(@meetings, @clashes, edit @timetable)
   @teachers = List.filled(teacher_count, Diary {})
   @families = List.filled(family_count, Diary {})
-  for request in 0..@timetable.size {
-    if @timetable[request].take() is some(slot) { @enter(request, slot) }
+  for request, entry in @timetable {
+    invariant @teachers.size == teacher_count and @families.size == family_count
+    invariant are_diaries(@teachers, :teacher, @meetings, @timetable[..request])
+    invariant are_diaries(@families, :family, @meetings, @timetable[..request])
+
+    slot = entry else continue
+    @teachers[@meetings[request].teacher].add(request, slot)
+    @families[@meetings[request].family].add(request, slot)
   }
 }
 
 inline fn Board.enter(edit self, request: Size, slot: Slot) {
   require @timetable[request] is none
+  claim @timetable == (old @timetable).with_item_at(request, slot)
 
   meeting = @meetings[request]
   @teachers[meeting.teacher].add(request, slot)
@@ -124,6 +254,9 @@ inline fn Board.enter(edit self, request: Size, slot: Slot) {
 }
 
 inline fn Board.erase(edit self, request: Size) -> Slot {
+  claim request < @timetable.size and @timetable == (old @timetable).with_item_at(request, none)
+  claim (old @timetable)[request] == result
+
   slot = @timetable[request].take() else panic("only a booked request is unbooked")
   meeting = @meetings[request]
   @teachers[meeting.teacher].taken &= ~only(slot)

@@ -80,7 +80,7 @@ spec fn is_rushed(
     }
 }
 
-spec fn suits_both(evening: Evening, request: Int, slot: Int) -> Bool {
+pub spec fn suits_both(evening: Evening, request: Int, slot: Int) -> Bool {
   is_request(evening, request)
     and slot < evening.grid.slot_count
     and covers(evening.teachers[evening.requests[request].teacher].available, evening.grid, slot)
