@@ -1,7 +1,7 @@
 // A timetable that's being worked on. Every question about it is answered with a few words.
 import ./clashes { Clashes }
 import ./evening { Evening, Slot, max_slots }
-import ./masks { Clash, Slots, each_slot, earlier_than, earliest, later_than, latest, only }
+import ./masks { Clash, Slots, earlier_than, earliest, later_than, latest, only }
 import ./spacing
 
 // What the search needs to know of a request. Both people can come in the `available` slots.
@@ -79,6 +79,26 @@ pub spec fn Board.is_open(self, request: Int, slot: Int) -> Bool {
     and every other in 0..@meetings.size { not @blocks(other, request, slot) }
 }
 
+pub spec fn Board.has_one_blocker(self, request: Int, slot: Int) -> Bool {
+  @is_available(request, slot) and not @is_open(request, slot) and every a in 0..@meetings.size {
+    every b in 0..@meetings.size {
+      if @blocks(a, request, slot) and @blocks(b, request, slot) { a == b }
+    }
+  }
+}
+
+pub spec fn Board.has_up_to_two_blockers(self, request: Int, slot: Int) -> Bool {
+  @is_available(request, slot) and not @is_open(request, slot) and every a in 0..@meetings.size {
+    every b in 0..@meetings.size {
+      every c in 0..@meetings.size {
+        if @blocks(a, request, slot) and @blocks(b, request, slot) and @blocks(c, request, slot) {
+          a == b or a == c or b == c
+        }
+      }
+    }
+  }
+}
+
 pub fn Board.new(evening: Evening) -> Board {
   claim spacing.describes(evening, result.meetings, result.clashes)
   claim every entry in result.timetable { entry is none }
@@ -132,6 +152,18 @@ fn Diary.has(self, request: Size, slot: Slot) -> Bool {
 
 // Says what one of a family's requests rules out for another, once it's booked.
 pub inline fn Board.clash(self, booked: Size, other: Size) -> Clash {
+  claim booked < @meetings.size and other < @meetings.size
+  claim every taken: Slot {
+    every slot in 0..64 {
+      has_bit(result.around(taken), slot) == @clashes.are_too_close(
+        @meetings[booked].building,
+        taken,
+        @meetings[other].building,
+        slot,
+      )
+    }
+  }
+
   @clashes.between(@meetings[booked].building, @meetings[other].building)
 }
 
@@ -275,18 +307,44 @@ inline fn Diary.add(edit self, request: Size, slot: Slot) {
 // slot leaves time to walk to and from every other meeting of the family, and not just the
 // neighboring ones, so that any of them can be unbooked again.
 pub fn Board.choices(self, request: Size) -> Choices {
+  claim every slot in 0..64 { has_bit(result.open, slot) == @is_open(request, slot) }
+  claim every slot in 0..64 {
+    if has_bit(result.one_blocker, slot) { @has_one_blocker(request, slot) }
+  }
+
+  claim every slot in 0..64 {
+    if has_bit(result.two_blockers, slot) { @has_up_to_two_blockers(request, slot) }
+  }
+
   meeting = @meetings[request]
   teacher = @teacher_of(request)
   family = @family_of(request)
-  var once = teacher.taken, twice: Slots = 0, more: Slots = 0
-  each_slot(family.taken, slot => {
+  var once = teacher.taken, twice: Slots = 0, more: Slots = 0, left = family.taken
+  while left != 0 {
+    invariant masks.is_within(left, family.taken)
+    invariant @are_counts(request, left, once, twice, more)
+
+    spec before = left
+    slot = masks.take_earliest(edit left)
     other = family.requests[slot]
     var ruled_out = @clash(other, request).around(slot)
     if @meetings[other].teacher == meeting.teacher { ruled_out &= ~only(slot) }  // It's counted.
+    prove every at in 0..64 {
+      every a in 0..@meetings.size {
+        @is_counted(a, request, at, left)
+          == (@is_counted(a, request, at, before) or (a == other and has_bit(ruled_out, at)))
+      }
+    }
+
+    prove every at in 0..64 {
+      has_bit(ruled_out, at)
+        == (@is_counted(other, request, at, left) and not @is_counted(other, request, at, before))
+    }
+
     more |= twice & ruled_out
     twice |= once & ruled_out
     once |= ruled_out
-  })
+  }
 
   Choices {
     open: meeting.available & ~once,
@@ -295,24 +353,109 @@ pub fn Board.choices(self, request: Size) -> Choices {
   }
 }
 
+// True if `other` blocks the slot, and is either the teacher's meeting there, or isn't `left`.
+spec fn Board.is_counted(self, other: Int, request: Int, slot: Int, left: Slots) -> Bool {
+  @blocks(other, request, slot)
+    and @timetable[other] is some(taken)
+    and (not has_bit(left, taken)
+      or (taken == slot and @meetings[other].teacher == @meetings[request].teacher))
+}
+
+spec fn Board.are_counts(
+  self,
+  request: Int,
+  left: Slots,
+  once: Slots,
+  twice: Slots,
+  more: Slots,
+) -> Bool {
+  every slot in 0..64 {
+    has_bit(once, slot) == (any a in 0..@meetings.size { @is_counted(a, request, slot, left) })
+      and (has_bit(once, slot) or not has_bit(twice, slot))
+      and every a in 0..@meetings.size {
+        every b in 0..@meetings.size {
+          if a != b
+              and @is_counted(a, request, slot, left)
+              and @is_counted(b, request, slot, left) {
+            has_bit(twice, slot) and every c in 0..@meetings.size {
+              if c != a and c != b and @is_counted(c, request, slot, left) { has_bit(more, slot) }
+            }
+          }
+        }
+      }
+  }
+}
+
 // Returns a booked request that keeps this one out of the slot, or none if the slot is open.
 pub inline fn Board.blocker(self, request: Size, slot: Slot) -> Size? {
+  claim if result is some(other) {
+    @blocks(other, request, slot)
+  } else {
+    every other in 0..@meetings.size { not @blocks(other, request, slot) }
+  }
+
+  claim if result is some(first) { @comes_first(first, request, slot) }
+
   teacher = @teacher_of(request)
   if teacher.taken & only(slot) != 0 { return Size(teacher.requests[slot]) }
   @family_blocker(request, slot, masks.every_slot)
 }
 
+// True unless the request's teacher has some other meeting than this one in the slot.
+pub spec fn Board.comes_first(self, first: Int, request: Int, slot: Int) -> Bool {
+  request >= 0 and request < @meetings.size and every other in 0..@meetings.size {
+    if @timetable[other] == slot and @meetings[other].teacher == @meetings[request].teacher {
+      other == first
+    }
+  }
+}
+
 // Returns the blocker that would be found next, if the first one were unbooked.
 pub inline fn Board.second_blocker(self, request: Size, slot: Slot, first: Size) -> Size? {
+  claim if result is some(other) { other != first and @blocks(other, request, slot) }
+  claim if result is none and @comes_first(first, request, slot) {
+    every other in 0..@meetings.size { other == first or not @blocks(other, request, slot) }
+  }
+
   is_in_family = @meetings[first].family == @meetings[request].family
   if not is_in_family { return @family_blocker(request, slot, masks.every_slot) }
   @family_blocker(request, slot, ~only(@timetable[first] else panic("a blocker is booked")))
 }
 
+spec fn Board.blocks_in_family(self, other: Int, request: Int, slot: Int, among: Slots) -> Bool {
+  @blocks(other, request, slot)
+    and @meetings[other].family == @meetings[request].family
+    and @timetable[other] is some(taken)
+    and has_bit(among, taken)
+}
+
 inline fn Board.family_blocker(self, request: Size, slot: Slot, among: Slots) -> Size? {
+  claim if result is some(other) {
+    @blocks_in_family(other, request, slot, among)
+  } else {
+    every other in 0..@meetings.size { not @blocks_in_family(other, request, slot, among) }
+  }
+
   family = @family_of(request)
+  prove every other in 0..@meetings.size {
+    if @blocks_in_family(other, request, slot, among) {
+      @blocks_in_family(other, request, slot, @clashes.widest.around(slot))
+    }
+  } by {
+    if @timetable[other] is some(taken) {
+      @clashes.widest_is_enough(@meetings[other].building, taken, @meetings[request].building, slot)
+    }
+  }
+
   var left = family.taken & among & @clashes.widest.around(slot)
   while left != 0 {
+    invariant masks.is_within(left, family.taken) and masks.is_within(left, among)
+    invariant every other in 0..@meetings.size {
+      if @blocks_in_family(other, request, slot, among) {
+        @blocks_in_family(other, request, slot, left)
+      }
+    }
+
     other = family.requests[earliest(left)]
     if @clash(other, request).around(earliest(left)) & only(slot) != 0 { return Size(other) }
     left &= left - 1
@@ -321,20 +464,68 @@ inline fn Board.family_blocker(self, request: Size, slot: Slot, among: Slots) ->
   none
 }
 
+// True if the other request is the first of the family's that you come to, going from this slot.
+pub spec fn Board.is_neighbor(self, other: Int, request: Int, slot: Int) -> Bool {
+  0 <= request < @meetings.size
+    and @timetable.get(other) is some(some(taken))
+    and every between in 0..64 {
+      if slot <= between < taken or taken < between <= slot {
+        not has_bit(@families[@meetings[request].family].taken, between)
+      }
+    }
+}
+
+pub spec fn Board.is_legal(self, request: Int, slot: Int) -> Bool {
+  @is_available(request, slot) and every other in 0..@meetings.size {
+    not (@blocks(other, request, slot) and @is_neighbor(other, request, slot))
+  }
+}
+
 // Like the open slots, but it only leaves time for the walks that the family would make. That
 // allows more if the office's times make one walk longer than two others with a meeting between
 // them.
 pub fn Board.legal_slots(self, request: Size) -> Slots {
+  claim every slot in 0..64 { has_bit(result, slot) == @is_legal(request, slot) }
+
   family = @family_of(request)
-  var closed = @teacher_of(request).taken
-  each_slot(family.taken, slot => {
+  var closed = @teacher_of(request).taken, left = family.taken
+  while left != 0 {
+    invariant masks.is_within(left, family.taken)
+    invariant every at in 0..64 {
+      has_bit(closed, at) == any other in 0..@meetings.size {
+        @is_counted(other, request, at, left) and @is_neighbor(other, request, at)
+      }
+    }
+
+    spec was_left = left
+    slot = masks.take_earliest(edit left)
     var ruled_out = @clash(family.requests[slot], request).around(slot)
     before = family.taken & earlier_than(slot)
     after = family.taken & later_than(slot)
     if before != 0 { ruled_out &= later_than(latest(before)) }
     if after != 0 { ruled_out &= earlier_than(earliest(after)) }
+    spec other = family.requests[slot]
+    prove before == 0 or (has_bit(family.taken, latest(before)) and latest(before) < slot)
+    prove after == 0 or (has_bit(family.taken, earliest(after)) and earliest(after) > slot)
+    prove every between in 0..64 {
+      if has_bit(family.taken, between) {
+        has_bit(before, between) == (between < slot) and has_bit(after, between) == (between > slot)
+      }
+    }
+
+    prove every at in 0..64 {
+      has_bit(ruled_out, at) == (@blocks(other, request, at) and @is_neighbor(other, request, at))
+    }
+
+    prove every at in 0..64 {
+      every a in 0..@meetings.size {
+        @is_counted(a, request, at, left)
+          == (@is_counted(a, request, at, was_left) or (a == other and @blocks(a, request, at)))
+      }
+    }
+
     closed |= ruled_out
-  })
+  }
 
   @meetings[request].available & ~closed
 }
@@ -342,6 +533,8 @@ pub fn Board.legal_slots(self, request: Size) -> Slots {
 // Picks the slot that's closest to the family's other meetings, or if it has none, to the
 // teacher's.
 pub fn Board.handiest(self, request: Size, slots: Slots) -> Slot {
+  claim has_bit(slots, result)
+
   family = @family_of(request).taken
   masks.closest(slots, if family != 0 { family } else { @teacher_of(request).taken })
 }

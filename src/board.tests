@@ -27,7 +27,9 @@ test "the choices and the blockers match the plain version" (
   board.toggle(steps)
   request = board.timetable.find_where(entry => entry is none) else return
   var by_count: [Slots; 3] = [0; 3]
-  each_slot(board.meetings[request].available, slot => {
+  var left = board.meetings[request].available
+  while left != 0 {
+    slot = masks.take_earliest(edit left)
     blockers = plain.blockers(evening, board.timetable, request, slot)
     if blockers.size < 3 { by_count[blockers.size] |= only(slot) }
     expect if board.blocker(request, slot) is some(found) {
@@ -41,7 +43,7 @@ test "the choices and the blockers match the plain version" (
       _ = without.unbook(first)
       expect board.second_blocker(request, slot, first) == without.blocker(request, slot)
     }
-  })
+  }
 
   expect board.choices(request)
     == Choices { open: by_count[0], one_blocker: by_count[1], two_blockers: by_count[2] }

@@ -1,5 +1,5 @@
 // The clash for each pair of buildings.
-import ./evening { Evening }
+import ./evening { Evening, Slot }
 import ./masks { Clash, Distance }
 
 pub type Clashes {
@@ -92,10 +92,22 @@ spec fn is_listed(evening: Evening, by_pair: [Clash], longest_walk: Int, a: Int,
     and evening.walks[a][b] <= longest_walk
 }
 
+pub proof fn Clashes.widest_is_enough(self, there: Int, taken: Slot, here: Int, slot: Slot) {
+  require 0 <= there < @building_count, 0 <= here < @building_count
+  claim if @are_too_close(there, taken, here, slot) { has_bit(@widest.around(slot), taken) }
+
+  masks.shifts_are_exact(@longest, @longest, slot, taken)
+}
+
 // Says what a family's meeting in one building rules out in another.
 pub inline fn Clashes.between(self, booked: u32, other: u32) -> Clash {
   claim if booked < @building_count and other < @building_count {
     result == masks.reaching(@distance(other, booked), @distance(booked, other))
+      and every taken: Slot {
+        every slot in 0..64 {
+          has_bit(result.around(taken), slot) == @are_too_close(booked, taken, other, slot)
+        }
+      }
   }
 
   @by_pair[booked * @building_count + other]

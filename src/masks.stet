@@ -46,12 +46,21 @@ pub inline fn later_than(slot: Slot) -> Slots {
   ~u64(1) <<% slot
 }
 
-pub inline fn each_slot(slots: Slots, visit: fn(Slot)) {
-  var left = slots
-  while left != 0 {
-    visit(earliest(left))
-    left &= left - 1
+pub spec fn is_within(slots: Slots, whole: Slots) -> Bool {
+  every slot in 0..64 {
+    if has_bit(slots, slot) { has_bit(whole, slot) }
   }
+}
+
+pub inline fn take_earliest(edit slots: Slots) -> Slot {
+  claim has_bit(old slots, result)
+  claim every slot in 0..64 {
+    has_bit(slots, slot) == (has_bit(old slots, slot) and slot != result)
+  }
+
+  slot = earliest(slots)
+  slots &= slots - 1
+  slot
 }
 
 // Returns the slots whose meeting would lie within one of the periods.

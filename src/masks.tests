@@ -24,8 +24,8 @@ test "a clash reaches as far as each walk, and doesn't wrap around the evening" 
 }
 
 test "each slot is visited in order" (slots: Slots) {
-  var visited = List<Int>()
-  each_slot(slots, slot => visited.push(slot))
+  var visited = List<Int>(), left = slots
+  while left != 0 { visited.push(take_earliest(edit left)) }
   expect visited == listed(slots)
 }
 
