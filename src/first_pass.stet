@@ -12,23 +12,67 @@ type Agenda { possible: List<Slots>, links: List<Link> }
 data Link { next: u32, previous: u32 }
 
 pub fn book_all(edit board: Board) {
+  proved require every entry in board.timetable { entry is none }
+  claim board.is_spaced()
+
   count = board.meetings.size
   of_teacher = Groups.of(count, board.teachers.size, request => board.meetings[request].teacher)
   of_family = Groups.of(count, board.families.size, request => board.meetings[request].family)
   var agenda = Agenda.new(board.meetings.map(meeting => meeting.available))
   while agenda.take_tightest() is some((request, possible)) {
+    invariant board.is_spaced() and agenda.possible.size == count
+    invariant every waiting in 0..count {
+      every slot in 0..64 {
+        if has_bit(agenda.possible[waiting], slot) {
+          board.timetable[waiting] is none and board.is_open(waiting, slot)
+        }
+      }
+    }
+
     slot = board.handiest(request, possible)
     board.book(request, slot)
     board.commit()
     meeting = board.meetings[request]
-    for other in of_teacher.members(meeting.teacher) { agenda.rule_out(other, masks.only(slot)) }
-    for other in of_family.members(meeting.family) {
+    spec before = agenda.possible
+    for at, other in of_teacher.members(meeting.teacher) {
+      invariant has_shrunk(agenda.possible, before)
+      invariant every done in 0..at {
+        not has_bit(agenda.possible[of_teacher.list(meeting.teacher)[done]], slot)
+      }
+
+      agenda.rule_out(other, masks.only(slot))
+    }
+
+    spec between = agenda.possible
+    for at, other in of_family.members(meeting.family) {
+      invariant has_shrunk(agenda.possible, between)
+      invariant every done in 0..at {
+        sibling = of_family.list(meeting.family)[done]
+        every each in 0..64 {
+          if has_bit(agenda.possible[sibling], each) {
+            not board.clashes.are_too_close(
+              meeting.building,
+              slot,
+              board.meetings[sibling].building,
+              each,
+            )
+          }
+        }
+      }
+
       agenda.rule_out(other, board.clash(request, other).around(slot))
     }
   }
 }
 
+spec fn has_shrunk(possible: [Slots], earlier: [Slots]) -> Bool {
+  possible.size == earlier.size
+    and every request in 0..possible.size { masks.is_within(possible[request], earlier[request]) }
+}
+
 fn Agenda.new(take possible: List<Slots>) -> Agenda {
+  claim result.possible == possible
+
   size = possible.size + max_slots + 1
   links = List.filled_by(size, at => Link { next: u32(at), previous: u32(at) })
   var agenda = Agenda { possible, links }
@@ -37,6 +81,9 @@ fn Agenda.new(take possible: List<Slots>) -> Agenda {
 }
 
 inline fn Agenda.rule_out(edit self, request: Size, slots: Slots) {
+  claim request < @possible.size
+  claim @possible == (old @possible).with_item_at(request, (old @possible)[request] & ~slots)
+
   if @possible[request] & slots == 0 { return }
   @leave(request)
   @possible[request] &= ~slots
@@ -45,6 +92,12 @@ inline fn Agenda.rule_out(edit self, request: Size, slots: Slots) {
 
 // Returns the request that has the fewest slots but at least one, with those slots.
 fn Agenda.take_tightest(edit self) -> (Size, Slots)? {
+  claim if result is some((request, possible)) {
+    request < @possible.size
+      and possible == (old @possible)[request]
+      and @possible == (old @possible).with_item_at(request, 0)
+  }
+
   for count in 1..=max_slots {
     request: Size = @links[@head(count)].next
     if request == @head(count) { continue }
