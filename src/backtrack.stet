@@ -21,7 +21,9 @@ type Search {
 
 // Stops after about `work` steps, or sooner if there's nothing left to gain.
 pub fn book_more(edit board: Board, work: Int) {
-  tested claim board.booked_count() >= (old board).booked_count()
+  proved require board.is_spaced()
+  claim board.is_spaced()
+  claim board.booked_count() >= (old board).booked_count()
 
   var wanted = List.filled(board.teachers.size, Slots(0)), unplaced = List<Size>()
   for request, meeting in board.meetings {
@@ -31,9 +33,13 @@ pub fn book_more(edit board: Board, work: Int) {
 
   var search = Search { disturbed_in: List.filled(board.meetings.size, 0) }, has_hope = true
   while has_hope {
+    invariant board.is_spaced() and board.booked_count() >= (old board).booked_count()
+
     has_hope = false
     var still_unplaced = List<Size>()
     for request in unplaced {
+      invariant board.is_spaced() and board.booked_count() >= (old board).booked_count()
+
       if search.steps >= work { return }
       board.commit()
       has_room = wanted[board.meetings[request].teacher] & ~board.teacher_of(request).taken != 0
@@ -49,15 +55,31 @@ pub fn book_more(edit board: Board, work: Int) {
 }
 
 fn Search.attempt_to_place(edit self, edit board: Board, request: Size, work: Int) -> Bool {
+  proved require board.is_spaced()
+  claim board.is_spaced() and is_placed(board, old board, request, result)
+
   @attempt += 1
   @disturbed_in[request] = @attempt
   @step_limit = @steps + min(steps_per_attempt, work - @steps)
   @place(edit board, request, @rng.between(2, longest_chain))  // No one length suits every school.
 }
 
+// If it succeeded, the same requests are booked as before and this one too. If not, nothing moved.
+spec fn is_placed(board: Board, before: Board, request: Int, has_succeeded: Bool) -> Bool {
+  if not has_succeeded { return board.timetable == before.timetable }
+  board.timetable.size == before.timetable.size
+    and board.booked_count() == before.booked_count() + 1
+    and every other in 0..board.timetable.size {
+      (board.timetable[other] is not none)
+        == (other == request or before.timetable[other] is not none)
+    }
+}
+
 // Books the request and all that it displaces, or else leaves the board as it was.
 fn Search.place(edit self, edit board: Board, request: Size, chain_left: Int) -> Bool {
-  tested claim result or board.timetable == old board.timetable
+  proved require board.is_spaced()
+  claim board.is_spaced() and is_placed(board, old board, request, result)
+  claim board.follows(old board)
 
   @steps += 1
   choices = board.choices(request)
@@ -69,6 +91,9 @@ fn Search.place(edit self, edit board: Board, request: Size, chain_left: Int) ->
   if chain_left <= 0 { return false }
   var untried = choices.one_blocker | choices.two_blockers
   while untried != 0 and @steps < @step_limit {
+    invariant board.timetable == (old board).timetable and board.follows(old board)
+    invariant masks.is_within(untried, choices.one_blocker | choices.two_blockers)
+
     // A slot with one blocker is likelier to work. But if those always came first, they could
     // disturb the very meetings that another slot needs, in every attempt.
     easier = untried & choices.one_blocker
@@ -93,6 +118,16 @@ inline fn Search.take_slot(
   has_two_blockers: Bool,
   chain_left: Int,
 ) -> Bool {
+  proved require board.is_spaced()
+  proved require if has_two_blockers {
+    board.has_up_to_two_blockers(request, slot)
+  } else {
+    board.has_one_blocker(request, slot)
+  }
+
+  claim board.is_spaced() and board.follows(old board)
+  claim if result { is_placed(board, old board, request, true) }
+
   @steps += 1
   first = board.blocker(request, slot) else panic("the slot has a blocker")
   if @disturbed_in[first] == @attempt { return false }
@@ -115,10 +150,17 @@ inline fn Search.displace(edit self, edit board: Board, request: Size) {
 // family's, or from one that has more meetings, so a shortage is shared out. A trade that's no
 // fairer gives the next attempt a new start, which is no use if the teacher has no room.
 fn Search.trade(edit self, edit board: Board, request: Size, has_room: Bool) -> Size {
+  proved require board.is_spaced()
+  claim board.is_spaced() and board.booked_count() == (old board).booked_count()
+
   var untried = board.choices(request).one_blocker
   @steps += 1
   if @skip_if_no_trade(board, request, untried, has_room) { return request }
   loop {
+    invariant every slot in 0..64 {
+      if has_bit(untried, slot) { board.has_one_blocker(request, slot) }
+    }
+
     @steps += 1
     slot = masks.any_of(untried, edit @rng)
     untried &= ~masks.only(slot)

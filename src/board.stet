@@ -169,6 +169,7 @@ pub inline fn Board.clash(self, booked: Size, other: Size) -> Clash {
 
 pub fn Board.book(edit self, request: Size, slot: Slot) {
   claim request < @timetable.size and @timetable == (old @timetable).with_item_at(request, slot)
+  claim @booked_count() == (old self).booked_count() + 1
   claim if (old self).is_spaced() and (old self).is_open(request, slot) { @is_spaced() }
   claim @follows(old self)
 
@@ -180,6 +181,7 @@ pub fn Board.book(edit self, request: Size, slot: Slot) {
 pub fn Board.unbook(edit self, request: Size) -> Slot {
   claim request < @timetable.size and @timetable == (old @timetable).with_item_at(request, none)
   claim (old @timetable)[request] == result
+  claim @booked_count() == (old self).booked_count() - 1
   claim if (old self).is_spaced() { @is_spaced() }
   claim @follows(old self)
 
