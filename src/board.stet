@@ -260,21 +260,39 @@ pub fn Board.commit(edit self) { @trail.clear() }
 
 // Lets `move` change the timetable's slots directly, which can't be undone. The diaries are made
 // again afterward, so that it has their memory meanwhile.
-pub fn Board.rearrange(edit self, move: fn([Meeting], Clashes, edit [Slot?])) {
+pub inline fn Board.rearrange(edit self, move: fn([Meeting], Clashes, edit [Slot?])) {
+  proved require @is_spaced()
+
   (teacher_count, family_count) = (@teachers.size, @families.size)
   (@teachers, @families, @trail) = ([], [], [])
   move(@meetings, @clashes, edit @timetable)
-  @teachers = List.filled(teacher_count, Diary {})
-  @families = List.filled(family_count, Diary {})
-  for request, entry in @timetable {
-    invariant @teachers.size == teacher_count and @families.size == family_count
-    invariant are_diaries(@teachers, :teacher, @meetings, @timetable[..request])
-    invariant are_diaries(@families, :family, @meetings, @timetable[..request])
+  (@teachers, @families) = diaries(@meetings, @timetable, teacher_count, family_count)
+}
+
+// Returns the teachers' diaries, and the families'.
+fn diaries(
+  meetings: [Meeting],
+  timetable: [Slot?],
+  teacher_count: Size,
+  family_count: Size,
+) -> (List<Diary>, List<Diary>) {
+  proved require timetable.size == meetings.size
+  claim result.0.size == teacher_count and are_diaries(result.0, :teacher, meetings, timetable)
+  claim result.1.size == family_count and are_diaries(result.1, :family, meetings, timetable)
+
+  var teachers = List.filled(teacher_count, Diary {})
+  var families = List.filled(family_count, Diary {})
+  for request, entry in timetable {
+    invariant teachers.size == teacher_count and families.size == family_count
+    invariant are_diaries(teachers, :teacher, meetings, timetable[..request])
+    invariant are_diaries(families, :family, meetings, timetable[..request])
 
     slot = entry else continue
-    @teachers[@meetings[request].teacher].add(request, slot)
-    @families[@meetings[request].family].add(request, slot)
+    teachers[meetings[request].teacher].add(request, slot)
+    families[meetings[request].family].add(request, slot)
   }
+
+  (teachers, families)
 }
 
 inline fn Board.enter(edit self, request: Size, slot: Slot) {

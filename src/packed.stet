@@ -5,6 +5,9 @@ import ./clashes { Clashes }
 import ./evening { Slot, max_slots }
 import ./lanes { Lane, Reach, Word }
 import ./masks { Slots, only }
+import ./spacing
+
+part proofs/packed
 
 // A booking's number is its word's position times eight, plus its lane.
 pub type Id = u32
@@ -30,7 +33,7 @@ data Booking {
 }
 
 // A family's bookings. They have a reach if they're in one word, each with a different teacher.
-data Family { first: Id, count: u8, has_reach: Bool }
+data Family { first: Id, count: u8, has_reach: Bool, number: ProofOnly<Int> }
 
 // `ids` means something only in the slots that are taken.
 pub data Diary { taken: Slots = 0, ids: [Id; max_slots] = [0; max_slots] }
@@ -51,71 +54,299 @@ pub type Packed {
   bookings: List<Booking>,
   words: List<Word>,
   families: List<Family>,  // There's an entry for each word.
-  clashes: Clashes,
+  pub readonly clashes: Clashes,
+  // For claims: each booking's meeting and request, and each request's booking.
+  pub readonly meetings: ProofOnly<List<Meeting>>,
+  pub readonly requests: ProofOnly<List<Int>>,
+  pub readonly ids: ProofOnly<List<Int>>,
+}
+  claim @families.size == @words.size, @bookings.size == @meetings.size == 8 * @words.size
+  claim are_families(@families)
+  claim every id in @in_order { is_booking(@families, id) }
+  claim every id in 0..@bookings.size {
+    if is_booking(@families, id) {
+      is_for(@bookings[id], @meetings[id])
+        and @meetings[id].family == @families[id / 8].number
+        and @meetings[id].teacher < @teachers.size
+        and @meetings[id].building < @clashes.building_count
+    }
+  }
+  claim every id in 0..@bookings.size {
+    if is_booking(@families, id) and @families[id / 8].has_reach {
+      is_reach(@bookings[id].reach, @meetings, @clashes, @families[id / 8], id)
+    }
+  }
+
+// The bookings' slots, as a timetable that has an entry for each lane.
+pub spec fn Packed.slots(self) -> [Slot?] { slots_in(@words) }
+
+pub spec fn Packed.has(self, id: Int) -> Bool { is_booking(@families, id) }
+
+// True if each booking's lane has a slot, and the other lanes are vacant.
+pub spec fn Packed.is_filled(self) -> Bool { are_filled(@words, @families) }
+
+// True if the diaries hold just what the lanes do, and no booking is in another's way.
+pub spec fn Packed.is_sound(self) -> Bool {
+  @is_filled()
+    and are_diaries(@teachers, @meetings, @slots())
+    and spacing.is_spaced(@meetings, @clashes, @slots())
+}
+
+// True if the bookings are this timetable's, each in the same slot.
+pub spec fn Packed.holds(self, meetings: [Meeting], timetable: [Slot?]) -> Bool {
+  spacing.is_renumbered(meetings, timetable, @ids, @meetings, @slots(), @requests)
+    and is_in_order(@in_order, @ids, timetable)
 }
 
 pub fn Packed.of(meetings: [Meeting], take clashes: Clashes, timetable: [Slot?]) -> Packed {
+  proved require spacing.is_spaced(meetings, clashes, timetable)
+  proved require every meeting in meetings { meeting.building < clashes.building_count }
+  claim result.is_sound() and result.holds(meetings, timetable) and result.clashes == clashes
+  claim every booking in result.bookings { booking.viewed == 0 }
+
+  (counts, teacher_count) = count_people(meetings, timetable)
+  var (families, next_ids) = lay_out(counts)
+  spec firsts = next_ids
+  spec size = 8 * families.size
+  spec var by_id =
+    range_list(0, size).map(_ => Meeting { family: 0, teacher: 0, building: 0, available: 0 })
+  spec var requests = range_list(0, size)
+  spec var ids = range_list(0, meetings.size)
+  var in_order = List<Id>(), teachers = List.filled(teacher_count, Diary {})
+  var bookings = List.filled(families.size * lanes.count, Booking {})
+  var words = List.filled(families.size, lanes.empty)
+  proof lanes.all_vacant()
+  for request, meeting in meetings {
+    invariant by_id.size == requests.size == bookings.size == size and words.size == families.size
+    invariant ids.size == meetings.size
+      and next_ids.size == counts.size
+      and teachers.size == teacher_count
+    invariant every family in 0..counts.size {
+      next_ids[family] == firsts[family] + booked_below(meetings, timetable, family, request)
+    }
+
+    invariant every id in 0..size {
+      if id < next_ids[families[id / 8].number] {
+        byte_in(words, id) < 64
+      } else {
+        byte_in(words, id) == 127
+      }
+    }
+
+    invariant every id in 0..size {
+      if byte_in(words, id) < 64 {
+        is_for(bookings[id], by_id[id])
+          and by_id[id].family == families[id / 8].number
+          and 0 <= requests[id] < request
+          and ids[requests[id]] == id
+          and by_id[id] == meetings[requests[id]]
+          and timetable[requests[id]] == byte_in(words, id)
+      }
+    }
+
+    invariant every done in 0..request {
+      if timetable[done] is not none {
+        byte_in(words, ids[done]) < 64 and requests[ids[done]] == done
+      }
+    }
+
+    invariant in_order.size == rank(timetable, request)
+    invariant every done in 0..request {
+      if timetable[done] is not none {
+        in_order.get(rank(timetable, done)) is some(id) and id == ids[done]
+      }
+    }
+
+    invariant every id in in_order { is_booking(families, id) }
+    invariant every booking in bookings { booking.viewed == 0 }
+    invariant are_diaries(teachers, by_id, slots_in(words))
+
+    slot = timetable[request] else continue
+    id = next_ids[meeting.family]
+    prove is_booking(families, id)
+      and families[id / 8].number == meeting.family
+      and byte_in(words, id) == 127
+    next_ids[meeting.family] += 1
+    in_order.push(id)
+    bookings[id] = Booking {
+      available: meeting.available,
+      teacher: meeting.teacher,
+      building: meeting.building,
+    }
+
+    spec earlier = words
+    words[word_of(id)] = lanes.filled(words[word_of(id)], lane_of(id), slot)
+    proof one_lane_changed(earlier, words, id, slot)
+    teachers[meeting.teacher].taken |= only(slot)
+    teachers[meeting.teacher].ids[slot] = id
+    spec by_id = by_id.with_item_at(id, meeting)
+    spec requests = requests.with_item_at(id, request)
+    spec ids = ids.with_item_at(request, id)
+  }
+
+  prove are_filled(words, families)
+  prove spacing.is_renumbered(meetings, timetable, ids, by_id, slots_in(words), requests)
+  proof spacing.renumbering_keeps_spaced(
+    clashes,
+    meetings,
+    timetable,
+    ids,
+    by_id,
+    slots_in(words),
+    requests,
+  )
+  set_all_reaches(clashes, edit families, edit bookings, proof_only(by_id))
+  Packed {
+    in_order,
+    teachers,
+    bookings,
+    words,
+    families,
+    clashes,
+    meetings: proof_only(by_id),
+    requests: proof_only(requests),
+    ids: proof_only(ids),
+  }
+}
+
+// Returns each family's number of bookings, and the number of teachers up to the last that has one.
+fn count_people(meetings: [Meeting], timetable: [Slot?]) -> (List<u8>, Int) {
+  proved require timetable.size == meetings.size
+  claim every family in 0..result.0.size {
+    result.0[family] == booked_below(meetings, timetable, family, meetings.size)
+  }
+
+  claim every request, meeting in meetings {
+    if timetable[request] is not none {
+      meeting.family < result.0.size and meeting.teacher < result.1
+    }
+  }
+
   var counts = List<u8>(), teacher_count = 0
   for request, meeting in meetings {
+    invariant every family: u32 {
+      (counts.get(family) else 0) == booked_below(meetings, timetable, family, request)
+    }
+
+    invariant counts.size <= 1 << 32
+    invariant every done in 0..request {
+      if timetable[done] is not none {
+        meetings[done].family < counts.size and meetings[done].teacher < teacher_count
+      }
+    }
+
     if timetable[request] is none { continue }
     counts.grow_to(meeting.family + 1, 0)
     counts[meeting.family] += 1
     teacher_count = max(teacher_count, meeting.teacher + 1)
   }
 
-  var families = List<Family>(), next_ids = List<Id>()
-  for count in counts {
-    family = Family { first: Id(families.size * lanes.count), count, has_reach: false }
-    next_ids.push(family.first)
+  (counts, teacher_count)
+}
+
+// Gives each family as many words as it needs. Returns the family of each word, and each family's
+// first id.
+fn lay_out(counts: [u8]) -> (List<Family>, List<Id>) {
+  claim is_layout(result.0, result.1, counts)
+
+  var families = List<Family>(), firsts = List<Id>()
+  for number, count in counts {
+    invariant is_layout(families, firsts, counts[..number])
+
+    first = Id(families.size * lanes.count)
+    firsts.push(first)
+    family = Family { first, count, has_reach: false, number: proof_only(number) }
     families.grow_by(count.ceil_div(lanes.count), family)
   }
 
-  var packed = Packed {
-    in_order: [],
-    teachers: List.filled(teacher_count, Diary {}),
-    bookings: List.filled(families.size * lanes.count, Booking {}),
-    words: List.filled(families.size, lanes.empty),
-    families,
-    clashes,
-  }
-
-  for request, meeting in meetings {
-    slot = timetable[request] else continue
-    id = next_ids[meeting.family]
-    next_ids[meeting.family] += 1
-    teacher = meeting.teacher
-    packed.in_order.push(id)
-    packed.bookings[id] = Booking {
-      available: meeting.available,
-      teacher,
-      building: meeting.building,
-    }
-
-    _ = packed.move(id, teacher, slot, packed.teachers[teacher].taken)
-  }
-
-  for edit family in packed.families {
-    family.has_reach = family.count <= lanes.count
-      and set_reaches(
-        packed.clashes,
-        edit packed.bookings[family.first..family.first + family.count],
-      )
-  }
-
-  packed
+  (families, firsts)
 }
 
-// Returns false if two of the bookings have the same teacher.
-fn set_reaches(clashes: Clashes, edit family: [Booking]) -> Bool {
-  for at in 0..family.size {
-    var reach = Reach {}
-    for lane, other in family {
-      if lane == at { continue }
-      if other.teacher == family[at].teacher { return false }
-      reach.add(lane, clashes.between(other.building, family[at].building))
+fn set_all_reaches(
+  clashes: Clashes,
+  edit families: [Family],
+  edit bookings: [Booking],
+  meetings: ProofOnly<List<Meeting>>,
+) {
+  proved require are_families(families), bookings.size == meetings.size == 8 * families.size
+  proved require every id in 0..bookings.size {
+    if is_booking(families, id) {
+      is_for(bookings[id], meetings[id]) and meetings[id].building < clashes.building_count
+    }
+  }
+
+  claim only_reaches_differ(bookings, old bookings)
+  claim every at in 0..families.size {
+    families[at] == Family { ..(old families)[at], has_reach: families[at].has_reach }
+  }
+
+  claim every id in 0..bookings.size {
+    if is_booking(families, id) and families[id / 8].has_reach {
+      is_reach(bookings[id].reach, meetings, clashes, families[id / 8], id)
+    }
+  }
+
+  for word in 0..families.size {
+    invariant only_reaches_differ(bookings, old bookings)
+    invariant every at in 0..families.size {
+      families[at] == Family { ..(old families)[at], has_reach: families[at].has_reach }
     }
 
-    family[at].reach = reach
+    invariant every id in 0..8 * word {
+      if is_booking(families, id) and families[id / 8].has_reach {
+        is_reach(bookings[id].reach, meetings, clashes, families[id / 8], id)
+      }
+    }
+
+    family = families[word]
+    families[word].has_reach =
+      family.count <= lanes.count and set_reaches(clashes, family, edit bookings, meetings)
+  }
+}
+
+// Returns false if two of the family's bookings have the same teacher.
+fn set_reaches(
+  clashes: Clashes,
+  family: Family,
+  edit bookings: [Booking],
+  meetings: ProofOnly<List<Meeting>>,
+) -> Bool {
+  spec end = family.first + family.count
+  proved require family.count <= 8, end <= bookings.size == meetings.size
+  proved require every id in family.first..end {
+    is_for(bookings[id], meetings[id]) and meetings[id].building < clashes.building_count
+  }
+
+  claim only_reaches_differ(bookings, old bookings)
+  claim every id in 0..family.first { bookings[id] == (old bookings)[id] }
+  claim if result {
+    every id in family.first..end { is_reach(bookings[id].reach, meetings, clashes, family, id) }
+  }
+
+  first: Int = family.first
+  for id in first..first + family.count {
+    invariant only_reaches_differ(bookings, old bookings)
+    invariant every earlier in 0..first { bookings[earlier] == (old bookings)[earlier] }
+    invariant every done in first..id {
+      is_reach(bookings[done].reach, meetings, clashes, family, done)
+    }
+
+    var reach = Reach {}
+    proof lanes.all_vacant()
+    for lane in 0..Int(family.count) {
+      invariant is_reach_below(reach, meetings, clashes, first, lane, id)
+
+      if first + lane == id { continue }
+      other = bookings[first + lane]
+      if other.teacher == bookings[id].teacher { return false }
+      proof masks.reaches_count(
+        clashes.distance(bookings[id].building, other.building),
+        clashes.distance(other.building, bookings[id].building),
+      )
+      reach.add(lane, clashes.between(other.building, bookings[id].building))
+    }
+
+    bookings[id].reach = reach
   }
 
   true
@@ -123,8 +354,29 @@ fn set_reaches(clashes: Clashes, edit family: [Booking]) -> Bool {
 
 // Gives the timetable's booked requests the slots that they have here.
 pub fn Packed.copy_to(self, edit timetable: [Slot?]) {
+  claim every request in 0..timetable.size {
+    (timetable[request] is none) == ((old timetable)[request] is none)
+  }
+
+  claim if is_in_order(@in_order, @ids, old timetable) {
+    every request in 0..timetable.size {
+      if timetable[request] is not none { @slots().get(@ids[request]) == some(timetable[request]) }
+    }
+  }
+
   var count = 0
-  for edit entry in timetable {
+  for request, edit entry in timetable {
+    invariant count == rank(old timetable, request)
+    invariant every each in 0..timetable.size {
+      (timetable[each] is none) == ((old timetable)[each] is none)
+    }
+
+    invariant if is_in_order(@in_order, @ids, old timetable) {
+      every done in 0..request {
+        if timetable[done] is not none { @slots().get(@ids[done]) == some(timetable[done]) }
+      }
+    }
+
     if entry is none { continue }
     entry = @slot_of(@in_order[count])
     count += 1
@@ -139,6 +391,8 @@ pub fn Packed.family_slots(self) -> List<Slots> {
 }
 
 pub inline fn Packed.slot_of(self, id: Id) -> Slot {
+  claim @slots().get(id) == some(some(result))
+
   lanes.slot_in(@words[word_of(id)], lane_of(id))
 }
 

@@ -4,10 +4,12 @@
 // Nearly all of a run is spent here. Each draw depends on how the move before it went, so the moves
 // can't be shared among cores without changing the timetable.
 import random
-import ./board { Board }
+import ./board { Board, Meeting }
+import ./clashes { Clashes }
 import ./evening { Slot }
 import ./masks { Slots, idle_count, idle_count_with, only }
 import ./packed { Id, Packed, Undo, View }
+import ./spacing
 
 const longest_chain = 6
 
@@ -47,19 +49,35 @@ spec fn packed_cost(packed: Packed) -> Int {
 
 // Stops after about `work` steps, or sooner if nobody has a gap.
 pub fn shorten_waits(edit board: Board, work: Int) {
-  require board.is_consistent()
-  tested claim every request in 0..board.timetable.size {
+  proved require board.is_spaced()
+  claim every request in 0..board.timetable.size {
     (board.timetable[request] is none) == ((old board).timetable[request] is none)
   }
 
   tested claim total_cost(board) <= total_cost(old board)
 
   cost_at_first = total_cost(board)
-  board.rearrange((meetings, clashes, edit timetable) => {
-    var search = Search { packed: Packed.of(meetings, clashes, timetable), cost: cost_at_first }
-    search.run(work)
-    if search.cost <= cost_at_first { search.packed.copy_to(edit timetable) }
-  })
+  board.rearrange(
+    (meetings, clashes, edit timetable) => anneal(
+      meetings,
+      clashes,
+      edit timetable,
+      cost_at_first,
+      work,
+    )
+  )
+}
+
+fn anneal(meetings: [Meeting], clashes: Clashes, edit timetable: [Slot?], cost: Int, work: Int) {
+  proved require spacing.is_spaced(meetings, clashes, timetable)
+  proved require every meeting in meetings { meeting.building < clashes.building_count }
+  claim every request in 0..timetable.size {
+    (timetable[request] is none) == ((old timetable)[request] is none)
+  }
+
+  var search = Search { packed: Packed.of(meetings, clashes, timetable), cost }
+  search.run(work)
+  if search.cost <= cost { search.packed.copy_to(edit timetable) }
 }
 
 // `simd` is for the bit instructions that come with it.

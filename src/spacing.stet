@@ -58,3 +58,51 @@ pub spec fn is_spaced(meetings: [Meeting], clashes: Clashes, timetable: [Slot?])
     }
   }
 }
+
+// True if two timetables have the same meetings in the same slots, under different numbers. `there`
+// gives each booked meeting's number in the second, and `back` its number in the first.
+pub spec fn is_renumbered(
+  meetings: [Meeting],
+  timetable: [Slot?],
+  there: [Int],
+  others: [Meeting],
+  slots: [Slot?],
+  back: [Int],
+) -> Bool {
+  is_among(meetings, timetable, there, others, slots, back)
+    and is_among(others, slots, back, meetings, timetable, there)
+}
+
+spec fn is_among(
+  meetings: [Meeting],
+  timetable: [Slot?],
+  there: [Int],
+  others: [Meeting],
+  slots: [Slot?],
+  back: [Int],
+) -> Bool {
+  meetings.size == timetable.size == there.size
+    and others.size == slots.size == back.size
+    and every at in 0..timetable.size {
+      if timetable[at] is not none {
+        0 <= there[at] < slots.size
+          and back[there[at]] == at
+          and others[there[at]] == meetings[at]
+          and slots[there[at]] == timetable[at]
+      }
+    }
+}
+
+pub proof fn renumbering_keeps_spaced(
+  clashes: Clashes,
+  meetings: [Meeting],
+  timetable: [Slot?],
+  there: [Int],
+  others: [Meeting],
+  slots: [Slot?],
+  back: [Int],
+) {
+  require is_renumbered(meetings, timetable, there, others, slots, back),
+    is_spaced(meetings, clashes, timetable)
+  claim is_spaced(others, clashes, slots)
+}

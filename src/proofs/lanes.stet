@@ -59,3 +59,7 @@ proof fn first_top_bit(a: u64, b: u64) {
     if has_top_bit(a, lane) and has_top_bit(b, lane) { first <= lane }
   } by bits
 }
+
+pub proof fn all_vacant() {
+  claim every lane in 0..8 { is_vacant(empty, lane) and at(0, lane) == 0 } by bits
+}

@@ -24,3 +24,8 @@ proof fn count_between(first: Slot, last: Slot) {
   require first <= last
   claim (~(earlier_than(first) | later_than(last))).count_ones() == last - first + 1 by bits
 }
+
+pub proof fn reaches_count(before: Distance, after: Distance) {
+  claim reaching(before, after).before.count_ones() == before by bits
+  claim reaching(before, after).after.count_ones() == after by bits
+}
