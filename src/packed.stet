@@ -20,12 +20,87 @@ inline fn lane_of(id: Id) -> Lane { id % lanes.count }
 // out, those that exactly one does, and the slots that they have.
 pub data View { clear: Slots = 0, one_blocker: Slots = 0, others: Slots = 0 }
 
+// True if this is what the booking's view should be, when the bookings have these slots.
+pub spec fn is_view(
+  view: View,
+  meetings: [Meeting],
+  clashes: Clashes,
+  slots: [Slot?],
+  id: Int,
+) -> Bool {
+  opaque
+
+  0 <= id < meetings.size and are_others(view.others, meetings, slots, id) and every slot in 0..64 {
+    is_available = has_bit(meetings[id].available, slot)
+    has_bit(view.clear, slot)
+        == (is_available and not is_ruled_out(meetings, clashes, slots, id, slot))
+      and has_bit(view.one_blocker, slot)
+        == (is_available
+          and is_ruled_out(meetings, clashes, slots, id, slot)
+          and not is_ruled_out_twice(meetings, clashes, slots, id, slot))
+  }
+}
+
+// True if these are the slots of the family's other bookings.
+pub spec fn are_others(others: Slots, meetings: [Meeting], slots: [Slot?], id: Int) -> Bool {
+  every slot in 0..64 {
+    has_bit(others, slot)
+      == any other in 0..slots.size { is_sibling(meetings, other, id) and slots[other] == slot }
+  }
+}
+
+pub spec fn is_sibling(meetings: [Meeting], other: Int, id: Int) -> Bool {
+  0 <= other < meetings.size
+    and 0 <= id < meetings.size
+    and other != id
+    and meetings[other].family == meetings[id].family
+}
+
+// True if another of the family's bookings blocks the slot, and the teacher's diary doesn't say so.
+pub spec fn rules_out(
+  meetings: [Meeting],
+  clashes: Clashes,
+  slots: [Slot?],
+  other: Int,
+  id: Int,
+  slot: Int,
+) -> Bool {
+  is_sibling(meetings, other, id)
+    and slots.get(other) is some(some(taken))
+    and clashes.are_too_close(meetings[other].building, taken, meetings[id].building, slot)
+    and not (taken == slot and meetings[other].teacher == meetings[id].teacher)
+}
+
+pub spec fn is_ruled_out(
+  meetings: [Meeting],
+  clashes: Clashes,
+  slots: [Slot?],
+  id: Int,
+  slot: Int,
+) -> Bool {
+  any other in 0..slots.size { rules_out(meetings, clashes, slots, other, id, slot) }
+}
+
+spec fn is_ruled_out_twice(
+  meetings: [Meeting],
+  clashes: Clashes,
+  slots: [Slot?],
+  id: Int,
+  slot: Int,
+) -> Bool {
+  any a in 0..slots.size {
+    rules_out(meetings, clashes, slots, a, id, slot)
+      and any b in 0..a { rules_out(meetings, clashes, slots, b, id, slot) }
+  }
+}
+
 // This is 64 bytes, to fill one cache line.
 data Booking {
   // The view is right whenever the family's other lanes are `viewed`, so no move has to clear it.
   // A word with a vacant lane is never 0.
   viewed: Word = 0,
   view: View = View {},
+  viewed_words: ProofOnly<List<Word>> = proof_only([]),  // These were all the words at that time.
   available: Slots = 0,
   reach: Reach = Reach {},
   teacher: u32 = 0,
@@ -76,11 +151,36 @@ pub type Packed {
       is_reach(@bookings[id].reach, @meetings, @clashes, @families[id / 8], id)
     }
   }
+  // A stored view was right for the words of its time, and those had `viewed` in the other lanes.
+  claim every id, booking in @bookings {
+    if booking.viewed != 0 {
+      booking.viewed_words.size == @words.size
+        and @families[id / 8].count <= 8
+        and are_filled(booking.viewed_words, @families)
+        and is_view(booking.view, @meetings, @clashes, slots_in(booking.viewed_words), id)
+        and every lane in 0..8 {
+          lane == id % 8
+            or lanes.at(booking.viewed, lane) == lanes.at(booking.viewed_words[id / 8], lane)
+        }
+    }
+  }
 
 // The bookings' slots, as a timetable that has an entry for each lane.
 pub spec fn Packed.slots(self) -> [Slot?] { slots_in(@words) }
 
 pub spec fn Packed.has(self, id: Int) -> Bool { is_booking(@families, id) }
+
+pub spec fn Packed.rules_out(self, other: Int, id: Int, slot: Int) -> Bool {
+  rules_out(@meetings, @clashes, @slots(), other, id, slot)
+}
+
+pub spec fn Packed.has_view(self, id: Int, view: View) -> Bool {
+  is_view(view, @meetings, @clashes, @slots(), id)
+}
+
+pub spec fn Packed.is_in_one_word(self, id: Int) -> Bool {
+  @has(id) and @families[id / 8].count <= 8
+}
 
 // True if each booking's lane has a slot, and the other lanes are vacant.
 pub spec fn Packed.is_filled(self) -> Bool { are_filled(@words, @families) }
@@ -102,7 +202,6 @@ pub fn Packed.of(meetings: [Meeting], take clashes: Clashes, timetable: [Slot?])
   proved require spacing.is_spaced(meetings, clashes, timetable)
   proved require every meeting in meetings { meeting.building < clashes.building_count }
   claim result.is_sound() and result.holds(meetings, timetable) and result.clashes == clashes
-  claim every booking in result.bookings { booking.viewed == 0 }
 
   (counts, teacher_count) = count_people(meetings, timetable)
   var (families, next_ids) = lay_out(counts)
@@ -403,19 +502,53 @@ inline fn Packed.other_lanes(self, id: Id) -> Word {
   lanes.vacated(@words[word_of(id)], lane_of(id))
 }
 
+// All that a move changes.
+pub spec data State { words: List<Word>, teachers: List<Diary> }
+
+pub spec fn Packed.state(self) -> State { State { words: @words, teachers: @teachers } }
+
+pub spec fn State.undone(self, undo: Undo) -> State {
+  if undo.id / 8 >= @words.size or undo.teacher >= @teachers.size { return self }
+  State {
+    words: @words.with_item_at(undo.id / 8, undo.word),
+    teachers: @teachers.with_item_at(
+      undo.teacher,
+      @teachers[undo.teacher].changed(undo.taken, undo.slot, undo.occupant),
+    ),
+  }
+}
+
+pub spec fn Diary.changed(self, taken: Slots, slot: Slot, id: Id) -> Diary {
+  var ids = @ids
+  ids[slot] = id
+  Diary { taken, ids }
+}
+
 // Puts a booking in a slot, where `busy` has its teacher's other slots. Whatever it displaces has
 // to be moved next.
 pub inline fn Packed.move(edit self, id: Id, teacher: u32, slot: Slot, busy: Slots) -> Undo {
+  proved require @is_filled(), @has(id), teacher < @teachers.size
+  claim @is_filled() and @slots() == (old self).slots().with_item_at(id, slot)
+  claim @teachers == (old @teachers).with_item_at(
+    teacher,
+    (old @teachers)[teacher].changed(busy | only(slot), slot, id),
+  )
+  claim result.occupant == (old @teachers)[teacher].ids[slot]
+  claim @state().undone(result) == (old self).state()
+
   edit word = @words[word_of(id)]
   edit diary = @teachers[teacher]
   undo = Undo { id, word, teacher, taken: diary.taken, slot, occupant: diary.ids[slot] }
   word = lanes.filled(lanes.vacated(word, lane_of(id)), lane_of(id), slot)
   diary.taken = busy | only(slot)
   diary.ids[slot] = id
+  proof one_lane_changed(old @words, @words, id, slot)
   undo
 }
 
 pub inline fn Packed.take_back(edit self, undo: Undo) {
+  claim @state() == (old self).state().undone(undo)
+
   @words[word_of(undo.id)] = undo.word
   edit diary = @teachers[undo.teacher]
   diary.taken = undo.taken
@@ -424,11 +557,20 @@ pub inline fn Packed.take_back(edit self, undo: Undo) {
 
 // Most moves are taken back, so the booking's last view is usually still right.
 pub inline fn Packed.view(edit self, id: Id) -> View {
+  proved require @is_filled(), @has(id)
+  claim @has_view(id, result)
+
   word = @other_lanes(id)
-  if word == @bookings[id].viewed { return @bookings[id].view }
+  if word == @bookings[id].viewed {
+    proof @stored_view_is_right(id)
+    return @bookings[id].view
+  }
+
+  proof @others_are_in_word(id)
   view = @new_view(id, lanes.taken(word))
   if @families[word_of(id)].count <= lanes.count {
     (@bookings[id].viewed, @bookings[id].view) = (word, view)
+    @bookings[id].viewed_words = proof_only(@words)
   }
 
   view
@@ -436,7 +578,13 @@ pub inline fn Packed.view(edit self, id: Id) -> View {
 
 // Works a view out without keeping it. `in_word` has the slots of the word's other lanes.
 pub inline fn Packed.new_view(self, id: Id, in_word: Slots) -> View {
+  proved require @is_filled(), @has(id)
+  proved require if @is_in_one_word(id) { are_others(in_word, @meetings, @slots(), id) }
+  claim @has_view(id, result)
+
   if not @families[word_of(id)].has_reach { return @view_one_by_one(id) }
+  proof @lanes_are_siblings(id)
+  proof @lanes_count_siblings(id)
   (once, twice) = @bookings[id].reach.rule_out(@other_lanes(id))
   View.of(@bookings[id].available, once, twice, in_word)
 }
@@ -446,15 +594,35 @@ inline fn View.of(available: Slots, once: Slots, twice: Slots, others: Slots) ->
 }
 
 simd fn Packed.view_one_by_one(self, id: Id) -> View {
+  proved require @is_filled(), @has(id)
+  claim @has_view(id, result)
+
+  proof @siblings_are_together(id)
   booking = @bookings[id]
   family = @families[word_of(id)]
   var once: Slots = 0, twice: Slots = 0, others: Slots = 0
   for other_id in family.first..family.first + family.count {
+    invariant every at in 0..64 {
+      has_bit(once, at) == any a in 0..other_id { @rules_out(a, id, at) }
+    }
+
+    invariant every at in 0..64 {
+      has_bit(twice, at) == any a in 0..other_id {
+        @rules_out(a, id, at) and any b in 0..a { @rules_out(b, id, at) }
+      }
+    }
+
+    invariant every at in 0..64 {
+      has_bit(others, at)
+        == any a in 0..other_id { is_sibling(@meetings, a, id) and @slots()[a] == at }
+    }
+
     if other_id == id { continue }
     other = @bookings[other_id]
     slot = @slot_of(Id(other_id))
     var ruled_out = @clashes.between(other.building, booking.building).around(slot)
     if other.teacher == booking.teacher { ruled_out &= ~only(slot) }  // The teacher's diary has it.
+    prove every at in 0..64 { has_bit(ruled_out, at) == @rules_out(other_id, id, at) }
     twice |= once & ruled_out
     once |= ruled_out
     others |= only(slot)
@@ -465,13 +633,26 @@ simd fn Packed.view_one_by_one(self, id: Id) -> View {
 
 // Returns the booking of the same family that keeps this one out of the slot.
 pub inline fn Packed.family_blocker(self, id: Id, slot: Slot) -> Id {
+  proved require @is_filled(), @has(id), is_ruled_out(@meetings, @clashes, @slots(), id, slot)
+  claim @has(result) and is_sibling(@meetings, result, id)
+  claim spacing.blocks(@meetings, @clashes, @slots(), result, id, slot)
+
   if not @families[word_of(id)].has_reach { return @family_blocker_one_by_one(id, slot) }
+  proof @lanes_are_siblings(id)
+  proof @lanes_count_siblings(id)
   Id(word_of(id) * lanes.count + @bookings[id].reach.blocker(@other_lanes(id), slot))
 }
 
 simd fn Packed.family_blocker_one_by_one(self, id: Id, slot: Slot) -> Id {
+  proved require @is_filled(), @has(id), is_ruled_out(@meetings, @clashes, @slots(), id, slot)
+  claim @has(result) and is_sibling(@meetings, result, id)
+  claim spacing.blocks(@meetings, @clashes, @slots(), result, id, slot)
+
+  proof @siblings_are_together(id)
   family = @families[word_of(id)]
   for other_id in family.first..family.first + family.count {
+    invariant every done in 0..other_id { not @rules_out(done, id, slot) }
+
     clash = @clashes.between(@bookings[other_id].building, @bookings[id].building)
     if other_id != id and clash.around(@slot_of(Id(other_id))) & only(slot) != 0 {
       return Id(other_id)

@@ -11,6 +11,8 @@ import ./masks { Slots, idle_count, idle_count_with, only }
 import ./packed { Id, Packed, Undo, View }
 import ./spacing
 
+part proofs/shorten
+
 const longest_chain = 6
 
 // At first a move may cost about as much as three empty slots of a family's.
@@ -50,6 +52,7 @@ spec fn packed_cost(packed: Packed) -> Int {
 // Stops after about `work` steps, or sooner if nobody has a gap.
 pub fn shorten_waits(edit board: Board, work: Int) {
   proved require board.is_spaced()
+  claim board.is_spaced()
   claim every request in 0..board.timetable.size {
     (board.timetable[request] is none) == ((old board).timetable[request] is none)
   }
@@ -71,19 +74,49 @@ pub fn shorten_waits(edit board: Board, work: Int) {
 fn anneal(meetings: [Meeting], clashes: Clashes, edit timetable: [Slot?], cost: Int, work: Int) {
   proved require spacing.is_spaced(meetings, clashes, timetable)
   proved require every meeting in meetings { meeting.building < clashes.building_count }
+  claim spacing.is_spaced(meetings, clashes, timetable)
   claim every request in 0..timetable.size {
     (timetable[request] is none) == ((old timetable)[request] is none)
   }
 
   var search = Search { packed: Packed.of(meetings, clashes, timetable), cost }
+  spec at_first = search.packed
   search.run(work)
-  if search.cost <= cost { search.packed.copy_to(edit timetable) }
+  if search.cost > cost { return }
+  search.packed.copy_to(edit timetable)
+  spec done = search.packed
+  prove every id in 0..done.slots().size {
+    (done.slots()[id] is none) == (at_first.slots()[id] is none)
+  }
+
+  prove spacing.is_renumbered(
+    done.meetings,
+    done.slots(),
+    done.requests,
+    meetings,
+    timetable,
+    done.ids,
+  )
+  proof spacing.renumbering_keeps_spaced(
+    clashes,
+    done.meetings,
+    done.slots(),
+    done.requests,
+    meetings,
+    timetable,
+    done.ids,
+  )
 }
 
 // `simd` is for the bit instructions that come with it.
 simd fn Search.run(edit self, work: Int) {
+  proved require @packed.is_sound()
+  claim @packed.is_sound()
+
   var rng = random.new(2), trail = [Undo {}; longest_chain], steps = 0, turn = 0
   while steps < work and @cost > 0 {
+    invariant @packed.is_sound()
+
     first = @packed.in_order[turn]
     turn = if turn + 1 < @packed.in_order.size { turn + 1 } else { 0 }
     @packed.teachers.prefetch(@packed.teacher_of(@packed.in_order[turn]))
@@ -102,12 +135,22 @@ inline fn Search.try_moving(
   edit rng: random.Rng,
   edit trail: [Undo; longest_chain],
 ) -> Int {
+  proved require @packed.is_sound(), @packed.has(first)
+  claim @packed.is_sound()
   tested claim @cost - old @cost == packed_cost(@packed) - packed_cost(old @packed)
 
   var hand = @pick_up(first), link = 0
   var slots = hand.open() | hand.one_blocker()
   var least_teacher_cost = teacher_cost(idle_count(hand.busy) - 1)
+  spec var states: List<packed.State> = [@packed.state()]
   while slots != 0 {
+    invariant 0 <= link < longest_chain and is_in_hand(@packed, hand)
+    invariant masks.is_within(slots, hand.open() | hand.one_blocker())
+    invariant states.size == link + 1
+      and states[0] == (old @packed).state()
+      and states[link] == @packed.state()
+    invariant every at in 0..link { states[at + 1].undone(trail[at]) == states[at] }
+
     slot = masks.any_of(nearby(slots, hand.view.others), edit rng)
 
     // The last link can't displace anything. It still draws a slot, or the later draws would
@@ -126,6 +169,7 @@ inline fn Search.try_moving(
     // A displaced meeting tries its best open slot. That usually costs too much, which a bound
     // shows without finding the slot.
     link += 1
+    spec states = states + [@packed.state()]
     open = hand.open()
     least_family_cost = family_cost(masks.least_idle_count(open, hand.view.others))
     if hand.rest + least_teacher_cost + least_family_cost <= cost_limit and open != 0 {
@@ -136,11 +180,19 @@ inline fn Search.try_moving(
     slots = hand.one_blocker()
   }
 
-  for undo in reverse trail[..link] { @packed.take_back(undo) }
+  for at, undo in reverse trail[..link] {
+    invariant @packed.state() == states[at]
+
+    @packed.take_back(undo)
+  }
+
   link + 1
 }
 
 inline fn Search.pick_up(edit self, id: Id) -> Hand {
+  proved require @packed.is_sound(), @packed.has(id)
+  claim is_in_hand(@packed, result)
+
   was = @packed.slot_of(id)
   teacher = @packed.teacher_of(id)
   busy = @packed.teachers[teacher].taken & ~only(was)
@@ -151,6 +203,20 @@ inline fn Search.pick_up(edit self, id: Id) -> Hand {
 
 // Books the meeting, and picks up the one that its teacher had in the slot.
 inline fn Search.displace_at_teacher(edit self, edit hand: Hand, slot: Slot) -> Undo {
+  proved require is_in_hand(@packed, hand), has_bit(hand.view.clear, slot), has_bit(hand.busy, slot)
+  claim is_in_hand(@packed, hand)
+  claim @packed.state().undone(result) == (old @packed).state()
+
+  spec occupant = @packed.teachers[hand.teacher].ids[slot]
+  proof only_blocker_is_teachers(@packed, hand, slot)
+  proof spacing.swap_keeps_spaced(
+    @packed.meetings,
+    @packed.clashes,
+    @packed.slots(),
+    hand.id,
+    slot,
+    occupant,
+  )
   undo = @packed.move(hand.id, hand.teacher, slot, hand.busy)
   hand.rest += hand.family_cost_in(slot)
   (hand.id, hand.was, hand.view) = (undo.occupant, slot, @packed.view(undo.occupant))
@@ -160,8 +226,24 @@ inline fn Search.displace_at_teacher(edit self, edit hand: Hand, slot: Slot) -> 
 
 // Books the meeting, and picks up the one of its family's that was in the way.
 inline fn Search.displace_in_family(edit self, edit hand: Hand, slot: Slot) -> Undo {
+  proved require is_in_hand(@packed, hand),
+    has_bit(hand.view.one_blocker, slot),
+    not has_bit(hand.busy, slot)
+  claim is_in_hand(@packed, hand)
+  claim @packed.state().undone(result) == (old @packed).state()
+
+  proof only_blocker_is_familys(@packed, hand, slot)
   id = @packed.family_blocker(hand.id, slot)
   was = @packed.slot_of(id)
+  proof spacing.swap_keeps_spaced(
+    @packed.meetings,
+    @packed.clashes,
+    @packed.slots(),
+    hand.id,
+    slot,
+    id,
+  )
+  proof others_after_swap(@packed, hand, slot, id, was)
   undo = @packed.move(hand.id, hand.teacher, slot, hand.busy)
   view = @packed.new_view(id, (hand.view.others & ~only(was)) | only(slot))
   teacher = @packed.teacher_of(id)
@@ -173,6 +255,12 @@ inline fn Search.displace_in_family(edit self, edit hand: Hand, slot: Slot) -> U
 
 // Ends the chain in an open slot, if that's within the cost.
 inline fn Search.settle(edit self, hand: Hand, slot: Slot, cost_limit: Int) -> Bool {
+  proved require is_in_hand(@packed, hand),
+    has_bit(hand.view.clear, slot),
+    not has_bit(hand.busy, slot)
+  claim if result { @packed.is_sound() } else { self == old self }
+
+  proof nothing_blocks(@packed, hand, slot)
   cost = hand.rest + hand.family_cost_in(slot) + hand.teacher_cost_in(slot)
   if cost > cost_limit { return false }
   _ = @packed.move(hand.id, hand.teacher, slot, hand.busy)
@@ -196,6 +284,8 @@ inline fn Hand.teacher_cost_in(self, slot: Slot) -> Int {
 
 // Narrows the slots to those in or near the stay, if there are any.
 inline fn nearby(slots: Slots, taken: Slots) -> Slots {
+  claim masks.is_within(result, slots)
+
   zone = masks.widened_stay(taken, margin)
   if slots & zone != 0 { slots & zone } else { slots }
 }

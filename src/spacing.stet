@@ -106,3 +106,31 @@ pub proof fn renumbering_keeps_spaced(
     is_spaced(meetings, clashes, timetable)
   claim is_spaced(others, clashes, slots)
 }
+
+// A request can take a slot from the only one that's in its way.
+pub proof fn swap_keeps_spaced(
+  meetings: [Meeting],
+  clashes: Clashes,
+  timetable: [Slot?],
+  request: Int,
+  slot: Slot,
+  blocker: Int,
+) {
+  require timetable.size == meetings.size,
+    0 <= request < meetings.size,
+    0 <= blocker < meetings.size,
+    blocker != request
+  require is_spaced(meetings, clashes, timetable.with_item_at(request, none)),
+    has_bit(meetings[request].available, slot)
+  require every other in 0..meetings.size {
+    other == request
+      or other == blocker
+      or not blocks(meetings, clashes, timetable, other, request, slot)
+  }
+
+  claim is_spaced(
+    meetings,
+    clashes,
+    timetable.with_item_at(request, slot).with_item_at(blocker, none),
+  )
+}

@@ -187,3 +187,120 @@ proof fn booked_below_grows(meetings: [Meeting], timetable: [Slot?], family: Int
       <= booked_below(meetings, timetable, family, b)
   }
 }
+
+// The family's other bookings are those in its run of lanes.
+proof fn Packed.siblings_are_together(self, id: Id) {
+  require @is_filled(), @has(id)
+
+  spec family = @families[id / 8]
+  claim family.first <= id < family.first + family.count <= @bookings.size
+  claim every other in 0..@bookings.size {
+    (family.first <= other < family.first + family.count)
+      == (@has(other) and @meetings[other].family == @meetings[id].family)
+  }
+
+  claim every other in 0..@bookings.size { @has(other) == (@slots()[other] is not none) }
+}
+
+proof fn Packed.others_are_in_word(self, id: Id) {
+  require @is_filled(), @has(id)
+  claim if @is_in_one_word(id) {
+    are_others(lanes.taken(@other_lanes(id)), @meetings, @slots(), id)
+  }
+
+  if @is_in_one_word(id) {
+    @siblings_are_together(id)
+    @other_lanes_are(id)
+  }
+}
+
+proof fn Packed.other_lanes_are(self, id: Id) {
+  require @is_filled(), @is_in_one_word(id)
+
+  spec first = @families[id / 8].first
+  claim first == id / 8 * 8
+  claim every lane in 0..8 {
+    lanes.at(@other_lanes(id), lane)
+      == if first + lane == id { 127 } else { byte_in(@words, first + lane) }
+  }
+
+  claim every other in first..first + 8 {
+    other == id or byte_in(@words, other) == lanes.at(@other_lanes(id), other - first)
+  }
+}
+
+// A lane covers a slot just if its booking rules that slot out.
+proof fn Packed.lanes_are_siblings(self, id: Id) {
+  require @is_filled(), @has(id), @families[id / 8].has_reach
+
+  spec first = id / 8 * 8
+  spec reach = @bookings[id].reach
+  claim reach.suits(@other_lanes(id))
+  claim every slot in 0..64 {
+    every lane in 0..8 {
+      reach.covers(@other_lanes(id), lane, slot) == @rules_out(first + lane, id, slot)
+    }
+  }
+
+  claim every slot in 0..64 {
+    every other in 0..@bookings.size {
+      if @rules_out(other, id, slot) {
+        first <= other < first + 8 and reach.covers(@other_lanes(id), other - first, slot)
+      }
+    }
+  }
+
+  @siblings_are_together(id)
+  @other_lanes_are(id)
+}
+
+proof fn Packed.lanes_count_siblings(self, id: Id) {
+  require @is_filled(), @has(id), @families[id / 8].has_reach
+
+  spec reach = @bookings[id].reach
+  claim every slot in 0..64 {
+    reach.one_covers(@other_lanes(id), 8, slot)
+      == is_ruled_out(@meetings, @clashes, @slots(), id, slot)
+  }
+
+  claim every slot in 0..64 {
+    reach.two_cover(@other_lanes(id), 8, slot)
+      == is_ruled_out_twice(@meetings, @clashes, @slots(), id, slot)
+  }
+
+  @lanes_are_siblings(id)
+}
+
+// A view only depends on the slots of the family's other bookings.
+pub proof fn view_is_kept(
+  view: View,
+  meetings: [Meeting],
+  clashes: Clashes,
+  before: [Slot?],
+  after: [Slot?],
+  id: Int,
+) {
+  require is_view(view, meetings, clashes, before, id), before.size == after.size
+  require every other in 0..before.size {
+    if is_sibling(meetings, other, id) { before[other] == after[other] }
+  }
+
+  claim is_view(view, meetings, clashes, after, id)
+
+  unfold is_view(view, meetings, clashes, before, id)
+  unfold is_view(view, meetings, clashes, after, id)
+}
+
+proof fn Packed.stored_view_is_right(self, id: Id) {
+  require @is_filled(), @has(id), @bookings[id].viewed == @other_lanes(id)
+  claim @has_view(id, @bookings[id].view)
+
+  spec then = @bookings[id].viewed_words
+  @siblings_are_together(id)
+  @other_lanes_are(id)
+  prove every other in 0..@bookings.size {
+    if is_sibling(@meetings, other, id) { byte_in(then, other) == byte_in(@words, other) }
+  }
+
+  view_is_kept(@bookings[id].view, @meetings, @clashes, slots_in(then), @slots(), id)
+}
