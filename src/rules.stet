@@ -50,7 +50,7 @@ pub spec fn nothing_more_fits(evening: Evening, timetable: [Slot?]) -> Bool {
 }
 
 // True if the request can have this slot while all the others stay where they are.
-spec fn is_legal(evening: Evening, timetable: [Slot?], request: Int, slot: Int) -> Bool {
+pub spec fn is_legal(evening: Evening, timetable: [Slot?], request: Int, slot: Int) -> Bool {
   suits_both(evening, request, slot) and every other in 0..timetable.size {
     if other != request and timetable[other] is some(taken) {
       not (shares_someone(evening, request, other) and taken == slot)
@@ -63,7 +63,7 @@ spec fn is_legal(evening: Evening, timetable: [Slot?], request: Int, slot: Int) 
 }
 
 // True if the family would go straight from a, in slot first, to b, and get there late.
-spec fn is_rushed(
+pub spec fn is_rushed(
   evening: Evening,
   timetable: [Slot?],
   a: Int,
@@ -93,11 +93,11 @@ pub spec fn covers(available: [Period], grid: Grid, slot: Int) -> Bool {
   }
 }
 
-spec fn begins(grid: Grid, slot: Int) -> Int { grid.start + slot * grid.slot_minutes }
+pub spec fn begins(grid: Grid, slot: Int) -> Int { grid.start + slot * grid.slot_minutes }
 
-spec fn ends(grid: Grid, slot: Int) -> Int { begins(grid, slot) + grid.meeting_minutes }
+pub spec fn ends(grid: Grid, slot: Int) -> Int { begins(grid, slot) + grid.meeting_minutes }
 
-spec fn walk(evening: Evening, a: Int, b: Int) -> Int {
+pub spec fn walk(evening: Evening, a: Int, b: Int) -> Int {
   if not is_request(evening, a) or not is_request(evening, b) { return 0 }
   origin = evening.teachers[evening.requests[a].teacher].building
   evening.walks[origin][evening.teachers[evening.requests[b].teacher].building]

@@ -1,10 +1,15 @@
 // Makes a timetable in stages, and checks it against the rules before anyone sees it.
 import ./backtrack
 import ./board { Board }
-import ./evening { Evening, Slot }
+import ./evening { Evening, Grid, Slot }
 import ./first_pass
+import ./masks
 import ./rules
 import ./shorten
+import ./spacing
+import ./times { Minutes }
+
+part proofs/schedule
 
 // The search's limit is counted in steps, and not in seconds, so that a file gives the same
 // timetable on any machine.
@@ -21,29 +26,59 @@ pub fn timetable_for(evening: Evening, work: Work) -> List<Slot?> {
   claim rules.nothing_more_fits(evening, result)
 
   timetable = search(evening, work)
-  if not rules.are_kept(evening, timetable) { panic("the timetable breaks a rule") }
+  are_kept = rules.are_kept(evening, timetable)
+
+  // The check is proved to pass. It stays as a second line of defense, since it costs little.
+  prove are_kept
+  if not are_kept { never }
   timetable
 }
 
 fn search(evening: Evening, work: Work) -> List<Slot?> {
+  claim result.size == evening.requests.size
+  claim rules.everyone_can_come(evening, result)
+  claim rules.nobody_is_booked_twice(evening, result)
+  claim rules.every_walk_has_time(evening, result)
+  claim rules.nothing_more_fits(evening, result)
+
   var board = Board.new(evening)
   first_pass.book_all(edit board)
   backtrack.book_more(edit board, work)
   shorten.shorten_waits(edit board, work)
   fill_legal_slots(edit board)
+  proof rules_are_kept(evening, board)
   board.timetable
 }
 
 // A new meeting changes which walks a family makes, and that can open a slot for a request that has
 // already been tried. So this goes on until a whole round books nothing.
 fn fill_legal_slots(edit board: Board) {
+  proved require board.is_spaced()
+  claim is_walkable(board) and is_full_below(board, board.meetings.size)
+  claim every request, entry in old board.timetable {
+    entry is none or board.timetable[request] == entry
+  }
+
   loop {
+    invariant is_walkable(board)
+    invariant every request, entry in old board.timetable {
+      entry is none or board.timetable[request] == entry
+    }
+
     var has_booked = false
     for request in 0..board.meetings.size {
+      invariant is_walkable(board) and (has_booked or is_full_below(board, request))
+      invariant every each, entry in old board.timetable {
+        entry is none or board.timetable[each] == entry
+      }
+
       if board.timetable[request] is not none { continue }
       legal = board.legal_slots(request)
       if legal == 0 { continue }
-      board.book(request, board.handiest(request, legal))
+      spec before = board
+      slot = board.handiest(request, legal)
+      board.book(request, slot)
+      proof legal_booking_keeps_walkable(before, board, request, slot)
       has_booked = true
     }
 

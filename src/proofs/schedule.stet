@@ -1,0 +1,175 @@
+// Why a board that the searches have finished keeps the rules, which are in minutes.
+part of schedule
+
+// True if the family has no meeting between these two slots.
+spec fn is_free_between(board: Board, request: Int, first: Int, second: Int) -> Bool {
+  0 <= request < board.meetings.size and every slot in 0..64 {
+    if first < slot < second {
+      not has_bit(board.families[board.meetings[request].family].taken, slot)
+    }
+  }
+}
+
+// True if the family would go straight from a, in slot first, to b, and get there late.
+spec fn is_rushed(board: Board, a: Int, first: Int, b: Int, second: Int) -> Bool {
+  0 <= a < board.meetings.size
+    and 0 <= b < board.meetings.size
+    and board.meetings[a].family == board.meetings[b].family
+    and first
+      < second
+      < first + board.clashes.distance(board.meetings[a].building, board.meetings[b].building)
+    and is_free_between(board, a, first, second)
+}
+
+// This is less than being spaced, as it only leaves time for the walks that are made.
+spec fn is_walkable(board: Board) -> Bool {
+  every a in 0..board.meetings.size {
+    if board.timetable[a] is some(first) {
+      board.is_available(a, first) and every b in 0..board.meetings.size {
+        if board.timetable[b] is some(second) { not is_rushed(board, a, first, b, second) }
+      }
+    }
+  }
+}
+
+spec fn is_full_below(board: Board, count: Int) -> Bool {
+  count <= board.timetable.size and every request in 0..count {
+    if board.timetable[request] is none {
+      every slot in 0..64 { not board.is_legal(request, slot) }
+    }
+  }
+}
+
+// A slot is legal if both people are free then, and neither of the new walks is rushed.
+proof fn what_is_legal(board: Board, request: Int, slot: Slot) {
+  require 0 <= request < board.meetings.size
+
+  spec meeting = board.meetings[request]
+  claim board.is_legal(request, slot)
+    == (board.is_available(request, slot) and every other in 0..board.meetings.size {
+      if board.timetable[other] is some(taken) {
+        not (taken == slot
+            and (board.meetings[other].teacher == meeting.teacher
+              or board.meetings[other].family == meeting.family))
+          and not is_rushed(board, request, slot, other, taken)
+          and not is_rushed(board, other, taken, request, slot)
+      }
+    })
+
+  spec family = board.families[meeting.family]
+  prove if has_bit(family.taken, slot) {
+    board.blocks(family.requests[slot], request, slot)
+      and board.is_neighbor(family.requests[slot], request, slot)
+  }
+
+  prove every other in 0..board.meetings.size {
+    if board.timetable[other] is some(taken) and not has_bit(family.taken, slot) {
+      (board.blocks(other, request, slot) and board.is_neighbor(other, request, slot))
+        == ((taken == slot and board.meetings[other].teacher == meeting.teacher)
+          or is_rushed(board, request, slot, other, taken)
+          or is_rushed(board, other, taken, request, slot))
+    }
+  }
+}
+
+proof fn legal_booking_keeps_walkable(before: Board, after: Board, request: Int, slot: Slot) {
+  require is_walkable(before), before.is_legal(request, slot), before.timetable[request] is none
+  require after.meetings == before.meetings, after.clashes == before.clashes
+  require after.timetable == before.timetable.with_item_at(request, slot),
+    after.families.size == before.families.size
+  claim is_walkable(after)
+
+  what_is_legal(before, request, slot)
+  prove every family in 0..before.families.size {
+    masks.is_within(before.families[family].taken, after.families[family].taken)
+  }
+}
+
+proof fn rushed_in_minutes(
+  evening: Evening,
+  board: Board,
+  a: Int,
+  first: Slot,
+  b: Int,
+  second: Slot,
+) {
+  require spacing.describes(evening, board.meetings, board.clashes)
+  require 0 <= a < board.meetings.size,
+    0 <= b < board.meetings.size,
+    board.meetings[a].family == board.meetings[b].family
+  claim is_rushed(board, a, first, b, second)
+    == rules.is_rushed(evening, board.timetable, a, first, b, second)
+
+  spec distance = board.clashes.distance(board.meetings[a].building, board.meetings[b].building)
+  prove distance == masks.distance(evening.grid, rules.walk(evening, a, b))
+  distance_in_minutes(evening.grid, rules.walk(evening, a, b), first, second)
+}
+
+proof fn distance_in_minutes(grid: Grid, walk: Minutes, first: Slot, second: Slot) {
+  claim if first < second {
+    (second < first + masks.distance(grid, walk))
+      == (rules.ends(grid, first) + walk > rules.begins(grid, second))
+  }
+}
+
+proof fn rules_are_kept(evening: Evening, board: Board) {
+  require spacing.describes(evening, board.meetings, board.clashes)
+  require is_walkable(board), is_full_below(board, board.meetings.size)
+  claim rules.everyone_can_come(evening, board.timetable)
+  claim rules.nobody_is_booked_twice(evening, board.timetable)
+  claim rules.every_walk_has_time(evening, board.timetable) by {
+    prove every a in 0..board.meetings.size {
+      every b in 0..board.meetings.size {
+        if board.meetings[a].family == board.meetings[b].family
+            and board.timetable[a] is some(first)
+            and board.timetable[b] is some(second) {
+          not rules.is_rushed(evening, board.timetable, a, first, b, second)
+        }
+      }
+    } by {
+      if board.meetings[a].family == board.meetings[b].family
+          and board.timetable[a] is some(first)
+          and board.timetable[b] is some(second) {
+        rushed_in_minutes(evening, board, a, first, b, second)
+      }
+    }
+  }
+
+  claim rules.nothing_more_fits(evening, board.timetable) by {
+    prove every request in 0..board.meetings.size {
+      every slot in 0..64 {
+        if board.timetable[request] is none {
+          not rules.is_legal(evening, board.timetable, request, slot)
+        }
+      }
+    } by {
+      legal_in_minutes(evening, board, request, slot)
+    }
+  }
+}
+
+proof fn legal_in_minutes(evening: Evening, board: Board, request: Int, slot: Slot) {
+  require spacing.describes(evening, board.meetings, board.clashes),
+    0 <= request < board.meetings.size
+  claim if board.timetable[request] is none
+      and rules.is_legal(evening, board.timetable, request, slot) {
+    board.is_legal(request, slot)
+  }
+
+  what_is_legal(board, request, slot)
+  prove every other in 0..board.meetings.size {
+    if board.meetings[other].family == board.meetings[request].family
+        and board.timetable[other] is some(taken) {
+      is_rushed(board, request, slot, other, taken)
+          == rules.is_rushed(evening, board.timetable, request, slot, other, taken)
+        and is_rushed(board, other, taken, request, slot)
+          == rules.is_rushed(evening, board.timetable, other, taken, request, slot)
+    }
+  } by {
+    if board.meetings[other].family == board.meetings[request].family
+        and board.timetable[other] is some(taken) {
+      rushed_in_minutes(evening, board, request, slot, other, taken)
+      rushed_in_minutes(evening, board, other, taken, request, slot)
+    }
+  }
+}
