@@ -34,16 +34,21 @@ pub type Board {
   claim are_diaries(@teachers, :teacher, @meetings, @timetable)
   claim are_diaries(@families, :family, @meetings, @timetable)
 
-spec type Side = teacher | family
+pub spec type Side = teacher | family
 
-spec fn owner(meeting: Meeting, side: Side) -> Int {
+pub spec fn owner(meeting: Meeting, side: Side) -> Int {
   match side {
     :teacher => meeting.teacher
     :family => meeting.family
   }
 }
 
-spec fn are_diaries(diaries: [Diary], side: Side, meetings: [Meeting], timetable: [Slot?]) -> Bool {
+pub spec fn are_diaries(
+  diaries: [Diary],
+  side: Side,
+  meetings: [Meeting],
+  timetable: [Slot?],
+) -> Bool {
   timetable.size <= meetings.size
     and (every request in 0..timetable.size {
       if timetable[request] is some(slot) {

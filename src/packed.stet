@@ -482,13 +482,6 @@ pub fn Packed.copy_to(self, edit timetable: [Slot?]) {
   }
 }
 
-// Lists the slots that each family has.
-pub fn Packed.family_slots(self) -> List<Slots> {
-  var taken = List.filled(@words.size, Slots(0))
-  for at, word in @words { taken[word_of(@families[at].first)] |= lanes.taken(word) }
-  taken
-}
-
 pub inline fn Packed.slot_of(self, id: Id) -> Slot {
   claim @slots().get(id) == some(some(result))
 

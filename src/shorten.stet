@@ -4,14 +4,14 @@
 // Nearly all of a run is spent here. Each draw depends on how the move before it went, so the moves
 // can't be shared among cores without changing the timetable.
 import random
-import ./board { Board, Meeting }
+import ./board { Board, Meeting, Side, owner }
 import ./clashes { Clashes }
 import ./evening { Slot }
 import ./masks { Slots, idle_count, idle_count_with, only }
 import ./packed { Id, Packed, Undo, View }
 import ./spacing
 
-part proofs/shorten
+part proofs/costs, proofs/shorten
 
 const longest_chain = 6
 
@@ -44,10 +44,7 @@ fn total_cost(board: Board) -> Int {
     + board.teachers.sum(diary => teacher_cost(idle_count(diary.taken)))
 }
 
-spec fn packed_cost(packed: Packed) -> Int {
-  packed.family_slots().sum(taken => family_cost(idle_count(taken)))
-    + packed.teachers.sum(diary => teacher_cost(idle_count(diary.taken)))
-}
+spec fn packed_cost(all: Packed) -> Int { cost_of(all.meetings, all.slots()) }
 
 // Stops after about `work` steps, or sooner if nobody has a gap.
 pub fn shorten_waits(edit board: Board, work: Int) {
@@ -57,9 +54,10 @@ pub fn shorten_waits(edit board: Board, work: Int) {
     (board.timetable[request] is none) == ((old board).timetable[request] is none)
   }
 
-  tested claim total_cost(board) <= total_cost(old board)
+  claim total_cost(board) <= total_cost(old board)
 
   cost_at_first = total_cost(board)
+  proof board_cost(board)
   board.rearrange(
     (meetings, clashes, edit timetable) => anneal(
       meetings,
@@ -69,18 +67,28 @@ pub fn shorten_waits(edit board: Board, work: Int) {
       work,
     )
   )
+  proof board_cost(board)
 }
 
 fn anneal(meetings: [Meeting], clashes: Clashes, edit timetable: [Slot?], cost: Int, work: Int) {
   proved require spacing.is_spaced(meetings, clashes, timetable)
   proved require every meeting in meetings { meeting.building < clashes.building_count }
   claim spacing.is_spaced(meetings, clashes, timetable)
+  claim cost_of(meetings, timetable) <= cost_of(meetings, old timetable)
   claim every request in 0..timetable.size {
     (timetable[request] is none) == ((old timetable)[request] is none)
   }
 
   var search = Search { packed: Packed.of(meetings, clashes, timetable), cost }
   spec at_first = search.packed
+  proof renumbering_keeps_cost(
+    meetings,
+    timetable,
+    at_first.ids,
+    at_first.meetings,
+    at_first.slots(),
+    at_first.requests,
+  )
   search.run(work)
   if search.cost > cost { return }
   search.packed.copy_to(edit timetable)
@@ -90,6 +98,14 @@ fn anneal(meetings: [Meeting], clashes: Clashes, edit timetable: [Slot?], cost: 
   }
 
   prove spacing.is_renumbered(
+    done.meetings,
+    done.slots(),
+    done.requests,
+    meetings,
+    timetable,
+    done.ids,
+  )
+  proof renumbering_keeps_cost(
     done.meetings,
     done.slots(),
     done.requests,
@@ -112,10 +128,12 @@ fn anneal(meetings: [Meeting], clashes: Clashes, edit timetable: [Slot?], cost: 
 simd fn Search.run(edit self, work: Int) {
   proved require @packed.is_sound()
   claim @packed.is_sound()
+  claim @cost - old @cost == packed_cost(@packed) - packed_cost(old @packed)
 
   var rng = random.new(2), trail = [Undo {}; longest_chain], steps = 0, turn = 0
   while steps < work and @cost > 0 {
     invariant @packed.is_sound()
+    invariant @cost - old @cost == packed_cost(@packed) - packed_cost(old @packed)
 
     first = @packed.in_order[turn]
     turn = if turn + 1 < @packed.in_order.size { turn + 1 } else { 0 }
@@ -137,7 +155,7 @@ inline fn Search.try_moving(
 ) -> Int {
   proved require @packed.is_sound(), @packed.has(first)
   claim @packed.is_sound()
-  tested claim @cost - old @cost == packed_cost(@packed) - packed_cost(old @packed)
+  claim @cost - old @cost == packed_cost(@packed) - packed_cost(old @packed)
 
   var hand = @pick_up(first), link = 0
   var slots = hand.open() | hand.one_blocker()
@@ -145,6 +163,8 @@ inline fn Search.try_moving(
   spec var states: List<packed.State> = [@packed.state()]
   while slots != 0 {
     invariant 0 <= link < longest_chain and is_in_hand(@packed, hand)
+    invariant @cost == old @cost
+    invariant hand.rest - cost_of_others(@packed, hand) == @cost - packed_cost(old @packed)
     invariant masks.is_within(slots, hand.open() | hand.one_blocker())
     invariant states.size == link + 1
       and states[0] == (old @packed).state()
@@ -192,11 +212,13 @@ inline fn Search.try_moving(
 inline fn Search.pick_up(edit self, id: Id) -> Hand {
   proved require @packed.is_sound(), @packed.has(id)
   claim is_in_hand(@packed, result)
+  claim result.rest - cost_of_others(@packed, result) == @cost - packed_cost(@packed)
 
   was = @packed.slot_of(id)
   teacher = @packed.teacher_of(id)
   busy = @packed.teachers[teacher].taken & ~only(was)
   var hand = Hand { id, was, view: @packed.view(id), teacher, busy, rest: @cost }
+  proof cost_in_slot(@packed, hand, was)
   hand.rest -= hand.family_cost_in(was) + hand.teacher_cost_in(was)
   hand
 }
@@ -206,7 +228,10 @@ inline fn Search.displace_at_teacher(edit self, edit hand: Hand, slot: Slot) -> 
   proved require is_in_hand(@packed, hand), has_bit(hand.view.clear, slot), has_bit(hand.busy, slot)
   claim is_in_hand(@packed, hand)
   claim @packed.state().undone(result) == (old @packed).state()
+  claim hand.rest - cost_of_others(@packed, hand)
+    == old hand.rest - cost_of_others(old @packed, old hand)
 
+  proof cost_in_slot(@packed, hand, slot)
   spec occupant = @packed.teachers[hand.teacher].ids[slot]
   proof only_blocker_is_teachers(@packed, hand, slot)
   proof spacing.swap_keeps_spaced(
@@ -220,6 +245,7 @@ inline fn Search.displace_at_teacher(edit self, edit hand: Hand, slot: Slot) -> 
   undo = @packed.move(hand.id, hand.teacher, slot, hand.busy)
   hand.rest += hand.family_cost_in(slot)
   (hand.id, hand.was, hand.view) = (undo.occupant, slot, @packed.view(undo.occupant))
+  proof cost_in_slot(@packed, hand, slot)
   hand.rest -= hand.family_cost_in(slot)
   undo
 }
@@ -231,7 +257,10 @@ inline fn Search.displace_in_family(edit self, edit hand: Hand, slot: Slot) -> U
     not has_bit(hand.busy, slot)
   claim is_in_hand(@packed, hand)
   claim @packed.state().undone(result) == (old @packed).state()
+  claim hand.rest - cost_of_others(@packed, hand)
+    == old hand.rest - cost_of_others(old @packed, old hand)
 
+  proof cost_in_slot(@packed, hand, slot)
   proof only_blocker_is_familys(@packed, hand, slot)
   id = @packed.family_blocker(hand.id, slot)
   was = @packed.slot_of(id)
@@ -249,6 +278,7 @@ inline fn Search.displace_in_family(edit self, edit hand: Hand, slot: Slot) -> U
   teacher = @packed.teacher_of(id)
   busy = @packed.teachers[teacher].taken & ~only(was)
   hand = Hand { id, was, view, teacher, busy, rest: hand.rest + hand.teacher_cost_in(slot) }
+  proof cost_in_slot(@packed, hand, was)
   hand.rest -= hand.teacher_cost_in(was)
   undo
 }
@@ -259,7 +289,11 @@ inline fn Search.settle(edit self, hand: Hand, slot: Slot, cost_limit: Int) -> B
     has_bit(hand.view.clear, slot),
     not has_bit(hand.busy, slot)
   claim if result { @packed.is_sound() } else { self == old self }
+  claim if result {
+    @cost - packed_cost(@packed) == hand.rest - cost_of_others(old @packed, hand)
+  }
 
+  proof cost_in_slot(@packed, hand, slot)
   proof nothing_blocks(@packed, hand, slot)
   cost = hand.rest + hand.family_cost_in(slot) + hand.teacher_cost_in(slot)
   if cost > cost_limit { return false }
