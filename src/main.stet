@@ -37,6 +37,11 @@ fn read_evening(options: Options) -> Evening {
 }
 
 fn run(options: Options) {
+  // The report is of the evening that was read, and a run only succeeds if it was all written.
+  claim before report.write(evening, _, _) { input.parse returned evening }
+  claim if succeeds { report.write returned _ }
+  claim report.write.calls.size <= 1
+
   evening = read_evening(options)
   timetable = schedule.timetable_for(evening, options.work else schedule.usual_work(evening))
   io.with_stdout(add => report.write(evening, timetable, piece => add(piece))) catch e {

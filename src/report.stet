@@ -4,58 +4,218 @@ import unicode
 import ./evening { Evening, Request, Slot }
 import ./groups { Groups }
 import ./masks { Slots }
+import ./rules { Side }
 import ./times { Period }
 
-data Entry { time: Period, slot: Slot, family: Size, teacher: Size }
+data Entry { request: Size, time: Period, slot: Slot, family: Size, teacher: Size }
 
 // What a family does on the way to a meeting from the one before, in minutes.
 data Gap { walk: Int, wait: Int }
 
+// A heading with a table below it. `requests` says which request each row is for.
+data Section { heading: Text, rows: List<List<Text>>, requests: ProofOnly<List<Int>> }
+
+// True if this is the right section for its position. Each family has one, then each teacher, and
+// then the unplaced requests do.
+spec fn is_section(evening: Evening, timetable: [Slot?], position: Int, section: Section) -> Bool {
+  teacher = position - evening.families.size
+  if 0 <= position < evening.families.size {
+    is_for_family(evening, timetable, position, section)
+  } else if 0 <= teacher < evening.teachers.size {
+    is_for_teacher(evening, timetable, teacher, section)
+  } else {
+    teacher == evening.teachers.size and is_for_unplaced(evening, timetable, section)
+  }
+}
+
+// Each of the family's booked requests has one row, with its time, its teacher and their building.
+spec fn is_for_family(evening: Evening, timetable: [Slot?], family: Int, section: Section) -> Bool {
+  opaque
+
+  0 <= family < evening.families.size
+    and section.heading == evening.families[family].name
+    and section.rows.size == section.requests.size
+    and lists_once(section.requests, owners(evening, timetable, :family), family)
+    and every at, request in section.requests {
+      teacher = evening.teachers[evening.requests[request].teacher]
+      row = section.rows[at]
+      row.size >= 3
+        and is_time(row[0], evening, timetable, request)
+        and row[1] == teacher.name
+        and row[2] == evening.buildings[teacher.building]
+    }
+}
+
+// Each of the teacher's booked requests has one row, with its time and its family.
+spec fn is_for_teacher(
+  evening: Evening,
+  timetable: [Slot?],
+  teacher: Int,
+  section: Section,
+) -> Bool {
+  opaque
+
+  0 <= teacher < evening.teachers.size
+    and section.heading
+      == "{evening.teachers[teacher].name} ({evening.buildings[evening.teachers[teacher].building]})"
+    and section.rows.size == section.requests.size
+    and lists_once(section.requests, owners(evening, timetable, :teacher), teacher)
+    and every at, request in section.requests {
+      row = section.rows[at]
+      row.size == 2
+        and is_time(row[0], evening, timetable, request)
+        and row[1] == evening.families[evening.requests[request].family].name
+    }
+}
+
+// Each unplaced request has one row, with its family and its teacher.
+spec fn is_for_unplaced(evening: Evening, timetable: [Slot?], section: Section) -> Bool {
+  opaque
+
+  section.heading == "UNPLACED"
+    and section.rows.size == section.requests.size
+    and section.requests == range_list(0, evening.requests.size)
+      .filter(request => timetable.get(request) is some(none))
+    and every at, request in section.requests {
+      row = section.rows[at]
+      row.size == 3
+        and row[0] == evening.families[evening.requests[request].family].name
+        and row[1] == evening.teachers[evening.requests[request].teacher].name
+    }
+}
+
+// True if the list has each request that this person owns, once, and no other.
+spec fn lists_once(listed: [Int], owners: [Size?], person: Int) -> Bool {
+  (every request in listed { 0 <= request < owners.size and owners[request] == person })
+    and (every request in 0..owners.size {
+      if owners[request] == person { listed.has(request) }
+    })
+    and every later in 0..listed.size {
+      every at in 0..later { listed[at] != listed[later] }
+    }
+}
+
+// Gives each booked request's family, or each one's teacher.
+spec fn owners(evening: Evening, timetable: [Slot?], side: Side) -> [Size?] {
+  opaque
+
+  claim result.size == evening.requests.size
+  claim every at, request in evening.requests {
+    result[at] == owner(request, timetable.get(at) else none, side)
+  }
+
+  range_list(0, evening.requests.size)
+    .map(at => owner(evening.requests[at], timetable.get(at) else none, side))
+}
+
+spec fn owner(request: Request, entry: Slot?, side: Side) -> Size? {
+  if entry is none { none } else if side is :family { request.family } else { request.teacher }
+}
+
+// True if the cell says when the request's meeting begins and ends.
+spec fn is_time(cell: [u8], evening: Evening, timetable: [Slot?], request: Int) -> Bool {
+  timetable.get(request) is some(some(slot))
+    and cell == times.spelled(rules.begins(evening.grid, slot), rules.ends(evening.grid, slot))
+}
+
 // Passes the report to `add` a piece at a time, so that it's never all in memory.
 pub fn write<E>(evening: Evening, timetable: [Slot?], add: fn(Str) fails E) {
-  by_family = booked_by(evening, timetable, evening.families.size, request => request.family)
-  by_teacher = booked_by(evening, timetable, evening.teachers.size, request => request.teacher)
+  proved require rules.is_timetable(evening, timetable)
+
+  // Each section is added once, in order. Laying its rows out as text is only tested.
+  claim before add_section(section, _) {
+    is_section(evening, timetable, add_section.calls.size, section)
+  }
+
+  claim if succeeds {
+    add_section.calls.size
+      == evening.families.size + evening.teachers.size + Int(timetable.any(entry => entry is none))
+  }
+
+  by_family = booked_by(evening, timetable, :family)
+  by_teacher = booked_by(evening, timetable, :teacher)
 
   add("FAMILIES\n\n")
-  for at, family in evening.families {
-    entries = diary(evening, timetable, by_family.members(at))
-    add(section(family.name, family_rows(evening, entries)))
+  for family in 0..evening.families.size {
+    invariant add_section.calls.size == family
+
+    add_section(family_section(evening, timetable, by_family, family), add)
   }
 
   add("TEACHERS\n\n")
-  for at, teacher in evening.teachers {
-    heading = "{teacher.name} ({evening.buildings[teacher.building]})"
-    entries = diary(evening, timetable, by_teacher.members(at))
-    add(section(heading, teacher_rows(evening, entries)))
+  for teacher in 0..evening.teachers.size {
+    invariant add_section.calls.size == evening.families.size + teacher
+
+    add_section(teacher_section(evening, timetable, by_teacher, teacher), add)
   }
 
   booked = timetable.count(entry => entry is not none)
   if booked < timetable.size {
-    add(section("UNPLACED", unplaced_rows(evening, timetable, by_teacher)))
+    add_section(unplaced_section(evening, timetable, by_teacher), add)
   }
 
   add("Booked {booked.with_commas()} of {timetable.size.with_noun("request")}.\n")
   add(waiting_summary(evening, timetable, by_family))
 }
 
+fn add_section<E>(section: Section, add: fn(Str) fails E) {
+  var out = "{printf.replace_control_chars(section.heading)}\n"
+  if section.rows.is_empty() { out.add("  no meetings\n") }
+  for line in unicode.format_table(section.rows, []).lines() { out.add("  {line}\n") }
+  out.add("\n")
+  add(out)
+}
+
+spec fn is_grouped(booked: Groups, evening: Evening, timetable: [Slot?], side: Side) -> Bool {
+  booked.count() == (if side is :family { evening.families.size } else { evening.teachers.size })
+    and every person in 0..booked.count() {
+      groups.is_group(booked.list(person), owners(evening, timetable, side), person)
+    }
+}
+
 // Groups the booked requests by one of their two people.
-fn booked_by(
-  evening: Evening,
-  timetable: [Slot?],
-  people: Size,
-  person: fn(Request) -> Size,
-) -> Groups {
+fn booked_by(evening: Evening, timetable: [Slot?], side: Side) -> Groups {
+  proved require timetable.size == evening.requests.size
+  claim is_grouped(result, evening, timetable, side)
+
+  people = if side is :family { evening.families.size } else { evening.teachers.size }
   Groups.of(timetable.size, people, at => {
-    if timetable[at] is none { none } else { person(evening.requests[at]) }
+    if timetable[at] is none { none } else { rules.person(evening.requests[at], side) }
   })
+}
+
+spec fn is_entry(entry: Entry, evening: Evening, timetable: [Slot?]) -> Bool {
+  entry.request < evening.requests.size
+    and timetable.get(entry.request) == some(some(entry.slot))
+    and entry.time.start == rules.begins(evening.grid, entry.slot)
+    and entry.time.end == rules.ends(evening.grid, entry.slot)
+    and entry.family == evening.requests[entry.request].family
+    and entry.teacher == evening.requests[entry.request].teacher
 }
 
 // Lists one person's booked requests by time.
 fn diary(evening: Evening, timetable: [Slot?], booked: [u32]) -> List<Entry> {
+  claim every entry in result {
+    is_entry(entry, evening, timetable) and any request in booked { request == entry.request }
+  }
+
+  claim every request in booked {
+    any entry in result { entry.request == request }
+  }
+
+  claim if (every later in 0..booked.size {
+    every at in 0..later { booked[at] < booked[later] }
+  }) {
+    every later in 0..result.size {
+      every at in 0..later { result[at].request != result[later].request }
+    }
+  }
+
   var entries = booked.map(at => {
     slot = timetable[at] else panic("the request is booked")
     request = evening.requests[at]
     Entry {
+      request: at,
       time: evening.grid.meeting(slot),
       slot,
       family: request.family,
@@ -67,17 +227,27 @@ fn diary(evening: Evening, timetable: [Slot?], booked: [u32]) -> List<Entry> {
   entries
 }
 
-fn section(heading: Str, rows: [List<Text>]) -> Text {
-  var out = "{printf.replace_control_chars(heading)}\n"
-  if rows.is_empty() { out.add("  no meetings\n") }
-  for line in unicode.format_table(rows, []).lines() { out.add("  {line}\n") }
-  out.add("\n")
-  out
-}
+fn family_section(
+  evening: Evening,
+  timetable: [Slot?],
+  by_family: Groups,
+  family: Size,
+) -> Section {
+  proved require is_grouped(by_family, evening, timetable, :family), family < evening.families.size
+  claim is_for_family(evening, timetable, family, result)
 
-fn family_rows(evening: Evening, entries: [Entry]) -> List<List<Text>> {
+  entries = diary(evening, timetable, by_family.members(family))
   var rows = List<List<Text>>()
   for at, entry in entries {
+    invariant rows.size == at
+    invariant every done in 0..at {
+      teacher = evening.teachers[entries[done].teacher]
+      rows[done].size >= 3
+        and is_time(rows[done][0], evening, timetable, entries[done].request)
+        and rows[done][1] == teacher.name
+        and rows[done][2] == evening.buildings[teacher.building]
+    }
+
     teacher = evening.teachers[entry.teacher]
     var row: List<Text> = [entry.time.text(), teacher.name, evening.buildings[teacher.building]]
     walk = if at == 0 { 0 } else { gap(evening, entries[at - 1], entry).walk }
@@ -85,11 +255,30 @@ fn family_rows(evening: Evening, entries: [Entry]) -> List<List<Text>> {
     rows.push(row)
   }
 
-  rows
+  Section {
+    heading: evening.families[family].name,
+    rows,
+    requests: proof_only(entries.map(entry => Int(entry.request))),
+  }
 }
 
-fn teacher_rows(evening: Evening, entries: [Entry]) -> List<List<Text>> {
-  entries.map(entry => [entry.time.text(), evening.families[entry.family].name])
+fn teacher_section(
+  evening: Evening,
+  timetable: [Slot?],
+  by_teacher: Groups,
+  teacher: Size,
+) -> Section {
+  proved require is_grouped(by_teacher, evening, timetable, :teacher),
+    teacher < evening.teachers.size
+  claim is_for_teacher(evening, timetable, teacher, result)
+
+  entries = diary(evening, timetable, by_teacher.members(teacher))
+  building = evening.buildings[evening.teachers[teacher].building]
+  Section {
+    heading: "{evening.teachers[teacher].name} ({building})",
+    rows: entries.map(entry => [entry.time.text(), evening.families[entry.family].name]),
+    requests: proof_only(entries.map(entry => Int(entry.request))),
+  }
 }
 
 fn gap(evening: Evening, first: Entry, second: Entry) -> Gap {
@@ -98,9 +287,20 @@ fn gap(evening: Evening, first: Entry, second: Entry) -> Gap {
   Gap { walk, wait: second.time.start - first.time.end - walk }
 }
 
-fn unplaced_rows(evening: Evening, timetable: [Slot?], by_teacher: Groups) -> List<List<Text>> {
+fn unplaced_section(evening: Evening, timetable: [Slot?], by_teacher: Groups) -> Section {
+  claim is_for_unplaced(evening, timetable, result)
+
   var rows = List<List<Text>>()
+  spec var listed: List<Int> = []
   for at, request in evening.requests {
+    invariant listed == range_list(0, at).filter(each => timetable.get(each) is some(none))
+    invariant rows.size == listed.size and every done, each in listed {
+      0 <= each < at
+        and rows[done].size == 3
+        and rows[done][0] == evening.families[evening.requests[each].family].name
+        and rows[done][1] == evening.teachers[evening.requests[each].teacher].name
+    }
+
     if timetable[at] is not none { continue }
     family = evening.families[request.family]
     teacher = evening.teachers[request.teacher]
@@ -112,9 +312,10 @@ fn unplaced_rows(evening: Evening, timetable: [Slot?], by_teacher: Groups) -> Li
     }
 
     rows.push([family.name, teacher.name, reason(shared, taken)])
+    spec listed = listed + [at]
   }
 
-  rows
+  Section { heading: "UNPLACED", rows, requests: proof_only(listed) }
 }
 
 // Says why a request is unplaced, given the slots when both people can come, and those that the

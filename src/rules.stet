@@ -5,6 +5,15 @@
 import ./evening { Evening, Grid, Request, Slot }
 import ./times { Period }
 
+// True if the timetable keeps all of the rules.
+pub spec fn is_timetable(evening: Evening, timetable: [Slot?]) -> Bool {
+  timetable.size == evening.requests.size
+    and everyone_can_come(evening, timetable)
+    and nobody_is_booked_twice(evening, timetable)
+    and every_walk_has_time(evening, timetable)
+    and nothing_more_fits(evening, timetable)
+}
+
 // Nobody is booked outside the evening, or when they can't come.
 pub spec fn everyone_can_come(evening: Evening, timetable: [Slot?]) -> Bool {
   every request in 0..timetable.size {
@@ -122,12 +131,7 @@ spec fn same_teacher(evening: Evening, a: Int, b: Int) -> Bool {
 spec fn is_request(evening: Evening, request: Int) -> Bool { 0 <= request < evening.requests.size }
 
 pub fn are_kept(evening: Evening, timetable: [Slot?]) -> Bool {
-  claim result
-    == (timetable.size == evening.requests.size
-      and everyone_can_come(evening, timetable)
-      and nobody_is_booked_twice(evening, timetable)
-      and every_walk_has_time(evening, timetable)
-      and nothing_more_fits(evening, timetable))
+  claim result == is_timetable(evening, timetable)
 
   if timetable.size != evening.requests.size { return false }
   by_teacher = diaries(evening.requests, :teacher, evening.teachers.size, timetable)
@@ -163,9 +167,9 @@ spec fn is_settled(evening: Evening, timetable: [Slot?], request: Int) -> Bool {
 data Booking { request: Size, slot: Slot }
 
 // The two people in a meeting.
-type Side = teacher | family
+pub type Side = teacher | family
 
-fn person(request: Request, side: Side) -> Size {
+pub fn person(request: Request, side: Side) -> Size {
   match side {
     :teacher => request.teacher
     :family => request.family

@@ -35,11 +35,7 @@ pub fn timetable_for(evening: Evening, work: Work) -> List<Slot?> {
 }
 
 fn search(evening: Evening, work: Work) -> List<Slot?> {
-  claim result.size == evening.requests.size
-  claim rules.everyone_can_come(evening, result)
-  claim rules.nobody_is_booked_twice(evening, result)
-  claim rules.every_walk_has_time(evening, result)
-  claim rules.nothing_more_fits(evening, result)
+  claim rules.is_timetable(evening, result)
 
   var board = Board.new(evening)
   first_pass.book_all(edit board)

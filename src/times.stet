@@ -28,7 +28,18 @@ pub fn Period.parse(text: Str) -> Period? {
   if start < end { Period { start, end } } else { none }
 }
 
-pub fn Period.text(self) -> Text { "{time_text(@start)}-{time_text(@end)}" }
+// A period as HH:MM-HH:MM, for claims.
+pub spec fn spelled(start: Int, end: Int) -> [u8] { clock(start) + ['-'] + clock(end) }
+
+spec fn clock(time: Int) -> [u8] {
+  zero_padded(time / 60, 2) + [':'] + zero_padded(time % 60, 2)
+}
+
+pub fn Period.text(self) -> Text {
+  claim result == spelled(@start, @end)
+
+  "{time_text(@start)}-{time_text(@end)}"
+}
 
 fn time_text(time: Minutes) -> Text { "{(time / 60).zero_pad(2)}:{(time % 60).zero_pad(2)}" }
 
