@@ -27,6 +27,7 @@
   leave a walk too short.
 - Names match whatever their case, and are printed as they were declared. Control characters in them
   are printed as U+FFFD.
+- Lines end with LF or CR LF. A CR alone is a mistake, even within a comment, where it could hide a row.
 - Only the first mistake that's found is reported, and then no timetable is printed.
 - Families, teachers and unplaced requests are printed in the file's order, and meetings by time.
 - A family's wait is the time between its meetings, less its walks. The search shortens the whole

@@ -56,7 +56,15 @@ fn read_rows(text: Str) -> List<Row> {
   var rows = List<Row>()
   for index, source in text.trim_prefix("\u{feff}").lines() {
     line = index + 1
-    if source.trim().starts_with("#") { continue }
+    if source.trim().starts_with("#") {
+      // An editor may show what follows a CR as a row of its own, which mustn't be lost.
+      if source.trim().has('\r') {
+        fail Mistake { line, message: "a CR isn't followed by an LF" }
+      }
+
+      continue
+    }
+
     cells = read_cells(line, source)
     word = cells.first() else continue
     if word.starts_with("#") { continue }  // A spreadsheet may have put a comment in quotes.

@@ -70,6 +70,13 @@ test "a row that can't be read at all is reported too" {
   expect message_for(school + "family, \"Baker").starts_with("8: ")
 }
 
+test "a CR can't hide a row in a comment" {
+  comment = each("# late", "\"# late\"", ",# late")
+  expect message_for("{school}{comment}\rrequest, Adams, Ms Oak")
+    == "8: a CR isn't followed by an LF"
+  expect parse("{school}{comment}\r\nrequest, Adams, Ms Oak").requests.size == 3
+}
+
 test "nothing that's missing is guessed" {
   expect message_for("") == "0: there's no row of the form \"evening, HH:MM-HH:MM\""
   expect message_for("evening, 17:00-18:00") == "0: there's no row of the form \"slot, MINUTES\""
