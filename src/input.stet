@@ -24,7 +24,54 @@ type Row { line: Int, kind: Kind, source: Str }
 // Numbers the names of one kind of thing, whatever their case.
 type Names { noun: Text, numbers: Map<Text, Size> = Map() }
 
+// A request as the keys of its family's name and its teacher's, which ignore their case.
+spec data Ask { family: [u8], teacher: [u8] }
+
+// What one line of the file asks for.
+spec fn asks_on(source: Str) -> [Ask] {
+  opaque
+
+  if source.trim().starts_with("#") or not is_request(source) { return [] }
+  cells = cells_on(source)
+  range_list(2, cells.size).map(at => Ask { family: key(cells[1]), teacher: key(cells[at]) })
+}
+
+spec fn is_request(source: Str) -> Bool {
+  cells_on(source).first() is some(kind) and kind.lower_ascii() == "request"
+}
+
+spec fn cells_on(source: Str) -> [Text] {
+  split_cells(source) catch _ { [] }
+}
+
+spec fn key(name: Str) -> [u8] { unicode.name_key(name) }
+
+spec fn are_distinct(names: [Text]) -> Bool {
+  every later in 0..names.size {
+    every at in 0..later { key(names[at]) != key(names[later]) }
+  }
+}
+
+spec fn ask_for(request: Request, families: [Family], teachers: [Teacher]) -> Ask {
+  Ask {
+    family: if families.get(request.family) is some(family) { key(family.name) } else { [] },
+    teacher: if teachers.get(request.teacher) is some(teacher) { key(teacher.name) } else { [] },
+  }
+}
+
 pub fn parse(text: Str) -> Evening {
+  // The evening has the file's requests and no others, in order, each for the people that it names.
+  claim if succeeds {
+    result.requests.map(request => ask_for(request, result.families, result.teachers))
+      == text.trim_prefix("\u{feff}").lines().flat_map(source => asks_on(source))
+  }
+
+  // A name can only mean one family, and one teacher.
+  claim if succeeds {
+    are_distinct(result.families.map(family => family.name))
+      and are_distinct(result.teachers.map(teacher => teacher.name))
+  }
+
   rows = read_rows(text)
   grid = read_grid(rows)
 
@@ -32,6 +79,9 @@ pub fn parse(text: Str) -> Evening {
   var teacher_names = Names { noun: "teacher" }, teachers = List<Teacher>()
   var family_names = Names { noun: "family" }, families = List<Family>()
   for row in rows {
+    invariant family_names.are_for(families.map(family => family.name))
+    invariant teacher_names.are_for(teachers.map(teacher => teacher.name))
+
     if row.kind is :teacher {
       cells = row.cells()
       [name, place, ..] = cells else fail row.wrong_form()
@@ -48,13 +98,27 @@ pub fn parse(text: Str) -> Evening {
   }
 
   walks = read_walks(rows, building_names, buildings)
-  requests = read_requests(rows, family_names, teacher_names)
+  requests =
+    read_requests(rows, family_names, teacher_names, proof_only(families), proof_only(teachers))
   Evening { grid, buildings, walks, teachers, families, requests }
 }
 
 fn read_rows(text: Str) -> List<Row> {
+  claim if succeeds {
+    every row in result { row.is_read() }
+  }
+
+  claim if succeeds {
+    result.flat_map(row => asks_on(row.source))
+      == text.trim_prefix("\u{feff}").lines().flat_map(source => asks_on(source))
+  }
+
   var rows = List<Row>()
   for index, source in text.trim_prefix("\u{feff}").lines() {
+    invariant every row in rows { row.is_read() }
+    invariant rows.flat_map(row => asks_on(row.source))
+      == text.trim_prefix("\u{feff}").lines()[..index].flat_map(each => asks_on(each))
+
     line = index + 1
     if source.trim().starts_with("#") {
       // An editor may show what follows a CR as a row of its own, which mustn't be lost.
@@ -79,15 +143,19 @@ fn read_rows(text: Str) -> List<Row> {
   rows
 }
 
-// A spreadsheet pads its shorter rows with empty cells, so those are dropped.
 fn read_cells(line: Int, source: Str) -> List<Text> {
+  claim if succeeds { result == cells_on(source) }
+
+  split_cells(source) catch e { fail Mistake { line, message: "{e.kind.message()}" } }
+}
+
+// A spreadsheet pads its shorter rows with empty cells, so those are dropped.
+fn split_cells(source: Str) -> List<Text> {
   var cells = List<Text>()
   each_cell(source, cell => {
     trimmed = unicode.trim(cell)
     if not trimmed.is_empty() { cells.push(trimmed) }
-  }) catch e {
-    fail Mistake { line, message: "{e.kind.message()}" }
-  }
+  })
 
   cells
 }
@@ -167,14 +235,36 @@ fn read_walks(rows: [Row], names: Names, buildings: [Text]) -> List<List<Minutes
   walks
 }
 
-fn read_requests(rows: [Row], families: Names, teachers: Names) -> List<Request> {
+fn read_requests(
+  rows: [Row],
+  families: Names,
+  teachers: Names,
+  family_list: ProofOnly<List<Family>>,
+  teacher_list: ProofOnly<List<Teacher>>,
+) -> List<Request> {
+  proved require every row in rows { row.is_read() }
+  proved require families.are_for(family_list.map(family => family.name)),
+    teachers.are_for(teacher_list.map(teacher => teacher.name))
+  claim if succeeds {
+    result.map(request => ask_for(request, family_list, teacher_list))
+      == rows.flat_map(row => asks_on(row.source))
+  }
+
   var requests = List<Request>()
-  for row in rows {
+  for done, row in rows {
+    invariant requests.map(request => ask_for(request, family_list, teacher_list))
+      == rows[..done].flat_map(each => asks_on(each.source))
+
+    proof unfold asks_on(row.source)
     if row.kind is not :request { continue }
     cells = row.cells()
     if cells.size < 2 { fail row.wrong_form() }
     family = families.find(row, cells[0])
-    for name in cells[1..] {
+    spec before = requests.map(request => ask_for(request, family_list, teacher_list))
+    for at, name in cells[1..] {
+      invariant requests.map(request => ask_for(request, family_list, teacher_list))
+        == before + asks_on(row.source)[..at]
+
       requests.push(Request { family, teacher: teachers.find(row, name) })
     }
   }
@@ -182,8 +272,19 @@ fn read_requests(rows: [Row], families: Names, teachers: Names) -> List<Request>
   requests
 }
 
+// True if the row isn't a comment, and its kind is the one that its first cell names.
+spec fn Row.is_read(self) -> Bool {
+  not @source.trim().starts_with("#")
+    and cells_on(@source).size > 0
+    and (@kind is :request) == is_request(@source)
+}
+
 // Returns the cells after the kind.
 fn Row.cells(self) -> List<Text> {
+  claim if succeeds {
+    cells_on(@source).size > 0 and result == cells_on(@source)[1..]
+  }
+
   var cells = read_cells(@line, @source)
   _ = cells.remove(0)
   cells
@@ -217,6 +318,13 @@ fn Row.period(self, cell: Str) -> Period {
 fn Row.availability(self, cells: [Text]) -> List<Period> {
   if cells.is_empty() { return [times.all_day] }
   times.joined(cells.map(cell => @period(cell)))
+}
+
+// True if each name's number is its position in the list.
+spec fn Names.are_for(self, names: [Text]) -> Bool {
+  @numbers.size == names.size
+    and (every at, name in names { @numbers.get(unicode.name_key(name)) == at })
+    and every known, number in @numbers { number < names.size and key(names[number]) == known }
 }
 
 // Returns false if the name was already there.
