@@ -28,6 +28,7 @@
 - Names match whatever their case, and are printed as they were declared. Control characters in them
   are printed as U+FFFD.
 - Lines end with LF or CR LF. A CR alone is a mistake, even within a comment, where it could hide a row.
+- A file with over 500 million teachers, families or requests is refused as a mistake.
 - Only the first mistake that's found is reported, and then no timetable is printed.
 - Families, teachers and unplaced requests are printed in the file's order, and meetings by time.
 - A family's wait is the time between its meetings, less its walks. The search shortens the whole

@@ -5,6 +5,9 @@ import ./times { Minutes, Period }
 // A meeting's possible slots have to fit in one word.
 pub const max_slots = 64
 
+// The searches number things in 32 bits, and may use eight numbers for one request.
+pub const max_count = 500_000_000
+
 pub type Slot = Int where 0 <= it < max_slots
 
 // The evening is cut into equal slots. A meeting begins with its slot, and whatever is left of the
@@ -32,7 +35,8 @@ pub data Evening {
   families: List<Family>,
   requests: List<Request>,
 }
-  where walks.size == buildings.size,
+  where max(max(buildings.size, teachers.size), max(families.size, requests.size)) <= max_count,
+    walks.size == buildings.size,
     every onward in walks { onward.size == buildings.size },
     every teacher in teachers { teacher.building < buildings.size },
     every request in requests {

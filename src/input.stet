@@ -1,8 +1,10 @@
 // Reads the office's file, which is CSV whose rows each begin with their kind. The rows can come in
 // any order. README.md describes them.
+must only panic explicitly
+
 import csv
 import unicode
-import ./evening { Evening, Family, Grid, Request, Teacher, max_slots }
+import ./evening { Evening, Family, Grid, Request, Teacher, max_count, max_slots }
 import ./times { Minutes, Period }
 
 // A mistake in the file. Something that's missing has no line.
@@ -79,6 +81,8 @@ pub fn parse(text: Str) -> Evening {
   var teacher_names = Names { noun: "teacher" }, teachers = List<Teacher>()
   var family_names = Names { noun: "family" }, families = List<Family>()
   for row in rows {
+    invariant building_names.are_for(buildings) and buildings.size <= teachers.size
+    invariant every teacher in teachers { teacher.building < buildings.size }
     invariant family_names.are_for(families.map(family => family.name))
     invariant teacher_names.are_for(teachers.map(teacher => teacher.name))
 
@@ -100,13 +104,20 @@ pub fn parse(text: Str) -> Evening {
   walks = read_walks(rows, building_names, buildings)
   requests =
     read_requests(rows, family_names, teacher_names, proof_only(families), proof_only(teachers))
+  refuse_over(max_count, teachers.size, "teachers")
+  refuse_over(max_count, families.size, "families")
+  refuse_over(max_count, requests.size, "requests")
   Evening { grid, buildings, walks, teachers, families, requests }
 }
 
-fn read_rows(text: Str) -> List<Row> {
-  claim if succeeds {
-    every row in result { row.is_read() }
+fn refuse_over(limit: Int, count: Int, things: Str) {
+  if count > limit {
+    fail Mistake { line: none, message: "there are over {limit.with_commas()} {things}" }
   }
+}
+
+fn read_rows(text: Str) -> List<Row> {
+  claim if succeeds { are_read(result) }
 
   claim if succeeds {
     result.flat_map(row => asks_on(row.source))
@@ -115,7 +126,7 @@ fn read_rows(text: Str) -> List<Row> {
 
   var rows = List<Row>()
   for index, source in text.trim_prefix("\u{feff}").lines() {
-    invariant every row in rows { row.is_read() }
+    invariant are_read(rows)
     invariant rows.flat_map(row => asks_on(row.source))
       == text.trim_prefix("\u{feff}").lines()[..index].flat_map(each => asks_on(each))
 
@@ -172,6 +183,8 @@ inline fn each_cell(source: Str, visit: fn(Str)) {
 }
 
 fn read_grid(rows: [Row]) -> Grid {
+  proved require are_read(rows)
+
   evening_row = only_row(rows, :evening) else fail missing_row(:evening)
   [hours] = evening_row.cells() else fail evening_row.wrong_form()
   period = evening_row.period(hours)
@@ -191,6 +204,8 @@ fn read_grid(rows: [Row]) -> Grid {
 }
 
 fn only_row(rows: [Row], kind: Kind) -> Row? {
+  claim if succeeds and result is some(row) { rows.has(row) }
+
   found = rows.filter(row => row.kind == kind)
   if found.size > 1 {
     fail found[1].mistake("line {found[0].line} already gives the {kind.name}")
@@ -205,6 +220,11 @@ fn missing_row(kind: Kind) -> Mistake {
 
 // A walk takes as long in both directions, unless each has a row.
 fn read_walks(rows: [Row], names: Names, buildings: [Text]) -> List<List<Minutes>> {
+  proved require are_read(rows)
+  claim if succeeds {
+    result.size == buildings.size and every onward in result { onward.size == buildings.size }
+  }
+
   var given = Map<(Int, Int), Minutes>()
   for row in rows {
     if row.kind is not :walk { continue }
@@ -242,7 +262,7 @@ fn read_requests(
   family_list: ProofOnly<List<Family>>,
   teacher_list: ProofOnly<List<Teacher>>,
 ) -> List<Request> {
-  proved require every row in rows { row.is_read() }
+  proved require are_read(rows)
   proved require families.are_for(family_list.map(family => family.name)),
     teachers.are_for(teacher_list.map(teacher => teacher.name))
   claim if succeeds {
@@ -250,8 +270,18 @@ fn read_requests(
       == rows.flat_map(row => asks_on(row.source))
   }
 
+  claim if succeeds {
+    every request in result {
+      request.family < family_list.size and request.teacher < teacher_list.size
+    }
+  }
+
   var requests = List<Request>()
   for done, row in rows {
+    invariant every request in requests {
+      request.family < family_list.size and request.teacher < teacher_list.size
+    }
+
     invariant requests.map(request => ask_for(request, family_list, teacher_list))
       == rows[..done].flat_map(each => asks_on(each.source))
 
@@ -262,6 +292,10 @@ fn read_requests(
     family = families.find(row, cells[0])
     spec before = requests.map(request => ask_for(request, family_list, teacher_list))
     for at, name in cells[1..] {
+      invariant every request in requests {
+        request.family < family_list.size and request.teacher < teacher_list.size
+      }
+
       invariant requests.map(request => ask_for(request, family_list, teacher_list))
         == before + asks_on(row.source)[..at]
 
@@ -279,11 +313,14 @@ spec fn Row.is_read(self) -> Bool {
     and (@kind is :request) == is_request(@source)
 }
 
+spec fn are_read(rows: [Row]) -> Bool {
+  every row in rows { row.is_read() }
+}
+
 // Returns the cells after the kind.
 fn Row.cells(self) -> List<Text> {
-  claim if succeeds {
-    cells_on(@source).size > 0 and result == cells_on(@source)[1..]
-  }
+  proved require @is_read()
+  claim if succeeds { result == cells_on(@source)[1..] }
 
   var cells = read_cells(@line, @source)
   _ = cells.remove(0)
@@ -301,6 +338,8 @@ fn Row.minutes(self, cell: Str) -> Minutes {
 
 // Reads the length of a slot or of a meeting.
 fn Row.length(self) -> Minutes {
+  proved require @is_read()
+
   [cell] = @cells() else fail @wrong_form()
   minutes = @minutes(cell)
   if minutes == 0 {

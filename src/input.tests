@@ -91,6 +91,14 @@ test "an evening has from 1 to 64 slots" {
     == "2: that makes 65 slots, and an evening can have 64"
 }
 
+test "a school that's too large to number is refused" {
+  expect refuse_over(1000, 1000, "requests") succeeds
+  expect refuse_over(1000, 1001, "requests") fails Mistake {
+    line: none,
+    message: "there are over 1,000 requests",
+  }
+}
+
 test "a damaged file causes no panic or hang" (position: u16, new_byte: u8?) {
   var damaged = copy school.bytes
   index = Int(position) % damaged.size
