@@ -1,6 +1,8 @@
 // Finds room for unplaced requests. A request takes a slot from the meetings in its way, which then
 // need room of their own, and so on. At a dead end that choice is undone, and another slot is
 // tried.
+must only panic explicitly
+
 import random
 import ./board { Board }
 import ./evening { Slot }
@@ -12,7 +14,7 @@ const steps_per_attempt = 5000
 
 type Search {
   rng: random.Rng = random.new(1),  // The seed is fixed, so a file always gives the same timetable.
-  steps: Int = 0,
+  steps: Size = 0,
   step_limit: Int = 0,
   attempt: Int = 0,
   // The latest attempt that disturbed each request. Doing so only once in each rules out cycles.
@@ -27,17 +29,27 @@ pub fn book_more(edit board: Board, work: Int) {
 
   var wanted = List.filled(board.teachers.size, Slots(0)), unplaced = List<Size>()
   for request, meeting in board.meetings {
+    invariant are_unplaced(board, unplaced) and every each in unplaced { each < request }
+
     wanted[meeting.teacher] |= meeting.available
     if board.timetable[request] is none and meeting.available != 0 { unplaced.push(request) }
   }
 
   var search = Search { disturbed_in: List.filled(board.meetings.size, 0) }, has_hope = true
   while has_hope {
+    invariant are_unplaced(board, unplaced) and search.disturbed_in.size == board.meetings.size
     invariant board.is_spaced() and board.booked_count() >= (old board).booked_count()
 
     has_hope = false
     var still_unplaced = List<Size>()
-    for request in unplaced {
+    for at, request in unplaced {
+      invariant are_unplaced(board, still_unplaced)
+        and search.disturbed_in.size == board.meetings.size
+      invariant every later in at..unplaced.size {
+        board.is_unplaced(unplaced[later])
+          and every each in still_unplaced { each != unplaced[later] }
+      }
+
       invariant board.is_spaced() and board.booked_count() >= (old board).booked_count()
 
       if search.steps >= work { return }
@@ -54,8 +66,19 @@ pub fn book_more(edit board: Board, work: Int) {
   }
 }
 
+// True if each of these requests is unplaced, and is only listed once.
+spec fn are_unplaced(board: Board, requests: [Size]) -> Bool {
+  every later, request in requests {
+    board.is_unplaced(request) and every at in 0..later { requests[at] != request }
+  }
+}
+
+spec fn Search.can_place(self, board: Board, request: Int) -> Bool {
+  board.is_spaced() and board.is_unplaced(request) and @disturbed_in.size == board.meetings.size
+}
+
 fn Search.attempt_to_place(edit self, edit board: Board, request: Size, work: Int) -> Bool {
-  proved require board.is_spaced()
+  proved require @can_place(board, request), @steps < work
   claim board.is_spaced() and is_placed(board, old board, request, result)
 
   @attempt += 1
@@ -77,7 +100,7 @@ spec fn is_placed(board: Board, before: Board, request: Int, has_succeeded: Bool
 
 // Books the request and all that it displaces, or else leaves the board as it was.
 fn Search.place(edit self, edit board: Board, request: Size, chain_left: Int) -> Bool {
-  proved require board.is_spaced()
+  proved require @can_place(board, request)
   claim board.is_spaced() and is_placed(board, old board, request, result)
   claim board.follows(old board)
 
@@ -118,7 +141,7 @@ inline fn Search.take_slot(
   has_two_blockers: Bool,
   chain_left: Int,
 ) -> Bool {
-  proved require board.is_spaced()
+  proved require @can_place(board, request), chain_left > 0
   proved require if has_two_blockers {
     board.has_up_to_two_blockers(request, slot)
   } else {
@@ -129,7 +152,7 @@ inline fn Search.take_slot(
   claim if result { is_placed(board, old board, request, true) }
 
   @steps += 1
-  first = board.blocker(request, slot) else panic("the slot has a blocker")
+  first = board.blocker(request, slot) else never
   if @disturbed_in[first] == @attempt { return false }
   second = if has_two_blockers { board.second_blocker(request, slot, first) } else { none }
   if second is some(other) and @disturbed_in[other] == @attempt { return false }
@@ -150,13 +173,21 @@ inline fn Search.displace(edit self, edit board: Board, request: Size) {
 // family's, or from one that has more meetings, so a shortage is shared out. A trade that's no
 // fairer gives the next attempt a new start, which is no use if the teacher has no room.
 fn Search.trade(edit self, edit board: Board, request: Size, has_room: Bool) -> Size {
-  proved require board.is_spaced()
+  proved require board.is_spaced(), board.is_unplaced(request)
   claim board.is_spaced() and board.booked_count() == (old board).booked_count()
+  claim board.is_unplaced(result) and (result == request or (old board).is_booked(result))
+  claim every other in 0..board.meetings.size {
+    if other != request and (old board).is_unplaced(other) { board.is_unplaced(other) }
+  }
 
   var untried = board.choices(request).one_blocker
   @steps += 1
   if @skip_if_no_trade(board, request, untried, has_room) { return request }
   loop {
+    invariant any slot in 0..64 {
+      has_bit(untried, slot) and has_trade(board, request, slot, has_room)
+    }
+
     invariant every slot in 0..64 {
       if has_bit(untried, slot) { board.has_one_blocker(request, slot) }
     }
@@ -164,7 +195,7 @@ fn Search.trade(edit self, edit board: Board, request: Size, has_room: Bool) -> 
     @steps += 1
     slot = masks.any_of(untried, edit @rng)
     untried &= ~masks.only(slot)
-    other = board.blocker(request, slot) else panic("the slot has a blocker")
+    other = board.blocker(request, slot) else never
     if gives_way(board, other, request, has_room) {
       _ = board.unbook(other)
       board.book(request, slot)
@@ -182,17 +213,34 @@ inline fn Search.skip_if_no_trade(
   slots: Slots,
   has_room: Bool,
 ) -> Bool {
-  var rng = @rng, untried = slots
+  proved require request < board.meetings.size
+  proved require every slot in 0..64 {
+    if has_bit(slots, slot) { board.has_one_blocker(request, slot) }
+  }
+
+  claim result or any slot in 0..64 {
+    has_bit(slots, slot) and has_trade(board, request, slot, has_room)
+  }
+
+  var rng = @rng, steps: Size = @steps, untried = slots
   while untried != 0 {
-    other = board.blocker(request, masks.earliest(untried)) else panic("the slot has a blocker")
+    invariant masks.is_within(untried, slots)
+
+    other = board.blocker(request, masks.earliest(untried)) else never
     if gives_way(board, other, request, has_room) { return false }
     _ = rng.below(untried.count_ones())
+    steps += 1
     untried &= untried - 1
   }
 
-  @rng = rng
-  @steps += slots.count_ones()
+  (@rng, @steps) = (rng, steps)
   true
+}
+
+spec fn has_trade(board: Board, request: Size, slot: Int, has_room: Bool) -> Bool {
+  request < board.meetings.size and any other in 0..board.meetings.size {
+    board.blocks(other, request, slot) and gives_way(board, other, request, has_room)
+  }
 }
 
 inline fn gives_way(board: Board, other: Size, request: Size, has_room: Bool) -> Bool {

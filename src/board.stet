@@ -1,6 +1,8 @@
 // A timetable that's being worked on. Every question about it is answered with a few words.
+must only panic explicitly
+
 import ./clashes { Clashes }
-import ./evening { Evening, Slot, max_slots }
+import ./evening { Evening, Slot, max_count, max_slots }
 import ./masks { Clash, Slots, earlier_than, earliest, later_than, latest, only }
 import ./spacing
 
@@ -24,7 +26,7 @@ pub type Board {
   pub readonly clashes: Clashes,
   trail: List<Change> = [],
 }
-  claim @timetable.size == @meetings.size
+  claim @timetable.size == @meetings.size <= max_count
   claim every meeting in @meetings {
     meeting.teacher < @teachers.size
       and meeting.family < @families.size
@@ -71,6 +73,14 @@ pub spec fn are_diaries(
 
 pub spec fn Board.blocks(self, booked: Int, request: Int, slot: Int) -> Bool {
   spacing.blocks(@meetings, @clashes, @timetable, booked, request, slot)
+}
+
+pub spec fn Board.is_booked(self, request: Int) -> Bool { @timetable.get(request) is some(some(_)) }
+
+pub spec fn Board.is_unplaced(self, request: Int) -> Bool { @timetable.get(request) is some(none) }
+
+pub spec fn Board.can_book(self, request: Int, slot: Int) -> Bool {
+  can_enter(@meetings, @timetable, request, slot)
 }
 
 pub spec fn Board.is_spaced(self) -> Bool { spacing.is_spaced(@meetings, @clashes, @timetable) }
@@ -157,7 +167,7 @@ fn Diary.has(self, request: Size, slot: Slot) -> Bool {
 
 // Says what one of a family's requests rules out for another, once it's booked.
 pub inline fn Board.clash(self, booked: Size, other: Size) -> Clash {
-  claim booked < @meetings.size and other < @meetings.size
+  proved require booked < @meetings.size, other < @meetings.size
   claim every taken: Slot {
     every slot in 0..64 {
       has_bit(result.around(taken), slot) == @clashes.are_too_close(
@@ -173,7 +183,8 @@ pub inline fn Board.clash(self, booked: Size, other: Size) -> Clash {
 }
 
 pub fn Board.book(edit self, request: Size, slot: Slot) {
-  claim request < @timetable.size and @timetable == (old @timetable).with_item_at(request, slot)
+  proved require @can_book(request, slot)
+  claim @timetable == (old @timetable).with_item_at(request, slot)
   claim @booked_count() == (old self).booked_count() + 1
   claim if (old self).is_spaced() and (old self).is_open(request, slot) { @is_spaced() }
   claim @follows(old self)
@@ -184,7 +195,8 @@ pub fn Board.book(edit self, request: Size, slot: Slot) {
 
 // Returns the slot that it had.
 pub fn Board.unbook(edit self, request: Size) -> Slot {
-  claim request < @timetable.size and @timetable == (old @timetable).with_item_at(request, none)
+  proved require @is_booked(request)
+  claim @timetable == (old @timetable).with_item_at(request, none)
   claim (old @timetable)[request] == result
   claim @booked_count() == (old self).booked_count() - 1
   claim if (old self).is_spaced() { @is_spaced() }
@@ -244,17 +256,13 @@ spec fn can_enter(meetings: [Meeting], timetable: [Slot?], request: Int, slot: I
 }
 
 pub fn Board.undo_to(edit self, mark: Size) {
-  claim if (old self).as_of(mark) is some(timetable) {
-    @timetable == timetable
-      and @mark() == min(mark, (old self).mark())
-      and every earlier in 0..=mark { @as_of(earlier) == (old self).as_of(earlier) }
-  }
+  proved require @as_of(mark) is not none
+  claim (old self).as_of(mark) == @timetable and @mark() == min(mark, (old self).mark())
+  claim every earlier in 0..=mark { @as_of(earlier) == (old self).as_of(earlier) }
 
   while @trail.size > mark and @trail.pop() is some(change) {
     invariant min(mark, (old @trail).size) <= @trail.size <= (old @trail).size
-    invariant if (old self).as_of(mark) is not none {
-      every earlier in 0..=mark { @as_of(earlier) == (old self).as_of(earlier) }
-    }
+    invariant every earlier in 0..=mark { @as_of(earlier) == (old self).as_of(earlier) }
 
     if change.was is some(slot) { @enter(change.request, slot) } else { _ = @erase(change.request) }
   }
@@ -281,7 +289,17 @@ fn diaries(
   teacher_count: Size,
   family_count: Size,
 ) -> (List<Diary>, List<Diary>) {
-  proved require timetable.size == meetings.size
+  proved require timetable.size == meetings.size <= max_count
+  proved require every meeting in meetings {
+    meeting.teacher < teacher_count and meeting.family < family_count
+  }
+
+  proved require every request in 0..timetable.size {
+    if timetable[request] is some(slot) {
+      can_enter(meetings, timetable.with_item_at(request, none), request, slot)
+    }
+  }
+
   claim result.0.size == teacher_count and are_diaries(result.0, :teacher, meetings, timetable)
   claim result.1.size == family_count and are_diaries(result.1, :family, meetings, timetable)
 
@@ -302,6 +320,7 @@ fn diaries(
 
 inline fn Board.enter(edit self, request: Size, slot: Slot) {
   require @timetable[request] is none
+  proved require @can_book(request, slot)
   claim @timetable == (old @timetable).with_item_at(request, slot)
 
   meeting = @meetings[request]
@@ -311,10 +330,11 @@ inline fn Board.enter(edit self, request: Size, slot: Slot) {
 }
 
 inline fn Board.erase(edit self, request: Size) -> Slot {
-  claim request < @timetable.size and @timetable == (old @timetable).with_item_at(request, none)
+  proved require @is_booked(request)
+  claim @timetable == (old @timetable).with_item_at(request, none)
   claim (old @timetable)[request] == result
 
-  slot = @timetable[request].take() else panic("only a booked request is unbooked")
+  slot = @timetable[request].take() else never
   meeting = @meetings[request]
   @teachers[meeting.teacher].taken &= ~only(slot)
   @families[meeting.family].taken &= ~only(slot)
@@ -332,6 +352,7 @@ inline fn Diary.add(edit self, request: Size, slot: Slot) {
 // slot leaves time to walk to and from every other meeting of the family, and not just the
 // neighboring ones, so that any of them can be unbooked again.
 pub fn Board.choices(self, request: Size) -> Choices {
+  proved require request < @meetings.size
   claim every slot in 0..64 { has_bit(result.open, slot) == @is_open(request, slot) }
   claim every slot in 0..64 {
     if has_bit(result.one_blocker, slot) { @has_one_blocker(request, slot) }
@@ -413,6 +434,7 @@ spec fn Board.are_counts(
 
 // Returns a booked request that keeps this one out of the slot, or none if the slot is open.
 pub inline fn Board.blocker(self, request: Size, slot: Slot) -> Size? {
+  proved require request < @meetings.size
   claim if result is some(other) {
     @blocks(other, request, slot)
   } else {
@@ -437,6 +459,7 @@ pub spec fn Board.comes_first(self, first: Int, request: Int, slot: Int) -> Bool
 
 // Returns the blocker that would be found next, if the first one were unbooked.
 pub inline fn Board.second_blocker(self, request: Size, slot: Slot, first: Size) -> Size? {
+  proved require request < @meetings.size, @is_booked(first)
   claim if result is some(other) { other != first and @blocks(other, request, slot) }
   claim if result is none and @comes_first(first, request, slot) {
     every other in 0..@meetings.size { other == first or not @blocks(other, request, slot) }
@@ -444,7 +467,7 @@ pub inline fn Board.second_blocker(self, request: Size, slot: Slot, first: Size)
 
   is_in_family = @meetings[first].family == @meetings[request].family
   if not is_in_family { return @family_blocker(request, slot, masks.every_slot) }
-  @family_blocker(request, slot, ~only(@timetable[first] else panic("a blocker is booked")))
+  @family_blocker(request, slot, ~only(@timetable[first] else never))
 }
 
 spec fn Board.blocks_in_family(self, other: Int, request: Int, slot: Int, among: Slots) -> Bool {
@@ -455,6 +478,7 @@ spec fn Board.blocks_in_family(self, other: Int, request: Int, slot: Int, among:
 }
 
 inline fn Board.family_blocker(self, request: Size, slot: Slot, among: Slots) -> Size? {
+  proved require request < @meetings.size
   claim if result is some(other) {
     @blocks_in_family(other, request, slot, among)
   } else {
@@ -510,6 +534,7 @@ pub spec fn Board.is_legal(self, request: Int, slot: Int) -> Bool {
 // allows more if the office's times make one walk longer than two others with a meeting between
 // them.
 pub fn Board.legal_slots(self, request: Size) -> Slots {
+  proved require request < @meetings.size
   claim every slot in 0..64 { has_bit(result, slot) == @is_legal(request, slot) }
 
   family = @family_of(request)
@@ -558,6 +583,7 @@ pub fn Board.legal_slots(self, request: Size) -> Slots {
 // Picks the slot that's closest to the family's other meetings, or if it has none, to the
 // teacher's.
 pub fn Board.handiest(self, request: Size, slots: Slots) -> Slot {
+  proved require request < @meetings.size, slots != 0
   claim has_bit(slots, result)
 
   family = @family_of(request).taken

@@ -1,7 +1,9 @@
 // Books an empty board without taking any choice back. Each request keeps its possible slots in a
 // word, which shrinks as the others are booked, and the one with the fewest left goes next.
+must only panic explicitly
+
 import ./board { Board }
-import ./evening { max_slots }
+import ./evening { max_count, max_slots }
 import ./groups { Groups }
 import ./masks { Slots }
 
@@ -10,6 +12,33 @@ import ./masks { Slots }
 type Agenda { possible: List<Slots>, links: List<Link> }
 
 data Link { next: u32, previous: u32 }
+
+// The ring that a request or a head belongs in.
+spec fn Agenda.ring(self, node: Int) -> Int {
+  if 0 <= node < @possible.size { @possible[node].count_ones() } else { node - @possible.size }
+}
+
+// True if each node but the loose one is linked both ways to others of its ring. A request with no
+// slots is never looked at again, so its links don't matter.
+spec fn Agenda.is_linked(self, loose: Int) -> Bool {
+  @possible.size <= max_count
+    and @links.size == @possible.size + max_slots + 1
+    and @is_in_ring(@links[@possible.size].next, 0, loose)
+    and every node, link in @links {
+      if node != loose and @ring(node) != 0 {
+        @is_in_ring(link.next, @ring(node), loose)
+          and @links[link.next].previous == node
+          and @is_in_ring(link.previous, @ring(node), loose)
+          and @links[link.previous].next == node
+      }
+    }
+}
+
+spec fn Agenda.is_in_ring(self, node: Int, ring: Int, loose: Int) -> Bool {
+  0 <= node < @links.size and node != loose and @ring(node) == ring
+}
+
+spec fn Agenda.is_whole(self) -> Bool { @is_linked(-1) }
 
 pub fn book_all(edit board: Board) {
   proved require every entry in board.timetable { entry is none }
@@ -20,7 +49,7 @@ pub fn book_all(edit board: Board) {
   of_family = Groups.of(count, board.families.size, request => board.meetings[request].family)
   var agenda = Agenda.new(board.meetings.map(meeting => meeting.available))
   while agenda.take_tightest() is some((request, possible)) {
-    invariant board.is_spaced() and agenda.possible.size == count
+    invariant agenda.is_whole() and board.is_spaced() and agenda.possible.size == count
     invariant every waiting in 0..count {
       every slot in 0..64 {
         if has_bit(agenda.possible[waiting], slot) {
@@ -35,7 +64,7 @@ pub fn book_all(edit board: Board) {
     meeting = board.meetings[request]
     spec before = agenda.possible
     for at, other in of_teacher.members(meeting.teacher) {
-      invariant has_shrunk(agenda.possible, before)
+      invariant agenda.is_whole() and has_shrunk(agenda.possible, before)
       invariant every done in 0..at {
         not has_bit(agenda.possible[of_teacher.list(meeting.teacher)[done]], slot)
       }
@@ -45,7 +74,7 @@ pub fn book_all(edit board: Board) {
 
     spec between = agenda.possible
     for at, other in of_family.members(meeting.family) {
-      invariant has_shrunk(agenda.possible, between)
+      invariant agenda.is_whole() and has_shrunk(agenda.possible, between)
       invariant every done in 0..at {
         sibling = of_family.list(meeting.family)[done]
         every each in 0..64 {
@@ -62,6 +91,14 @@ pub fn book_all(edit board: Board) {
 
       agenda.rule_out(other, board.clash(request, other).around(slot))
     }
+
+    // These make the invariant quicker to prove.
+    prove has_shrunk(agenda.possible, before)
+    prove every waiting in 0..count {
+      every each in 0..64 {
+        if has_bit(agenda.possible[waiting], each) { not board.blocks(request, waiting, each) }
+      }
+    }
   }
 }
 
@@ -71,17 +108,27 @@ spec fn has_shrunk(possible: [Slots], earlier: [Slots]) -> Bool {
 }
 
 fn Agenda.new(take possible: List<Slots>) -> Agenda {
-  claim result.possible == possible
+  proved require possible.size <= max_count
+  claim result.is_whole() and result.possible == possible
 
   size = possible.size + max_slots + 1
   links = List.filled_by(size, at => Link { next: u32(at), previous: u32(at) })
   var agenda = Agenda { possible, links }
-  for request in reverse 0..agenda.possible.size { agenda.join(request) }
+  for request in reverse 0..agenda.possible.size {
+    invariant agenda.is_whole() and agenda.links[agenda.possible.size].next >= request
+    invariant every waiting in 0..request {
+      agenda.links[waiting].next == waiting and agenda.links[waiting].previous == waiting
+    }
+
+    agenda.join(request)
+  }
+
   agenda
 }
 
 inline fn Agenda.rule_out(edit self, request: Size, slots: Slots) {
-  claim request < @possible.size
+  proved require @is_whole(), request < @possible.size
+  claim @is_whole()
   claim @possible == (old @possible).with_item_at(request, (old @possible)[request] & ~slots)
 
   if @possible[request] & slots == 0 { return }
@@ -92,8 +139,11 @@ inline fn Agenda.rule_out(edit self, request: Size, slots: Slots) {
 
 // Returns the request that has the fewest slots but at least one, with those slots.
 fn Agenda.take_tightest(edit self) -> (Size, Slots)? {
+  proved require @is_whole()
+  claim @is_whole()
   claim if result is some((request, possible)) {
     request < @possible.size
+      and possible != 0
       and possible == (old @possible)[request]
       and @possible == (old @possible).with_item_at(request, 0)
   }
@@ -111,6 +161,9 @@ fn Agenda.take_tightest(edit self) -> (Size, Slots)? {
 inline fn Agenda.head(self, count: Int) -> Int { @possible.size + count }
 
 inline fn Agenda.join(edit self, request: Size) {
+  proved require @is_linked(request), request < @possible.size
+  claim @is_whole()
+
   head = @head(@possible[request].count_ones())
   next = @links[head].next
   @links[request] = Link { next, previous: u32(head) }
@@ -119,7 +172,13 @@ inline fn Agenda.join(edit self, request: Size) {
 }
 
 inline fn Agenda.leave(edit self, request: Size) {
+  proved require @is_whole(), request < @possible.size, @possible[request] != 0
+  claim @is_linked(request)
+
   Link { next, previous } = @links[request]
+  prove @ring(request) > 0
+  prove @is_in_ring(next, @ring(request), -1) and @links[next].previous == request
+  prove @is_in_ring(previous, @ring(request), -1) and @links[previous].next == request
   @links[previous].next = next
   @links[next].previous = previous
 }

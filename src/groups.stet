@@ -1,5 +1,7 @@
 // Numbers sorted into groups, such as the requests of each teacher. They share one list, which is
 // far smaller than a list for each.
+must only panic explicitly
+
 part proofs/groups
 
 // A group ends where the next one starts.
@@ -28,6 +30,11 @@ pub spec fn is_group(members: [u32], chosen: [Size?], group: Int) -> Bool {
 // Puts each number below `count` in the group that `group_of` gives, if it gives one.
 pub fn Groups.of(count: Size, group_count: Size, group_of: fn(Size) -> Size?) -> Groups {
   spec chosen = range_list(0, count).map(number => group_of(number))
+  proved require count <= u32.max_value()
+  proved require every number in 0..count {
+    if group_of(number) is some(group) { group < group_count }
+  }
+
   claim result.count() == group_count
   claim every group in 0..group_count { is_group(result.list(group), chosen, group) }
 
@@ -47,6 +54,7 @@ pub fn Groups.of(count: Size, group_count: Size, group_of: fn(Size) -> Size?) ->
       starts[later] == tally(chosen, later, count)
     }
 
+    proof start_fits(chosen, group + 2)
     starts[group + 1] += starts[group]
   }
 
@@ -82,6 +90,7 @@ pub fn Groups.of(count: Size, group_count: Size, group_of: fn(Size) -> Size?) ->
 
 // They're in increasing order.
 pub fn Groups.members(self, group: Size) -> [u32] {
+  proved require group < @count()
   claim result == @list(group)
 
   @numbers[@starts[group]..@starts[group + 1]]

@@ -288,6 +288,7 @@ fn gap(evening: Evening, first: Entry, second: Entry) -> Gap {
 }
 
 fn unplaced_section(evening: Evening, timetable: [Slot?], by_teacher: Groups) -> Section {
+  proved require is_grouped(by_teacher, evening, timetable, :teacher)
   claim is_for_unplaced(evening, timetable, result)
 
   var rows = List<List<Text>>()
@@ -331,6 +332,8 @@ fn reason(shared: Slots, taken: Slots) -> Str {
 }
 
 fn waiting_summary(evening: Evening, timetable: [Slot?], by_family: Groups) -> Text {
+  proved require is_grouped(by_family, evening, timetable, :family)
+
   var total = 0, longest = 0
   for family in 0..evening.families.size {
     entries = diary(evening, timetable, by_family.members(family))

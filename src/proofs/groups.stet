@@ -38,3 +38,39 @@ proof fn start_grows(chosen: [Size?], a: Int, b: Int) {
     start(chosen, a) + tally(chosen, a, chosen.size) <= start(chosen, b)
   }
 }
+
+proof fn start_fits(chosen: [Size?], group: Int) {
+  claim start(chosen, group) <= chosen.size
+
+  prove start(chosen, group) == tally_before(chosen, group, chosen.size)
+
+  one_group_each(chosen, group, chosen.size)
+}
+
+// Counts the numbers below n in all of the groups before this one.
+spec fn tally_before(chosen: [Size?], group: Int, n: Int) -> Int {
+  if group <= 0 {
+    0
+  } else {
+    tally_before(chosen, group - 1, n) + tally(chosen, group - 1, n)
+  }
+}
+
+proof fn one_group_each(chosen: [Size?], group: Int, n: Int) {
+  require n >= 0
+  claim tally_before(chosen, group, n) <= n
+
+  if n > 0 {
+    one_group_each(chosen, group, n - 1)
+    one_more_number(chosen, group, n)
+  }
+}
+
+proof fn one_more_number(chosen: [Size?], group: Int, n: Int) {
+  require n > 0
+  claim tally_before(chosen, group, n)
+    == tally_before(chosen, group, n - 1)
+      + Int(chosen.get(n - 1) is some(some(own)) and own < group)
+
+  if group > 0 { one_more_number(chosen, group - 1, n) }
+}
