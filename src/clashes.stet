@@ -1,4 +1,6 @@
 // The clash for each pair of buildings.
+must only panic explicitly
+
 import ./evening { Evening, Slot }
 import ./masks { Clash, Distance }
 
@@ -101,13 +103,12 @@ pub proof fn Clashes.widest_is_enough(self, there: Int, taken: Slot, here: Int, 
 
 // Says what a family's meeting in one building rules out in another.
 pub inline fn Clashes.between(self, booked: u32, other: u32) -> Clash {
-  claim if booked < @building_count and other < @building_count {
-    result == masks.reaching(@distance(other, booked), @distance(booked, other))
-      and every taken: Slot {
-        every slot in 0..64 {
-          has_bit(result.around(taken), slot) == @are_too_close(booked, taken, other, slot)
-        }
-      }
+  proved require booked < @building_count, other < @building_count
+  claim result == masks.reaching(@distance(other, booked), @distance(booked, other))
+  claim every taken: Slot {
+    every slot in 0..64 {
+      has_bit(result.around(taken), slot) == @are_too_close(booked, taken, other, slot)
+    }
   }
 
   @by_pair[booked * @building_count + other]

@@ -1,4 +1,6 @@
 // Up to eight of a family's slots in one word, a byte each, so that they can be tested together.
+must only panic explicitly
+
 import ./evening { Slot }
 import ./masks { Clash, Slots }
 
@@ -29,11 +31,8 @@ pub spec fn at(word: u64, lane: Int) -> Int {
 
 pub spec fn is_vacant(word: Word, lane: Int) -> Bool { at(word, lane) == vacant }
 
-pub spec fn is_word(word: u64) -> Bool {
-  every lane in 0..count { at(word, lane) < 64 or is_vacant(word, lane) }
-}
-
 pub inline fn slot_in(word: Word, lane: Lane) -> Slot {
+  proved require at(word, lane) < 64
   claim result == at(word, lane)
 
   proof byte_is_at(word, lane)
@@ -188,19 +187,16 @@ pub inline fn Reach.rule_out(self, word: Word) -> (Slots, Slots) {
 
 // Returns the first lane that rules the slot out. There has to be one.
 pub inline fn Reach.blocker(self, word: Word, slot: Slot) -> Lane {
-  claim if @suits(word) and @one_covers(word, count, slot) {
-    @covers(word, result, slot) and not @one_covers(word, result, slot)
-  }
+  proved require @suits(word), @one_covers(word, count, slot)
+  claim @covers(word, result, slot) and not @one_covers(word, result, slot)
 
   // A byte's top bit is set if its reach is more than the distance.
   spread = u64(slot) * ones
   is_before_end = @after +% 127 * ones +% word -% spread
   is_after_start = @before +% 127 * ones -% word +% spread
-  prove if @suits(word) {
-    every lane in 0..count {
-      has_top_bit(is_before_end, lane) == (slot < at(word, lane) + at(@after, lane))
-        and has_top_bit(is_after_start, lane) == (at(word, lane) - at(@before, lane) < slot)
-    }
+  prove every lane in 0..count {
+    has_top_bit(is_before_end, lane) == (slot < at(word, lane) + at(@after, lane))
+      and has_top_bit(is_after_start, lane) == (at(word, lane) - at(@before, lane) < slot)
   } by {
     differences_stay_apart(self, word, slot)
   }

@@ -1,4 +1,6 @@
 // Sets of slots as words, in which bit n stands for slot n.
+must only panic explicitly
+
 import random
 import ./evening { Grid, Slot }
 import ./rules
@@ -17,6 +19,7 @@ pub inline fn only(slot: Slot) -> Slots {
 }
 
 pub inline fn earliest(slots: Slots) -> Slot {
+  proved require slots != 0
   claim has_bit(slots, result)
   claim every other in 0..64 {
     if has_bit(slots, other) { other >= result }
@@ -53,6 +56,7 @@ pub spec fn is_within(slots: Slots, whole: Slots) -> Bool {
 }
 
 pub inline fn take_earliest(edit slots: Slots) -> Slot {
+  proved require slots != 0
   claim has_bit(old slots, result)
   claim every slot in 0..64 {
     has_bit(slots, slot) == (has_bit(old slots, slot) and slot != result)
@@ -156,6 +160,8 @@ pub inline fn idle_count_with(taken: Slots, slot: Slot) -> Int {
 
 // The least that the idle count can be, once they also have one of the open slots.
 pub inline fn least_idle_count(open: Slots, taken: Slots) -> Int {
+  claim -64 <= result <= 64
+
   if taken == 0 { return 0 }
   (below, above) = (taken.trailing_zeros(), taken.leading_zeros())
   to_next = min((open >> below).trailing_zeros(), (open <<% above).leading_zeros())
@@ -192,7 +198,8 @@ pub inline fn any_of(slots: Slots, edit rng: random.Rng) -> Slot {
 // Returns the slot that has n others before it. For the first eight it takes no branch, since one
 // that follows a random number would be mispredicted.
 inline fn nth(slots: Slots, n: Int) -> Slot {
-  claim if 0 <= n < slots.count_ones() { has_bit(slots, result) }
+  proved require 0 <= n < slots.count_ones()
+  claim has_bit(slots, result)
 
   var left = slots
   for eights in 0..n >> 3 {

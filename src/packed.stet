@@ -1,8 +1,10 @@
 // The booked meetings, packed so that moving one and taking that back are a few stores. A family's
 // slots are the lanes of its words, and a booking is known by its lane.
+must only panic explicitly
+
 import ./board { Meeting }
 import ./clashes { Clashes }
-import ./evening { Slot, max_slots }
+import ./evening { Slot, max_count, max_slots }
 import ./lanes { Lane, Reach, Word }
 import ./masks { Slots, only }
 import ./spacing
@@ -135,7 +137,8 @@ pub type Packed {
   pub readonly requests: ProofOnly<List<Int>>,
   pub readonly ids: ProofOnly<List<Int>>,
 }
-  claim @families.size == @words.size, @bookings.size == @meetings.size == 8 * @words.size
+  claim @families.size == @words.size <= max_count,
+    @bookings.size == @meetings.size == 8 * @words.size
   claim are_families(@families)
   claim every id in @in_order { is_booking(@families, id) }
   claim every id in 0..@bookings.size {
@@ -199,10 +202,11 @@ pub spec fn Packed.holds(self, meetings: [Meeting], timetable: [Slot?]) -> Bool 
 }
 
 pub fn Packed.of(meetings: [Meeting], take clashes: Clashes, timetable: [Slot?]) -> Packed {
-  proved require spacing.is_spaced(meetings, clashes, timetable)
+  proved require spacing.is_spaced(meetings, clashes, timetable), meetings.size <= max_count
   proved require every meeting in meetings { meeting.building < clashes.building_count }
   claim result.is_sound() and result.holds(meetings, timetable) and result.clashes == clashes
 
+  proof spaced_families_are_single(meetings, clashes, timetable)
   (counts, teacher_count) = count_people(meetings, timetable)
   var (families, next_ids) = lay_out(counts)
   spec firsts = next_ids
@@ -310,7 +314,8 @@ pub fn Packed.of(meetings: [Meeting], take clashes: Clashes, timetable: [Slot?])
 
 // Returns each family's number of bookings, and the number of teachers up to the last that has one.
 fn count_people(meetings: [Meeting], timetable: [Slot?]) -> (List<u8>, Int) {
-  proved require timetable.size == meetings.size
+  proved require are_single(meetings, timetable)
+  claim result.0.sum() <= meetings.size and result.1 >= 0
   claim every family in 0..result.0.size {
     result.0[family] == booked_below(meetings, timetable, family, meetings.size)
   }
@@ -327,7 +332,7 @@ fn count_people(meetings: [Meeting], timetable: [Slot?]) -> (List<u8>, Int) {
       (counts.get(family) else 0) == booked_below(meetings, timetable, family, request)
     }
 
-    invariant counts.size <= 1 << 32
+    invariant counts.size <= 1 << 32 and counts.sum() <= request and teacher_count >= 0
     invariant every done in 0..request {
       if timetable[done] is not none {
         meetings[done].family < counts.size and meetings[done].teacher < teacher_count
@@ -336,6 +341,7 @@ fn count_people(meetings: [Meeting], timetable: [Slot?]) -> (List<u8>, Int) {
 
     if timetable[request] is none { continue }
     counts.grow_to(meeting.family + 1, 0)
+    proof one_for_each_slot(meetings, timetable, meeting.family, request)
     counts[meeting.family] += 1
     teacher_count = max(teacher_count, meeting.teacher + 1)
   }
@@ -346,11 +352,13 @@ fn count_people(meetings: [Meeting], timetable: [Slot?]) -> (List<u8>, Int) {
 // Gives each family as many words as it needs. Returns the family of each word, and each family's
 // first id.
 fn lay_out(counts: [u8]) -> (List<Family>, List<Id>) {
-  claim is_layout(result.0, result.1, counts)
+  proved require counts.sum() <= max_count
+  claim is_layout(result.0, result.1, counts) and result.0.size <= max_count
 
   var families = List<Family>(), firsts = List<Id>()
   for number, count in counts {
     invariant is_layout(families, firsts, counts[..number])
+    invariant families.size + counts[number..].sum() <= max_count
 
     first = Id(families.size * lanes.count)
     firsts.push(first)
@@ -453,14 +461,13 @@ fn set_reaches(
 
 // Gives the timetable's booked requests the slots that they have here.
 pub fn Packed.copy_to(self, edit timetable: [Slot?]) {
+  proved require @is_filled(), is_in_order(@in_order, @ids, timetable)
   claim every request in 0..timetable.size {
     (timetable[request] is none) == ((old timetable)[request] is none)
   }
 
-  claim if is_in_order(@in_order, @ids, old timetable) {
-    every request in 0..timetable.size {
-      if timetable[request] is not none { @slots().get(@ids[request]) == some(timetable[request]) }
-    }
+  claim every request in 0..timetable.size {
+    if timetable[request] is not none { @slots().get(@ids[request]) == some(timetable[request]) }
   }
 
   var count = 0
@@ -470,10 +477,8 @@ pub fn Packed.copy_to(self, edit timetable: [Slot?]) {
       (timetable[each] is none) == ((old timetable)[each] is none)
     }
 
-    invariant if is_in_order(@in_order, @ids, old timetable) {
-      every done in 0..request {
-        if timetable[done] is not none { @slots().get(@ids[done]) == some(timetable[done]) }
-      }
+    invariant every done in 0..request {
+      if timetable[done] is not none { @slots().get(@ids[done]) == some(timetable[done]) }
     }
 
     if entry is none { continue }
@@ -483,6 +488,7 @@ pub fn Packed.copy_to(self, edit timetable: [Slot?]) {
 }
 
 pub inline fn Packed.slot_of(self, id: Id) -> Slot {
+  proved require @is_filled(), @has(id)
   claim @slots().get(id) == some(some(result))
 
   lanes.slot_in(@words[word_of(id)], lane_of(id))
@@ -500,8 +506,16 @@ pub spec data State { words: List<Word>, teachers: List<Diary> }
 
 pub spec fn Packed.state(self) -> State { State { words: @words, teachers: @teachers } }
 
+pub spec fn State.leads_back(self, undo: Undo, earlier: State) -> Bool {
+  @can_undo(undo) and @undone(undo) == earlier
+}
+
+pub spec fn State.can_undo(self, undo: Undo) -> Bool {
+  undo.id / 8 < @words.size and undo.teacher < @teachers.size
+}
+
 pub spec fn State.undone(self, undo: Undo) -> State {
-  if undo.id / 8 >= @words.size or undo.teacher >= @teachers.size { return self }
+  if not @can_undo(undo) { return self }
   State {
     words: @words.with_item_at(undo.id / 8, undo.word),
     teachers: @teachers.with_item_at(
@@ -527,7 +541,7 @@ pub inline fn Packed.move(edit self, id: Id, teacher: u32, slot: Slot, busy: Slo
     (old @teachers)[teacher].changed(busy | only(slot), slot, id),
   )
   claim result.occupant == (old @teachers)[teacher].ids[slot]
-  claim @state().undone(result) == (old self).state()
+  claim @state().leads_back(result, (old self).state())
 
   edit word = @words[word_of(id)]
   edit diary = @teachers[teacher]
@@ -540,6 +554,7 @@ pub inline fn Packed.move(edit self, id: Id, teacher: u32, slot: Slot, busy: Slo
 }
 
 pub inline fn Packed.take_back(edit self, undo: Undo) {
+  proved require @state().can_undo(undo)
   claim @state() == (old self).state().undone(undo)
 
   @words[word_of(undo.id)] = undo.word
@@ -652,5 +667,5 @@ simd fn Packed.family_blocker_one_by_one(self, id: Id, slot: Slot) -> Id {
     }
   }
 
-  panic("the slot has a blocker")
+  never
 }

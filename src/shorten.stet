@@ -3,10 +3,12 @@
 //
 // Nearly all of a run is spent here. Each draw depends on how the move before it went, so the moves
 // can't be shared among cores without changing the timetable.
+must only panic explicitly
+
 import random
 import ./board { Board, Meeting, Side, owner }
 import ./clashes { Clashes }
-import ./evening { Slot }
+import ./evening { Slot, max_count }
 import ./masks { Slots, idle_count, idle_count_with, only }
 import ./packed { Id, Packed, Undo, View }
 import ./spacing
@@ -22,6 +24,9 @@ const first_tolerance = 64
 const margin = 3
 
 type Search { packed: Packed, cost: Int }
+
+// No school's timetable can cost more than this.
+type Cost = Int where 0 <= it <= 1 << 50
 
 // The meeting that a chain is finding a slot for.
 data Hand {
@@ -56,8 +61,8 @@ pub fn shorten_waits(edit board: Board, work: Int) {
 
   claim total_cost(board) <= total_cost(old board)
 
-  cost_at_first = total_cost(board)
   proof board_cost(board)
+  cost_at_first: Cost = total_cost(board)
   board.rearrange(
     (meetings, clashes, edit timetable) => anneal(
       meetings,
@@ -70,8 +75,8 @@ pub fn shorten_waits(edit board: Board, work: Int) {
   proof board_cost(board)
 }
 
-fn anneal(meetings: [Meeting], clashes: Clashes, edit timetable: [Slot?], cost: Int, work: Int) {
-  proved require spacing.is_spaced(meetings, clashes, timetable)
+fn anneal(meetings: [Meeting], clashes: Clashes, edit timetable: [Slot?], cost: Cost, work: Int) {
+  proved require spacing.is_spaced(meetings, clashes, timetable), meetings.size <= max_count
   proved require every meeting in meetings { meeting.building < clashes.building_count }
   claim spacing.is_spaced(meetings, clashes, timetable)
   claim cost_of(meetings, timetable) <= cost_of(meetings, old timetable)
@@ -126,21 +131,22 @@ fn anneal(meetings: [Meeting], clashes: Clashes, edit timetable: [Slot?], cost: 
 
 // `simd` is for the bit instructions that come with it.
 simd fn Search.run(edit self, work: Int) {
-  proved require @packed.is_sound()
+  proved require @packed.is_sound(), is_small(@cost - packed_cost(@packed))
   claim @packed.is_sound()
   claim @cost - old @cost == packed_cost(@packed) - packed_cost(old @packed)
 
-  var rng = random.new(2), trail = [Undo {}; longest_chain], steps = 0, turn = 0
-  while steps < work and @cost > 0 {
-    invariant @packed.is_sound()
+  if @packed.in_order.is_empty() { return }
+  var rng = random.new(2), trail = [Undo {}; longest_chain], steps_left = work, turn = 0
+  while steps_left > 0 and @cost > 0 {
+    invariant @packed.is_sound() and 0 <= turn < @packed.in_order.size and steps_left <= work
     invariant @cost - old @cost == packed_cost(@packed) - packed_cost(old @packed)
 
     first = @packed.in_order[turn]
     turn = if turn + 1 < @packed.in_order.size { turn + 1 } else { 0 }
     @packed.teachers.prefetch(@packed.teacher_of(@packed.in_order[turn]))
-    tolerance = (work - steps) / (work / first_tolerance + 1)
+    tolerance = steps_left / (work / first_tolerance + 1)
     cost_limit = @cost + rng.below(tolerance + 1)
-    steps += @try_moving(first, cost_limit, edit rng, edit trail)
+    steps_left -= @try_moving(first, cost_limit, edit rng, edit trail)
   }
 }
 
@@ -153,7 +159,8 @@ inline fn Search.try_moving(
   edit rng: random.Rng,
   edit trail: [Undo; longest_chain],
 ) -> Int {
-  proved require @packed.is_sound(), @packed.has(first)
+  proved require @packed.is_sound(), @packed.has(first), is_small(@cost - packed_cost(@packed))
+  claim 1 <= result <= longest_chain
   claim @packed.is_sound()
   claim @cost - old @cost == packed_cost(@packed) - packed_cost(old @packed)
 
@@ -163,13 +170,13 @@ inline fn Search.try_moving(
   spec var states: List<packed.State> = [@packed.state()]
   while slots != 0 {
     invariant 0 <= link < longest_chain and is_in_hand(@packed, hand)
-    invariant @cost == old @cost
+    invariant @cost == old @cost and -2 <= least_teacher_cost <= 128
     invariant hand.rest - cost_of_others(@packed, hand) == @cost - packed_cost(old @packed)
     invariant masks.is_within(slots, hand.open() | hand.one_blocker())
     invariant states.size == link + 1
       and states[0] == (old @packed).state()
       and states[link] == @packed.state()
-    invariant every at in 0..link { states[at + 1].undone(trail[at]) == states[at] }
+    invariant every at in 0..link { states[at + 1].leads_back(trail[at], states[at]) }
 
     slot = masks.any_of(nearby(slots, hand.view.others), edit rng)
 
@@ -192,6 +199,9 @@ inline fn Search.try_moving(
     spec states = states + [@packed.state()]
     open = hand.open()
     least_family_cost = family_cost(masks.least_idle_count(open, hand.view.others))
+
+    // These bounds show that the sum fits.
+    prove -(1 << 51) <= hand.rest <= 1 << 51, -64 <= least_family_cost <= 5120
     if hand.rest + least_teacher_cost + least_family_cost <= cost_limit and open != 0 {
       best = masks.closest(open, if hand.view.others != 0 { hand.view.others } else { hand.busy })
       if @settle(hand, best, cost_limit) { return link + 1 }
@@ -210,7 +220,7 @@ inline fn Search.try_moving(
 }
 
 inline fn Search.pick_up(edit self, id: Id) -> Hand {
-  proved require @packed.is_sound(), @packed.has(id)
+  proved require @packed.is_sound(), @packed.has(id), is_small(@cost - packed_cost(@packed))
   claim is_in_hand(@packed, result)
   claim result.rest - cost_of_others(@packed, result) == @cost - packed_cost(@packed)
 
@@ -225,9 +235,10 @@ inline fn Search.pick_up(edit self, id: Id) -> Hand {
 
 // Books the meeting, and picks up the one that its teacher had in the slot.
 inline fn Search.displace_at_teacher(edit self, edit hand: Hand, slot: Slot) -> Undo {
+  proved require is_small(hand.rest - cost_of_others(@packed, hand))
   proved require is_in_hand(@packed, hand), has_bit(hand.view.clear, slot), has_bit(hand.busy, slot)
   claim is_in_hand(@packed, hand)
-  claim @packed.state().undone(result) == (old @packed).state()
+  claim @packed.state().leads_back(result, (old @packed).state())
   claim hand.rest - cost_of_others(@packed, hand)
     == old hand.rest - cost_of_others(old @packed, old hand)
 
@@ -252,11 +263,12 @@ inline fn Search.displace_at_teacher(edit self, edit hand: Hand, slot: Slot) -> 
 
 // Books the meeting, and picks up the one of its family's that was in the way.
 inline fn Search.displace_in_family(edit self, edit hand: Hand, slot: Slot) -> Undo {
+  proved require is_small(hand.rest - cost_of_others(@packed, hand))
   proved require is_in_hand(@packed, hand),
     has_bit(hand.view.one_blocker, slot),
     not has_bit(hand.busy, slot)
   claim is_in_hand(@packed, hand)
-  claim @packed.state().undone(result) == (old @packed).state()
+  claim @packed.state().leads_back(result, (old @packed).state())
   claim hand.rest - cost_of_others(@packed, hand)
     == old hand.rest - cost_of_others(old @packed, old hand)
 
@@ -285,6 +297,7 @@ inline fn Search.displace_in_family(edit self, edit hand: Hand, slot: Slot) -> U
 
 // Ends the chain in an open slot, if that's within the cost.
 inline fn Search.settle(edit self, hand: Hand, slot: Slot, cost_limit: Int) -> Bool {
+  proved require is_small(hand.rest - cost_of_others(@packed, hand))
   proved require is_in_hand(@packed, hand),
     has_bit(hand.view.clear, slot),
     not has_bit(hand.busy, slot)

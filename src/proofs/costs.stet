@@ -10,12 +10,16 @@ spec fn cost_of(meetings: [Meeting], timetable: [Slot?]) -> Int {
 spec fn cost_below(meetings: [Meeting], timetable: [Slot?], side: Side, people: Int) -> Int {
   opaque
 
+  claim 0 <= result <= 5120 * max(people, 0)
+
   if people <= 0 { return 0 }
   cost_below(meetings, timetable, side, people - 1)
     + cost_for(side, taken_by(meetings, timetable, side, people - 1))
 }
 
 spec fn cost_for(side: Side, taken: Slots) -> Int {
+  claim 0 <= result <= 5120
+
   idle = idle_count(taken)
   match side {
     :family => idle * (16 + idle)
@@ -167,6 +171,10 @@ proof fn no_cost_between(meetings: [Meeting], timetable: [Slot?], side: Side, lo
     same_slots(taken_by(meetings, timetable, side, high - 1), 0)
   }
 }
+
+// The running cost only has to go up and down with the real one. This says that the difference
+// between them is far too small for any sum to overflow.
+spec fn is_small(difference: Int) -> Bool { -(1 << 50) <= difference <= 1 << 50 }
 
 // The cost of everyone but the hand's teacher and family.
 spec fn cost_of_others(all: Packed, hand: Hand) -> Int {

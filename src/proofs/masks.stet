@@ -29,3 +29,9 @@ pub proof fn reaches_count(before: Distance, after: Distance) {
   claim reaching(before, after).before.count_ones() == before by bits
   claim reaching(before, after).after.count_ones() == after by bits
 }
+
+pub proof fn one_more(slots: Slots, slot: Slot) {
+  claim if not has_bit(slots, slot) {
+    (slots | only(slot)).count_ones() == slots.count_ones() + 1
+  } by bits
+}

@@ -304,3 +304,51 @@ proof fn Packed.stored_view_is_right(self, id: Id) {
 
   view_is_kept(@bookings[id].view, @meetings, @clashes, slots_in(then), @slots(), id)
 }
+
+// True if no family has two meetings in one slot.
+spec fn are_single(meetings: [Meeting], timetable: [Slot?]) -> Bool {
+  timetable.size == meetings.size and every a in 0..meetings.size {
+    every b in 0..a {
+      timetable[a] is none
+        or timetable[a] != timetable[b]
+        or meetings[a].family != meetings[b].family
+    }
+  }
+}
+
+proof fn spaced_families_are_single(meetings: [Meeting], clashes: Clashes, timetable: [Slot?]) {
+  require spacing.is_spaced(meetings, clashes, timetable)
+  claim are_single(meetings, timetable)
+}
+
+// So a family's count fits in a byte.
+proof fn one_for_each_slot(meetings: [Meeting], timetable: [Slot?], family: Int, n: Int) {
+  require are_single(meetings, timetable), 0 <= n <= meetings.size
+  claim booked_below(meetings, timetable, family, n)
+    == slots_below(meetings, timetable, family, n).count_ones()
+
+  if n > 0 {
+    one_for_each_slot(meetings, timetable, family, n - 1)
+    if timetable[n - 1] is some(slot) {
+      masks.one_more(slots_below(meetings, timetable, family, n - 1), slot)
+    }
+  }
+}
+
+spec fn slots_below(meetings: [Meeting], timetable: [Slot?], family: Int, n: Int) -> Slots {
+  claim every slot in 0..64 {
+    if has_bit(result, slot) {
+      any at in 0..n {
+        is_booked_for(meetings, timetable, family, at) and timetable[at] == slot
+      }
+    }
+  }
+
+  if n <= 0 { return 0 }
+  earlier = slots_below(meetings, timetable, family, n - 1)
+  if is_booked_for(meetings, timetable, family, n - 1) and timetable[n - 1] is some(slot) {
+    earlier | only(slot)
+  } else {
+    earlier
+  }
+}
