@@ -1,8 +1,6 @@
 // Finds room for unplaced requests. A request takes a slot from the meetings in its way, which then
 // need room of their own, and so on. At a dead end that choice is undone, and another slot is
 // tried.
-must only panic explicitly
-
 import random
 import ./board { Board }
 import ./evening { Slot }

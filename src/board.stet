@@ -1,6 +1,4 @@
 // A timetable that's being worked on. Every question about it is answered with a few words.
-must only panic explicitly
-
 import ./clashes { Clashes }
 import ./evening { Evening, Slot, max_count, max_slots }
 import ./masks { Clash, Slots, earlier_than, earliest, later_than, latest, only }

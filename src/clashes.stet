@@ -1,6 +1,4 @@
 // The clash for each pair of buildings.
-must only panic explicitly
-
 import ./evening { Evening, Slot }
 import ./masks { Clash, Distance }
 

@@ -1,7 +1,5 @@
 // Books an empty board without taking any choice back. Each request keeps its possible slots in a
 // word, which shrinks as the others are booked, and the one with the fewest left goes next.
-must only panic explicitly
-
 import ./board { Board }
 import ./evening { max_count, max_slots }
 import ./groups { Groups }

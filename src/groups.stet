@@ -1,7 +1,5 @@
 // Numbers sorted into groups, such as the requests of each teacher. They share one list, which is
 // far smaller than a list for each.
-must only panic explicitly
-
 part proofs/groups
 
 // A group ends where the next one starts.

@@ -1,7 +1,5 @@
 // Reads the office's file, which is CSV whose rows each begin with their kind. The rows can come in
 // any order. README.md describes them.
-must only panic explicitly
-
 import csv
 import unicode
 import ./evening { Evening, Family, Grid, Request, Teacher, max_count, max_slots }

@@ -1,6 +1,4 @@
 // Up to eight of a family's slots in one word, a byte each, so that they can be tested together.
-must only panic explicitly
-
 import ./evening { Slot }
 import ./masks { Clash, Slots }
 

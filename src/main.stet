@@ -1,6 +1,9 @@
 // parent-evening [--work STEPS] [FILE]
 //
 // Reads the office's file, or standard input if there's none, and prints the timetables.
+must only panic explicitly
+must be proved
+
 import cli
 import io
 import system

@@ -1,6 +1,4 @@
 // Sets of slots as words, in which bit n stands for slot n.
-must only panic explicitly
-
 import random
 import ./evening { Grid, Slot }
 import ./rules

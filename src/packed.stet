@@ -1,7 +1,5 @@
 // The booked meetings, packed so that moving one and taking that back are a few stores. A family's
 // slots are the lanes of its words, and a booking is known by its lane.
-must only panic explicitly
-
 import ./board { Meeting }
 import ./clashes { Clashes }
 import ./evening { Slot, max_count, max_slots }

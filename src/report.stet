@@ -193,26 +193,33 @@ spec fn is_entry(entry: Entry, evening: Evening, timetable: [Slot?]) -> Bool {
     and entry.teacher == evening.requests[entry.request].teacher
 }
 
+// True if there's one entry for each of these requests, and they're in order of time.
+spec fn is_diary(entries: [Entry], evening: Evening, timetable: [Slot?], booked: [u32]) -> Bool {
+  (every entry in entries {
+    is_entry(entry, evening, timetable) and any request in booked { request == entry.request }
+  })
+    and (every request in booked {
+      any entry in entries { entry.request == request }
+    })
+    and every later in 0..entries.size {
+      every at in 0..later {
+        entries[at].slot <= entries[later].slot and entries[at].request != entries[later].request
+      }
+    }
+}
+
 // Lists one person's booked requests by time.
 fn diary(evening: Evening, timetable: [Slot?], booked: [u32]) -> List<Entry> {
-  claim every entry in result {
-    is_entry(entry, evening, timetable) and any request in booked { request == entry.request }
-  }
-
-  claim every request in booked {
-    any entry in result { entry.request == request }
-  }
-
-  claim if (every later in 0..booked.size {
+  proved require rules.is_timetable(evening, timetable)
+  proved require every request in booked { timetable.get(request) is some(some(_)) }
+  proved require every later in 0..booked.size {
     every at in 0..later { booked[at] < booked[later] }
-  }) {
-    every later in 0..result.size {
-      every at in 0..later { result[at].request != result[later].request }
-    }
   }
+
+  claim is_diary(result, evening, timetable, booked)
 
   var entries = booked.map(at => {
-    slot = timetable[at] else panic("the request is booked")
+    slot = timetable[at] else never
     request = evening.requests[at]
     Entry {
       request: at,
@@ -233,6 +240,7 @@ fn family_section(
   by_family: Groups,
   family: Size,
 ) -> Section {
+  proved require rules.is_timetable(evening, timetable)
   proved require is_grouped(by_family, evening, timetable, :family), family < evening.families.size
   claim is_for_family(evening, timetable, family, result)
 
@@ -268,6 +276,7 @@ fn teacher_section(
   by_teacher: Groups,
   teacher: Size,
 ) -> Section {
+  proved require rules.is_timetable(evening, timetable)
   proved require is_grouped(by_teacher, evening, timetable, :teacher),
     teacher < evening.teachers.size
   claim is_for_teacher(evening, timetable, teacher, result)
@@ -282,12 +291,15 @@ fn teacher_section(
 }
 
 fn gap(evening: Evening, first: Entry, second: Entry) -> Gap {
+  proved require first.teacher < evening.teachers.size, second.teacher < evening.teachers.size
+
   origin = evening.teachers[first.teacher].building
   walk = evening.walks[origin][evening.teachers[second.teacher].building]
   Gap { walk, wait: second.time.start - first.time.end - walk }
 }
 
 fn unplaced_section(evening: Evening, timetable: [Slot?], by_teacher: Groups) -> Section {
+  proved require rules.is_timetable(evening, timetable)
   proved require is_grouped(by_teacher, evening, timetable, :teacher)
   claim is_for_unplaced(evening, timetable, result)
 
@@ -309,7 +321,7 @@ fn unplaced_section(evening: Evening, timetable: [Slot?], by_teacher: Groups) ->
       & masks.available(evening.grid, teacher.available)
     var taken: Slots = 0
     for other in by_teacher.members(request.teacher) {
-      taken |= masks.only(timetable[other] else panic("the request is booked"))
+      taken |= masks.only(timetable[other] else never)
     }
 
     rows.push([family.name, teacher.name, reason(shared, taken)])
@@ -332,17 +344,59 @@ fn reason(shared: Slots, taken: Slots) -> Str {
 }
 
 fn waiting_summary(evening: Evening, timetable: [Slot?], by_family: Groups) -> Text {
+  proved require rules.is_timetable(evening, timetable)
   proved require is_grouped(by_family, evening, timetable, :family)
 
   var total = 0, longest = 0
   for family in 0..evening.families.size {
+    invariant 0 <= total <= family * times.minutes_in_a_day
+
     entries = diary(evening, timetable, by_family.members(family))
     var own = 0
-    for at in 1..entries.size { own += gap(evening, entries[at - 1], entries[at]).wait }
+    for at in 1..entries.size {
+      invariant 0 <= own <= if at <= entries.size { entries[at - 1].time.start } else { 0 }
+
+      proof no_wait_is_negative(evening, timetable, family, by_family.list(family), entries, at)
+      own += gap(evening, entries[at - 1], entries[at]).wait
+    }
+
     total += own
     longest = max(longest, own)
   }
 
   if total == 0 { return "No family waits between meetings.\n" }
   "Families wait {total.with_noun("minute")} in all, and none more than {longest}.\n"
+}
+
+// A family has time for the walk from each of its rows to the next.
+proof fn no_wait_is_negative(
+  evening: Evening,
+  timetable: [Slot?],
+  family: Int,
+  booked: [u32],
+  entries: [Entry],
+  at: Int,
+) {
+  require rules.is_timetable(evening, timetable),
+    groups.is_group(booked, owners(evening, timetable, :family), family)
+  require is_diary(entries, evening, timetable, booked), 0 < at < entries.size
+
+  spec first = entries[at - 1]
+  spec second = entries[at]
+  claim first.time.end + rules.walk(evening, first.request, second.request) <= second.time.start
+
+  prove first.family == family and second.family == family and first.slot < second.slot
+  prove not rules.is_rushed(
+    evening, timetable, first.request, first.slot, second.request, second.slot,
+  )
+  prove every other in 0..timetable.size {
+    if evening.requests[other].family == family and timetable[other] is some(slot) {
+      not (first.slot < slot < second.slot)
+    }
+  } by {
+    if evening.requests[other].family == family and timetable[other] is some(slot) {
+      prove owners(evening, timetable, :family)[other] == family
+      prove any entry in entries { entry.request == other and entry.slot == slot }
+    }
+  }
 }

@@ -205,6 +205,7 @@ fn diaries(
   timetable: [Slot?],
 ) -> List<List<Booking>> {
   require requests.size == timetable.size
+  proved require every request in requests { person(request, side) < people }
   claim result.size == people
   claim every owner in 0..people { is_diary(result[owner], requests, side, owner, timetable) }
 
@@ -254,6 +255,7 @@ fn fits(
 }
 
 fn can_both_come(evening: Evening, booking: Booking) -> Bool {
+  proved require booking.request < evening.requests.size
   claim result == suits_both(evening, booking.request, booking.slot)
 
   if booking.slot >= evening.grid.slot_count { return false }
@@ -272,6 +274,8 @@ fn is_taken(diary: [Booking], booking: Booking) -> Bool {
 }
 
 fn is_late(evening: Evening, family: [Booking], first: Booking, second: Booking) -> Bool {
+  proved require first.request < evening.requests.size, second.request < evening.requests.size
+
   origin = evening.teachers[evening.requests[first.request].teacher].building
   destination = evening.teachers[evening.requests[second.request].teacher].building
   spare = (second.slot - first.slot) * evening.grid.slot_minutes - evening.grid.meeting_minutes

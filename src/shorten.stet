@@ -3,8 +3,6 @@
 //
 // Nearly all of a run is spent here. Each draw depends on how the move before it went, so the moves
 // can't be shared among cores without changing the timetable.
-must only panic explicitly
-
 import random
 import ./board { Board, Meeting, Side, owner }
 import ./clashes { Clashes }
