@@ -35,12 +35,16 @@ pub fn book_more(edit board: Board, work: Int) {
 
   var search = Search { disturbed_in: List.filled(board.meetings.size, 0) }, has_hope = true
   while has_hope {
+    decreases max(work - search.steps, 0) + Int(has_hope)
     invariant are_unplaced(board, unplaced) and search.disturbed_in.size == board.meetings.size
     invariant board.is_spaced() and board.booked_count() >= (old board).booked_count()
 
+    spec steps_before = search.steps
     has_hope = false
     var still_unplaced = List<Size>()
     for at, request in unplaced {
+      invariant search.steps >= steps_before
+        and if has_hope { steps_before < min(search.steps, work) }
       invariant are_unplaced(board, still_unplaced)
         and search.disturbed_in.size == board.meetings.size
       invariant every later in at..unplaced.size {
@@ -77,6 +81,7 @@ spec fn Search.can_place(self, board: Board, request: Int) -> Bool {
 
 fn Search.attempt_to_place(edit self, edit board: Board, request: Size, work: Int) -> Bool {
   proved require @can_place(board, request), @steps < work
+  claim @steps > old @steps
   claim board.is_spaced() and is_placed(board, old board, request, result)
 
   @attempt += 1
@@ -100,7 +105,8 @@ spec fn is_placed(board: Board, before: Board, request: Int, has_succeeded: Bool
 fn Search.place(edit self, edit board: Board, request: Size, chain_left: Int) -> Bool {
   proved require @can_place(board, request)
   claim board.is_spaced() and is_placed(board, old board, request, result)
-  claim board.follows(old board)
+  claim board.follows(old board) and @steps > old @steps
+  decreases (max(chain_left, 0), 1)
 
   @steps += 1
   choices = board.choices(request)
@@ -112,6 +118,8 @@ fn Search.place(edit self, edit board: Board, request: Size, chain_left: Int) ->
   if chain_left <= 0 { return false }
   var untried = choices.one_blocker | choices.two_blockers
   while untried != 0 and @steps < @step_limit {
+    decreases untried
+    invariant @steps > old @steps
     invariant board.timetable == (old board).timetable and board.follows(old board)
     invariant masks.is_within(untried, choices.one_blocker | choices.two_blockers)
 
@@ -146,7 +154,8 @@ inline fn Search.take_slot(
     board.has_one_blocker(request, slot)
   }
 
-  claim board.is_spaced() and board.follows(old board)
+  decreases (chain_left, 0)
+  claim board.is_spaced() and board.follows(old board) and @steps > old @steps
   claim if result { is_placed(board, old board, request, true) }
 
   @steps += 1
@@ -173,6 +182,7 @@ inline fn Search.displace(edit self, edit board: Board, request: Size) {
 fn Search.trade(edit self, edit board: Board, request: Size, has_room: Bool) -> Size {
   proved require board.is_spaced(), board.is_unplaced(request)
   claim board.is_spaced() and board.booked_count() == (old board).booked_count()
+  claim @steps > old @steps
   claim board.is_unplaced(result) and (result == request or (old board).is_booked(result))
   claim every other in 0..board.meetings.size {
     if other != request and (old board).is_unplaced(other) { board.is_unplaced(other) }
@@ -182,6 +192,8 @@ fn Search.trade(edit self, edit board: Board, request: Size, has_room: Bool) -> 
   @steps += 1
   if @skip_if_no_trade(board, request, untried, has_room) { return request }
   loop {
+    decreases untried
+    invariant @steps > old @steps
     invariant any slot in 0..64 {
       has_bit(untried, slot) and has_trade(board, request, slot, has_room)
     }
@@ -216,6 +228,7 @@ inline fn Search.skip_if_no_trade(
     if has_bit(slots, slot) { board.has_one_blocker(request, slot) }
   }
 
+  claim @steps >= old @steps
   claim result or any slot in 0..64 {
     has_bit(slots, slot) and has_trade(board, request, slot, has_room)
   }

@@ -47,6 +47,7 @@ pub fn book_all(edit board: Board) {
   of_family = Groups.of(count, board.families.size, request => board.meetings[request].family)
   var agenda = Agenda.new(board.meetings.map(meeting => meeting.available))
   while agenda.take_tightest() is some((request, possible)) {
+    decreases count - board.booked_count()
     invariant agenda.is_whole() and board.is_spaced() and agenda.possible.size == count
     invariant every waiting in 0..count {
       every slot in 0..64 {

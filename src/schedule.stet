@@ -19,6 +19,7 @@ pub type Work = Int where it >= 0
 pub fn usual_work(evening: Evening) -> Work { 10_000 * min(evening.requests.size, 2_000) }
 
 pub fn timetable_for(evening: Evening, work: Work) -> List<Slot?> {
+  claim terminates
   claim result.size == evening.requests.size
   claim rules.everyone_can_come(evening, result)
   claim rules.nobody_is_booked_twice(evening, result)
@@ -56,13 +57,16 @@ fn fill_legal_slots(edit board: Board) {
   }
 
   loop {
+    decreases board.meetings.size - board.booked_count()
     invariant is_walkable(board)
     invariant every request, entry in old board.timetable {
       entry is none or board.timetable[request] == entry
     }
 
+    spec booked = board.booked_count()
     var has_booked = false
     for request in 0..board.meetings.size {
+      invariant board.booked_count() >= booked + Int(has_booked)
       invariant is_walkable(board) and (has_booked or is_full_below(board, request))
       invariant every each, entry in old board.timetable {
         entry is none or board.timetable[each] == entry
