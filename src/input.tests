@@ -1,4 +1,6 @@
+import random
 import tasks
+import ./samples
 
 const school = """
   evening, 17:00-18:05
@@ -142,4 +144,119 @@ test "that holds for every three of the characters that could mean something to 
       for third in odd { expect_plain_cells("{first}{second}{third}") }
     }
   }
+}
+
+// Writes an evening as an office might, with any of the freedoms that README.md allows.
+type Office { rng: random.Rng, rows: List<Text> = [] }
+
+fn Office.add(edit self, cells: [Text]) {
+  var row = ""
+  for cell in cells {
+    row.add(match @rng.below(4) {
+      0 => "\"{cell}\","
+      1 => " {cell} ,,"
+      else => "{cell},"
+    })
+  }
+
+  @rows.insert(@rng.below(@rows.size + 1), row)
+}
+
+fn Office.in_any_case(edit self, name: Str) -> Text {
+  if @rng.below(2) == 0 { name.lower_ascii() } else { name }
+}
+
+fn clock(minutes: Int) -> Text { "{minutes / 60}:{(minutes % 60).zero_pad(2)}" }
+
+// A period may be written as two that touch or overlap, and they can come in any order.
+fn Office.times(edit self, available: [Period]) -> List<Text> {
+  var cells = List<Text>()
+  if available == [times.all_day] { return cells }
+  for period in available {
+    middle = @rng.between(period.start + 1, period.end)
+    cells.push("{clock(period.start)}-{clock(@rng.between(middle, period.end))}")
+    cells.push("{clock(min(middle, period.end - 1))}-{clock(period.end)}")
+  }
+
+  @rng.shuffle(edit cells)
+  cells
+}
+
+fn file_for(sample: Evening, seed: u32) -> Text {
+  var office = Office { rng: random.new(seed) }
+  grid = sample.grid
+  end = grid.start + grid.slot_count * grid.slot_minutes + office.rng.below(grid.slot_minutes)
+  office.add(["evening", "{clock(grid.start)}-{clock(end)}"])
+  office.add(["Slot", "{grid.slot_minutes}"])
+  office.add(["meeting", "{grid.meeting_minutes}"])
+  office.add(["# request", "F0", "T0"])
+  used = Set.of(sample.teachers.map(teacher => teacher.building))
+  for a in used {
+    for b in used {
+      minutes = sample.walks[a][b]
+      is_implied = if a == b { minutes == 0 } else { a > b and minutes == sample.walks[b][a] }
+      if is_implied and office.rng.below(2) == 0 { continue }
+      origin = office.in_any_case(sample.buildings[a])
+      office.add(["walk", origin, sample.buildings[b], "{minutes}"])
+    }
+  }
+
+  for teacher in sample.teachers {
+    cells: List<Text> = ["teacher", teacher.name, sample.buildings[teacher.building]]
+    hours = office.times(teacher.available)
+    office.add(cells + hours)
+  }
+
+  for at, family in sample.families {
+    cells: List<Text> = ["family", family.name]
+    hours = office.times(family.available)
+    office.add(cells + hours)
+    asked = sample.requests.filter(request => request.family == at)
+    for some_of_them in asked.chunks(office.rng.between(1, 4)) {
+      var row: List<Text> = ["REQUEST", office.in_any_case(family.name)]
+      for request in some_of_them {
+        row.push(office.in_any_case(sample.teachers[request.teacher].name))
+      }
+
+      office.add(row)
+    }
+  }
+
+  office.rows.join(if seed % 2 == 0 { "\n" } else { "\r\n" })
+}
+
+// Lists what an evening says of its people, by name, so that their order doesn't matter.
+fn facts(sample: Evening) -> List<Text> {
+  var found = sample.families.map(family => "{family.name} can come at {family.available}")
+  for teacher in sample.teachers {
+    found.push("{teacher.name} is in {sample.buildings[teacher.building]} at {teacher.available}")
+    for next in sample.teachers {
+      found.push(
+        "{teacher.name} to {next.name} takes {sample.walks[teacher.building][next.building]}"
+      )
+    }
+  }
+
+  for request in sample.requests {
+    found.push(
+      "{sample.families[request.family].name} asks for {sample.teachers[request.teacher].name}"
+    )
+  }
+
+  found.sorted()
+}
+
+type SlotCount = Int where 1 <= it <= 64
+type People = Int where 1 <= it <= 6
+type RequestCount = Int where 0 <= it <= 30
+
+test "an evening reads back with all of its times, walks and requests, however it's written" (
+  seed: u32,
+  slots: SlotCount,
+  people: People,
+  requests: RequestCount,
+) {
+  written = samples.evening(seed, slots, people, requests)
+  read = parse(file_for(written, seed))
+  expect read.grid == written.grid and facts(read) == facts(written)
 }
