@@ -23,7 +23,7 @@ pub fn blockers(evening: Evening, timetable: [Slot?], request: Int, slot: Int) -
   found
 }
 
-fn can_come(evening: Evening, request: Int, slot: Int) -> Bool {
+pub fn can_come(evening: Evening, request: Int, slot: Int) -> Bool {
   start = evening.grid.start + slot * evening.grid.slot_minutes
   end = start + evening.grid.meeting_minutes
   teacher = evening.teachers[evening.requests[request].teacher]

@@ -1,4 +1,7 @@
 import ./input
+import ./plain
+import ./samples
+import ./schedule
 
 const school = """
   evening, 17:00-17:40
@@ -61,4 +64,110 @@ test "it lists each request as booked, or as unplaced with the reason" {
 test "a name can't send escapes to the terminal" {
   evening = input.parse(school.replace("Adams", "A\u{1b}[2J").replace("Oak", "O\u{1b}[2J"))
   expect not text(evening, [3, 0, none, none, none, 1]).contains("\u{1b}")
+}
+
+fn plain_time(evening: Evening, slot: Int) -> Text {
+  start = evening.grid.start + slot * evening.grid.slot_minutes
+  [start, start + evening.grid.meeting_minutes]
+    .map(time => "{(time / 60).zero_pad(2)}:{(time % 60).zero_pad(2)}")
+    .join("-")
+}
+
+// Goes through the evening a slot at a time, and lists the slots and requests that pass the test.
+fn plain_diary(
+  evening: Evening,
+  timetable: [Slot?],
+  is_own: fn(Request) -> Bool,
+) -> List<(Int, Request)> {
+  var found = List<(Int, Request)>()
+  for slot in 0..evening.grid.slot_count {
+    for at, request in evening.requests {
+      if timetable[at] == slot and is_own(request) { found.push((slot, request)) }
+    }
+  }
+
+  found
+}
+
+fn plain_reason(evening: Evening, timetable: [Slot?], at: Int) -> Str {
+  shared = List
+    .filled_by(evening.grid.slot_count, slot => slot)
+    .filter(slot => plain.can_come(evening, at, slot))
+  teachers = plain_diary(evening, timetable, other => other.teacher == evening.requests[at].teacher)
+  if shared.is_empty() {
+    "they have no slot in common"
+  } else if shared.all(slot => teachers.any(each => each.0 == slot)) {
+    "the teacher is booked whenever the family can come"
+  } else {
+    "the teacher's free slots clash with the family's meetings or walks"
+  }
+}
+
+// The report's lines, without the blank ones and with one space between words.
+fn plain_report(evening: Evening, timetable: [Slot?]) -> List<Text> {
+  var lines: List<Text> = ["FAMILIES"], waits = List<Int>()
+  for number, family in evening.families {
+    lines.push(family.name)
+    meetings = plain_diary(evening, timetable, request => request.family == number)
+    if meetings.is_empty() { lines.push("no meetings") }
+    var wait = 0
+    for at, (slot, request) in meetings {
+      teacher = evening.teachers[request.teacher]
+      var line = "{plain_time(evening, slot)} {teacher.name} {evening.buildings[teacher.building]}"
+      if meetings.get(at - 1) is some((last_slot, last)) {
+        walk = evening.walks[evening.teachers[last.teacher].building][teacher.building]
+        if walk > 0 { line.add(" after a {walk}-minute walk") }
+        wait += (slot - last_slot) * evening.grid.slot_minutes - evening.grid.meeting_minutes - walk
+      }
+
+      lines.push(line)
+    }
+
+    waits.push(wait)
+  }
+
+  lines.push("TEACHERS")
+  for number, teacher in evening.teachers {
+    lines.push("{teacher.name} ({evening.buildings[teacher.building]})")
+    meetings = plain_diary(evening, timetable, request => request.teacher == number)
+    if meetings.is_empty() { lines.push("no meetings") }
+    for (slot, request) in meetings {
+      lines.push("{plain_time(evening, slot)} {evening.families[request.family].name}")
+    }
+  }
+
+  unplaced = timetable.count(entry => entry is none)
+  if unplaced > 0 { lines.push("UNPLACED") }
+  for at, request in evening.requests {
+    if timetable[at] is not none { continue }
+    names = "{evening.families[request.family].name} {evening.teachers[request.teacher].name}"
+    lines.push("{names} {plain_reason(evening, timetable, at)}")
+  }
+
+  lines.push("Booked {timetable.size - unplaced} of {timetable.size.with_noun("request")}.")
+  lines.push(
+    if waits.max() is some(longest) and longest > 0 {
+      "Families wait {waits.sum().with_noun("minute")} in all, and none more than {longest}."
+    } else {
+      "No family waits between meetings."
+    }
+  )
+  lines
+}
+
+type SlotCount = Int where 1 <= it <= 64
+type People = Int where 1 <= it <= 6
+type RequestCount = Int where 0 <= it <= 60
+
+test "the printed text has just the plain version's words" (
+  seed: u32,
+  slots: SlotCount,
+  people: People,
+  requests: RequestCount,
+) {
+  evening = samples.evening(seed, slots, people, requests)
+  timetable = schedule.timetable_for(evening, 50)
+  printed = text(evening, timetable)
+  lines = printed.lines().filter(line => not line.is_blank())
+  expect lines.map(line => line.words().list().join(" ")) == plain_report(evening, timetable)
 }
