@@ -53,7 +53,7 @@ fn expect_plain_timetable(evening: Evening, work: Int) {
   var expected = copy board
   book_more(edit board, work)
   plain_backtrack.book_more(edit expected, work)
-  expect board.is_consistent() and board.timetable == expected.timetable
+  expect plain.is_consistent(board) and board.timetable == expected.timetable
 }
 
 type SlotCount = Int where 1 <= it <= 64

@@ -145,24 +145,6 @@ pub inline fn Board.family_of(self, request: Size) -> read Diary {
 
 pub fn Board.booked_count(self) -> Int { @timetable.count(entry => entry is not none) }
 
-// True if the diaries hold just what the timetable says. Every method keeps that so.
-pub fn Board.is_consistent(self) -> Bool {
-  if @timetable.size != @meetings.size { return false }
-  for request, meeting in @meetings {
-    if meeting.teacher >= @teachers.size or meeting.family >= @families.size { return false }
-    slot = @timetable[request] else continue
-    if not @teacher_of(request).has(request, slot) { return false }
-    if not @family_of(request).has(request, slot) { return false }
-  }
-
-  @teachers.sum(diary => diary.taken.count_ones()) == @booked_count()
-    and @families.sum(diary => diary.taken.count_ones()) == @booked_count()
-}
-
-fn Diary.has(self, request: Size, slot: Slot) -> Bool {
-  @taken & only(slot) != 0 and @requests[slot] == request
-}
-
 // Says what one of a family's requests rules out for another, once it's booked.
 pub inline fn Board.clash(self, booked: Size, other: Size) -> Clash {
   proved require booked < @meetings.size, other < @meetings.size

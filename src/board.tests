@@ -59,9 +59,9 @@ test "undoing goes back to the mark" (
   before = board
   mark = board.mark()
   board.toggle(undone)
-  expect board.is_consistent()
+  expect plain.is_consistent(board)
   board.undo_to(mark)
-  expect board.is_consistent()
+  expect plain.is_consistent(board)
   expect board.timetable == before.timetable
   for request, entry in board.timetable {
     if entry is none { expect board.choices(request) == before.choices(request) }

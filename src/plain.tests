@@ -1,5 +1,6 @@
 // Slow and obvious versions of the search, for the tests to compare it with. They work in minutes.
 import random
+import ./board { Board, Diary }
 import ./evening { Evening, Slot }
 import ./masks { Slots }
 
@@ -56,4 +57,25 @@ pub fn any_of(slots: Slots, edit rng: random.Rng) -> Slot {
   var left = slots
   for _ in 0..rng.below(slots.count_ones()) { left &= left - 1 }
   masks.earliest(left)
+}
+
+// True if the diaries hold just what the timetable says.
+pub fn is_consistent(board: Board) -> Bool {
+  if board.timetable.size != board.meetings.size { return false }
+  for request, meeting in board.meetings {
+    if meeting.teacher >= board.teachers.size or meeting.family >= board.families.size {
+      return false
+    }
+
+    slot = board.timetable[request] else continue
+    if not has(board.teacher_of(request), request, slot) { return false }
+    if not has(board.family_of(request), request, slot) { return false }
+  }
+
+  board.teachers.sum(diary => diary.taken.count_ones()) == board.booked_count()
+    and board.families.sum(diary => diary.taken.count_ones()) == board.booked_count()
+}
+
+fn has(diary: Diary, request: Size, slot: Slot) -> Bool {
+  diary.taken & masks.only(slot) != 0 and diary.requests[slot] == request
 }

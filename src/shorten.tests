@@ -92,7 +92,7 @@ fn expect_plain_timetable(evening: Evening, work: Int) {
   var board = booked_board(evening), expected = booked_board(evening)
   shorten_waits(edit board, work)
   plain_shorten.shorten_waits(edit expected, work)
-  expect board.is_consistent() and board.timetable == expected.timetable
+  expect plain.is_consistent(board) and board.timetable == expected.timetable
 }
 
 type SlotCount = Int where 1 <= it <= 64
