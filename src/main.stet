@@ -40,7 +40,11 @@ fn read_evening(options: Options) -> Evening {
 }
 
 fn run(options: Options) {
-  // The report is of the evening that was read, and a run only succeeds if it was all written.
+  // The report is of all that was read, and a run only succeeds if the report was written, once.
+  claim before input.parse(text) {
+    any io.Reader.read_all returned bytes { bytes == text.bytes }
+  }
+
   claim before report.write(evening, _, _) { input.parse returned evening }
   claim if succeeds { report.write returned _ }
   claim report.write.calls.size <= 1
