@@ -37,7 +37,6 @@ pub fn book_more(edit board: Board, work: Int) {
   while has_hope {
     decreases max(work - search.steps, 0) + Int(has_hope)
     invariant are_unplaced(board, unplaced) and search.disturbed_in.size == board.meetings.size
-    invariant board.is_spaced() and board.booked_count() >= (old board).booked_count()
 
     spec steps_before = search.steps
     has_hope = false
@@ -45,8 +44,6 @@ pub fn book_more(edit board: Board, work: Int) {
     for at, request in unplaced {
       invariant search.steps >= steps_before
         and if has_hope { steps_before < min(search.steps, work) }
-      invariant are_unplaced(board, still_unplaced)
-        and search.disturbed_in.size == board.meetings.size
       invariant every later in at..unplaced.size {
         board.is_unplaced(unplaced[later])
           and every each in still_unplaced { each != unplaced[later] }

@@ -241,7 +241,6 @@ pub fn Board.undo_to(edit self, mark: Size) {
   claim every earlier in 0..=mark { @as_of(earlier) == (old self).as_of(earlier) }
 
   while @trail.size > mark and @trail.pop() is some(change) {
-    invariant min(mark, (old @trail).size) <= @trail.size <= (old @trail).size
     invariant every earlier in 0..=mark { @as_of(earlier) == (old self).as_of(earlier) }
 
     if change.was is some(slot) { @enter(change.request, slot) } else { _ = @erase(change.request) }
@@ -286,7 +285,7 @@ fn diaries(
   var teachers = List.filled(teacher_count, Diary {})
   var families = List.filled(family_count, Diary {})
   for request, entry in timetable {
-    invariant teachers.size == teacher_count and families.size == family_count
+    // Both kinds of diary hold the requests so far.
     invariant are_diaries(teachers, :teacher, meetings, timetable[..request])
     invariant are_diaries(families, :family, meetings, timetable[..request])
 

@@ -6,6 +6,7 @@ pub type Clashes {
   pub readonly building_count: Size,
   by_pair: List<Clash>,
   pub readonly widest: Clash,  // Meetings that are further apart than this can't clash.
+  // For claims: the distance from each building to each other, and the longest of those.
   distances: ProofOnly<List<List<Distance>>>,
   longest: ProofOnly<Distance>,
 }

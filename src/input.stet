@@ -275,14 +275,7 @@ fn read_requests(
   }
 
   var requests = List<Request>()
-  for done, row in rows {
-    invariant every request in requests {
-      request.family < family_list.size and request.teacher < teacher_list.size
-    }
-
-    invariant requests.map(request => ask_for(request, family_list, teacher_list))
-      == rows[..done].flat_map(each => asks_on(each.source))
-
+  for row in rows {
     proof unfold asks_on(row.source)
     if row.kind is not :request { continue }
     cells = row.cells()

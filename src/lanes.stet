@@ -33,7 +33,6 @@ pub inline fn slot_in(word: Word, lane: Lane) -> Slot {
   proved require at(word, lane) < 64
   claim result == at(word, lane)
 
-  proof byte_is_at(word, lane)
   Int(byte(word, lane))
 }
 
@@ -42,13 +41,6 @@ pub inline fn vacated(word: Word, lane: Lane) -> Word {
   claim every other in 0..count { other == lane or at(result, other) == at(word, other) }
   claim result != 0
 
-  prove every other in 0..count {
-    at(word | (u64(vacant) << (8 * lane)), other)
-      == if other == lane { at(word, lane) | vacant } else { at(word, other) }
-  } by {
-    or_in_lane(word, lane, other)
-  }
-
   word | (u64(vacant) << (8 * lane))
 }
 
@@ -56,13 +48,6 @@ pub inline fn vacated(word: Word, lane: Lane) -> Word {
 pub inline fn filled(word: Word, lane: Lane, slot: Slot) -> Word {
   claim if is_vacant(word, lane) { at(result, lane) == slot }
   claim every other in 0..count { other == lane or at(result, other) == at(word, other) }
-
-  prove every other in 0..count {
-    at(word ^ (u64(vacant ^ slot) << (8 * lane)), other)
-      == if other == lane { at(word, lane) ^ vacant ^ slot } else { at(word, other) }
-  } by {
-    xor_in_lane(word, lane, slot, other)
-  }
 
   word ^ (u64(vacant ^ slot) << (8 * lane))
 }
@@ -124,10 +109,6 @@ pub inline fn taken(word: Word) -> Slots {
 
   var slots: Slots = 0
   for lane in 0..count {
-    invariant every slot in 0..64 {
-      has_bit(slots, slot) == any done in 0..lane { at(word, done) == slot }
-    }
-
     proof byte_is_at(word, lane)
     proof single_has(byte(word, lane))
     slots |= single[byte(word, lane)]

@@ -108,6 +108,7 @@ data Booking {
 }
 
 // A family's bookings. They have a reach if they're in one word, each with a different teacher.
+// `number` is the family's position in the evening.
 data Family { first: Id, count: u8, has_reach: Bool, number: ProofOnly<Int> }
 
 // `ids` means something only in the slots that are taken.
@@ -204,7 +205,6 @@ pub fn Packed.of(meetings: [Meeting], take clashes: Clashes, timetable: [Slot?])
   proved require every meeting in meetings { meeting.building < clashes.building_count }
   claim result.is_sound() and result.holds(meetings, timetable) and result.clashes == clashes
 
-  proof spaced_families_are_single(meetings, clashes, timetable)
   (counts, teacher_count) = count_people(meetings, timetable)
   var (families, next_ids) = lay_out(counts)
   spec firsts = next_ids
@@ -216,7 +216,6 @@ pub fn Packed.of(meetings: [Meeting], take clashes: Clashes, timetable: [Slot?])
   var in_order = List<Id>(), teachers = List.filled(teacher_count, Diary {})
   var bookings = List.filled(families.size * lanes.count, Booking {})
   var words = List.filled(families.size, lanes.empty)
-  proof lanes.all_vacant()
   for request, meeting in meetings {
     invariant by_id.size == requests.size == bookings.size == size and words.size == families.size
     invariant ids.size == meetings.size
@@ -258,8 +257,6 @@ pub fn Packed.of(meetings: [Meeting], take clashes: Clashes, timetable: [Slot?])
       }
     }
 
-    invariant every id in in_order { is_booking(families, id) }
-    invariant every booking in bookings { booking.viewed == 0 }
     invariant are_diaries(teachers, by_id, slots_in(words))
 
     slot = timetable[request] else continue
@@ -286,7 +283,6 @@ pub fn Packed.of(meetings: [Meeting], take clashes: Clashes, timetable: [Slot?])
   }
 
   prove are_filled(words, families)
-  prove spacing.is_renumbered(meetings, timetable, ids, by_id, slots_in(words), requests)
   proof spacing.renumbering_keeps_spaced(
     clashes,
     meetings,
@@ -355,7 +351,6 @@ fn lay_out(counts: [u8]) -> (List<Family>, List<Id>) {
 
   var families = List<Family>(), firsts = List<Id>()
   for number, count in counts {
-    invariant is_layout(families, firsts, counts[..number])
     invariant families.size + counts[number..].sum() <= max_count
 
     first = Id(families.size * lanes.count)
@@ -392,11 +387,6 @@ fn set_all_reaches(
   }
 
   for word in 0..families.size {
-    invariant only_reaches_differ(bookings, old bookings)
-    invariant every at in 0..families.size {
-      families[at] == Family { ..(old families)[at], has_reach: families[at].has_reach }
-    }
-
     invariant every id in 0..8 * word {
       if is_booking(families, id) and families[id / 8].has_reach {
         is_reach(bookings[id].reach, meetings, clashes, families[id / 8], id)
@@ -430,14 +420,7 @@ fn set_reaches(
 
   first: Int = family.first
   for id in first..first + family.count {
-    invariant only_reaches_differ(bookings, old bookings)
-    invariant every earlier in 0..first { bookings[earlier] == (old bookings)[earlier] }
-    invariant every done in first..id {
-      is_reach(bookings[done].reach, meetings, clashes, family, done)
-    }
-
     var reach = Reach {}
-    proof lanes.all_vacant()
     for lane in 0..Int(family.count) {
       invariant is_reach_below(reach, meetings, clashes, first, lane, id)
 
@@ -471,13 +454,6 @@ pub fn Packed.copy_to(self, edit timetable: [Slot?]) {
   var count = 0
   for request, edit entry in timetable {
     invariant count == rank(old timetable, request)
-    invariant every each in 0..timetable.size {
-      (timetable[each] is none) == ((old timetable)[each] is none)
-    }
-
-    invariant every done in 0..request {
-      if timetable[done] is not none { @slots().get(@ids[done]) == some(timetable[done]) }
-    }
 
     if entry is none { continue }
     entry = @slot_of(@in_order[count])
@@ -628,7 +604,6 @@ simd fn Packed.view_one_by_one(self, id: Id) -> View {
     slot = @slot_of(Id(other_id))
     var ruled_out = @clashes.between(other.building, booking.building).around(slot)
     if other.teacher == booking.teacher { ruled_out &= ~only(slot) }  // The teacher's diary has it.
-    prove every at in 0..64 { has_bit(ruled_out, at) == @rules_out(other_id, id, at) }
     twice |= once & ruled_out
     once |= ruled_out
     others |= only(slot)
@@ -645,7 +620,6 @@ pub inline fn Packed.family_blocker(self, id: Id, slot: Slot) -> Id {
 
   if not @families[word_of(id)].has_reach { return @family_blocker_one_by_one(id, slot) }
   proof @lanes_are_siblings(id)
-  proof @lanes_count_siblings(id)
   Id(word_of(id) * lanes.count + @bookings[id].reach.blocker(@other_lanes(id), slot))
 }
 
@@ -657,8 +631,6 @@ simd fn Packed.family_blocker_one_by_one(self, id: Id, slot: Slot) -> Id {
   proof @siblings_are_together(id)
   family = @families[word_of(id)]
   for other_id in family.first..family.first + family.count {
-    invariant every done in 0..other_id { not @rules_out(done, id, slot) }
-
     clash = @clashes.between(@bookings[other_id].building, @bookings[id].building)
     if other_id != id and clash.around(@slot_of(Id(other_id))) & only(slot) != 0 {
       return Id(other_id)

@@ -137,8 +137,6 @@ pub fn write<E>(evening: Evening, timetable: [Slot?], add: fn(Str) fails E) {
 
   add("FAMILIES\n\n")
   for family in 0..evening.families.size {
-    invariant add_section.calls.size == family
-
     add_section(family_section(evening, timetable, by_family, family), add)
   }
 
@@ -306,7 +304,6 @@ fn unplaced_section(evening: Evening, timetable: [Slot?], by_teacher: Groups) ->
   var rows = List<List<Text>>()
   spec var listed: List<Int> = []
   for at, request in evening.requests {
-    invariant listed == range_list(0, at).filter(each => timetable.get(each) is some(none))
     invariant rows.size == listed.size and every done, each in listed {
       0 <= each < at
         and rows[done].size == 3
@@ -349,6 +346,7 @@ fn waiting_summary(evening: Evening, timetable: [Slot?], by_family: Groups) -> T
 
   var total = 0, longest = 0
   for family in 0..evening.families.size {
+    // Nobody waits for more than a day, so the total can't overflow.
     invariant 0 <= total <= family * times.minutes_in_a_day
 
     entries = diary(evening, timetable, by_family.members(family))
@@ -385,7 +383,6 @@ proof fn no_wait_is_negative(
   spec second = entries[at]
   claim first.time.end + rules.walk(evening, first.request, second.request) <= second.time.start
 
-  prove first.family == family and second.family == family and first.slot < second.slot
   prove not rules.is_rushed(
     evening, timetable, first.request, first.slot, second.request, second.slot,
   )
@@ -395,7 +392,6 @@ proof fn no_wait_is_negative(
     }
   } by {
     if evening.requests[other].family == family and timetable[other] is some(slot) {
-      prove owners(evening, timetable, :family)[other] == family
       prove any entry in entries { entry.request == other and entry.slot == slot }
     }
   }

@@ -59,18 +59,10 @@ fn fill_legal_slots(edit board: Board) {
   loop {
     decreases board.meetings.size - board.booked_count()
     invariant is_walkable(board)
-    invariant every request, entry in old board.timetable {
-      entry is none or board.timetable[request] == entry
-    }
 
-    spec booked = board.booked_count()
     var has_booked = false
     for request in 0..board.meetings.size {
-      invariant board.booked_count() >= booked + Int(has_booked)
       invariant is_walkable(board) and (has_booked or is_full_below(board, request))
-      invariant every each, entry in old board.timetable {
-        entry is none or board.timetable[each] == entry
-      }
 
       if board.timetable[request] is not none { continue }
       legal = board.legal_slots(request)

@@ -82,8 +82,6 @@ proof fn cost_differs(
       0
     }
 
-  unfold cost_below(meetings, timetable, side, people)
-  unfold cost_below(others, slots, side, people)
   if people > 0 {
     cost_differs(meetings, timetable, others, slots, side, person, people - 1)
     if people - 1 != person {
@@ -146,7 +144,6 @@ proof fn diaries_cost(
   claim cost_below(meetings, timetable, side, people)
     == diaries[..people].sum(diary => cost_for(side, diary.taken))
 
-  unfold cost_below(meetings, timetable, side, people)
   if people > 0 {
     diaries_cost(diaries, side, meetings, timetable, people - 1)
     same_slots(taken_by(meetings, timetable, side, people - 1), diaries[people - 1].taken)
@@ -166,7 +163,6 @@ proof fn no_cost_between(meetings: [Meeting], timetable: [Slot?], side: Side, lo
   claim cost_below(meetings, timetable, side, high) == cost_below(meetings, timetable, side, low)
 
   if low < high {
-    unfold cost_below(meetings, timetable, side, high)
     no_cost_between(meetings, timetable, side, low, high - 1)
     same_slots(taken_by(meetings, timetable, side, high - 1), 0)
   }
@@ -199,7 +195,6 @@ proof fn cost_in_slot(all: Packed, hand: Hand, slot: Slot) {
   unfold packed.is_view(hand.view, all.meetings, all.clashes, all.slots(), hand.id)
   same_slots(hand.view.others, taken_by(all.meetings, rest, :family, family))
   same_slots(hand.busy, taken_by(all.meetings, rest, :teacher, hand.teacher))
-  prove placed == rest.with_item_at(hand.id, slot)
   booking_costs(all.meetings, rest, :family, hand.id, slot)
   booking_costs(all.meetings, rest, :teacher, hand.id, slot)
 }

@@ -42,8 +42,6 @@ proof fn start_grows(chosen: [Size?], a: Int, b: Int) {
 proof fn start_fits(chosen: [Size?], group: Int) {
   claim start(chosen, group) <= chosen.size
 
-  prove start(chosen, group) == tally_before(chosen, group, chosen.size)
-
   one_group_each(chosen, group, chosen.size)
 }
 

@@ -3,16 +3,6 @@ part of lanes
 
 proof fn byte_is_at(word: u64, lane: Lane) { claim byte(word, lane) == at(word, lane) by bits }
 
-proof fn or_in_lane(word: u64, lane: Lane, other: Lane) {
-  claim at(word | (u64(vacant) << (8 * lane)), other)
-    == if other == lane { at(word, lane) | vacant } else { at(word, other) } by bits
-}
-
-proof fn xor_in_lane(word: u64, lane: Lane, slot: Slot, other: Lane) {
-  claim at(word ^ (u64(vacant ^ slot) << (8 * lane)), other)
-    == if other == lane { at(word, lane) ^ vacant ^ slot } else { at(word, other) } by bits
-}
-
 proof fn set_in_lane(word: u64, lane: Lane, value: Int) {
   require 0 <= value <= 64
   claim every other in 0..8 {

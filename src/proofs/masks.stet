@@ -9,8 +9,6 @@ proof fn idle_count_from_ends(taken: Slots) {
   require taken != 0
   claim idle_count(taken) == latest(taken) - earliest(taken) + 1 - taken.count_ones()
 
-  prove taken & stay(taken) == taken by bits
-
   count_without(stay(taken), taken)
   count_between(earliest(taken), latest(taken))
 }

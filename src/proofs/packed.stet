@@ -288,7 +288,6 @@ pub proof fn view_is_kept(
   claim is_view(view, meetings, clashes, after, id)
 
   unfold is_view(view, meetings, clashes, before, id)
-  unfold is_view(view, meetings, clashes, after, id)
 }
 
 proof fn Packed.stored_view_is_right(self, id: Id) {
@@ -297,10 +296,6 @@ proof fn Packed.stored_view_is_right(self, id: Id) {
 
   spec then = @bookings[id].viewed_words
   @siblings_are_together(id)
-  @other_lanes_are(id)
-  prove every other in 0..@bookings.size {
-    if is_sibling(@meetings, other, id) { byte_in(then, other) == byte_in(@words, other) }
-  }
 
   view_is_kept(@bookings[id].view, @meetings, @clashes, slots_in(then), @slots(), id)
 }
@@ -314,11 +309,6 @@ spec fn are_single(meetings: [Meeting], timetable: [Slot?]) -> Bool {
         or meetings[a].family != meetings[b].family
     }
   }
-}
-
-proof fn spaced_families_are_single(meetings: [Meeting], clashes: Clashes, timetable: [Slot?]) {
-  require spacing.is_spaced(meetings, clashes, timetable)
-  claim are_single(meetings, timetable)
 }
 
 // So a family's count fits in a byte.

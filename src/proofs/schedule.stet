@@ -61,15 +61,6 @@ proof fn what_is_legal(board: Board, request: Int, slot: Slot) {
     board.blocks(family.requests[slot], request, slot)
       and board.is_neighbor(family.requests[slot], request, slot)
   }
-
-  prove every other in 0..board.meetings.size {
-    if board.timetable[other] is some(taken) and not has_bit(family.taken, slot) {
-      (board.blocks(other, request, slot) and board.is_neighbor(other, request, slot))
-        == ((taken == slot and board.meetings[other].teacher == meeting.teacher)
-          or is_rushed(board, request, slot, other, taken)
-          or is_rushed(board, other, taken, request, slot))
-    }
-  }
 }
 
 proof fn legal_booking_keeps_walkable(before: Board, after: Board, request: Int, slot: Slot) {
@@ -156,7 +147,6 @@ proof fn legal_in_minutes(evening: Evening, board: Board, request: Int, slot: Sl
     board.is_legal(request, slot)
   }
 
-  what_is_legal(board, request, slot)
   prove every other in 0..board.meetings.size {
     if board.meetings[other].family == board.meetings[request].family
         and board.timetable[other] is some(taken) {

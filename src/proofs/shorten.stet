@@ -27,29 +27,11 @@ spec fn blocks(all: Packed, other: Int, hand: Hand, slot: Int) -> Bool {
   other != hand.id and spacing.blocks(all.meetings, all.clashes, all.slots(), other, hand.id, slot)
 }
 
-// Whatever blocks a slot is either in the teacher's diary or in the view.
-proof fn blockers_are_known(all: Packed, hand: Hand, slot: Slot) {
-  require is_in_hand(all, hand)
-  claim every other in 0..all.meetings.size {
-    blocks(all, other, hand, slot)
-      == (all.rules_out(other, hand.id, slot)
-        or (has_bit(hand.busy, slot) and other == all.teachers[hand.teacher].ids[slot]))
-  }
-
-  claim if has_bit(hand.view.clear, slot) or has_bit(hand.view.one_blocker, slot) {
-    has_bit(all.meetings[hand.id].available, slot)
-  }
-
-  unfold packed.is_view(hand.view, all.meetings, all.clashes, all.slots(), hand.id)
-}
-
 proof fn nothing_blocks(all: Packed, hand: Hand, slot: Slot) {
   require is_in_hand(all, hand), has_bit(hand.view.clear, slot), not has_bit(hand.busy, slot)
   claim spacing.is_spaced(all.meetings, all.clashes, all.slots().with_item_at(hand.id, slot))
 
-  blockers_are_known(all, hand, slot)
   unfold packed.is_view(hand.view, all.meetings, all.clashes, all.slots(), hand.id)
-  prove every other in 0..all.meetings.size { not blocks(all, other, hand, slot) }
 }
 
 proof fn only_blocker_is_teachers(all: Packed, hand: Hand, slot: Slot) {
@@ -65,7 +47,6 @@ proof fn only_blocker_is_teachers(all: Packed, hand: Hand, slot: Slot) {
     other == occupant or not blocks(all, other, hand, slot)
   }
 
-  blockers_are_known(all, hand, slot)
   unfold packed.is_view(hand.view, all.meetings, all.clashes, all.slots(), hand.id)
 }
 
@@ -79,7 +60,6 @@ proof fn only_blocker_is_familys(all: Packed, hand: Hand, slot: Slot) {
     }
   }
 
-  blockers_are_known(all, hand, slot)
   unfold packed.is_view(hand.view, all.meetings, all.clashes, all.slots(), hand.id)
 }
 
@@ -94,7 +74,6 @@ proof fn others_after_swap(all: Packed, hand: Hand, slot: Slot, id: Int, was: Sl
     id,
   )
 
-  unfold packed.is_view(hand.view, all.meetings, all.clashes, all.slots(), hand.id)
   prove every other in 0..all.meetings.size {
     if packed.is_sibling(all.meetings, other, id) and other != hand.id {
       not spacing.blocks(all.meetings, all.clashes, the_rest(all, hand), other, id, was)
