@@ -4,6 +4,12 @@
 - **Who loses out when a teacher has more requests than slots?** The spec doesn't say. The program
   books as many requests as it can, and tries to pass slots from families with many meetings to those
   with few. Asking first gives no priority.
+- **Does rule 6 cover a meeting that hasn't been booked yet?** Here it doesn't: shortening unbooks
+  nobody. But the last pass comes after it, and a moved meeting can take a slot that this pass would
+  have filled, or free one. That needs a walk that's longer than two others with a meeting between
+  them, or backtracking that ran out of steps. Of 1,500 tiny evenings with very uneven walks, 22
+  booked fewer than they would have without shortening. Two of the schools in test/answers.py book
+  three more. Ruling it out would change their timetables.
 - **Is a request that's written twice a mistake?** It's taken as two meetings, as for twins.
 - **Can meetings differ in length?** Here each takes one slot, so a word holds an evening of at most
   64 slots.
@@ -27,7 +33,8 @@
   leave a walk too short.
 - Names match whatever their case, and are printed as they were declared. Control characters in them
   are printed as U+FFFD.
-- Lines end with LF or CR LF. A CR alone is a mistake, even within a comment, where it could hide a row.
+- Lines end with LF or CR LF. A CR alone is a mistake, even within a comment, where it could hide a
+  row.
 - A file with over 500 million teachers, families or requests is refused as a mistake.
 - Only the first mistake that's found is reported, and then no timetable is printed.
 - Families, teachers and unplaced requests are printed in the file's order, and meetings by time.

@@ -47,27 +47,54 @@ begin with `#`, are skipped. Put quotes around a name that has a comma.
 | shorten.stet | Moves meetings to shorten the waits. Nearly all of the time goes here. |
 | packed.stet, lanes.stet | Hold the meetings for that, with up to eight of a family's slots in one word. |
 | schedule.stet, rules.stet | Runs those, fills any slot that's still legal, and checks the result. |
+| spacing.stet, proofs/ | Hold what the searches keep true, and the lemmas. None of that runs. |
 
 On one core, 900 families with 5,400 requests take about 0.45 seconds and 2 MB, or up to 0.7 seconds
 if the backtracking uses all of its steps. `test/answers.py secondary` writes that school's file. A
-family with over eight meetings, or two with one teacher, takes a slower path. A million requests take
-about 6 seconds and 200 MB.
+family with over eight meetings, or two with one teacher, takes a slower path. A million requests
+take about 6 seconds and 200 MB.
 
-## What's proved, checked and tested
-**Checked on every run,** before anything is printed:
+## What's proved and what's tested
+`stet prove` proves the following for every input. It takes the claims of Stet's own libraries as
+given.
+
+**The timetable.** For any evening and any `--work`, the scheduler comes to an end, and in its
+answer:
 - No teacher or family is booked twice at once.
 - Every walk from one meeting to the next has enough time.
 - Nobody is booked outside the evening or their own times.
 - Each request has exactly one entry, a slot or unplaced.
 - No unplaced request has a legal slot.
 
-**Proved:** that check accepts exactly the timetables that keep those rules, and the scheduler
-returns no other. It would panic instead. Also, for any walking times, the shifted masks for a meeting
-cover exactly its own slot and those that leave too little time to walk.
+src/rules.stet states those in minutes. They're proved of the searches themselves, including the
+shifted masks, the lanes and each booking's stored view. Every run still checks them before it
+prints, but that check is proved to pass.
 
-**Only tested:** reading the file, printing the timetables, that the search always passes the check,
-and that shortening the waits unbooks nobody. The searches aren't sure to find the best timetable.
-They're compared with trying every timetable on small evenings, and test/schools.py checks what the
-built program prints for four schools of up to 100,000 requests. The first pass and both searches are
-also compared with the plain versions in src/plain_*.tests, and have to give the same timetables.
-test/answers.py pins every byte that's printed for seven schools.
+**What the searches keep.** Backtracking never ends with fewer requests booked than it began with.
+Shortening the waits leaves just the same requests booked, and never raises its own score for
+people's empty slots. The last pass only adds meetings.
+
+**Reading.** If a file is accepted, the evening has each request on its `request` rows and no other,
+for the family and the teacher with those names. No two families, or two teachers, have the same
+name. That proof starts from each line's cells. Splitting a line into cells, reading the times,
+buildings and walks, and that a good file is accepted, are only tested.
+
+**Printing.** The report is of the evening that was read. Each booked request gets one row under its
+family and one under its teacher, both with its slot's time and the other person's name. Each
+unplaced request gets one row under UNPLACED, and there are no other rows. That proof stops at the
+rows of each section. Laying them out as text and writing that, the notes on walks, the reasons and
+the totals are only tested.
+
+**Panics.** No index, conversion, sum or `require` in src/ can fail. That leaves out the libraries,
+running out of memory, and two things that are checked as it runs: that a counter doesn't overflow,
+and that the stack has room for the backtracking's chains of up to 48 moves.
+
+**Only tested,** besides those:
+- That the searches do any good, and take only seconds. They aren't sure to find the best timetable.
+  They're compared with trying every timetable on small evenings.
+- That the first pass and both searches give the same timetables as the plain versions in
+  src/plain_*.tests.
+- The way from the file to the page. Generated evenings are written as files and read back, and
+  their reports are compared word for word with a plain version's. test/schools.py checks what the
+  built program prints against the rules, for four schools of up to 100,000 requests, and
+  test/answers.py pins every byte that's printed for seven.
