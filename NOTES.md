@@ -33,8 +33,8 @@
   leave a walk too short.
 - Names match whatever their case, and are printed as they were declared. Control characters in them
   are printed as U+FFFD.
-- Lines end with LF or CR LF. A CR alone is a mistake, even within a comment, where it could hide a
-  row.
+- Lines end with LF or CR LF. A CR in the middle of a line is a mistake unless it's in a quoted
+  cell. That includes a comment, where it could hide a row.
 - A file with over 500 million teachers, families or requests is refused as a mistake.
 - Only the first mistake that's found is reported, and then no timetable is printed.
 - Families, teachers and unplaced requests are printed in the file's order, and meetings by time.
