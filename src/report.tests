@@ -61,6 +61,19 @@ test "it lists each request as booked, or as unplaced with the reason" {
     """
 }
 
+test "a family that stays with one teacher isn't told to walk" {
+  evening = input.parse("""
+    evening, 17:00-17:30
+    slot, 10
+    teacher, Oak, Main
+    walk, Main, Main, 2
+    family, Adams
+    request, Adams, Oak, Oak
+    """)
+  printed = text(evening, [0, 2])
+  expect not printed.contains("walk") and printed.contains("Families wait 10 minutes in all")
+}
+
 test "a name can't send escapes to the terminal" {
   evening = input.parse(school.replace("Adams", "A\u{1b}[2J").replace("Oak", "O\u{1b}[2J"))
   expect not text(evening, [3, 0, none, none, none, 1]).contains("\u{1b}")

@@ -24,3 +24,15 @@ test "a meeting on the way can make a long walk unnecessary" {
     """)
   expect timetable_for(evening, 0) == [0, 2, 1]
 }
+
+test "twins can see one teacher back to back, though other rooms of the building are a walk away" {
+  evening = input.parse("""
+    evening, 17:00-17:20
+    slot, 10
+    teacher, Oak, Main
+    walk, Main, Main, 2
+    family, Adams
+    request, Adams, Oak, Oak
+    """)
+  expect timetable_for(evening, each(0, 1000)).all(entry => entry is not none)
+}
