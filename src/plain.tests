@@ -4,17 +4,22 @@ import ./board { Board, Diary }
 import ./evening { Evening, Slot }
 import ./masks { Slots }
 
+// The minutes that it takes to get from one teacher to another.
+pub fn walk(evening: Evening, origin: Int, destination: Int) -> Int {
+  if origin == destination { return 0 }
+  evening.walks[evening.teachers[origin].building][evening.teachers[destination].building]
+}
+
 // Lists the booked requests that keep this one out of the slot.
 pub fn blockers(evening: Evening, timetable: [Slot?], request: Int, slot: Int) -> List<Int> {
   grid = evening.grid
   own = evening.requests[request]
-  here = evening.teachers[own.teacher].building
   var found = List<Int>()
   for at, other in evening.requests {
     taken = timetable[at] else continue
-    there = evening.teachers[other.teacher].building
-    walk = if taken < slot { evening.walks[there][here] } else { evening.walks[here][there] }
-    is_too_close = (slot - taken).abs() * grid.slot_minutes < grid.meeting_minutes + walk
+    (first, second) = if taken < slot { (other, own) } else { (own, other) }
+    needed = grid.meeting_minutes + walk(evening, first.teacher, second.teacher)
+    is_too_close = (slot - taken).abs() * grid.slot_minutes < needed
     if (other.teacher == own.teacher and taken == slot)
         or (other.family == own.family and is_too_close) {
       found.push(at)

@@ -128,7 +128,7 @@ fn plain_report(evening: Evening, timetable: [Slot?]) -> List<Text> {
       teacher = evening.teachers[request.teacher]
       var line = "{plain_time(evening, slot)} {teacher.name} {evening.buildings[teacher.building]}"
       if meetings.get(at - 1) is some((last_slot, last)) {
-        walk = evening.walks[evening.teachers[last.teacher].building][teacher.building]
+        walk = plain.walk(evening, last.teacher, request.teacher)
         if walk > 0 { line.add(" after a {walk}-minute walk") }
         wait += (slot - last_slot) * evening.grid.slot_minutes - evening.grid.meeting_minutes - walk
       }

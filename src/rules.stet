@@ -58,6 +58,26 @@ pub spec fn nothing_more_fits(evening: Evening, timetable: [Slot?]) -> Bool {
   }
 }
 
+// A family that only asks for one teacher is only turned away if that teacher is busy whenever both
+// can come. This doesn't use `walk`, so it doesn't share a mistake there.
+pub spec fn staying_put_costs_no_meeting(evening: Evening, timetable: [Slot?]) -> Bool {
+  every request in 0..timetable.size {
+    if timetable[request] is none and sees_one_teacher(evening, request) {
+      every slot in 0..evening.grid.slot_count {
+        not suits_both(evening, request, slot) or any other in 0..timetable.size {
+          same_teacher(evening, request, other) and timetable[other] == slot
+        }
+      }
+    }
+  }
+}
+
+spec fn sees_one_teacher(evening: Evening, request: Int) -> Bool {
+  every other in 0..evening.requests.size {
+    if same_family(evening, request, other) { same_teacher(evening, request, other) }
+  }
+}
+
 // True if the request can have this slot while all the others stay where they are.
 pub spec fn is_legal(evening: Evening, timetable: [Slot?], request: Int, slot: Int) -> Bool {
   suits_both(evening, request, slot) and every other in 0..timetable.size {
@@ -106,8 +126,10 @@ pub spec fn begins(grid: Grid, slot: Int) -> Int { grid.start + slot * grid.slot
 
 pub spec fn ends(grid: Grid, slot: Int) -> Int { begins(grid, slot) + grid.meeting_minutes }
 
+// A family that stays with one teacher doesn't walk.
 pub spec fn walk(evening: Evening, a: Int, b: Int) -> Int {
   if not is_request(evening, a) or not is_request(evening, b) { return 0 }
+  if same_teacher(evening, a, b) { return 0 }
   origin = evening.teachers[evening.requests[a].teacher].building
   evening.walks[origin][evening.teachers[evening.requests[b].teacher].building]
 }

@@ -25,6 +25,7 @@ pub fn timetable_for(evening: Evening, work: Work) -> List<Slot?> {
   claim rules.nobody_is_booked_twice(evening, result)
   claim rules.every_walk_has_time(evening, result)
   claim rules.nothing_more_fits(evening, result)
+  claim rules.staying_put_costs_no_meeting(evening, result)
 
   timetable = search(evening, work)
   are_kept = rules.are_kept(evening, timetable)

@@ -8,6 +8,7 @@ import time
 from collections import Counter, defaultdict
 
 START, SLOT, MEETING = 16 * 60, 5, 4
+WALKS = [1, 3, 6, 8]  # The buildings stand in a row, and these are by how far apart two are.
 
 
 def period(start, end):
@@ -27,12 +28,15 @@ class School:
         self.requests = []
 
     def walk(self, origin, destination):
-        return [1, 3, 6, 8][abs(self.building[origin] - self.building[destination])]
+        """Gives the minutes from one teacher to another."""
+        if origin == destination:
+            return 0
+        return WALKS[abs(self.building[origin] - self.building[destination])]
 
     def file(self):
         rows = [f"evening,{period(*self.hours)}", f"slot,{SLOT}", f"meeting,{MEETING}"]
-        one_in = {building: name for name, building in self.building.items()}
-        rows += [f"walk,B{a},B{b},{self.walk(one_in[a], one_in[b])}" for a in one_in for b in one_in]
+        used = sorted(set(self.building.values()))
+        rows += [f"walk,B{a},B{b},{WALKS[abs(a - b)]}" for a in used for b in used]
         rows += [f"teacher,{t},B{self.building[t]},{period(*h)}" for t, h in self.teachers.items()]
         rows += [f"family,{name},{period(*hours)}" for name, hours in self.families.items()]
         rows += [f"request,{family},{teacher}" for family, teacher in self.requests]
