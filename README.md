@@ -35,7 +35,7 @@ begin with `#`, are skipped. Put quotes around a name that has a comma.
 | `meeting, 8` | Optional. The minutes that a meeting lasts, leaving the rest of its slot for walking. By default it's the whole slot. |
 | `teacher, Ms Okafor, Main, 17:00-18:30, 19:00-20:00` | A teacher, their building and their times. No times means all evening. |
 | `family, Adams, 17:30-19:00` | A family and its times. No times means all evening. |
-| `walk, Main, Gym, 7` | The minutes between two buildings, which every pair needs. It holds both ways unless the way back has its own row. `walk, Main, Main, 1` gives a time within one, which is otherwise 0. |
+| `walk, Main, Gym, 7` | The minutes between two buildings, which every pair needs. It holds both ways unless the way back has its own row. `walk, Main, Main, 1` gives a time between two teachers in one, which is otherwise 0. Two meetings with the same teacher need no walk. |
 | `request, Adams, Ms Okafor, Mr Lindqvist` | A family asks for a meeting with each of these teachers. |
 
 ## How it works

@@ -148,17 +148,16 @@ pub fn Board.booked_count(self) -> Int { @timetable.count(entry => entry is not 
 // Says what one of a family's requests rules out for another, once it's booked.
 pub inline fn Board.clash(self, booked: Size, other: Size) -> Clash {
   proved require booked < @meetings.size, other < @meetings.size
-  claim every taken: Slot {
-    every slot in 0..64 {
-      has_bit(result.around(taken), slot) == @clashes.are_too_close(
-        @meetings[booked].building,
-        taken,
-        @meetings[other].building,
-        slot,
-      )
+  claim if @meetings[booked].family == @meetings[other].family {
+    every taken: Slot {
+      every slot in 0..64 {
+        has_bit(result.around(taken), slot)
+          == spacing.is_in_the_way(@clashes, @meetings[booked], taken, @meetings[other], slot)
+      }
     }
   }
 
+  if @meetings[booked].teacher == @meetings[other].teacher { return masks.reaching(1, 1) }
   @clashes.between(@meetings[booked].building, @meetings[other].building)
 }
 

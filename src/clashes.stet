@@ -33,7 +33,7 @@ pub spec fn Clashes.distance(self, origin: Int, destination: Int) -> Distance {
   distance_in(@distances, origin, destination)
 }
 
-// True if a family can't have both of these meetings, each in a building and a slot.
+// True if a family can't see two different teachers, each in one of these buildings and slots.
 pub spec fn Clashes.are_too_close(self, there: Int, taken: Int, here: Int, slot: Int) -> Bool {
   taken - @distance(here, there) < slot < taken + @distance(there, here)
 }
@@ -100,7 +100,7 @@ pub proof fn Clashes.widest_is_enough(self, there: Int, taken: Slot, here: Int, 
   masks.shifts_are_exact(@longest, @longest, slot, taken)
 }
 
-// Says what a family's meeting in one building rules out in another.
+// Says what a family's meeting in one building rules out with another teacher, in the other.
 pub inline fn Clashes.between(self, booked: u32, other: u32) -> Clash {
   proved require booked < @building_count, other < @building_count
   claim result == masks.reaching(@distance(other, booked), @distance(booked, other))

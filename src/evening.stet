@@ -30,7 +30,7 @@ pub data Request { family: Size, teacher: Size }
 pub data Evening {
   grid: Grid,
   buildings: List<Text>,
-  walks: List<List<Minutes>>,  // walks[a][b] is the time from building a to building b.
+  walks: List<List<Minutes>>,  // walks[a][b] is the time from a room in a to another in b.
   teachers: List<Teacher>,
   families: List<Family>,
   requests: List<Request>,
@@ -49,6 +49,14 @@ pub fn Grid.meeting(self, slot: Slot) -> Period {
 
   start = @start + slot * @slot_minutes
   Period { start, end: start + @meeting_minutes }
+}
+
+// Returns the time that it takes to get from one teacher to another.
+pub fn Evening.walk(self, origin: Size, destination: Size) -> Minutes {
+  proved require origin < @teachers.size, destination < @teachers.size
+
+  if origin == destination { return 0 }
+  @walks[@teachers[origin].building][@teachers[destination].building]
 }
 
 test "a meeting begins with its slot, and may end before it" {

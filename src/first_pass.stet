@@ -1,7 +1,7 @@
 // Books an empty board without taking any choice back. Each request keeps its possible slots in a
 // word, which shrinks as the others are booked, and the one with the fewest left goes next.
 import ./board { Board }
-import ./evening { max_count, max_slots }
+import ./evening { Slot, max_count, max_slots }
 import ./groups { Groups }
 import ./masks { Slots }
 
@@ -40,6 +40,7 @@ spec fn Agenda.is_whole(self) -> Bool { @is_linked(-1) }
 
 pub fn book_all(edit board: Board) {
   proved require every entry in board.timetable { entry is none }
+  claim terminates
   claim board.is_spaced()
 
   count = board.meetings.size
@@ -71,25 +72,7 @@ pub fn book_all(edit board: Board) {
       agenda.rule_out(other, masks.only(slot))
     }
 
-    spec between = agenda.possible
-    for at, other in of_family.members(meeting.family) {
-      invariant agenda.is_whole() and has_shrunk(agenda.possible, between)
-      invariant every done in 0..at {
-        sibling = of_family.list(meeting.family)[done]
-        every each in 0..64 {
-          if has_bit(agenda.possible[sibling], each) {
-            not board.clashes.are_too_close(
-              meeting.building,
-              slot,
-              board.meetings[sibling].building,
-              each,
-            )
-          }
-        }
-      }
-
-      agenda.rule_out(other, board.clash(request, other).around(slot))
-    }
+    agenda.rule_out_clashes(board, request, slot, of_family.members(meeting.family))
 
     // These make the invariant quicker to prove.
     prove has_shrunk(agenda.possible, before)
@@ -134,6 +117,24 @@ inline fn Agenda.rule_out(edit self, request: Size, slots: Slots) {
   @leave(request)
   @possible[request] &= ~slots
   @join(request)
+}
+
+// Rules out what a new booking leaves its family no time for.
+inline fn Agenda.rule_out_clashes(edit self, board: Board, booked: Size, slot: Slot, own: [u32]) {
+  proved require @is_whole(), booked < @possible.size == board.meetings.size
+  proved require board.timetable[booked] == slot
+  proved require every other in own {
+    other < @possible.size and board.meetings[other].family == board.meetings[booked].family
+  }
+
+  claim @is_whole() and has_shrunk(@possible, old @possible)
+  claim every other in own {
+    every each in 0..64 {
+      if has_bit(@possible[other], each) { not board.blocks(booked, other, each) }
+    }
+  }
+
+  for other in own { @rule_out(other, board.clash(booked, other).around(slot)) }
 }
 
 // Returns the request that has the fewest slots but at least one, with those slots.

@@ -67,8 +67,8 @@ pub spec fn rules_out(
 ) -> Bool {
   is_sibling(meetings, other, id)
     and slots.get(other) is some(some(taken))
+    and meetings[other].teacher != meetings[id].teacher
     and clashes.are_too_close(meetings[other].building, taken, meetings[id].building, slot)
-    and not (taken == slot and meetings[other].teacher == meetings[id].teacher)
 }
 
 pub spec fn is_ruled_out(
@@ -602,11 +602,13 @@ simd fn Packed.view_one_by_one(self, id: Id) -> View {
     if other_id == id { continue }
     other = @bookings[other_id]
     slot = @slot_of(Id(other_id))
-    var ruled_out = @clashes.between(other.building, booking.building).around(slot)
-    if other.teacher == booking.teacher { ruled_out &= ~only(slot) }  // The teacher's diary has it.
+    others |= only(slot)
+
+    // Staying with one teacher takes no walk, and the teacher's diary has the slot itself.
+    if other.teacher == booking.teacher { continue }
+    ruled_out = @clashes.between(other.building, booking.building).around(slot)
     twice |= once & ruled_out
     once |= ruled_out
-    others |= only(slot)
   }
 
   View.of(booking.available, once, twice, others)
@@ -631,10 +633,9 @@ simd fn Packed.family_blocker_one_by_one(self, id: Id, slot: Slot) -> Id {
   proof @siblings_are_together(id)
   family = @families[word_of(id)]
   for other_id in family.first..family.first + family.count {
+    if @bookings[other_id].teacher == @bookings[id].teacher { continue }
     clash = @clashes.between(@bookings[other_id].building, @bookings[id].building)
-    if other_id != id and clash.around(@slot_of(Id(other_id))) & only(slot) != 0 {
-      return Id(other_id)
-    }
+    if clash.around(@slot_of(Id(other_id))) & only(slot) != 0 { return Id(other_id) }
   }
 
   never

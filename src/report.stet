@@ -291,8 +291,7 @@ fn teacher_section(
 fn gap(evening: Evening, first: Entry, second: Entry) -> Gap {
   proved require first.teacher < evening.teachers.size, second.teacher < evening.teachers.size
 
-  origin = evening.teachers[first.teacher].building
-  walk = evening.walks[origin][evening.teachers[second.teacher].building]
+  walk = evening.walk(first.teacher, second.teacher)
   Gap { walk, wait: second.time.start - first.time.end - walk }
 }
 

@@ -298,10 +298,10 @@ fn is_taken(diary: [Booking], booking: Booking) -> Bool {
 fn is_late(evening: Evening, family: [Booking], first: Booking, second: Booking) -> Bool {
   proved require first.request < evening.requests.size, second.request < evening.requests.size
 
-  origin = evening.teachers[evening.requests[first.request].teacher].building
-  destination = evening.teachers[evening.requests[second.request].teacher].building
+  origin = evening.requests[first.request].teacher
+  destination = evening.requests[second.request].teacher
   spare = (second.slot - first.slot) * evening.grid.slot_minutes - evening.grid.meeting_minutes
   first.slot < second.slot
-    and spare < evening.walks[origin][destination]
+    and spare < evening.walk(origin, destination)
     and not family.any(other => first.slot < other.slot < second.slot)
 }

@@ -27,9 +27,9 @@ pub spec fn is_in_the_way(
   other: Meeting,
   slot: Int,
 ) -> Bool {
-  (booked.teacher == other.teacher and taken == slot)
-    or (booked.family == other.family
-      and clashes.are_too_close(booked.building, taken, other.building, slot))
+  if booked.teacher == other.teacher { return taken == slot }
+  booked.family == other.family
+    and clashes.are_too_close(booked.building, taken, other.building, slot)
 }
 
 // True if `booked` has a slot, and so keeps the request out of this one.

@@ -15,6 +15,7 @@ spec fn is_rushed(board: Board, a: Int, first: Int, b: Int, second: Int) -> Bool
   0 <= a < board.meetings.size
     and 0 <= b < board.meetings.size
     and board.meetings[a].family == board.meetings[b].family
+    and board.meetings[a].teacher != board.meetings[b].teacher
     and first
       < second
       < first + board.clashes.distance(board.meetings[a].building, board.meetings[b].building)
@@ -92,7 +93,8 @@ proof fn rushed_in_minutes(
     == rules.is_rushed(evening, board.timetable, a, first, b, second)
 
   spec distance = board.clashes.distance(board.meetings[a].building, board.meetings[b].building)
-  prove distance == masks.distance(evening.grid, rules.walk(evening, a, b))
+  prove masks.distance(evening.grid, rules.walk(evening, a, b))
+    == if board.meetings[a].teacher == board.meetings[b].teacher { 1 } else { distance }
   distance_in_minutes(evening.grid, rules.walk(evening, a, b), first, second)
 }
 
