@@ -85,6 +85,17 @@ test "nothing that's missing is guessed" {
   expect message_for(school + "teacher, Dr Ash, Gym") == "0: there's no walk between Main and Gym"
 }
 
+test "a teacher's times aren't taken for a building that was left out" {
+  row = each("teacher, Oak, , 17:30-18:00", "teacher, Oak, 17:30-18:00")
+  expect message_for("evening, 17:00-18:00\nslot, 10\n{row}")
+    == "3: \"17:30-18:00\" is a period, where a building's name should be"
+}
+
+test "a teacher isn't taken for a family that was left blank" {
+  expect message_for(school + "family, Mr Elm\nrequest, , Mr Elm, Ms Oak")
+    == "9: the family's cell is empty, and Mr Elm could be a teacher or a family"
+}
+
 test "an evening has from 1 to 64 slots" {
   expect parse("evening, 23:55-24:00\nslot, 5").grid.slot_count == 1
   expect parse("evening, 16:00-21:24\nslot, 5").grid.slot_count == 64
