@@ -271,3 +271,32 @@ test "an evening reads back with all of its times, walks and requests, however i
   read = parse(file_for(written, seed))
   expect read.grid == written.grid and facts(read) == facts(written)
 }
+
+// How many cells after its kind a row can't do without. The rest are lists, which can be shorter.
+table needed_cells(kind: Kind) -> Int {
+  :walk    => 3
+  :teacher => 2
+  else     => 1
+}
+
+test "a file is refused if any one cell that it needs is blank" (
+  seed: u32,
+  people: People,
+  requests: RequestCount,
+) {
+  // Families have the teachers' names, so that a name in the wrong place can still be found.
+  var written = samples.evening(seed, 12, people, requests)
+  for at in 0..people { written.families[at].name = written.teachers[at].name }
+  lines = file_for(written, seed).lines().map(line => split_cells(line).join(","))
+  expect parse(lines.join("\n")) succeeds
+  for at, line in lines {
+    cells = split_cells(line)
+    kind = Kind.from_name(cells[0].lower_ascii()) else continue
+    for blank in 0..=needed_cells(kind) {
+      var damaged = copy lines, row = copy cells
+      row[blank] = ""
+      damaged[at] = row.join(",")
+      expect parse(damaged.join("\n")) fails Mistake { .. }
+    }
+  }
+}
