@@ -33,6 +33,8 @@
   leave a walk too short.
 - Names match whatever their case, and are printed as they were declared. Control characters in them
   are printed as U+FFFD.
+- An empty cell is skipped, unless that could change what a row means. So a name can't be a period,
+  and a request can't have an empty cell before its family if a teacher has the same name.
 - Lines end with LF or CR LF. A CR in the middle of a line is a mistake unless it's in a quoted
   cell. That includes a comment, where it could hide a row.
 - A file with over 500 million teachers, families or requests is refused as a mistake.

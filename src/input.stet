@@ -88,6 +88,7 @@ pub fn parse(text: Str) -> Evening {
       cells = row.cells()
       [name, place, ..] = cells else fail row.wrong_form()
       teacher_names.declare(row, name)
+      building_names.refuse_period(row, place)
       if building_names.add(place) { buildings.push(place) }
       building = building_names.find(row, place)
       teachers.push(Teacher { name, building, available: row.availability(cells[2..]) })
@@ -281,6 +282,10 @@ fn read_requests(
     cells = row.cells()
     if cells.size < 2 { fail row.wrong_form() }
     family = families.find(row, cells[0])
+    if teachers.has(cells[0]) and row.has_blank_after_kind() {
+      fail row.mistake("the family's cell is empty, and {cells[0]} could be a teacher or a family")
+    }
+
     spec before = requests.map(request => ask_for(request, family_list, teacher_list))
     for at, name in cells[1..] {
       invariant every request in requests {
@@ -316,6 +321,15 @@ fn Row.cells(self) -> List<Text> {
   var cells = read_cells(@line, @source)
   _ = cells.remove(0)
   cells
+}
+
+fn Row.has_blank_after_kind(self) -> Bool {
+  var is_blank = List<Bool>()
+  each_cell(@source, cell => is_blank.push(unicode.trim(cell).is_empty())) catch e {
+    fail @mistake("{e.kind.message()}")
+  }
+
+  is_blank.find(false) is some(kind_at) and is_blank.get(kind_at + 1) == true
 }
 
 fn Row.mistake(self, message: Str) -> Mistake { Mistake { line: @line, message } }
@@ -363,7 +377,17 @@ fn Names.add(edit self, name: Str) -> Bool {
   @numbers.get_or_insert(unicode.name_key(name), next) == next
 }
 
+fn Names.has(self, name: Str) -> Bool { @numbers.has(unicode.name_key(name)) }
+
+// Someone's times follow their names, so they take the place of one that's been left out.
+fn Names.refuse_period(self, row: Row, name: Str) {
+  if Period.parse(name) is not none {
+    fail row.mistake("\"{name}\" is a period, where a {@noun}'s name should be")
+  }
+}
+
 fn Names.declare(edit self, row: Row, name: Str) {
+  @refuse_period(row, name)
   if not @add(name) { fail row.mistake("there's already a {@noun} called {name}") }
 }
 

@@ -96,6 +96,11 @@ test "a teacher isn't taken for a family that was left blank" {
     == "9: the family's cell is empty, and Mr Elm could be a teacher or a family"
 }
 
+test "an empty cell that leaves no doubt is still skipped" {
+  row = each(", request, Mr Elm, , Ms Oak", "request, , Adams, Ms Oak")
+  expect parse("{school}family, Mr Elm\n{row}").requests.size == 3
+}
+
 test "an evening has from 1 to 64 slots" {
   expect parse("evening, 23:55-24:00\nslot, 5").grid.slot_count == 1
   expect parse("evening, 16:00-21:24\nslot, 5").grid.slot_count == 64
