@@ -79,6 +79,13 @@ test "a name can't send escapes to the terminal" {
   expect not text(evening, [3, 0, none, none, none, 1]).contains("\u{1b}")
 }
 
+test "a name is printed the same way in a heading as in a row" {
+  mark = each("\u{200e}", "\u{200f}", "\u{61c}")
+  marked = input.parse(school.replace("Adams", "Adams{mark}").replace("Oak", "Oak{mark}"))
+  timetable: List<Slot?> = [3, 0, none, none, none, 1]
+  expect text(marked, timetable) == text(input.parse(school), timetable)
+}
+
 fn plain_time(evening: Evening, slot: Int) -> Text {
   start = evening.grid.start + slot * evening.grid.slot_minutes
   [start, start + evening.grid.meeting_minutes]
