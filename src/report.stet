@@ -1,5 +1,4 @@
 // Writes out a timetable for the office to read.
-import printf
 import unicode
 import ./evening { Evening, Request, Slot }
 import ./groups { Groups }
@@ -157,7 +156,7 @@ pub fn write<E>(evening: Evening, timetable: [Slot?], add: fn(Str) fails E) {
 }
 
 fn add_section<E>(section: Section, add: fn(Str) fails E) {
-  var out = "{printf.replace_control_chars(section.heading)}\n"
+  var out = unicode.format_table([[section.heading]], [])  // This shows a name as the rows do.
   if section.rows.is_empty() { out.add("  no meetings\n") }
   for line in unicode.format_table(section.rows, []).lines() { out.add("  {line}\n") }
   out.add("\n")
