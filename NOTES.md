@@ -2,14 +2,33 @@
 
 ## Open questions about the spec
 - **Who loses out when a teacher has more requests than slots?** The spec doesn't say. The program
-  books as many requests as it can, and tries to pass slots from families with many meetings to those
-  with few. Asking first gives no priority.
-- **Does rule 6 cover a meeting that hasn't been booked yet?** Here it doesn't: shortening unbooks
-  nobody. But the last pass comes after it, and a moved meeting can take a slot that this pass would
-  have filled, or free one. That needs a walk that's longer than two others with a meeting between
-  them, or backtracking that ran out of steps. Of 1,500 tiny evenings with very uneven walks, 22
-  booked fewer than they would have without shortening. Two of the schools in test/answers.py book
-  three more. Ruling it out would change their timetables.
+  tries to book as many requests as it can, and to pass slots from families with many meetings to
+  those with few. Asking first gives no priority.
+- **Should rule 6 cover a meeting that hasn't been booked yet?** Here it doesn't: shortening unbooks
+  nobody, but a moved meeting can take a slot that the last pass would have filled, or free one. That
+  needs a walk that's longer than two others with a meeting between them, or backtracking that ran
+  out of steps. This file books all three with `--work 0`, and only two by default:
+
+      evening, 17:00-17:40
+      slot, 10
+      walk, B, C, 25
+      walk, B, D, 0
+      walk, C, D, 2
+      teacher, Ash, B, 17:00-17:20
+      teacher, Elm, C
+      teacher, Oak, D
+      family, Adams
+      request, Adams, Ash, Elm, Oak
+
+  Of 2,000 tiny evenings with such walks, shortening cost 13 a meeting and gained 6 one. It cost none
+  in 2,000 with ordinary walks, or in 200 schools of 200 families, half of them with one long walk.
+  The alternative is to run the last pass before shortening too, and leave where they are all the
+  meetings of a family that it helps. Those families' waits wouldn't be shortened.
+- **Does it have to book the most that's possible?** The spec only asks that no legal slot is left
+  open. The search can get stuck however large `--work` is: it never gives up two meetings for one,
+  and two trades can undo each other for ever. It missed the best on 6 of those 2,000 tiny evenings
+  with ordinary walks, and on 73 with uneven ones. The alternative is to try every timetable when
+  there are few enough, which wouldn't help a whole school.
 - **Is a request that's written twice a mistake?** It's taken as two meetings, as for twins.
 - **Can meetings differ in length?** Here each takes one slot, so a word holds an evening of at most
   64 slots.
@@ -20,7 +39,8 @@
 3. Nobody is booked outside the evening, or at a time when they said that they can't come.
 4. Each request appears exactly once, as booked or unplaced.
 5. A request is never left unplaced while a legal slot for it remains open.
-6. Nobody loses a meeting so that someone's wait can be shorter.
+6. Nobody loses a meeting so that someone's wait can be shorter. For now that only covers a meeting
+   that's already booked, as the question above explains.
 
 ## Other rules
 - Minutes at the end of the evening that don't make a whole slot aren't used.

@@ -26,7 +26,8 @@ or a file that can't be read, and 3 if the output couldn't be written.
 
 ## The file
 It's CSV in UTF-8, as a spreadsheet saves it. Rows can come in any order. Empty cells, and lines that
-begin with `#`, are skipped. Put quotes around a name that has a comma.
+begin with `#`, are skipped, but a name can't be left blank. Put quotes around a name that has a
+comma.
 
 | Row | Meaning |
 |-|-|
@@ -65,6 +66,8 @@ answer:
 - Nobody is booked outside the evening or their own times.
 - Each request has exactly one entry, a slot or unplaced.
 - No unplaced request has a legal slot.
+- A family that asks for just one teacher is only turned away if that teacher is booked whenever
+  both can come.
 
 src/rules.stet states those in minutes. They're proved of the searches themselves, including the
 shifted masks, the lanes and each booking's stored view. Every run still checks them before it
@@ -72,12 +75,14 @@ prints, but that check is proved to pass.
 
 **What the searches keep.** Backtracking never ends with fewer requests booked than it began with.
 Shortening the waits leaves just the same requests booked, and never raises its own score for
-people's empty slots. The last pass only adds meetings.
+people's empty slots. The last pass only adds meetings, but it may find fewer to add than it would
+have before the shortening. NOTES.md has an example.
 
 **Reading.** If a file is accepted, the evening has each request on its `request` rows and no other,
 for the family and the teacher with those names. No two families, or two teachers, have the same
-name. That proof starts from each line's cells. Splitting a line into cells, reading the times,
-buildings and walks, and that a good file is accepted, are only tested.
+name. That proof starts from each line's cells, without the empty ones. Splitting a line into cells,
+reading the times, buildings and walks, noticing a name that was left blank, and that a good file is
+accepted, are only tested.
 
 **Printing.** The report is of the evening that was read. Each booked request gets one row under its
 family and one under its teacher, both with its slot's time and the other person's name. Each
@@ -91,7 +96,7 @@ and that the stack has room for the backtracking's chains of up to 48 moves.
 
 **Only tested,** besides those:
 - That the searches do any good, and take only seconds. They aren't sure to find the best timetable.
-  They're compared with trying every timetable on small evenings.
+  They're compared with trying every timetable on 400 small evenings, and book fewer on ten.
 - That the first pass and both searches give the same timetables as the plain versions in
   src/plain_*.tests.
 - The way from the file to the page. Generated evenings are written as files and read back, and
