@@ -360,6 +360,7 @@ pub fn Board.choices(self, request: Size) -> Choices {
       }
     }
 
+    // The other meeting is counted once in each slot that it rules out.
     prove every at in 0..64 {
       has_bit(ruled_out, at)
         == (@is_counted(other, request, at, left) and not @is_counted(other, request, at, before))
@@ -464,6 +465,8 @@ inline fn Board.family_blocker(self, request: Size, slot: Slot, among: Slots) ->
   }
 
   family = @family_of(request)
+
+  // A blocker can't be further from the slot than the longest walk.
   prove every other in 0..@meetings.size {
     if @blocks_in_family(other, request, slot, among) {
       @blocks_in_family(other, request, slot, @clashes.widest.around(slot))

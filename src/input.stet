@@ -288,10 +288,6 @@ fn read_requests(
 
     spec before = requests.map(request => ask_for(request, family_list, teacher_list))
     for at, name in cells[1..] {
-      invariant every request in requests {
-        request.family < family_list.size and request.teacher < teacher_list.size
-      }
-
       invariant requests.map(request => ask_for(request, family_list, teacher_list))
         == before + asks_on(row.source)[..at]
 

@@ -302,6 +302,7 @@ fn unplaced_section(evening: Evening, timetable: [Slot?], by_teacher: Groups) ->
   var rows = List<List<Text>>()
   spec var listed: List<Int> = []
   for at, request in evening.requests {
+    // Each row so far names the two people of the request that's listed for it.
     invariant rows.size == listed.size and every done, each in listed {
       0 <= each < at
         and rows[done].size == 3
@@ -381,9 +382,6 @@ proof fn no_wait_is_negative(
   spec second = entries[at]
   claim first.time.end + rules.walk(evening, first.request, second.request) <= second.time.start
 
-  prove not rules.is_rushed(
-    evening, timetable, first.request, first.slot, second.request, second.slot,
-  )
   prove every other in 0..timetable.size {
     if evening.requests[other].family == family and timetable[other] is some(slot) {
       not (first.slot < slot < second.slot)

@@ -250,7 +250,6 @@ proof fn Packed.lanes_are_siblings(self, id: Id) {
     }
   }
 
-  @siblings_are_together(id)
   @other_lanes_are(id)
 }
 
