@@ -1,37 +1,11 @@
 # Notes
 
 ## Open questions about the spec
-- **Who loses out when a teacher has more requests than slots?** The spec doesn't say. The program
-  tries to book as many requests as it can, and to pass slots from families with many meetings to
-  those with few. Asking first gives no priority.
-- **Should rule 6 cover a meeting that hasn't been booked yet?** Here it doesn't: shortening unbooks
-  nobody, but a moved meeting can take a slot that the last pass would have filled, or free one. That
-  needs a walk that's longer than two others with a meeting between them, or backtracking that ran
-  out of steps. This file books all three with `--work 0`, and only two by default:
-
-      evening, 17:00-17:40
-      slot, 10
-      walk, B, C, 25
-      walk, B, D, 0
-      walk, C, D, 2
-      teacher, Ash, B, 17:00-17:20
-      teacher, Elm, C
-      teacher, Oak, D
-      family, Adams
-      request, Adams, Ash, Elm, Oak
-
-  Of 2,000 tiny evenings with such walks, shortening cost 13 a meeting and gained 6 one. It cost none
-  in 2,000 with ordinary walks, or in 200 schools of 200 families, half of them with one long walk.
-  The alternative is to run the last pass before shortening too, and leave where they are all the
-  meetings of a family that it helps. Those families' waits wouldn't be shortened.
-- **Does it have to book the most that's possible?** The spec only asks that no legal slot is left
-  open. The search can get stuck however large `--work` is: it never gives up two meetings for one,
-  and two trades can undo each other for ever. It missed the best on 6 of those 2,000 tiny evenings
-  with ordinary walks, and on 73 with uneven ones. The alternative is to try every timetable when
-  there are few enough, which wouldn't help a whole school.
-- **Is a request that's written twice a mistake?** It's taken as two meetings, as for twins.
-- **Can meetings differ in length?** Here each takes one slot, so a word holds an evening of at most
-  64 slots.
+- **Does first choice fix a slot?** A request that lost its sent time is placed before those that had
+  none, and is never unbooked for one. But its new time hasn't gone out, so here it may still move to
+  make room for one, or to shorten a wait.
+- **Should `--csv` guard against formulas?** Names are written exactly as declared, so a spreadsheet
+  may run one that begins with `=`, or turn `007` into `7`, which then reads as a name that's gone.
 
 ## Rules that must always hold
 1. No teacher or family is booked twice at once.
@@ -39,10 +13,19 @@
 3. Nobody is booked outside the evening, or at a time when they said that they can't come.
 4. Each request appears exactly once, as booked or unplaced.
 5. A request is never left unplaced while a legal slot for it remains open.
-6. Nobody loses a meeting so that someone's wait can be shorter. For now that only covers a meeting
-   that's already booked, as the question above explains.
+6. Nobody loses a meeting that's already booked so that someone's wait can be shorter.
+7. A sent meeting that can be kept keeps its start, and every difference from what was sent is
+   listed.
+8. Rerunning an unchanged evening on its own table changes nothing, at any `--work`.
+
+Rules 1 to 5 hold whatever the sent table has in it.
 
 ## Other rules
+- When a teacher has more requests than slots, the program tries to book as many as it can, and to
+  pass slots from families with many meetings to those with few. Asking first gives no priority.
+- The most meetings possible aren't promised. Shortening the waits can also take a slot that the last
+  pass would have filled.
+- A request that's written twice is two meetings, as for twins. Each meeting takes one slot.
 - Minutes at the end of the evening that don't make a whole slot aren't used.
 - A person's periods that touch or overlap count as one. Any part outside the evening is ignored.
 - Teachers stay in their buildings. No time is set aside for a family to arrive or to leave.
@@ -62,3 +45,14 @@
 - Families, teachers and unplaced requests are printed in the file's order, and meetings by time.
 - A family's wait is the time between its meetings, less its walks. The search shortens the whole
   stay, walks included. It weighs long waits more than short ones, and teachers' gaps least.
+- Sent rows are taken by start time, then in the table's order. One keeps its start if its family
+  still has a request for that teacher that no kept row has taken, a slot starts then, both can come,
+  it double-books nobody, and there's time to walk from the family's last kept meeting.
+- A kept meeting never moves. Requests that lost a sent time get first choice of the other slots.
+  If there are any, half of the backtracking's steps are theirs alone.
+- A kept meeting whose end or building has changed is listed under CHANGES. A building is the same
+  whatever its case.
+- A repeated request's old and new times, apart from those kept, pair off earliest first. A pair with
+  the same time and building isn't listed.
+- The sent table's header is its first row that isn't empty. A table that isn't UTF-8 is a mistake.
+  The evening's file is read first, so its mistakes are reported first.
