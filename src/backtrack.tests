@@ -4,10 +4,11 @@ import ./input
 import ./plain
 import ./plain_backtrack
 import ./samples
+import ./schedule
 
 // The search isn't sure to find the best timetable, so the seeds are fixed.
 test "on small evenings, it nearly always books as many as trying every timetable does" {
-  var improved = 0, missed = List<Int>()
+  var improved = 0, stuck = List<Int>(), missed = List<Int>()
   for seed in 0..400 {
     evening = samples.evening(u32(seed), 4, 3, 8)
     var board = Board.new(evening)
@@ -17,13 +18,18 @@ test "on small evenings, it nearly always books as many as trying every timetabl
     counts = plain.all_timetables(evening).map(each => each.count(entry => entry is not none))
     best = counts.max() else panic("booking nothing is a timetable")
     expect board.booked_count() <= best
-    missed.grow_by(best - board.booked_count(), seed)
+    stuck.grow_by(best - board.booked_count(), seed)
+    in_the_end = schedule.timetable_for(evening, 2000).count(entry => entry is not none)
+    if in_the_end < best { missed.grow_by(best - in_the_end, seed) }
     if board.booked_count() > at_first { improved += 1 }
   }
 
-  // A seed is listed once for each meeting that's missed. In these the search gets stuck: it would
-  // have to give up two meetings for one, or each trade is undone by the next.
-  expect missed == [43, 67, 98, 111, 169, 169, 170, 285, 332, 351, 359]
+  // A seed is listed once for each meeting that's missed. Backtracking alone gets stuck where it
+  // would have to give up two meetings for one, or each trade is undone by the next. Regrouping
+  // wins some of those back, so that the finished timetable for 169 has five meetings of a possible
+  // six.
+  expect stuck == [43, 67, 98, 111, 169, 169, 170, 285, 332, 351, 359]
+  expect missed == [98, 169, 351, 359]
   expect improved >= 20
 }
 

@@ -4,6 +4,7 @@ import ./board { Board }
 import ./evening { Evening, Grid, Slot }
 import ./first_pass
 import ./masks
+import ./regroup
 import ./rules
 import ./shorten
 import ./spacing
@@ -44,6 +45,8 @@ fn search(evening: Evening, work: Work) -> List<Slot?> {
   backtrack.book_more(edit board, work)
   shorten.shorten_waits(edit board, work)
   fill_legal_slots(edit board)
+  regroup.book_more(edit board, work)
+  fill_legal_slots(edit board)
   proof rules_are_kept(evening, board)
   board.timetable
 }
@@ -51,7 +54,7 @@ fn search(evening: Evening, work: Work) -> List<Slot?> {
 // A new meeting changes which walks a family makes, and that can open a slot for a request that has
 // already been tried. So this goes on until a whole round books nothing.
 fn fill_legal_slots(edit board: Board) {
-  proved require board.is_spaced()
+  proved require is_walkable(board)
   claim is_walkable(board) and is_full_below(board, board.meetings.size)
   claim every request, entry in old board.timetable {
     entry is none or board.timetable[request] == entry
@@ -65,16 +68,24 @@ fn fill_legal_slots(edit board: Board) {
     for request in 0..board.meetings.size {
       invariant is_walkable(board) and (has_booked or is_full_below(board, request))
 
-      if board.timetable[request] is not none { continue }
-      legal = board.legal_slots(request)
-      if legal == 0 { continue }
-      spec before = board
-      slot = board.handiest(request, legal)
-      board.book(request, slot)
-      proof legal_booking_keeps_walkable(before, board, request, slot)
-      has_booked = true
+      if book_if_legal(edit board, request) { has_booked = true }
     }
 
     if not has_booked { return }
   }
+}
+
+// Returns false if the request was already booked, or has no legal slot.
+pub fn book_if_legal(edit board: Board, request: Size) -> Bool {
+  proved require is_walkable(board), request < board.meetings.size
+  claim is_walkable(board)
+
+  if board.timetable[request] is not none { return false }
+  legal = board.legal_slots(request)
+  if legal == 0 { return false }
+  spec before = board
+  slot = board.handiest(request, legal)
+  board.book(request, slot)
+  proof legal_booking_keeps_walkable(before, board, request, slot)
+  true
 }

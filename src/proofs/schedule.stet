@@ -23,7 +23,7 @@ spec fn is_rushed(board: Board, a: Int, first: Int, b: Int, second: Int) -> Bool
 }
 
 // This is less than being spaced, as it only leaves time for the walks that are made.
-spec fn is_walkable(board: Board) -> Bool {
+pub spec fn is_walkable(board: Board) -> Bool {
   every a in 0..board.meetings.size {
     if board.timetable[a] is some(first) {
       board.is_available(a, first) and every b in 0..board.meetings.size {
