@@ -1,4 +1,4 @@
-// parent-evening [--work STEPS] [FILE]
+// parent-evening [--work STEPS] [--csv] [FILE]
 //
 // Reads the office's file, or standard input if there's none, and prints the timetables.
 must only panic explicitly
@@ -11,12 +11,14 @@ import ./evening { Evening }
 import ./input { Mistake }
 import ./report
 import ./schedule
+import ./sent
 
 // Schedules parent-teacher meetings, and prints everyone's timetable.
 data Options {
   file: cli.FileOrDash?,  // the evening's times, people, walks and requests, as CSV
   // the limit on each search, by default 10,000 a request up to 20 million
   work: schedule.Work?,
+  csv: Bool,  // print a table of the requests and their times, in place of the report
 }
 
 Options is cli.Cli { file as "FILE", work as "--work STEPS" }
@@ -40,18 +42,29 @@ fn read_evening(options: Options) -> Evening {
 }
 
 fn run(options: Options) {
-  // The report is of all that was read, and a run only succeeds if the report was written, once.
+  // The report or the table is of all that was read, and a run only succeeds if the one that was
+  // asked for was written, once.
   claim before input.parse(text) {
     any io.Reader.read_all returned bytes { bytes == text.bytes }
   }
 
   claim before report.write(evening, _, _) { input.parse returned evening }
-  claim if succeeds { report.write returned _ }
-  claim report.write.calls.size <= 1
+  claim before sent.write(evening, _, _) { input.parse returned evening }
+  claim if succeeds {
+    if options.csv { sent.write returned _ } else { report.write returned _ }
+  }
+
+  claim report.write.calls.size + sent.write.calls.size <= 1
 
   evening = read_evening(options)
   timetable = schedule.timetable_for(evening, options.work else schedule.usual_work(evening))
-  io.with_stdout(add => report.write(evening, timetable, piece => add(piece))) catch e {
+  io.with_stdout(add => {
+    if options.csv {
+      sent.write(evening, timetable, piece => add(piece))
+    } else {
+      report.write(evening, timetable, piece => add(piece))
+    }
+  }) catch e {
     fail Failure { exit: :write_failed, message: "the output is incomplete: {e.text()}" }
   }
 }

@@ -103,3 +103,29 @@ test "a reader that goes away ends the tool with 141" with scenarios {
     expect process.wait_for_exit(1m) == 141
   })
 }
+
+test "--csv prints a table in place of the report" with scenarios {
+  school_file = """
+    evening, 17:00-17:30
+    slot, 10
+    meeting, 8
+    walk, Main, Gym, 7
+    teacher, Ms Okafor, Main
+    teacher, Coach Díaz, Gym, 17:00-17:10
+    family, Adams, 17:10-17:20
+    family, "Chen, Mei"
+    request, "chen, mei", MS OKAFOR, Coach Díaz
+    request, Adams, Coach Díaz, Ms Okafor
+    """
+  stdout = """
+    family,teacher,building,time
+    "Chen, Mei",Ms Okafor,Main,17:20-17:28
+    "Chen, Mei",Coach Díaz,Gym,17:00-17:08
+    Adams,Coach Díaz,Gym,unplaced
+    Adams,Ms Okafor,Main,17:10-17:18
+
+    """
+  with_tool(() => {
+    expect run_command("--csv", input: school_file) == CommandResult { stdout }
+  })
+}
