@@ -153,7 +153,7 @@ fn read_rows(text: Str) -> List<Row> {
   rows
 }
 
-fn read_cells(line: Int, source: Str) -> List<Text> {
+pub fn read_cells(line: Int, source: Str) -> List<Text> {
   claim if succeeds { result == cells_on(source) }
 
   split_cells(source) catch e { fail Mistake { line, message: "{e.kind.message()}" } }

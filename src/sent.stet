@@ -1,10 +1,23 @@
 // The table of times that the office saves and sends out, with a row for each request.
 import csv
-import ./evening { Evening, Slot }
+import unicode
+import ./evening { Evening, Request, Slot }
+import ./input { Mistake }
 import ./rules
+import ./times { Period }
 
 const header: List<Text> = ["family", "teacher", "building", "time"]
 const unplaced = "unplaced"
+
+// A time that was sent. Its names are as the evening declares them, or as written if they're gone.
+pub data Row {
+  position: Size,  // This counts the rows after the header, even those that say `unplaced`.
+  family: Text,
+  teacher: Text,
+  building: Text,
+  time: Period,
+  people: Request?,  // This is none if the family or the teacher is gone.
+}
 
 // Passes the table to `add` a row at a time.
 pub fn write<E>(evening: Evening, timetable: [Slot?], add: fn(Str) fails E) {
@@ -28,4 +41,74 @@ fn add_row<E>(cells: [Text], add: fn(Str) fails E) {
   var line = ""
   csv.add_exact_row(edit line, cells, ',', line_ending: :lf)
   add(line)
+}
+
+// Returns the rows that have a time, in the table's order.
+pub fn parse(text: Str, evening: Evening) -> List<Row> {
+  families = Declared.of(evening.families.map(family => family.name))
+  teachers = Declared.of(evening.teachers.map(teacher => teacher.name))
+  buildings = Declared.of(evening.buildings)
+  expected = "expected the header \"{header.join(",")}\""
+  var rows = List<Row>(), has_header = false, position: Size = 0
+  for index, source in text.trim_prefix("\u{feff}").lines() {
+    line = index + 1
+    cells = input.read_cells(line, source)
+    if cells.is_empty() { continue }
+    if not has_header {
+      has_header = cells.map(cell => cell.lower_ascii()) == header
+      if not has_header { fail Mistake { line, message: expected } }
+      continue
+    }
+
+    [family, teacher, building, cell] = cells
+      else fail Mistake { line, message: "expected a family, a teacher, a building and a time" }
+
+    if parse_time(line, cell) is some(time) {
+      (family_number, family_name) = families.look_up(family)
+      (teacher_number, teacher_name) = teachers.look_up(teacher)
+      rows.push(Row {
+        position,
+        family: family_name,
+        teacher: teacher_name,
+        building: buildings.look_up(building).1,
+        time,
+        people: people(family_number, teacher_number),
+      })
+    }
+
+    position += 1
+  }
+
+  if not has_header { fail Mistake { line: none, message: expected } }
+  rows
+}
+
+// Returns none for `unplaced`.
+fn parse_time(line: Int, cell: Str) -> Period? {
+  if cell.lower_ascii() == unplaced { return none }
+  period = Period.parse(cell) else fail Mistake {
+    line,
+    message: "\"{cell}\" isn't a time such as 17:10-17:18, or \"{unplaced}\"",
+  }
+
+  period
+}
+
+fn people(family: Size?, teacher: Size?) -> Request? {
+  Request { family: try family, teacher: try teacher }
+}
+
+// The numbers and spellings of the evening's families, teachers or buildings, whatever their case.
+type Declared { by_key: Map<Text, (Size, Text)> }
+
+fn Declared.of(names: [Text]) -> Declared {
+  var by_key = Map<Text, (Size, Text)>()
+  for number, name in names { by_key[unicode.name_key(name)] = (number, name) }
+  Declared { by_key }
+}
+
+// A name that's gone has no number, and keeps its spelling.
+fn Declared.look_up(self, name: Str) -> (Size?, Text) {
+  (number, spelling) = @by_key.get(unicode.name_key(name)) else return (none, name)
+  (number, spelling)
 }

@@ -25,3 +25,73 @@ test "names are written as declared, and quoted only where CSV needs it" {
     `#2 Baker,"Mr ""Oak""",Main Hall,17:00-17:08`,
   ]
 }
+
+const top = "family,teacher,building,time\n"
+
+fn rows_of(written: Str) -> List<Row> { parse(written, input.parse(school)) }
+
+test "a table reads back, whatever its names have in them" (name: Text) {
+  awkward = each(name, "a\rb", "\u{feff}a", "\"", "#", "a,", "unplaced", "Time")
+  quoted = "\"{awkward.replace("\"", "\"\"")}\""
+
+  // The evening's file can't have every name.
+  evening = input.parse("""
+    evening, 17:00-17:10
+    slot, 10
+    teacher, {quoted}, {quoted}
+    family, {quoted}
+    request, {quoted}, {quoted}
+    """) catch _ {
+    return
+  }
+
+  declared = evening.families[0].name
+  expect parse(text(evening, [0]), evening) == [
+    Row {
+      position: 0,
+      family: declared,
+      teacher: declared,
+      building: declared,
+      time: evening.grid.meeting(0),
+      people: Request { family: 0, teacher: 0 },
+    },
+  ]
+}
+
+test "case, quotes, empty cells and line ends don't matter, and nothing is a comment" {
+  tidy = top + "A,B,C,unplaced\n#2 Baker,Elm,Main Hall,17:00-17:08\n"
+  untidy = "\u{feff},,\r\n\"FAMILY\", Teacher,,Building,Time,\r\n\r\nA,B,C, Unplaced\r\n"
+    + "#2 BAKER,, \"Elm\" ,main hall,17:00–17:08,,"
+  expect rows_of(untidy) == rows_of(tidy)
+  expect rows_of(tidy) == [
+    Row {
+      position: 1,
+      family: "#2 Baker",
+      teacher: "Elm",
+      building: "Main Hall",
+      time: Period { start: 17 * 60, end: 17 * 60 + 8 },
+      people: none,
+    },
+  ]
+}
+
+test "a table has to begin with its header" {
+  expect rows_of(top) == []
+  expect rows_of(each("", "\n,,,\n")) fails Mistake { line: none, .. }
+  first = each("A,B,C,17:00-17:08", "# Sent", "teacher,family,building,time", "family,teacher,time")
+  expect rows_of("\n{first}\n{top}") fails Mistake { line: some(2), .. }
+}
+
+test "a row needs four cells and a time, even if its people are gone" {
+  row = each(
+    "A,B,17:00-17:08",
+    "A,,C,unplaced",
+    "A,B,C,17:00-17:08,D",
+    "# Sent",
+    "A,B,C,17:00",
+    "A,B,C,17:08-17:00",
+    "A,B,\"C,17:00-17:08",
+    "A,B,C,17:00-17:08\rA,B,C,17:10-17:18",
+  )
+  expect rows_of("{top}\n{row}\n") fails Mistake { line: some(3), .. }
+}
