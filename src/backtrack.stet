@@ -24,6 +24,7 @@ pub fn book_more(edit board: Board, work: Int) {
   proved require board.is_spaced()
   claim board.is_spaced()
   claim board.booked_count() >= (old board).booked_count()
+  claim keeps_priority(board, old board)
 
   var wanted = List.filled(board.teachers.size, Slots(0)), unplaced = List<Size>()
   for request, meeting in board.meetings {
@@ -62,6 +63,13 @@ pub fn book_more(edit board: Board, work: Int) {
     }
 
     unplaced = still_unplaced
+  }
+}
+
+// True if each request with priority that was booked before still is.
+pub spec fn keeps_priority(board: Board, before: Board) -> Bool {
+  every request, meeting in before.meetings {
+    if meeting.has_priority and before.is_booked(request) { board.is_booked(request) }
   }
 }
 
@@ -180,6 +188,7 @@ fn Search.trade(edit self, edit board: Board, request: Size, has_room: Bool) -> 
   proved require board.is_spaced(), board.is_unplaced(request)
   claim board.is_spaced() and board.booked_count() == (old board).booked_count()
   claim @steps > old @steps
+  claim keeps_priority(board, old board)
   claim board.is_unplaced(result) and (result == request or (old board).is_booked(result))
   claim every other in 0..board.meetings.size {
     if other != request and (old board).is_unplaced(other) { board.is_unplaced(other) }
@@ -252,6 +261,7 @@ spec fn has_trade(board: Board, request: Size, slot: Int, has_room: Bool) -> Boo
 }
 
 inline fn gives_way(board: Board, other: Size, request: Size, has_room: Bool) -> Bool {
+  if board.meetings[other].has_priority { return false }
   lead = board.family_of(other).taken.count_ones() - board.family_of(request).taken.count_ones()
   lead >= 2
     or (has_room and (lead == 1 or board.meetings[other].family == board.meetings[request].family))

@@ -19,7 +19,8 @@ test "on small evenings, it nearly always books as many as trying every timetabl
     best = counts.max() else panic("booking nothing is a timetable")
     expect board.booked_count() <= best
     stuck.grow_by(best - board.booked_count(), seed)
-    in_the_end = schedule.timetable_for(evening, 2000).count(entry => entry is not none)
+    finished = schedule.timetable_for(evening, schedule.no_promises(evening), 2000)
+    in_the_end = finished.count(entry => entry is not none)
     if in_the_end < best { missed.grow_by(best - in_the_end, seed) }
     if board.booked_count() > at_first { improved += 1 }
   }

@@ -2,10 +2,17 @@
 import ./clashes { Clashes }
 import ./evening { Evening, Slot, max_count, max_slots }
 import ./masks { Clash, Slots, earlier_than, earliest, later_than, latest, only }
+import ./rules
 import ./spacing
 
 // What the search needs to know of a request. Both people can come in the `available` slots.
-pub data Meeting { family: u32, teacher: u32, building: u32, available: Slots }
+pub data Meeting {
+  family: u32,
+  teacher: u32,
+  building: u32,
+  available: Slots,
+  has_priority: Bool = false,  // Once it's booked, it's never traded for another.
+}
 
 // One person's evening. `requests` means something only in the slots that are taken.
 pub data Diary { taken: Slots = 0, requests: [u32; max_slots] = [0; max_slots] }
@@ -116,6 +123,15 @@ pub fn Board.new(evening: Evening) -> Board {
   claim spacing.describes(evening, result.meetings, result.clashes)
   claim every entry in result.timetable { entry is none }
 
+  Board.of(evening, List<Slot?>.filled(evening.requests.size, none))
+}
+
+pub fn Board.of(evening: Evening, take timetable: List<Slot?>) -> Board {
+  proved require timetable.size == evening.requests.size
+  proved require rules.nobody_is_booked_twice(evening, timetable)
+  claim spacing.describes(evening, result.meetings, result.clashes)
+  claim result.timetable == old timetable
+
   grid = evening.grid
   teacher_slots = evening.teachers.map(teacher => masks.available(grid, teacher.available))
   family_slots = evening.families.map(family => masks.available(grid, family.available))
@@ -126,13 +142,26 @@ pub fn Board.new(evening: Evening) -> Board {
     available: teacher_slots[request.teacher] & family_slots[request.family],
   })
 
-  Board {
-    meetings,
-    timetable: List<Slot?>.filled(meetings.size, none),
-    teachers: List.filled(evening.teachers.size, Diary {}),
-    families: List.filled(evening.families.size, Diary {}),
-    clashes: Clashes.of(evening),
+  (teachers, families) = diaries(meetings, timetable, evening.teachers.size, evening.families.size)
+  Board { meetings, timetable, teachers, families, clashes: Clashes.of(evening) }
+}
+
+// Starts again from this timetable, with other meetings between the same people.
+pub fn Board.restart(edit self, take meetings: List<Meeting>, take timetable: List<Slot?>) {
+  proved require meetings.size == @meetings.size
+    and spacing.is_spaced(meetings, @clashes, timetable)
+  proved require every request, meeting in meetings {
+    meeting.teacher == @meetings[request].teacher
+      and meeting.family == @meetings[request].family
+      and meeting.building < @clashes.building_count
   }
+
+  claim @meetings == old meetings and @timetable == old timetable
+
+  (teacher_count, family_count) = (@teachers.size, @families.size)
+  (@teachers, @families, @trail) = ([], [], [])
+  (@meetings, @timetable) = (meetings, timetable)
+  (@teachers, @families) = diaries(@meetings, @timetable, teacher_count, family_count)
 }
 
 pub inline fn Board.teacher_of(self, request: Size) -> read Diary {

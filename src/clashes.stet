@@ -1,6 +1,7 @@
 // The clash for each pair of buildings.
-import ./evening { Evening, Slot }
+import ./evening { Evening, Slot, max_count }
 import ./masks { Clash, Distance }
+import ./times { Minutes }
 
 pub type Clashes {
   pub readonly building_count: Size,
@@ -10,6 +11,7 @@ pub type Clashes {
   distances: ProofOnly<List<List<Distance>>>,
   longest: ProofOnly<Distance>,
 }
+  claim 1 <= @building_count <= max_count + 1
   // Each pair has the clash for its two distances, and `widest` has the one for the longest.
   claim @by_pair.size == @building_count * @building_count
   claim every booked in 0..@building_count {
@@ -38,12 +40,20 @@ pub spec fn Clashes.are_too_close(self, there: Int, taken: Int, here: Int, slot:
   taken - @distance(here, there) < slot < taken + @distance(there, here)
 }
 
+// The last building isn't one of the evening's. It's for pinned meetings, and is no walk from any.
+pub fn Clashes.nowhere(self) -> u32 { u32(@building_count - 1) }
+
+fn walk_between(evening: Evening, origin: Size, destination: Size) -> Minutes {
+  is_real = origin < evening.buildings.size and destination < evening.buildings.size
+  if is_real { evening.walks[origin][destination] } else { 0 }
+}
+
 // True if the distances are those of the evening's walks.
 pub spec fn Clashes.are_for(self, evening: Evening) -> Bool {
-  @building_count == evening.buildings.size and every origin in 0..@building_count {
+  @building_count == evening.buildings.size + 1 and every origin in 0..@building_count {
     every destination in 0..@building_count {
       @distance(origin, destination)
-        == masks.distance(evening.grid, evening.walks[origin][destination])
+        == masks.distance(evening.grid, walk_between(evening, origin, destination))
     }
   }
 }
@@ -51,17 +61,18 @@ pub spec fn Clashes.are_for(self, evening: Evening) -> Bool {
 pub fn Clashes.of(evening: Evening) -> Clashes {
   claim result.are_for(evening)
 
-  spec count = evening.buildings.size
-  spec distances =
-    evening.walks.map(onward => onward.map(walk => masks.distance(evening.grid, walk)))
+  count = evening.buildings.size + 1
+  spec distances = range_list(0, count).map(
+    a => range_list(0, count).map(b => masks.distance(evening.grid, walk_between(evening, a, b)))
+  )
   var by_pair = List<Clash>(), longest_walk = 0
-  for booked, onward in evening.walks {
+  for booked in 0..count {
     invariant by_pair.size == booked * count and 0 <= longest_walk <= 1440
     invariant every a in 0..booked {
       every b in 0..count { is_listed(evening, by_pair, longest_walk, a, b) }
     }
 
-    for other, outward in onward {
+    for other in 0..count {
       invariant by_pair.size == booked * count + other and 0 <= longest_walk <= 1440
       invariant every a in 0..booked {
         every b in 0..count { is_listed(evening, by_pair, longest_walk, a, b) }
@@ -69,14 +80,15 @@ pub fn Clashes.of(evening: Evening) -> Clashes {
 
       invariant every b in 0..other { is_listed(evening, by_pair, longest_walk, booked, b) }
 
-      by_pair.push(Clash.of(evening.grid, evening.walks[other][booked], outward))
+      outward = walk_between(evening, booked, other)
+      by_pair.push(Clash.of(evening.grid, walk_between(evening, other, booked), outward))
       longest_walk = max(longest_walk, outward)
     }
   }
 
   widest = Clash.of(evening.grid, longest_walk, longest_walk)
   Clashes {
-    building_count: evening.buildings.size,
+    building_count: count,
     by_pair,
     widest,
     distances: proof_only(distances),
@@ -86,11 +98,11 @@ pub fn Clashes.of(evening: Evening) -> Clashes {
 
 // True if the clash between buildings a and b is in the list, and their walk has been counted.
 spec fn is_listed(evening: Evening, by_pair: [Clash], longest_walk: Int, a: Int, b: Int) -> Bool {
-  0 <= a < evening.buildings.size
-    and 0 <= b < evening.buildings.size
-    and by_pair.get(pair(evening.buildings.size, a, b))
-      == Clash.of(evening.grid, evening.walks[b][a], evening.walks[a][b])
-    and evening.walks[a][b] <= longest_walk
+  0 <= a <= evening.buildings.size
+    and 0 <= b <= evening.buildings.size
+    and by_pair.get(pair(evening.buildings.size + 1, a, b))
+      == Clash.of(evening.grid, walk_between(evening, b, a), walk_between(evening, a, b))
+    and walk_between(evening, a, b) <= longest_walk
 }
 
 pub proof fn Clashes.widest_is_enough(self, there: Int, taken: Slot, here: Int, slot: Slot) {

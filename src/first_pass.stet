@@ -1,9 +1,10 @@
-// Books an empty board without taking any choice back. Each request keeps its possible slots in a
+// Books a board without taking any choice back. Each request keeps its possible slots in a
 // word, which shrinks as the others are booked, and the one with the fewest left goes next.
 import ./board { Board }
 import ./evening { Slot, max_count, max_slots }
 import ./groups { Groups }
 import ./masks { Slots }
+import ./rules
 
 // Each request that's waiting is in the ring for its number of possible slots, with the latest to
 // join at the front. The rings' heads come after the requests in `links`.
@@ -39,14 +40,18 @@ spec fn Agenda.is_in_ring(self, node: Int, ring: Int, loose: Int) -> Bool {
 spec fn Agenda.is_whole(self) -> Bool { @is_linked(-1) }
 
 pub fn book_all(edit board: Board) {
-  proved require every entry in board.timetable { entry is none }
+  proved require board.is_spaced()
   claim terminates
   claim board.is_spaced()
+  claim rules.is_part_of((old board).timetable, board.timetable)
 
   count = board.meetings.size
   of_teacher = Groups.of(count, board.teachers.size, request => board.meetings[request].teacher)
   of_family = Groups.of(count, board.families.size, request => board.meetings[request].family)
-  var agenda = Agenda.new(board.meetings.map(meeting => meeting.available))
+  var agenda = Agenda.new(List.filled_by(count, request => {
+    if board.timetable[request] is none { board.choices(request).open } else { 0 }
+  }))
+
   while agenda.take_tightest() is some((request, possible)) {
     decreases count - board.booked_count()
     invariant agenda.is_whole() and board.is_spaced() and agenda.possible.size == count

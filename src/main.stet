@@ -57,7 +57,8 @@ fn run(options: Options) {
   claim report.write.calls.size + sent.write.calls.size <= 1
 
   evening = read_evening(options)
-  timetable = schedule.timetable_for(evening, options.work else schedule.usual_work(evening))
+  work = options.work else schedule.usual_work(evening)
+  timetable = schedule.timetable_for(evening, schedule.no_promises(evening), work)
   io.with_stdout(add => {
     if options.csv {
       sent.write(evening, timetable, piece => add(piece))

@@ -470,6 +470,8 @@ pub inline fn Packed.slot_of(self, id: Id) -> Slot {
 
 pub inline fn Packed.teacher_of(self, id: Id) -> u32 { @bookings[id].teacher }
 
+pub fn Packed.is_pinned(self, id: Id) -> Bool { @bookings[id].building == @clashes.nowhere() }
+
 // Returns the booking's word without it.
 inline fn Packed.other_lanes(self, id: Id) -> Word {
   lanes.vacated(@words[word_of(id)], lane_of(id))

@@ -38,6 +38,26 @@ pub fn can_come(evening: Evening, request: Int, slot: Int) -> Bool {
     and family.available.any(period => period.start <= start and end <= period.end)
 }
 
+// True if the request can have a slot that's no earlier than any booking's.
+pub fn can_follow(evening: Evening, timetable: [Slot?], request: Int, slot: Int) -> Bool {
+  own = evening.requests[request]
+  var last_slot = -1, last_teacher = 0
+  for at, other in evening.requests {
+    taken = timetable[at] else continue
+    if taken == slot and (other.teacher == own.teacher or other.family == own.family) {
+      return false
+    }
+
+    if other.family == own.family and taken > last_slot {
+      (last_slot, last_teacher) = (taken, other.teacher)
+    }
+  }
+
+  spare = (slot - last_slot) * evening.grid.slot_minutes - evening.grid.meeting_minutes
+  can_come(evening, request, slot)
+    and (last_slot < 0 or spare >= walk(evening, last_teacher, own.teacher))
+}
+
 // Lists every timetable without a clash, including those that leave requests out.
 pub fn all_timetables(evening: Evening) -> List<List<Slot?>> {
   var found: List<List<Slot?>> = [List<Slot?>.filled(evening.requests.size, none)]

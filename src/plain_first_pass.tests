@@ -15,7 +15,12 @@ pub fn book_all(edit board: Board) {
     of_family[meeting.family].push(request)
   }
 
-  var agenda = Agenda.new(board.meetings.map(meeting => meeting.available))
+  var open = List<Slots>()
+  for request, entry in board.timetable {
+    open.push(if entry is none { board.choices(request).open } else { 0 })
+  }
+
+  var agenda = Agenda.new(open)
   while agenda.take_tightest() is some((request, possible)) {
     slot = board.handiest(request, possible)
     board.book(request, slot)

@@ -34,9 +34,11 @@ fn total_cost(board: Board) -> Int {
 pub fn shorten_waits(edit board: Board, work: Int) {
   var booked = List<Size>()
   for request, entry in board.timetable {
-    if entry is not none { booked.push(request) }
+    is_pinned = board.meetings[request].building == board.clashes.nowhere()
+    if entry is not none and not is_pinned { booked.push(request) }
   }
 
+  if booked.is_empty() { return }
   board.commit()
   start = board
   var search = Search { cost: total_cost(board) }, turn = 0

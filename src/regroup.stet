@@ -5,9 +5,9 @@ import ./groups { Groups }
 import ./schedule { is_walkable }
 
 // Stops after about `work` steps. It comes after the other searches, so that it only changes a
-// timetable by booking more.
-pub fn book_more(edit board: Board, work: Int) {
-  proved require is_walkable(board)
+// timetable by booking more. It leaves alone the families that are `promised` something.
+pub fn book_more(edit board: Board, promised: [Bool], work: Int) {
+  proved require is_walkable(board), promised.size == board.families.size
   claim is_walkable(board)
   claim board.timetable == (old board).timetable
     or board.booked_count() > (old board).booked_count()
@@ -20,6 +20,7 @@ pub fn book_more(edit board: Board, work: Int) {
     meeting = board.meetings[request]
     has_room = meeting.available & ~board.teacher_of(request).taken != 0
     if board.timetable[request] is not none or not has_room { continue }
+    if promised[meeting.family] { continue }
     own = of_family.members(meeting.family)
     steps_left -= own.size
     start_again(edit board, request, own)

@@ -15,9 +15,10 @@ test "a family gives up two meetings in one building for three in another" {
     """))
   board.book(0, 0)
   board.book(1, 1)
-  book_more(edit board, 0)
+  book_more(edit board, [false], 0)
+  book_more(edit board, [true], 100)
   expect board.timetable == [0, 1, none, none, none]
-  book_more(edit board, 100)
+  book_more(edit board, [false], 100)
   expect board.timetable == [none, none, 0, 1, 2]
 }
 
@@ -26,7 +27,7 @@ test "a family's meetings only change if it gets more of them" (seed: u32) {
   var board = Board.new(evening)
   first_pass.book_all(edit board)
   before = board
-  book_more(edit board, 1000)
+  book_more(edit board, [false; 4], 1000)
   expect plain.is_consistent(board)
   for request in 0..evening.requests.size {
     expect board.timetable[request] == before.timetable[request]

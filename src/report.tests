@@ -186,7 +186,7 @@ test "the printed text has just the plain version's words" (
   requests: RequestCount,
 ) {
   evening = samples.evening(seed, slots, people, requests)
-  timetable = schedule.timetable_for(evening, 50)
+  timetable = schedule.timetable_for(evening, schedule.no_promises(evening), 50)
   printed = text(evening, timetable)
   lines = printed.lines().filter(line => not line.is_blank())
   expect lines.map(line => line.words().list().join(" ")) == plain_report(evening, timetable)

@@ -14,6 +14,21 @@ pub spec fn is_timetable(evening: Evening, timetable: [Slot?]) -> Bool {
     and nothing_more_fits(evening, timetable)
 }
 
+// True if the bookings keep the rules, though there may be room for more.
+pub spec fn is_sound(evening: Evening, timetable: [Slot?]) -> Bool {
+  timetable.size == evening.requests.size
+    and everyone_can_come(evening, timetable)
+    and nobody_is_booked_twice(evening, timetable)
+    and every_walk_has_time(evening, timetable)
+}
+
+// True if each of the first timetable's bookings is in the second, in the same slot.
+pub spec fn is_part_of(bookings: [Slot?], timetable: [Slot?]) -> Bool {
+  bookings.size == timetable.size and every request in 0..bookings.size {
+    bookings[request] is none or timetable[request] == bookings[request]
+  }
+}
+
 // Nobody is booked outside the evening, or when they can't come.
 pub spec fn everyone_can_come(evening: Evening, timetable: [Slot?]) -> Bool {
   every request in 0..timetable.size {

@@ -1,6 +1,7 @@
 // Evenings for the tests.
 import random
-import ./evening { Evening, Family, Grid, Request, Teacher }
+import ./evening { Evening, Family, Grid, Request, Slot, Teacher }
+import ./plain
 import ./times { Minutes, Period }
 
 // Makes a crowded evening, with uneven walks, times that ignore the slots, and repeated requests.
@@ -36,4 +37,20 @@ fn periods(edit rng: random.Rng, grid: Grid) -> List<Period> {
     start = grid.start - 5 + rng.below(length)
     Period { start, end: start + 1 + rng.below(length) }
   }))
+}
+
+// Books some of the requests in order of time, each with just enough time to walk from the last.
+pub fn bookings(seed: u32, school: Evening) -> List<Slot?> {
+  var rng = random.new(seed), timetable = List<Slot?>.filled(school.requests.size, none)
+  for slot in 0..school.grid.slot_count {
+    for request in 0..timetable.size {
+      if timetable[request] is none
+          and rng.below(4) == 0
+          and plain.can_follow(school, timetable, request, slot) {
+        timetable[request] = slot
+      }
+    }
+  }
+
+  timetable
 }

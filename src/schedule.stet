@@ -1,6 +1,7 @@
 // Makes a timetable in stages, and checks it against the rules before anyone sees it.
 import ./backtrack
 import ./board { Board }
+import ./draft
 import ./evening { Evening, Grid, Slot }
 import ./first_pass
 import ./masks
@@ -19,7 +20,17 @@ pub type Work = Int where it >= 0
 // The cap keeps the searches to seconds, however large the school is.
 pub fn usual_work(evening: Evening) -> Work { 10_000 * min(evening.requests.size, 2_000) }
 
-pub fn timetable_for(evening: Evening, work: Work) -> List<Slot?> {
+// What the times that have gone out ask of a timetable. `kept` has an entry for each request.
+pub data Promises { kept: List<Slot?> }
+
+pub fn no_promises(evening: Evening) -> Promises {
+  Promises { kept: List<Slot?>.filled(evening.requests.size, none) }
+}
+
+pub spec fn Promises.are_for(self, evening: Evening) -> Bool { rules.is_sound(evening, @kept) }
+
+pub fn timetable_for(evening: Evening, promises: Promises, work: Work) -> List<Slot?> {
+  proved require promises.are_for(evening)
   claim terminates
   claim result.size == evening.requests.size
   claim rules.everyone_can_come(evening, result)
@@ -28,7 +39,11 @@ pub fn timetable_for(evening: Evening, work: Work) -> List<Slot?> {
   claim rules.nothing_more_fits(evening, result)
   claim rules.staying_put_costs_no_meeting(evening, result)
 
-  timetable = search(evening, work)
+  // A kept meeting never moves, and a finished timetable that's all kept comes back as it was.
+  claim rules.is_part_of(promises.kept, result)
+  claim if rules.is_timetable(evening, promises.kept) { result == promises.kept }
+
+  timetable = search(evening, promises, work)
   are_kept = rules.are_kept(evening, timetable)
 
   // The check is proved to pass. It stays as a second line of defense, since it costs little.
@@ -37,18 +52,33 @@ pub fn timetable_for(evening: Evening, work: Work) -> List<Slot?> {
   timetable
 }
 
-fn search(evening: Evening, work: Work) -> List<Slot?> {
+fn search(evening: Evening, promises: Promises, work: Work) -> List<Slot?> {
+  proved require promises.are_for(evening)
   claim rules.is_timetable(evening, result)
 
-  var board = Board.new(evening)
-  first_pass.book_all(edit board)
-  backtrack.book_more(edit board, work)
-  shorten.shorten_waits(edit board, work)
+  var board = Board.of(evening, search_draft(evening, promises, work))
   fill_legal_slots(edit board)
-  regroup.book_more(edit board, work)
+  regroup.book_more(edit board, promised_families(evening, promises), work)
   fill_legal_slots(edit board)
   proof rules_are_kept(evening, board)
   board.timetable
+}
+
+fn search_draft(evening: Evening, promises: Promises, work: Work) -> List<Slot?> {
+  var board = draft.around(evening, promises.kept)
+  first_pass.book_all(edit board)
+  backtrack.book_more(edit board, work)
+  shorten.shorten_waits(edit board, work)
+  board.timetable
+}
+
+fn promised_families(evening: Evening, promises: Promises) -> List<Bool> {
+  var promised = List.filled(evening.families.size, false)
+  for at, request in evening.requests {
+    if promises.kept[at] is not none { promised[request.family] = true }
+  }
+
+  promised
 }
 
 // A new meeting changes which walks a family makes, and that can open a slot for a request that has

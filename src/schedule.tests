@@ -6,7 +6,7 @@ type People = Int where 1 <= it <= 8
 
 test "the search keeps every rule" (seed: u32, slots: SlotCount, people: People, requests: u8) {
   evening = samples.evening(seed, slots, people, requests)
-  expect rules.are_kept(evening, search(evening, each(0, 500)))
+  expect rules.are_kept(evening, search(evening, no_promises(evening), each(0, 500)))
 }
 
 test "a meeting on the way can make a long walk unnecessary" {
@@ -22,7 +22,7 @@ test "a meeting on the way can make a long walk unnecessary" {
     family, Adams
     request, Adams, Oak, Ash, Elm
     """)
-  expect timetable_for(evening, 0) == [0, 2, 1]
+  expect timetable_for(evening, no_promises(evening), 0) == [0, 2, 1]
 }
 
 test "twins can see one teacher back to back, though other rooms of the building are a walk away" {
@@ -34,5 +34,24 @@ test "twins can see one teacher back to back, though other rooms of the building
     family, Adams
     request, Adams, Oak, Oak
     """)
-  expect timetable_for(evening, each(0, 1000)).all(entry => entry is not none)
+  expect timetable_for(evening, no_promises(evening), each(0, 1000)).all(entry => entry is not none)
+}
+
+test "the search keeps every rule around kept meetings, and moves none of them" (
+  seed: u32,
+  slots: SlotCount,
+  people: People,
+  requests: u8,
+) {
+  evening = samples.evening(seed, slots, people, requests)
+  kept = samples.bookings(seed, evening)
+  timetable = search(evening, Promises { kept }, each(0, 500))
+  expect rules.are_kept(evening, timetable)
+  for request, entry in kept { expect entry is none or timetable[request] == entry }
+}
+
+test "a finished timetable comes back at once, however much work is allowed" (seed: u32) {
+  evening = samples.evening(seed, 12, 4, 30)
+  kept = timetable_for(evening, no_promises(evening), each(0, 500))
+  expect timetable_for(evening, Promises { kept }, Int.max_value()) == kept
 }

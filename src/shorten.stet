@@ -49,7 +49,7 @@ fn total_cost(board: Board) -> Int {
 
 spec fn packed_cost(all: Packed) -> Int { cost_of(all.meetings, all.slots()) }
 
-// Stops after about `work` steps, or sooner if nobody has a gap.
+// Stops after about `work` steps, or sooner if nobody has a gap or no meeting can move.
 pub fn shorten_waits(edit board: Board, work: Int) {
   proved require board.is_spaced()
   claim board.is_spaced()
@@ -122,15 +122,16 @@ simd fn Search.run(edit self, work: Int) {
   claim @packed.is_sound()
   claim @cost - old @cost == packed_cost(@packed) - packed_cost(old @packed)
 
-  if @packed.in_order.is_empty() { return }
+  movable = @packed.in_order.filter(id => not @packed.is_pinned(id))
+  if movable.is_empty() { return }
   var rng = random.new(2), trail = [Undo {}; longest_chain], steps_left = work, turn = 0
   while steps_left > 0 and @cost > 0 {
-    invariant @packed.is_sound() and 0 <= turn < @packed.in_order.size and steps_left <= work
+    invariant @packed.is_sound() and 0 <= turn < movable.size and steps_left <= work
     invariant @cost - old @cost == packed_cost(@packed) - packed_cost(old @packed)
 
-    first = @packed.in_order[turn]
-    turn = if turn + 1 < @packed.in_order.size { turn + 1 } else { 0 }
-    @packed.teachers.prefetch(@packed.teacher_of(@packed.in_order[turn]))
+    first = movable[turn]
+    turn = if turn + 1 < movable.size { turn + 1 } else { 0 }
+    @packed.teachers.prefetch(@packed.teacher_of(movable[turn]))
     tolerance = steps_left / (work / first_tolerance + 1)
     cost_limit = @cost + rng.below(tolerance + 1)
     steps_left -= @try_moving(first, cost_limit, edit rng, edit trail)

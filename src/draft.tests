@@ -1,0 +1,60 @@
+import ./backtrack
+import ./first_pass
+import ./input
+import ./plain_backtrack
+import ./plain_first_pass
+import ./plain_shorten
+import ./samples
+import ./shorten
+
+test "a request only needs time to walk to the pinned meetings on each side of it" {
+  evening = input.parse("""
+    evening, 17:00-17:50
+    slot, 10
+    walk, Main, Hall, 0
+    walk, Hall, Gym, 0
+    walk, Main, Gym, 30
+    teacher, Ash, Main
+    teacher, Oak, Hall
+    teacher, Elm, Gym
+    family, Adams
+    request, Adams, Ash, Oak, Elm
+    """)
+  expect around(evening, [1, 2, none]).choices(2).open == 0b11000
+}
+
+test "the wait after a pinned meeting is shortened, and no steps are spent on that meeting" {
+  evening = input.parse("""
+    evening, 17:00-18:00
+    slot, 10
+    teacher, Oak, Main
+    teacher, Elm, Main, 17:10-17:20, 17:50-18:00
+    family, Adams
+    request, Adams, Oak, Elm
+    """)
+  var board = around(evening, [0, none])
+  board.book(1, 5)
+  shorten.shorten_waits(edit board, each(1, 1000))
+  expect board.timetable == [0, 1]
+}
+
+type SlotCount = Int where 1 <= it <= 64
+type People = Int where 1 <= it <= 30
+
+test "around pinned meetings, the searches give the plain versions' timetables" (
+  seed: u32,
+  slots: SlotCount,
+  people: People,
+  requests: u8,
+) {
+  evening = samples.evening(seed, slots, people, requests)
+  var board = around(evening, samples.bookings(seed, evening))
+  var expected = copy board
+  first_pass.book_all(edit board)
+  backtrack.book_more(edit board, 300)
+  shorten.shorten_waits(edit board, 300)
+  plain_first_pass.book_all(edit expected)
+  plain_backtrack.book_more(edit expected, 300)
+  plain_shorten.shorten_waits(edit expected, 300)
+  expect board.timetable == expected.timetable
+}
