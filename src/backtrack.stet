@@ -183,7 +183,8 @@ inline fn Search.displace(edit self, edit board: Board, request: Size) {
 
 // Books the request in place of another, and returns whichever is left out. The other is the same
 // family's, or from one that has more meetings, so a shortage is shared out. A trade that's no
-// fairer gives the next attempt a new start, which is no use if the teacher has no room.
+// fairer gives the next attempt a new start, which is no use if the teacher has no room. Priority
+// comes before all of that.
 fn Search.trade(edit self, edit board: Board, request: Size, has_room: Bool) -> Size {
   proved require board.is_spaced(), board.is_unplaced(request)
   claim board.is_spaced() and board.booked_count() == (old board).booked_count()
@@ -263,6 +264,7 @@ spec fn has_trade(board: Board, request: Size, slot: Int, has_room: Bool) -> Boo
 inline fn gives_way(board: Board, other: Size, request: Size, has_room: Bool) -> Bool {
   if board.meetings[other].has_priority { return false }
   lead = board.family_of(other).taken.count_ones() - board.family_of(request).taken.count_ones()
-  lead >= 2
+  board.meetings[request].has_priority
+    or lead >= 2
     or (has_room and (lead == 1 or board.meetings[other].family == board.meetings[request].family))
 }

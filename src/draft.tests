@@ -7,6 +7,10 @@ import ./plain_shorten
 import ./samples
 import ./shorten
 
+fn around(evening: Evening, pinned: [Slot?]) -> Board {
+  board_for(evening, Start.at(pinned), List.filled(pinned.size, false), :everyone)
+}
+
 test "a request only needs time to walk to the pinned meetings on each side of it" {
   evening = input.parse("""
     evening, 17:00-17:50
@@ -48,7 +52,9 @@ test "around pinned meetings, the searches give the plain versions' timetables" 
   requests: u8,
 ) {
   evening = samples.evening(seed, slots, people, requests)
-  var board = around(evening, samples.bookings(seed, evening))
+  has_lost = List.filled_by(requests, request => request % 3 == 0)
+  start = Start.at(samples.bookings(seed, evening))
+  var board = board_for(evening, start, has_lost, each(Round.all))
   var expected = copy board
   first_pass.book_all(edit board)
   backtrack.book_more(edit board, 300)

@@ -120,7 +120,7 @@ fn Search.trade(edit self, edit board: Board, request: Size, has_room: Bool) -> 
     if board.meetings[other].has_priority { continue }
     lead = board.family_of(other).taken.count_ones() - own_count
     is_neutral = lead == 1 or board.meetings[other].family == board.meetings[request].family
-    if lead >= 2 or (has_room and is_neutral) {
+    if board.meetings[request].has_priority or lead >= 2 or (has_room and is_neutral) {
       _ = board.unbook(other)
       board.book(request, slot)
       return other

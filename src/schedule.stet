@@ -1,7 +1,7 @@
 // Makes a timetable in stages, and checks it against the rules before anyone sees it.
 import ./backtrack
 import ./board { Board }
-import ./draft
+import ./draft { Round, Start }
 import ./evening { Evening, Grid, Slot }
 import ./first_pass
 import ./masks
@@ -20,14 +20,20 @@ pub type Work = Int where it >= 0
 // The cap keeps the searches to seconds, however large the school is.
 pub fn usual_work(evening: Evening) -> Work { 10_000 * min(evening.requests.size, 2_000) }
 
-// What the times that have gone out ask of a timetable. `kept` has an entry for each request.
-pub data Promises { kept: List<Slot?> }
-
-pub fn no_promises(evening: Evening) -> Promises {
-  Promises { kept: List<Slot?>.filled(evening.requests.size, none) }
+// What the times that have gone out ask of a timetable. Each list has an entry for each request.
+pub data Promises {
+  kept: List<Slot?>,
+  has_lost: List<Bool>,  // It was sent a time that couldn't be kept.
 }
 
-pub spec fn Promises.are_for(self, evening: Evening) -> Bool { rules.is_sound(evening, @kept) }
+pub fn no_promises(evening: Evening) -> Promises {
+  count = evening.requests.size
+  Promises { kept: List<Slot?>.filled(count, none), has_lost: List.filled(count, false) }
+}
+
+pub spec fn Promises.are_for(self, evening: Evening) -> Bool {
+  rules.is_sound(evening, @kept) and @has_lost.size == @kept.size
+}
 
 pub fn timetable_for(evening: Evening, promises: Promises, work: Work) -> List<Slot?> {
   proved require promises.are_for(evening)
@@ -56,18 +62,62 @@ fn search(evening: Evening, promises: Promises, work: Work) -> List<Slot?> {
   proved require promises.are_for(evening)
   claim rules.is_timetable(evening, result)
 
-  var board = Board.of(evening, search_draft(evening, promises, work))
-  fill_legal_slots(edit board)
+  if not promises.has_lost.has(true) {
+    return finish(evening, promises, Start.at(promises.kept), work, work)
+  }
+
+  // The two rounds share the backtracking's steps, since either could use them all.
+  finish(evening, promises, choose_first(evening, promises, work / 2), work - work / 2, work)
+}
+
+// Books the requests that lost a sent time, as if there were no others to place.
+fn choose_first(evening: Evening, promises: Promises, work: Work) -> Start {
+  var searched = draft.board_for(evening, Start.at(promises.kept), promises.has_lost, :first_choice)
+  first_pass.book_all(edit searched)
+  backtrack.book_more(edit searched, work)
+  var board = Board.of(evening, searched.timetable)
+  fill_legal_slots(edit board, promises.has_lost, :first_choice)
+
+  // A meeting that only the last pass could book relies on its family's others staying put.
+  var stays_put = List.filled(evening.families.size, false)
+  for at, request in evening.requests {
+    if board.timetable[at] != searched.timetable[at] { stays_put[request.family] = true }
+  }
+
+  pinned = List.filled_by(evening.requests.size, at => {
+    if stays_put[evening.requests[at].family] { board.timetable[at] } else { promises.kept[at] }
+  })
+
+  Start { pinned, booked: board.timetable }
+}
+
+// `to_book` is the backtracking's share of the work.
+fn finish(
+  evening: Evening,
+  promises: Promises,
+  start: Start,
+  to_book: Work,
+  work: Work,
+) -> List<Slot?> {
+  var board = Board.of(evening, search_draft(evening, promises, start, to_book, work))
+  last_pass(edit board, promises.has_lost)
   regroup.book_more(edit board, promised_families(evening, promises), work)
-  fill_legal_slots(edit board)
-  proof rules_are_kept(evening, board)
+  last_pass(edit board, promises.has_lost)
+  proof rules_are_kept(evening, board, promises.has_lost)
   board.timetable
 }
 
-fn search_draft(evening: Evening, promises: Promises, work: Work) -> List<Slot?> {
-  var board = draft.around(evening, promises.kept)
+// The draft's board is let go on return, before another needs its memory.
+fn search_draft(
+  evening: Evening,
+  promises: Promises,
+  start: Start,
+  to_book: Work,
+  work: Work,
+) -> List<Slot?> {
+  var board = draft.board_for(evening, start, promises.has_lost, :everyone)
   first_pass.book_all(edit board)
-  backtrack.book_more(edit board, work)
+  backtrack.book_more(edit board, to_book)
   shorten.shorten_waits(edit board, work)
   board.timetable
 }
@@ -75,17 +125,22 @@ fn search_draft(evening: Evening, promises: Promises, work: Work) -> List<Slot?>
 fn promised_families(evening: Evening, promises: Promises) -> List<Bool> {
   var promised = List.filled(evening.families.size, false)
   for at, request in evening.requests {
-    if promises.kept[at] is not none { promised[request.family] = true }
+    if promises.kept[at] is not none or promises.has_lost[at] { promised[request.family] = true }
   }
 
   promised
 }
 
+fn last_pass(edit board: Board, has_lost: [Bool]) {
+  fill_legal_slots(edit board, has_lost, :first_choice)
+  fill_legal_slots(edit board, has_lost, :everyone)
+}
+
 // A new meeting changes which walks a family makes, and that can open a slot for a request that has
-// already been tried. So this goes on until a whole round books nothing.
-fn fill_legal_slots(edit board: Board) {
-  proved require is_walkable(board)
-  claim is_walkable(board) and is_full_below(board, board.meetings.size)
+// already been tried. So this goes on until a whole sweep books nothing.
+fn fill_legal_slots(edit board: Board, has_lost: [Bool], round: Round) {
+  proved require is_walkable(board), has_lost.size == board.meetings.size
+  claim is_walkable(board) and is_full_below(board, has_lost, round, board.meetings.size)
   claim every request, entry in old board.timetable {
     entry is none or board.timetable[request] == entry
   }
@@ -96,8 +151,10 @@ fn fill_legal_slots(edit board: Board) {
 
     var has_booked = false
     for request in 0..board.meetings.size {
-      invariant is_walkable(board) and (has_booked or is_full_below(board, request))
+      invariant is_walkable(board)
+        and (has_booked or is_full_below(board, has_lost, round, request))
 
+      if not round.includes(has_lost[request]) { continue }
       if book_if_legal(edit board, request) { has_booked = true }
     }
 

@@ -1,4 +1,5 @@
 import ./input
+import ./plain
 import ./samples
 
 type SlotCount = Int where 1 <= it <= 64
@@ -45,7 +46,8 @@ test "the search keeps every rule around kept meetings, and moves none of them" 
 ) {
   evening = samples.evening(seed, slots, people, requests)
   kept = samples.bookings(seed, evening)
-  timetable = search(evening, Promises { kept }, each(0, 500))
+  has_lost = List.filled_by(requests, request => kept[request] is none and request % 3 == 0)
+  timetable = search(evening, Promises { kept, has_lost }, each(0, 500))
   expect rules.are_kept(evening, timetable)
   for request, entry in kept { expect entry is none or timetable[request] == entry }
 }
@@ -53,5 +55,93 @@ test "the search keeps every rule around kept meetings, and moves none of them" 
 test "a finished timetable comes back at once, however much work is allowed" (seed: u32) {
   evening = samples.evening(seed, 12, 4, 30)
   kept = timetable_for(evening, no_promises(evening), each(0, 500))
-  expect timetable_for(evening, Promises { kept }, Int.max_value()) == kept
+  expect timetable_for(evening, Promises { ..no_promises(evening), kept }, Int.max_value()) == kept
+}
+
+// Nothing is kept, and these requests lost their times.
+fn after_losing(file: Str, lost: [Int], work: Work) -> List<Slot?> {
+  evening = input.parse(file)
+  has_lost = List.filled_by(evening.requests.size, request => lost.has(request))
+  timetable_for(evening, Promises { ..no_promises(evening), has_lost }, work)
+}
+
+test "a request that lost its time doesn't give way to a family with fewer meetings" {
+  file = """
+    evening, 17:00-17:20
+    slot, 10
+    teacher, Oak, Main
+    family, Adams
+    family, Baker, 17:00-17:10
+    request, Baker, Oak
+    request, Adams, Oak, Oak
+    """
+  expect after_losing(file, [1, 2], each(0, 1, 1000))[0] is none
+}
+
+test "a request that lost its time moves over, if that makes room for another" {
+  file = """
+    evening, 17:00-17:20
+    slot, 10
+    teacher, Oak, Main
+    family, Adams
+    family, Baker, 17:00-17:10
+    request, Adams, Oak
+    request, Baker, Oak
+    """
+  expect after_losing(file, [0], 1000) == [1, 0]
+}
+
+test "requests that lost their times backtrack before any other is booked" {
+  file = """
+    evening, 17:00-17:40
+    slot, 10
+    teacher, Oak, Main
+    family, Adams, 17:00-17:10, 17:30-17:40
+    family, Baker, 17:00-17:30
+    family, Evans, 17:30-17:40
+    request, Adams, Oak
+    request, Baker, Oak, Oak, Oak
+    request, Evans, Oak
+    """
+  timetable = after_losing(file, [0, 1, 2, 3], 1000)
+  expect timetable.map(entry => entry is none) == [false, false, false, false, true]
+}
+
+test "first choice includes a slot that needs a meeting on the way" {
+  file = """
+    evening, 17:00-17:30
+    slot, 10
+    teacher, Oak, Main, 17:00-17:10
+    teacher, Ash, Gym, 17:20-17:30
+    teacher, Elm, Annex, 17:10-17:20
+    walk, Main, Annex, 0
+    walk, Annex, Gym, 0
+    walk, Main, Gym, 30
+    family, Adams
+    family, Baker
+    request, Adams, Oak, Ash, Elm
+    request, Baker, Oak, Ash
+    """
+  expect after_losing(file, [0, 1, 2], each(0, 1000)) == [0, 2, 1, none, none]
+}
+
+test "on small evenings, no request that lost its time is kept out by one that had none" {
+  work = each(0, 1000)
+  for seed in 0..400 {
+    evening = samples.evening(u32(seed), 5, 3, 12)
+    kept = samples.bookings(u32(seed), evening)
+    has_lost = List.filled_by(12, request => kept[request] is none and request % 2 == 0)
+    timetable = timetable_for(evening, Promises { kept, has_lost }, work)
+    ahead = List.filled_by(12, at => {
+      if has_lost[at] { timetable[at] } else { kept[at] }
+    })
+
+    for request in 0..12 {
+      if not has_lost[request] or timetable[request] is not none { continue }
+      for slot in 0..5 {
+        expect not plain.can_come(evening, request, slot)
+          or not plain.blockers(evening, ahead, request, slot).is_empty()
+      }
+    }
+  }
 }

@@ -33,9 +33,9 @@ pub spec fn is_walkable(board: Board) -> Bool {
   }
 }
 
-spec fn is_full_below(board: Board, count: Int) -> Bool {
-  count <= board.timetable.size and every request in 0..count {
-    if board.timetable[request] is none {
+spec fn is_full_below(board: Board, has_lost: [Bool], round: Round, count: Int) -> Bool {
+  count <= board.timetable.size == has_lost.size and every request in 0..count {
+    if board.timetable[request] is none and round.includes(has_lost[request]) {
       every slot in 0..64 { not board.is_legal(request, slot) }
     }
   }
@@ -105,9 +105,9 @@ proof fn distance_in_minutes(grid: Grid, walk: Minutes, first: Slot, second: Slo
   }
 }
 
-proof fn rules_are_kept(evening: Evening, board: Board) {
+proof fn rules_are_kept(evening: Evening, board: Board, has_lost: [Bool]) {
   require spacing.describes(evening, board.meetings, board.clashes)
-  require is_walkable(board), is_full_below(board, board.meetings.size)
+  require is_walkable(board), is_full_below(board, has_lost, :everyone, board.meetings.size)
   claim rules.everyone_can_come(evening, board.timetable)
   claim rules.nobody_is_booked_twice(evening, board.timetable)
   claim rules.every_walk_has_time(evening, board.timetable) by {
