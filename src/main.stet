@@ -1,4 +1,4 @@
-// parent-evening [--work STEPS] [--csv] [FILE]
+// parent-evening [--work STEPS] [--csv] [--keep SENT] [FILE]
 //
 // Reads the office's file, or standard input if there's none, and prints the timetables.
 must only panic explicitly
@@ -9,6 +9,7 @@ import io
 import system
 import ./evening { Evening }
 import ./input { Mistake }
+import ./keep { Decision }
 import ./report
 import ./schedule
 import ./sent
@@ -18,10 +19,13 @@ data Options {
   file: cli.FileOrDash?,  // the evening's times, people, walks and requests, as CSV
   // the limit on each search, by default 10,000 a request up to 20 million
   work: schedule.Work?,
-  csv: Bool,  // print a table of the requests and their times, in place of the report
+  csv: Bool,        // print a table of the requests and their times, in place of the report
+  keep: cli.File?,  // keep the times in this table where possible, and list what changes
 }
 
-Options is cli.Cli { file as "FILE", work as "--work STEPS" }
+Options is cli.Cli {
+  file as "FILE", work as "--work STEPS", keep as "--keep SENT"
+}
 
 table Exit     | code: u8 {
   mistake      | 1
@@ -41,6 +45,16 @@ fn read_evening(options: Options) -> Evening {
   input.parse(text) catch mistake { fail Failure { exit: :mistake, message: describe(mistake) } }
 }
 
+fn read_sent(file: cli.File, evening: Evening) -> List<sent.Row> {
+  bytes = io.read(file.path()) catch e { fail Failure { exit: :read_failed, message: "{e}" } }
+  text = bytes.utf8()
+    else fail Failure { exit: :mistake, message: "{file.text()}: the file isn't saved as UTF-8" }
+
+  sent.parse(text, evening) catch mistake {
+    fail Failure { exit: :mistake, message: "{file.text()}: {describe(mistake)}" }
+  }
+}
+
 fn run(options: Options) {
   // The report or the table is of all that was read, and a run only succeeds if the one that was
   // asked for was written, once.
@@ -58,7 +72,14 @@ fn run(options: Options) {
 
   evening = read_evening(options)
   work = options.work else schedule.usual_work(evening)
-  timetable = schedule.timetable_for(evening, schedule.no_promises(evening), work)
+  decision: Decision? = if options.keep is some(file) {
+    keep.decide(evening, read_sent(file, evening))
+  } else {
+    none
+  }
+
+  promises = decision?.promises else schedule.no_promises(evening)
+  timetable = schedule.timetable_for(evening, promises, work)
   io.with_stdout(add => {
     if options.csv {
       sent.write(evening, timetable, piece => add(piece))

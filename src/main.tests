@@ -129,3 +129,57 @@ test "--csv prints a table in place of the report" with scenarios {
     expect run_command("--csv", input: school_file) == CommandResult { stdout }
   })
 }
+
+fn expect_kept(school_file: Str, sent_file: Str, options: Str, expected: CommandResult) {
+  with_tool(() => {
+    write_file("sent.csv", sent_file)
+    expect run_command("--keep sent.csv {options}", input: school_file) == expected
+  })
+}
+
+test "of two sent rows that clash, the first in the table is kept" with scenarios {
+  school_file = """
+    evening, 17:00-17:30
+    slot, 10
+    teacher, Oak, Main, 17:00-17:20
+    teacher, Elm, Main, 17:20-17:30
+    family, Adams
+    family, Baker
+    request, Adams, Oak
+    request, Baker, Oak, Elm
+    """
+  sent_file = """
+    family,teacher,building,time
+    Baker,Oak,Main,17:00-17:10
+    Adams,Oak,Main,17:00-17:10
+    Baker,Elm,Main,17:15-17:25
+    """
+  stdout = """
+    family,teacher,building,time
+    Adams,Oak,Main,17:10-17:20
+    Baker,Oak,Main,17:00-17:10
+    Baker,Elm,Main,17:20-17:30
+
+    """
+  expect_kept(school_file, sent_file, "--csv --work 0", CommandResult { stdout })
+}
+
+test "a mistake in the sent table exits with 1, and one that can't be read with 2" with scenarios {
+  with_tool(() => {
+    top = "family,teacher,building,time\nAdams,Ms Oak,Main,17:10-17:20\n"
+    write_file("bad", top + "Baker,Oak,Main,ten past five\n")
+    expect run_command("--keep bad in") == refusal(
+      1,
+      "bad: line 3: \"ten past five\" isn't a time such as 17:10-17:18, or \"unplaced\"",
+    )
+    write_file("short", top + "Baker,Oak,17:00-17:10\n")
+    expect run_command("--keep short --csv in")
+      == refusal(1, "short: line 3: expected a family, a teacher, a building and a time")
+    write_file("empty", "")
+    expect run_command("--keep empty in")
+      == refusal(1, "empty: expected the header \"family,teacher,building,time\"")
+    write_file("latin1", [u8(0xd6), 'z'])
+    expect run_command("--keep latin1 in") == refusal(1, "latin1: the file isn't saved as UTF-8")
+    expect run_command("--keep x in") == refusal(2, "\"x\": no such file or folder")
+  })
+}

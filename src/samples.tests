@@ -54,3 +54,24 @@ pub fn bookings(seed: u32, school: Evening) -> List<Slot?> {
 
   timetable
 }
+
+// Makes a table that's been badly edited. It has clashes, people who are gone or never asked, the
+// wrong buildings, and times that aren't slots.
+pub fn sent_table(seed: u32, school: Evening) -> Text {
+  var rng = random.new(seed), out = "family,teacher,building,time\n"
+  grid = school.grid
+  for _ in 0..rng.below(2 * school.requests.size + 1) {
+    request = school.requests[rng.below(school.requests.size)]
+    family = if rng.below(10) == 0 { rng.below(school.families.size + 1) } else { request.family }
+    teacher = if rng.below(10) == 0 { rng.below(school.teachers.size + 1) } else { request.teacher }
+    own_building = school.buildings[school.teachers[request.teacher].building]
+    building = if rng.below(10) == 0 { ["a", "B", "Gone"][rng.below(3)] } else { own_building[..] }
+    start =
+      grid.start + rng.between(-1, grid.slot_count) * grid.slot_minutes + Int(rng.below(10) == 0)
+    period = Period { start, end: start + grid.meeting_minutes + Int(rng.below(10) == 0) }
+    time: Text = if rng.below(10) == 0 { "unplaced" } else { period.text() }
+    out.add("f{family},T{teacher},{building},{time}\n")
+  }
+
+  out
+}

@@ -1,0 +1,74 @@
+import ./input
+import ./plain_keep
+import ./rules
+import ./samples
+
+type SlotCount = Int where 1 <= it <= 64
+type People = Int where 1 <= it <= 6
+type RequestCount = Int where 0 <= it <= 60
+
+test "whatever was sent, the plain version's rows keep their starts, and the rules hold" (
+  seed: u32,
+  slots: SlotCount,
+  people: People,
+  requests: RequestCount,
+) {
+  evening = samples.evening(seed, slots, people, requests)
+  rows = sent.parse(samples.sent_table(seed, evening), evening)
+  decision = decide(evening, rows)
+  is_kept = plain_keep.kept_rows(evening, rows)
+  expect decision.keepers.map(keeper => keeper is not none) == is_kept
+  expect decision.promises.kept.count(entry => entry is not none) == is_kept.count(each => each)
+
+  timetable = schedule.timetable_for(evening, decision.promises, 100)
+  expect rules.are_kept(evening, timetable)
+  for at, row in rows {
+    request = decision.keepers[at] else continue
+    expect plain_keep.is_for(evening, row, request)
+    expect timetable[request] is some(slot) and evening.grid.meeting(slot).start == row.time.start
+  }
+
+  // As many of a repeated request have first choice as were sent a time that isn't kept.
+  all = List.filled_by(requests, request => request)
+  for request in all {
+    twins = all.filter(other => evening.requests[other] == evening.requests[request])
+    sent_count = rows.count(row => plain_keep.is_for(evening, row, request))
+    promised = twins.count(other => {
+      decision.promises.has_lost[other] != (decision.promises.kept[other] is not none)
+    })
+
+    expect promised == min(sent_count, twins.size)
+  }
+}
+
+test "an evening's own table is all kept, each time by its own request" (
+  seed: u32,
+  slots: SlotCount,
+  people: People,
+  requests: RequestCount,
+) {
+  evening = samples.evening(seed, slots, people, requests)
+  timetable = schedule.timetable_for(evening, schedule.no_promises(evening), each(0, 300))
+  var written = ""
+  sent.write(evening, timetable, piece => written.add(piece))
+  expect decide(evening, sent.parse(written, evening)).promises
+    == Promises { ..schedule.no_promises(evening), kept: timetable }
+}
+
+test "a start has to be a slot's, but the end and the building don't matter" {
+  evening = input.parse("""
+    evening, 17:00-17:25
+    slot, 10
+    teacher, Oak, Main
+    family, Adams
+    request, Adams, Oak
+    """)
+  time = each("16:50-17:00", "16:55-17:05", "17:05-17:15", "17:10-17:11", "17:20-17:25")
+  rows = sent.parse("family,teacher,building,time\nAdams,Oak,Gym,{time}", evening)
+  expect decide(evening, rows).promises
+    == if time == "17:10-17:11" {
+      Promises { kept: [1], has_lost: [false] }
+    } else {
+      Promises { kept: [none], has_lost: [true] }
+    }
+}
