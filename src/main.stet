@@ -7,6 +7,7 @@ must be proved
 import cli
 import io
 import system
+import ./changes
 import ./evening { Evening }
 import ./input { Mistake }
 import ./keep { Decision }
@@ -62,7 +63,7 @@ fn run(options: Options) {
     any io.Reader.read_all returned bytes { bytes == text.bytes }
   }
 
-  claim before report.write(evening, _, _) { input.parse returned evening }
+  claim before report.write(evening, _, _, _) { input.parse returned evening }
   claim before sent.write(evening, _, _) { input.parse returned evening }
   claim if succeeds {
     if options.csv { sent.write returned _ } else { report.write returned _ }
@@ -84,7 +85,8 @@ fn run(options: Options) {
     if options.csv {
       sent.write(evening, timetable, piece => add(piece))
     } else {
-      report.write(evening, timetable, piece => add(piece))
+      changed = decision.map(made => changes.list(evening, made, timetable))
+      report.write(evening, timetable, changed, piece => add(piece))
     }
   }) catch e {
     fail Failure { exit: :write_failed, message: "the output is incomplete: {e.text()}" }

@@ -1,7 +1,9 @@
 // Keeping, as the ticket words it. It goes through the evening a slot at a time, and matches names.
+import ./changes { Change, Place }
 import ./evening { Evening, Slot }
 import ./plain
 import ./sent { Row }
+import ./times { Period }
 
 pub fn is_for(evening: Evening, row: Row, request: Int) -> Bool {
   row.family == evening.families[evening.requests[request].family].name
@@ -29,4 +31,49 @@ pub fn kept_rows(evening: Evening, rows: [Row]) -> List<Bool> {
   }
 
   is_kept
+}
+
+pub fn changes_from(evening: Evening, rows: [Row], timetable: [Slot?]) -> List<Change> {
+  places = List.filled_by(timetable.size, request => place(evening, timetable, request))
+  is_kept = kept_rows(evening, rows)
+  var now = List<Place?>.filled(rows.size, none), unpaired = copy places
+
+  // The kept rows go first, and the others by time. Each takes the earliest meeting that it can.
+  order =
+    List.filled_by(rows.size, at => at).sorted_by(at => (not is_kept[at], rows[at].time.start))
+  for at in order {
+    var best: (Int, Int)? = none
+    for request, entry in unpaired {
+      start = entry?.time.start else continue
+      if is_for(evening, rows[at], request)
+          and (start == rows[at].time.start or not is_kept[at])
+          and (best is not some((earliest, _)) or start < earliest) {
+        best = (start, request)
+      }
+    }
+
+    if best is some((_, request)) { now[at] = unpaired[request].take() }
+  }
+
+  var found = List<Change>()
+  for at, row in rows {
+    was = Place { time: row.time, building: row.building }
+    found.push(Change { family: row.family, teacher: row.teacher, was, now: now[at] })
+  }
+
+  for at, request in evening.requests {
+    family = evening.families[request.family].name
+    teacher = evening.teachers[request.teacher].name
+    found.push(Change { family, teacher, was: none, now: unpaired[at] })
+  }
+
+  found.filter(change => change.was != change.now)
+}
+
+fn place(evening: Evening, timetable: [Slot?], request: Int) -> Place? {
+  start = evening.grid.start + (try timetable[request]) * evening.grid.slot_minutes
+  Place {
+    time: Period { start, end: start + evening.grid.meeting_minutes },
+    building: evening.buildings[evening.teachers[evening.requests[request].teacher].building],
+  }
 }

@@ -1,5 +1,6 @@
 // Writes out a timetable for the office to read.
 import unicode
+import ./changes { Change, Place }
 import ./evening { Evening, Request, Slot }
 import ./groups { Groups }
 import ./masks { Slots }
@@ -15,13 +16,22 @@ data Gap { walk: Int, wait: Int }
 data Section { heading: Text, rows: List<List<Text>>, requests: ProofOnly<List<Int>> }
 
 // True if this is the right section for its position. Each family has one, then each teacher, and
-// then the unplaced requests do.
-spec fn is_section(evening: Evening, timetable: [Slot?], position: Int, section: Section) -> Bool {
+// then the unplaced requests do if there are any, and the changes if they were asked for.
+spec fn is_section(
+  evening: Evening,
+  timetable: [Slot?],
+  changed: List<Change>?,
+  position: Int,
+  section: Section,
+) -> Bool {
   teacher = position - evening.families.size
+  unplaced_sections = Int(timetable.any(entry => entry is none))
   if 0 <= position < evening.families.size {
     is_for_family(evening, timetable, position, section)
   } else if 0 <= teacher < evening.teachers.size {
     is_for_teacher(evening, timetable, teacher, section)
+  } else if teacher == evening.teachers.size + unplaced_sections {
+    changed is some(listed) and is_for_changes(listed, section)
   } else {
     teacher == evening.teachers.size and is_for_unplaced(evening, timetable, section)
   }
@@ -83,6 +93,18 @@ spec fn is_for_unplaced(evening: Evening, timetable: [Slot?], section: Section) 
     }
 }
 
+// Each change has one row, with its family and its teacher.
+spec fn is_for_changes(changed: [Change], section: Section) -> Bool {
+  opaque
+
+  section.heading == "CHANGES"
+    and section.rows.size == max(changed.size, 1)
+    and every at, change in changed {
+      row = section.rows[at]
+      row.size == 4 and row[0] == change.family and row[1] == change.teacher
+    }
+}
+
 // True if the list has each request that this person owns, once, and no other.
 spec fn lists_once(listed: [Int], owners: [Size?], person: Int) -> Bool {
   (every request in listed { 0 <= request < owners.size and owners[request] == person })
@@ -118,17 +140,25 @@ spec fn is_time(cell: [u8], evening: Evening, timetable: [Slot?], request: Int) 
 }
 
 // Passes the report to `add` a piece at a time, so that it's never all in memory.
-pub fn write<E>(evening: Evening, timetable: [Slot?], add: fn(Str) fails E) {
+pub fn write<E>(
+  evening: Evening,
+  timetable: [Slot?],
+  changed: List<Change>?,
+  add: fn(Str) fails E,
+) {
   proved require rules.is_timetable(evening, timetable)
 
   // Each section is added once, in order. Laying its rows out as text is only tested.
   claim before add_section(section, _) {
-    is_section(evening, timetable, add_section.calls.size, section)
+    is_section(evening, timetable, changed, add_section.calls.size, section)
   }
 
   claim if succeeds {
     add_section.calls.size
-      == evening.families.size + evening.teachers.size + Int(timetable.any(entry => entry is none))
+      == evening.families.size
+        + evening.teachers.size
+        + Int(timetable.any(entry => entry is none))
+        + Int(changed is not none)
   }
 
   by_family = booked_by(evening, timetable, :family)
@@ -151,6 +181,7 @@ pub fn write<E>(evening: Evening, timetable: [Slot?], add: fn(Str) fails E) {
     add_section(unplaced_section(evening, timetable, by_teacher), add)
   }
 
+  if changed is some(listed) { add_section(changes_section(listed), add) }
   add("Booked {booked.with_commas()} of {timetable.size.with_noun("request")}.\n")
   add(waiting_summary(evening, timetable, by_family))
 }
@@ -337,6 +368,21 @@ fn reason(shared: Slots, taken: Slots) -> Str {
   } else {
     "the teacher's free slots clash with the family's meetings or walks"
   }
+}
+
+fn changes_section(changed: [Change]) -> Section {
+  claim is_for_changes(changed, result)
+
+  var rows: List<List<Text>> = changed.map(change => {
+    [change.family, change.teacher, "was {booking(change.was)}", "now {booking(change.now)}"]
+  })
+
+  if rows.is_empty() { rows.push(["none"]) }
+  Section { heading: "CHANGES", rows, requests: proof_only([]) }
+}
+
+fn booking(place: Place?) -> Text {
+  if place is some(booked) { "{booked.time.text()} in {booked.building}" } else { "not booked" }
 }
 
 fn waiting_summary(evening: Evening, timetable: [Slot?], by_family: Groups) -> Text {

@@ -20,7 +20,7 @@ const school = """
 
 fn text(evening: Evening, timetable: [Slot?]) -> Text {
   var out = ""
-  write(evening, timetable, piece => out.add(piece))
+  write(evening, timetable, none, piece => out.add(piece))
   out
 }
 
