@@ -470,7 +470,17 @@ pub inline fn Packed.slot_of(self, id: Id) -> Slot {
 
 pub inline fn Packed.teacher_of(self, id: Id) -> u32 { @bookings[id].teacher }
 
-pub fn Packed.is_pinned(self, id: Id) -> Bool { @bookings[id].building == @clashes.nowhere() }
+// Returns the bookings that aren't pinned, in the file's order.
+pub fn Packed.movable(self) -> List<Id> {
+  claim every id in result { @has(id) }
+
+  var ids = List<Id>()
+  for id in @in_order {
+    if @bookings[id].building != @clashes.nowhere() { ids.push(id) }
+  }
+
+  ids
+}
 
 // Returns the booking's word without it.
 inline fn Packed.other_lanes(self, id: Id) -> Word {

@@ -2,6 +2,7 @@
 // can leave a family in the wrong building for most of what it asked for.
 import ./board { Board }
 import ./groups { Groups }
+import ./masks
 import ./schedule { is_walkable }
 
 // Stops after about `work` steps. It comes after the other searches, so that it only changes a
@@ -11,39 +12,101 @@ pub fn book_more(edit board: Board, promised: [Bool], work: Int) {
   claim is_walkable(board)
   claim board.timetable == (old board).timetable
     or board.booked_count() > (old board).booked_count()
+  claim every request, meeting in board.meetings {
+    if promised[meeting.family] { board.timetable[request] == (old board).timetable[request] }
+  }
+
+  claim if are_all_promised(old board, promised) { board.timetable == (old board).timetable }
 
   count = board.meetings.size
   of_family = Groups.of(count, board.families.size, request => board.meetings[request].family)
   var steps_left = work
   for request in 0..count {
+    invariant is_walkable(board)
+    invariant board.timetable == (old board).timetable
+      or (board.booked_count() > (old board).booked_count()
+        and not are_all_promised(old board, promised))
+    invariant every each, meeting in board.meetings {
+      if promised[meeting.family] { board.timetable[each] == (old board).timetable[each] }
+    }
+
     if steps_left <= 0 { return }
     meeting = board.meetings[request]
     has_room = meeting.available & ~board.teacher_of(request).taken != 0
     if board.timetable[request] is not none or not has_room { continue }
-    if promised[meeting.family] { continue }
+    if promised[meeting.family] or board.family_of(request).taken == 0 { continue }
+    prove board.is_booked(
+      board.family_of(request).requests[masks.earliest(board.family_of(request).taken)]
+    )
     own = of_family.members(meeting.family)
     steps_left -= own.size
     start_again(edit board, request, own)
   }
 }
 
+pub spec fn are_all_promised(board: Board, promised: [Bool]) -> Bool {
+  every request, meeting in board.meetings {
+    if board.is_booked(request) { promised.get(meeting.family) == true }
+  }
+}
+
+// True if the board has only changed for this family, and by this many bookings.
+spec fn has_gained(board: Board, before: Board, family: Int, gain: Int) -> Bool {
+  board.timetable.size == before.timetable.size
+    and board.booked_count() == before.booked_count() + gain
+    and every request, meeting in before.meetings {
+      meeting.family == family or board.timetable[request] == before.timetable[request]
+    }
+}
+
 // Books all of a family's requests again, beginning with this one and those in its building. It
 // takes that back unless the family gains by it.
 fn start_again(edit board: Board, first: Size, own: [u32]) {
+  proved require is_walkable(board), first < board.meetings.size
+  spec family = (old board).meetings[first].family
+  proved require every request in own {
+    request < board.meetings.size and board.meetings[request].family == family
+  }
+
+  proved require every request, meeting in board.meetings {
+    if meeting.family == family { own.has(request) }
+  }
+
+  claim is_walkable(board)
+  claim board.timetable == (old board).timetable
+    or board.booked_count() > (old board).booked_count()
+  claim has_gained(board, old board, family, board.booked_count() - (old board).booked_count())
+
   board.commit()
-  had = board.family_of(first).taken.count_ones()
-  for request in own {
-    if board.timetable[request] is not none { _ = board.unbook(request) }
+  var gain = 0
+  for at, request in own {
+    invariant has_gained(board, old board, family, gain) and board.as_of(0) == (old board).timetable
+    invariant every done in 0..at { board.timetable[own[done]] is none }
+
+    if board.timetable[request] is none { continue }
+    _ = board.unbook(request)
+    gain -= 1
   }
 
+  proof schedule.others_stay_walkable(old board, board, family)
   building = board.meetings[first].building
-  _ = schedule.book_if_legal(edit board, first)
+  gain += Int(schedule.book_if_legal(edit board, first))
   for request in own {
-    if board.meetings[request].building == building {
-      _ = schedule.book_if_legal(edit board, request)
-    }
+    invariant has_gained(board, old board, family, gain) and board.as_of(0) == (old board).timetable
+    invariant is_walkable(board)
+
+    if board.meetings[request].building != building { continue }
+    gain += Int(schedule.book_if_legal(edit board, request))
   }
 
-  for request in own { _ = schedule.book_if_legal(edit board, request) }
-  if board.family_of(first).taken.count_ones() <= had { board.undo_to(0) }
+  for request in own {
+    invariant has_gained(board, old board, family, gain) and board.as_of(0) == (old board).timetable
+    invariant is_walkable(board)
+
+    gain += Int(schedule.book_if_legal(edit board, request))
+  }
+
+  if gain > 0 { return }
+  board.undo_to(0)
+  proof schedule.others_stay_walkable(old board, board, -1)
 }

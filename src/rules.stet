@@ -149,11 +149,11 @@ pub spec fn walk(evening: Evening, a: Int, b: Int) -> Int {
   evening.walks[origin][evening.teachers[evening.requests[b].teacher].building]
 }
 
-spec fn shares_someone(evening: Evening, a: Int, b: Int) -> Bool {
+pub spec fn shares_someone(evening: Evening, a: Int, b: Int) -> Bool {
   same_family(evening, a, b) or same_teacher(evening, a, b)
 }
 
-spec fn same_family(evening: Evening, a: Int, b: Int) -> Bool {
+pub spec fn same_family(evening: Evening, a: Int, b: Int) -> Bool {
   is_request(evening, a)
     and is_request(evening, b)
     and evening.requests[a].family == evening.requests[b].family

@@ -32,7 +32,27 @@ pub fn no_promises(evening: Evening) -> Promises {
 }
 
 pub spec fn Promises.are_for(self, evening: Evening) -> Bool {
-  rules.is_sound(evening, @kept) and @has_lost.size == @kept.size
+  rules.is_sound(evening, @kept)
+    and @has_lost.size == @kept.size
+    and every request, entry in @kept { entry is none or not @has_lost[request] }
+}
+
+// True unless the request lost its time, had a legal slot among the kept meetings, and was left
+// out, though no other of its teacher's or its family's that lost a time was booked.
+spec fn had_first_choice(
+  evening: Evening,
+  promises: Promises,
+  timetable: [Slot?],
+  request: Int,
+) -> Bool {
+  if promises.has_lost.get(request) == true
+      and any slot in 0..64 { rules.is_legal(evening, promises.kept, request, slot) } {
+    any other in 0..timetable.size {
+      rules.shares_someone(evening, request, other)
+        and promises.has_lost.get(other) == true
+        and timetable[other] is not none
+    }
+  }
 }
 
 pub fn timetable_for(evening: Evening, promises: Promises, work: Work) -> List<Slot?> {
@@ -48,6 +68,7 @@ pub fn timetable_for(evening: Evening, promises: Promises, work: Work) -> List<S
   // A kept meeting never moves, and a finished timetable that's all kept comes back as it was.
   claim rules.is_part_of(promises.kept, result)
   claim if rules.is_timetable(evening, promises.kept) { result == promises.kept }
+  claim every request in 0..result.size { had_first_choice(evening, promises, result, request) }
 
   timetable = search(evening, promises, work)
   are_kept = rules.are_kept(evening, timetable)
@@ -60,35 +81,56 @@ pub fn timetable_for(evening: Evening, promises: Promises, work: Work) -> List<S
 
 fn search(evening: Evening, promises: Promises, work: Work) -> List<Slot?> {
   proved require promises.are_for(evening)
-  claim rules.is_timetable(evening, result)
+  claim rules.is_timetable(evening, result) and rules.is_part_of(promises.kept, result)
+  claim if rules.is_timetable(evening, promises.kept) { result == promises.kept }
+  claim every request in 0..result.size { had_first_choice(evening, promises, result, request) }
 
   if not promises.has_lost.has(true) {
     return finish(evening, promises, Start.at(promises.kept), work, work)
   }
 
   // The two rounds share the backtracking's steps, since either could use them all.
-  finish(evening, promises, choose_first(evening, promises, work / 2), work - work / 2, work)
+  start = choose_first(evening, promises, work / 2)
+  timetable = finish(evening, promises, start, work - work / 2, work)
+  proof first_choice_lasts(evening, promises, start.booked, timetable)
+  timetable
 }
 
 // Books the requests that lost a sent time, as if there were no others to place.
 fn choose_first(evening: Evening, promises: Promises, work: Work) -> Start {
-  var searched = draft.board_for(evening, Start.at(promises.kept), promises.has_lost, :first_choice)
-  first_pass.book_all(edit searched)
-  backtrack.book_more(edit searched, work)
-  var board = Board.of(evening, searched.timetable)
-  fill_legal_slots(edit board, promises.has_lost, :first_choice)
-
-  // A meeting that only the last pass could book relies on its family's others staying put.
-  var stays_put = List.filled(evening.families.size, false)
-  for at, request in evening.requests {
-    if board.timetable[at] != searched.timetable[at] { stays_put[request.family] = true }
+  proved require promises.are_for(evening)
+  claim result.is_for(evening) and rules.is_part_of(promises.kept, result.pinned)
+  claim promises.cover(result.booked)
+  claim is_full(evening, result.booked, promises.has_lost, :first_choice)
+  claim if rules.is_timetable(evening, promises.kept) {
+    result.booked == promises.kept and result.pinned == promises.kept
   }
 
+  searched = search_first(evening, promises, work)
+  proof draft.around_is_sound(evening, promises.kept, searched)
+  var board = Board.of(evening, searched)
+  fill_legal_slots(evening, edit board, promises.has_lost, :first_choice)
+
+  // A meeting that only the last pass could book relies on its family's others staying put.
+  stays_put = families_with(evening, at => board.timetable[at] != searched[at])
   pinned = List.filled_by(evening.requests.size, at => {
     if stays_put[evening.requests[at].family] { board.timetable[at] } else { promises.kept[at] }
   })
 
-  Start { pinned, booked: board.timetable }
+  start = Start { pinned, booked: board.timetable }
+  proof draft.pinning_families(evening, promises.kept, searched, stays_put, start)
+  start
+}
+
+fn search_first(evening: Evening, promises: Promises, work: Work) -> List<Slot?> {
+  proved require promises.are_for(evening)
+  claim draft.is_around(evening, promises.kept, result) and promises.cover(result)
+
+  var board = draft.board_for(evening, Start.at(promises.kept), promises.has_lost, :first_choice)
+  first_pass.book_all(edit board)
+  backtrack.book_more(edit board, work)
+  proof draft.spaced_is_around(evening, promises.kept, board)
+  board.timetable
 }
 
 // `to_book` is the backtracking's share of the work.
@@ -99,73 +141,123 @@ fn finish(
   to_book: Work,
   work: Work,
 ) -> List<Slot?> {
-  var board = Board.of(evening, search_draft(evening, promises, start, to_book, work))
-  last_pass(edit board, promises.has_lost)
-  regroup.book_more(edit board, promised_families(evening, promises), work)
-  last_pass(edit board, promises.has_lost)
-  proof rules_are_kept(evening, board, promises.has_lost)
+  proved require promises.are_for(evening), start.is_for(evening), promises.cover(start.booked)
+  proved require rules.is_part_of(promises.kept, start.pinned)
+  claim rules.is_timetable(evening, result) and rules.is_part_of(start.pinned, result)
+  claim stay_booked(start.booked, result)
+  claim if rules.is_timetable(evening, start.pinned) { result == start.pinned }
+
+  searched = search_everyone(evening, promises, start, to_book, work)
+  proof draft.around_is_sound(evening, start.pinned, searched)
+  spec was_full = rules.is_timetable(evening, start.pinned)
+  prove if was_full { searched == start.pinned }
+  var board = Board.of(evening, searched)
+  last_pass(evening, edit board, promises.has_lost)
+  promised = families_with(evening, at => start.booked[at] is not none or promises.has_lost[at])
+  proof walkable_in_minutes(evening, board)
+  prove if was_full {
+    board.timetable == start.pinned and regroup.are_all_promised(board, promised)
+  }
+
+  regroup.book_more(edit board, promised, work)
+  proof walkable_in_minutes(evening, board)
+  last_pass(evening, edit board, promises.has_lost)
   board.timetable
 }
 
 // The draft's board is let go on return, before another needs its memory.
-fn search_draft(
+fn search_everyone(
   evening: Evening,
   promises: Promises,
   start: Start,
   to_book: Work,
   work: Work,
 ) -> List<Slot?> {
+  proved require promises.are_for(evening), start.is_for(evening), promises.cover(start.booked)
+  proved require rules.is_part_of(promises.kept, start.pinned)
+  claim draft.is_around(evening, start.pinned, result) and stay_booked(start.booked, result)
+
   var board = draft.board_for(evening, start, promises.has_lost, :everyone)
   first_pass.book_all(edit board)
   backtrack.book_more(edit board, to_book)
   shorten.shorten_waits(edit board, work)
+  proof draft.spaced_is_around(evening, start.pinned, board)
   board.timetable
 }
 
-fn promised_families(evening: Evening, promises: Promises) -> List<Bool> {
-  var promised = List.filled(evening.families.size, false)
-  for at, request in evening.requests {
-    if promises.kept[at] is not none or promises.has_lost[at] { promised[request.family] = true }
+// Says of each family whether any of its requests passes the test.
+inline fn families_with(evening: Evening, passes: fn(Size) -> Bool) -> List<Bool> {
+  claim result.size == evening.families.size
+  claim every at, request in evening.requests {
+    if passes(at) { result[request.family] }
   }
 
-  promised
+  var found = List.filled(evening.families.size, false)
+  for at, request in evening.requests {
+    if passes(at) { found[request.family] = true }
+  }
+
+  found
 }
 
-fn last_pass(edit board: Board, has_lost: [Bool]) {
-  fill_legal_slots(edit board, has_lost, :first_choice)
-  fill_legal_slots(edit board, has_lost, :everyone)
+fn last_pass(evening: Evening, edit board: Board, has_lost: [Bool]) {
+  proved require is_sound(evening, board), has_lost.size == board.meetings.size
+  claim rules.is_timetable(evening, board.timetable)
+  claim rules.is_part_of((old board).timetable, board.timetable)
+  claim if rules.is_timetable(evening, (old board).timetable) {
+    board.timetable == (old board).timetable
+  }
+
+  fill_legal_slots(evening, edit board, has_lost, :first_choice)
+  fill_legal_slots(evening, edit board, has_lost, :everyone)
 }
 
 // A new meeting changes which walks a family makes, and that can open a slot for a request that has
 // already been tried. So this goes on until a whole sweep books nothing.
-fn fill_legal_slots(edit board: Board, has_lost: [Bool], round: Round) {
-  proved require is_walkable(board), has_lost.size == board.meetings.size
-  claim is_walkable(board) and is_full_below(board, has_lost, round, board.meetings.size)
+fn fill_legal_slots(evening: Evening, edit board: Board, has_lost: [Bool], round: Round) {
+  proved require is_sound(evening, board), has_lost.size == board.meetings.size
+  claim is_sound(evening, board) and is_full(evening, board.timetable, has_lost, round)
   claim every request, entry in old board.timetable {
-    entry is none or board.timetable[request] == entry
+    board.timetable[request] == entry or (entry is none and round.includes(has_lost[request]))
   }
 
+  claim if rules.is_timetable(evening, (old board).timetable) {
+    board.timetable == (old board).timetable
+  }
+
+  proof walkable_in_minutes(evening, board)
+  proof legal_slots_in_minutes(evening, board)
+  spec was_full = rules.is_timetable(evening, board.timetable)
   loop {
     decreases board.meetings.size - board.booked_count()
-    invariant is_walkable(board)
+    invariant is_walkable(board) and if was_full { board == old board }
 
     var has_booked = false
     for request in 0..board.meetings.size {
-      invariant is_walkable(board)
-        and (has_booked or is_full_below(board, has_lost, round, request))
+      invariant is_walkable(board) and if was_full { board == old board }
+      invariant has_booked or is_full_below(board, has_lost, round, request)
 
       if not round.includes(has_lost[request]) { continue }
       if book_if_legal(edit board, request) { has_booked = true }
     }
 
-    if not has_booked { return }
+    if not has_booked { break }
   }
+
+  proof walkable_in_minutes(evening, board)
+  proof full_in_minutes(evening, board, has_lost, round)
 }
 
 // Returns false if the request was already booked, or has no legal slot.
 pub fn book_if_legal(edit board: Board, request: Size) -> Bool {
   proved require is_walkable(board), request < board.meetings.size
-  claim is_walkable(board)
+  claim is_walkable(board) and board.follows(old board)
+  claim board.booked_count() == (old board).booked_count() + Int(result)
+  claim result
+    == ((old board).is_unplaced(request)
+      and any slot in 0..64 { (old board).is_legal(request, slot) })
+  claim result or board == old board
+  claim board.timetable == (old board).timetable.with_item_at(request, board.timetable[request])
 
   if board.timetable[request] is not none { return false }
   legal = board.legal_slots(request)

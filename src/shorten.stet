@@ -122,17 +122,19 @@ simd fn Search.run(edit self, work: Int) {
   claim @packed.is_sound()
   claim @cost - old @cost == packed_cost(@packed) - packed_cost(old @packed)
 
-  movable = @packed.in_order.filter(id => not @packed.is_pinned(id))
+  movable = @packed.movable()
   if movable.is_empty() { return }
   var rng = random.new(2), trail = [Undo {}; longest_chain], steps_left = work, turn = 0
   while steps_left > 0 and @cost > 0 {
     invariant @packed.is_sound() and 0 <= turn < movable.size and steps_left <= work
     invariant @cost - old @cost == packed_cost(@packed) - packed_cost(old @packed)
+    invariant every id in movable { @packed.has(id) }
 
     first = movable[turn]
     turn = if turn + 1 < movable.size { turn + 1 } else { 0 }
     @packed.teachers.prefetch(@packed.teacher_of(movable[turn]))
     tolerance = steps_left / (work / first_tolerance + 1)
+    prove 0 <= tolerance <= first_tolerance and @cost <= 1 << 52
     cost_limit = @cost + rng.below(tolerance + 1)
     steps_left -= @try_moving(first, cost_limit, edit rng, edit trail)
   }

@@ -41,6 +41,15 @@ spec fn is_full_below(board: Board, has_lost: [Bool], round: Round, count: Int) 
   }
 }
 
+// The same for all the requests, in minutes.
+spec fn is_full(evening: Evening, timetable: [Slot?], has_lost: [Bool], round: Round) -> Bool {
+  timetable.size == has_lost.size and every request in 0..timetable.size {
+    if timetable[request] is none and round.includes(has_lost[request]) {
+      every slot in 0..64 { not rules.is_legal(evening, timetable, request, slot) }
+    }
+  }
+}
+
 // A slot is legal if both people are free then, and neither of the new walks is rushed.
 proof fn what_is_legal(board: Board, request: Int, slot: Slot) {
   require 0 <= request < board.meetings.size
@@ -64,7 +73,7 @@ proof fn what_is_legal(board: Board, request: Int, slot: Slot) {
   }
 }
 
-proof fn legal_booking_keeps_walkable(before: Board, after: Board, request: Int, slot: Slot) {
+pub proof fn legal_booking_keeps_walkable(before: Board, after: Board, request: Int, slot: Slot) {
   require is_walkable(before), before.is_legal(request, slot), before.timetable[request] is none
   require after.meetings == before.meetings, after.clashes == before.clashes
   require after.timetable == before.timetable.with_item_at(request, slot),
@@ -74,6 +83,22 @@ proof fn legal_booking_keeps_walkable(before: Board, after: Board, request: Int,
   what_is_legal(before, request, slot)
   prove every family in 0..before.families.size {
     masks.is_within(before.families[family].taken, after.families[family].taken)
+  }
+}
+
+// One family's meetings can all be unbooked without rushing any other.
+pub proof fn others_stay_walkable(before: Board, after: Board, family: Int) {
+  require is_walkable(before), after.meetings == before.meetings, after.clashes == before.clashes
+  require after.families.size == before.families.size
+  require every request, meeting in before.meetings {
+    after.timetable[request]
+      == if meeting.family == family { none } else { before.timetable[request] }
+  }
+
+  claim is_walkable(after)
+
+  prove every other in 0..before.families.size {
+    other == family or masks.is_within(before.families[other].taken, after.families[other].taken)
   }
 }
 
@@ -98,57 +123,67 @@ proof fn rushed_in_minutes(
   distance_in_minutes(evening.grid, rules.walk(evening, a, b), first, second)
 }
 
-proof fn distance_in_minutes(grid: Grid, walk: Minutes, first: Slot, second: Slot) {
+pub proof fn distance_in_minutes(grid: Grid, walk: Minutes, first: Slot, second: Slot) {
   claim if first < second {
     (second < first + masks.distance(grid, walk))
       == (rules.ends(grid, first) + walk > rules.begins(grid, second))
   }
 }
 
-proof fn rules_are_kept(evening: Evening, board: Board, has_lost: [Bool]) {
+pub proof fn walkable_in_minutes(evening: Evening, board: Board) {
   require spacing.describes(evening, board.meetings, board.clashes)
-  require is_walkable(board), is_full_below(board, has_lost, :everyone, board.meetings.size)
-  claim rules.everyone_can_come(evening, board.timetable)
   claim rules.nobody_is_booked_twice(evening, board.timetable)
-  claim rules.every_walk_has_time(evening, board.timetable) by {
-    prove every a in 0..board.meetings.size {
-      every b in 0..board.meetings.size {
-        if board.meetings[a].family == board.meetings[b].family
-            and board.timetable[a] is some(first)
-            and board.timetable[b] is some(second) {
-          not rules.is_rushed(evening, board.timetable, a, first, b, second)
-        }
-      }
-    } by {
+  claim if is_walkable(board) { rules.is_sound(evening, board.timetable) }
+  claim if rules.is_sound(evening, board.timetable) { is_walkable(board) }
+
+  prove every a in 0..board.meetings.size {
+    every b in 0..board.meetings.size {
       if board.meetings[a].family == board.meetings[b].family
           and board.timetable[a] is some(first)
           and board.timetable[b] is some(second) {
-        rushed_in_minutes(evening, board, a, first, b, second)
+        is_rushed(board, a, first, b, second)
+          == rules.is_rushed(evening, board.timetable, a, first, b, second)
       }
     }
+  } by {
+    if board.meetings[a].family == board.meetings[b].family
+        and board.timetable[a] is some(first)
+        and board.timetable[b] is some(second) {
+      rushed_in_minutes(evening, board, a, first, b, second)
+    }
   }
+}
 
-  claim rules.nothing_more_fits(evening, board.timetable) by {
-    prove every request in 0..board.meetings.size {
-      every slot in 0..64 {
-        if board.timetable[request] is none {
-          not rules.is_legal(evening, board.timetable, request, slot)
-        }
+pub proof fn legal_slots_in_minutes(evening: Evening, board: Board) {
+  require spacing.describes(evening, board.meetings, board.clashes)
+  claim every request in 0..board.meetings.size {
+    every slot in 0..64 {
+      if board.timetable[request] is none {
+        board.is_legal(request, slot) == rules.is_legal(evening, board.timetable, request, slot)
       }
-    } by {
-      legal_in_minutes(evening, board, request, slot)
     }
+  } by {
+    legal_in_minutes(evening, board, request, slot)
   }
+}
+
+proof fn full_in_minutes(evening: Evening, board: Board, has_lost: [Bool], round: Round) {
+  require spacing.describes(evening, board.meetings, board.clashes),
+    has_lost.size == board.meetings.size
+  claim is_full_below(board, has_lost, round, has_lost.size)
+    == is_full(evening, board.timetable, has_lost, round)
+
+  legal_slots_in_minutes(evening, board)
 }
 
 proof fn legal_in_minutes(evening: Evening, board: Board, request: Int, slot: Slot) {
   require spacing.describes(evening, board.meetings, board.clashes),
     0 <= request < board.meetings.size
-  claim if board.timetable[request] is none
-      and rules.is_legal(evening, board.timetable, request, slot) {
-    board.is_legal(request, slot)
+  claim if board.timetable[request] is none {
+    board.is_legal(request, slot) == rules.is_legal(evening, board.timetable, request, slot)
   }
 
+  what_is_legal(board, request, slot)
   prove every other in 0..board.meetings.size {
     if board.meetings[other].family == board.meetings[request].family
         and board.timetable[other] is some(taken) {
@@ -162,6 +197,57 @@ proof fn legal_in_minutes(evening: Evening, board: Board, request: Int, slot: Sl
         and board.timetable[other] is some(taken) {
       rushed_in_minutes(evening, board, request, slot, other, taken)
       rushed_in_minutes(evening, board, other, taken, request, slot)
+    }
+  }
+}
+
+// A slot that's legal stays so, until a meeting is added for the request's teacher or family.
+proof fn strangers_take_no_slot(evening: Evening, kept: [Slot?], booked: [Slot?], request: Int) {
+  require rules.is_part_of(kept, booked)
+  require every other in 0..kept.size {
+    if rules.shares_someone(evening, request, other) { booked[other] == kept[other] }
+  }
+
+  claim every slot in 0..64 {
+    if rules.is_legal(evening, kept, request, slot) {
+      rules.is_legal(evening, booked, request, slot)
+    }
+  }
+}
+
+spec fn is_sound(evening: Evening, board: Board) -> Bool {
+  spacing.describes(evening, board.meetings, board.clashes)
+    and rules.is_sound(evening, board.timetable)
+}
+
+// True if each request that's booked was sent a time.
+spec fn Promises.cover(self, booked: [Slot?]) -> Bool {
+  booked.size == @kept.size == @has_lost.size and every request, entry in booked {
+    entry is none or @kept[request] is not none or @has_lost[request]
+  }
+}
+
+// True if each request that was booked still is, though it may have moved.
+spec fn stay_booked(before: [Slot?], after: [Slot?]) -> Bool {
+  before.size == after.size
+    and every request, entry in before { entry is none or after[request] is not none }
+}
+
+proof fn first_choice_lasts(
+  evening: Evening,
+  promises: Promises,
+  booked: [Slot?],
+  timetable: [Slot?],
+) {
+  require promises.are_for(evening), rules.is_part_of(promises.kept, booked), promises.cover(booked)
+  require is_full(evening, booked, promises.has_lost, :first_choice), stay_booked(booked, timetable)
+  claim every request in 0..timetable.size {
+    had_first_choice(evening, promises, timetable, request)
+  } by {
+    if every other in 0..booked.size {
+      if rules.shares_someone(evening, request, other) { booked[other] == promises.kept[other] }
+    } {
+      strangers_take_no_slot(evening, promises.kept, booked, request)
     }
   }
 }
