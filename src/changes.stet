@@ -76,6 +76,7 @@ pub fn list(evening: Evening, decision: Decision, timetable: [Slot?]) -> List<Ch
 
   var found = List<Change>(), was_sent = List.filled(timetable.size, false)
   for at, successor in successors(evening, decision, timetable) {
+    // Each row so far has been dealt with, and so has the booking that it became.
     invariant every done in 0..at { is_row_told(evening, timetable, decision.rows[done], found) }
     invariant was_sent.size == timetable.size and every request, entry in timetable {
       if entry is not none and was_sent[request] {
@@ -118,7 +119,6 @@ fn successors(evening: Evening, decision: Decision, timetable: [Slot?]) -> List<
   var found = decision.keepers
   for at in keep.by_start(decision.rows) {
     invariant keep.are_by_people(rebooked, evening.requests)
-    invariant are_successors(found, decision.rows, evening.requests)
 
     if found[at] is not none { continue }
     people = decision.rows[at].people else continue

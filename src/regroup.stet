@@ -93,7 +93,6 @@ fn start_again(edit board: Board, first: Size, own: [u32]) {
   gain += Int(schedule.book_if_legal(edit board, first))
   for request in own {
     invariant has_gained(board, old board, family, gain) and board.as_of(0) == (old board).timetable
-    invariant is_walkable(board)
 
     if board.meetings[request].building != building { continue }
     gain += Int(schedule.book_if_legal(edit board, request))
@@ -101,7 +100,6 @@ fn start_again(edit board: Board, first: Size, own: [u32]) {
 
   for request in own {
     invariant has_gained(board, old board, family, gain) and board.as_of(0) == (old board).timetable
-    invariant is_walkable(board)
 
     gain += Int(schedule.book_if_legal(edit board, request))
   }

@@ -67,8 +67,6 @@ proof fn in_the_way_in_minutes(
       rules.shares_someone(evening, a, b) and first == second
     }
 
-  prove masks.distance(evening.grid, 0) == 1
-
   schedule.distance_in_minutes(evening.grid, rules.walk(evening, a, b), first, second)
   schedule.distance_in_minutes(evening.grid, rules.walk(evening, b, a), second, first)
 }

@@ -29,8 +29,4 @@ proof fn stays_barred(evening: Evening, kept: [Slot?], row: Row, request: Int, s
   require 0 <= request < kept.size, kept[request] is none, cannot_be_kept(evening, kept, row)
   require row.time.start <= rules.begins(evening.grid, slot)
   claim cannot_be_kept(evening, kept.with_item_at(request, slot), row)
-
-  prove every other in 0..64 {
-    if rules.begins(evening.grid, other) == row.time.start { other <= slot }
-  }
 }

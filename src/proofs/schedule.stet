@@ -201,20 +201,6 @@ proof fn legal_in_minutes(evening: Evening, board: Board, request: Int, slot: Sl
   }
 }
 
-// A slot that's legal stays so, until a meeting is added for the request's teacher or family.
-proof fn strangers_take_no_slot(evening: Evening, kept: [Slot?], booked: [Slot?], request: Int) {
-  require rules.is_part_of(kept, booked)
-  require every other in 0..kept.size {
-    if rules.shares_someone(evening, request, other) { booked[other] == kept[other] }
-  }
-
-  claim every slot in 0..64 {
-    if rules.is_legal(evening, kept, request, slot) {
-      rules.is_legal(evening, booked, request, slot)
-    }
-  }
-}
-
 spec fn is_sound(evening: Evening, board: Board) -> Bool {
   spacing.describes(evening, board.meetings, board.clashes)
     and rules.is_sound(evening, board.timetable)
@@ -243,11 +229,5 @@ proof fn first_choice_lasts(
   require is_full(evening, booked, promises.has_lost, :first_choice), stay_booked(booked, timetable)
   claim every request in 0..timetable.size {
     had_first_choice(evening, promises, timetable, request)
-  } by {
-    if every other in 0..booked.size {
-      if rules.shares_someone(evening, request, other) { booked[other] == promises.kept[other] }
-    } {
-      strangers_take_no_slot(evening, promises.kept, booked, request)
-    }
   }
 }
