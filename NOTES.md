@@ -25,6 +25,8 @@ Rules 1 to 5 hold whatever the sent table has in it.
   pass slots from families with many meetings to those with few. Asking first gives no priority.
 - The most meetings possible aren't promised. Shortening the waits can also take a slot that the last
   pass would have filled.
+- Last of all, a family's meetings are booked again from nothing if that gives it more. Its waits
+  aren't shortened after that. A family with a kept meeting or a lost time is left alone.
 - A request that's written twice is two meetings, as for twins. Each meeting takes one slot.
 - Minutes at the end of the evening that don't make a whole slot aren't used.
 - A person's periods that touch or overlap count as one. Any part outside the evening is ignored.
@@ -49,7 +51,8 @@ Rules 1 to 5 hold whatever the sent table has in it.
   still has a request for that teacher that no kept row has taken, a slot starts then, both can come,
   it double-books nobody, and there's time to walk from the family's last kept meeting.
 - A kept meeting never moves. Requests that lost a sent time get first choice of the other slots.
-  If there are any, half of the backtracking's steps are theirs alone.
+  If there are any, half of the backtracking's steps are theirs alone. They choose before the rest
+  are booked, so they can't count on one of those to break up a long walk.
 - A kept meeting whose end or building has changed is listed under CHANGES. A building is the same
   whatever its case.
 - A repeated request's old and new times, apart from those kept, pair off earliest first. A pair with

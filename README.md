@@ -17,11 +17,11 @@ That prints, among the rest:
     UNPLACED
       Banerjee  Coach Díaz  the teacher is booked whenever the family can come
 
-With no file, it reads standard input. `--work STEPS` limits each of its two searches: more steps
-may book more and shorten waits further, and 0 skips both. The default is 10,000 for each request,
+With no file, it reads standard input. `--work STEPS` limits each of its searches: more steps
+may book more and shorten waits further, and 0 skips them. The default is 10,000 for each request,
 up to 20 million. The same file and limit always give the same timetable.
 
-It exits with 0 even if some requests are unplaced, 1 for a mistake in the file, 2 for a wrong option
+It exits with 0 even if some requests are unplaced, 1 for a mistake in a file, 2 for a wrong option
 or a file that can't be read, and 3 if the output couldn't be written.
 
 ## The file
@@ -39,6 +39,29 @@ comma.
 | `walk, Main, Gym, 7` | The minutes between two buildings, which every pair needs. It holds both ways unless the way back has its own row. `walk, Main, Main, 1` gives a time between two teachers in one, which is otherwise 0. Two meetings with the same teacher need no walk. |
 | `request, Adams, Ms Okafor, Mr Lindqvist` | A family asks for a meeting with each of these teachers. |
 
+## Keeping the times that have gone out
+Save the timetable as a table before you send it. After a change to the evening, keep that table:
+
+    tmp/parent-evening --csv evening.csv > sent.csv
+    tmp/parent-evening --keep sent.csv evening.csv
+    tmp/parent-evening --keep sent.csv --csv evening.csv > sent-2.csv
+
+Give the new table a new name, since the shell empties a file before the program can read it.
+
+`--csv` prints the header `family,teacher,building,time`, and then a row for each request, whose time
+is like `17:10-17:18`, or `unplaced`. `--keep` reads such a table, which may have been sorted or
+edited. It's read like the evening's file, but nothing in it is a comment.
+
+A sent meeting keeps its start if it's still asked for, a slot still starts then, both can come, and
+it leaves room for the earlier kept meetings and the walk from the last. Of two that clash, the
+earlier is kept, or else the first in the table. The other requests are placed around those, and the
+ones that lost a time choose first. The report then says whom to tell, just before its totals:
+
+    CHANGES
+      Chen   Oak  was 17:10-17:20 in Main  now not booked
+      Baker  Oak  was 17:20-17:30 in Main  now 17:10-17:20 in Main
+      Adams  Elm  was not booked           now 17:30-17:40 in Main
+
 ## How it works
 | File in src/ | Its job |
 |-|-|
@@ -47,20 +70,24 @@ comma.
 | backtrack.stet | Makes room for unplaced requests by moving others, and undoes each dead end. |
 | shorten.stet | Moves meetings to shorten the waits. Nearly all of the time goes here. |
 | packed.stet, lanes.stet | Hold the meetings for that, with up to eight of a family's slots in one word. |
+| regroup.stet | Books a family's meetings again from nothing, if that gives it more of them. |
+| sent.stet, keep.stet, changes.stet | Write and read the table, decide which of its times stand, and list what differs. |
+| draft.stet | Pins the kept meetings, and takes their slots and walks out of the other requests' words. |
 | schedule.stet, rules.stet | Runs those, fills any slot that's still legal, and checks the result. |
 | spacing.stet, proofs/ | Hold what the searches keep true, and the lemmas. None of that runs. |
 
 On one core, 900 families with 5,400 requests take about 0.45 seconds and 2 MB, or up to 0.7 seconds
 if the backtracking uses all of its steps. `test/answers.py secondary` writes that school's file. A
 family with over eight meetings, or two with one teacher, takes a slower path. A million requests
-take about 6 seconds and 200 MB.
+take about 7 seconds and 230 MB. With `--keep` they take 4 seconds and 440 MB if nothing has changed,
+and 11 seconds and 800 MB if every meeting has.
 
 ## What's proved and what's tested
 `stet prove` proves the following for every input. It takes the claims of Stet's own libraries as
 given.
 
-**The timetable.** For any evening and any `--work`, the scheduler comes to an end, and in its
-answer:
+**The timetable.** For any evening, any sent rows and any `--work`, the scheduler comes to an end,
+and in its answer:
 - No teacher or family is booked twice at once.
 - Every walk from one meeting to the next has enough time.
 - Nobody is booked outside the evening or their own times.
@@ -76,7 +103,22 @@ prints, but that check is proved to pass.
 **What the searches keep.** Backtracking never ends with fewer requests booked than it began with.
 Shortening the waits leaves just the same requests booked, and never raises its own score for
 people's empty slots. The last pass only adds meetings, but it may find fewer to add than it would
-have before the shortening. NOTES.md has an example.
+have before the shortening. Regrouping either books more, or leaves the timetable as it was.
+
+**Keeping.** These proofs start from the table's rows, once they're read and their names are matched.
+- A row that's kept is booked at its own start, for its own family and teacher.
+- A row is only dropped if it has no request left, no slot starts then, someone can't come or has a
+  kept meeting then, or the family would be late from its last kept meeting. Which of two rows that
+  start together is kept is only tested.
+- If the kept meetings leave no request a legal slot, they're the whole answer, at any `--work`. That
+  an evening's own table reads back and is all kept is only tested.
+- A request that lost its time, and has a legal slot among the kept meetings, is only left out if
+  another that lost its time is booked with the same teacher or family. Finding which requests lost
+  a time is only tested.
+- Each sent time either still holds, in the same building, or is among the changes. Each booking
+  either was sent just as it is, or is among them. No change has the same old and new time and
+  building. Their order, and how a repeated request's or a repeated row's times pair off, are only
+  tested.
 
 **Reading.** If a file is accepted, the evening has each request on its `request` rows and no other,
 for the family and the teacher with those names. No two families, or two teachers, have the same
@@ -86,9 +128,10 @@ accepted, are only tested.
 
 **Printing.** The report is of the evening that was read. Each booked request gets one row under its
 family and one under its teacher, both with its slot's time and the other person's name. Each
-unplaced request gets one row under UNPLACED, and there are no other rows. That proof stops at the
-rows of each section. Laying them out as text and writing that, the notes on walks, the reasons and
-the totals are only tested.
+unplaced request gets one row under UNPLACED, and each change gets one under CHANGES, with its two
+names. There are no other rows, but for one in a CHANGES that has none. That proof stops at the rows
+of each section. Laying them out as text and writing that, the notes on walks, the reasons, a
+change's times, the totals and the `--csv` table are only tested.
 
 **Panics.** No index, conversion, sum or `require` in src/ can fail. That leaves out the libraries,
 running out of memory, and two things that are checked as it runs: that a counter doesn't overflow,
@@ -96,10 +139,11 @@ and that the stack has room for the backtracking's chains of up to 48 moves.
 
 **Only tested,** besides those:
 - That the searches do any good, and take only seconds. They aren't sure to find the best timetable.
-  They're compared with trying every timetable on 400 small evenings, and book fewer on ten.
-- That the first pass and both searches give the same timetables as the plain versions in
-  src/plain_*.tests.
+  They're compared with trying every timetable on 400 small evenings, and book one fewer on four.
+- That the first pass, the backtracking, the shortening, the kept rows and the changes are the same
+  as the plain versions' in src/plain_*.tests.
 - The way from the file to the page. Generated evenings are written as files and read back, and
   their reports are compared word for word with a plain version's. test/schools.py checks what the
   built program prints against the rules, for four schools of up to 100,000 requests, and
-  test/answers.py pins every byte that's printed for seven.
+  test/answers.py pins every byte that's printed for seven. test/keep.py saves two schools, changes
+  them and keeps their tables.
