@@ -1,11 +1,10 @@
 # Notes
 
 ## Open questions about the spec
-- **Does first choice fix a slot?** A request that lost its sent time is placed before those that had
-  none, and is never unbooked for one. But its new time hasn't gone out, so here it may still move to
-  make room for one, or to shorten a wait.
-- **Should `--csv` guard against formulas?** Names are written exactly as declared, so a spreadsheet
-  may run one that begins with `=`, or turn `007` into `7`, which then reads as a name that's gone.
+- **Should `--keep` read the 12-hour clock?** The ticket for `--clock` doesn't say. But the table
+  that's merged into the letters is the one that went out, and rule 8 has to hold for it. So a sent
+  time may be on either clock, whatever `--clock` says. One with no `am` or `pm` is on the 24-hour
+  clock, as it always was.
 
 ## Rules that must always hold
 1. No teacher or family is booked twice at once.
@@ -16,7 +15,10 @@
 6. Nobody loses a meeting that's already booked so that someone's wait can be shorter.
 7. A sent meeting that can be kept keeps its start, and every difference from what was sent is
    listed.
-8. Rerunning an unchanged evening on its own table changes nothing, at any `--work`.
+8. Rerunning an unchanged evening on its own table changes nothing, at any `--work`, and whichever
+   clock the table or the rerun is on.
+9. The same meetings are booked, at the same times, on either clock.
+10. Every printed time names the right minute and the right half of the day.
 
 Rules 1 to 5 hold whatever the sent table has in it.
 
@@ -52,10 +54,17 @@ Rules 1 to 5 hold whatever the sent table has in it.
   it double-books nobody, and there's time to walk from the family's last kept meeting.
 - A kept meeting never moves. Requests that lost a sent time get first choice of the other slots.
   If there are any, half of the backtracking's steps are theirs alone. They choose before the rest
-  are booked, so they can't count on one of those to break up a long walk.
+  are booked, so they can't count on one of those to break up a long walk. Until its new
+  time has gone out, such a request may move to make room or to shorten a wait, but is never unbooked
+  for one that had no time.
 - A kept meeting whose end or building has changed is listed under CHANGES. A building is the same
   whatever its case.
 - A repeated request's old and new times, apart from those kept, pair off earliest first. A pair with
   the same time and building isn't listed.
 - The sent table's header is its first row that isn't empty. A table that isn't UTF-8 is a mistake.
   The evening's file is read first, so its mistakes are reported first.
+- On the 12-hour clock, `12:00 am` is 00:00 as a start, and 24:00 as an end. A meeting from 11:00 to
+  24:00 is `11:00-12:00 am`, since both of its ends are `am`.
+- A sent time on the 12-hour clock needs `am` or `pm` after its end, in any case, and hours from 1 to
+  12. Its start may repeat that, an hour may have a leading zero, and the space is optional.
+- Only a period on the 24-hour clock is refused as a name, so `5:10-5:18 pm` can be one.
