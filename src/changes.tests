@@ -28,7 +28,9 @@ fn times_changed(school: Str, sent_rows: [Text]) -> List<Text> {
   decision = keep.decide(evening, sent.parse(written, evening))
   timetable = schedule.timetable_for(evening, decision.promises, 100)
   list(evening, decision, timetable).map(change => {
-    "{change.was?.time.text() else "none"} to {change.now?.time.text() else "none"}"
+    [change.was, change.now]
+      .map(place => place?.time.text(:twenty_four_hour) else "none")
+      .join(" to ")
   })
 }
 

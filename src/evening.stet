@@ -61,5 +61,6 @@ pub fn Evening.walk(self, origin: Size, destination: Size) -> Minutes {
 
 test "a meeting begins with its slot, and may end before it" {
   grid = Grid { start: 17 * 60, slot_count: 6, slot_minutes: 10, meeting_minutes: 8 }
-  expect grid.meeting(0).text() == "17:00-17:08" and grid.meeting(5).text() == "17:50-17:58"
+  expect grid.meeting(0).text(:twenty_four_hour) == "17:00-17:08"
+    and grid.meeting(5).text(:twenty_four_hour) == "17:50-17:58"
 }

@@ -136,7 +136,11 @@ spec fn owner(request: Request, entry: Slot?, side: Side) -> Size? {
 // True if the cell says when the request's meeting begins and ends.
 spec fn is_time(cell: [u8], evening: Evening, timetable: [Slot?], request: Int) -> Bool {
   timetable.get(request) is some(some(slot))
-    and cell == times.spelled(rules.begins(evening.grid, slot), rules.ends(evening.grid, slot))
+    and cell == times.spelled(
+      :twenty_four_hour,
+      rules.begins(evening.grid, slot),
+      rules.ends(evening.grid, slot),
+    )
 }
 
 // Passes the report to `add` a piece at a time, so that it's never all in memory.
@@ -285,7 +289,11 @@ fn family_section(
     }
 
     teacher = evening.teachers[entry.teacher]
-    var row: List<Text> = [entry.time.text(), teacher.name, evening.buildings[teacher.building]]
+    var row: List<Text> = [
+      entry.time.text(:twenty_four_hour),
+      teacher.name,
+      evening.buildings[teacher.building],
+    ]
     walk = if at == 0 { 0 } else { gap(evening, entries[at - 1], entry).walk }
     if walk > 0 { row.push("after a {walk}-minute walk") }
     rows.push(row)
@@ -313,7 +321,10 @@ fn teacher_section(
   building = evening.buildings[evening.teachers[teacher].building]
   Section {
     heading: "{evening.teachers[teacher].name} ({building})",
-    rows: entries.map(entry => [entry.time.text(), evening.families[entry.family].name]),
+    rows: entries.map(entry => [
+      entry.time.text(:twenty_four_hour),
+      evening.families[entry.family].name,
+    ]),
     requests: proof_only(entries.map(entry => Int(entry.request))),
   }
 }
@@ -382,7 +393,11 @@ fn changes_section(changed: [Change]) -> Section {
 }
 
 fn booking(place: Place?) -> Text {
-  if place is some(booked) { "{booked.time.text()} in {booked.building}" } else { "not booked" }
+  if place is some(booked) {
+    "{booked.time.text(:twenty_four_hour)} in {booked.building}"
+  } else {
+    "not booked"
+  }
 }
 
 fn waiting_summary(evening: Evening, timetable: [Slot?], by_family: Groups) -> Text {

@@ -69,7 +69,7 @@ pub fn sent_table(seed: u32, school: Evening) -> Text {
     start =
       grid.start + rng.between(-1, grid.slot_count) * grid.slot_minutes + Int(rng.below(10) == 0)
     period = Period { start, end: start + grid.meeting_minutes + Int(rng.below(10) == 0) }
-    time: Text = if rng.below(10) == 0 { "unplaced" } else { period.text() }
+    time: Text = if rng.below(10) == 0 { "unplaced" } else { period.text(:twenty_four_hour) }
     out.add("f{family},T{teacher},{building},{time}\n")
   }
 

@@ -27,7 +27,7 @@ pub fn write<E>(evening: Evening, timetable: [Slot?], add: fn(Str) fails E) {
   for at, request in evening.requests {
     teacher = evening.teachers[request.teacher]
     time: Text = if timetable[at] is some(slot) {
-      evening.grid.meeting(slot).text()
+      evening.grid.meeting(slot).text(:twenty_four_hour)
     } else {
       unplaced
     }

@@ -9,6 +9,9 @@ pub data Period { start: Minutes, end: Minutes } where start < end
 
 pub const all_day = Period { start: 0, end: minutes_in_a_day }
 
+// The clock that times are printed on.
+pub type ClockFace = twelve_hour | twenty_four_hour
+
 // Reads a time on the 24-hour clock, such as 9:05 or 17:30. The day ends at 24:00.
 fn parse_time(text: Str) -> Minutes? {
   (hour_digits, some(minute_digits)) = text.trim().cut(':') else return none
@@ -28,20 +31,61 @@ pub fn Period.parse(text: Str) -> Period? {
   if start < end { Period { start, end } } else { none }
 }
 
-// A period as HH:MM-HH:MM, for claims.
-pub spec fn spelled(start: Int, end: Int) -> [u8] { clock(start) + ['-'] + clock(end) }
+// A period as 17:10-17:18 or 5:10-5:18 pm, for claims.
+pub spec fn spelled(clock: ClockFace, start: Int, end: Int) -> [u8] {
+  if clock is :twenty_four_hour {
+    spelled_24(start) + ['-'] + spelled_24(end)
+  } else if spelled_half(start) == spelled_half(end) {
+    spelled_12(start) + ['-'] + spelled_12(end) + spelled_half(end)
+  } else {
+    spelled_12(start) + spelled_half(start) + ['-'] + spelled_12(end) + spelled_half(end)
+  }
+}
 
-spec fn clock(time: Int) -> [u8] {
+spec fn spelled_24(time: Int) -> [u8] {
   zero_padded(time / 60, 2) + [':'] + zero_padded(time % 60, 2)
 }
 
-pub fn Period.text(self) -> Text {
-  claim result == spelled(@start, @end)
+spec fn spelled_12(time: Int) -> [u8] {
+  hour = time / 60
+  decimal(if hour == 0 { 12 } else if hour > 12 { hour - 12 } else { hour })
+    + [':']
+    + zero_padded(time % 60, 2)
+}
 
-  "{time_text(@start)}-{time_text(@end)}"
+spec fn spelled_half(time: Int) -> [u8] {
+  if 12 * 60 <= time < 24 * 60 { " pm" } else { " am" }
+}
+
+pub fn Period.text(self, clock: ClockFace) -> Text {
+  claim result == spelled(clock, @start, @end)
+
+  if clock is :twenty_four_hour { return "{time_text(@start)}-{time_text(@end)}" }
+  start = Reading.at(@start)
+  end = Reading.at(@end)
+  if start.half == end.half {
+    "{start.digits()}-{end.digits()} {end.half.name}"
+  } else {
+    "{start.digits()} {start.half.name}-{end.digits()} {end.half.name}"
+  }
 }
 
 fn time_text(time: Minutes) -> Text { "{(time / 60).zero_pad(2)}:{(time % 60).zero_pad(2)}" }
+
+table Half | start: Minutes {
+  am       | 0
+  pm       | 720
+}
+
+// What a 12-hour clock shows.
+data Reading { hour: Int where 1 <= it <= 12, minute: Int where 0 <= it < 60, half: Half }
+
+fn Reading.at(time: Minutes) -> Reading {
+  hour = time / 60 % 24
+  Reading { hour: (hour + 11) % 12 + 1, minute: time % 60, half: if hour < 12 { :am } else { :pm } }
+}
+
+fn Reading.digits(self) -> Text { "{@hour}:{@minute.zero_pad(2)}" }
 
 // Joins the periods that touch or overlap, so that a meeting can run from one into the next.
 pub fn joined(periods: [Period]) -> List<Period> {

@@ -22,7 +22,24 @@ test "anything else is refused" {
 }
 
 test "a period reads back as it's printed" (period: Period) {
-  expect Period.parse(period.text()) == period
+  expect Period.parse(period.text(:twenty_four_hour)) == period
+}
+
+test "on the 12-hour clock, the start only has am or pm if the end's is different" {
+  (written, said) = each(
+    ("17:10-17:18", "5:10-5:18 pm"),
+    ("09:50-10:00", "9:50-10:00 am"),
+    ("11:55-12:03", "11:55 am-12:03 pm"),
+    ("11:50-12:00", "11:50 am-12:00 pm"),
+    ("12:00-12:10", "12:00-12:10 pm"),
+    ("12:55-13:03", "12:55-1:03 pm"),
+    ("00:00-00:10", "12:00-12:10 am"),
+    ("00:55-01:05", "12:55-1:05 am"),
+    ("23:50-24:00", "11:50 pm-12:00 am"),
+    ("11:00-24:00", "11:00-12:00 am"),
+    ("00:00-24:00", "12:00-12:00 am"),
+  )
+  expect Period.parse(written)?.text(:twelve_hour) == said
 }
 
 // These are short and close together, so they often touch.
