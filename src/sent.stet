@@ -83,10 +83,10 @@ pub fn parse(text: Str, evening: Evening) -> List<Row> {
   rows
 }
 
-// Returns none for `unplaced`.
+// Returns none for `unplaced`. The table may have been saved on either clock.
 fn parse_time(line: Int, cell: Str) -> Period? {
   if cell.lower_ascii() == unplaced { return none }
-  period = Period.parse(cell) else fail Mistake {
+  period = Period.parse(cell) else Period.parse_twelve_hour(cell) else fail Mistake {
     line,
     message: "\"{cell}\" isn't a time such as 17:10-17:18, or \"{unplaced}\"",
   }

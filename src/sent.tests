@@ -75,6 +75,12 @@ test "case, quotes, empty cells and line ends don't matter, and nothing is a com
   ]
 }
 
+test "each row may be on either clock, and one with no am or pm is on the 24-hour clock" {
+  rows = rows_of(top + "A,B,C,5:10-5:18 pm\nA,B,C,17:10-17:18\nA,B,C,5:10-5:18\n")
+  expect rows.map(row => row.time.text(:twenty_four_hour))
+    == ["17:10-17:18", "17:10-17:18", "05:10-05:18"]
+}
+
 test "a table has to begin with its header" {
   expect rows_of(top) == []
   expect rows_of(each("", "\n,,,\n")) fails Mistake { line: none, .. }
@@ -90,6 +96,7 @@ test "a row needs four cells and a time, even if its people are gone" {
     "# Sent",
     "A,B,C,17:00",
     "A,B,C,17:08-17:00",
+    "A,B,C,17:00-17:08 pm",
     "A,B,\"C,17:00-17:08",
     "A,B,C,17:00-17:08\rA,B,C,17:10-17:18",
   )

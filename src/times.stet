@@ -22,12 +22,25 @@ fn parse_time(text: Str) -> Minutes? {
   Minutes.of(60 * hour + minute)
 }
 
-// Reads a period such as 17:00-18:30. An office's software may have made the hyphen an en dash.
+// An office's software may have made a period's hyphen an en dash.
+fn hyphenate(text: Str) -> Text { text.replace("–", "-") }
+
+// Reads a period such as 17:00-18:30.
 pub fn Period.parse(text: Str) -> Period? {
-  hyphenated = text.replace("–", "-")
+  hyphenated = hyphenate(text)
   (first, some(second)) = hyphenated.cut('-') else return none
   start = try parse_time(first)
   end = try parse_time(second)
+  if start < end { Period { start, end } } else { none }
+}
+
+// Reads a period such as 5:10-5:18 pm or 11:55 am-12:03 pm.
+pub fn Period.parse_twelve_hour(text: Str) -> Period? {
+  hyphenated = hyphenate(text).lower_ascii()
+  (first, some(second)) = hyphenated.cut('-') else return none
+  last = try Reading.parse(second, none)
+  start = (try Reading.parse(first, last.half)).time()
+  end = if last.time() == 0 { minutes_in_a_day } else { last.time() }
   if start < end { Period { start, end } } else { none }
 }
 
@@ -85,7 +98,20 @@ fn Reading.at(time: Minutes) -> Reading {
   Reading { hour: (hour + 11) % 12 + 1, minute: time % 60, half: if hour < 12 { :am } else { :pm } }
 }
 
+// Midnight is 0.
+fn Reading.time(self) -> Minutes { @half.start + 60 * (@hour % 12) + @minute }
+
 fn Reading.digits(self) -> Text { "{@hour}:{@minute.zero_pad(2)}" }
+
+// Reads a time such as 5:10 pm, which can leave out its half of the day if one is implied.
+fn Reading.parse(text: Str, implied: Half?) -> Reading? {
+  trimmed = text.trim()
+  written = Half.from_name(trimmed.last_bytes(2))
+  half = try (written else implied)
+  shown = try parse_time(trimmed.trim_suffix(half.name))
+  hour = shown / 60
+  if 1 <= hour <= 12 { Reading { hour, minute: shown % 60, half } } else { none }
+}
 
 // Joins the periods that touch or overlap, so that a meeting can run from one into the next.
 pub fn joined(periods: [Period]) -> List<Period> {

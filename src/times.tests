@@ -40,6 +40,44 @@ test "on the 12-hour clock, the start only has am or pm if the end's is differen
     ("00:00-24:00", "12:00-12:00 am"),
   )
   expect Period.parse(written)?.text(:twelve_hour) == said
+  expect Period.parse_twelve_hour(said) == Period.parse(written) and Period.parse(said) is none
+}
+
+test "every period of the day reads back from the 12-hour clock" {
+  set_time_limit(120s)
+  for start in 0..minutes_in_a_day {
+    for end in start + 1..=minutes_in_a_day {
+      period = Period { start, end }
+      expect Period.parse_twelve_hour(period.text(:twelve_hour)) == period
+    }
+  }
+}
+
+test "a period on the 12-hour clock may have been retyped" {
+  text = each("5:10-5:18 PM", "5:10–5:18pm", "05:10 pm - 05:18 Pm")
+  expect Period.parse_twelve_hour(text) == Period.parse("17:10-17:18")
+}
+
+test "a period on the 12-hour clock isn't guessed at" {
+  text = each(
+    "",
+    "pm",
+    "5:10 pm",
+    "5:10-5:18",
+    "5:10 pm-5:18",
+    "5-6 pm",
+    "5:10-5:10 pm",
+    "11:55-12:03 pm",
+    "11:50 pm-12:10 am",
+    "0:10-0:18 am",
+    "12:55-13:03 pm",
+    "17:10-17:18 pm",
+    "5:10-5:60 pm",
+    "5:10-5:18 pm pm",
+    "5:10 am pm-5:18 pm",
+    "5:10-5:18 é",
+  )
+  expect Period.parse_twelve_hour(text) is none
 }
 
 // These are short and close together, so they often touch.
