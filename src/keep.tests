@@ -2,6 +2,7 @@ import ./input
 import ./plain_keep
 import ./rules
 import ./samples
+import ./times { ClockFace }
 
 type SlotCount = Int where 1 <= it <= 64
 type People = Int where 1 <= it <= 6
@@ -41,7 +42,7 @@ test "whatever was sent, the plain version's rows keep their starts, and the rul
   }
 }
 
-test "an evening's own table is all kept, each time by its own request" (
+test "an evening's own table is all kept on either clock, each time by its own request" (
   seed: u32,
   slots: SlotCount,
   people: People,
@@ -50,7 +51,7 @@ test "an evening's own table is all kept, each time by its own request" (
   evening = samples.evening(seed, slots, people, requests)
   timetable = schedule.timetable_for(evening, schedule.no_promises(evening), each(0, 300))
   var written = ""
-  sent.write(evening, timetable, piece => written.add(piece))
+  sent.write(evening, timetable, each(ClockFace.all), piece => written.add(piece))
   expect decide(evening, sent.parse(written, evening)).promises
     == Promises { ..schedule.no_promises(evening), kept: timetable }
 }

@@ -1,4 +1,4 @@
-// parent-evening [--work STEPS] [--csv] [--keep SENT] [FILE]
+// parent-evening [--work STEPS] [--csv] [--keep SENT] [--clock 12|24] [FILE]
 //
 // Reads the office's file, or standard input if there's none, and prints the timetables.
 must only panic explicitly
@@ -14,6 +14,7 @@ import ./keep { Decision }
 import ./report
 import ./schedule
 import ./sent
+import ./times { ClockFace }
 
 // Schedules parent-teacher meetings, and prints everyone's timetable.
 data Options {
@@ -22,10 +23,12 @@ data Options {
   work: schedule.Work?,
   csv: Bool,        // print a table of the requests and their times, in place of the report
   keep: cli.File?,  // keep the times in this table where possible, and list what changes
+  // print times on the 12-hour clock, as in 5:10-5:18 pm, or the 24-hour clock
+  clock: ClockFace = :twenty_four_hour,
 }
 
 Options is cli.Cli {
-  file as "FILE", work as "--work STEPS", keep as "--keep SENT"
+  file as "FILE", work as "--work STEPS", keep as "--keep SENT", clock as "--clock HOURS"
 }
 
 table Exit     | code: u8 {
@@ -57,14 +60,20 @@ fn read_sent(file: cli.File, evening: Evening) -> List<sent.Row> {
 }
 
 fn run(options: Options) {
-  // The report or the table is of all that was read, and a run only succeeds if the one that was
-  // asked for was written, once.
+  // The report or the table is of all that was read, on the clock that was asked for. A run only
+  // succeeds if the one that was asked for was written, once.
   claim before input.parse(text) {
     any io.Reader.read_all returned bytes { bytes == text.bytes }
   }
 
-  claim before report.write(evening, _, _, _) { input.parse returned evening }
-  claim before sent.write(evening, _, _) { input.parse returned evening }
+  claim before report.write(evening, _, _, clock, _) {
+    clock == options.clock and input.parse returned evening
+  }
+
+  claim before sent.write(evening, _, clock, _) {
+    clock == options.clock and input.parse returned evening
+  }
+
   claim if succeeds {
     if options.csv { sent.write returned _ } else { report.write returned _ }
   }
@@ -83,10 +92,10 @@ fn run(options: Options) {
   timetable = schedule.timetable_for(evening, promises, work)
   io.with_stdout(add => {
     if options.csv {
-      sent.write(evening, timetable, piece => add(piece))
+      sent.write(evening, timetable, options.clock, piece => add(piece))
     } else {
       changed = decision.map(made => changes.list(evening, made, timetable))
-      report.write(evening, timetable, changed, piece => add(piece))
+      report.write(evening, timetable, changed, options.clock, piece => add(piece))
     }
   }) catch e {
     fail Failure { exit: :write_failed, message: "the output is incomplete: {e.text()}" }

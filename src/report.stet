@@ -5,7 +5,7 @@ import ./evening { Evening, Request, Slot }
 import ./groups { Groups }
 import ./masks { Slots }
 import ./rules { Side }
-import ./times { Period }
+import ./times { ClockFace, Period }
 
 data Entry { request: Size, time: Period, slot: Slot, family: Size, teacher: Size }
 
@@ -21,15 +21,16 @@ spec fn is_section(
   evening: Evening,
   timetable: [Slot?],
   changed: List<Change>?,
+  clock: ClockFace,
   position: Int,
   section: Section,
 ) -> Bool {
   teacher = position - evening.families.size
   unplaced_sections = Int(timetable.any(entry => entry is none))
   if 0 <= position < evening.families.size {
-    is_for_family(evening, timetable, position, section)
+    is_for_family(evening, timetable, clock, position, section)
   } else if 0 <= teacher < evening.teachers.size {
-    is_for_teacher(evening, timetable, teacher, section)
+    is_for_teacher(evening, timetable, clock, teacher, section)
   } else if teacher == evening.teachers.size + unplaced_sections {
     changed is some(listed) and is_for_changes(listed, section)
   } else {
@@ -38,7 +39,13 @@ spec fn is_section(
 }
 
 // Each of the family's booked requests has one row, with its time, its teacher and their building.
-spec fn is_for_family(evening: Evening, timetable: [Slot?], family: Int, section: Section) -> Bool {
+spec fn is_for_family(
+  evening: Evening,
+  timetable: [Slot?],
+  clock: ClockFace,
+  family: Int,
+  section: Section,
+) -> Bool {
   opaque
 
   0 <= family < evening.families.size
@@ -49,7 +56,7 @@ spec fn is_for_family(evening: Evening, timetable: [Slot?], family: Int, section
       teacher = evening.teachers[evening.requests[request].teacher]
       row = section.rows[at]
       row.size >= 3
-        and is_time(row[0], evening, timetable, request)
+        and is_time(row[0], evening, timetable, clock, request)
         and row[1] == teacher.name
         and row[2] == evening.buildings[teacher.building]
     }
@@ -59,6 +66,7 @@ spec fn is_for_family(evening: Evening, timetable: [Slot?], family: Int, section
 spec fn is_for_teacher(
   evening: Evening,
   timetable: [Slot?],
+  clock: ClockFace,
   teacher: Int,
   section: Section,
 ) -> Bool {
@@ -72,7 +80,7 @@ spec fn is_for_teacher(
     and every at, request in section.requests {
       row = section.rows[at]
       row.size == 2
-        and is_time(row[0], evening, timetable, request)
+        and is_time(row[0], evening, timetable, clock, request)
         and row[1] == evening.families[evening.requests[request].family].name
     }
 }
@@ -134,13 +142,16 @@ spec fn owner(request: Request, entry: Slot?, side: Side) -> Size? {
 }
 
 // True if the cell says when the request's meeting begins and ends.
-spec fn is_time(cell: [u8], evening: Evening, timetable: [Slot?], request: Int) -> Bool {
+spec fn is_time(
+  cell: [u8],
+  evening: Evening,
+  timetable: [Slot?],
+  clock: ClockFace,
+  request: Int,
+) -> Bool {
   timetable.get(request) is some(some(slot))
-    and cell == times.spelled(
-      :twenty_four_hour,
-      rules.begins(evening.grid, slot),
-      rules.ends(evening.grid, slot),
-    )
+    and cell
+      == times.spelled(clock, rules.begins(evening.grid, slot), rules.ends(evening.grid, slot))
 }
 
 // Passes the report to `add` a piece at a time, so that it's never all in memory.
@@ -148,13 +159,14 @@ pub fn write<E>(
   evening: Evening,
   timetable: [Slot?],
   changed: List<Change>?,
+  clock: ClockFace,
   add: fn(Str) fails E,
 ) {
   proved require rules.is_timetable(evening, timetable)
 
   // Each section is added once, in order. Laying its rows out as text is only tested.
   claim before add_section(section, _) {
-    is_section(evening, timetable, changed, add_section.calls.size, section)
+    is_section(evening, timetable, changed, clock, add_section.calls.size, section)
   }
 
   claim if succeeds {
@@ -170,14 +182,14 @@ pub fn write<E>(
 
   add("FAMILIES\n\n")
   for family in 0..evening.families.size {
-    add_section(family_section(evening, timetable, by_family, family), add)
+    add_section(family_section(evening, timetable, clock, by_family, family), add)
   }
 
   add("TEACHERS\n\n")
   for teacher in 0..evening.teachers.size {
     invariant add_section.calls.size == evening.families.size + teacher
 
-    add_section(teacher_section(evening, timetable, by_teacher, teacher), add)
+    add_section(teacher_section(evening, timetable, clock, by_teacher, teacher), add)
   }
 
   booked = timetable.count(entry => entry is not none)
@@ -185,7 +197,7 @@ pub fn write<E>(
     add_section(unplaced_section(evening, timetable, by_teacher), add)
   }
 
-  if changed is some(listed) { add_section(changes_section(listed), add) }
+  if changed is some(listed) { add_section(changes_section(listed, clock), add) }
   add("Booked {booked.with_commas()} of {timetable.size.with_noun("request")}.\n")
   add(waiting_summary(evening, timetable, by_family))
 }
@@ -269,12 +281,13 @@ fn diary(evening: Evening, timetable: [Slot?], booked: [u32]) -> List<Entry> {
 fn family_section(
   evening: Evening,
   timetable: [Slot?],
+  clock: ClockFace,
   by_family: Groups,
   family: Size,
 ) -> Section {
   proved require rules.is_timetable(evening, timetable)
   proved require is_grouped(by_family, evening, timetable, :family), family < evening.families.size
-  claim is_for_family(evening, timetable, family, result)
+  claim is_for_family(evening, timetable, clock, family, result)
 
   entries = diary(evening, timetable, by_family.members(family))
   var rows = List<List<Text>>()
@@ -283,14 +296,14 @@ fn family_section(
     invariant every done in 0..at {
       teacher = evening.teachers[entries[done].teacher]
       rows[done].size >= 3
-        and is_time(rows[done][0], evening, timetable, entries[done].request)
+        and is_time(rows[done][0], evening, timetable, clock, entries[done].request)
         and rows[done][1] == teacher.name
         and rows[done][2] == evening.buildings[teacher.building]
     }
 
     teacher = evening.teachers[entry.teacher]
     var row: List<Text> = [
-      entry.time.text(:twenty_four_hour),
+      entry.time.text(clock),
       teacher.name,
       evening.buildings[teacher.building],
     ]
@@ -309,22 +322,20 @@ fn family_section(
 fn teacher_section(
   evening: Evening,
   timetable: [Slot?],
+  clock: ClockFace,
   by_teacher: Groups,
   teacher: Size,
 ) -> Section {
   proved require rules.is_timetable(evening, timetable)
   proved require is_grouped(by_teacher, evening, timetable, :teacher),
     teacher < evening.teachers.size
-  claim is_for_teacher(evening, timetable, teacher, result)
+  claim is_for_teacher(evening, timetable, clock, teacher, result)
 
   entries = diary(evening, timetable, by_teacher.members(teacher))
   building = evening.buildings[evening.teachers[teacher].building]
   Section {
     heading: "{evening.teachers[teacher].name} ({building})",
-    rows: entries.map(entry => [
-      entry.time.text(:twenty_four_hour),
-      evening.families[entry.family].name,
-    ]),
+    rows: entries.map(entry => [entry.time.text(clock), evening.families[entry.family].name]),
     requests: proof_only(entries.map(entry => Int(entry.request))),
   }
 }
@@ -381,20 +392,25 @@ fn reason(shared: Slots, taken: Slots) -> Str {
   }
 }
 
-fn changes_section(changed: [Change]) -> Section {
+fn changes_section(changed: [Change], clock: ClockFace) -> Section {
   claim is_for_changes(changed, result)
 
   var rows: List<List<Text>> = changed.map(change => {
-    [change.family, change.teacher, "was {booking(change.was)}", "now {booking(change.now)}"]
+    [
+      change.family,
+      change.teacher,
+      "was {booking(change.was, clock)}",
+      "now {booking(change.now, clock)}",
+    ]
   })
 
   if rows.is_empty() { rows.push(["none"]) }
   Section { heading: "CHANGES", rows, requests: proof_only([]) }
 }
 
-fn booking(place: Place?) -> Text {
+fn booking(place: Place?, clock: ClockFace) -> Text {
   if place is some(booked) {
-    "{booked.time.text(:twenty_four_hour)} in {booked.building}"
+    "{booked.time.text(clock)} in {booked.building}"
   } else {
     "not booked"
   }

@@ -18,9 +18,9 @@ const school = """
   request, Clark, Mr Müller, Ms Oak
   """
 
-fn text(evening: Evening, timetable: [Slot?]) -> Text {
+fn text(evening: Evening, timetable: [Slot?], clock: ClockFace = :twenty_four_hour) -> Text {
   var out = ""
-  write(evening, timetable, none, piece => out.add(piece))
+  write(evening, timetable, none, clock, piece => out.add(piece))
   out
 }
 
@@ -86,11 +86,19 @@ test "a name is printed the same way in a heading as in a row" {
   expect text(marked, timetable) == text(input.parse(school), timetable)
 }
 
-fn plain_time(evening: Evening, slot: Int) -> Text {
+const plain_hours = [12, 1, 2, 3, 4, 5, 6, 7, 8, 9, 10, 11]
+const plain_halves: List<Text> = [" am", " pm", " am"]
+
+fn plain_time(evening: Evening, clock: ClockFace, slot: Int) -> Text {
   start = evening.grid.start + slot * evening.grid.slot_minutes
-  [start, start + evening.grid.meeting_minutes]
-    .map(time => "{(time / 60).zero_pad(2)}:{(time % 60).zero_pad(2)}")
-    .join("-")
+  ends = [start, start + evening.grid.meeting_minutes]
+  if clock is :twenty_four_hour {
+    return ends.map(time => "{(time / 60).zero_pad(2)}:{(time % 60).zero_pad(2)}").join("-")
+  }
+
+  digits = ends.map(time => "{plain_hours[time / 60 % 12]}:{(time % 60).zero_pad(2)}")
+  halves = ends.map(time => plain_halves[time / 720])
+  "{digits[0]}{halves[0]}".trim_suffix(halves[1]) + "-{digits[1]}{halves[1]}"
 }
 
 // Goes through the evening a slot at a time, and lists the slots and requests that pass the test.
@@ -124,7 +132,7 @@ fn plain_reason(evening: Evening, timetable: [Slot?], at: Int) -> Str {
 }
 
 // The report's lines, without the blank ones and with one space between words.
-fn plain_report(evening: Evening, timetable: [Slot?]) -> List<Text> {
+fn plain_report(evening: Evening, timetable: [Slot?], clock: ClockFace) -> List<Text> {
   var lines: List<Text> = ["FAMILIES"], waits = List<Int>()
   for number, family in evening.families {
     lines.push(family.name)
@@ -133,7 +141,8 @@ fn plain_report(evening: Evening, timetable: [Slot?]) -> List<Text> {
     var wait = 0
     for at, (slot, request) in meetings {
       teacher = evening.teachers[request.teacher]
-      var line = "{plain_time(evening, slot)} {teacher.name} {evening.buildings[teacher.building]}"
+      var line =
+        "{plain_time(evening, clock, slot)} {teacher.name} {evening.buildings[teacher.building]}"
       if meetings.get(at - 1) is some((last_slot, last)) {
         walk = plain.walk(evening, last.teacher, request.teacher)
         if walk > 0 { line.add(" after a {walk}-minute walk") }
@@ -152,7 +161,7 @@ fn plain_report(evening: Evening, timetable: [Slot?]) -> List<Text> {
     meetings = plain_diary(evening, timetable, request => request.teacher == number)
     if meetings.is_empty() { lines.push("no meetings") }
     for (slot, request) in meetings {
-      lines.push("{plain_time(evening, slot)} {evening.families[request.family].name}")
+      lines.push("{plain_time(evening, clock, slot)} {evening.families[request.family].name}")
     }
   }
 
@@ -187,7 +196,8 @@ test "the printed text has just the plain version's words" (
 ) {
   evening = samples.evening(seed, slots, people, requests)
   timetable = schedule.timetable_for(evening, schedule.no_promises(evening), 50)
-  printed = text(evening, timetable)
+  clock = each(ClockFace.all)
+  printed = text(evening, timetable, clock)
   lines = printed.lines().filter(line => not line.is_blank())
-  expect lines.map(line => line.words().list().join(" ")) == plain_report(evening, timetable)
+  expect lines.map(line => line.words().list().join(" ")) == plain_report(evening, timetable, clock)
 }

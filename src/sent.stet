@@ -4,7 +4,7 @@ import unicode
 import ./evening { Evening, Request, Slot }
 import ./input { Mistake }
 import ./rules
-import ./times { Period }
+import ./times { ClockFace, Period }
 
 const header: List<Text> = ["family", "teacher", "building", "time"]
 const unplaced = "unplaced"
@@ -20,14 +20,14 @@ pub data Row {
 }
 
 // Passes the table to `add` a row at a time.
-pub fn write<E>(evening: Evening, timetable: [Slot?], add: fn(Str) fails E) {
+pub fn write<E>(evening: Evening, timetable: [Slot?], clock: ClockFace, add: fn(Str) fails E) {
   proved require rules.is_timetable(evening, timetable)
 
   add_row(header, add)
   for at, request in evening.requests {
     teacher = evening.teachers[request.teacher]
     time: Text = if timetable[at] is some(slot) {
-      evening.grid.meeting(slot).text(:twenty_four_hour)
+      evening.grid.meeting(slot).text(clock)
     } else {
       unplaced
     }

@@ -13,7 +13,7 @@ const school = """
 
 fn text(evening: Evening, timetable: [Slot?]) -> Text {
   var out = ""
-  write(evening, timetable, piece => out.add(piece))
+  write(evening, timetable, :twenty_four_hour, piece => out.add(piece))
   out
 }
 

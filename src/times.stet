@@ -10,7 +10,20 @@ pub data Period { start: Minutes, end: Minutes } where start < end
 pub const all_day = Period { start: 0, end: minutes_in_a_day }
 
 // The clock that times are printed on.
-pub type ClockFace = twelve_hour | twenty_four_hour
+pub table ClockFace | hours: Str {
+  twelve_hour       | "12"
+  twenty_four_hour  | "24"
+}
+
+pub ClockFace is Shown {
+  fn text(self) -> Text { @hours }
+}
+
+pub ClockFace is FromText {
+  misfit = "has to be 12 or 24"
+
+  fn read(text: Str) -> ClockFace? { ClockFace.all.first_where(clock => clock.hours == text) }
+}
 
 // Reads a time on the 24-hour clock, such as 9:05 or 17:30. The day ends at 24:00.
 fn parse_time(text: Str) -> Minutes? {
