@@ -32,7 +32,7 @@ spec fn is_section(
   } else if 0 <= teacher < evening.teachers.size {
     is_for_teacher(evening, timetable, clock, teacher, section)
   } else if teacher == evening.teachers.size + unplaced_sections {
-    changed is some(listed) and is_for_changes(listed, section)
+    changed is some(listed) and is_for_changes(listed, clock, section)
   } else {
     teacher == evening.teachers.size and is_for_unplaced(evening, timetable, section)
   }
@@ -101,16 +101,25 @@ spec fn is_for_unplaced(evening: Evening, timetable: [Slot?], section: Section) 
     }
 }
 
-// Each change has one row, with its family and its teacher.
-spec fn is_for_changes(changed: [Change], section: Section) -> Bool {
+// Each change has one row, with its family, its teacher and its old and new time and building.
+spec fn is_for_changes(changed: [Change], clock: ClockFace, section: Section) -> Bool {
   opaque
 
   section.heading == "CHANGES"
     and section.rows.size == max(changed.size, 1)
     and every at, change in changed {
       row = section.rows[at]
-      row.size == 4 and row[0] == change.family and row[1] == change.teacher
+      row.size == 4
+        and row[0] == change.family
+        and row[1] == change.teacher
+        and row[2] == "was ".bytes + spelled_booking(change.was, clock)
+        and row[3] == "now ".bytes + spelled_booking(change.now, clock)
     }
+}
+
+spec fn spelled_booking(place: Place?, clock: ClockFace) -> [u8] {
+  booked = place else return "not booked"
+  times.spelled(clock, booked.time.start, booked.time.end) + " in ".bytes + booked.building.bytes
 }
 
 // True if the list has each request that this person owns, once, and no other.
@@ -393,7 +402,7 @@ fn reason(shared: Slots, taken: Slots) -> Str {
 }
 
 fn changes_section(changed: [Change], clock: ClockFace) -> Section {
-  claim is_for_changes(changed, result)
+  claim is_for_changes(changed, clock, result)
 
   var rows: List<List<Text>> = changed.map(change => {
     [
@@ -409,6 +418,8 @@ fn changes_section(changed: [Change], clock: ClockFace) -> Section {
 }
 
 fn booking(place: Place?, clock: ClockFace) -> Text {
+  claim result == spelled_booking(place, clock)
+
   if place is some(booked) {
     "{booked.time.text(clock)} in {booked.building}"
   } else {

@@ -19,12 +19,42 @@ pub data Row {
   people: Request?,  // This is none if the family or the teacher is gone.
 }
 
+// True if the cells give the request's people, their building, and when they meet if they do.
+spec fn is_row_for(
+  evening: Evening,
+  timetable: [Slot?],
+  clock: ClockFace,
+  request: Int,
+  cells: [Text],
+) -> Bool {
+  evening.requests.get(request) is some(asked)
+    and cells.size == 4
+    and cells[0] == evening.families[asked.family].name
+    and cells[1] == evening.teachers[asked.teacher].name
+    and cells[2] == evening.buildings[evening.teachers[asked.teacher].building]
+    and if timetable.get(request) is some(some(slot)) {
+      cells[3]
+        == times.spelled(clock, rules.begins(evening.grid, slot), rules.ends(evening.grid, slot))
+    } else {
+      cells[3] == "unplaced"
+    }
+}
+
 // Passes the table to `add` a row at a time.
 pub fn write<E>(evening: Evening, timetable: [Slot?], clock: ClockFace, add: fn(Str) fails E) {
   proved require rules.is_timetable(evening, timetable)
 
+  // After the header, each request has its own row, in order. Quoting its cells is only tested.
+  claim before add_row(cells, _) {
+    add_row.calls.size == 0 or is_row_for(evening, timetable, clock, add_row.calls.size - 1, cells)
+  }
+
+  claim if succeeds { add_row.calls.size == 1 + evening.requests.size }
+
   add_row(header, add)
   for at, request in evening.requests {
+    invariant add_row.calls.size == 1 + at
+
     teacher = evening.teachers[request.teacher]
     time: Text = if timetable[at] is some(slot) {
       evening.grid.meeting(slot).text(clock)

@@ -107,6 +107,10 @@ table Half | start: Minutes {
 data Reading { hour: Int where 1 <= it <= 12, minute: Int where 0 <= it < 60, half: Half }
 
 fn Reading.at(time: Minutes) -> Reading {
+  // Whoever counts on from the noon or midnight before comes at the right minute.
+  claim 60 * (result.hour % 12) + result.minute + (if result.half is :pm { 12 * 60 } else { 0 })
+    == time % (24 * 60)
+
   hour = time / 60 % 24
   Reading { hour: (hour + 11) % 12 + 1, minute: time % 60, half: if hour < 12 { :am } else { :pm } }
 }
