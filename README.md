@@ -21,6 +21,11 @@ With no file, it reads standard input. `--work STEPS` limits each of its searche
 may book more and shorten waits further, and 0 skips them. The default is 10,000 for each request,
 up to 20 million. The same file and limit always give the same timetable.
 
+`--clock 12` prints every meeting's time on the 12-hour clock, in the timetables, under CHANGES and
+in `--csv`. A time looks like `5:10-5:18 pm`, or `11:55 am-12:03 pm` if its two ends differ. Noon is
+`12:00 pm`, and midnight is `12:00 am`. The same meetings are booked either way. `--clock 24` is the
+default, and the evening's file is always on the 24-hour clock.
+
 It exits with 0 even if some requests are unplaced, 1 for a mistake in a file, 2 for a wrong option
 or a file that can't be read, and 3 if the output couldn't be written.
 
@@ -50,7 +55,12 @@ Give the new table a new name, since the shell empties a file before the program
 
 `--csv` prints the header `family,teacher,building,time`, and then a row for each request, whose time
 is like `17:10-17:18`, or `unplaced`. `--keep` reads such a table, which may have been sorted or
-edited. It's read like the evening's file, but nothing in it is a comment.
+edited. It's read like the evening's file, but nothing in it is a comment, and its times may be on
+either clock, whatever `--clock` says. A time with no `am` or `pm` is on the 24-hour clock.
+
+Names are written exactly as declared, and a spreadsheet may alter one: it can turn `007` into `7`,
+or take `=Lee` for a formula. `--keep` reads an altered name as someone who's gone. So import the
+columns as text, or keep the table as it was first saved.
 
 A sent meeting keeps its start if it's still asked for, a slot still starts then, both can come, and
 it leaves room for the earlier kept meetings and the walk from the last. Of two that clash, the
@@ -111,7 +121,7 @@ have before the shortening. Regrouping either books more, or leaves the timetabl
   kept meeting then, or the family would be late from its last kept meeting. Which of two rows that
   start together is kept is only tested.
 - If the kept meetings leave no request a legal slot, they're the whole answer, at any `--work`. That
-  an evening's own table reads back and is all kept is only tested.
+  an evening's own table reads back, from either clock, and is all kept is only tested.
 - A request that lost its time, and has a legal slot among the kept meetings, is only left out if
   another that lost its time is booked with the same teacher or family. Finding which requests lost
   a time is only tested.
@@ -129,9 +139,12 @@ accepted, are only tested.
 **Printing.** The report is of the evening that was read. Each booked request gets one row under its
 family and one under its teacher, both with its slot's time and the other person's name. Each
 unplaced request gets one row under UNPLACED, and each change gets one under CHANGES, with its two
-names. There are no other rows, but for one in a CHANGES that has none. That proof stops at the rows
-of each section. Laying them out as text and writing that, the notes on walks, the reasons, a
-change's times, the totals and the `--csv` table are only tested.
+names and its old and new time and building. There are no other rows, but for one in a CHANGES that
+has none. After its header, the `--csv` table has one row for each request, in order, with its names,
+its building and its time or `unplaced`. Each of those times is on the clock that was asked for, and
+names the right minute and the right half of the day. Those proofs stop at each row's cells. Laying
+them out or quoting them and writing that, reading `--clock`, the notes on walks, the reasons and the
+totals are only tested.
 
 **Panics.** No index, conversion, sum or `require` in src/ can fail. That leaves out the libraries,
 running out of memory, and two things that are checked as it runs: that a counter doesn't overflow,
@@ -147,3 +160,6 @@ and that the stack has room for the backtracking's chains of up to 48 moves.
   built program prints against the rules, for four schools of up to 100,000 requests, and
   test/answers.py pins every byte that's printed for seven. test/keep.py saves two schools, changes
   them and keeps their tables.
+- That the same meetings are booked on either clock. The scheduler isn't told the clock, and
+  test/clock.py compares the two on three schools, through noon and both midnights. Every period of
+  the day is written on the 12-hour clock and read back.
