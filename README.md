@@ -106,29 +106,32 @@ and in its answer:
 - A family that asks for just one teacher is only turned away if that teacher is booked whenever
   both can come.
 
-src/rules.stet states those in minutes. They're proved of the searches themselves, including the
-shifted masks, the lanes and each booking's stored view. Every run still checks them before it
-prints, but that check is proved to pass.
+src/rules.stet states those in minutes. They're proved of the searches themselves, and every run
+checks them again before it prints.
 
-**What the searches keep.** Backtracking never ends with fewer requests booked than it began with.
-Shortening the waits leaves just the same requests booked, and never raises its own score for
-people's empty slots. The last pass only adds meetings, but it may find fewer to add than it would
-have before the shortening. Regrouping either books more, or leaves the timetable as it was.
+**What the searches keep.**
+- Backtracking never ends with fewer requests booked than it began with.
+- Shortening the waits leaves just the same requests booked. Its result is checked on every run, and
+  dropped if it's worse by its own score for people's empty slots.
+- The last pass only adds meetings, but it may find fewer to add than before the shortening.
+- Regrouping either books more, or leaves the timetable as it was.
 
 **Keeping.** These proofs start from the table's rows, once they're read and their names are matched.
+Each covers one step, and passing one step's answer to the next is only tested.
 - A row that's kept is booked at its own start, for its own family and teacher.
 - A row is only dropped if it has no request left, no slot starts then, someone can't come or has a
   kept meeting then, or the family would be late from its last kept meeting. Which of two rows that
   start together is kept is only tested.
 - If the kept meetings leave no request a legal slot, they're the whole answer, at any `--work`. That
   an evening's own table reads back, from either clock, and is all kept is only tested.
-- A request that lost its time, and has a legal slot among the kept meetings, is only left out if
-  another that lost its time is booked with the same teacher or family. Finding which requests lost
-  a time is only tested.
-- Each sent time either still holds, in the same building, or is among the changes. Each booking
-  either was sent just as it is, or is among them. No change has the same old and new time and
-  building. Their order, and how a repeated request's or a repeated row's times pair off, are only
-  tested.
+- Requests that lost a time choose first, but only this much is proved: if one is left out though it
+  had a legal slot among the kept meetings, then its teacher or its family has a meeting for another
+  request that lost a time. **It can still lose a slot to a request that had no time,** as bug 1 in
+  REVIEWS.md shows. Finding which requests lost a time is only tested.
+- CHANGES misses nothing. It has each sent time that no longer holds in the same building, and each
+  booking that differs from what was sent. No change has the same old and new time and building.
+  That it lists nothing else, its order, and which old time goes with which new one are only tested.
+  A row that's in the table twice is listed as `now not booked`, even if its meeting stands.
 
 **Reading.** If a file is accepted, the evening has each request on its `request` rows and no other,
 for the family and the teacher with those names. No two families, or two teachers, have the same
@@ -136,15 +139,18 @@ name. That proof starts from each line's cells, without the empty ones. Splittin
 reading the times, buildings and walks, noticing a name that was left blank, and that a good file is
 accepted, are only tested.
 
-**Printing.** The report is of the evening that was read. Each booked request gets one row under its
-family and one under its teacher, both with its slot's time and the other person's name. Each
-unplaced request gets one row under UNPLACED, and each change gets one under CHANGES, with its two
-names and its old and new time and building. There are no other rows, but for one in a CHANGES that
-has none. After its header, the `--csv` table has one row for each request, in order, with its names,
-its building and its time or `unplaced`. Each of those times is on the clock that was asked for, and
-names the right minute and the right half of the day. Those proofs stop at each row's cells. Laying
-them out or quoting them and writing that, reading `--clock`, the notes on walks, the reasons and the
-totals are only tested.
+**Printing.** The report and the `--csv` table are of the evening that was read.
+- Each booked request gets one row under its family and one under its teacher, both with its time and
+  the other person's name. Each unplaced request gets one row under UNPLACED. Those parts have no
+  other rows.
+- Each change gets one row under CHANGES, with its two names and its old and new time and building.
+- After its header, the `--csv` table has one row for each request, in order, with its names, its
+  building and its time or `unplaced`.
+- Each of those times is on the clock that was asked for, and names the right minute and the right
+  half of the day.
+
+Those proofs stop at each row's cells. Laying the cells out, quoting and writing them, reading
+`--clock`, the notes on walks, the reasons and the totals are only tested.
 
 **Panics.** No index, conversion, sum or `require` in src/ can fail. That leaves out the libraries,
 running out of memory, and two things that are checked as it runs: that a counter doesn't overflow,
