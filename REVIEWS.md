@@ -91,3 +91,59 @@ Each of these follows the rules as they're written, and exits with 0, but could 
   piped back in, and a full disk.
 - Nine large or lopsided files, such as a million requests, 300,000 for one teacher, 100,000 from one
   family, and 1,000 buildings. With or without `--keep`, none took over 20 seconds.
+
+## 2027-01-07, at 60970ad
+No new bug. The code is as it was at f95f47e, so the two above are still open. This review looked
+mostly at who is turned away, how short the waits are, and keeping a table through several changes.
+
+### For the owner to decide
+None of these breaks a written rule, and each exits with 0, but could hurt a user.
+- **An overbooked teacher turns away the families that asked earliest.** Take `evening, 17:00-21:00`,
+  `slot, 10` and `teacher, Oak, Main`, with families F1 to F30 each asking for Oak, in that order.
+  F2 to F7 are unplaced, by default and at a `--work` of 0, 1,000 or 20 million. With about a third
+  of the families only free for two hours, each of the first seven lost in about 68% of 200 such
+  classes, and none of the last 14 ever did. NOTES.md says that asking first gives no priority, but
+  here it's a penalty. An office that lists replies as they come would punish the prompt ones, and
+  one that sorts by name would turn away the same families each year. Schools whose families asked
+  for several teachers showed no such pattern.
+- **A family can wait an hour in an empty school,** when its teachers have a break:
+
+      evening, 16:00-20:00
+      slot, 10
+      teacher, Oak, Main, 16:00-17:00, 19:00-20:00
+      teacher, Elm, Main, 18:00-20:00
+      teacher, Ash, Main, 16:00-17:00, 19:30-20:00
+      family, Adams
+      request, Adams, Oak, Elm, Ash
+
+  Adams gets 16:40, 16:50 and 18:00. All three fit from 19:30 with no wait, which `--work 1000000`
+  finds. The best timetable isn't promised, and this is rare in a full school: in 40 schools of 200
+  families with such breaks, just one family that waited 20 minutes or more could have shortened its
+  stay by using free slots.
+- **An afternoon time in the evening's file is taken for the morning, with no warning.** In an
+  evening of 17:00-18:00, `family, Adams, 5:30-18:00` is booked at 17:00. With `5:00-6:00, 17:50-18:00`
+  the first period is dropped, and one of two requests is unplaced. The file is on the 24-hour clock
+  by rule, but an office that prints with `--clock 12` will get replies on the other.
+- **A spreadsheet's `#REF!` in the first column reads as a comment.** `#REF!, Adams, Oak` is
+  skipped, so that request is neither booked nor listed as unplaced.
+- **`Weiß` and `Weiss` count as one name.** Declaring both is refused. If only Weiß is declared,
+  `request, Weiss, Oak` books Weiß.
+
+### What was tried
+- 3,000 small schools, each kept through six rounds of changes, with the table and the requests
+  shuffled each time. The report's CHANGES, applied to the old table, always gave the new `--csv`
+  table, and listed nothing extra. Nobody was double-booked or rushed.
+- 12,000 small evenings. No family got nothing while one with two or more meetings held a slot that
+  it wanted. Moving one meeting to a free slot never made room for a request or shortened a stay.
+- 18 schools of 100 to 5,000 families, for sharing out a shortage. No family with nothing could have
+  had a slot from one with two or more.
+- Four schools of up to 3,000 families with `--keep`, after late requests, teachers leaving early or
+  changing buildings, longer walks, and a later start.
+- 6,000 evenings with one family, against the exact best. Two booked one meeting fewer, and 167 had a
+  longer stay, by up to 160 minutes in an eight-hour evening.
+- The gap that NOTES.md names, where searching costs a meeting. With walks of up to 35 minutes, the
+  default booked one fewer than `--work 0` in 7 of 10,000 small evenings. With up to 12, it never did.
+- Comments with quotes and line breaks, missing commas, odd numbers, bad 12-hour times in a sent
+  table, and a pipe that paused for 70 seconds.
+- Schools of all twins, and of families that each ask for about 60 teachers. The slowest took 6
+  seconds.
