@@ -696,3 +696,45 @@ test "a table that's saved on either clock is kept on either" with scenarios {
     }
   })
 }
+
+test "a walk of 8, 11 or 18 minutes comes after \"an\"" with scenarios {
+  school_file = """
+    evening, 17:00-18:30
+    slot, 10
+    walk, Main, Gym, 8
+    walk, Gym, Hall, 18
+    walk, Hall, Main, 11
+    walk, Main, Hall, 12
+    teacher, Oak, Main, 17:00-17:10, 18:20-18:30
+    teacher, Elm, Gym, 17:20-17:30
+    teacher, Ash, Hall, 17:50-18:00
+    family, Adams
+    request, Adams, Oak, Elm, Ash, Oak
+    """
+  stdout = """
+    FAMILIES
+
+    Adams
+      17:00-17:10  Oak  Main
+      17:20-17:30  Elm  Gym   after an 8-minute walk
+      17:50-18:00  Ash  Hall  after an 18-minute walk
+      18:20-18:30  Oak  Main  after an 11-minute walk
+
+    TEACHERS
+
+    Oak (Main)
+      17:00-17:10  Adams
+      18:20-18:30  Adams
+
+    Elm (Gym)
+      17:20-17:30  Adams
+
+    Ash (Hall)
+      17:50-18:00  Adams
+
+    Booked 4 of 4 requests.
+    Families wait 13 minutes in all, and none more than 13.
+
+    """
+  expect_printed(school_file, "", stdout)
+}
