@@ -101,6 +101,37 @@ fn plain_time(evening: Evening, clock: ClockFace, slot: Int) -> Text {
   "{digits[0]}{halves[0]}".trim_suffix(halves[1]) + "-{digits[1]}{halves[1]}"
 }
 
+// Goes by the first word of the number as it's spoken. "Eighty" and "eighteen" begin with "eight".
+fn plain_article(number: Int) -> Str {
+  first = if number >= 1000 {
+    number / 1000
+  } else if number >= 100 {
+    number / 100
+  } else if number >= 20 {
+    number / 10
+  } else {
+    number
+  }
+
+  if first is 8 | 11 | 18 { "an" } else { "a" }
+}
+
+test "a walk of up to 23 hours has the article that's spoken before it" {
+  for walk in 1..63 * 22 {
+    evening = input.parse("""
+      evening, 00:00-23:40
+      slot, 22
+      meeting, 1
+      walk, Main, Gym, {walk}
+      teacher, Oak, Main
+      teacher, Elm, Gym
+      family, Adams
+      request, Adams, Oak, Elm
+      """)
+    expect text(evening, [0, 63]).contains(" after {plain_article(walk)} {walk}-minute walk\n")
+  }
+}
+
 // Goes through the evening a slot at a time, and lists the slots and requests that pass the test.
 fn plain_diary(
   evening: Evening,
@@ -145,7 +176,7 @@ fn plain_report(evening: Evening, timetable: [Slot?], clock: ClockFace) -> List<
         "{plain_time(evening, clock, slot)} {teacher.name} {evening.buildings[teacher.building]}"
       if meetings.get(at - 1) is some((last_slot, last)) {
         walk = plain.walk(evening, last.teacher, request.teacher)
-        if walk > 0 { line.add(" after a {walk}-minute walk") }
+        if walk > 0 { line.add(" after {plain_article(walk)} {walk}-minute walk") }
         wait += (slot - last_slot) * evening.grid.slot_minutes - evening.grid.meeting_minutes - walk
       }
 
