@@ -317,7 +317,7 @@ fn family_section(
       evening.buildings[teacher.building],
     ]
     walk = if at == 0 { 0 } else { gap(evening, entries[at - 1], entry).walk }
-    if walk > 0 { row.push("after a {walk}-minute walk") }
+    if walk > 0 { row.push("after {article(walk)} {walk}-minute walk") }
     rows.push(row)
   }
 
@@ -326,6 +326,11 @@ fn family_section(
     rows,
     requests: proof_only(entries.map(entry => Int(entry.request))),
   }
+}
+
+table article(minutes: Int) -> Str {
+  8 or 11 or 18 or 80..=89 or 800..=899 => "an"
+  else                                  => "a"
 }
 
 fn teacher_section(
