@@ -738,3 +738,43 @@ test "a walk of 8, 11 or 18 minutes comes after \"an\"" with scenarios {
     """
   expect_printed(school_file, "", stdout)
 }
+
+test "Turkish capitals match in both files" with scenarios {
+  school_file = """
+    evening, 17:00-17:30
+    slot, 10
+    teacher, Işık, Main
+    family, Yılmaz
+    family, İnce
+    request, Yılmaz, Işık
+    request, ince, ışık
+    """
+  sent_file = """
+    family,teacher,building,time
+    YILMAZ,IŞIK,MAIN,17:20-17:30
+    İNCE,IŞIK,MAIN,17:10-17:20
+    """
+  stdout = """
+    FAMILIES
+
+    Yılmaz
+      17:20-17:30  Işık  Main
+
+    İnce
+      17:10-17:20  Işık  Main
+
+    TEACHERS
+
+    Işık (Main)
+      17:10-17:20  İnce
+      17:20-17:30  Yılmaz
+
+    CHANGES
+      none
+
+    Booked 2 of 2 requests.
+    No family waits between meetings.
+
+    """
+  expect_kept(school_file, sent_file, "", CommandResult { stdout })
+}
