@@ -1,3 +1,4 @@
+import random
 import ./input
 
 const school = """
@@ -101,4 +102,47 @@ test "a row needs four cells and a time, even if its people are gone" {
     "A,B,C,17:00-17:08\rA,B,C,17:10-17:18",
   )
   expect rows_of("{top}\n{row}\n") fails Mistake { line: some(3), .. }
+}
+
+// Each list has the ways to type one letter.
+const letters: List<List<Text>> = [
+  ["i", "I", "ı", "İ", "I\u{307}"],
+  ["í", "Í", "ı\u{301}", "İ\u{301}"],
+  ["ị", "Ị", "ı\u{323}", "İ\u{323}"],
+  ["ş", "Ş", "s\u{327}"],
+  ["s", "S"],
+  ["ż", "Ż", "z\u{307}"],
+  ["z", "Z"],
+]
+
+fn typed(word: [Int], edit rng: random.Rng) -> Text {
+  word.map(letter => letters[letter][rng.below(letters[letter].size)]).join("")
+}
+
+test "wherever a name is matched, just its letters count, and not how they're typed" (seed: u32) {
+  var rng = random.new(seed)
+  word = List.filled_by(rng.between(1, 3), _ => rng.below(letters.size))
+  other = List.filled_by(word.size, _ => rng.below(letters.size))
+  names = List.filled_by(11, _ => typed(word, edit rng))
+  file = """
+    evening, 17:00-17:10
+    slot, 10
+    teacher, {names[0]}, {names[1]}
+    teacher, Oak, {names[2]}
+    walk, {names[3]}, {names[4]}, 1
+    family, {names[5]}
+    request, {names[6]}, {names[7]}
+
+    """
+  evening = input.parse(file)
+  [row] = parse("{top}{names[8..].join(",")},17:00-17:10", evening) else panic("it has one row")
+  expect row.people == evening.requests[0] and evening.buildings == [row.building]
+
+  second = "{each("family", "teacher")}, {typed(other, edit rng)}"
+  building = if second.starts_with("teacher") { names[1][..] } else { "" }
+  if other == word {
+    expect input.parse("{file}{second}, {building}") fails Mistake { line: some(8), .. }
+  } else {
+    expect input.parse("{file}{second}, {building}") succeeds
+  }
 }
