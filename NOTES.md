@@ -38,8 +38,8 @@ Rules 1 to 5 hold whatever the sent table has in it.
   searches leave time for the long walk, and only the last pass fills the slots that this wastes.
 - A walk that names a building with no teacher is a mistake, since a misspelling could otherwise
   leave a walk too short.
-- Names match whatever their case, and are printed as they were declared. Control characters in them
-  are printed as U+FFFD, and the invisible marks of right-to-left text are left out.
+- Names are printed as they were declared. Control characters in them are printed as U+FFFD, and the
+  invisible marks of right-to-left text are left out.
 - An empty cell is skipped, unless that could change what a row means. So a name can't be a period,
   and a request can't have an empty cell before its family if a teacher has the same name.
 - Lines end with LF or CR LF. A CR in the middle of a line is a mistake unless it's in a quoted

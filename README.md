@@ -44,6 +44,10 @@ comma.
 | `walk, Main, Gym, 7` | The minutes between two buildings, which every pair needs. It holds both ways unless the way back has its own row. `walk, Main, Main, 1` gives a time between two teachers in one, which is otherwise 0. Two meetings with the same teacher need no walk. |
 | `request, Adams, Ms Okafor, Mr Lindqvist` | A family asks for a meeting with each of these teachers. |
 
+Names match whatever their case, here and in a sent table. So that Turkish capitals do too, `I`, `i`,
+`İ` and `ı` count as one letter. The limit is that `Akın` and `Akin` are one name, as `Weiß` and
+`Weiss` are, so it's a mistake to declare both. Add something to tell them apart.
+
 ## Keeping the times that have gone out
 Save the timetable as a table before you send it. After a change to the evening, keep that table:
 

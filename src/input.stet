@@ -3,6 +3,7 @@
 import csv
 import unicode
 import ./evening { Evening, Family, Grid, Request, Teacher, max_count, max_slots }
+import ./matching { name_key }
 import ./times { Minutes, Period }
 
 // A mistake in the file. Something that's missing has no line.
@@ -44,7 +45,7 @@ spec fn cells_on(source: Str) -> [Text] {
   split_cells(source) catch _ { [] }
 }
 
-spec fn key(name: Str) -> [u8] { unicode.name_key(name) }
+spec fn key(name: Str) -> [u8] { name_key(name) }
 
 spec fn are_distinct(names: [Text]) -> Bool {
   every later in 0..names.size {
@@ -363,17 +364,17 @@ fn Row.availability(self, cells: [Text]) -> List<Period> {
 // True if each name's number is its position in the list.
 spec fn Names.are_for(self, names: [Text]) -> Bool {
   @numbers.size == names.size
-    and (every at, name in names { @numbers.get(unicode.name_key(name)) == at })
+    and (every at, name in names { @numbers.get(name_key(name)) == at })
     and every known, number in @numbers { number < names.size and key(names[number]) == known }
 }
 
 // Returns false if the name was already there.
 fn Names.add(edit self, name: Str) -> Bool {
   next = @numbers.size
-  @numbers.get_or_insert(unicode.name_key(name), next) == next
+  @numbers.get_or_insert(name_key(name), next) == next
 }
 
-fn Names.has(self, name: Str) -> Bool { @numbers.has(unicode.name_key(name)) }
+fn Names.has(self, name: Str) -> Bool { @numbers.has(name_key(name)) }
 
 // Someone's times follow their names, so they take the place of one that's been left out.
 fn Names.refuse_period(self, row: Row, name: Str) {
@@ -388,5 +389,5 @@ fn Names.declare(edit self, row: Row, name: Str) {
 }
 
 fn Names.find(self, row: Row, name: Str) -> Size {
-  @numbers.get(unicode.name_key(name)) else fail row.mistake("there's no {@noun} called {name}")
+  @numbers.get(name_key(name)) else fail row.mistake("there's no {@noun} called {name}")
 }

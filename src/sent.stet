@@ -1,8 +1,8 @@
 // The table of times that the office saves and sends out, with a row for each request.
 import csv
-import unicode
 import ./evening { Evening, Request, Slot }
 import ./input { Mistake }
+import ./matching { name_key }
 import ./rules
 import ./times { ClockFace, Period }
 
@@ -133,12 +133,12 @@ type Declared { by_key: Map<Text, (Size, Text)> }
 
 fn Declared.of(names: [Text]) -> Declared {
   var by_key = Map<Text, (Size, Text)>()
-  for number, name in names { by_key[unicode.name_key(name)] = (number, name) }
+  for number, name in names { by_key[name_key(name)] = (number, name) }
   Declared { by_key }
 }
 
 // A name that's gone has no number, and keeps its spelling.
 fn Declared.look_up(self, name: Str) -> (Size?, Text) {
-  (number, spelling) = @by_key.get(unicode.name_key(name)) else return (none, name)
+  (number, spelling) = @by_key.get(name_key(name)) else return (none, name)
   (number, spelling)
 }
