@@ -778,3 +778,38 @@ test "Turkish capitals match in both files" with scenarios {
     """
   expect_kept(school_file, sent_file, "", CommandResult { stdout })
 }
+
+test "a time that may be meant for the afternoon is refused in either file" with scenarios {
+  top = "evening, 17:00-18:00\nslot, 10\nteacher, Oak, Main\n"
+  doubt = "could start in the afternoon or the morning. Write its start as"
+  period = each("5:30-18:00", "5:30-7:00")
+  with_tool(() => {
+    expect run_command("", input: top + "family, Adams, 17:00-17:10, {period}\nrequest, Adams, Oak")
+      == refusal(1, "line 4: \"{period}\" {doubt} 17:30 or 05:30")
+    write_file("sent.csv", "family,teacher,building,time\nAdams,Oak,Main,5:20-5:30\n")
+    expect run_command("--keep sent.csv", input: top + "family, Adams\nrequest, Adams, Oak")
+      == refusal(1, "sent.csv: line 2: \"5:20-5:30\" {doubt} 17:20 or 05:20")
+  })
+}
+
+test "a morning time that leaves no doubt is read as it's written" with scenarios {
+  school_file = """
+    evening, 9:00-15:00
+    slot, 30
+    teacher, Oak, Main, 8:00-15:00
+    family, Adams, 3:00-9:30
+    family, Baker, 01:00-10:00
+    family, Chen, 9:30-10:30
+    request, Adams, Oak
+    request, Baker, Oak
+    request, Chen, Oak
+    """
+  stdout = """
+    family,teacher,building,time
+    Adams,Oak,Main,09:00-09:30
+    Baker,Oak,Main,09:30-10:00
+    Chen,Oak,Main,10:00-10:30
+
+    """
+  expect_printed(school_file, "--csv", stdout)
+}
