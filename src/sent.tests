@@ -146,3 +146,45 @@ test "wherever a name is matched, just its letters count, and not how they're ty
     expect input.parse("{file}{second}, {building}") succeeds
   }
 }
+
+// Returns the period as it's read for a teacher, for a family or from the table, on line 3.
+fn period_read(hours: Str, whose: Str, cell: Str) -> Period {
+  file = "evening, {hours}\nslot, 25\n"
+  if whose == "teacher" {
+    return input.parse("{file}teacher, A, B, {cell}").teachers[0].available[0]
+  }
+
+  if whose == "family" {
+    return input.parse("{file}family, A, {cell}").families[0].available[0]
+  }
+
+  parse("{top}\nA,B,C,{cell}", input.parse(file))[0].time
+}
+
+test "a period is refused just when its start could be meant for twelve hours later" {
+  // Minutes are left over after the last slot of each evening, and still count.
+  hours = each("17:00-18:00", "09:00-15:01", "09:01-21:30", "12:00-12:31", "00:00-24:00")
+  evening = Period.parse(hours) else panic("these are periods")
+  whose = each("teacher", "family", "sent")
+  (digits, dash) = each((1, "-"), (1, " – "), (2, "-"))
+  for hour in 0..23 {
+    for minute in [0, 1, 30, 59] {
+      start = 60 * hour + minute
+      after_hour = ":{minute.zero_pad(2)}"
+      cell = "{hour.zero_pad(digits)}{after_hour}{dash}23:00"
+      if digits == 1 and hour < 10 and start < evening.start and start + 720 < evening.end {
+        expect period_read(hours, whose, cell) fails Mistake {
+          line: 3,
+          message: "\"{cell}\" could start in the afternoon or the morning. "
+            + "Write its start as {hour + 12}{after_hour} or 0{hour}{after_hour}",
+        }
+      } else {
+        expect period_read(hours, whose, cell) == Period { start, end: 23 * 60 }
+      }
+    }
+  }
+}
+
+test "am or pm leaves no doubt" {
+  expect period_read("17:00-18:00", "sent", "5:20-5:30 am") == Period { start: 320, end: 330 }
+}
