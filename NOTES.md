@@ -1,10 +1,7 @@
 # Notes
 
 ## Open questions about the spec
-- **Should `--keep` read the 12-hour clock?** The ticket for `--clock` doesn't say. But the table
-  that's merged into the letters is the one that went out, and rule 8 has to hold for it. So a sent
-  time may be on either clock, whatever `--clock` says. One with no `am` or `pm` is on the 24-hour
-  clock, as it always was.
+None.
 
 ## Rules that must always hold
 1. No teacher or family is booked twice at once.
@@ -30,7 +27,8 @@ Rules 1 to 5 hold whatever the sent table has in it.
 - Last of all, a family's meetings are booked again from nothing if that gives it more. Its waits
   aren't shortened after that. A family with a kept meeting or a lost time is left alone.
 - A request that's written twice is two meetings, as for twins. Each meeting takes one slot.
-- Minutes at the end of the evening that don't make a whole slot aren't used.
+- Minutes at the end of the evening that don't make a whole slot aren't used. They do count toward
+  its end when deciding whether a time such as `5:30` is in doubt.
 - A person's periods that touch or overlap count as one. Any part outside the evening is ignored.
 - Teachers stay in their buildings. No time is set aside for a family to arrive or to leave.
 - Walking times are used as given, and a quicker way through a third building isn't assumed. If one

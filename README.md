@@ -44,6 +44,16 @@ comma.
 | `walk, Main, Gym, 7` | The minutes between two buildings, which every pair needs. It holds both ways unless the way back has its own row. `walk, Main, Main, 1` gives a time between two teachers in one, which is otherwise 0. Two meetings with the same teacher need no walk. |
 | `request, Adams, Ms Okafor, Mr Lindqvist` | A family asks for a meeting with each of these teachers. |
 
+A time such as `5:30` may be meant for the afternoon. So a family's, a teacher's or a sent period is a
+mistake if all of these hold, and the message says to write its start as `17:30` or `05:30`:
+- Its start has a one-digit hour, and it has no `am` or `pm`.
+- That start is before the evening's start.
+- Twelve hours after that start is before the evening's end.
+
+The limit is that every other period is read as it's written. In an evening of 17:00-23:00,
+`05:30-18:00` and `10:00-11:00` still start in the morning, and so does `1:00-2:00` in one of
+0:30-14:00. The `evening` row itself isn't checked, so `5:00-8:00` there is a morning.
+
 Names match whatever their case, here and in a sent table. So that Turkish capitals do too, `I`, `i`,
 `İ` and `ı` count as one letter. The limit is that `Akın` and `Akin` are one name, as `Weiß` and
 `Weiss` are, so it's a mistake to declare both. Add something to tell them apart.

@@ -28,6 +28,7 @@ pub data Family { name: Text, available: List<Period> }
 pub data Request { family: Size, teacher: Size }
 
 pub data Evening {
+  hours: Period,  // It may go on for a few minutes after the last slot.
   grid: Grid,
   buildings: List<Text>,
   walks: List<List<Minutes>>,  // walks[a][b] is the time from a room in a to another in b.

@@ -74,7 +74,8 @@ pub fn parse(text: Str) -> Evening {
   }
 
   rows = read_rows(text)
-  grid = read_grid(rows)
+  hours = read_hours(rows)
+  grid = read_grid(rows, hours)
 
   var building_names = Names { noun: "building" }, buildings = List<Text>()
   var teacher_names = Names { noun: "teacher" }, teachers = List<Teacher>()
@@ -92,12 +93,12 @@ pub fn parse(text: Str) -> Evening {
       building_names.refuse_period(row, place)
       if building_names.add(place) { buildings.push(place) }
       building = building_names.find(row, place)
-      teachers.push(Teacher { name, building, available: row.availability(cells[2..]) })
+      teachers.push(Teacher { name, building, available: row.availability(cells[2..], hours) })
     } else if row.kind is :family {
       cells = row.cells()
       [name, ..] = cells else fail row.wrong_form()
       family_names.declare(row, name)
-      families.push(Family { name, available: row.availability(cells[1..]) })
+      families.push(Family { name, available: row.availability(cells[1..], hours) })
     }
   }
 
@@ -107,7 +108,7 @@ pub fn parse(text: Str) -> Evening {
   refuse_over(max_count, teachers.size, "teachers")
   refuse_over(max_count, families.size, "families")
   refuse_over(max_count, requests.size, "requests")
-  Evening { grid, buildings, walks, teachers, families, requests }
+  Evening { hours, grid, buildings, walks, teachers, families, requests }
 }
 
 fn refuse_over(limit: Int, count: Int, things: Str) {
@@ -182,16 +183,20 @@ inline fn each_cell(source: Str, visit: fn(Str)) {
   }
 }
 
-fn read_grid(rows: [Row]) -> Grid {
+fn read_hours(rows: [Row]) -> Period {
   proved require are_read(rows)
 
-  evening_row = only_row(rows, :evening) else fail missing_row(:evening)
-  [hours] = evening_row.cells() else fail evening_row.wrong_form()
-  period = evening_row.period(hours)
+  row = only_row(rows, :evening) else fail missing_row(:evening)
+  [cell] = row.cells() else fail row.wrong_form()
+  row.period(cell)
+}
+
+fn read_grid(rows: [Row], hours: Period) -> Grid {
+  proved require are_read(rows)
 
   slot_row = only_row(rows, :slot) else fail missing_row(:slot)
   slot_minutes = slot_row.length()
-  slot_count = (period.end - period.start) / slot_minutes
+  slot_count = (hours.end - hours.start) / slot_minutes
   if slot_count == 0 { fail slot_row.mistake("a slot is longer than the evening") }
   if slot_count > max_slots {
     fail slot_row.mistake("that makes {slot_count} slots, and an evening can have {max_slots}")
@@ -200,7 +205,7 @@ fn read_grid(rows: [Row]) -> Grid {
   meeting_row = only_row(rows, :meeting) else slot_row
   meeting_minutes = meeting_row.length()
   if meeting_minutes > slot_minutes { fail meeting_row.mistake("a meeting is longer than a slot") }
-  Grid { start: period.start, slot_count, slot_minutes, meeting_minutes }
+  Grid { start: hours.start, slot_count, slot_minutes, meeting_minutes }
 }
 
 fn only_row(rows: [Row], kind: Kind) -> Row? {
@@ -356,9 +361,20 @@ fn Row.period(self, cell: Str) -> Period {
 }
 
 // Someone who gives no times can come all evening.
-fn Row.availability(self, cells: [Text]) -> List<Period> {
+fn Row.availability(self, cells: [Text], hours: Period) -> List<Period> {
   if cells.is_empty() { return [times.all_day] }
-  times.joined(cells.map(cell => @period(cell)))
+  times.joined(cells.map(cell => unless_in_doubt(@line, cell, @period(cell), hours)))
+}
+
+// Returns the period that was read from a cell on the 24-hour clock, but refuses one whose writer
+// may have meant the afternoon.
+pub fn unless_in_doubt(line: Int, cell: Str, period: Period, hours: Period) -> Period {
+  later = period.afternoon_start(cell, hours) else return period
+  fail Mistake {
+    line,
+    message: "\"{cell}\" could start in the afternoon or the morning. "
+      + "Write its start as {times.time_text(later)} or {times.time_text(period.start)}",
+  }
 }
 
 // True if each name's number is its position in the list.

@@ -20,6 +20,7 @@ fn message_for(text: Str) -> Text {
 
 test "it reads every kind of row" {
   expect parse(school + "meeting, 8") == Evening {
+    hours: Period { start: 1020, end: 1085 },
     grid: Grid { start: 1020, slot_count: 6, slot_minutes: 10, meeting_minutes: 8 },
     buildings: ["Main", "Annex"],
     walks: [[0, 4], [4, 0]],

@@ -9,6 +9,7 @@ pub fn evening(seed: u32, slot_count: Int, people: Size, request_count: Size) ->
   var rng = random.new(seed)
   grid = Grid { start: 600, slot_count, slot_minutes: 5, meeting_minutes: rng.between(3, 5) }
   Evening {
+    hours: Period { start: grid.start, end: grid.start + slot_count * grid.slot_minutes },
     grid,
     buildings: ["A", "B", "C"],
     walks: List.filled_by(3, _ => List.filled_by(3, _ => walk(edit rng))),

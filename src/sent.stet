@@ -93,7 +93,7 @@ pub fn parse(text: Str, evening: Evening) -> List<Row> {
     [family, teacher, building, cell] = cells
       else fail Mistake { line, message: "expected a family, a teacher, a building and a time" }
 
-    if parse_time(line, cell) is some(time) {
+    if parse_time(line, cell, evening.hours) is some(time) {
       (family_number, family_name) = families.look_up(family)
       (teacher_number, teacher_name) = teachers.look_up(teacher)
       rows.push(Row {
@@ -114,9 +114,10 @@ pub fn parse(text: Str, evening: Evening) -> List<Row> {
 }
 
 // Returns none for `unplaced`. The table may have been saved on either clock.
-fn parse_time(line: Int, cell: Str) -> Period? {
+fn parse_time(line: Int, cell: Str, hours: Period) -> Period? {
   if cell.lower_ascii() == unplaced { return none }
-  period = Period.parse(cell) else Period.parse_twelve_hour(cell) else fail Mistake {
+  if Period.parse(cell) is some(period) { return input.unless_in_doubt(line, cell, period, hours) }
+  period = Period.parse_twelve_hour(cell) else fail Mistake {
     line,
     message: "\"{cell}\" isn't a time such as 17:10-17:18, or \"{unplaced}\"",
   }

@@ -77,7 +77,7 @@ test "case, quotes, empty cells and line ends don't matter, and nothing is a com
 }
 
 test "each row may be on either clock, and one with no am or pm is on the 24-hour clock" {
-  rows = rows_of(top + "A,B,C,5:10-5:18 pm\nA,B,C,17:10-17:18\nA,B,C,5:10-5:18\n")
+  rows = rows_of(top + "A,B,C,5:10-5:18 pm\nA,B,C,17:10-17:18\nA,B,C,05:10-5:18\n")
   expect rows.map(row => row.time.text(:twenty_four_hour))
     == ["17:10-17:18", "17:10-17:18", "05:10-05:18"]
 }

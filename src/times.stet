@@ -47,6 +47,14 @@ pub fn Period.parse(text: Str) -> Period? {
   if start < end { Period { start, end } } else { none }
 }
 
+// Returns the later time that a period's start may be meant for, as 5:30 may be for 17:30. `text`
+// is how the period was written on the 24-hour clock.
+pub fn Period.afternoon_start(self, text: Str, evening: Period) -> Minutes? {
+  has_one_digit = text.trim().find(':') == 1
+  later = @start + 12 * 60
+  if has_one_digit and @start < evening.start and later < evening.end { later } else { none }
+}
+
 // Reads a period such as 5:10-5:18 pm or 11:55 am-12:03 pm.
 pub fn Period.parse_twelve_hour(text: Str) -> Period? {
   hyphenated = hyphenate(text).lower_ascii()
@@ -96,7 +104,7 @@ pub fn Period.text(self, clock: ClockFace) -> Text {
   }
 }
 
-fn time_text(time: Minutes) -> Text { "{(time / 60).zero_pad(2)}:{(time % 60).zero_pad(2)}" }
+pub fn time_text(time: Minutes) -> Text { "{(time / 60).zero_pad(2)}:{(time % 60).zero_pad(2)}" }
 
 table Half | start: Minutes {
   am       | 0
