@@ -813,3 +813,93 @@ test "a morning time that leaves no doubt is read as it's written" with scenario
     """
   expect_printed(school_file, "--csv", stdout)
 }
+
+test "a request that lost its time takes the place of one that had none" with scenarios {
+  school_file = """
+    evening, 17:00-17:50
+    slot, 10
+    meeting, 8
+    walk, Main, Gym, 15
+    teacher, Ash, Main, 17:00-17:10
+    teacher, Elm, Gym, 17:00-17:40
+    teacher, Fir, Gym
+    teacher, Oak, Main
+    family, Adams
+    family, Baker, 17:30-17:40
+    family, Chen
+    family, Diaz, 17:40-17:50
+    family, Evans, 17:10-17:20
+    request, Chen, Oak
+    request, Evans, Oak
+    request, Adams, Ash, Fir
+    request, Baker, Oak
+    request, Diaz, Oak
+    request, Adams, Elm
+    request, Adams, Oak
+    """
+  sent_file = """
+    family,teacher,building,time
+    Adams,Elm,Gym,16:40-16:48
+    Chen,Oak,Main,16:00-16:08
+    Evans,Oak,Main,16:40-16:48
+    Adams,Oak,Main,16:10-16:18
+    Diaz,Oak,Main,16:20-16:28
+    Baker,Oak,Main,16:30-16:38
+    Adams,Fir,Gym,16:50-16:58
+    """
+  stdout = """
+    FAMILIES
+
+    Adams
+      17:00-17:08  Oak  Main
+      17:30-17:38  Elm  Gym   after a 15-minute walk
+      17:40-17:48  Fir  Gym
+
+    Baker
+      17:30-17:38  Oak  Main
+
+    Chen
+      17:20-17:28  Oak  Main
+
+    Diaz
+      17:40-17:48  Oak  Main
+
+    Evans
+      17:10-17:18  Oak  Main
+
+    TEACHERS
+
+    Ash (Main)
+      no meetings
+
+    Elm (Gym)
+      17:30-17:38  Adams
+
+    Fir (Gym)
+      17:40-17:48  Adams
+
+    Oak (Main)
+      17:00-17:08  Adams
+      17:10-17:18  Evans
+      17:20-17:28  Chen
+      17:30-17:38  Baker
+      17:40-17:48  Diaz
+
+    UNPLACED
+      Adams  Ash  the teacher's free slots clash with the family's meetings or walks
+
+    CHANGES
+      Adams  Elm  was 16:40-16:48 in Gym   now 17:30-17:38 in Gym
+      Chen   Oak  was 16:00-16:08 in Main  now 17:20-17:28 in Main
+      Evans  Oak  was 16:40-16:48 in Main  now 17:10-17:18 in Main
+      Adams  Oak  was 16:10-16:18 in Main  now 17:00-17:08 in Main
+      Diaz   Oak  was 16:20-16:28 in Main  now 17:40-17:48 in Main
+      Baker  Oak  was 16:30-16:38 in Main  now 17:30-17:38 in Main
+      Adams  Fir  was 16:50-16:58 in Gym   now 17:40-17:48 in Gym
+
+    Booked 7 of 8 requests.
+    Families wait 9 minutes in all, and none more than 9.
+
+    """
+  expect_kept(school_file, sent_file, "", CommandResult { stdout })
+}
