@@ -58,6 +58,41 @@ pub fn can_follow(evening: Evening, timetable: [Slot?], request: Int, slot: Int)
     and (last_slot < 0 or spare >= walk(evening, last_teacher, own.teacher))
 }
 
+// True if the bookings keep the rules, though there may be room for more.
+pub fn is_sound(evening: Evening, timetable: [Slot?]) -> Bool {
+  var so_far = List<Slot?>.filled(timetable.size, none)
+  for slot in 0..evening.grid.slot_count {
+    for request, entry in timetable {
+      if entry != slot { continue }
+      if not can_follow(evening, so_far, request, slot) { return false }
+      so_far[request] = slot
+    }
+  }
+
+  true
+}
+
+// True if the request could have the slot, once some of the spare requests were unbooked.
+pub fn has_way_in(
+  evening: Evening,
+  timetable: [Slot?],
+  request: Int,
+  slot: Slot,
+  spare: [Int],
+) -> Bool {
+  var tried = copy timetable
+  tried[request] = slot
+  for choice in 0..1 << spare.size {
+    for at, other in spare {
+      tried[other] = if (choice >> at) & 1 == 1 { none } else { timetable[other] }
+    }
+
+    if is_sound(evening, tried) { return true }
+  }
+
+  false
+}
+
 // Lists every timetable without a clash, including those that leave requests out.
 pub fn all_timetables(evening: Evening) -> List<List<Slot?>> {
   var found: List<List<Slot?>> = [List<Slot?>.filled(evening.requests.size, none)]

@@ -55,6 +55,41 @@ spec fn had_first_choice(
   }
 }
 
+pub spec fn Promises.was_sent(self, request: Int) -> Bool {
+  @kept.get(request) is some(some(_)) or @has_lost.get(request) == true
+}
+
+// True if `other` keeps the rules and books the request, and is otherwise the same timetable, less
+// some meetings that had no sent time.
+pub spec fn is_way_in(
+  evening: Evening,
+  promises: Promises,
+  timetable: [Slot?],
+  request: Int,
+  other: [Slot?],
+) -> Bool {
+  rules.is_sound(evening, other) and other.size == timetable.size and every at, entry in other {
+    if at == request {
+      entry is not none
+    } else {
+      entry == timetable[at] or (entry is none and not promises.was_sent(at))
+    }
+  }
+}
+
+// True if no request that lost its time is kept out just by meetings that had none.
+pub spec fn lost_times_come_first(
+  evening: Evening,
+  promises: Promises,
+  timetable: [Slot?],
+) -> Bool {
+  every request, entry in timetable {
+    if entry is none and promises.has_lost.get(request) == true {
+      every other: List<Slot?> { not is_way_in(evening, promises, timetable, request, other) }
+    }
+  }
+}
+
 pub fn timetable_for(evening: Evening, promises: Promises, work: Work) -> List<Slot?> {
   proved require promises.are_for(evening)
   claim terminates
@@ -69,6 +104,7 @@ pub fn timetable_for(evening: Evening, promises: Promises, work: Work) -> List<S
   claim rules.is_part_of(promises.kept, result)
   claim if rules.is_timetable(evening, promises.kept) { result == promises.kept }
   claim every request in 0..result.size { had_first_choice(evening, promises, result, request) }
+  claim lost_times_come_first(evening, promises, result)
 
   timetable = search(evening, promises, work)
   are_kept = rules.are_kept(evening, timetable)
