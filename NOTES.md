@@ -1,7 +1,10 @@
 # Notes
 
 ## Open questions about the spec
-None.
+- **Is a new meeting all that's in the way, if a sent one can't be reached without it?** That only
+  arises where one walk is longer than two others with a meeting between them. Unbooking the new
+  meeting would break rule 2, or cost another request that lost its time. So the sent meeting counts
+  as in the way too, and rule 11 leaves both alone.
 
 ## Rules that must always hold
 1. No teacher or family is booked twice at once.
@@ -16,6 +19,8 @@ None.
    clock the table or the rerun is on.
 9. The same meetings are booked, at the same times, on either clock.
 10. Every printed time names the right minute and the right half of the day.
+11. A request that lost its sent time is never left unplaced while only meetings that had no sent
+    time stand in its way, at any `--work`.
 
 Rules 1 to 5 hold whatever the sent table has in it.
 
@@ -55,6 +60,9 @@ Rules 1 to 5 hold whatever the sent table has in it.
   are booked, so they can't count on one of those to break up a long walk. Until its new
   time has gone out, such a request may move to make room or to shorten a wait, but is never unbooked
   for one that had no time.
+- If such a request is still unplaced at the end, it takes the slot that costs the fewest meetings
+  that had no time, or the earliest of those. If one of them broke up a long walk, the meetings that
+  needed it go too.
 - A kept meeting whose end or building has changed is listed under CHANGES. A building is the same
   whatever its case.
 - A repeated request's old and new times, apart from those kept, pair off earliest first. A pair with

@@ -3,6 +3,7 @@ import random
 import ./board { Board, Diary }
 import ./evening { Evening, Slot }
 import ./masks { Slots }
+import ./schedule { Promises }
 
 // The minutes that it takes to get from one teacher to another.
 pub fn walk(evening: Evening, origin: Int, destination: Int) -> Int {
@@ -72,8 +73,25 @@ pub fn is_sound(evening: Evening, timetable: [Slot?]) -> Bool {
   true
 }
 
+// True if a request that lost its time could be booked by giving up only meetings that had none.
+pub fn keeps_out_a_lost_time(evening: Evening, promises: Promises, timetable: [Slot?]) -> Bool {
+  spare = List
+    .filled_by(timetable.size, at => at)
+    .filter(at => timetable[at] != promises.kept[at] and not promises.has_lost[at])
+  for request, entry in timetable {
+    if entry is not none or not promises.has_lost[request] { continue }
+    for slot in 0..evening.grid.slot_count {
+      if can_come(evening, request, slot) and has_way_in(evening, timetable, request, slot, spare) {
+        return true
+      }
+    }
+  }
+
+  false
+}
+
 // True if the request could have the slot, once some of the spare requests were unbooked.
-pub fn has_way_in(
+fn has_way_in(
   evening: Evening,
   timetable: [Slot?],
   request: Int,

@@ -7,6 +7,7 @@ import ./first_pass
 import ./masks
 import ./regroup
 import ./rules
+import ./settle
 import ./shorten
 import ./spacing
 import ./times { Minutes }
@@ -197,7 +198,7 @@ fn finish(
 
   regroup.book_more(edit board, promised, work)
   proof walkable_in_minutes(evening, board)
-  last_pass(evening, edit board, promises.has_lost)
+  settle.settle(evening, promises, edit board)
   board.timetable
 }
 

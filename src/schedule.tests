@@ -152,23 +152,10 @@ fn sample_promises(seed: u32, evening: Evening) -> Promises {
   Promises { kept, has_lost: List.filled_by(kept.size, at => kept[at] is none and at % 3 > 0) }
 }
 
-fn expect_lost_times_first(seed: u32, work: Work) {
+test "no choice of meetings that had no time could be given up for a request that lost its own" {
+  seed = u32(each(0..200))
   evening = samples.evening(seed, 7, 4, 24)
   promises = sample_promises(seed, evening)
-  timetable = timetable_for(evening, promises, work)
-  spare = List
-    .filled_by(timetable.size, at => at)
-    .filter(at => timetable[at] != promises.kept[at] and not promises.has_lost[at])
-  for request, entry in timetable {
-    if entry is not none or not promises.has_lost[request] { continue }
-    for slot in 0..evening.grid.slot_count {
-      expect not plain.can_come(evening, request, slot)
-        or not plain.has_way_in(evening, timetable, request, slot, spare)
-    }
-  }
-}
-
-test "no choice of meetings that had no time could be given up for a request that lost its own" {
-  set_time_limit(120s)
-  expect_lost_times_first(u32(each(0..200)), each(0, 30, 1000))
+  timetable = timetable_for(evening, promises, each(0, 30, 1000))
+  expect not plain.keeps_out_a_lost_time(evening, promises, timetable)
 }
