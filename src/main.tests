@@ -903,3 +903,53 @@ test "a request that lost its time takes the place of one that had none" with sc
     """
   expect_kept(school_file, sent_file, "", CommandResult { stdout })
 }
+
+test "an overbooked teacher turns away the families that asked last" with scenarios {
+  var school_file = "evening, 17:00-21:00\nslot, 10\nteacher, Oak, Main\n"
+  for number in 1..=30 {
+    school_file.add("family, F{number}\nrequest, F{number}, Oak\n")
+  }
+
+  work = each("", "--work 0", "--work 1", "--work 1000")
+  with_tool(() => {
+    rows = run_command("--csv {work}", input: school_file).stdout
+    expect rows.lines().filter(row => row.ends_with("unplaced")).map(row => row.cut(',').0)
+      == ["F25", "F26", "F27", "F28", "F29", "F30"]
+  })
+}
+
+test "the order of requests breaks ties, but sharing out a shortage comes first" with scenarios {
+  school_file = """
+    evening, 17:00-17:40
+    slot, 10
+    teacher, Oak, Main, 17:00-17:30
+    teacher, Elm, Main, 17:30-17:40
+    family, Adams, 17:00-17:10
+    family, Baker, 17:00-17:20
+    family, Chen, 17:00-17:20
+    family, Diaz, 17:10-17:20
+    family, Evans, 17:00-17:10
+    family, Gray, 17:20-17:40
+    family, Hill, 17:20-17:30
+    request, Gray, Oak, Elm
+    request, Diaz, Oak
+    request, Evans, Oak
+    request, Chen, Oak
+    request, Baker, Oak
+    request, Adams, Oak
+    request, Hill, Oak
+    """
+  stdout = """
+    family,teacher,building,time
+    Gray,Oak,Main,unplaced
+    Gray,Elm,Main,17:30-17:40
+    Diaz,Oak,Main,17:10-17:20
+    Evans,Oak,Main,17:00-17:10
+    Chen,Oak,Main,unplaced
+    Baker,Oak,Main,unplaced
+    Adams,Oak,Main,unplaced
+    Hill,Oak,Main,17:20-17:30
+
+    """
+  expect_printed(school_file, each("--csv", "--csv --work 0"), stdout)
+}
