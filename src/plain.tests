@@ -111,6 +111,32 @@ fn has_way_in(
   false
 }
 
+// True if an unplaced request could replace one that has less right to the slot. Leaving that slot
+// aside, the family with fewer meetings has more right, and then the earlier request.
+pub fn loses_a_slot_unfairly(evening: Evening, promises: Promises, timetable: [Slot?]) -> Bool {
+  for other, slot in timetable {
+    if slot is none or promises.kept[other] is not none { continue }
+    var rest = copy timetable, counts = List.filled(evening.families.size, 0)
+    rest[other] = none
+    for at, entry in rest {
+      counts[evening.requests[at].family] += Int(entry is not none)
+    }
+
+    holder = evening.requests[other]
+    for request, own in evening.requests {
+      if timetable[request] is not none or own.teacher != holder.teacher { continue }
+      if (not promises.has_lost[request], counts[own.family], request)
+          < (not promises.has_lost[other], counts[holder.family], other) {
+        var tried = copy rest
+        tried[request] = slot
+        if is_sound(evening, tried) { return true }
+      }
+    }
+  }
+
+  false
+}
+
 // Lists every timetable without a clash, including those that leave requests out.
 pub fn all_timetables(evening: Evening) -> List<List<Slot?>> {
   var found: List<List<Slot?>> = [List<Slot?>.filled(evening.requests.size, none)]

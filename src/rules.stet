@@ -149,6 +149,12 @@ pub spec fn walk(evening: Evening, a: Int, b: Int) -> Int {
   evening.walks[origin][evening.teachers[evening.requests[b].teacher].building]
 }
 
+// How many meetings the request's family has.
+pub spec fn meeting_count(evening: Evening, timetable: [Slot?], request: Int) -> Int {
+  range_list(0, timetable.size)
+    .count(other => same_family(evening, request, other) and timetable[other] is not none)
+}
+
 pub spec fn shares_someone(evening: Evening, a: Int, b: Int) -> Bool {
   same_family(evening, a, b) or same_teacher(evening, a, b)
 }
@@ -159,7 +165,7 @@ pub spec fn same_family(evening: Evening, a: Int, b: Int) -> Bool {
     and evening.requests[a].family == evening.requests[b].family
 }
 
-spec fn same_teacher(evening: Evening, a: Int, b: Int) -> Bool {
+pub spec fn same_teacher(evening: Evening, a: Int, b: Int) -> Bool {
   is_request(evening, a)
     and is_request(evening, b)
     and evening.requests[a].teacher == evening.requests[b].teacher

@@ -91,6 +91,38 @@ pub spec fn lost_times_come_first(
   }
 }
 
+// True if the request has a better right than the other to a slot of their teacher's. Its family
+// has at least two fewer meetings, or has one fewer and asked first. Kept meetings and first choice
+// come before that.
+pub spec fn outranks(
+  evening: Evening,
+  promises: Promises,
+  timetable: [Slot?],
+  request: Int,
+  other: Int,
+) -> Bool {
+  lead = rules.meeting_count(evening, timetable, other)
+    - rules.meeting_count(evening, timetable, request)
+  rules.same_teacher(evening, request, other)
+    and promises.kept.get(other) is some(none)
+    and promises.has_lost.get(request) == promises.has_lost.get(other)
+    and (lead >= 2
+      or (request < other and (lead == 1 or rules.same_family(evening, request, other))))
+}
+
+// True if no unplaced request could legally replace one that it outranks.
+pub spec fn slots_go_by_rank(evening: Evening, promises: Promises, timetable: [Slot?]) -> Bool {
+  every request, entry in timetable {
+    every other, slot in timetable {
+      if entry is none
+          and slot is not none
+          and outranks(evening, promises, timetable, request, other) {
+        not rules.is_sound(evening, timetable.with_item_at(other, none).with_item_at(request, slot))
+      }
+    }
+  }
+}
+
 pub fn timetable_for(evening: Evening, promises: Promises, work: Work) -> List<Slot?> {
   proved require promises.are_for(evening)
   claim terminates
@@ -106,6 +138,7 @@ pub fn timetable_for(evening: Evening, promises: Promises, work: Work) -> List<S
   claim if rules.is_timetable(evening, promises.kept) { result == promises.kept }
   claim every request in 0..result.size { had_first_choice(evening, promises, result, request) }
   claim lost_times_come_first(evening, promises, result)
+  claim slots_go_by_rank(evening, promises, result)
 
   timetable = search(evening, promises, work)
   are_kept = rules.are_kept(evening, timetable)

@@ -159,3 +159,10 @@ test "no choice of meetings that had no time could be given up for a request tha
   timetable = timetable_for(evening, promises, each(0, 30, 1000))
   expect not plain.keeps_out_a_lost_time(evening, promises, timetable)
 }
+
+test "no request is left out for one with less right to the slot" (seed: u32, people: People) {
+  evening = samples.evening(seed, each(3, 12), people, 40)
+  promises = each(no_promises(evening), sample_promises(seed, evening))
+  timetable = timetable_for(evening, promises, each(0, 30, 1000))
+  expect not plain.loses_a_slot_unfairly(evening, promises, timetable)
+}
