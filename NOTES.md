@@ -21,12 +21,18 @@
 10. Every printed time names the right minute and the right half of the day.
 11. A request that lost its sent time is never left unplaced while only meetings that had no sent
     time stand in its way, at any `--work`.
+12. Asking earlier never loses a tie for a teacher's slot, at any `--work`. A request isn't left
+    unplaced while it could legally replace a later one for the same teacher, whose family has more
+    meetings than its own. Kept meetings, first choice and sharing out a shortage come before that.
 
 Rules 1 to 5 hold whatever the sent table has in it.
 
 ## Other rules
 - When a teacher has more requests than slots, the program tries to book as many as it can, and to
-  pass slots from families with many meetings to those with few. Asking first gives no priority.
+  pass slots from families with many meetings to those with few. At any `--work`, a request replaces
+  even an earlier one, if it legally can and that family has at least two more meetings.
+- Rule 12 and that sharing also hold between two requests that lost their times, counting all of
+  their families' meetings. Of twins, the earlier request is booked first, unless the later is kept.
 - The most meetings possible aren't promised. Shortening the waits can also take a slot that the last
   pass would have filled.
 - Last of all, a family's meetings are booked again from nothing if that gives it more. Its waits

@@ -174,6 +174,33 @@ pub inline fn Board.family_of(self, request: Size) -> read Diary {
 
 pub fn Board.booked_count(self) -> Int { @timetable.count(entry => entry is not none) }
 
+// How many meetings the request's family has.
+pub inline fn Board.meeting_count(self, request: Size) -> Int {
+  @family_of(request).taken.count_ones()
+}
+
+// True if an unplaced request has more right to its teacher's slot than the one that holds it.
+// Leaving that slot aside, the family with fewer meetings comes first, and then the earlier
+// request.
+pub inline fn Board.outranks(self, request: Size, holder: Size) -> Bool {
+  if @meetings[request].family == @meetings[holder].family { return request < holder }
+  lead = @meeting_count(holder) - @meeting_count(request)
+  lead >= 2 or (lead == 1 and request < holder)
+}
+
+// Of these slots of a teacher's, returns the one whose holder has the least right to it.
+pub fn Board.weakest(self, teacher: Diary, slots: Slots) -> Slot {
+  var left = slots, weakest = earliest(slots), rank = (0, 0)
+  while left != 0 {
+    slot = masks.take_earliest(edit left)
+    holder: Size = teacher.requests[slot]
+    own: (Int, Int) = (@meeting_count(holder), holder)
+    if own > rank { (weakest, rank) = (slot, own) }
+  }
+
+  weakest
+}
+
 // Says what one of a family's requests rules out for another, once it's booked.
 pub inline fn Board.clash(self, booked: Size, other: Size) -> Clash {
   proved require booked < @meetings.size, other < @meetings.size

@@ -38,24 +38,6 @@ pub spec fn Promises.are_for(self, evening: Evening) -> Bool {
     and every request, entry in @kept { entry is none or not @has_lost[request] }
 }
 
-// True unless the request lost its time, had a legal slot among the kept meetings, and was left
-// out, though no other of its teacher's or its family's that lost a time was booked.
-spec fn had_first_choice(
-  evening: Evening,
-  promises: Promises,
-  timetable: [Slot?],
-  request: Int,
-) -> Bool {
-  if promises.has_lost.get(request) == true
-      and any slot in 0..64 { rules.is_legal(evening, promises.kept, request, slot) } {
-    any other in 0..timetable.size {
-      rules.shares_someone(evening, request, other)
-        and promises.has_lost.get(other) == true
-        and timetable[other] is not none
-    }
-  }
-}
-
 pub spec fn Promises.was_sent(self, request: Int) -> Bool {
   @kept.get(request) is some(some(_)) or @has_lost.get(request) == true
 }
@@ -136,7 +118,6 @@ pub fn timetable_for(evening: Evening, promises: Promises, work: Work) -> List<S
   // A kept meeting never moves, and a finished timetable that's all kept comes back as it was.
   claim rules.is_part_of(promises.kept, result)
   claim if rules.is_timetable(evening, promises.kept) { result == promises.kept }
-  claim every request in 0..result.size { had_first_choice(evening, promises, result, request) }
   claim lost_times_come_first(evening, promises, result)
   claim slots_go_by_rank(evening, promises, result)
 
@@ -153,7 +134,6 @@ fn search(evening: Evening, promises: Promises, work: Work) -> List<Slot?> {
   proved require promises.are_for(evening)
   claim rules.is_timetable(evening, result) and rules.is_part_of(promises.kept, result)
   claim if rules.is_timetable(evening, promises.kept) { result == promises.kept }
-  claim every request in 0..result.size { had_first_choice(evening, promises, result, request) }
 
   if not promises.has_lost.has(true) {
     return finish(evening, promises, Start.at(promises.kept), work, work)
@@ -161,9 +141,7 @@ fn search(evening: Evening, promises: Promises, work: Work) -> List<Slot?> {
 
   // The two rounds share the backtracking's steps, since either could use them all.
   start = choose_first(evening, promises, work / 2)
-  timetable = finish(evening, promises, start, work - work / 2, work)
-  proof first_choice_lasts(evening, promises, start.booked, timetable)
-  timetable
+  finish(evening, promises, start, work - work / 2, work)
 }
 
 // Books the requests that lost a sent time, as if there were no others to place.
@@ -214,7 +192,6 @@ fn finish(
   proved require promises.are_for(evening), start.is_for(evening), promises.cover(start.booked)
   proved require rules.is_part_of(promises.kept, start.pinned)
   claim rules.is_timetable(evening, result) and rules.is_part_of(start.pinned, result)
-  claim stay_booked(start.booked, result)
   claim if rules.is_timetable(evening, start.pinned) { result == start.pinned }
 
   searched = search_everyone(evening, promises, start, to_book, work)

@@ -2,7 +2,7 @@
 // meetings about, and any move can open a slot to a request that should have come first.
 import ./board { Board, Diary }
 import ./evening { Evening, Slot, max_slots }
-import ./masks { only }
+import ./masks { Slots, only }
 import ./schedule { Promises }
 
 // One of a family's meetings, with its slot.
@@ -15,6 +15,7 @@ pub fn settle(evening: Evening, promises: Promises, edit board: Board) {
     for request in 0..board.meetings.size {
       if board.timetable[request] is not none { continue }
       if schedule.book_if_legal(edit board, request)
+          or take_by_rank(evening, promises, edit board, request)
           or (promises.has_lost[request]
             and take_first_choice(evening, promises, edit board, request)) {
         has_changed = true
@@ -44,6 +45,30 @@ fn take_first_choice(
 
   (slot, others) = best else return false
   for other in others { _ = board.unbook(other) }
+  board.book(request, slot)
+  board.commit()
+  true
+}
+
+// Books the request in place of its teacher's meeting that has the least right to a slot.
+fn take_by_rank(evening: Evening, promises: Promises, edit board: Board, request: Size) -> Bool {
+  teacher = board.teacher_of(request)
+  var left = board.meetings[request].available & teacher.taken, owed: Slots = 0
+  while left != 0 {
+    slot = masks.take_earliest(edit left)
+    holder: Size = teacher.requests[slot]
+    if promises.kept[holder] is none
+        and promises.has_lost[holder] == promises.has_lost[request]
+        and board.outranks(request, holder)
+        and in_the_way(evening, board, request, slot, other => other == holder) is not none {
+      owed |= only(slot)
+    }
+  }
+
+  if owed == 0 { return false }
+  slot = board.weakest(teacher, owed)
+  holder: Size = teacher.requests[slot]
+  _ = board.unbook(holder)
   board.book(request, slot)
   board.commit()
   true

@@ -51,7 +51,12 @@ test "a meeting that breaks up a long walk goes with one that needs it, unless t
   expect settled(long_walk, [0, 1, 3], [none, 0, 1, 2]) == [none, 0, 1, 2]
 }
 
-test "from any timetable, it keeps the rules, and leaves no way in for a lost time" (seed: u32) {
+test "asking first doesn't take a meeting that breaks up a long walk" {
+  expect settled(long_walk, [], [none, 0, 1, 2]) == [none, 0, 1, 2]
+  expect settled(long_walk.replace("Gym, 30", "Gym, 10"), [], [none, 0, 1, 2]) == [1, 0, none, 2]
+}
+
+test "from any timetable, it keeps the rules, and leaves nobody out unfairly" (seed: u32) {
   evening = samples.evening(seed, 7, 4, 24)
   booked = samples.bookings(seed, evening)
   kept = List.filled_by(24, at => if evening.requests[at].family == 0 { booked[at] } else { none })
@@ -60,5 +65,6 @@ test "from any timetable, it keeps the rules, and leaves no way in for a lost ti
   settle(evening, Promises { kept, has_lost }, edit board)
   expect rules.are_kept(evening, board.timetable)
   expect not plain.keeps_out_a_lost_time(evening, Promises { kept, has_lost }, board.timetable)
+  expect not plain.loses_a_slot_unfairly(evening, Promises { kept, has_lost }, board.timetable)
   for request, entry in kept { expect entry is none or board.timetable[request] == entry }
 }

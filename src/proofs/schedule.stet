@@ -218,16 +218,3 @@ spec fn stay_booked(before: [Slot?], after: [Slot?]) -> Bool {
   before.size == after.size
     and every request, entry in before { entry is none or after[request] is not none }
 }
-
-proof fn first_choice_lasts(
-  evening: Evening,
-  promises: Promises,
-  booked: [Slot?],
-  timetable: [Slot?],
-) {
-  require promises.are_for(evening), rules.is_part_of(promises.kept, booked), promises.cover(booked)
-  require is_full(evening, booked, promises.has_lost, :first_choice), stay_booked(booked, timetable)
-  claim every request in 0..timetable.size {
-    had_first_choice(evening, promises, timetable, request)
-  }
-}
