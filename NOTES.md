@@ -33,6 +33,9 @@ Rules 1 to 5 hold whatever the sent table has in it.
   even an earlier one, if it legally can and that family has at least two more meetings.
 - Rule 12 and that sharing also hold between two requests that lost their times, counting all of
   their families' meetings. Of twins, the earlier request is booked first, unless the later is kept.
+- If slots change hands for those reasons, shortening the waits can take three eighths more steps than
+  `--work`. With under 64 steps for each request, a family that gains or loses a slot that way may be
+  left with a long wait.
 - The most meetings possible aren't promised. Shortening the waits can also take a slot that the last
   pass would have filled.
 - Last of all, a family's meetings are booked again from nothing if that gives it more. Its waits

@@ -188,19 +188,6 @@ pub inline fn Board.outranks(self, request: Size, holder: Size) -> Bool {
   lead >= 2 or (lead == 1 and request < holder)
 }
 
-// Of these slots of a teacher's, returns the one whose holder has the least right to it.
-pub fn Board.weakest(self, teacher: Diary, slots: Slots) -> Slot {
-  var left = slots, weakest = earliest(slots), rank = (0, 0)
-  while left != 0 {
-    slot = masks.take_earliest(edit left)
-    holder: Size = teacher.requests[slot]
-    own: (Int, Int) = (@meeting_count(holder), holder)
-    if own > rank { (weakest, rank) = (slot, own) }
-  }
-
-  weakest
-}
-
 // Says what one of a family's requests rules out for another, once it's booked.
 pub inline fn Board.clash(self, booked: Size, other: Size) -> Clash {
   proved require booked < @meetings.size, other < @meetings.size

@@ -8,9 +8,6 @@ import ./plain
 
 const longest_chain = 6
 
-// At first a move may cost about as much as three empty slots of a family's.
-const first_tolerance = 64
-
 // How many slots before or after a family's stay are worth trying.
 const margin = 3
 
@@ -31,7 +28,7 @@ fn total_cost(board: Board) -> Int {
 }
 
 // Stops after about `work` steps, or sooner if nobody has a gap.
-pub fn shorten_waits(edit board: Board, work: Int) {
+pub fn shorten_waits(edit board: Board, work: Int, first_tolerance: Int = 64) {
   var booked = List<Size>()
   for request, entry in board.timetable {
     is_pinned = board.meetings[request].building == board.clashes.nowhere()

@@ -4,11 +4,11 @@ import ./board { Board }
 import ./draft { Round, Start }
 import ./evening { Evening, Grid, Slot }
 import ./first_pass
+import ./handover
 import ./masks
 import ./regroup
 import ./rules
 import ./settle
-import ./shorten
 import ./spacing
 import ./times { Minutes }
 
@@ -222,12 +222,12 @@ fn search_everyone(
 ) -> List<Slot?> {
   proved require promises.are_for(evening), start.is_for(evening), promises.cover(start.booked)
   proved require rules.is_part_of(promises.kept, start.pinned)
-  claim draft.is_around(evening, start.pinned, result) and stay_booked(start.booked, result)
+  claim draft.is_around(evening, start.pinned, result)
 
   var board = draft.board_for(evening, start, promises.has_lost, :everyone)
   first_pass.book_all(edit board)
   backtrack.book_more(edit board, to_book)
-  shorten.shorten_waits(edit board, work)
+  handover.shorten_waits(edit board, work)
   proof draft.spaced_is_around(evening, start.pinned, board)
   board.timetable
 }

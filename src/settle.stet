@@ -50,7 +50,7 @@ fn take_first_choice(
   true
 }
 
-// Books the request in place of its teacher's meeting that has the least right to a slot.
+// Books the request in place of one of its teacher's meetings that has less right to a slot.
 fn take_by_rank(evening: Evening, promises: Promises, edit board: Board, request: Size) -> Bool {
   teacher = board.teacher_of(request)
   var left = board.meetings[request].available & teacher.taken, owed: Slots = 0
@@ -66,7 +66,7 @@ fn take_by_rank(evening: Evening, promises: Promises, edit board: Board, request
   }
 
   if owed == 0 { return false }
-  slot = board.weakest(teacher, owed)
+  slot = board.handiest(request, owed)
   holder: Size = teacher.requests[slot]
   _ = board.unbook(holder)
   board.book(request, slot)

@@ -15,8 +15,10 @@ part proofs/costs, proofs/shorten
 
 const longest_chain = 6
 
-// At first a move may cost about as much as three empty slots of a family's.
-const first_tolerance = 64
+// At first a move may usually cost about as much as three empty slots of a family's.
+const usual_tolerance = 64
+
+pub type Tolerance = Int where 1 <= it <= usual_tolerance
 
 // How many slots before or after a family's stay are worth trying.
 const margin = 3
@@ -50,7 +52,7 @@ fn total_cost(board: Board) -> Int {
 spec fn packed_cost(all: Packed) -> Int { cost_of(all.meetings, all.slots()) }
 
 // Stops after about `work` steps, or sooner if nobody has a gap or no meeting can move.
-pub fn shorten_waits(edit board: Board, work: Int) {
+pub fn shorten_waits(edit board: Board, work: Int, first_tolerance: Tolerance = usual_tolerance) {
   proved require board.is_spaced()
   claim board.is_spaced()
   claim every request in 0..board.timetable.size {
@@ -68,12 +70,20 @@ pub fn shorten_waits(edit board: Board, work: Int) {
       edit timetable,
       cost_at_first,
       work,
+      first_tolerance,
     )
   )
   proof board_cost(board)
 }
 
-fn anneal(meetings: [Meeting], clashes: Clashes, edit timetable: [Slot?], cost: Cost, work: Int) {
+fn anneal(
+  meetings: [Meeting],
+  clashes: Clashes,
+  edit timetable: [Slot?],
+  cost: Cost,
+  work: Int,
+  first_tolerance: Tolerance,
+) {
   proved require spacing.is_spaced(meetings, clashes, timetable), meetings.size <= max_count
   proved require every meeting in meetings { meeting.building < clashes.building_count }
   claim spacing.is_spaced(meetings, clashes, timetable)
@@ -92,7 +102,7 @@ fn anneal(meetings: [Meeting], clashes: Clashes, edit timetable: [Slot?], cost: 
     at_first.slots(),
     at_first.requests,
   )
-  search.run(work)
+  search.run(work, first_tolerance)
   if search.cost > cost { return }
   search.packed.copy_to(edit timetable)
 
@@ -117,7 +127,7 @@ fn anneal(meetings: [Meeting], clashes: Clashes, edit timetable: [Slot?], cost: 
 }
 
 // `simd` is for the bit instructions that come with it.
-simd fn Search.run(edit self, work: Int) {
+simd fn Search.run(edit self, work: Int, first_tolerance: Tolerance) {
   proved require @packed.is_sound(), is_small(@cost - packed_cost(@packed))
   claim @packed.is_sound()
   claim @cost - old @cost == packed_cost(@packed) - packed_cost(old @packed)

@@ -90,8 +90,9 @@ test "on small evenings, it saves nearly as much as trying every timetable does"
 
 fn expect_plain_timetable(evening: Evening, work: Int) {
   var board = booked_board(evening), expected = booked_board(evening)
-  shorten_waits(edit board, work)
-  plain_shorten.shorten_waits(edit expected, work)
+  tolerance = each(16, usual_tolerance)
+  shorten_waits(edit board, work, tolerance)
+  plain_shorten.shorten_waits(edit expected, work, tolerance)
   expect plain.is_consistent(board) and board.timetable == expected.timetable
 }
 

@@ -212,9 +212,3 @@ spec fn Promises.cover(self, booked: [Slot?]) -> Bool {
     entry is none or @kept[request] is not none or @has_lost[request]
   }
 }
-
-// True if each request that was booked still is, though it may have moved.
-spec fn stay_booked(before: [Slot?], after: [Slot?]) -> Bool {
-  before.size == after.size
-    and every request, entry in before { entry is none or after[request] is not none }
-}
