@@ -2,56 +2,100 @@
 // meetings about, and any move can open a slot to a request that should have come first.
 import ./board { Board, Diary }
 import ./evening { Evening, Slot, max_slots }
+import ./groups { Groups }
 import ./masks { Slots, only }
 import ./schedule { Promises }
 
 // One of a family's meetings, with its slot.
 data Stop { request: Size, slot: Slot }
 
-// Goes on until a whole sweep changes nothing, since each change can allow others.
+// A slot for a request, with the meetings that would have to go.
+data Move { slot: Slot, displaced: List<Size> }
+
+// Each change can allow others, so this goes on until a sweep of every teacher changes nothing. The
+// sweeps in between just follow the changes, since a chain of them can be as long as the file.
 pub fn settle(evening: Evening, promises: Promises, edit board: Board) {
+  count = board.meetings.size
+  of_teacher = Groups.of(count, board.teachers.size, request => board.meetings[request].teacher)
+  of_family = Groups.of(count, board.families.size, request => board.meetings[request].family)
+  var changed = List<Size>()
   loop {
-    var has_changed = false
-    for request in 0..board.meetings.size {
-      if board.timetable[request] is not none { continue }
-      if schedule.book_if_legal(edit board, request)
-          or take_by_rank(evening, promises, edit board, request)
-          or (promises.has_lost[request]
-            and take_first_choice(evening, promises, edit board, request)) {
-        has_changed = true
-      }
+    is_whole = changed.is_empty()
+    teachers = if is_whole {
+      List.filled_by(board.teachers.size, teacher => Size(teacher))
+    } else {
+      teachers_affected(board, of_family, changed)
     }
 
-    if not has_changed { break }
+    changed = sweep(evening, promises, edit board, of_teacher, teachers)
+    if is_whole and changed.is_empty() { break }
   }
 }
 
-// Books a request that lost its time in place of as few as it can of the meetings that had none.
-fn take_first_choice(
+// Lists the teachers that these requests' families have asked for.
+fn teachers_affected(board: Board, of_family: Groups, changed: [Size]) -> List<Size> {
+  var families = Set<Size>(), teachers = Set<Size>()
+  for request in changed {
+    family = board.meetings[request].family
+    if not families.add(family) { continue }
+    for other in of_family.members(family) { teachers.add(board.meetings[other].teacher) }
+  }
+
+  teachers.keys()
+}
+
+// Tries each of these teachers' unplaced requests, and lists those that it booked or unbooked.
+fn sweep(
   evening: Evening,
   promises: Promises,
   edit board: Board,
-  request: Size,
-) -> Bool {
-  var best: (Slot, List<Size>)? = none, left = board.meetings[request].available
+  of_teacher: Groups,
+  teachers: [Size],
+) -> List<Size> {
+  var changed = List<Size>()
+  for teacher in teachers {
+    for request in of_teacher.members(teacher) {
+      if board.timetable[request] is not none { continue }
+      displaced = place(evening, promises, edit board, request) else continue
+      changed.push(request)
+      changed.extend(displaced)
+      board.commit()
+    }
+  }
+
+  changed
+}
+
+// Returns the requests that it unbooked to book this one, or none if it has no right to a slot.
+fn place(evening: Evening, promises: Promises, edit board: Board, request: Size) -> List<Size>? {
+  if schedule.book_if_legal(edit board, request) { return [] }
+  move = try (by_first_choice(evening, promises, board, request)
+    else by_rank(evening, promises, board, request))
+  for other in move.displaced { _ = board.unbook(other) }
+  board.book(request, move.slot)
+  move.displaced
+}
+
+// If the request lost its time, finds the slot that costs the fewest meetings that had none.
+fn by_first_choice(evening: Evening, promises: Promises, board: Board, request: Size) -> Move? {
+  if not promises.has_lost[request] { return none }
+  var best: Move? = none, left = board.meetings[request].available
   while left != 0 {
     slot = masks.take_earliest(edit left)
-    others = in_the_way(evening, board, request, slot, other => {
+    displaced = in_the_way(evening, board, request, slot, other => {
       promises.kept[other] is none and not promises.has_lost[other]
     }) else continue
 
-    if best is not some((_, fewest)) or others.size < fewest.size { best = (slot, others) }
+    if best is not some(move) or displaced.size < move.displaced.size {
+      best = Move { slot, displaced }
+    }
   }
 
-  (slot, others) = best else return false
-  for other in others { _ = board.unbook(other) }
-  board.book(request, slot)
-  board.commit()
-  true
+  best
 }
 
-// Books the request in place of one of its teacher's meetings that has less right to a slot.
-fn take_by_rank(evening: Evening, promises: Promises, edit board: Board, request: Size) -> Bool {
+// Finds the handiest slot whose holder has less right to it, and is all that's in the way.
+fn by_rank(evening: Evening, promises: Promises, board: Board, request: Size) -> Move? {
   teacher = board.teacher_of(request)
   var left = board.meetings[request].available & teacher.taken, owed: Slots = 0
   while left != 0 {
@@ -65,13 +109,9 @@ fn take_by_rank(evening: Evening, promises: Promises, edit board: Board, request
     }
   }
 
-  if owed == 0 { return false }
+  if owed == 0 { return none }
   slot = board.handiest(request, owed)
-  holder: Size = teacher.requests[slot]
-  _ = board.unbook(holder)
-  board.book(request, slot)
-  board.commit()
-  true
+  Move { slot, displaced: [Size(teacher.requests[slot])] }
 }
 
 // Returns the meetings that would have to go for the request to have this slot, or none if that

@@ -32,7 +32,7 @@ def rerun(school, table):
     """Checks the rules, and that just the differences are listed. Returns the meetings that differ."""
     report = run(school, "--keep", "sent.csv")
     section = re.search(r"^CHANGES\n(.*?)\n\n", report, re.M | re.S)
-    check(school, report.replace(section[0], ""))
+    check(school, report.replace(section[0], ""), has_kept=True)
     old, new = bookings(table), bookings(run(school, "--keep", "sent.csv", "--csv"))
     changed = [key for key in {**old, **new} if old.get(key) != new.get(key)]
     expected = [

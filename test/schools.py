@@ -97,6 +97,15 @@ def packed(families, teachers, slots):
     return school
 
 
+def chained(teachers, slots):
+    """Each family asks for two neighboring teachers, so that one slot changing hands leads to all."""
+    school = School((teachers - 1) * slots, teachers, slots)
+    school.building = dict.fromkeys(school.teachers, 0)
+    for n, family in enumerate(school.families):
+        school.requests += [(family, f"T{n // slots}"), (family, f"T{n // slots + 1}")]
+    return school
+
+
 def read_timetables(section):
     """Returns an (owner, start, other person) for each line of a meeting."""
     found = []
@@ -108,7 +117,7 @@ def read_timetables(section):
     return found
 
 
-def check(school, output):
+def check(school, output, has_kept=False):
     """Checks every rule, and returns the number that are unplaced and the minutes of waiting."""
     families, teachers = output.removeprefix("FAMILIES\n").split("\nTEACHERS\n")
     teachers, _, rest = teachers.partition("\nUNPLACED\n")
@@ -128,6 +137,21 @@ def check(school, output):
         for start in school.starts:
             if (teacher, start) not in taken and school.can_come(family, teacher, start):
                 assert not school.can_make(diaries[family] + [(start, teacher)]), (family, teacher)
+
+    # Leaving the slot aside, the family with fewer meetings comes first, and then the earlier request.
+    order = {request: at for at, request in enumerate(school.requests)}
+    holders = defaultdict(list)
+    for family, start, teacher in booked:
+        holders[teacher].append((family, start))
+    for family, teacher in [] if has_kept else unplaced:
+        rank = (len(diaries[family]), order[family, teacher])
+        for other, start in holders[teacher]:
+            if other != family and rank < (len(diaries[other]) - 1, order[other, teacher]):
+                assert not (
+                    school.can_come(family, teacher, start)
+                    and school.can_make(diaries[family] + [(start, teacher)])
+                    and school.can_make([each for each in diaries[other] if each[0] != start])
+                ), (family, teacher, other)
 
     wait = sum(
         next_start - start - MEETING - school.walk(origin, destination)
@@ -155,6 +179,7 @@ if __name__ == "__main__":
         ("packed", packed(families=500, teachers=60, slots=42)),
         ("overbooked", typical(families=900, teachers=60, slots=64)),
         ("huge", typical(families=20_000, teachers=2_000, slots=64)),
+        ("chained", chained(teachers=30_000, slots=3)),
     ]:
         unplaced, wait = run(name, school)
         assert unplaced == school.shortage(), "every request that could be booked should be"
