@@ -953,3 +953,45 @@ test "the order of requests breaks ties, but sharing out a shortage comes first"
     """
   expect_printed(school_file, each("--csv", "--csv --work 0"), stdout)
 }
+
+test "a sent row that's there twice counts once" with scenarios {
+  school_file = """
+    evening, 17:00-17:30
+    slot, 10
+    teacher, Oak, Main
+    family, Adams
+    family, Baker, 17:00-17:10
+    request, Adams, Oak
+    request, Baker, Oak
+    """
+  sent_file = """
+    family,teacher,building,time
+    Adams,Oak,Main,17:20-17:30
+    Baker,Oak,Main,17:10-17:20
+    Adams,Oak,Main,17:20-17:30
+    BAKER,oak,main,5:10-5:20 pm
+    """
+  stdout = """
+    FAMILIES
+
+    Adams
+      17:20-17:30  Oak  Main
+
+    Baker
+      17:00-17:10  Oak  Main
+
+    TEACHERS
+
+    Oak (Main)
+      17:00-17:10  Baker
+      17:20-17:30  Adams
+
+    CHANGES
+      Baker  Oak  was 17:10-17:20 in Main  now 17:00-17:10 in Main
+
+    Booked 2 of 2 requests.
+    No family waits between meetings.
+
+    """
+  expect_kept(school_file, sent_file, "", CommandResult { stdout })
+}
