@@ -1,5 +1,7 @@
 import random
 import ./input
+import ./samples
+import ./schedule
 
 const school = """
   evening, 17:00-17:30
@@ -187,4 +189,38 @@ test "a period is refused just when its start could be meant for twelve hours la
 
 test "am or pm leaves no doubt" {
   expect period_read("17:00-18:00", "sent", "5:20-5:30 am") == Period { start: 320, end: 330 }
+}
+
+// Copies some rows to later places in the table, perhaps in capitals or on the other clock.
+fn with_repeats(written: Str, seed: u32) -> Text {
+  var rng = random.new(seed), lines = written.lines().map(line => "{line}")
+  for _ in 1..lines.size {
+    at = rng.between(1, lines.size - 1)
+    (names, some(time)) = lines[at].cut_last(',') else panic("a row has four cells")
+    retyped = Period.parse(time)?.text(:twelve_hour) else "{time}"
+    repeat = if rng.below(2) == 0 { "{lines[at]}" } else { "{names},{retyped}".upper_ascii() }
+    lines.insert(rng.between(at + 1, lines.size), repeat)
+  }
+
+  lines.join("\n")
+}
+
+type People = Int where 1 <= it <= 5
+type RequestCount = Int where 0 <= it <= 20
+
+// All that's printed is worked out from these rows and the evening.
+test "repeating rows further down a table changes nothing that's read" (
+  seed: u32,
+  people: People,
+  requests: RequestCount,
+) {
+  evening = samples.evening(seed, each(3, 12), people, requests)
+  own = text(evening, schedule.timetable_for(evening, schedule.no_promises(evening), 50))
+  written = each(own, samples.sent_table(seed, evening))
+  expect parse(with_repeats(written, seed), evening) == parse(written, evening)
+}
+
+test "rows that differ in any one cell both count, even if their names are gone" {
+  other = each("Z,B,C,17:00-17:08", "A,Z,C,17:00-17:08", "A,B,Z,17:00-17:08", "A,B,C,17:00-17:09")
+  expect rows_of("{top}A,B,C,17:00-17:08\n{other}").size == 2
 }
