@@ -5,6 +5,10 @@
   arises where one walk is longer than two others with a meeting between them. Unbooking the new
   meeting would break rule 2, or cost another request that lost its time. So the sent meeting counts
   as in the way too, and rule 11 leaves both alone.
+- **Rules 8 and 13 clash for a family that asks for one teacher three times or more.** A saved table
+  can have the same `unplaced` row twice, and then a time. That's also a repeat, but the time has to
+  come back in the third row. So rule 8 wins where a table has just one row for each request, in
+  order. There a repeated `unplaced` row can change which of those requests has the time.
 
 ## Rules that must always hold
 1. No teacher or family is booked twice at once.
@@ -24,6 +28,7 @@
 12. Asking earlier never loses a tie for a teacher's slot, at any `--work`. A request isn't left
     unplaced while it could legally replace a later one for the same teacher, whose family has more
     meetings than its own. Kept meetings, first choice and sharing out a shortage come before that.
+13. Repeating a row further down the sent table changes nothing that's printed.
 
 Rules 1 to 5 hold whatever the sent table has in it.
 
@@ -76,7 +81,8 @@ Rules 1 to 5 hold whatever the sent table has in it.
   whatever its case.
 - A repeated request's old and new times, apart from those kept, pair off earliest first. A pair with
   the same time and building isn't listed.
-- The sent table's header is its first row that isn't empty. A table that isn't UTF-8 is a mistake.
+- The sent table's header is its first row that isn't empty, and a second header is a mistake, since
+  an old table may have been pasted with a new one. A table that isn't UTF-8 is a mistake.
   The evening's file is read first, so its mistakes are reported first.
 - On the 12-hour clock, `12:00 am` is 00:00 as a start, and 24:00 as an end. A meeting from 11:00 to
   24:00 is `11:00-12:00 am`, since both of its ends are `am`.

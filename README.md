@@ -70,7 +70,8 @@ Give the new table a new name, since the shell empties a file before the program
 `--csv` prints the header `family,teacher,building,time`, and then a row for each request, whose time
 is like `17:10-17:18`, or `unplaced`. `--keep` reads such a table, which may have been sorted or
 edited. It's read like the evening's file, but nothing in it is a comment, and its times may be on
-either clock, whatever `--clock` says. A time with no `am` or `pm` is on the 24-hour clock.
+either clock, whatever `--clock` says. A time with no `am` or `pm` is on the 24-hour clock. Rows with
+the same family, teacher, building and time count once, whatever their case or clock.
 
 Names are written exactly as declared, and a spreadsheet may alter one: it can turn `007` into `7`,
 or take `=Lee` for a formula. `--keep` reads an altered name as someone who's gone. So import the
@@ -145,7 +146,6 @@ Each covers one step, and passing one step's answer to the next is only tested.
 - CHANGES misses nothing. It has each sent time that no longer holds in the same building, and each
   booking that differs from what was sent. No change has the same old and new time and building.
   That it lists nothing else, its order, and which old time goes with which new one are only tested.
-  A row that's in the table twice is listed as `now not booked`, even if its meeting stands.
 
 **Reading.** If a file is accepted, the evening has each request on its `request` rows and no other,
 for the family and the teacher with those names. No two families, or two teachers, have the same

@@ -73,3 +73,21 @@ test "a start has to be a slot's, but the end and the building don't matter" {
       Promises { kept: [none], has_lost: [true] }
     }
 }
+
+test "an evening's own table comes back, whichever of its twins are unplaced" {
+  evening = input.parse("""
+    evening, 17:00-17:20
+    slot, 10
+    teacher, Oak, Main, 17:00-17:10
+    teacher, Elm, Main
+    family, Adams
+    family, Baker
+    request, Adams, Oak, Oak, Oak
+    request, Baker, Elm, Elm
+    """)
+  var timetable: List<Slot?> = [none, none, none, 1, 0]
+  timetable[each(0..3)] = 0
+  var written = ""
+  sent.write(evening, timetable, :twenty_four_hour, piece => written.add(piece))
+  expect decide(evening, sent.parse(written, evening)).promises.kept == timetable
+}

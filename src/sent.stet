@@ -11,7 +11,7 @@ const unplaced = "unplaced"
 
 // A time that was sent. Its names are as the evening declares them, or as written if they're gone.
 pub data Row {
-  position: Size,  // This counts the rows after the header, even those that say `unplaced`.
+  position: Size,  // In an evening's own table, this is the position of the row's request.
   family: Text,
   teacher: Text,
   building: Text,
@@ -73,13 +73,14 @@ fn add_row<E>(cells: [Text], add: fn(Str) fails E) {
   add(line)
 }
 
-// Returns the rows that have a time, in the table's order.
+// Returns the rows that have a time, in the table's order. Rows that say the same count once.
 pub fn parse(text: Str, evening: Evening) -> List<Row> {
-  families = Declared.of(evening.families.map(family => family.name))
-  teachers = Declared.of(evening.teachers.map(teacher => teacher.name))
-  buildings = Declared.of(evening.buildings)
+  var families = Names.of(evening.families.map(family => family.name))
+  var teachers = Names.of(evening.teachers.map(teacher => teacher.name))
+  var buildings = Names.of(evening.buildings)
   expected = "expected the header \"{header.join(",")}\""
-  var rows = List<Row>(), has_header = false, position: Size = 0
+  var rows = List<Row>(), lines = List<Line>(), has_header = false
+  var seen = Set<(Size, Size, Size, Period?)>()
   for index, source in text.trim_prefix("\u{feff}").lines() {
     line = index + 1
     cells = input.read_cells(line, source)
@@ -90,27 +91,69 @@ pub fn parse(text: Str, evening: Evening) -> List<Row> {
       continue
     }
 
-    [family, teacher, building, cell] = cells
+    [family_cell, teacher_cell, building_cell, cell] = cells
       else fail Mistake { line, message: "expected a family, a teacher, a building and a time" }
 
-    if parse_time(line, cell, evening.hours) is some(time) {
-      (family_number, family_name) = families.look_up(family)
-      (teacher_number, teacher_name) = teachers.look_up(teacher)
+    time = parse_time(line, cell, evening.hours)
+    (family, teacher) = (families.look_up(family_cell), teachers.look_up(teacher_cell))
+    building = buildings.look_up(building_cell)
+    is_new = seen.add((family.number, teacher.number, building.number, time))
+    people: Request? = if family.is_declared and teacher.is_declared {
+      Request { family: family.number, teacher: teacher.number }
+    } else {
+      none
+    }
+
+    if time is none {
+      lines.push(Line { people, kind: if is_new { :unplaced } else { :unplaced_again } })
+    } else if is_new and time is some(period) {
+      lines.push(Line { people, kind: :timed })
       rows.push(Row {
-        position,
-        family: family_name,
-        teacher: teacher_name,
-        building: buildings.look_up(building).1,
-        time,
-        people: people(family_number, teacher_number),
+        position: 0,
+        family: family.spelling,
+        teacher: teacher.spelling,
+        building: building.spelling,
+        time: period,
+        people,
       })
+    }
+  }
+
+  if not has_header { fail Mistake { line: none, message: expected } }
+  for at, position in positions(lines, evening.requests) { rows[at].position = position }
+  rows
+}
+
+// One of the table's rows, unless it repeats one that has a time.
+data Line { people: Request?, kind: LineKind }
+
+type LineKind = timed | unplaced | unplaced_again
+
+// Lines the timed rows up with the requests, so that twins get their own times back. A repeat
+// mustn't shift the rows below it, but twins that are both unplaced have the same row. So repeats
+// only count in a table that has just one row for each request, in order. In any other, the
+// requests that they could stand for are passed over, whether the repeats are there or not.
+fn positions(lines: [Line], requests: [Request]) -> List<Size> {
+  var found = List<Size>(), unplaced_so_far = Set<Request>(), position: Size = 0
+  is_own = lines.map(line => line.people) == requests.map(request => some(request))
+  for at, line in lines {
+    if line.kind is :unplaced_again { continue }
+    while requests.get(position) is some(next)
+        and next != line.people
+        and unplaced_so_far.has(next) {
+      position += 1
+    }
+
+    if line.kind is :timed {
+      found.push(if is_own { at } else { position })
+    } else if line.people is some(people) {
+      unplaced_so_far.add(people)
     }
 
     position += 1
   }
 
-  if not has_header { fail Mistake { line: none, message: expected } }
-  rows
+  found
 }
 
 // Returns none for `unplaced`. The table may have been saved on either clock.
@@ -125,21 +168,22 @@ fn parse_time(line: Int, cell: Str, hours: Period) -> Period? {
   period
 }
 
-fn people(family: Size?, teacher: Size?) -> Request? {
-  Request { family: try family, teacher: try teacher }
+// Numbers the families, teachers or buildings, whatever their case. The evening's own come first.
+type Names { declared: List<Text>, numbers: Map<Text, Size> }
+
+data Name { number: Size, is_declared: Bool, spelling: Text }
+
+fn Names.of(take declared: List<Text>) -> Names {
+  var numbers = Map<Text, Size>()
+  for number, name in declared { numbers[name_key(name)] = number }
+  Names { declared, numbers }
 }
 
-// The numbers and spellings of the evening's families, teachers or buildings, whatever their case.
-type Declared { by_key: Map<Text, (Size, Text)> }
-
-fn Declared.of(names: [Text]) -> Declared {
-  var by_key = Map<Text, (Size, Text)>()
-  for number, name in names { by_key[name_key(name)] = (number, name) }
-  Declared { by_key }
-}
-
-// A name that's gone has no number, and keeps its spelling.
-fn Declared.look_up(self, name: Str) -> (Size?, Text) {
-  (number, spelling) = @by_key.get(name_key(name)) else return (none, name)
-  (number, spelling)
+// A name that's gone keeps its spelling.
+fn Names.look_up(edit self, written: Str) -> Name {
+  next = @numbers.size
+  number = @numbers.get_or_insert(name_key(written), next)
+  spelling = @declared.get(number)
+    else return Name { number, is_declared: false, spelling: written }
+  Name { number, is_declared: true, spelling }
 }

@@ -79,7 +79,7 @@ test "case, quotes, empty cells and line ends don't matter, and nothing is a com
 }
 
 test "each row may be on either clock, and one with no am or pm is on the 24-hour clock" {
-  rows = rows_of(top + "A,B,C,5:10-5:18 pm\nA,B,C,17:10-17:18\nA,B,C,05:10-5:18\n")
+  rows = rows_of(top + "A,B,C,5:10-5:18 pm\nD,B,C,17:10-17:18\nA,B,C,05:10-5:18\n")
   expect rows.map(row => row.time.text(:twenty_four_hour))
     == ["17:10-17:18", "17:10-17:18", "05:10-05:18"]
 }
@@ -217,7 +217,20 @@ test "repeating rows further down a table changes nothing that's read" (
   evening = samples.evening(seed, each(3, 12), people, requests)
   own = text(evening, schedule.timetable_for(evening, schedule.no_promises(evening), 50))
   written = each(own, samples.sent_table(seed, evening))
-  expect parse(with_repeats(written, seed), evening) == parse(written, evening)
+  repeated = with_repeats(written, seed)
+  (rows, expected) = (parse(repeated, evening), parse(written, evening))
+  expect rows.map(row => Row { ..row, position: 0 })
+    == expected.map(row => Row { ..row, position: 0 })
+
+  // An edited table with a row for each request may be one that was saved, with three twins whose
+  // first two were unplaced. Rule 8 then decides the positions.
+  could_be_saved = [written, repeated].any(each => {
+    rows.size + each.lower_ascii().count("unplaced") == requests
+  })
+
+  has_triplets =
+    evening.requests.any(request => evening.requests.count(each => each == request) >= 3)
+  expect rows == expected or (written != own and could_be_saved and has_triplets)
 }
 
 test "rows that differ in any one cell both count, even if their names are gone" {
