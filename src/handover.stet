@@ -6,6 +6,7 @@
 import ./board { Board }
 import ./groups { Groups }
 import ./masks { Slots, only }
+import ./settle
 import ./shorten
 
 // A short round of shortening has one of this many shares of the work.
@@ -19,6 +20,9 @@ const mending_tolerance = 16
 
 // If no slot has to change hands, this is just the main round, with all of the work.
 pub fn shorten_waits(edit board: Board, work: Int) {
+  proved require board.is_spaced(), work >= 0
+  claim board.is_spaced() and keeps_pinned(board, old board)
+
   count = board.meetings.size
   of_teacher = Groups.of(count, board.teachers.size, request => board.meetings[request].teacher)
   share = work / shares
@@ -27,6 +31,9 @@ pub fn shorten_waits(edit board: Board, work: Int) {
   // The short rounds before the main one bring most of the handovers to light.
   var rounds = 0
   while hand_over(edit board, of_teacher) and rounds < rounds_before {
+    invariant board.is_spaced() and keeps_pinned(board, old board)
+    invariant settle.are_groups(of_teacher, board, :teacher)
+
     shorten.shorten_waits(edit board, share)
     rounds += 1
   }
@@ -34,6 +41,9 @@ pub fn shorten_waits(edit board: Board, work: Int) {
   // About as many are usually needed after it.
   shorten.shorten_waits(edit board, work - 2 * rounds * share)
   for _ in 0..rounds_after {
+    invariant board.is_spaced() and keeps_pinned(board, old board)
+    invariant settle.are_groups(of_teacher, board, :teacher)
+
     if not hand_over(edit board, of_teacher) { break }
     shorten.shorten_waits(edit board, share, mending_tolerance)
   }
@@ -45,6 +55,10 @@ const max_sweeps = 16
 // Returns false if no slot changed hands. In a large school, it's much quicker to take a teacher at
 // a time, while that teacher's families are in the cache.
 fn hand_over(edit board: Board, of_teacher: Groups) -> Bool {
+  proved require settle.are_groups(of_teacher, board, :teacher)
+  proved require board.is_spaced()
+  claim board.is_spaced() and keeps_pinned(board, old board)
+
   var has_changed = false
   for _ in 0..max_sweeps {
     var is_done = true
@@ -66,6 +80,10 @@ fn hand_over(edit board: Board, of_teacher: Groups) -> Bool {
 }
 
 fn book_if_open(edit board: Board, request: Size) -> Bool {
+  proved require board.is_spaced(), board.is_unplaced(request)
+  claim board.is_spaced() and keeps_pinned(board, old board)
+  claim result or board == old board
+
   if board.meetings[request].available & ~board.teacher_of(request).taken == 0 { return false }
   open = board.choices(request).open
   if open != 0 { board.book(request, board.handiest(request, open)) }
@@ -73,9 +91,19 @@ fn book_if_open(edit board: Board, request: Size) -> Bool {
 }
 
 fn take_slot(edit board: Board, request: Size) -> Bool {
+  proved require board.is_spaced(), board.is_unplaced(request)
+  claim board.is_spaced() and keeps_pinned(board, old board)
+
   teacher = board.teacher_of(request)
   var left = board.meetings[request].available & teacher.taken, owed: Slots = 0
   while left != 0 {
+    invariant masks.is_within(left, teacher.taken)
+    invariant every slot in 0..64 {
+      if has_bit(owed, slot) {
+        has_bit(teacher.taken, slot) and not is_pinned(board, teacher.requests[slot])
+      }
+    }
+
     slot = masks.take_earliest(edit left)
     if gives_way(board, teacher.requests[slot], request) { owed |= only(slot) }
   }
@@ -90,8 +118,21 @@ fn take_slot(edit board: Board, request: Size) -> Bool {
 }
 
 inline fn gives_way(board: Board, holder: Size, request: Size) -> Bool {
+  if is_pinned(board, holder) { return false }
   (theirs, own) = (board.meetings[holder], board.meetings[request])
-  if theirs.building == board.clashes.nowhere() { return false }  // It's pinned.
   if theirs.has_priority != own.has_priority { return own.has_priority }
   board.outranks(request, holder)
+}
+
+inline fn is_pinned(board: Board, request: Size) -> Bool {
+  board.meetings[request].building == board.clashes.nowhere()
+}
+
+// True if each pinned meeting that was booked before still is.
+pub spec fn keeps_pinned(board: Board, before: Board) -> Bool {
+  every request, meeting in before.meetings {
+    if meeting.building == before.clashes.nowhere() and before.is_booked(request) {
+      board.is_booked(request)
+    }
+  }
 }

@@ -60,17 +60,15 @@ pub spec fn is_way_in(
   }
 }
 
-// True if no request that lost its time is kept out just by meetings that had none.
-pub spec fn lost_times_come_first(
+// True if the request lost its time, and is only kept out by meetings that had none.
+pub spec fn is_owed_first_choice(
   evening: Evening,
   promises: Promises,
   timetable: [Slot?],
+  request: Int,
 ) -> Bool {
-  every request, entry in timetable {
-    if entry is none and promises.has_lost.get(request) == true {
-      every other: List<Slot?> { not is_way_in(evening, promises, timetable, request, other) }
-    }
-  }
+  promises.has_lost.get(request) == true
+    and any other: List<Slot?> { is_way_in(evening, promises, timetable, request, other) }
 }
 
 // True if the request has a better right than the other to a slot of their teacher's. Its family
@@ -92,16 +90,46 @@ pub spec fn outranks(
       or (request < other and (lead == 1 or rules.same_family(evening, request, other))))
 }
 
-// True if no unplaced request could legally replace one that it outranks.
-pub spec fn slots_go_by_rank(evening: Evening, promises: Promises, timetable: [Slot?]) -> Bool {
+// True if the request outranks the other, and could legally have its slot.
+pub spec fn could_replace(
+  evening: Evening,
+  promises: Promises,
+  timetable: [Slot?],
+  request: Int,
+  other: Int,
+) -> Bool {
+  0 <= request < timetable.size
+    and timetable.get(other) is some(some(slot))
+    and outranks(evening, promises, timetable, request, other)
+    and rules.is_sound(evening, timetable.with_item_at(other, none).with_item_at(request, slot))
+}
+
+pub spec fn is_owed_by_rank(
+  evening: Evening,
+  promises: Promises,
+  timetable: [Slot?],
+  request: Int,
+) -> Bool {
+  any other in 0..timetable.size { could_replace(evening, promises, timetable, request, other) }
+}
+
+pub spec fn lost_times_come_first(
+  evening: Evening,
+  promises: Promises,
+  timetable: [Slot?],
+) -> Bool {
+  opaque
+
   every request, entry in timetable {
-    every other, slot in timetable {
-      if entry is none
-          and slot is not none
-          and outranks(evening, promises, timetable, request, other) {
-        not rules.is_sound(evening, timetable.with_item_at(other, none).with_item_at(request, slot))
-      }
-    }
+    entry is not none or not is_owed_first_choice(evening, promises, timetable, request)
+  }
+}
+
+pub spec fn slots_go_by_rank(evening: Evening, promises: Promises, timetable: [Slot?]) -> Bool {
+  opaque
+
+  every request, entry in timetable {
+    entry is not none or not is_owed_by_rank(evening, promises, timetable, request)
   }
 }
 
@@ -134,6 +162,8 @@ fn search(evening: Evening, promises: Promises, work: Work) -> List<Slot?> {
   proved require promises.are_for(evening)
   claim rules.is_timetable(evening, result) and rules.is_part_of(promises.kept, result)
   claim if rules.is_timetable(evening, promises.kept) { result == promises.kept }
+  claim lost_times_come_first(evening, promises, result)
+    and slots_go_by_rank(evening, promises, result)
 
   if not promises.has_lost.has(true) {
     return finish(evening, promises, Start.at(promises.kept), work, work)
@@ -148,7 +178,6 @@ fn search(evening: Evening, promises: Promises, work: Work) -> List<Slot?> {
 fn choose_first(evening: Evening, promises: Promises, work: Work) -> Start {
   proved require promises.are_for(evening)
   claim result.is_for(evening) and rules.is_part_of(promises.kept, result.pinned)
-  claim promises.cover(result.booked)
   claim is_full(evening, result.booked, promises.has_lost, :first_choice)
   claim if rules.is_timetable(evening, promises.kept) {
     result.booked == promises.kept and result.pinned == promises.kept
@@ -172,7 +201,7 @@ fn choose_first(evening: Evening, promises: Promises, work: Work) -> Start {
 
 fn search_first(evening: Evening, promises: Promises, work: Work) -> List<Slot?> {
   proved require promises.are_for(evening)
-  claim draft.is_around(evening, promises.kept, result) and promises.cover(result)
+  claim draft.is_around(evening, promises.kept, result)
 
   var board = draft.board_for(evening, Start.at(promises.kept), promises.has_lost, :first_choice)
   first_pass.book_all(edit board)
@@ -189,18 +218,20 @@ fn finish(
   to_book: Work,
   work: Work,
 ) -> List<Slot?> {
-  proved require promises.are_for(evening), start.is_for(evening), promises.cover(start.booked)
+  proved require promises.are_for(evening), start.is_for(evening)
   proved require rules.is_part_of(promises.kept, start.pinned)
-  claim rules.is_timetable(evening, result) and rules.is_part_of(start.pinned, result)
-  claim if rules.is_timetable(evening, start.pinned) { result == start.pinned }
+  claim rules.is_timetable(evening, result) and rules.is_part_of(promises.kept, result)
+  claim if settle.is_all_kept(evening, promises, start.pinned) { result == start.pinned }
+  claim lost_times_come_first(evening, promises, result)
+    and slots_go_by_rank(evening, promises, result)
 
   searched = search_everyone(evening, promises, start, to_book, work)
   proof draft.around_is_sound(evening, start.pinned, searched)
-  spec was_full = rules.is_timetable(evening, start.pinned)
+  spec was_full = settle.is_all_kept(evening, promises, start.pinned)
   prove if was_full { searched == start.pinned }
   var board = Board.of(evening, searched)
   last_pass(evening, edit board, promises.has_lost)
-  promised = families_with(evening, at => start.booked[at] is not none or promises.has_lost[at])
+  promised = promised_families(evening, promises)
   proof walkable_in_minutes(evening, board)
   prove if was_full {
     board.timetable == start.pinned and regroup.are_all_promised(board, promised)
@@ -220,7 +251,7 @@ fn search_everyone(
   to_book: Work,
   work: Work,
 ) -> List<Slot?> {
-  proved require promises.are_for(evening), start.is_for(evening), promises.cover(start.booked)
+  proved require promises.are_for(evening), start.is_for(evening)
   proved require rules.is_part_of(promises.kept, start.pinned)
   claim draft.is_around(evening, start.pinned, result)
 
@@ -230,6 +261,17 @@ fn search_everyone(
   handover.shorten_waits(edit board, work)
   proof draft.spaced_is_around(evening, start.pinned, board)
   board.timetable
+}
+
+// Says of each family whether it has a kept meeting or a lost time.
+fn promised_families(evening: Evening, promises: Promises) -> List<Bool> {
+  proved require promises.kept.size == promises.has_lost.size == evening.requests.size
+  claim result.size == evening.families.size
+  claim every at, request in evening.requests {
+    if promises.was_sent(at) { result[request.family] }
+  }
+
+  families_with(evening, at => promises.kept[at] is not none or promises.has_lost[at])
 }
 
 // Says of each family whether any of its requests passes the test.

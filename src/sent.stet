@@ -82,6 +82,8 @@ pub fn parse(text: Str, evening: Evening) -> List<Row> {
   var rows = List<Row>(), lines = List<Line>(), has_header = false
   var seen = Set<(Size, Size, Size, Period?)>()
   for index, source in text.trim_prefix("\u{feff}").lines() {
+    invariant rows.size == lines.count(each => each.kind is :timed)
+
     line = index + 1
     cells = input.read_cells(line, source)
     if cells.is_empty() { continue }
@@ -134,9 +136,13 @@ type LineKind = timed | unplaced | unplaced_again
 // only count in a table that has just one row for each request, in order. In any other, the
 // requests that they could stand for are passed over, whether the repeats are there or not.
 fn positions(lines: [Line], requests: [Request]) -> List<Size> {
+  claim result.size == lines.count(each => each.kind is :timed)
+
   var found = List<Size>(), unplaced_so_far = Set<Request>(), position: Size = 0
   is_own = lines.map(line => line.people) == requests.map(request => some(request))
   for at, line in lines {
+    invariant found.size == lines[..at].count(each => each.kind is :timed)
+
     if line.kind is :unplaced_again { continue }
     while requests.get(position) is some(next)
         and next != line.people

@@ -1,13 +1,15 @@
 // Has the last word on who gets a slot, however much work the searches were allowed. They move
 // meetings about, and any move can open a slot to a request that should have come first.
-import ./board { Board, Diary }
-import ./evening { Evening, Slot, max_slots }
+import ./board { Board, Side, owner }
+import ./evening { Evening, Slot }
 import ./groups { Groups }
 import ./masks { Slots, only }
+import ./rules
 import ./schedule { Promises }
+import ./spacing
+import ./way
 
-// One of a family's meetings, with its slot.
-data Stop { request: Size, slot: Slot }
+part proofs/settle
 
 // A slot for a request, with the meetings that would have to go.
 data Move { slot: Slot, displaced: List<Size> }
@@ -15,11 +17,31 @@ data Move { slot: Slot, displaced: List<Size> }
 // Each change can allow others, so this goes on until a sweep of every teacher changes nothing. The
 // sweeps in between just follow the changes, since a chain of them can be as long as the file.
 pub fn settle(evening: Evening, promises: Promises, edit board: Board) {
+  proved require is_ready(evening, promises, board)
+  claim is_ready(evening, promises, board) and rules.is_timetable(evening, board.timetable)
+  claim schedule.lost_times_come_first(evening, promises, board.timetable)
+  claim schedule.slots_go_by_rank(evening, promises, board.timetable)
+  claim if is_all_kept(evening, promises, (old board).timetable) {
+    board.timetable == promises.kept
+  }
+
   count = board.meetings.size
   of_teacher = Groups.of(count, board.teachers.size, request => board.meetings[request].teacher)
   of_family = Groups.of(count, board.families.size, request => board.meetings[request].family)
   var changed = List<Size>()
+  spec was_all_kept = is_all_kept(evening, promises, board.timetable)
   loop {
+    decreases (
+      unrest(evening, promises, board.timetable).lost,
+      unrest(evening, promises, board.timetable).unplaced,
+      unrest(evening, promises, board.timetable).pairs,
+      unrest(evening, promises, board.timetable).lateness,
+      Int(not changed.is_empty()),
+    )
+    invariant is_ready(evening, promises, board) and every request in changed { request < count }
+    invariant are_groups(of_teacher, board, :teacher) and are_groups(of_family, board, :family)
+    invariant if was_all_kept { board.timetable == promises.kept }
+
     is_whole = changed.is_empty()
     teachers = if is_whole {
       List.filled_by(board.teachers.size, teacher => Size(teacher))
@@ -28,12 +50,25 @@ pub fn settle(evening: Evening, promises: Promises, edit board: Board) {
     }
 
     changed = sweep(evening, promises, edit board, of_teacher, teachers)
+    prove if is_whole and changed.is_empty() {
+      every request, meeting in board.meetings {
+        teachers.get(meeting.teacher) == meeting.teacher
+          and is_settled(evening, promises, board.timetable, request)
+      }
+    }
+
     if is_whole and changed.is_empty() { break }
   }
+
+  prove every request in 0..count { is_settled(evening, promises, board.timetable, request) }
 }
 
 // Lists the teachers that these requests' families have asked for.
 fn teachers_affected(board: Board, of_family: Groups, changed: [Size]) -> List<Size> {
+  proved require are_groups(of_family, board, :family)
+  proved require every request in changed { request < board.meetings.size }
+  claim every teacher in result { teacher < board.teachers.size }
+
   var families = Set<Size>(), teachers = Set<Size>()
   for request in changed {
     family = board.meetings[request].family
@@ -52,14 +87,40 @@ fn sweep(
   of_teacher: Groups,
   teachers: [Size],
 ) -> List<Size> {
+  proved require is_ready(evening, promises, board), are_groups(of_teacher, board, :teacher)
+  proved require every teacher in teachers { teacher < board.teachers.size }
+  claim is_progress(evening, promises, old board.timetable, board, result)
+  claim if result.is_empty() {
+    every teacher in teachers {
+      every request in of_teacher.list(teacher) {
+        is_settled(evening, promises, board.timetable, request)
+      }
+    }
+  }
+
   var changed = List<Size>()
-  for teacher in teachers {
-    for request in of_teacher.members(teacher) {
-      if board.timetable[request] is not none { continue }
+  for turn, teacher in teachers {
+    invariant is_progress(evening, promises, old board.timetable, board, changed)
+    invariant if changed.is_empty() {
+      every done in 0..turn {
+        every request in of_teacher.list(teachers[done]) {
+          is_settled(evening, promises, old board.timetable, request)
+        }
+      }
+    }
+
+    spec was_empty = changed.is_empty()
+    for at, request in of_teacher.members(teacher) {
+      invariant is_progress(evening, promises, old board.timetable, board, changed)
+      invariant if changed.is_empty() {
+        was_empty and every done in 0..at {
+          is_settled(evening, promises, old board.timetable, of_teacher.list(teacher)[done])
+        }
+      }
+
       displaced = place(evening, promises, edit board, request) else continue
       changed.push(request)
       changed.extend(displaced)
-      board.commit()
     }
   }
 
@@ -68,122 +129,163 @@ fn sweep(
 
 // Returns the requests that it unbooked to book this one, or none if it has no right to a slot.
 fn place(evening: Evening, promises: Promises, edit board: Board, request: Size) -> List<Size>? {
-  if schedule.book_if_legal(edit board, request) { return [] }
+  proved require is_ready(evening, promises, board), request < board.meetings.size
+  claim is_ready(evening, promises, board)
+  claim if result is some(displaced) {
+    (every other in displaced { other < board.meetings.size })
+      and unrest(evening, promises, board.timetable)
+        .is_below(unrest(evening, promises, old board.timetable))
+      and not is_all_kept(evening, promises, old board.timetable)
+  } else {
+    board.timetable == old board.timetable
+      and is_settled(evening, promises, board.timetable, request)
+  }
+
+  if board.timetable[request] is not none { return none }
+  spec before = board.timetable
+  proof schedule.walkable_in_minutes(evening, board)
+  proof schedule.legal_slots_in_minutes(evening, board)
+  if schedule.book_if_legal(edit board, request) {
+    proof schedule.walkable_in_minutes(evening, board)
+    proof booking_changes(evening, promises, before, board.timetable, request, before.size)
+    return []
+  }
+
   move = try (by_first_choice(evening, promises, board, request)
     else by_rank(evening, promises, board, request))
-  for other in move.displaced { _ = board.unbook(other) }
-  board.book(request, move.slot)
+  proof kept_allow_no_move(evening, promises, before, request, move)
+  make(evening, edit board, request, move)
   move.displaced
+}
+
+fn make(evening: Evening, edit board: Board, request: Size, move: Move) {
+  proved require way.is_sound(evening, board), board.is_unplaced(request)
+  proved require way.is_move(evening, board.timetable, request, move.slot, move.displaced)
+  claim board.timetable == way.moved(old board.timetable, request, move.slot, move.displaced)
+
+  for at, other in move.displaced {
+    invariant every each, entry in old board.timetable {
+      board.timetable[each]
+        == if move.displaced[..at].any(gone => gone == each) { none } else { entry }
+    }
+
+    _ = board.unbook(other)
+  }
+
+  board.book(request, move.slot)
+  board.commit()
 }
 
 // If the request lost its time, finds the slot that costs the fewest meetings that had none.
 fn by_first_choice(evening: Evening, promises: Promises, board: Board, request: Size) -> Move? {
+  proved require is_ready(evening, promises, board), board.is_unplaced(request)
+  claim if result is some(move) {
+    is_fair(evening, promises, board.timetable, request, move)
+  } else {
+    not schedule.is_owed_first_choice(evening, promises, board.timetable, request)
+  }
+
   if not promises.has_lost[request] { return none }
   var best: Move? = none, left = board.meetings[request].available
   while left != 0 {
+    invariant masks.is_within(left, board.meetings[request].available)
+    invariant if best is some(move) {
+      is_fair(evening, promises, board.timetable, request, move)
+    } else {
+      every slot in 0..64 {
+        if board.is_available(request, slot) and not has_bit(left, slot) {
+          way.has_no_way_in(evening, promises, :unsent, board.timetable, request, slot)
+        }
+      }
+    }
+
     slot = masks.take_earliest(edit left)
-    displaced = in_the_way(evening, board, request, slot, other => {
-      promises.kept[other] is none and not promises.has_lost[other]
-    }) else continue
+    displaced = way.in_the_way(evening, promises, :unsent, board, request, slot) else continue
+
+    proof first_choice_is_fair(evening, promises, board.timetable, request, Move {
+      slot,
+      displaced,
+    })
 
     if best is not some(move) or displaced.size < move.displaced.size {
       best = Move { slot, displaced }
     }
   }
 
+  proof if best is none { no_first_choice(evening, promises, board, request) }
   best
 }
 
 // Finds the handiest slot whose holder has less right to it, and is all that's in the way.
 fn by_rank(evening: Evening, promises: Promises, board: Board, request: Size) -> Move? {
+  proved require is_ready(evening, promises, board), board.is_unplaced(request)
+  claim if result is some(move) {
+    is_fair(evening, promises, board.timetable, request, move)
+  } else {
+    not schedule.is_owed_by_rank(evening, promises, board.timetable, request)
+  }
+
   teacher = board.teacher_of(request)
   var left = board.meetings[request].available & teacher.taken, owed: Slots = 0
   while left != 0 {
+    invariant masks.is_within(left, board.meetings[request].available)
+      and masks.is_within(left, teacher.taken)
+    invariant every slot in 0..64 {
+      has_bit(owed, slot)
+        == (board.is_available(request, slot)
+          and has_bit(teacher.taken, slot)
+          and not has_bit(left, slot)
+          and schedule.could_replace(
+            evening,
+            promises,
+            board.timetable,
+            request,
+            teacher.requests[slot],
+          ))
+    }
+
     slot = masks.take_earliest(edit left)
-    holder: Size = teacher.requests[slot]
-    if promises.kept[holder] is none
-        and promises.has_lost[holder] == promises.has_lost[request]
-        and board.outranks(request, holder)
-        and in_the_way(evening, board, request, slot, other => other == holder) is not none {
+    if can_replace(evening, promises, board, request, teacher.requests[slot], slot) {
       owed |= only(slot)
     }
   }
 
   if owed == 0 { return none }
   slot = board.handiest(request, owed)
-  Move { slot, displaced: [Size(teacher.requests[slot])] }
+  move = Move { slot, displaced: [Size(teacher.requests[slot])] }
+  proof replacing_is_fair(evening, promises, board.timetable, request, move)
+  move
 }
 
-// Returns the meetings that would have to go for the request to have this slot, or none if that
-// would take one that may not.
-inline fn in_the_way(
+inline fn can_replace(
   evening: Evening,
+  promises: Promises,
   board: Board,
   request: Size,
+  holder: Size,
   slot: Slot,
-  may_go: fn(Size) -> Bool,
-) -> List<Size>? {
-  teacher = board.teacher_of(request)
-  holder: Size? = if teacher.taken & only(slot) != 0 { teacher.requests[slot] } else { none }
-  if holder is some(other) and not may_go(other) { return none }
-  own = try clearing(evening, board.family_of(request), slot, Stop { request, slot }, may_go)
-  other = holder else return own
-  if board.meetings[other].family == board.meetings[request].family { return own }
-  own + try clearing(evening, board.family_of(other), slot, none, may_go)
-}
+) -> Bool {
+  proved require is_ready(evening, promises, board),
+    board.is_unplaced(request),
+    board.is_available(request, slot)
+  proved require board.timetable.get(holder) == some(some(slot)),
+    rules.same_teacher(evening, request, holder)
+  claim result == schedule.could_replace(evening, promises, board.timetable, request, holder)
 
-// Returns the meetings that a family has to give up around a slot, for that slot to hold `guest`,
-// or nothing. Even an empty slot can cost others, since its meeting may have broken up a long walk.
-inline fn clearing(
-  evening: Evening,
-  family: Diary,
-  slot: Slot,
-  guest: Stop?,
-  may_go: fn(Size) -> Bool,
-) -> List<Size>? {
-  if stop_at(family, slot) is some(stop) and not may_go(stop.request) { return none }
-  for last in reverse -1..slot {
-    origin = stop_at(family, last)
-    if origin is none and last >= 0 { continue }
-    for next in slot + 1..=max_slots {
-      destination = stop_at(family, next)
-      if destination is none and next < max_slots { continue }
-      if can_pass(evening, origin, guest, destination) { return between(family, last, next) }
-      if destination is some(stop) and not may_go(stop.request) { break }
-    }
-
-    if origin is some(stop) and not may_go(stop.request) { break }
+  proof diary_counts(evening, board, request)
+  proof diary_counts(evening, board, holder)
+  if promises.kept[holder] is not none or promises.has_lost[holder] != promises.has_lost[request] {
+    return false
   }
 
-  none
-}
-
-fn stop_at(family: Diary, slot: Int) -> Stop? {
-  at = try Slot.of(slot)
-  if family.taken & only(at) == 0 { none } else { Stop { request: family.requests[at], slot: at } }
-}
-
-fn between(family: Diary, last: Int, next: Int) -> List<Size> {
-  var found = List<Size>()
-  for slot in last + 1..next {
-    if stop_at(family, slot) is some(stop) { found.push(stop.request) }
+  if not board.outranks(request, holder) { return false }
+  displaced = way.in_the_way(evening, promises, :just(holder), board, request, slot)
+  spec swapped = board.timetable.with_item_at(holder, none).with_item_at(request, slot)
+  prove if displaced is some(gone) {
+    way.moved(board.timetable, request, slot, gone) == swapped
+  } else {
+    not way.is_way_in(evening, promises, :just(holder), board.timetable, request, slot, swapped)
   }
 
-  found
-}
-
-// True if a family has time to go through these stops in turn.
-fn can_pass(evening: Evening, origin: Stop?, guest: Stop?, destination: Stop?) -> Bool {
-  if guest is none { return has_time(evening, origin, destination) }
-  has_time(evening, origin, guest) and has_time(evening, guest, destination)
-}
-
-// It takes no time to arrive for a first meeting, or to leave after a last.
-fn has_time(evening: Evening, origin: Stop?, destination: Stop?) -> Bool {
-  (some(first), some(second)) = (origin, destination) else return true
-  spare = (second.slot - first.slot) * evening.grid.slot_minutes - evening.grid.meeting_minutes
-  spare >= evening.walk(
-    evening.requests[first.request].teacher,
-    evening.requests[second.request].teacher,
-  )
+  displaced is not none
 }

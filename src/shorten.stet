@@ -7,7 +7,7 @@ import random
 import ./board { Board, Meeting, Side, owner }
 import ./clashes { Clashes }
 import ./evening { Slot, max_count }
-import ./masks { Slots, idle_count, idle_count_with, only }
+import ./masks { Slots, idle_count, idle_count_with, only, same_slots }
 import ./packed { Id, Packed, Undo, View }
 import ./spacing
 
@@ -18,7 +18,7 @@ const longest_chain = 6
 // At first a move may usually cost about as much as three empty slots of a family's.
 const usual_tolerance = 64
 
-pub type Tolerance = Int where 1 <= it <= usual_tolerance
+pub type Tolerance = Int where 2 <= it <= usual_tolerance
 
 // How many slots before or after a family's stay are worth trying.
 const margin = 3

@@ -52,11 +52,6 @@ spec fn taken_by(meetings: [Meeting], timetable: [Slot?], side: Side, person: In
   taken
 }
 
-proof fn same_slots(a: Slots, b: Slots) {
-  require every slot in 0..64 { has_bit(a, slot) == has_bit(b, slot) }
-  claim a == b
-}
-
 // If two timetables differ only for one person, then so do their costs.
 proof fn cost_differs(
   meetings: [Meeting],

@@ -33,3 +33,8 @@ pub proof fn one_more(slots: Slots, slot: Slot) {
     (slots | only(slot)).count_ones() == slots.count_ones() + 1
   } by bits
 }
+
+pub proof fn same_slots(a: Slots, b: Slots) {
+  require every slot in 0..64 { has_bit(a, slot) == has_bit(b, slot) }
+  claim a == b
+}

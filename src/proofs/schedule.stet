@@ -205,10 +205,3 @@ spec fn is_sound(evening: Evening, board: Board) -> Bool {
   spacing.describes(evening, board.meetings, board.clashes)
     and rules.is_sound(evening, board.timetable)
 }
-
-// True if each request that's booked was sent a time.
-spec fn Promises.cover(self, booked: [Slot?]) -> Bool {
-  booked.size == @kept.size == @has_lost.size and every request, entry in booked {
-    entry is none or @kept[request] is not none or @has_lost[request]
-  }
-}
