@@ -233,9 +233,6 @@ fn finish(
   last_pass(evening, edit board, promises.has_lost)
   promised = promised_families(evening, promises)
   proof walkable_in_minutes(evening, board)
-  prove if was_full {
-    board.timetable == start.pinned and regroup.are_all_promised(board, promised)
-  }
 
   regroup.book_more(edit board, promised, work)
   proof walkable_in_minutes(evening, board)

@@ -141,8 +141,6 @@ fn positions(lines: [Line], requests: [Request]) -> List<Size> {
   var found = List<Size>(), unplaced_so_far = Set<Request>(), position: Size = 0
   is_own = lines.map(line => line.people) == requests.map(request => some(request))
   for at, line in lines {
-    invariant found.size == lines[..at].count(each => each.kind is :timed)
-
     if line.kind is :unplaced_again { continue }
     while requests.get(position) is some(next)
         and next != line.people

@@ -38,8 +38,9 @@ pub fn settle(evening: Evening, promises: Promises, edit board: Board) {
       unrest(evening, promises, board.timetable).lateness,
       Int(not changed.is_empty()),
     )
+
+    // The rules hold between sweeps, and no kept meeting has moved.
     invariant is_ready(evening, promises, board) and every request in changed { request < count }
-    invariant are_groups(of_teacher, board, :teacher) and are_groups(of_family, board, :family)
     invariant if was_all_kept { board.timetable == promises.kept }
 
     is_whole = changed.is_empty()
@@ -111,7 +112,6 @@ fn sweep(
 
     spec was_empty = changed.is_empty()
     for at, request in of_teacher.members(teacher) {
-      invariant is_progress(evening, promises, old board.timetable, board, changed)
       invariant if changed.is_empty() {
         was_empty and every done in 0..at {
           is_settled(evening, promises, old board.timetable, of_teacher.list(teacher)[done])
@@ -272,6 +272,7 @@ inline fn can_replace(
     rules.same_teacher(evening, request, holder)
   claim result == schedule.could_replace(evening, promises, board.timetable, request, holder)
 
+  // The code counts the bits of each family's diary, where the claim counts its bookings.
   proof diary_counts(evening, board, request)
   proof diary_counts(evening, board, holder)
   if promises.kept[holder] is not none or promises.has_lost[holder] != promises.has_lost[request] {

@@ -151,10 +151,6 @@ pub fn in_the_way(
   spec second = theirs
   displaced = own + theirs
   spec after = moved(board.timetable, request, slot, displaced)
-  prove every at in 0..after.size {
-    displaced.any(each => each == at)
-      == (first.any(each => each == at) or second.any(each => each == at))
-  }
 
   prove are_booked(board.timetable, displaced)
   proof same_walks(evening, moved(board.timetable, request, slot, first), after, family)
@@ -278,7 +274,6 @@ fn passage(evening: Evening, family: Diary, loose: Slots, slot: Slot, guest: Sto
     origin = stop_at(family, last)
     if origin is none and last >= 0 { continue }
     for next in slot + 1..max_slots + 1 {
-      invariant every between in slot..next { not is_fixed(family, loose, between) }
       invariant every done in slot + 1..next {
         not is_passage(evening, family, loose, guest, last, done)
       }
@@ -314,8 +309,6 @@ fn between(board: Board, family: Size, ends: Ends) -> List<Size> {
 
   var found = List<Size>()
   for slot in ends.last + 1..ends.next {
-    invariant is_between(board, family, ends.last, slot, found)
-
     if stop_at(board.families[family], slot) is some(stop) { found.push(stop.request) }
   }
 

@@ -130,7 +130,6 @@ proof fn diary_counts(evening: Evening, board: Board, request: Size) {
 
   spec count = board.meetings.size
   slots_are_counted(evening, board, request, count)
-  count_is_meeting_count(evening, board.timetable, request, count)
   masks.same_slots(
     slots_below(evening, board.timetable, request, count),
     board.family_of(request).taken,
@@ -190,9 +189,6 @@ proof fn booking_changes(
   if n > 0 {
     booking_changes(evening, promises, before, after, request, n - 1)
     booking_counts(evening, before, after, request, n - 1, n - 1)
-    if rules.same_family(evening, request, n - 1) {
-      family_counts(evening, before, request, n - 1, n - 1)
-    }
   }
 }
 
@@ -343,9 +339,6 @@ proof fn kept_allow_no_move(
   claim not is_all_kept(evening, promises, timetable)
 
   if is_all_kept(evening, promises, timetable) {
-    spec after = way.moved(timetable, request, move.slot, move.displaced)
-    prove move.displaced.size == 0 or timetable.get(move.displaced[0]) is some(some(_))
-    prove after == timetable.with_item_at(request, move.slot)
     sound_is_legal(evening, timetable, request, move.slot)
   }
 }

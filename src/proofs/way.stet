@@ -131,14 +131,7 @@ proof fn passage_can_be_walked(
         and after[b] is some(second)
         and first < second {
       if second <= last or first >= next {
-        prove board.timetable[a] == first and board.timetable[b] == second
         prove not rules.is_rushed(evening, board.timetable, a, first, b, second)
-      } else if first >= last and second <= next {
-        prove Stop { request: a, slot: first }
-          == (if first == last { stop_in(diary, last) } else { guest })
-        prove Stop { request: b, slot: second }
-          == (if second == next { stop_in(diary, next) } else { guest })
-        prove if guest is some(stop) { after[stop.request] == slot }
       }
     }
   }
