@@ -38,12 +38,12 @@ Rules 1 to 5 hold whatever the sent table has in it.
   even an earlier one, if it legally can and that family has at least two more meetings.
 - Rule 12 and that sharing also hold between two requests that lost their times, counting all of
   their families' meetings. Of twins, the earlier request is booked first, unless the later is kept.
-- If slots change hands for those reasons, shortening the waits can take three eighths more steps than
-  `--work`. With under 64 steps for each request, a family that gains or loses a slot that way may be
-  left with a long wait.
+- If slots change hands for those reasons, shortening the waits can take three eighths more steps
+  than `--work`. A move that shortens a wait can put a slot within reach of a request with more right
+  to it, which then takes it.
 - The most meetings possible aren't promised. Shortening the waits can also take a slot that the last
   pass would have filled.
-- Last of all, a family's meetings are booked again from nothing if that gives it more. Its waits
+- Near the end, a family's meetings are booked again from nothing if that gives it more. Its waits
   aren't shortened after that. A family with a kept meeting or a lost time is left alone.
 - A request that's written twice is two meetings, as for twins. Each meeting takes one slot.
 - Minutes at the end of the evening that don't make a whole slot aren't used. They do count toward

@@ -21,6 +21,10 @@ With no file, it reads standard input. `--work STEPS` limits each of its searche
 may book more and shorten waits further, and 0 skips them. The default is 10,000 for each request,
 up to 20 million. The same file and limit always give the same timetable.
 
+When a teacher has too few slots, kept meetings come first, and then requests that lost a sent time
+(see below). Next comes the family with fewer other meetings, and the order of requests in the file
+breaks ties. That holds at any `--work`.
+
 `--clock 12` prints every meeting's time on the 12-hour clock, in the timetables, under CHANGES and
 in `--csv`. A time looks like `5:10-5:18 pm`, or `11:55 am-12:03 pm` if its two ends differ. Noon is
 `12:00 pm`, and midnight is `12:00 am`. The same meetings are booked either way. `--clock 24` is the
@@ -80,7 +84,8 @@ columns as text, or keep the table as it was first saved.
 A sent meeting keeps its start if it's still asked for, a slot still starts then, both can come, and
 it leaves room for the earlier kept meetings and the walk from the last. Of two that clash, the
 earlier is kept, or else the first in the table. The other requests are placed around those, and the
-ones that lost a time choose first. The report then says whom to tell, just before its totals:
+ones that lost a time choose first. None of those is left out while only meetings that had no sent
+time are in its way. The report then says whom to tell, just before its totals:
 
     CHANGES
       Chen   Oak  was 17:10-17:20 in Main  now not booked
@@ -95,17 +100,21 @@ ones that lost a time choose first. The report then says whom to tell, just befo
 | backtrack.stet | Makes room for unplaced requests by moving others, and undoes each dead end. |
 | shorten.stet | Moves meetings to shorten the waits. Nearly all of the time goes here. |
 | packed.stet, lanes.stet | Hold the meetings for that, with up to eight of a family's slots in one word. |
+| handover.stet | Passes slots to requests with more right to them, between rounds of shortening. |
 | regroup.stet | Books a family's meetings again from nothing, if that gives it more of them. |
+| settle.stet, way.stet | Last of all, give each unplaced request any slot that's legal or that it has a right to. |
+| matching.stet | Says when two names are the same. |
 | sent.stet, keep.stet, changes.stet | Write and read the table, decide which of its times stand, and list what differs. |
 | draft.stet | Pins the kept meetings, and takes their slots and walks out of the other requests' words. |
-| schedule.stet, rules.stet | Runs those, fills any slot that's still legal, and checks the result. |
+| schedule.stet, rules.stet | Runs those, and checks the result. |
 | spacing.stet, proofs/ | Hold what the searches keep true, and the lemmas. None of that runs. |
 
 On one core, 900 families with 5,400 requests take about 0.45 seconds and 2 MB, or up to 0.7 seconds
 if the backtracking uses all of its steps. `test/answers.py secondary` writes that school's file. A
 family with over eight meetings, or two with one teacher, takes a slower path. A million requests
-take about 7 seconds and 230 MB. With `--keep` they take 4 seconds and 440 MB if nothing has changed,
-and 11 seconds and 800 MB if every meeting has.
+take about 7 seconds and 230 MB. With `--keep` they take 5 seconds and 440 MB if nothing has changed,
+and 11 seconds and 800 MB if every meeting has. With under 64 steps for each request, as at that
+size, there's no work to spare after a slot changes hands, so an overbooked school waits longer.
 
 ## What's proved and what's tested
 `stet prove` proves the following for every input. It takes the claims of Stet's own libraries as
@@ -124,11 +133,19 @@ and in its answer:
 src/rules.stet states those in minutes. They're proved of the searches themselves, and every run
 checks them again before it prints.
 
+**Who is left out.** These are proved of the same answer, and src/schedule.stet states them.
+- A request that lost its time is never unplaced if it could be booked, within the rules, by
+  unbooking only meetings that had no sent time.
+- No unplaced request could legally take a slot from a later request for its teacher whose family
+  has more meetings, from any whose family has at least two more, or from its own later twin. That
+  leaves out a meeting that's kept, and one that lost a time when the unplaced request didn't.
+
 **What the searches keep.**
 - Backtracking never ends with fewer requests booked than it began with.
-- Shortening the waits leaves just the same requests booked. Its result is checked on every run, and
-  dropped if it's worse by its own score for people's empty slots.
-- The last pass only adds meetings, but it may find fewer to add than before the shortening.
+- Each round of shortening the waits leaves just the same requests booked. Its result is checked on
+  every run, and dropped if it's worse by its own score for people's empty slots.
+- Filling the slots that are still legal only adds meetings, but it may find fewer to add than before
+  the shortening.
 - Regrouping either books more, or leaves the timetable as it was.
 
 **Keeping.** These proofs start from the table's rows, once they're read and their names are matched.
@@ -139,10 +156,7 @@ Each covers one step, and passing one step's answer to the next is only tested.
   start together is kept is only tested.
 - If the kept meetings leave no request a legal slot, they're the whole answer, at any `--work`. That
   an evening's own table reads back, from either clock, and is all kept is only tested.
-- Requests that lost a time choose first, but only this much is proved: if one is left out though it
-  had a legal slot among the kept meetings, then its teacher or its family has a meeting for another
-  request that lost a time. **It can still lose a slot to a request that had no time,** as bug 1 in
-  REVIEWS.md shows. Finding which requests lost a time is only tested.
+- Finding which requests lost a time is only tested.
 - CHANGES misses nothing. It has each sent time that no longer holds in the same building, and each
   booking that differs from what was sent. No change has the same old and new time and building.
   That it lists nothing else, its order, and which old time goes with which new one are only tested.
@@ -150,8 +164,9 @@ Each covers one step, and passing one step's answer to the next is only tested.
 **Reading.** If a file is accepted, the evening has each request on its `request` rows and no other,
 for the family and the teacher with those names. No two families, or two teachers, have the same
 name. That proof starts from each line's cells, without the empty ones. Splitting a line into cells,
-reading the times, buildings and walks, noticing a name that was left blank, and that a good file is
-accepted, are only tested.
+reading the times, buildings and walks, noticing a name that was left blank or a time that may be
+meant for the afternoon, which spellings are the same name, and that a good file is accepted, are
+only tested. So is reading the sent table, and counting its repeated rows once.
 
 **Printing.** The report and the `--csv` table are of the evening that was read.
 - Each booked request gets one row under its family and one under its teacher, both with its time and
@@ -173,11 +188,12 @@ and that the stack has room for the backtracking's chains of up to 48 moves.
 **Only tested,** besides those:
 - That the searches do any good, and take only seconds. They aren't sure to find the best timetable.
   They're compared with trying every timetable on 400 small evenings, and book one fewer on four.
+- That handing slots over costs no meetings, and leaves the waits short.
 - That the first pass, the backtracking, the shortening, the kept rows and the changes are the same
   as the plain versions' in src/plain_*.tests.
 - The way from the file to the page. Generated evenings are written as files and read back, and
   their reports are compared word for word with a plain version's. test/schools.py checks what the
-  built program prints against the rules, for four schools of up to 100,000 requests, and
+  built program prints against the rules, for five schools of up to 180,000 requests, and
   test/answers.py pins every byte that's printed for seven. test/keep.py saves two schools, changes
   them and keeps their tables.
 - That the same meetings are booked on either clock. The scheduler isn't told the clock, and
