@@ -995,3 +995,253 @@ test "a sent row that's there twice counts once" with scenarios {
     """
   expect_kept(school_file, sent_file, "", CommandResult { stdout })
 }
+
+test "twins need no walk between them, though another teacher of that building does"
+    with scenarios {
+  school_file = """
+    evening, 17:00-17:40
+    slot, 10
+    walk, Main, Main, 2
+    teacher, Oak, Main, 17:00-17:20
+    teacher, Elm, Main, 17:20-17:40
+    family, Adams
+    request, Adams, Oak, Oak, Elm
+    """
+  stdout = """
+    FAMILIES
+
+    Adams
+      17:00-17:10  Oak  Main
+      17:10-17:20  Oak  Main
+      17:30-17:40  Elm  Main  after a 2-minute walk
+
+    TEACHERS
+
+    Oak (Main)
+      17:00-17:10  Adams
+      17:10-17:20  Adams
+
+    Elm (Main)
+      17:30-17:40  Adams
+
+    Booked 3 of 3 requests.
+    Families wait 8 minutes in all, and none more than 8.
+
+    """
+  expect_printed(school_file, "", stdout)
+}
+
+test "a walk can differ each way, periods that touch are one, and spare minutes make no slot"
+    with scenarios {
+  school_file = """
+    evening, 17:00-17:29
+    slot, 10
+    meeting, 8
+    walk, Main, Gym, 9
+    walk, Gym, Main, 2
+    teacher, Oak, Main
+    teacher, Elm, Gym
+    family, Adams, 17:04-17:29, 16:00-17:04
+    family, Baker, 17:20-17:29
+    request, Adams, Oak, Elm
+    request, Baker, Oak
+    """
+  stdout = """
+    FAMILIES
+
+    Adams
+      17:00-17:08  Elm  Gym
+      17:10-17:18  Oak  Main  after a 2-minute walk
+
+    Baker
+      no meetings
+
+    TEACHERS
+
+    Oak (Main)
+      17:10-17:18  Adams
+
+    Elm (Gym)
+      17:00-17:08  Adams
+
+    UNPLACED
+      Baker  Oak  they have no slot in common
+
+    Booked 2 of 3 requests.
+    No family waits between meetings.
+
+    """
+  expect_printed(school_file, "", stdout)
+}
+
+test "of two requests that lost their times, the earlier gets the one slot" with scenarios {
+  school_file = """
+    evening, 17:00-17:30
+    slot, 10
+    teacher, Oak, Main, 17:20-17:30
+    family, Adams
+    family, Baker
+    family, Chen
+    request, Chen, Oak
+    request, Baker, Oak
+    request, Adams, Oak
+    """
+  sent_file = """
+    family,teacher,building,time
+    Adams,Oak,Main,17:00-17:10
+    Baker,Oak,Main,17:10-17:20
+    """
+  stdout = """
+    FAMILIES
+
+    Adams
+      no meetings
+
+    Baker
+      17:20-17:30  Oak  Main
+
+    Chen
+      no meetings
+
+    TEACHERS
+
+    Oak (Main)
+      17:20-17:30  Baker
+
+    UNPLACED
+      Chen   Oak  the teacher is booked whenever the family can come
+      Adams  Oak  the teacher is booked whenever the family can come
+
+    CHANGES
+      Adams  Oak  was 17:00-17:10 in Main  now not booked
+      Baker  Oak  was 17:10-17:20 in Main  now 17:20-17:30 in Main
+
+    Booked 1 of 3 requests.
+    No family waits between meetings.
+
+    """
+  expect_kept(school_file, sent_file, "--work 0", CommandResult { stdout })
+}
+
+test "a saved table whose first two triplets are unplaced comes back as it was" with scenarios {
+  school_file = """
+    evening, 17:00-17:10
+    slot, 10
+    teacher, Oak, Main
+    family, Adams
+    request, Adams, Oak, Oak, Oak
+    """
+  sent_file = """
+    family,teacher,building,time
+    Adams,Oak,Main,unplaced
+    Adams,Oak,Main,unplaced
+    Adams,Oak,Main,17:00-17:10
+
+    """
+  expect_kept(school_file, sent_file, "--csv", CommandResult { stdout: sent_file })
+}
+
+test "a name that a spreadsheet has altered is someone who's gone" with scenarios {
+  school_file = """
+    evening, 17:00-17:30
+    slot, 10
+    teacher, Oak, Main
+    family, 007, 17:00-17:10
+    family, Baker
+    family, Chen, 17:20-17:30
+    request, 007, Oak
+    request, Baker, Oak
+    request, Chen, Oak
+    """
+  sent_file = """
+    family,teacher,building,time
+    7,Oak,Main,17:00-17:10
+    Baker,Oak,Main,17:10-17:20
+    """
+  stdout = """
+    FAMILIES
+
+    007
+      17:00-17:10  Oak  Main
+
+    Baker
+      17:10-17:20  Oak  Main
+
+    Chen
+      17:20-17:30  Oak  Main
+
+    TEACHERS
+
+    Oak (Main)
+      17:00-17:10  007
+      17:10-17:20  Baker
+      17:20-17:30  Chen
+
+    CHANGES
+      7     Oak  was 17:00-17:10 in Main  now not booked
+      007   Oak  was not booked           now 17:00-17:10 in Main
+      Chen  Oak  was not booked           now 17:20-17:30 in Main
+
+    Booked 3 of 3 requests.
+    No family waits between meetings.
+
+    """
+  expect_kept(school_file, sent_file, "", CommandResult { stdout })
+}
+
+test "a sent time on the 12-hour clock can end at midnight, and leave out its space"
+    with scenarios {
+  school_file = """
+    evening, 23:00-24:00
+    slot, 10
+    teacher, Oak, Main
+    family, Adams
+    family, Baker
+    request, Adams, Oak
+    request, Baker, Oak
+    """
+  sent_file = """
+    family,teacher,building,time
+    Adams,Oak,Main,11:50 pm-12:00 am
+    Baker,Oak,Main,11:20PM-11:30PM
+    """
+  stdout = """
+    family,teacher,building,time
+    Adams,Oak,Main,23:50-24:00
+    Baker,Oak,Main,23:20-23:30
+
+    """
+  expect_kept(school_file, sent_file, "--csv", CommandResult { stdout })
+}
+
+test "Akın and Akin are one name, so they can't both be declared" with scenarios {
+  school_file = """
+    evening, 17:00-17:30
+    slot, 10
+    teacher, Oak, Main
+    family, Akın
+    family, Akin
+    """
+  with_tool(() => {
+    expect run_command("", input: school_file)
+      == refusal(1, "line 5: there's already a family called Akin")
+  })
+}
+
+test "a second header in the sent table is a mistake" with scenarios {
+  school_file = """
+    evening, 17:00-17:30
+    slot, 10
+    teacher, Oak, Main
+    family, Adams
+    request, Adams, Oak
+    """
+  sent_file = """
+    family,teacher,building,time
+    Adams,Oak,Main,17:20-17:30
+    family,teacher,building,time
+    Adams,Oak,Main,17:00-17:10
+    """
+  message = "sent.csv: line 3: \"time\" isn't a time such as 17:10-17:18, or \"unplaced\""
+  expect_kept(school_file, sent_file, "", refusal(1, message))
+}
