@@ -3,6 +3,7 @@ import ./first_pass
 import ./input
 import ./plain
 import ./plain_backtrack
+import ./promises { no_promises }
 import ./samples
 import ./schedule
 
@@ -19,7 +20,7 @@ test "on small evenings, it nearly always books as many as trying every timetabl
     best = counts.max() else panic("booking nothing is a timetable")
     expect board.booked_count() <= best
     stuck.grow_by(best - board.booked_count(), seed)
-    finished = schedule.timetable_for(evening, schedule.no_promises(evening), 2000)
+    finished = schedule.timetable_for(evening, no_promises(evening), 2000)
     in_the_end = finished.count(entry => entry is not none)
     if in_the_end < best { missed.grow_by(best - in_the_end, seed) }
     if board.booked_count() > at_first { improved += 1 }

@@ -7,6 +7,7 @@ import ./board { Board, Meeting }
 import ./clashes { Clashes }
 import ./evening { Evening, Slot }
 import ./masks
+import ./promises { Round }
 import ./rules
 import ./schedule
 import ./spacing
@@ -21,11 +22,6 @@ pub spec fn Start.is_for(self, evening: Evening) -> Bool {
 }
 
 pub fn Start.at(pinned: [Slot?]) -> Start { Start { pinned, booked: pinned } }
-
-// The requests that lost a sent time have a round to themselves, and then keep their priority.
-pub type Round = first_choice | everyone
-
-pub fn Round.includes(self, has_lost: Bool) -> Bool { has_lost or self is :everyone }
 
 pub fn board_for(evening: Evening, start: Start, has_lost: [Bool], round: Round) -> Board {
   proved require start.is_for(evening), has_lost.size == evening.requests.size

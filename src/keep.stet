@@ -2,8 +2,9 @@
 import ./board { Board }
 import ./evening { Evening, Grid, Request, Slot }
 import ./masks
+import ./promises { Promises }
 import ./rules
-import ./schedule { Promises }
+import ./schedule
 import ./sent { Row }
 import ./spacing
 import ./times { Minutes }

@@ -1,5 +1,6 @@
 import ./input
 import ./plain_keep
+import ./promises { no_promises }
 import ./rules
 import ./samples
 import ./times { ClockFace }
@@ -49,11 +50,11 @@ test "an evening's own table is all kept on either clock, each time by its own r
   requests: RequestCount,
 ) {
   evening = samples.evening(seed, slots, people, requests)
-  timetable = schedule.timetable_for(evening, schedule.no_promises(evening), each(0, 300))
+  timetable = schedule.timetable_for(evening, no_promises(evening), each(0, 300))
   var written = ""
   sent.write(evening, timetable, each(ClockFace.all), piece => written.add(piece))
   expect decide(evening, sent.parse(written, evening)).promises
-    == Promises { ..schedule.no_promises(evening), kept: timetable }
+    == Promises { ..no_promises(evening), kept: timetable }
 }
 
 test "a start has to be a slot's, but the end and the building don't matter" {

@@ -11,6 +11,7 @@ import ./changes
 import ./evening { Evening }
 import ./input { Mistake }
 import ./keep { Decision }
+import ./promises { no_promises }
 import ./report
 import ./schedule
 import ./sent
@@ -88,7 +89,7 @@ fn run(options: Options) {
     none
   }
 
-  promises = decision?.promises else schedule.no_promises(evening)
+  promises = decision?.promises else no_promises(evening)
   timetable = schedule.timetable_for(evening, promises, work)
   io.with_stdout(add => {
     if options.csv {

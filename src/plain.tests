@@ -3,7 +3,7 @@ import random
 import ./board { Board, Diary }
 import ./evening { Evening, Slot }
 import ./masks { Slots }
-import ./schedule { Promises }
+import ./promises { Promises }
 
 // The minutes that it takes to get from one teacher to another.
 pub fn walk(evening: Evening, origin: Int, destination: Int) -> Int {

@@ -1,5 +1,6 @@
 import ./input
 import ./plain
+import ./promises { no_promises }
 import ./samples
 import ./schedule
 
@@ -226,7 +227,7 @@ test "the printed text has just the plain version's words" (
   requests: RequestCount,
 ) {
   evening = samples.evening(seed, slots, people, requests)
-  timetable = schedule.timetable_for(evening, schedule.no_promises(evening), 50)
+  timetable = schedule.timetable_for(evening, no_promises(evening), 50)
   clock = each(ClockFace.all)
   printed = text(evening, timetable, clock)
   lines = printed.lines().filter(line => not line.is_blank())

@@ -1,11 +1,13 @@
 // Makes a timetable in stages, and checks it against the rules before anyone sees it.
 import ./backtrack
 import ./board { Board }
-import ./draft { Round, Start }
+import ./draft { Start }
 import ./evening { Evening, Grid, Slot }
+import ./fairness
 import ./first_pass
 import ./handover
 import ./masks
+import ./promises { Promises, Round }
 import ./regroup
 import ./rules
 import ./settle
@@ -21,118 +23,6 @@ pub type Work = Int where it >= 0
 // The cap keeps the searches to seconds, however large the school is.
 pub fn usual_work(evening: Evening) -> Work { 10_000 * min(evening.requests.size, 2_000) }
 
-// What the times that have gone out ask of a timetable. Each list has an entry for each request.
-pub data Promises {
-  kept: List<Slot?>,
-  has_lost: List<Bool>,  // It was sent a time that couldn't be kept.
-}
-
-pub fn no_promises(evening: Evening) -> Promises {
-  count = evening.requests.size
-  Promises { kept: List<Slot?>.filled(count, none), has_lost: List.filled(count, false) }
-}
-
-pub spec fn Promises.are_for(self, evening: Evening) -> Bool {
-  rules.is_sound(evening, @kept)
-    and @has_lost.size == @kept.size
-    and every request, entry in @kept { entry is none or not @has_lost[request] }
-}
-
-pub spec fn Promises.was_sent(self, request: Int) -> Bool {
-  @kept.get(request) is some(some(_)) or @has_lost.get(request) == true
-}
-
-// True if `other` keeps the rules and books the request, and is otherwise the same timetable, less
-// some meetings that had no sent time.
-pub spec fn is_way_in(
-  evening: Evening,
-  promises: Promises,
-  timetable: [Slot?],
-  request: Int,
-  other: [Slot?],
-) -> Bool {
-  rules.is_sound(evening, other) and other.size == timetable.size and every at, entry in other {
-    if at == request {
-      entry is not none
-    } else {
-      entry == timetable[at] or (entry is none and not promises.was_sent(at))
-    }
-  }
-}
-
-// True if the request lost its time, and is only kept out by meetings that had none.
-pub spec fn is_owed_first_choice(
-  evening: Evening,
-  promises: Promises,
-  timetable: [Slot?],
-  request: Int,
-) -> Bool {
-  promises.has_lost.get(request) == true
-    and any other: List<Slot?> { is_way_in(evening, promises, timetable, request, other) }
-}
-
-// True if the request has a better right than the other to a slot of their teacher's. Its family
-// has at least two fewer meetings, or has one fewer and asked first. Kept meetings and first choice
-// come before that.
-pub spec fn outranks(
-  evening: Evening,
-  promises: Promises,
-  timetable: [Slot?],
-  request: Int,
-  other: Int,
-) -> Bool {
-  lead = rules.meeting_count(evening, timetable, other)
-    - rules.meeting_count(evening, timetable, request)
-  rules.same_teacher(evening, request, other)
-    and promises.kept.get(other) is some(none)
-    and promises.has_lost.get(request) == promises.has_lost.get(other)
-    and (lead >= 2
-      or (request < other and (lead == 1 or rules.same_family(evening, request, other))))
-}
-
-// True if the request outranks the other, and could legally have its slot.
-pub spec fn could_replace(
-  evening: Evening,
-  promises: Promises,
-  timetable: [Slot?],
-  request: Int,
-  other: Int,
-) -> Bool {
-  0 <= request < timetable.size
-    and timetable.get(other) is some(some(slot))
-    and outranks(evening, promises, timetable, request, other)
-    and rules.is_sound(evening, timetable.with_item_at(other, none).with_item_at(request, slot))
-}
-
-pub spec fn is_owed_by_rank(
-  evening: Evening,
-  promises: Promises,
-  timetable: [Slot?],
-  request: Int,
-) -> Bool {
-  any other in 0..timetable.size { could_replace(evening, promises, timetable, request, other) }
-}
-
-pub spec fn lost_times_come_first(
-  evening: Evening,
-  promises: Promises,
-  timetable: [Slot?],
-) -> Bool {
-  opaque
-
-  every request, entry in timetable {
-    entry is not none or not is_owed_first_choice(evening, promises, timetable, request)
-  }
-}
-
-pub spec fn slots_go_by_rank(evening: Evening, promises: Promises, timetable: [Slot?]) -> Bool {
-  opaque
-
-  every request, entry in timetable {
-    entry is not none or not is_owed_by_rank(evening, promises, timetable, request)
-  }
-}
-
 pub fn timetable_for(evening: Evening, promises: Promises, work: Work) -> List<Slot?> {
   proved require promises.are_for(evening)
   claim terminates
@@ -146,8 +36,8 @@ pub fn timetable_for(evening: Evening, promises: Promises, work: Work) -> List<S
   // A kept meeting never moves, and a finished timetable that's all kept comes back as it was.
   claim rules.is_part_of(promises.kept, result)
   claim if rules.is_timetable(evening, promises.kept) { result == promises.kept }
-  claim lost_times_come_first(evening, promises, result)
-  claim slots_go_by_rank(evening, promises, result)
+  claim fairness.lost_times_come_first(evening, promises, result)
+  claim fairness.slots_go_by_rank(evening, promises, result)
 
   timetable = search(evening, promises, work)
   are_kept = rules.are_kept(evening, timetable)
@@ -162,8 +52,8 @@ fn search(evening: Evening, promises: Promises, work: Work) -> List<Slot?> {
   proved require promises.are_for(evening)
   claim rules.is_timetable(evening, result) and rules.is_part_of(promises.kept, result)
   claim if rules.is_timetable(evening, promises.kept) { result == promises.kept }
-  claim lost_times_come_first(evening, promises, result)
-    and slots_go_by_rank(evening, promises, result)
+  claim fairness.lost_times_come_first(evening, promises, result)
+    and fairness.slots_go_by_rank(evening, promises, result)
 
   if not promises.has_lost.has(true) {
     return finish(evening, promises, Start.at(promises.kept), work, work)
@@ -222,8 +112,8 @@ fn finish(
   proved require rules.is_part_of(promises.kept, start.pinned)
   claim rules.is_timetable(evening, result) and rules.is_part_of(promises.kept, result)
   claim if settle.is_all_kept(evening, promises, start.pinned) { result == start.pinned }
-  claim lost_times_come_first(evening, promises, result)
-    and slots_go_by_rank(evening, promises, result)
+  claim fairness.lost_times_come_first(evening, promises, result)
+    and fairness.slots_go_by_rank(evening, promises, result)
 
   searched = search_everyone(evening, promises, start, to_book, work)
   proof draft.around_is_sound(evening, start.pinned, searched)

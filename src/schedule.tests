@@ -1,5 +1,6 @@
 import ./input
 import ./plain
+import ./promises { no_promises }
 import ./samples
 
 type SlotCount = Int where 1 <= it <= 64

@@ -1,5 +1,6 @@
 import random
 import ./input
+import ./promises { no_promises }
 import ./samples
 import ./schedule
 
@@ -215,7 +216,7 @@ test "repeating rows further down a table changes nothing that's read" (
   requests: RequestCount,
 ) {
   evening = samples.evening(seed, each(3, 12), people, requests)
-  own = text(evening, schedule.timetable_for(evening, schedule.no_promises(evening), 50))
+  own = text(evening, schedule.timetable_for(evening, no_promises(evening), 50))
   written = each(own, samples.sent_table(seed, evening))
   repeated = with_repeats(written, seed)
   (rows, expected) = (parse(repeated, evening), parse(written, evening))

@@ -2,10 +2,12 @@
 // meetings about, and any move can open a slot to a request that should have come first.
 import ./board { Board, Side, owner }
 import ./evening { Evening, Slot }
+import ./fairness
 import ./groups { Groups }
 import ./masks { Slots, only }
+import ./promises { Promises }
 import ./rules
-import ./schedule { Promises }
+import ./schedule
 import ./spacing
 import ./way
 
@@ -19,8 +21,8 @@ data Move { slot: Slot, displaced: List<Size> }
 pub fn settle(evening: Evening, promises: Promises, edit board: Board) {
   proved require is_ready(evening, promises, board)
   claim is_ready(evening, promises, board) and rules.is_timetable(evening, board.timetable)
-  claim schedule.lost_times_come_first(evening, promises, board.timetable)
-  claim schedule.slots_go_by_rank(evening, promises, board.timetable)
+  claim fairness.lost_times_come_first(evening, promises, board.timetable)
+  claim fairness.slots_go_by_rank(evening, promises, board.timetable)
   claim if is_all_kept(evening, promises, (old board).timetable) {
     board.timetable == promises.kept
   }
@@ -182,7 +184,7 @@ fn by_first_choice(evening: Evening, promises: Promises, board: Board, request: 
   claim if result is some(move) {
     is_fair(evening, promises, board.timetable, request, move)
   } else {
-    not schedule.is_owed_first_choice(evening, promises, board.timetable, request)
+    not fairness.is_owed_first_choice(evening, promises, board.timetable, request)
   }
 
   if not promises.has_lost[request] { return none }
@@ -222,7 +224,7 @@ fn by_rank(evening: Evening, promises: Promises, board: Board, request: Size) ->
   claim if result is some(move) {
     is_fair(evening, promises, board.timetable, request, move)
   } else {
-    not schedule.is_owed_by_rank(evening, promises, board.timetable, request)
+    not fairness.is_owed_by_rank(evening, promises, board.timetable, request)
   }
 
   teacher = board.teacher_of(request)
@@ -235,7 +237,7 @@ fn by_rank(evening: Evening, promises: Promises, board: Board, request: Size) ->
         == (board.is_available(request, slot)
           and has_bit(teacher.taken, slot)
           and not has_bit(left, slot)
-          and schedule.could_replace(
+          and fairness.could_replace(
             evening,
             promises,
             board.timetable,
@@ -270,7 +272,7 @@ inline fn can_replace(
     board.is_available(request, slot)
   proved require board.timetable.get(holder) == some(some(slot)),
     rules.same_teacher(evening, request, holder)
-  claim result == schedule.could_replace(evening, promises, board.timetable, request, holder)
+  claim result == fairness.could_replace(evening, promises, board.timetable, request, holder)
 
   // The code counts the bits of each family's diary, where the claim counts its bookings.
   proof diary_counts(evening, board, request)

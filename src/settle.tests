@@ -1,5 +1,6 @@
 import ./input
 import ./plain
+import ./promises { no_promises }
 import ./rules
 import ./samples
 
@@ -8,7 +9,7 @@ fn settled(file: Str, lost: [Int], take timetable: List<Slot?>) -> List<Slot?> {
   evening = input.parse(file)
   has_lost = List.filled_by(evening.requests.size, request => lost.has(request))
   var board = Board.of(evening, timetable)
-  settle(evening, Promises { ..schedule.no_promises(evening), has_lost }, edit board)
+  settle(evening, Promises { ..no_promises(evening), has_lost }, edit board)
   board.timetable
 }
 

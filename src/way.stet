@@ -2,8 +2,8 @@
 import ./board { Board, Diary }
 import ./evening { Evening, Slot, max_slots }
 import ./masks { Slots, only }
+import ./promises { Promises }
 import ./rules
-import ./schedule { Promises }
 import ./spacing
 
 part proofs/way

@@ -18,8 +18,8 @@ spec fn is_settled(evening: Evening, promises: Promises, timetable: [Slot?], req
 
   if timetable.get(request) is some(none) {
     (every slot in 0..64 { not rules.is_legal(evening, timetable, request, slot) })
-      and not schedule.is_owed_first_choice(evening, promises, timetable, request)
-      and not schedule.is_owed_by_rank(evening, promises, timetable, request)
+      and not fairness.is_owed_first_choice(evening, promises, timetable, request)
+      and not fairness.is_owed_by_rank(evening, promises, timetable, request)
   }
 }
 
@@ -224,7 +224,7 @@ proof fn rank_helps(
   require 0 <= request < before.size == evening.requests.size, 0 <= holder < before.size
   require before[request] is none, before[holder] is not none
   require is_booking(before.with_item_at(holder, none), after, request)
-  require schedule.outranks(evening, promises, before, request, holder)
+  require fairness.outranks(evening, promises, before, request, holder)
   claim unrest(evening, promises, after).is_below(unrest(evening, promises, before))
 
   spec neither = before.with_item_at(holder, none)
@@ -298,7 +298,7 @@ proof fn replacing_is_fair(
 ) {
   require request < timetable.size == evening.requests.size, timetable[request] is none
   require move.displaced.size == 1, timetable.get(move.displaced[0]) == some(some(move.slot))
-  require schedule.could_replace(evening, promises, timetable, request, move.displaced[0])
+  require fairness.could_replace(evening, promises, timetable, request, move.displaced[0])
   claim is_fair(evening, promises, timetable, request, move)
 
   spec holder = move.displaced[0]
@@ -315,12 +315,12 @@ proof fn no_first_choice(evening: Evening, promises: Promises, board: Board, req
     }
   }
 
-  claim not schedule.is_owed_first_choice(evening, promises, board.timetable, request)
+  claim not fairness.is_owed_first_choice(evening, promises, board.timetable, request)
 
   prove every other: List<Slot?> {
-    not schedule.is_way_in(evening, promises, board.timetable, request, other)
+    not fairness.is_way_in(evening, promises, board.timetable, request, other)
   } by {
-    if schedule.is_way_in(evening, promises, board.timetable, request, other)
+    if fairness.is_way_in(evening, promises, board.timetable, request, other)
         and other[request] is some(slot) {
       prove way.is_way_in(evening, promises, :unsent, board.timetable, request, slot, other)
     }
