@@ -6,10 +6,10 @@
 import ./board { Board, Meeting }
 import ./clashes { Clashes }
 import ./evening { Evening, Slot }
+import ./legal
 import ./masks
 import ./promises { Round }
 import ./rules
-import ./schedule
 import ./spacing
 
 part proofs/draft
@@ -37,7 +37,7 @@ pub fn board_for(evening: Evening, start: Start, has_lost: [Bool], round: Round)
   }
 
   var board = Board.of(evening, start.pinned)
-  proof schedule.legal_slots_in_minutes(evening, board)
+  proof legal.legal_slots_in_minutes(evening, board)
   meetings = List.filled_by(has_lost.size, request => {
     meeting = board.meetings[request]
     if start.pinned[request] is some(slot) {

@@ -1,10 +1,10 @@
 // Decides which of the sent times still stand.
 import ./board { Board }
 import ./evening { Evening, Grid, Request, Slot }
+import ./legal
 import ./masks
 import ./promises { Promises }
 import ./rules
-import ./schedule
 import ./sent { Row }
 import ./spacing
 import ./times { Minutes }
@@ -71,7 +71,7 @@ pub fn decide(evening: Evening, take rows: List<Row>) -> Decision {
         or cannot_be_kept(evening, board.timetable, rows[order[done]])
     }
 
-    invariant schedule.is_walkable(board) and are_keepers(evening, rows, keepers, board.timetable)
+    invariant legal.is_walkable(board) and are_keepers(evening, rows, keepers, board.timetable)
 
     row = rows[at]
     people = row.people else continue
@@ -92,7 +92,7 @@ pub fn decide(evening: Evening, take rows: List<Row>) -> Decision {
 
       spec before = board
       board.book(request, slot)
-      proof schedule.legal_booking_keeps_walkable(before, board, request, slot)
+      proof legal.legal_booking_keeps_walkable(before, board, request, slot)
       keepers[at] = request
     } else {
       prove cannot_be_kept(evening, board.timetable, row) by {
@@ -103,7 +103,7 @@ pub fn decide(evening: Evening, take rows: List<Row>) -> Decision {
     }
   }
 
-  proof schedule.walkable_in_minutes(evening, board)
+  proof legal.walkable_in_minutes(evening, board)
   has_lost = share_out(evening.requests, board.timetable, losses)
   Decision { rows, keepers, promises: Promises { kept: board.timetable, has_lost } }
 }

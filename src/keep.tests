@@ -3,6 +3,7 @@ import ./plain_keep
 import ./promises { no_promises }
 import ./rules
 import ./samples
+import ./schedule
 import ./times { ClockFace }
 
 type SlotCount = Int where 1 <= it <= 64

@@ -2,8 +2,8 @@
 // can leave a family in the wrong building for most of what it asked for.
 import ./board { Board }
 import ./groups { Groups }
+import ./legal { is_walkable }
 import ./masks
-import ./schedule { is_walkable }
 
 // Stops after about `work` steps. It comes after the other searches, so that it only changes a
 // timetable by booking more. It leaves alone the families that are `promised` something.
@@ -88,23 +88,23 @@ fn start_again(edit board: Board, first: Size, own: [u32]) {
     gain -= 1
   }
 
-  proof schedule.others_stay_walkable(old board, board, family)
+  proof legal.others_stay_walkable(old board, board, family)
   building = board.meetings[first].building
-  gain += Int(schedule.book_if_legal(edit board, first))
+  gain += Int(legal.book_if_legal(edit board, first))
   for request in own {
     invariant has_gained(board, old board, family, gain) and board.as_of(0) == (old board).timetable
 
     if board.meetings[request].building != building { continue }
-    gain += Int(schedule.book_if_legal(edit board, request))
+    gain += Int(legal.book_if_legal(edit board, request))
   }
 
   for request in own {
     invariant has_gained(board, old board, family, gain) and board.as_of(0) == (old board).timetable
 
-    gain += Int(schedule.book_if_legal(edit board, request))
+    gain += Int(legal.book_if_legal(edit board, request))
   }
 
   if gain > 0 { return }
   board.undo_to(0)
-  proof schedule.others_stay_walkable(old board, board, -1)
+  proof legal.others_stay_walkable(old board, board, -1)
 }

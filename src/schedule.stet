@@ -2,19 +2,15 @@
 import ./backtrack
 import ./board { Board }
 import ./draft { Start }
-import ./evening { Evening, Grid, Slot }
+import ./evening { Evening, Slot }
 import ./fairness
 import ./first_pass
 import ./handover
-import ./masks
-import ./promises { Promises, Round }
+import ./legal
+import ./promises { Promises }
 import ./regroup
 import ./rules
 import ./settle
-import ./spacing
-import ./times { Minutes }
-
-part proofs/schedule
 
 // The search's limit is counted in steps, and not in seconds, so that a file gives the same
 // timetable on any machine.
@@ -68,7 +64,7 @@ fn search(evening: Evening, promises: Promises, work: Work) -> List<Slot?> {
 fn choose_first(evening: Evening, promises: Promises, work: Work) -> Start {
   proved require promises.are_for(evening)
   claim result.is_for(evening) and rules.is_part_of(promises.kept, result.pinned)
-  claim is_full(evening, result.booked, promises.has_lost, :first_choice)
+  claim legal.is_full(evening, result.booked, promises.has_lost, :first_choice)
   claim if rules.is_timetable(evening, promises.kept) {
     result.booked == promises.kept and result.pinned == promises.kept
   }
@@ -76,7 +72,7 @@ fn choose_first(evening: Evening, promises: Promises, work: Work) -> Start {
   searched = search_first(evening, promises, work)
   proof draft.around_is_sound(evening, promises.kept, searched)
   var board = Board.of(evening, searched)
-  fill_legal_slots(evening, edit board, promises.has_lost, :first_choice)
+  legal.fill_slots(evening, edit board, promises.has_lost, :first_choice)
 
   // A meeting that only the last pass could book relies on its family's others staying put.
   stays_put = families_with(evening, at => board.timetable[at] != searched[at])
@@ -122,10 +118,10 @@ fn finish(
   var board = Board.of(evening, searched)
   last_pass(evening, edit board, promises.has_lost)
   promised = promised_families(evening, promises)
-  proof walkable_in_minutes(evening, board)
+  proof legal.walkable_in_minutes(evening, board)
 
   regroup.book_more(edit board, promised, work)
-  proof walkable_in_minutes(evening, board)
+  proof legal.walkable_in_minutes(evening, board)
   settle.settle(evening, promises, edit board)
   board.timetable
 }
@@ -177,70 +173,13 @@ inline fn families_with(evening: Evening, passes: fn(Size) -> Bool) -> List<Bool
 }
 
 fn last_pass(evening: Evening, edit board: Board, has_lost: [Bool]) {
-  proved require is_sound(evening, board), has_lost.size == board.meetings.size
+  proved require legal.is_sound_board(evening, board), has_lost.size == board.meetings.size
   claim rules.is_timetable(evening, board.timetable)
   claim rules.is_part_of((old board).timetable, board.timetable)
   claim if rules.is_timetable(evening, (old board).timetable) {
     board.timetable == (old board).timetable
   }
 
-  fill_legal_slots(evening, edit board, has_lost, :first_choice)
-  fill_legal_slots(evening, edit board, has_lost, :everyone)
-}
-
-// A new meeting changes which walks a family makes, and that can open a slot for a request that has
-// already been tried. So this goes on until a whole sweep books nothing.
-fn fill_legal_slots(evening: Evening, edit board: Board, has_lost: [Bool], round: Round) {
-  proved require is_sound(evening, board), has_lost.size == board.meetings.size
-  claim is_sound(evening, board) and is_full(evening, board.timetable, has_lost, round)
-  claim every request, entry in old board.timetable {
-    board.timetable[request] == entry or (entry is none and round.includes(has_lost[request]))
-  }
-
-  claim if rules.is_timetable(evening, (old board).timetable) {
-    board.timetable == (old board).timetable
-  }
-
-  proof walkable_in_minutes(evening, board)
-  proof legal_slots_in_minutes(evening, board)
-  spec was_full = rules.is_timetable(evening, board.timetable)
-  loop {
-    decreases board.meetings.size - board.booked_count()
-    invariant is_walkable(board) and if was_full { board == old board }
-
-    var has_booked = false
-    for request in 0..board.meetings.size {
-      invariant is_walkable(board) and if was_full { board == old board }
-      invariant has_booked or is_full_below(board, has_lost, round, request)
-
-      if not round.includes(has_lost[request]) { continue }
-      if book_if_legal(edit board, request) { has_booked = true }
-    }
-
-    if not has_booked { break }
-  }
-
-  proof walkable_in_minutes(evening, board)
-  proof full_in_minutes(evening, board, has_lost, round)
-}
-
-// Returns false if the request was already booked, or has no legal slot.
-pub fn book_if_legal(edit board: Board, request: Size) -> Bool {
-  proved require is_walkable(board), request < board.meetings.size
-  claim is_walkable(board) and board.follows(old board)
-  claim board.booked_count() == (old board).booked_count() + Int(result)
-  claim result
-    == ((old board).is_unplaced(request)
-      and any slot in 0..64 { (old board).is_legal(request, slot) })
-  claim result or board == old board
-  claim board.timetable == (old board).timetable.with_item_at(request, board.timetable[request])
-
-  if board.timetable[request] is not none { return false }
-  legal = board.legal_slots(request)
-  if legal == 0 { return false }
-  spec before = board
-  slot = board.handiest(request, legal)
-  board.book(request, slot)
-  proof legal_booking_keeps_walkable(before, board, request, slot)
-  true
+  legal.fill_slots(evening, edit board, has_lost, :first_choice)
+  legal.fill_slots(evening, edit board, has_lost, :everyone)
 }

@@ -4,10 +4,10 @@ import ./board { Board, Side, owner }
 import ./evening { Evening, Slot }
 import ./fairness
 import ./groups { Groups }
+import ./legal
 import ./masks { Slots, only }
 import ./promises { Promises }
 import ./rules
-import ./schedule
 import ./spacing
 import ./way
 
@@ -145,10 +145,10 @@ fn place(evening: Evening, promises: Promises, edit board: Board, request: Size)
 
   if board.timetable[request] is not none { return none }
   spec before = board.timetable
-  proof schedule.walkable_in_minutes(evening, board)
-  proof schedule.legal_slots_in_minutes(evening, board)
-  if schedule.book_if_legal(edit board, request) {
-    proof schedule.walkable_in_minutes(evening, board)
+  proof legal.walkable_in_minutes(evening, board)
+  proof legal.legal_slots_in_minutes(evening, board)
+  if legal.book_if_legal(edit board, request) {
+    proof legal.walkable_in_minutes(evening, board)
     proof booking_changes(evening, promises, before, board.timetable, request, before.size)
     return []
   }
@@ -161,7 +161,7 @@ fn place(evening: Evening, promises: Promises, edit board: Board, request: Size)
 }
 
 fn make(evening: Evening, edit board: Board, request: Size, move: Move) {
-  proved require way.is_sound(evening, board), board.is_unplaced(request)
+  proved require legal.is_sound_board(evening, board), board.is_unplaced(request)
   proved require way.is_move(evening, board.timetable, request, move.slot, move.displaced)
   claim board.timetable == way.moved(old board.timetable, request, move.slot, move.displaced)
 

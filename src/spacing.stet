@@ -1,5 +1,5 @@
 // What the searches keep true of a timetable, in slots. These are words for claims to use.
-// proofs/schedule.stet shows that they imply the rules, which are in minutes.
+// proofs/draft.stet shows that they imply the rules, which are in minutes.
 import ./board { Meeting }
 import ./clashes { Clashes }
 import ./evening { Evening, Slot }

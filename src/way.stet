@@ -1,10 +1,10 @@
 // Finds which meetings would have to go for an unplaced request to have a slot.
 import ./board { Board, Diary }
 import ./evening { Evening, Slot, max_slots }
+import ./legal
 import ./masks { Slots, only }
 import ./promises { Promises }
 import ./rules
-import ./spacing
 
 part proofs/way
 
@@ -54,11 +54,6 @@ pub spec fn has_no_way_in(
   }
 }
 
-pub spec fn is_sound(evening: Evening, board: Board) -> Bool {
-  spacing.describes(evening, board.meetings, board.clashes)
-    and rules.is_sound(evening, board.timetable)
-}
-
 spec fn can_ask(
   evening: Evening,
   promises: Promises,
@@ -66,7 +61,7 @@ spec fn can_ask(
   request: Int,
   slot: Int,
 ) -> Bool {
-  is_sound(evening, board)
+  legal.is_sound_board(evening, board)
     and promises.kept.size == promises.has_lost.size == board.meetings.size
     and board.is_unplaced(request)
     and board.is_available(request, slot)

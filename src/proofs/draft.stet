@@ -67,8 +67,8 @@ proof fn in_the_way_in_minutes(
       rules.shares_someone(evening, a, b) and first == second
     }
 
-  schedule.distance_in_minutes(evening.grid, rules.walk(evening, a, b), first, second)
-  schedule.distance_in_minutes(evening.grid, rules.walk(evening, b, a), second, first)
+  legal.distance_in_minutes(evening.grid, rules.walk(evening, a, b), first, second)
+  legal.distance_in_minutes(evening.grid, rules.walk(evening, b, a), second, first)
 }
 
 pub proof fn around_is_sound(evening: Evening, pinned: [Slot?], timetable: [Slot?]) {

@@ -15,7 +15,7 @@ proof fn illegal_is_barred(evening: Evening, board: Board, row: Row, request: In
   require are_begun_by(evening, board.timetable, row.time.start), not board.is_legal(request, slot)
   claim cannot_be_kept(evening, board.timetable, row)
 
-  schedule.legal_slots_in_minutes(evening, board)
+  legal.legal_slots_in_minutes(evening, board)
   prove every other in 0..64 {
     (rules.begins(evening.grid, other) <= row.time.start) == (other <= slot)
       and (rules.begins(evening.grid, other) == row.time.start) == (other == slot)

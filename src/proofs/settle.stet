@@ -2,7 +2,7 @@
 part of settle
 
 pub spec fn is_ready(evening: Evening, promises: Promises, board: Board) -> Bool {
-  way.is_sound(evening, board)
+  legal.is_sound_board(evening, board)
     and promises.are_for(evening)
     and rules.is_part_of(promises.kept, board.timetable)
 }
@@ -308,7 +308,7 @@ proof fn replacing_is_fair(
 }
 
 proof fn no_first_choice(evening: Evening, promises: Promises, board: Board, request: Size) {
-  require way.is_sound(evening, board), board.is_unplaced(request)
+  require legal.is_sound_board(evening, board), board.is_unplaced(request)
   require every slot in 0..64 {
     if board.is_available(request, slot) {
       way.has_no_way_in(evening, promises, :unsent, board.timetable, request, slot)

@@ -91,7 +91,7 @@ proof fn passage_can_be_walked(
   last: Int,
   next: Int,
 ) {
-  require is_sound(evening, board), is_guest_of(evening, board, family, slot, guest)
+  require legal.is_sound_board(evening, board), is_guest_of(evening, board, family, slot, guest)
   require -1 <= last < slot < next <= 64, after.size == board.timetable.size
   require is_passage(evening, board.families[family], loose, guest, last, next)
   require every at, entry in board.timetable {
@@ -169,7 +169,7 @@ proof fn passage_exists(
   slot: Slot,
   guest: Stop?,
 ) {
-  require is_sound(evening, board), is_guest_of(evening, board, family, slot, guest)
+  require legal.is_sound_board(evening, board), is_guest_of(evening, board, family, slot, guest)
   require rules.is_sound(evening, other)
   require every at, entry in board.timetable {
     if is_in(evening, at, family) {

@@ -1,5 +1,5 @@
-// Why a board that the searches have finished keeps the rules, which are in minutes.
-part of schedule
+// Why a board's legal slots and walks are those of the rules, which are in minutes.
+part of legal
 
 // True if the family has no meeting between these two slots.
 spec fn is_free_between(board: Board, request: Int, first: Int, second: Int) -> Bool {
@@ -22,30 +22,11 @@ spec fn is_rushed(board: Board, a: Int, first: Int, b: Int, second: Int) -> Bool
     and is_free_between(board, a, first, second)
 }
 
-// This is less than being spaced, as it only leaves time for the walks that are made.
-pub spec fn is_walkable(board: Board) -> Bool {
-  every a in 0..board.meetings.size {
-    if board.timetable[a] is some(first) {
-      board.is_available(a, first) and every b in 0..board.meetings.size {
-        if board.timetable[b] is some(second) { not is_rushed(board, a, first, b, second) }
-      }
-    }
-  }
-}
-
+// What `is_full` says, in slots, of the requests below `count`.
 spec fn is_full_below(board: Board, has_lost: [Bool], round: Round, count: Int) -> Bool {
   count <= board.timetable.size == has_lost.size and every request in 0..count {
     if board.timetable[request] is none and round.includes(has_lost[request]) {
       every slot in 0..64 { not board.is_legal(request, slot) }
-    }
-  }
-}
-
-// The same for all the requests, in minutes.
-spec fn is_full(evening: Evening, timetable: [Slot?], has_lost: [Bool], round: Round) -> Bool {
-  timetable.size == has_lost.size and every request in 0..timetable.size {
-    if timetable[request] is none and round.includes(has_lost[request]) {
-      every slot in 0..64 { not rules.is_legal(evening, timetable, request, slot) }
     }
   }
 }
@@ -199,9 +180,4 @@ proof fn legal_in_minutes(evening: Evening, board: Board, request: Int, slot: Sl
       rushed_in_minutes(evening, board, other, taken, request, slot)
     }
   }
-}
-
-spec fn is_sound(evening: Evening, board: Board) -> Bool {
-  spacing.describes(evening, board.meetings, board.clashes)
-    and rules.is_sound(evening, board.timetable)
 }
