@@ -35,7 +35,7 @@ pub fn timetable_for(evening: Evening, promises: Promises, work: Work) -> List<S
   claim fairness.lost_times_come_first(evening, promises, result)
   claim fairness.slots_go_by_rank(evening, promises, result)
 
-  timetable = search(evening, promises, work)
+  timetable = run_stages(evening, promises, work)
   are_kept = rules.are_kept(evening, timetable)
 
   // The check is proved to pass. It stays as a second line of defense, since it costs little.
@@ -44,24 +44,25 @@ pub fn timetable_for(evening: Evening, promises: Promises, work: Work) -> List<S
   timetable
 }
 
-fn search(evening: Evening, promises: Promises, work: Work) -> List<Slot?> {
+// Each stage's board is let go before another needs its memory.
+fn run_stages(evening: Evening, promises: Promises, work: Work) -> List<Slot?> {
   proved require promises.are_for(evening)
   claim rules.is_timetable(evening, result) and rules.is_part_of(promises.kept, result)
   claim if rules.is_timetable(evening, promises.kept) { result == promises.kept }
   claim fairness.lost_times_come_first(evening, promises, result)
     and fairness.slots_go_by_rank(evening, promises, result)
 
-  if not promises.has_lost.has(true) {
-    return finish(evening, promises, Start.at(promises.kept), work, work)
-  }
-
-  // The two rounds share the backtracking's steps, since either could use them all.
-  start = choose_first(evening, promises, work / 2)
-  finish(evening, promises, start, work - work / 2, work)
+  // The first two stages share the backtracking's steps, since either could use them all.
+  work_for_lost_times = if promises.has_lost.has(true) { work / 2 } else { 0 }
+  start = book_lost_times(evening, promises, work_for_lost_times)
+  booked = book_everyone(evening, promises, start, work - work_for_lost_times)
+  shortened = shorten_and_share(evening, start, booked, work)
+  proof draft.around_is_sound(evening, start.pinned, shortened)
+  fill_and_settle(evening, promises, shortened, work)
 }
 
-// Books the requests that lost a sent time, as if there were no others to place.
-fn choose_first(evening: Evening, promises: Promises, work: Work) -> Start {
+// Stage 1 books the requests that lost a sent time, as if there were no others to place.
+fn book_lost_times(evening: Evening, promises: Promises, work: Work) -> Start {
   proved require promises.are_for(evening)
   claim result.is_for(evening) and rules.is_part_of(promises.kept, result.pinned)
   claim legal.is_full(evening, result.booked, promises.has_lost, :first_choice)
@@ -69,12 +70,13 @@ fn choose_first(evening: Evening, promises: Promises, work: Work) -> Start {
     result.booked == promises.kept and result.pinned == promises.kept
   }
 
-  searched = search_first(evening, promises, work)
+  if not promises.has_lost.has(true) { return Start.at(promises.kept) }
+  searched = search_for_lost_times(evening, promises, work)
   proof draft.around_is_sound(evening, promises.kept, searched)
   var board = Board.of(evening, searched)
   legal.fill_slots(evening, edit board, promises.has_lost, :first_choice)
 
-  // A meeting that only the last pass could book relies on its family's others staying put.
+  // A meeting that the search couldn't book relies on its family's others staying put.
   stays_put = families_with(evening, at => board.timetable[at] != searched[at])
   pinned = List.filled_by(evening.requests.size, at => {
     if stays_put[evening.requests[at].family] { board.timetable[at] } else { promises.kept[at] }
@@ -85,7 +87,7 @@ fn choose_first(evening: Evening, promises: Promises, work: Work) -> Start {
   start
 }
 
-fn search_first(evening: Evening, promises: Promises, work: Work) -> List<Slot?> {
+fn search_for_lost_times(evening: Evening, promises: Promises, work: Work) -> List<Slot?> {
   proved require promises.are_for(evening)
   claim draft.is_around(evening, promises.kept, result)
 
@@ -96,27 +98,43 @@ fn search_first(evening: Evening, promises: Promises, work: Work) -> List<Slot?>
   board.timetable
 }
 
-// `to_book` is the backtracking's share of the work.
-fn finish(
+// Stage 2 books as many requests as it can around the pinned meetings.
+fn book_everyone(evening: Evening, promises: Promises, start: Start, work: Work) -> Board {
+  proved require promises.are_for(evening), start.is_for(evening)
+  claim draft.holds_pinned(evening, start.pinned, result)
+
+  var board = draft.board_for(evening, start, promises.has_lost, :everyone)
+  first_pass.book_all(edit board)
+  backtrack.book_more(edit board, work)
+  board
+}
+
+// Stage 3 shortens the waits, and hands slots to requests that have more right to them.
+fn shorten_and_share(evening: Evening, start: Start, take board: Board, work: Work) -> List<Slot?> {
+  proved require draft.holds_pinned(evening, start.pinned, board)
+  claim draft.is_around(evening, start.pinned, result)
+
+  handover.shorten_waits(edit board, work)
+  proof draft.spaced_is_around(evening, start.pinned, board)
+  board.timetable
+}
+
+// Stage 4 books what the searches passed over, and has the last word on who gets a slot.
+fn fill_and_settle(
   evening: Evening,
   promises: Promises,
-  start: Start,
-  to_book: Work,
+  take timetable: List<Slot?>,
   work: Work,
 ) -> List<Slot?> {
-  proved require promises.are_for(evening), start.is_for(evening)
-  proved require rules.is_part_of(promises.kept, start.pinned)
+  proved require promises.are_for(evening), rules.is_sound(evening, timetable)
+  proved require rules.is_part_of(promises.kept, timetable)
   claim rules.is_timetable(evening, result) and rules.is_part_of(promises.kept, result)
-  claim if settle.is_all_kept(evening, promises, start.pinned) { result == start.pinned }
+  claim if settle.is_all_kept(evening, promises, old timetable) { result == promises.kept }
   claim fairness.lost_times_come_first(evening, promises, result)
     and fairness.slots_go_by_rank(evening, promises, result)
 
-  searched = search_everyone(evening, promises, start, to_book, work)
-  proof draft.around_is_sound(evening, start.pinned, searched)
-  spec was_full = settle.is_all_kept(evening, promises, start.pinned)
-  prove if was_full { searched == start.pinned }
-  var board = Board.of(evening, searched)
-  last_pass(evening, edit board, promises.has_lost)
+  var board = Board.of(evening, timetable)
+  fill_legal_slots(evening, edit board, promises.has_lost)
   promised = promised_families(evening, promises)
   proof legal.walkable_in_minutes(evening, board)
 
@@ -126,24 +144,17 @@ fn finish(
   board.timetable
 }
 
-// The draft's board is let go on return, before another needs its memory.
-fn search_everyone(
-  evening: Evening,
-  promises: Promises,
-  start: Start,
-  to_book: Work,
-  work: Work,
-) -> List<Slot?> {
-  proved require promises.are_for(evening), start.is_for(evening)
-  proved require rules.is_part_of(promises.kept, start.pinned)
-  claim draft.is_around(evening, start.pinned, result)
+// The requests that lost a time go first here too.
+fn fill_legal_slots(evening: Evening, edit board: Board, has_lost: [Bool]) {
+  proved require legal.is_sound_board(evening, board), has_lost.size == board.meetings.size
+  claim rules.is_timetable(evening, board.timetable)
+  claim rules.is_part_of((old board).timetable, board.timetable)
+  claim if rules.is_timetable(evening, (old board).timetable) {
+    board.timetable == (old board).timetable
+  }
 
-  var board = draft.board_for(evening, start, promises.has_lost, :everyone)
-  first_pass.book_all(edit board)
-  backtrack.book_more(edit board, to_book)
-  handover.shorten_waits(edit board, work)
-  proof draft.spaced_is_around(evening, start.pinned, board)
-  board.timetable
+  legal.fill_slots(evening, edit board, has_lost, :first_choice)
+  legal.fill_slots(evening, edit board, has_lost, :everyone)
 }
 
 // Says of each family whether it has a kept meeting or a lost time.
@@ -170,16 +181,4 @@ inline fn families_with(evening: Evening, passes: fn(Size) -> Bool) -> List<Bool
   }
 
   found
-}
-
-fn last_pass(evening: Evening, edit board: Board, has_lost: [Bool]) {
-  proved require legal.is_sound_board(evening, board), has_lost.size == board.meetings.size
-  claim rules.is_timetable(evening, board.timetable)
-  claim rules.is_part_of((old board).timetable, board.timetable)
-  claim if rules.is_timetable(evening, (old board).timetable) {
-    board.timetable == (old board).timetable
-  }
-
-  legal.fill_slots(evening, edit board, has_lost, :first_choice)
-  legal.fill_slots(evening, edit board, has_lost, :everyone)
 }

@@ -8,7 +8,7 @@ type People = Int where 1 <= it <= 8
 
 test "the search keeps every rule" (seed: u32, slots: SlotCount, people: People, requests: u8) {
   evening = samples.evening(seed, slots, people, requests)
-  expect rules.are_kept(evening, search(evening, no_promises(evening), each(0, 500)))
+  expect rules.are_kept(evening, run_stages(evening, no_promises(evening), each(0, 500)))
 }
 
 test "a meeting on the way can make a long walk unnecessary" {
@@ -48,7 +48,7 @@ test "the search keeps every rule around kept meetings, and moves none of them" 
   evening = samples.evening(seed, slots, people, requests)
   kept = samples.bookings(seed, evening)
   has_lost = List.filled_by(requests, request => kept[request] is none and request % 3 == 0)
-  timetable = search(evening, Promises { kept, has_lost }, each(0, 500))
+  timetable = run_stages(evening, Promises { kept, has_lost }, each(0, 500))
   expect rules.are_kept(evening, timetable)
   for request, entry in kept { expect entry is none or timetable[request] == entry }
 }

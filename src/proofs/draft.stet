@@ -49,6 +49,13 @@ pub spec fn is_draft(
     }
 }
 
+// True if the board is a draft that's spaced, and still has each pinned meeting booked.
+pub spec fn holds_pinned(evening: Evening, pinned: [Slot?], board: Board) -> Bool {
+  is_draft(evening, pinned, board.meetings, board.clashes)
+    and board.is_spaced()
+    and every request, entry in pinned { entry is none or board.is_booked(request) }
+}
+
 proof fn in_the_way_in_minutes(
   evening: Evening,
   pinned: [Slot?],
@@ -107,8 +114,7 @@ proof fn around_is_spaced(
 }
 
 pub proof fn spaced_is_around(evening: Evening, pinned: [Slot?], board: Board) {
-  require is_draft(evening, pinned, board.meetings, board.clashes), board.is_spaced()
-  require every request, entry in pinned { entry is none or board.is_booked(request) }
+  require holds_pinned(evening, pinned, board)
   claim is_around(evening, pinned, board.timetable)
 
   prove every a in 0..pinned.size {
@@ -128,8 +134,8 @@ pub proof fn spaced_is_around(evening: Evening, pinned: [Slot?], board: Board) {
   }
 }
 
-// The last pass added meetings to `searched`. Pinning the whole of each family that it helped
-// leaves the other families' meetings free to move, as they were.
+// Filling the legal slots added meetings to `searched`. Pinning the whole of each family that it
+// helped leaves the other families' meetings free to move, as they were.
 pub proof fn pinning_families(
   evening: Evening,
   kept: [Slot?],
