@@ -5,6 +5,7 @@ import random
 import ./board { Board }
 import ./evening { Slot }
 import ./masks { Slots }
+import ./precedence
 
 // Many short attempts, with trades between them, book more than a few exhaustive ones.
 const longest_chain = 48
@@ -24,7 +25,7 @@ pub fn book_more(edit board: Board, work: Int) {
   proved require board.is_spaced()
   claim board.is_spaced()
   claim board.booked_count() >= (old board).booked_count()
-  claim keeps_priority(board, old board)
+  claim keeps_standing(board, old board)
 
   var wanted = List.filled(board.teachers.size, Slots(0)), unplaced = List<Size>()
   for request, meeting in board.meetings {
@@ -66,10 +67,10 @@ pub fn book_more(edit board: Board, work: Int) {
   }
 }
 
-// True if each request with priority that was booked before still is.
-pub spec fn keeps_priority(board: Board, before: Board) -> Bool {
+// True if each request that's pinned or lost a time, and was booked before, still is.
+pub spec fn keeps_standing(board: Board, before: Board) -> Bool {
   every request, meeting in before.meetings {
-    if meeting.has_priority and before.is_booked(request) { board.is_booked(request) }
+    if meeting.standing is not :ordinary and before.is_booked(request) { board.is_booked(request) }
   }
 }
 
@@ -181,15 +182,13 @@ inline fn Search.displace(edit self, edit board: Board, request: Size) {
   @disturbed_in[request] = @attempt
 }
 
-// Books the request in place of another, and returns whichever is left out. The other is the same
-// family's, or from one that has more meetings, so a shortage is shared out. A trade that's no
-// fairer gives the next attempt a new start, which is no use if the teacher has no room. Priority
-// comes before all of that.
+// Books the request in place of a meeting that gives way to it, so that a shortage is shared out.
+// Returns whichever of the two is left out.
 fn Search.trade(edit self, edit board: Board, request: Size, has_room: Bool) -> Size {
   proved require board.is_spaced(), board.is_unplaced(request)
   claim board.is_spaced() and board.booked_count() == (old board).booked_count()
   claim @steps > old @steps
-  claim keeps_priority(board, old board)
+  claim keeps_standing(board, old board)
   claim board.is_unplaced(result) and (result == request or (old board).is_booked(result))
   claim every other in 0..board.meetings.size {
     if other != request and (old board).is_unplaced(other) { board.is_unplaced(other) }
@@ -213,7 +212,7 @@ fn Search.trade(edit self, edit board: Board, request: Size, has_room: Bool) -> 
     slot = masks.any_of(untried, edit @rng)
     untried &= ~masks.only(slot)
     other = board.blocker(request, slot) else never
-    if gives_way(board, other, request, has_room) {
+    if precedence.may_trade(board, request, other, has_room) {
       _ = board.unbook(other)
       board.book(request, slot)
       return other
@@ -245,7 +244,7 @@ inline fn Search.skip_if_no_trade(
     invariant masks.is_within(untried, slots)
 
     other = board.blocker(request, masks.earliest(untried)) else never
-    if gives_way(board, other, request, has_room) { return false }
+    if precedence.may_trade(board, request, other, has_room) { return false }
     _ = rng.below(untried.count_ones())
     steps += 1
     untried &= untried - 1
@@ -257,14 +256,6 @@ inline fn Search.skip_if_no_trade(
 
 spec fn has_trade(board: Board, request: Size, slot: Int, has_room: Bool) -> Bool {
   request < board.meetings.size and any other in 0..board.meetings.size {
-    board.blocks(other, request, slot) and gives_way(board, other, request, has_room)
+    board.blocks(other, request, slot) and precedence.may_trade(board, request, other, has_room)
   }
-}
-
-inline fn gives_way(board: Board, other: Size, request: Size, has_room: Bool) -> Bool {
-  if board.meetings[other].has_priority { return false }
-  lead = board.family_of(other).taken.count_ones() - board.family_of(request).taken.count_ones()
-  board.meetings[request].has_priority
-    or lead >= 2
-    or (has_room and (lead == 1 or board.meetings[other].family == board.meetings[request].family))
 }

@@ -5,13 +5,19 @@ import ./masks { Clash, Slots, earlier_than, earliest, later_than, latest, only 
 import ./rules
 import ./spacing
 
+// How firm a request's right to a slot is. precedence.stet says who gives way to whom.
+pub type Standing =
+  | ordinary
+  | lost_time  // It was sent a time that couldn't be kept, so it comes before an ordinary one.
+  | pinned     // It's booked, and the searches can neither move it nor unbook it.
+
 // What the search needs to know of a request. Both people can come in the `available` slots.
 pub data Meeting {
   family: u32,
   teacher: u32,
   building: u32,
   available: Slots,
-  has_priority: Bool = false,  // Once it's booked, it's never traded for another.
+  standing: Standing = :ordinary,
 }
 
 // One person's evening. `requests` means something only in the slots that are taken.
@@ -177,15 +183,6 @@ pub fn Board.booked_count(self) -> Int { @timetable.count(entry => entry is not 
 // How many meetings the request's family has.
 pub inline fn Board.meeting_count(self, request: Size) -> Int {
   @family_of(request).taken.count_ones()
-}
-
-// True if an unplaced request has more right to its teacher's slot than the one that holds it.
-// Leaving that slot aside, the family with fewer meetings comes first, and then the earlier
-// request.
-pub inline fn Board.outranks(self, request: Size, holder: Size) -> Bool {
-  if @meetings[request].family == @meetings[holder].family { return request < holder }
-  lead = @meeting_count(holder) - @meeting_count(request)
-  lead >= 2 or (lead == 1 and request < holder)
 }
 
 // Says what one of a family's requests rules out for another, once it's booked.

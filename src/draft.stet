@@ -29,7 +29,7 @@ pub fn board_for(evening: Evening, start: Start, has_lost: [Bool], round: Round)
   claim is_draft(evening, start.pinned, result.meetings, result.clashes)
   claim result.timetable == start.booked and result.is_spaced()
   claim every request, meeting in result.meetings {
-    if has_lost[request] and round is :everyone { meeting.has_priority }
+    if has_lost[request] and round is :everyone { meeting.standing is not :ordinary }
   }
 
   claim every request, meeting in result.meetings {
@@ -42,10 +42,13 @@ pub fn board_for(evening: Evening, start: Start, has_lost: [Bool], round: Round)
     meeting = board.meetings[request]
     if start.pinned[request] is some(slot) {
       nowhere = board.clashes.nowhere()
-      Meeting { ..meeting, building: nowhere, available: masks.only(slot), has_priority: true }
+      Meeting { ..meeting, building: nowhere, available: masks.only(slot), standing: :pinned }
     } else {
       available = if round.includes(has_lost[request]) { board.legal_slots(request) } else { 0 }
-      Meeting { ..meeting, available, has_priority: has_lost[request] and round is :everyone }
+
+      // In their own round, the requests that lost a time have nobody to come before.
+      comes_first = has_lost[request] and round is :everyone
+      Meeting { ..meeting, available, standing: if comes_first { :lost_time } else { :ordinary } }
     }
   })
 

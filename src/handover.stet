@@ -6,6 +6,7 @@
 import ./board { Board }
 import ./groups { Groups }
 import ./masks { Slots, only }
+import ./precedence
 import ./settle
 import ./shorten
 
@@ -100,12 +101,13 @@ fn take_slot(edit board: Board, request: Size) -> Bool {
     invariant masks.is_within(left, teacher.taken)
     invariant every slot in 0..64 {
       if has_bit(owed, slot) {
-        has_bit(teacher.taken, slot) and not is_pinned(board, teacher.requests[slot])
+        has_bit(teacher.taken, slot)
+          and board.meetings[teacher.requests[slot]].standing is not :pinned
       }
     }
 
     slot = masks.take_earliest(edit left)
-    if gives_way(board, teacher.requests[slot], request) { owed |= only(slot) }
+    if precedence.may_take_over(board, request, teacher.requests[slot]) { owed |= only(slot) }
   }
 
   if owed != 0 { owed &= board.choices(request).one_blocker }
@@ -117,22 +119,9 @@ fn take_slot(edit board: Board, request: Size) -> Bool {
   true
 }
 
-inline fn gives_way(board: Board, holder: Size, request: Size) -> Bool {
-  if is_pinned(board, holder) { return false }
-  (theirs, own) = (board.meetings[holder], board.meetings[request])
-  if theirs.has_priority != own.has_priority { return own.has_priority }
-  board.outranks(request, holder)
-}
-
-inline fn is_pinned(board: Board, request: Size) -> Bool {
-  board.meetings[request].building == board.clashes.nowhere()
-}
-
 // True if each pinned meeting that was booked before still is.
 pub spec fn keeps_pinned(board: Board, before: Board) -> Bool {
   every request, meeting in before.meetings {
-    if meeting.building == before.clashes.nowhere() and before.is_booked(request) {
-      board.is_booked(request)
-    }
+    if meeting.standing is :pinned and before.is_booked(request) { board.is_booked(request) }
   }
 }

@@ -471,12 +471,17 @@ pub inline fn Packed.slot_of(self, id: Id) -> Slot {
 pub inline fn Packed.teacher_of(self, id: Id) -> u32 { @bookings[id].teacher }
 
 // Returns the bookings that aren't pinned, in the file's order.
-pub fn Packed.movable(self) -> List<Id> {
+pub fn Packed.movable(self, meetings: [Meeting], timetable: [Slot?]) -> List<Id> {
+  proved require meetings.size == timetable.size, is_in_order(@in_order, @ids, timetable)
   claim every id in result { @has(id) }
 
-  var ids = List<Id>()
-  for id in @in_order {
-    if @bookings[id].building != @clashes.nowhere() { ids.push(id) }
+  var ids = List<Id>(), count = 0
+  for request, entry in timetable {
+    invariant count == rank(timetable, request)
+
+    if entry is none { continue }
+    if meetings[request].standing is not :pinned { ids.push(@in_order[count]) }
+    count += 1
   }
 
   ids

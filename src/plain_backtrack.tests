@@ -117,10 +117,10 @@ fn Search.trade(edit self, edit board: Board, request: Size, has_room: Bool) -> 
     slot = plain.any_of(untried, edit @rng)
     untried &= ~masks.only(slot)
     other = board.blocker(request, slot) else panic("the slot has a blocker")
-    if board.meetings[other].has_priority { continue }
+    if board.meetings[other].standing is not :ordinary { continue }
     lead = board.family_of(other).taken.count_ones() - own_count
     is_neutral = lead == 1 or board.meetings[other].family == board.meetings[request].family
-    if board.meetings[request].has_priority or lead >= 2 or (has_room and is_neutral) {
+    if board.meetings[request].standing is not :ordinary or lead >= 2 or (has_room and is_neutral) {
       _ = board.unbook(other)
       board.book(request, slot)
       return other

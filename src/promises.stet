@@ -23,7 +23,7 @@ pub spec fn Promises.was_sent(self, request: Int) -> Bool {
   @kept.get(request) is some(some(_)) or @has_lost.get(request) == true
 }
 
-// The requests that lost a sent time have a round to themselves, and then keep their priority.
+// The requests that lost a sent time have a round to themselves, and come first in the next.
 pub type Round = first_choice | everyone
 
 pub fn Round.includes(self, has_lost: Bool) -> Bool { has_lost or self is :everyone }

@@ -6,6 +6,7 @@ import ./fairness
 import ./groups { Groups }
 import ./legal
 import ./masks { Slots, only }
+import ./precedence
 import ./promises { Promises }
 import ./rules
 import ./spacing
@@ -277,11 +278,7 @@ inline fn can_replace(
   // The code counts the bits of each family's diary, where the claim counts its bookings.
   proof diary_counts(evening, board, request)
   proof diary_counts(evening, board, holder)
-  if promises.kept[holder] is not none or promises.has_lost[holder] != promises.has_lost[request] {
-    return false
-  }
-
-  if not board.outranks(request, holder) { return false }
+  if not precedence.may_replace(board, promises, request, holder) { return false }
   displaced = way.in_the_way(evening, promises, :just(holder), board, request, slot)
   spec swapped = board.timetable.with_item_at(holder, none).with_item_at(request, slot)
   prove if displaced is some(gone) {

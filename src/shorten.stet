@@ -102,7 +102,8 @@ fn anneal(
     at_first.slots(),
     at_first.requests,
   )
-  search.run(work, first_tolerance)
+  movable = search.packed.movable(meetings, timetable)
+  search.run(movable, work, first_tolerance)
   if search.cost > cost { return }
   search.packed.copy_to(edit timetable)
 
@@ -127,12 +128,12 @@ fn anneal(
 }
 
 // `simd` is for the bit instructions that come with it.
-simd fn Search.run(edit self, work: Int, first_tolerance: Tolerance) {
+simd fn Search.run(edit self, movable: [Id], work: Int, first_tolerance: Tolerance) {
   proved require @packed.is_sound(), is_small(@cost - packed_cost(@packed))
+  proved require every id in movable { @packed.has(id) }
   claim @packed.is_sound()
   claim @cost - old @cost == packed_cost(@packed) - packed_cost(old @packed)
 
-  movable = @packed.movable()
   if movable.is_empty() { return }
   var rng = random.new(2), trail = [Undo {}; longest_chain], steps_left = work, turn = 0
   while steps_left > 0 and @cost > 0 {

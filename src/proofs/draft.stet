@@ -39,7 +39,7 @@ pub spec fn is_draft(
         and meeting.teacher == request.teacher
         and if pinned[at] is some(own) {
           meeting.building == evening.buildings.size
-            and meeting.has_priority
+            and meeting.standing is :pinned
             and every slot in 0..64 { has_bit(meeting.available, slot) == (slot == own) }
         } else {
           meeting.building == evening.teachers[request.teacher].building and every slot in 0..64 {
