@@ -13,6 +13,14 @@ import ./shorten
 // A short round of shortening has one of this many shares of the work.
 const shares = 16
 
+// Each short round before the main one costs that two shares, one for itself and one for a round
+// afterward. So this limit leaves the main round at least three quarters of the work.
+const max_rounds_before = 2
+
+// The rounds afterward stop once no slot changes hands, which in a large school took about two.
+// This limit keeps a school where they go on from using over three eighths more than its work.
+const max_rounds_after = 6
+
 // With fewer steps than this for each request, a round takes longer to set up than it's worth.
 const least_steps = 4
 
@@ -20,14 +28,16 @@ const least_steps = 4
 const mending_tolerance = 16
 
 // If no slot has to change hands, this is just the main round, with all of the work.
-pub fn shorten_waits(edit board: Board, work: Int) {
+pub fn shorten_in_rounds(edit board: Board, work: Int) {
   proved require board.is_spaced(), work >= 0
   claim board.is_spaced() and keeps_pinned(board, old board)
 
   count = board.meetings.size
   of_teacher = Groups.of(count, board.teachers.size, request => board.meetings[request].teacher)
   share = work / shares
-  (rounds_before, rounds_after) = if share >= least_steps * count { (2, 6) } else { (0, 0) }
+  has_short_rounds = share >= least_steps * count
+  rounds_before = if has_short_rounds { max_rounds_before } else { 0 }
+  rounds_after = if has_short_rounds { max_rounds_after } else { 0 }
 
   // The short rounds before the main one bring most of the handovers to light.
   var rounds = 0

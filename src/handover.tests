@@ -16,7 +16,7 @@ test "a family that's handed a slot has its wait shortened" {
     request, Baker, Oak, Elm
     """))
   for (request, slot) in [(1, 0), (2, 5), (3, 4)] { board.book(request, slot) }
-  shorten_waits(edit board, 1000)
+  shorten_in_rounds(edit board, 1000)
   expect board.timetable[..3] == [5, 4, none]
 }
 
@@ -24,7 +24,7 @@ test "if no slot has to change hands, it's the plain shortening" (seed: u32) {
   var board = Board.new(samples.evening(seed, 30, 12, 20))
   first_pass.book_all(edit board)
   var expected = copy board
-  shorten_waits(edit board, 2000)
+  shorten_in_rounds(edit board, 2000)
   shorten.shorten_waits(edit expected, 2000)
   expect board.timetable == expected.timetable
     or board.timetable.map(entry => entry is none) != expected.timetable.map(entry => entry is none)
@@ -37,7 +37,7 @@ test "no pinned meeting moves, and no fewer are booked, in all or for lost times
   var board = draft.board_for(evening, Start.at(pinned), has_lost, :everyone)
   first_pass.book_all(edit board)
   before = board
-  shorten_waits(edit board, each(0, 3000))
+  shorten_in_rounds(edit board, each(0, 3000))
   expect plain.is_consistent(board) and plain.is_sound(evening, board.timetable)
   expect board.booked_count() >= before.booked_count()
   lost = List.filled_by(40, request => request).filter(request => has_lost[request])

@@ -114,7 +114,7 @@ fn shorten_and_share(evening: Evening, start: Start, take board: Board, work: Wo
   proved require draft.holds_pinned(evening, start.pinned, board)
   claim draft.is_around(evening, start.pinned, result)
 
-  handover.shorten_waits(edit board, work)
+  handover.shorten_in_rounds(edit board, work)
   proof draft.spaced_is_around(evening, start.pinned, board)
   board.timetable
 }
