@@ -1,6 +1,7 @@
 // A timetable that's being worked on. Every question about it is answered with a few words.
 import ./clashes { Clashes }
-import ./evening { Evening, Slot, max_count, max_slots }
+import ./evening { Evening, Side, Slot, max_count, max_slots }
+import ./groups { Groups }
 import ./masks { Clash, Slots, earlier_than, earliest, later_than, latest, only }
 import ./rules
 import ./spacing
@@ -46,8 +47,6 @@ pub type Board {
   // The diaries hold just what the timetable says, so nobody has two meetings in one slot.
   claim are_diaries(@teachers, :teacher, @meetings, @timetable)
   claim are_diaries(@families, :family, @meetings, @timetable)
-
-pub spec type Side = teacher | family
 
 pub spec fn owner(meeting: Meeting, side: Side) -> Int {
   match side {
@@ -179,6 +178,27 @@ pub inline fn Board.family_of(self, request: Size) -> read Diary {
 }
 
 pub fn Board.booked_count(self) -> Int { @timetable.count(entry => entry is not none) }
+
+// Groups the requests by their teachers, or by their families.
+pub inline fn Board.requests_by(self, side: Side) -> Groups {
+  claim @is_grouped(result, side)
+
+  match side {
+    :teacher => Groups.of(@meetings.size, @teachers.size, request => @meetings[request].teacher)
+    :family => Groups.of(@meetings.size, @families.size, request => @meetings[request].family)
+  }
+}
+
+// True if each person's group has just that person's requests.
+pub spec fn Board.is_grouped(self, grouped: Groups, side: Side) -> Bool {
+  grouped.count() == (if side is :family { @families.size } else { @teachers.size })
+    and (every person in 0..grouped.count() {
+      every request in grouped.list(person) {
+        request < @meetings.size and owner(@meetings[request], side) == person
+      }
+    })
+    and every request, meeting in @meetings { grouped.list(owner(meeting, side)).has(request) }
+}
 
 // How many meetings the request's family has.
 pub inline fn Board.meeting_count(self, request: Size) -> Int {

@@ -27,6 +27,9 @@ pub data Family { name: Text, available: List<Period> }
 
 pub data Request { family: Size, teacher: Size }
 
+// The two people in a meeting.
+pub type Side = teacher | family
+
 pub data Evening {
   hours: Period,  // It may go on for a few minutes after the last slot.
   grid: Grid,

@@ -2,7 +2,6 @@
 // word, which shrinks as the others are booked, and the one with the fewest left goes next.
 import ./board { Board }
 import ./evening { Slot, max_count, max_slots }
-import ./groups { Groups }
 import ./masks { Slots }
 import ./rules
 
@@ -46,8 +45,8 @@ pub fn book_all(edit board: Board) {
   claim rules.is_part_of((old board).timetable, board.timetable)
 
   count = board.meetings.size
-  of_teacher = Groups.of(count, board.teachers.size, request => board.meetings[request].teacher)
-  of_family = Groups.of(count, board.families.size, request => board.meetings[request].family)
+  of_teacher = board.requests_by(:teacher)
+  of_family = board.requests_by(:family)
   var agenda = Agenda.new(List.filled_by(count, request => {
     if board.timetable[request] is none { board.choices(request).open } else { 0 }
   }))

@@ -7,7 +7,6 @@ import ./board { Board }
 import ./groups { Groups }
 import ./masks { Slots, only }
 import ./precedence
-import ./settle
 import ./shorten
 
 // A short round of shortening has one of this many shares of the work.
@@ -32,10 +31,9 @@ pub fn shorten_in_rounds(edit board: Board, work: Int) {
   proved require board.is_spaced(), work >= 0
   claim board.is_spaced() and keeps_pinned(board, old board)
 
-  count = board.meetings.size
-  of_teacher = Groups.of(count, board.teachers.size, request => board.meetings[request].teacher)
+  of_teacher = board.requests_by(:teacher)
   share = work / shares
-  has_short_rounds = share >= least_steps * count
+  has_short_rounds = share >= least_steps * board.meetings.size
   rounds_before = if has_short_rounds { max_rounds_before } else { 0 }
   rounds_after = if has_short_rounds { max_rounds_after } else { 0 }
 
@@ -43,7 +41,7 @@ pub fn shorten_in_rounds(edit board: Board, work: Int) {
   var rounds = 0
   while hand_over(edit board, of_teacher) and rounds < rounds_before {
     invariant board.is_spaced() and keeps_pinned(board, old board)
-    invariant settle.are_groups(of_teacher, board, :teacher)
+    invariant board.is_grouped(of_teacher, :teacher)
 
     shorten.shorten_waits(edit board, share)
     rounds += 1
@@ -53,7 +51,7 @@ pub fn shorten_in_rounds(edit board: Board, work: Int) {
   shorten.shorten_waits(edit board, work - 2 * rounds * share)
   for _ in 0..rounds_after {
     invariant board.is_spaced() and keeps_pinned(board, old board)
-    invariant settle.are_groups(of_teacher, board, :teacher)
+    invariant board.is_grouped(of_teacher, :teacher)
 
     if not hand_over(edit board, of_teacher) { break }
     shorten.shorten_waits(edit board, share, mending_tolerance)
@@ -66,7 +64,7 @@ const max_sweeps = 16
 // Returns false if no slot changed hands. In a large school, it's much quicker to take a teacher at
 // a time, while that teacher's families are in the cache.
 fn hand_over(edit board: Board, of_teacher: Groups) -> Bool {
-  proved require settle.are_groups(of_teacher, board, :teacher)
+  proved require board.is_grouped(of_teacher, :teacher)
   proved require board.is_spaced()
   claim board.is_spaced() and keeps_pinned(board, old board)
 

@@ -1,7 +1,6 @@
 // Gives a family a fresh start. The backtracking never gives up two meetings to book three, so it
 // can leave a family in the wrong building for most of what it asked for.
 import ./board { Board }
-import ./groups { Groups }
 import ./legal { is_walkable }
 import ./masks
 
@@ -18,10 +17,9 @@ pub fn book_more(edit board: Board, promised: [Bool], work: Int) {
 
   claim if are_all_promised(old board, promised) { board.timetable == (old board).timetable }
 
-  count = board.meetings.size
-  of_family = Groups.of(count, board.families.size, request => board.meetings[request].family)
+  of_family = board.requests_by(:family)
   var steps_left = work
-  for request in 0..count {
+  for request in 0..board.meetings.size {
     invariant is_walkable(board)
     invariant board.timetable == (old board).timetable
       or (board.booked_count() > (old board).booked_count()

@@ -1,10 +1,10 @@
 // Writes out a timetable for the office to read.
 import unicode
 import ./changes { Change, Place }
-import ./evening { Evening, Request, Slot }
+import ./evening { Evening, Request, Side, Slot }
 import ./groups { Groups }
 import ./masks { Slots }
-import ./rules { Side }
+import ./rules
 import ./times { ClockFace, Period }
 
 data Entry { request: Size, time: Period, slot: Slot, family: Size, teacher: Size }

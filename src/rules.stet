@@ -2,7 +2,7 @@
 // minutes and uses no masks, so that it doesn't share the search's mistakes.
 //
 // A timetable is a list with an entry for each request: its slot, or none if it's unplaced.
-import ./evening { Evening, Grid, Request, Slot }
+import ./evening { Evening, Grid, Request, Side, Slot }
 import ./times { Period }
 
 // True if the timetable keeps all of the rules.
@@ -208,9 +208,6 @@ spec fn is_settled(evening: Evening, timetable: [Slot?], request: Int) -> Bool {
 }
 
 data Booking { request: Size, slot: Slot }
-
-// The two people in a meeting.
-pub type Side = teacher | family
 
 pub fn person(request: Request, side: Side) -> Size {
   match side {

@@ -1,6 +1,6 @@
 // Has the last word on who gets a slot, however much work the searches were allowed. They move
 // meetings about, and any move can open a slot to a request that should have come first.
-import ./board { Board, Side, owner }
+import ./board { Board }
 import ./evening { Evening, Slot }
 import ./fairness
 import ./groups { Groups }
@@ -28,9 +28,9 @@ pub fn settle(evening: Evening, promises: Promises, edit board: Board) {
     board.timetable == promises.kept
   }
 
-  count = board.meetings.size
-  of_teacher = Groups.of(count, board.teachers.size, request => board.meetings[request].teacher)
-  of_family = Groups.of(count, board.families.size, request => board.meetings[request].family)
+  spec count = board.meetings.size
+  of_teacher = board.requests_by(:teacher)
+  of_family = board.requests_by(:family)
   var changed = List<Size>()
   spec was_all_kept = is_all_kept(evening, promises, board.timetable)
   loop {
@@ -69,7 +69,7 @@ pub fn settle(evening: Evening, promises: Promises, edit board: Board) {
 
 // Lists the teachers that these requests' families have asked for.
 fn teachers_affected(board: Board, of_family: Groups, changed: [Size]) -> List<Size> {
-  proved require are_groups(of_family, board, :family)
+  proved require board.is_grouped(of_family, :family)
   proved require every request in changed { request < board.meetings.size }
   claim every teacher in result { teacher < board.teachers.size }
 
@@ -91,7 +91,7 @@ fn sweep(
   of_teacher: Groups,
   teachers: [Size],
 ) -> List<Size> {
-  proved require is_ready(evening, promises, board), are_groups(of_teacher, board, :teacher)
+  proved require is_ready(evening, promises, board), board.is_grouped(of_teacher, :teacher)
   proved require every teacher in teachers { teacher < board.teachers.size }
   claim is_progress(evening, promises, old board.timetable, board, result)
   claim if result.is_empty() {

@@ -4,9 +4,9 @@
 // Nearly all of a run is spent here. Each draw depends on how the move before it went, so the moves
 // can't be shared among cores without changing the timetable.
 import random
-import ./board { Board, Meeting, Side, owner }
+import ./board { Board, Meeting, owner }
 import ./clashes { Clashes }
-import ./evening { Slot, max_count }
+import ./evening { Side, Slot, max_count }
 import ./masks { Slots, idle_count, idle_count_with, only, same_slots }
 import ./packed { Id, Packed, Undo, View }
 import ./spacing

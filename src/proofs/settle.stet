@@ -23,16 +23,6 @@ spec fn is_settled(evening: Evening, promises: Promises, timetable: [Slot?], req
   }
 }
 
-pub spec fn are_groups(groups_of: Groups, board: Board, side: Side) -> Bool {
-  groups_of.count() == (if side is :family { board.families.size } else { board.teachers.size })
-    and (every person in 0..groups_of.count() {
-      every request in groups_of.list(person) { request < board.meetings.size }
-    })
-    and every request, meeting in board.meetings {
-      groups_of.list(owner(meeting, side)).has(request)
-    }
-}
-
 // How far a timetable is from being settled. Each change lowers one of these, and leaves those
 // before it no higher.
 spec data Unrest {
