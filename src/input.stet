@@ -1,13 +1,9 @@
 // Reads the office's file, which is CSV whose rows each begin with their kind. The rows can come in
 // any order. README.md describes them.
-import csv
-import unicode
 import ./evening { Evening, Family, Grid, Request, Teacher, max_count, max_slots }
 import ./matching { name_key }
+import ./sheet { Mistake, cells_on, read_cells }
 import ./times { Minutes, Period }
-
-// A mistake in the file. Something that's missing has no line.
-pub data Mistake { line: Int?, message: Text }
 
 table Kind | form: Str {
   evening  | "evening, HH:MM-HH:MM"
@@ -39,10 +35,6 @@ spec fn asks_on(source: Str) -> [Ask] {
 
 spec fn is_request(source: Str) -> Bool {
   cells_on(source).first() is some(kind) and kind.lower_ascii() == "request"
-}
-
-spec fn cells_on(source: Str) -> [Text] {
-  split_cells(source) catch _ { [] }
 }
 
 spec fn key(name: Str) -> [u8] { name_key(name) }
@@ -153,34 +145,6 @@ fn read_rows(text: Str) -> List<Row> {
   }
 
   rows
-}
-
-pub fn read_cells(line: Int, source: Str) -> List<Text> {
-  claim if succeeds { result == cells_on(source) }
-
-  split_cells(source) catch e { fail Mistake { line, message: "{e.kind.message()}" } }
-}
-
-// A spreadsheet pads its shorter rows with empty cells, so those are dropped.
-fn split_cells(source: Str) -> List<Text> {
-  var cells = List<Text>()
-  each_cell(source, cell => {
-    trimmed = unicode.trim(cell)
-    if not trimmed.is_empty() { cells.push(trimmed) }
-  })
-
-  cells
-}
-
-inline fn each_cell(source: Str, visit: fn(Str)) {
-  if source.has('"') or source.has('\r') or source.starts_with("\u{feff}") {
-    strict = csv.repair(source, ',', csv.Leniency { trim_around_quotes: true })
-    for row in csv.rows(strict, ',') {
-      for cell in row { visit(cell) }
-    }
-  } else {
-    for cell in source.split(',') { visit(cell) }  // Nothing else means anything to CSV.
-  }
 }
 
 fn read_hours(rows: [Row]) -> Period {
@@ -326,11 +290,7 @@ fn Row.cells(self) -> List<Text> {
 }
 
 fn Row.has_blank_after_kind(self) -> Bool {
-  var is_blank = List<Bool>()
-  each_cell(@source, cell => is_blank.push(unicode.trim(cell).is_empty())) catch e {
-    fail @mistake("{e.kind.message()}")
-  }
-
+  is_blank = sheet.blank_cells(@line, @source)
   is_blank.find(false) is some(kind_at) and is_blank.get(kind_at + 1) == true
 }
 
@@ -363,18 +323,7 @@ fn Row.period(self, cell: Str) -> Period {
 // Someone who gives no times can come all evening.
 fn Row.availability(self, cells: [Text], hours: Period) -> List<Period> {
   if cells.is_empty() { return [times.all_day] }
-  times.joined(cells.map(cell => unless_in_doubt(@line, cell, @period(cell), hours)))
-}
-
-// Returns the period that was read from a cell on the 24-hour clock, but refuses one whose writer
-// may have meant the afternoon.
-pub fn unless_in_doubt(line: Int, cell: Str, period: Period, hours: Period) -> Period {
-  later = period.afternoon_start(cell, hours) else return period
-  fail Mistake {
-    line,
-    message: "\"{cell}\" could start in the afternoon or the morning. "
-      + "Write its start as {times.time_text(later)} or {times.time_text(period.start)}",
-  }
+  times.joined(cells.map(cell => sheet.unless_in_doubt(@line, cell, @period(cell), hours)))
 }
 
 // True if each name's number is its position in the list.

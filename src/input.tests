@@ -128,41 +128,6 @@ test "a damaged file causes no panic or hang" (position: u16, new_byte: u8?) {
   )
 }
 
-// This gives every line to the CSV reader. It returns none if that refuses the line.
-fn plain_cells(source: Str) -> List<Text>? {
-  strict = csv.repair(source, ',', csv.Leniency { trim_around_quotes: true })
-  rows = csv.rows(strict, ',') catch _ { return none }
-  var cells = List<Text>()
-  for row in rows {
-    for cell in row {
-      if not unicode.trim(cell).is_empty() { cells.push(unicode.trim(cell)) }
-    }
-  }
-
-  cells
-}
-
-fn expect_plain_cells(source: Str) {
-  if plain_cells(source) is some(cells) {
-    expect read_cells(1, source) == cells
-  } else {
-    expect read_cells(1, source) fails Mistake { .. }
-  }
-}
-
-test "a line has the cells that the CSV reader finds" (text: Text) {
-  for line in text.lines() { expect_plain_cells(line) }
-}
-
-test "that holds for every three of the characters that could mean something to it" {
-  odd = ["", "a", ",", " ", "\t", "\"", "\r", "\\", "#", ";", "\u{0}", "\u{a0}", "\u{feff}"]
-  for first in odd {
-    for second in odd {
-      for third in odd { expect_plain_cells("{first}{second}{third}") }
-    }
-  }
-}
-
 // Writes an evening as an office might, with any of the freedoms that README.md allows.
 type Office { rng: random.Rng, rows: List<Text> = [] }
 
@@ -293,10 +258,10 @@ test "a file is refused if any one cell that it needs is blank" (
   // Families have the teachers' names, so that a name in the wrong place can still be found.
   var written = samples.evening(seed, 12, people, requests)
   for at in 0..people { written.families[at].name = written.teachers[at].name }
-  lines = file_for(written, seed).lines().map(line => split_cells(line).join(","))
+  lines = file_for(written, seed).lines().map(line => read_cells(1, line).join(","))
   expect parse(lines.join("\n")) succeeds
   for at, line in lines {
-    cells = split_cells(line)
+    cells = read_cells(1, line)
     kind = Kind.from_name(cells[0].lower_ascii()) else continue
     for blank in 0..=needed_cells(kind) {
       var damaged = copy lines, row = copy cells

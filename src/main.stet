@@ -9,12 +9,13 @@ import io
 import system
 import ./changes
 import ./evening { Evening }
-import ./input { Mistake }
+import ./input
 import ./keep { Decision }
 import ./promises { no_promises }
 import ./report
 import ./schedule
 import ./sent
+import ./sheet { Mistake }
 import ./times { ClockFace }
 
 // Schedules parent-teacher meetings, and prints everyone's timetable.

@@ -1,9 +1,9 @@
 // The table of times that the office saves and sends out, with a row for each request.
 import csv
 import ./evening { Evening, Request, Slot }
-import ./input { Mistake }
 import ./matching { name_key }
 import ./rules
+import ./sheet { Mistake }
 import ./times { ClockFace, Period }
 
 const header: List<Text> = ["family", "teacher", "building", "time"]
@@ -85,7 +85,7 @@ pub fn parse(text: Str, evening: Evening) -> List<Row> {
     invariant rows.size == lines.count(each => each.kind is :timed)
 
     line = index + 1
-    cells = input.read_cells(line, source)
+    cells = sheet.read_cells(line, source)
     if cells.is_empty() { continue }
     if not has_header {
       has_header = cells.map(cell => cell.lower_ascii()) == header
@@ -163,7 +163,7 @@ fn positions(lines: [Line], requests: [Request]) -> List<Size> {
 // Returns none for `unplaced`. The table may have been saved on either clock.
 fn parse_time(line: Int, cell: Str, hours: Period) -> Period? {
   if cell.lower_ascii() == unplaced { return none }
-  if Period.parse(cell) is some(period) { return input.unless_in_doubt(line, cell, period, hours) }
+  if Period.parse(cell) is some(period) { return sheet.unless_in_doubt(line, cell, period, hours) }
   period = Period.parse_twelve_hour(cell) else fail Mistake {
     line,
     message: "\"{cell}\" isn't a time such as 17:10-17:18, or \"{unplaced}\"",
