@@ -1,7 +1,7 @@
 // Reads the office's file, which is CSV whose rows each begin with their kind. The rows can come in
 // any order. README.md describes them.
 import ./evening { Evening, Family, Grid, Request, Teacher, max_count, max_slots }
-import ./matching { name_key }
+import ./matching { Names, key }
 import ./sheet { Mistake, cells_on, read_cells }
 import ./times { Minutes, Period }
 
@@ -18,9 +18,6 @@ table Kind | form: Str {
 // A row's cells take many times the room of its text, so they're only made when it's used.
 type Row { line: Int, kind: Kind, source: Str }
 
-// Numbers the names of one kind of thing, whatever their case.
-type Names { noun: Text, numbers: Map<Text, Size> = Map() }
-
 // A request as the keys of its family's name and its teacher's, which ignore their case.
 spec data Ask { family: [u8], teacher: [u8] }
 
@@ -36,8 +33,6 @@ spec fn asks_on(source: Str) -> [Ask] {
 spec fn is_request(source: Str) -> Bool {
   cells_on(source).first() is some(kind) and kind.lower_ascii() == "request"
 }
-
-spec fn key(name: Str) -> [u8] { name_key(name) }
 
 spec fn are_distinct(names: [Text]) -> Bool {
   every later in 0..names.size {
@@ -69,9 +64,9 @@ pub fn parse(text: Str) -> Evening {
   hours = read_hours(rows)
   grid = read_grid(rows, hours)
 
-  var building_names = Names { noun: "building" }, buildings = List<Text>()
-  var teacher_names = Names { noun: "teacher" }, teachers = List<Teacher>()
-  var family_names = Names { noun: "family" }, families = List<Family>()
+  var building_names = Names.new(), buildings = List<Text>()
+  var teacher_names = Names.new(), teachers = List<Teacher>()
+  var family_names = Names.new(), families = List<Family>()
   for row in rows {
     invariant building_names.are_for(buildings) and buildings.size <= teachers.size
     invariant every teacher in teachers { teacher.building < buildings.size }
@@ -81,15 +76,15 @@ pub fn parse(text: Str) -> Evening {
     if row.kind is :teacher {
       cells = row.cells()
       [name, place, ..] = cells else fail row.wrong_form()
-      teacher_names.declare(row, name)
-      building_names.refuse_period(row, place)
+      row.declare(edit teacher_names, "teacher", name)
+      row.refuse_period("building", place)
       if building_names.add(place) { buildings.push(place) }
-      building = building_names.find(row, place)
+      building = row.find(building_names, "building", place)
       teachers.push(Teacher { name, building, available: row.availability(cells[2..], hours) })
     } else if row.kind is :family {
       cells = row.cells()
       [name, ..] = cells else fail row.wrong_form()
-      family_names.declare(row, name)
+      row.declare(edit family_names, "family", name)
       families.push(Family { name, available: row.availability(cells[1..], hours) })
     }
   }
@@ -198,7 +193,8 @@ fn read_walks(rows: [Row], names: Names, buildings: [Text]) -> List<List<Minutes
   for row in rows {
     if row.kind is not :walk { continue }
     [origin, destination, minutes] = row.cells() else fail row.wrong_form()
-    route: (Int, Int) = (names.find(row, origin), names.find(row, destination))
+    route: (Int, Int) =
+      (row.find(names, "building", origin), row.find(names, "building", destination))
     if given.has(route) {
       fail row.mistake("there's already a walk from {origin} to {destination}")
     }
@@ -251,8 +247,8 @@ fn read_requests(
     if row.kind is not :request { continue }
     cells = row.cells()
     if cells.size < 2 { fail row.wrong_form() }
-    family = families.find(row, cells[0])
-    if teachers.has(cells[0]) and row.has_blank_after_kind() {
+    family = row.find(families, "family", cells[0])
+    if teachers.find(cells[0]) is not none and row.has_blank_after_kind() {
       fail row.mistake("the family's cell is empty, and {cells[0]} could be a teacher or a family")
     }
 
@@ -261,7 +257,7 @@ fn read_requests(
       invariant requests.map(request => ask_for(request, family_list, teacher_list))
         == before + asks_on(row.source)[..at]
 
-      requests.push(Request { family, teacher: teachers.find(row, name) })
+      requests.push(Request { family, teacher: row.find(teachers, "teacher", name) })
     }
   }
 
@@ -326,33 +322,18 @@ fn Row.availability(self, cells: [Text], hours: Period) -> List<Period> {
   times.joined(cells.map(cell => sheet.unless_in_doubt(@line, cell, @period(cell), hours)))
 }
 
-// True if each name's number is its position in the list.
-spec fn Names.are_for(self, names: [Text]) -> Bool {
-  @numbers.size == names.size
-    and (every at, name in names { @numbers.get(name_key(name)) == at })
-    and every known, number in @numbers { number < names.size and key(names[number]) == known }
-}
-
-// Returns false if the name was already there.
-fn Names.add(edit self, name: Str) -> Bool {
-  next = @numbers.size
-  @numbers.get_or_insert(name_key(name), next) == next
-}
-
-fn Names.has(self, name: Str) -> Bool { @numbers.has(name_key(name)) }
-
 // Someone's times follow their names, so they take the place of one that's been left out.
-fn Names.refuse_period(self, row: Row, name: Str) {
+fn Row.refuse_period(self, noun: Str, name: Str) {
   if Period.parse(name) is not none {
-    fail row.mistake("\"{name}\" is a period, where a {@noun}'s name should be")
+    fail @mistake("\"{name}\" is a period, where a {noun}'s name should be")
   }
 }
 
-fn Names.declare(edit self, row: Row, name: Str) {
-  @refuse_period(row, name)
-  if not @add(name) { fail row.mistake("there's already a {@noun} called {name}") }
+fn Row.declare(self, edit names: Names, noun: Str, name: Str) {
+  @refuse_period(noun, name)
+  if not names.add(name) { fail @mistake("there's already a {noun} called {name}") }
 }
 
-fn Names.find(self, row: Row, name: Str) -> Size {
-  @numbers.get(name_key(name)) else fail row.mistake("there's no {@noun} called {name}")
+fn Row.find(self, names: Names, noun: Str, name: Str) -> Size {
+  names.find(name) else fail @mistake("there's no {noun} called {name}")
 }

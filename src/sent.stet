@@ -1,7 +1,7 @@
 // The table of times that the office saves and sends out, with a row for each request.
 import csv
 import ./evening { Evening, Request, Slot }
-import ./matching { name_key }
+import ./matching { Names }
 import ./rules
 import ./sheet { Mistake }
 import ./times { ClockFace, Period }
@@ -75,9 +75,10 @@ fn add_row<E>(cells: [Text], add: fn(Str) fails E) {
 
 // Returns the rows that have a time, in the table's order. Rows that say the same count once.
 pub fn parse(text: Str, evening: Evening) -> List<Row> {
-  var families = Names.of(evening.families.map(family => family.name))
-  var teachers = Names.of(evening.teachers.map(teacher => teacher.name))
-  var buildings = Names.of(evening.buildings)
+  family_names = evening.families.map(family => family.name)
+  teacher_names = evening.teachers.map(teacher => teacher.name)
+  var families = numbered(family_names), teachers = numbered(teacher_names)
+  var buildings = numbered(evening.buildings)
   expected = "expected the header \"{header.join(",")}\""
   var rows = List<Row>(), lines = List<Line>(), has_header = false
   var seen = Set<(Size, Size, Size, Period?)>()
@@ -97,8 +98,9 @@ pub fn parse(text: Str, evening: Evening) -> List<Row> {
       else fail Mistake { line, message: "expected a family, a teacher, a building and a time" }
 
     time = parse_time(line, cell, evening.hours)
-    (family, teacher) = (families.look_up(family_cell), teachers.look_up(teacher_cell))
-    building = buildings.look_up(building_cell)
+    family = look_up(edit families, family_names, family_cell)
+    teacher = look_up(edit teachers, teacher_names, teacher_cell)
+    building = look_up(edit buildings, evening.buildings, building_cell)
     is_new = seen.add((family.number, teacher.number, building.number, time))
     people: Request? = if family.is_declared and teacher.is_declared {
       Request { family: family.number, teacher: teacher.number }
@@ -172,22 +174,18 @@ fn parse_time(line: Int, cell: Str, hours: Period) -> Period? {
   period
 }
 
-// Numbers the families, teachers or buildings, whatever their case. The evening's own come first.
-type Names { declared: List<Text>, numbers: Map<Text, Size> }
+// The evening's own names have the first numbers, so a higher one is for someone who's gone.
+fn numbered(declared: [Text]) -> Names {
+  var names = Names.new()
+  for name in declared { _ = names.add(name) }
+  names
+}
 
 data Name { number: Size, is_declared: Bool, spelling: Text }
 
-fn Names.of(take declared: List<Text>) -> Names {
-  var numbers = Map<Text, Size>()
-  for number, name in declared { numbers[name_key(name)] = number }
-  Names { declared, numbers }
-}
-
 // A name that's gone keeps its spelling.
-fn Names.look_up(edit self, written: Str) -> Name {
-  next = @numbers.size
-  number = @numbers.get_or_insert(name_key(written), next)
-  spelling = @declared.get(number)
-    else return Name { number, is_declared: false, spelling: written }
+fn look_up(edit names: Names, declared: [Text], written: Str) -> Name {
+  number = names.number(written)
+  spelling = declared.get(number) else return Name { number, is_declared: false, spelling: written }
   Name { number, is_declared: true, spelling }
 }
