@@ -8,6 +8,7 @@ import ./rules
 import ./sent { Row }
 import ./spacing
 import ./times { Minutes }
+import ./twins
 
 part proofs/keep
 
@@ -76,7 +77,7 @@ pub fn decide(evening: Evening, take rows: List<Row>) -> Decision {
     row = rows[at]
     people = row.people else continue
     requests = asked.get(people) else continue
-    request = free_request(board, requests, row.position) else continue
+    request = twins.free_request(board, requests, row.position) else continue
 
     // No kept meeting starts later, so the only walk that this tests is the one from the last.
     start = slot_at(evening.grid, row.time.start)
@@ -144,18 +145,6 @@ pub fn by_start(rows: [Row]) -> List<Size> {
   }
 
   List.filled_by(rows.size, at => Size(at)).sorted_by(at => rows[at].time.start)
-}
-
-// A repeated request prefers the row in its own position, so that an unchanged table comes back
-// with every time in the same row.
-fn free_request(board: Board, requests: [Size], position: Size) -> Size? {
-  proved require every request in requests { request < board.timetable.size }
-  claim if result is some(request) { requests.has(request) and board.is_unplaced(request) }
-  claim result is not none or every request in requests { board.is_booked(request) }
-
-  own = requests.partition_point(request => request < position)
-  if requests.get(own) == position and board.timetable[position] is none { return position }
-  requests.first_where(request => board.timetable[request] is none)
 }
 
 fn slot_at(grid: Grid, start: Minutes) -> Slot? {

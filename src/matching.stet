@@ -32,6 +32,13 @@ pub spec fn Names.are_for(self, names: [Text]) -> Bool {
 
 pub fn Names.new() -> Names { Names { numbers: Map() } }
 
+// The names have to be distinct for each one's number to be its position.
+pub fn Names.of(names: [Text]) -> Names {
+  var numbered = Names.new()
+  for name in names { _ = numbered.add(name) }
+  numbered
+}
+
 // Gives a name that's new the next number.
 pub fn Names.number(edit self, name: Str) -> Size {
   next = @numbers.size

@@ -5,13 +5,14 @@ import ./matching { Names }
 import ./rules
 import ./sheet { Mistake }
 import ./times { ClockFace, Period }
+import ./twins
 
 const header: List<Text> = ["family", "teacher", "building", "time"]
 const unplaced = "unplaced"
 
 // A time that was sent. Its names are as the evening declares them, or as written if they're gone.
 pub data Row {
-  position: Size,  // In an evening's own table, this is the position of the row's request.
+  position: Size,  // This is the request that it lines up with, as twins.stet explains.
   family: Text,
   teacher: Text,
   building: Text,
@@ -73,93 +74,55 @@ fn add_row<E>(cells: [Text], add: fn(Str) fails E) {
   add(line)
 }
 
+// What a row says, whatever its case or clock. The evening's own names have the first numbers, so a
+// higher one is for a name that's gone. There's no time for `unplaced`.
+data Facts { family: Size, teacher: Size, building: Size, time: Period? }
+
+// Any row below the header, with its names spelled as in a Row.
+data Line { facts: Facts, family: Text, teacher: Text, building: Text }
+
 // Returns the rows that have a time, in the table's order. Rows that say the same count once.
 pub fn parse(text: Str, evening: Evening) -> List<Row> {
-  family_names = evening.families.map(family => family.name)
-  teacher_names = evening.teachers.map(teacher => teacher.name)
-  var families = numbered(family_names), teachers = numbered(teacher_names)
-  var buildings = numbered(evening.buildings)
-  expected = "expected the header \"{header.join(",")}\""
-  var rows = List<Row>(), lines = List<Line>(), has_header = false
-  var seen = Set<(Size, Size, Size, Period?)>()
-  for index, source in text.trim_prefix("\u{feff}").lines() {
-    invariant rows.size == lines.count(each => each.kind is :timed)
-
-    line = index + 1
-    cells = sheet.read_cells(line, source)
-    if cells.is_empty() { continue }
-    if not has_header {
-      has_header = cells.map(cell => cell.lower_ascii()) == header
-      if not has_header { fail Mistake { line, message: expected } }
-      continue
-    }
-
-    [family_cell, teacher_cell, building_cell, cell] = cells
-      else fail Mistake { line, message: "expected a family, a teacher, a building and a time" }
-
-    time = parse_time(line, cell, evening.hours)
-    family = look_up(edit families, family_names, family_cell)
-    teacher = look_up(edit teachers, teacher_names, teacher_cell)
-    building = look_up(edit buildings, evening.buildings, building_cell)
-    is_new = seen.add((family.number, teacher.number, building.number, time))
-    people: Request? = if family.is_declared and teacher.is_declared {
-      Request { family: family.number, teacher: teacher.number }
-    } else {
-      none
-    }
-
-    if time is none {
-      lines.push(Line { people, kind: if is_new { :unplaced } else { :unplaced_again } })
-    } else if is_new and time is some(period) {
-      lines.push(Line { people, kind: :timed })
-      rows.push(Row {
-        position: 0,
-        family: family.spelling,
-        teacher: teacher.spelling,
-        building: building.spelling,
-        time: period,
-        people,
-      })
-    }
+  lines = read_lines(text, evening)
+  positions = twins.positions(entries_for(lines, evening), evening.requests)
+  var rows = List<Row>()
+  for at, line in take lines {
+    Line { facts, family, teacher, building } = take line
+    time = facts.time else continue
+    position = positions[at] else continue  // It's a repeat.
+    rows.push(Row { position, family, teacher, building, time, people: facts.people(evening) })
   }
 
-  if not has_header { fail Mistake { line: none, message: expected } }
-  for at, position in positions(lines, evening.requests) { rows[at].position = position }
   rows
 }
 
-// One of the table's rows, unless it repeats one that has a time.
-data Line { people: Request?, kind: LineKind }
+fn read_lines(text: Str, evening: Evening) -> List<Line> {
+  sources = text.trim_prefix("\u{feff}").lines()
+  var known = Known.of(evening), lines = List<Line>()
+  for index in find_header(sources) + 1..sources.size {
+    line = index + 1
+    cells = sheet.read_cells(line, sources[index])
+    if cells.is_empty() { continue }
+    [family, teacher, building, time] = cells
+      else fail Mistake { line, message: "expected a family, a teacher, a building and a time" }
 
-type LineKind = timed | unplaced | unplaced_again
-
-// Lines the timed rows up with the requests, so that twins get their own times back. A repeat
-// mustn't shift the rows below it, but twins that are both unplaced have the same row. So repeats
-// only count in a table that has just one row for each request, in order. In any other, the
-// requests that they could stand for are passed over, whether the repeats are there or not.
-fn positions(lines: [Line], requests: [Request]) -> List<Size> {
-  claim result.size == lines.count(each => each.kind is :timed)
-
-  var found = List<Size>(), unplaced_so_far = Set<Request>(), position: Size = 0
-  is_own = lines.map(line => line.people) == requests.map(request => some(request))
-  for at, line in lines {
-    if line.kind is :unplaced_again { continue }
-    while requests.get(position) is some(next)
-        and next != line.people
-        and unplaced_so_far.has(next) {
-      position += 1
-    }
-
-    if line.kind is :timed {
-      found.push(if is_own { at } else { position })
-    } else if line.people is some(people) {
-      unplaced_so_far.add(people)
-    }
-
-    position += 1
+    period = parse_time(line, time, evening.hours)
+    lines.push(known.match_names(evening, family, teacher, building, period))
   }
 
-  found
+  lines
+}
+
+// The header has to be the first row that isn't empty.
+fn find_header(sources: [Str]) -> Size {
+  message = "expected the header \"{header.join(",")}\""
+  for index, source in sources {
+    cells = sheet.read_cells(index + 1, source)
+    if cells.map(cell => cell.lower_ascii()) == header { return index }
+    if not cells.is_empty() { fail Mistake { line: index + 1, message } }
+  }
+
+  fail Mistake { line: none, message }
 }
 
 // Returns none for `unplaced`. The table may have been saved on either clock.
@@ -174,18 +137,58 @@ fn parse_time(line: Int, cell: Str, hours: Period) -> Period? {
   period
 }
 
-// The evening's own names have the first numbers, so a higher one is for someone who's gone.
-fn numbered(declared: [Text]) -> Names {
-  var names = Names.new()
-  for name in declared { _ = names.add(name) }
-  names
+// The evening's names, and then any others that the table has had so far.
+type Known { families: Names, teachers: Names, buildings: Names }
+
+fn Known.of(evening: Evening) -> Known {
+  Known {
+    families: Names.of(evening.families.map(family => family.name)),
+    teachers: Names.of(evening.teachers.map(teacher => teacher.name)),
+    buildings: Names.of(evening.buildings),
+  }
 }
 
-data Name { number: Size, is_declared: Bool, spelling: Text }
+fn Known.match_names(
+  edit self,
+  evening: Evening,
+  family: Str,
+  teacher: Str,
+  building: Str,
+  time: Period?,
+) -> Line {
+  facts = Facts {
+    family: @families.number(family),
+    teacher: @teachers.number(teacher),
+    building: @buildings.number(building),
+    time,
+  }
 
-// A name that's gone keeps its spelling.
-fn look_up(edit names: Names, declared: [Text], written: Str) -> Name {
-  number = names.number(written)
-  spelling = declared.get(number) else return Name { number, is_declared: false, spelling: written }
-  Name { number, is_declared: true, spelling }
+  Line {
+    facts,
+    family: evening.families.get(facts.family)?.name else family,
+    teacher: evening.teachers.get(facts.teacher)?.name else teacher,
+    building: evening.buildings.get(facts.building) else building,
+  }
+}
+
+// Returns none if the family or the teacher is gone.
+fn Facts.people(self, evening: Evening) -> Request? {
+  if @family >= evening.families.size or @teacher >= evening.teachers.size { return none }
+  Request { family: @family, teacher: @teacher }
+}
+
+// Notes which lines repeat an earlier one.
+fn entries_for(lines: [Line], evening: Evening) -> List<twins.Entry> {
+  claim result.size == lines.size
+
+  var seen = Set<Facts>(), entries = List<twins.Entry>()
+  for line in lines {
+    entries.push(twins.Entry {
+      people: line.facts.people(evening),
+      is_unplaced: line.facts.time is none,
+      is_repeat: not seen.add(line.facts),
+    })
+  }
+
+  entries
 }
