@@ -24,8 +24,8 @@ pub data Meeting {
 // One person's evening. `requests` means something only in the slots that are taken.
 pub data Diary { taken: Slots = 0, requests: [u32; max_slots] = [0; max_slots] }
 
-// A step that can be undone, by putting the request back where it was.
-data Change { request: Size, was: Slot? }
+// A booking or an unbooking. It can be undone by putting the request back where it was.
+data TrailEntry { request: Size, was: Slot? }
 
 // A request's available slots, by how many booked meetings are in its way.
 pub data Choices { open: Slots, one_blocker: Slots, two_blockers: Slots }
@@ -36,7 +36,7 @@ pub type Board {
   pub readonly teachers: List<Diary>,
   pub readonly families: List<Diary>,
   pub readonly clashes: Clashes,
-  trail: List<Change> = [],
+  trail: List<TrailEntry> = [],
 }
   claim @timetable.size == @meetings.size <= max_count
   claim every meeting in @meetings {
@@ -229,7 +229,7 @@ pub fn Board.book(edit self, request: Size, slot: Slot) {
   claim @follows(old self)
 
   @enter(request, slot)
-  @trail.push(Change { request, was: none })
+  @trail.push(TrailEntry { request, was: none })
 }
 
 // Returns the slot that it had.
@@ -242,7 +242,7 @@ pub fn Board.unbook(edit self, request: Size) -> Slot {
   claim @follows(old self)
 
   was = @erase(request)
-  @trail.push(Change { request, was })
+  @trail.push(TrailEntry { request, was })
   was
 }
 
@@ -260,25 +260,25 @@ pub spec fn Board.follows(self, earlier: Board) -> Bool {
     and every mark in 0..=earlier.mark() { @as_of(mark) == earlier.as_of(mark) }
 }
 
-spec fn rewound(meetings: [Meeting], timetable: [Slot?], trail: [Change], mark: Int) -> [Slot?]? {
+spec fn rewound(
+  meetings: [Meeting],
+  timetable: [Slot?],
+  trail: [TrailEntry],
+  mark: Int,
+) -> [Slot?]? {
   decreases trail.size
 
   if trail.size <= max(mark, 0) { return timetable }
-  change = trail[trail.size - 1]
-  if not can_undo(meetings, timetable, change) { return none }
-  rewound(
-    meetings,
-    timetable.with_item_at(change.request, change.was),
-    trail[..trail.size - 1],
-    mark,
-  )
+  last = trail[trail.size - 1]
+  if not can_undo(meetings, timetable, last) { return none }
+  rewound(meetings, timetable.with_item_at(last.request, last.was), trail[..trail.size - 1], mark)
 }
 
-spec fn can_undo(meetings: [Meeting], timetable: [Slot?], change: Change) -> Bool {
-  if change.was is some(slot) {
-    can_enter(meetings, timetable, change.request, slot)
+spec fn can_undo(meetings: [Meeting], timetable: [Slot?], last: TrailEntry) -> Bool {
+  if last.was is some(slot) {
+    can_enter(meetings, timetable, last.request, slot)
   } else {
-    timetable.get(change.request) is some(some(_))
+    timetable.get(last.request) is some(some(_))
   }
 }
 
@@ -299,10 +299,10 @@ pub fn Board.undo_to(edit self, mark: Size) {
   claim (old self).as_of(mark) == @timetable and @mark() == min(mark, (old self).mark())
   claim every earlier in 0..=mark { @as_of(earlier) == (old self).as_of(earlier) }
 
-  while @trail.size > mark and @trail.pop() is some(change) {
+  while @trail.size > mark and @trail.pop() is some(last) {
     invariant every earlier in 0..=mark { @as_of(earlier) == (old self).as_of(earlier) }
 
-    if change.was is some(slot) { @enter(change.request, slot) } else { _ = @erase(change.request) }
+    if last.was is some(slot) { @enter(last.request, slot) } else { _ = @erase(last.request) }
   }
 }
 

@@ -180,7 +180,7 @@ pub fn are_kept(evening: Evening, timetable: [Slot?]) -> Bool {
   by_teacher = diaries(evening.requests, :teacher, evening.teachers.size, timetable)
   by_family = diaries(evening.requests, :family, evening.families.size, timetable)
   for request, entry in timetable {
-    invariant every done in 0..request { is_settled(evening, timetable, done) }
+    invariant every done in 0..request { has_right_entry(evening, timetable, done) }
 
     teacher = by_teacher[evening.requests[request].teacher]
     family = by_family[evening.requests[request].family]
@@ -199,7 +199,7 @@ pub fn are_kept(evening: Evening, timetable: [Slot?]) -> Bool {
 }
 
 // True if the request has a legal slot, or is unplaced and couldn't have one.
-spec fn is_settled(evening: Evening, timetable: [Slot?], request: Int) -> Bool {
+spec fn has_right_entry(evening: Evening, timetable: [Slot?], request: Int) -> Bool {
   if timetable.get(request) is some(some(slot)) {
     return is_legal(evening, timetable, request, slot)
   }
@@ -301,11 +301,11 @@ fn can_both_come(evening: Evening, booking: Booking) -> Bool {
   if booking.slot >= evening.grid.slot_count { return false }
   request = evening.requests[booking.request]
   meeting = evening.grid.meeting(booking.slot)
-  is_within(meeting, evening.teachers[request.teacher].available)
-    and is_within(meeting, evening.families[request.family].available)
+  lies_in_a_period(meeting, evening.teachers[request.teacher].available)
+    and lies_in_a_period(meeting, evening.families[request.family].available)
 }
 
-fn is_within(meeting: Period, available: [Period]) -> Bool {
+fn lies_in_a_period(meeting: Period, available: [Period]) -> Bool {
   available.any(period => period.start <= meeting.start and meeting.end <= period.end)
 }
 

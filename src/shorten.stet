@@ -190,7 +190,7 @@ inline fn Search.try_moving(
       trail[link] = @displace_in_family(edit hand, slot)
       least_teacher_cost = teacher_cost(idle_count(hand.busy) - 1)
     } else {
-      if @settle(hand, slot, cost_limit) { return link + 1 }
+      if @end_chain(hand, slot, cost_limit) { return link + 1 }
       break
     }
 
@@ -205,7 +205,7 @@ inline fn Search.try_moving(
     prove -(1 << 51) <= hand.rest <= 1 << 51, -64 <= least_family_cost <= 5120
     if hand.rest + least_teacher_cost + least_family_cost <= cost_limit and open != 0 {
       best = masks.closest(open, if hand.view.others != 0 { hand.view.others } else { hand.busy })
-      if @settle(hand, best, cost_limit) { return link + 1 }
+      if @end_chain(hand, best, cost_limit) { return link + 1 }
     }
 
     slots = hand.one_blocker()
@@ -297,7 +297,7 @@ inline fn Search.displace_in_family(edit self, edit hand: Hand, slot: Slot) -> U
 }
 
 // Ends the chain in an open slot, if that's within the cost.
-inline fn Search.settle(edit self, hand: Hand, slot: Slot, cost_limit: Int) -> Bool {
+inline fn Search.end_chain(edit self, hand: Hand, slot: Slot, cost_limit: Int) -> Bool {
   proved require is_small(hand.rest - cost_of_others(@packed, hand))
   proved require is_in_hand(@packed, hand),
     has_bit(hand.view.clear, slot),

@@ -220,14 +220,15 @@ fn Spare.has(self, promises: Promises, request: Size) -> Bool {
   }
 }
 
-spec fn is_within(diary: Diary, count: Int) -> Bool {
+spec fn has_requests_below(diary: Diary, count: Int) -> Bool {
   every slot in 0..64 {
     if has_bit(diary.taken, slot) { diary.requests[slot] < count }
   }
 }
 
 fn loose_slots(promises: Promises, spare: Spare, family: Diary) -> Slots {
-  proved require is_within(family, promises.kept.size), promises.kept.size == promises.has_lost.size
+  proved require has_requests_below(family, promises.kept.size),
+    promises.kept.size == promises.has_lost.size
   claim are_loose(promises, spare, family, result)
 
   var loose: Slots = 0, left = family.taken
@@ -249,7 +250,7 @@ fn loose_slots(promises: Promises, spare: Spare, family: Diary) -> Slots {
 
 // Works outward from the slot, past loose meetings, to two that the family has time to go between.
 fn passage(evening: Evening, family: Diary, loose: Slots, slot: Slot, guest: Stop?) -> Ends? {
-  proved require is_within(family, evening.requests.size)
+  proved require has_requests_below(family, evening.requests.size)
   proved require is_known(evening, guest)
   claim if result is some(ends) {
     -1 <= ends.last < slot < ends.next <= 64
