@@ -4,7 +4,7 @@ import ./input
 import ./plain
 import ./plain_backtrack
 import ./promises { no_promises }
-import ./samples
+import ./samples { LittleWork, ManyPeople, SlotCount }
 import ./schedule
 
 // The search isn't sure to find the best timetable, so the seeds are fixed.
@@ -69,16 +69,12 @@ fn expect_plain_timetable(evening: Evening, work: Int) {
   expect plain.is_consistent(board) and board.timetable == expected.timetable
 }
 
-type SlotCount = Int where 1 <= it <= 64
-type People = Int where 1 <= it <= 30
-type Work = Int where 0 <= it <= 1000
-
 test "it gives the plain version's timetable" (
   seed: u32,
   slots: SlotCount,
-  people: People,
+  people: ManyPeople,
   requests: u8,
-  work: Work,
+  work: LittleWork,
 ) {
   expect_plain_timetable(samples.evening(seed, slots, people, requests), work)
 }

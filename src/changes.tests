@@ -1,17 +1,13 @@
 import ./input
 import ./plain_keep
-import ./samples
+import ./samples { FewPeople, RequestCount, SlotCount }
 import ./schedule
 import ./sent
-
-type SlotCount = Int where 1 <= it <= 64
-type People = Int where 1 <= it <= 6
-type RequestCount = Int where 0 <= it <= 60
 
 test "whatever was sent, the changes are the plain version's" (
   seed: u32,
   slots: SlotCount,
-  people: People,
+  people: FewPeople,
   requests: RequestCount,
 ) {
   evening = samples.evening(seed, slots, people, requests)

@@ -4,7 +4,7 @@ import ./input
 import ./plain_backtrack
 import ./plain_first_pass
 import ./plain_shorten
-import ./samples
+import ./samples { ManyPeople, SlotCount }
 import ./shorten
 
 fn around(evening: Evening, pinned: [Slot?]) -> Board {
@@ -42,13 +42,10 @@ test "the wait after a pinned meeting is shortened, and no steps are spent on th
   expect board.timetable == [0, 1]
 }
 
-type SlotCount = Int where 1 <= it <= 64
-type People = Int where 1 <= it <= 30
-
 test "around pinned meetings, the searches give the plain versions' timetables" (
   seed: u32,
   slots: SlotCount,
-  people: People,
+  people: ManyPeople,
   requests: u8,
 ) {
   evening = samples.evening(seed, slots, people, requests)

@@ -1,6 +1,6 @@
 import ./input
 import ./plain_first_pass
-import ./samples
+import ./samples { ManyPeople, SlotCount }
 
 test "the request with the fewest slots chooses first" {
   var board = Board.new(input.parse("""
@@ -26,13 +26,10 @@ test "a request is given up only when no slot is open to it" (seed: u32) {
   }
 }
 
-type SlotCount = Int where 1 <= it <= 64
-type People = Int where 1 <= it <= 30
-
 test "it gives the plain version's timetable" (
   seed: u32,
   slots: SlotCount,
-  people: People,
+  people: ManyPeople,
   requests: u8,
 ) {
   var board = Board.new(samples.evening(seed, slots, people, requests))

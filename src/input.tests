@@ -1,6 +1,6 @@
 import random
 import tasks
-import ./samples
+import ./samples { FewPeople, FewRequests, SlotCount }
 
 const school = """
   evening, 17:00-18:05
@@ -228,15 +228,11 @@ fn facts(sample: Evening) -> List<Text> {
   found.sorted()
 }
 
-type SlotCount = Int where 1 <= it <= 64
-type People = Int where 1 <= it <= 6
-type RequestCount = Int where 0 <= it <= 30
-
 test "an evening reads back with all of its times, walks and requests, however it's written" (
   seed: u32,
   slots: SlotCount,
-  people: People,
-  requests: RequestCount,
+  people: FewPeople,
+  requests: FewRequests,
 ) {
   written = samples.evening(seed, slots, people, requests)
   read = parse(file_for(written, seed))
@@ -252,8 +248,8 @@ table needed_cells(kind: Kind) -> Int {
 
 test "a file is refused if any one cell that it needs is blank" (
   seed: u32,
-  people: People,
-  requests: RequestCount,
+  people: FewPeople,
+  requests: FewRequests,
 ) {
   // Families have the teachers' names, so that a name in the wrong place can still be found.
   var written = samples.evening(seed, 12, people, requests)

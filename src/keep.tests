@@ -2,18 +2,14 @@ import ./input
 import ./plain_keep
 import ./promises { no_promises }
 import ./rules
-import ./samples
+import ./samples { FewPeople, RequestCount, SlotCount }
 import ./schedule
 import ./times { ClockFace }
-
-type SlotCount = Int where 1 <= it <= 64
-type People = Int where 1 <= it <= 6
-type RequestCount = Int where 0 <= it <= 60
 
 test "whatever was sent, the plain version's rows keep their starts, and the rules hold" (
   seed: u32,
   slots: SlotCount,
-  people: People,
+  people: FewPeople,
   requests: RequestCount,
 ) {
   evening = samples.evening(seed, slots, people, requests)
@@ -47,7 +43,7 @@ test "whatever was sent, the plain version's rows keep their starts, and the rul
 test "an evening's own table is all kept on either clock, each time by its own request" (
   seed: u32,
   slots: SlotCount,
-  people: People,
+  people: FewPeople,
   requests: RequestCount,
 ) {
   evening = samples.evening(seed, slots, people, requests)

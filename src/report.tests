@@ -1,7 +1,7 @@
 import ./input
 import ./plain
 import ./promises { no_promises }
-import ./samples
+import ./samples { FewPeople, RequestCount, SlotCount }
 import ./schedule
 
 const school = """
@@ -216,14 +216,10 @@ fn plain_report(evening: Evening, timetable: [Slot?], clock: ClockFace) -> List<
   lines
 }
 
-type SlotCount = Int where 1 <= it <= 64
-type People = Int where 1 <= it <= 6
-type RequestCount = Int where 0 <= it <= 60
-
 test "the printed text has just the plain version's words" (
   seed: u32,
   slots: SlotCount,
-  people: People,
+  people: FewPeople,
   requests: RequestCount,
 ) {
   evening = samples.evening(seed, slots, people, requests)

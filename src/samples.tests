@@ -4,6 +4,15 @@ import ./evening { Evening, Family, Grid, Request, Slot, Teacher }
 import ./plain
 import ./times { Minutes, Period }
 
+// The sizes that tests draw. The fewer the people, the more often their requests clash or repeat.
+pub type SlotCount = Int where 1 <= it <= 64
+pub type FewPeople = Int where 1 <= it <= 6
+pub type People = Int where 1 <= it <= 8
+pub type ManyPeople = Int where 1 <= it <= 30
+pub type FewRequests = Int where 0 <= it <= 30
+pub type RequestCount = Int where 0 <= it <= 60
+pub type LittleWork = Int where 0 <= it <= 1000
+
 // Makes a crowded evening, with uneven walks, times that ignore the slots, and repeated requests.
 pub fn evening(seed: u32, slot_count: Int, people: Size, request_count: Size) -> Evening {
   var rng = random.new(seed)

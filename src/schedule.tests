@@ -1,10 +1,7 @@
 import ./input
 import ./plain
 import ./promises { no_promises }
-import ./samples
-
-type SlotCount = Int where 1 <= it <= 64
-type People = Int where 1 <= it <= 8
+import ./samples { People, SlotCount }
 
 test "the search keeps every rule" (seed: u32, slots: SlotCount, people: People, requests: u8) {
   evening = samples.evening(seed, slots, people, requests)

@@ -1,7 +1,7 @@
 import random
 import ./input
 import ./promises { no_promises }
-import ./samples
+import ./samples { FewPeople, FewRequests }
 import ./schedule
 
 const school = """
@@ -206,14 +206,11 @@ fn with_repeats(written: Str, seed: u32) -> Text {
   lines.join("\n")
 }
 
-type People = Int where 1 <= it <= 5
-type RequestCount = Int where 0 <= it <= 20
-
 // All that's printed is worked out from these rows and the evening.
 test "repeating rows further down a table changes nothing that's read" (
   seed: u32,
-  people: People,
-  requests: RequestCount,
+  people: FewPeople,
+  requests: FewRequests,
 ) {
   evening = samples.evening(seed, each(3, 12), people, requests)
   own = text(evening, schedule.timetable_for(evening, no_promises(evening), 50))

@@ -3,7 +3,7 @@ import ./first_pass
 import ./input
 import ./plain
 import ./plain_shorten
-import ./samples
+import ./samples { LittleWork, ManyPeople, SlotCount }
 
 fn booked_board(evening: Evening) -> Board {
   var board = Board.new(evening)
@@ -96,16 +96,12 @@ fn expect_plain_timetable(evening: Evening, work: Int) {
   expect plain.is_consistent(board) and board.timetable == expected.timetable
 }
 
-type SlotCount = Int where 1 <= it <= 64
-type People = Int where 1 <= it <= 30
-type Work = Int where 0 <= it <= 1000
-
 test "it gives the plain version's timetable" (
   seed: u32,
   slots: SlotCount,
-  people: People,
+  people: ManyPeople,
   requests: u8,
-  work: Work,
+  work: LittleWork,
 ) {
   expect_plain_timetable(samples.evening(seed, slots, people, requests), work)
 }
