@@ -51,18 +51,7 @@ test "a kept meeting is listed if it ends at another time" {
 }
 
 test "a meeting that isn't kept, but gets the same time again, isn't listed" {
-  school = """
-    evening, 17:00-17:30
-    slot, 10
-    walk, Main, Hall, 0
-    walk, Hall, Gym, 0
-    walk, Main, Gym, 30
-    teacher, Ash, Main
-    teacher, Oak, Hall
-    teacher, Elm, Gym
-    family, Adams
-    request, Adams, Ash, Oak, Elm
-    """
+  school = samples.long_walk() + "request, Adams, Ash, Oak, Elm"
   expect times_changed(school, ["Adams,Ash,Main,17:00-17:10", "Adams,Elm,Gym,17:20-17:30"])
     == ["none to 17:10-17:20"]
 }

@@ -12,18 +12,7 @@ fn around(evening: Evening, pinned: [Slot?]) -> Board {
 }
 
 test "a request only needs time to walk to the pinned meetings on each side of it" {
-  evening = input.parse("""
-    evening, 17:00-17:50
-    slot, 10
-    walk, Main, Hall, 0
-    walk, Hall, Gym, 0
-    walk, Main, Gym, 30
-    teacher, Ash, Main
-    teacher, Oak, Hall
-    teacher, Elm, Gym
-    family, Adams
-    request, Adams, Ash, Oak, Elm
-    """)
+  evening = input.parse(samples.long_walk("17:00-17:50") + "request, Adams, Ash, Oak, Elm")
   expect around(evening, [1, 2, none]).choices(2).open == 0b11000
 }
 

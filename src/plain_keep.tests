@@ -1,4 +1,4 @@
-// Keeping, as the ticket words it. It goes through the evening a slot at a time, and matches names.
+// Keeping as it's plainly written. It goes through the evening a slot at a time, and matches names.
 import ./changes { Change, Place }
 import ./evening { Evening, Slot }
 import ./plain

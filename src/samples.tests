@@ -1,7 +1,9 @@
 // Evenings for the tests.
 import random
 import ./evening { Evening, Family, Grid, Request, Slot, Teacher }
+import ./input
 import ./plain
+import ./promises { Promises, no_promises }
 import ./times { Minutes, Period }
 
 // The sizes that tests draw. The fewer the people, the more often their requests clash or repeat.
@@ -47,6 +49,30 @@ fn periods(edit rng: random.Rng, grid: Grid) -> List<Period> {
     start = grid.start - 5 + rng.below(length)
     Period { start, end: start + 1 + rng.below(length) }
   }))
+}
+
+// A file with no requests yet. Walking from Ash to Elm takes half an hour, or no time at all by way
+// of a meeting with Oak. A teacher who's given no times is there all evening.
+pub fn long_walk(hours: Str = "17:00-17:30", ash: Str = "", oak: Str = "", elm: Str = "") -> Text {
+  """
+    evening, {hours}
+    slot, 10
+    walk, Main, Hall, 0
+    walk, Hall, Gym, 0
+    walk, Main, Gym, 30
+    teacher, Ash, Main, {ash}
+    teacher, Oak, Hall, {oak}
+    teacher, Elm, Gym, {elm}
+    family, Adams
+
+    """
+}
+
+// Reads the file. Nothing is kept, and the requests at these positions lost their times.
+pub fn after_losing(file: Str, lost: [Int]) -> (Evening, Promises) {
+  school = input.parse(file)
+  has_lost = List.filled_by(school.requests.size, request => lost.has(request))
+  (school, Promises { ..no_promises(school), has_lost })
 }
 
 // Books some of the requests in order of time, each with just enough time to walk from the last.

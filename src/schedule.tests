@@ -9,18 +9,8 @@ test "the search keeps every rule" (seed: u32, slots: SlotCount, people: People,
 }
 
 test "a meeting on the way can make a long walk unnecessary" {
-  evening = input.parse("""
-    evening, 17:00-17:30
-    slot, 10
-    teacher, Oak, Main, 17:00-17:10
-    teacher, Ash, Gym, 17:20-17:30
-    teacher, Elm, Annex
-    walk, Main, Annex, 0
-    walk, Annex, Gym, 0
-    walk, Main, Gym, 30
-    family, Adams
-    request, Adams, Oak, Ash, Elm
-    """)
+  school = samples.long_walk(ash: "17:00-17:10", elm: "17:20-17:30")
+  evening = input.parse(school + "request, Adams, Ash, Elm, Oak")
   expect timetable_for(evening, no_promises(evening), 0) == [0, 2, 1]
 }
 
@@ -56,11 +46,9 @@ test "a finished timetable comes back at once, however much work is allowed" (se
   expect timetable_for(evening, Promises { ..no_promises(evening), kept }, Int.max_value()) == kept
 }
 
-// Nothing is kept, and these requests lost their times.
-fn after_losing(file: Str, lost: [Int], work: Work) -> List<Slot?> {
-  evening = input.parse(file)
-  has_lost = List.filled_by(evening.requests.size, request => lost.has(request))
-  timetable_for(evening, Promises { ..no_promises(evening), has_lost }, work)
+fn scheduled(file: Str, lost: [Int], work: Work) -> List<Slot?> {
+  (evening, promises) = samples.after_losing(file, lost)
+  timetable_for(evening, promises, work)
 }
 
 test "a request that lost its time doesn't give way to a family with fewer meetings" {
@@ -73,7 +61,7 @@ test "a request that lost its time doesn't give way to a family with fewer meeti
     request, Baker, Oak
     request, Adams, Oak, Oak
     """
-  expect after_losing(file, [1, 2], each(0, 1, 1000))[0] is none
+  expect scheduled(file, [1, 2], each(0, 1, 1000))[0] is none
 }
 
 test "a request that lost its time moves over, if that makes room for another" {
@@ -86,7 +74,7 @@ test "a request that lost its time moves over, if that makes room for another" {
     request, Adams, Oak
     request, Baker, Oak
     """
-  expect after_losing(file, [0], 1000) == [1, 0]
+  expect scheduled(file, [0], 1000) == [1, 0]
 }
 
 test "requests that lost their times backtrack before any other is booked" {
@@ -101,26 +89,17 @@ test "requests that lost their times backtrack before any other is booked" {
     request, Baker, Oak, Oak, Oak
     request, Evans, Oak
     """
-  timetable = after_losing(file, [0, 1, 2, 3], 1000)
+  timetable = scheduled(file, [0, 1, 2, 3], 1000)
   expect timetable.map(entry => entry is none) == [false, false, false, false, true]
 }
 
 test "first choice includes a slot that needs a meeting on the way" {
-  file = """
-    evening, 17:00-17:30
-    slot, 10
-    teacher, Oak, Main, 17:00-17:10
-    teacher, Ash, Gym, 17:20-17:30
-    teacher, Elm, Annex, 17:10-17:20
-    walk, Main, Annex, 0
-    walk, Annex, Gym, 0
-    walk, Main, Gym, 30
-    family, Adams
+  file = samples.long_walk(ash: "17:00-17:10", oak: "17:10-17:20", elm: "17:20-17:30") + """
     family, Baker
-    request, Adams, Oak, Ash, Elm
-    request, Baker, Oak, Ash
+    request, Adams, Ash, Elm, Oak
+    request, Baker, Ash, Elm
     """
-  expect after_losing(file, [0, 1, 2], each(0, 1000)) == [0, 2, 1, none, none]
+  expect scheduled(file, [0, 1, 2], each(0, 1000)) == [0, 2, 1, none, none]
 }
 
 test "on small evenings, no request that lost its time is kept out by one that had none" {

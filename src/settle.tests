@@ -1,15 +1,11 @@
-import ./input
 import ./plain
-import ./promises { no_promises }
 import ./rules
 import ./samples
 
-// Nothing is kept, and these requests lost their times.
 fn settled(file: Str, lost: [Int], take timetable: List<Slot?>) -> List<Slot?> {
-  evening = input.parse(file)
-  has_lost = List.filled_by(evening.requests.size, request => lost.has(request))
+  (evening, promises) = samples.after_losing(file, lost)
   var board = Board.of(evening, timetable)
-  settle(evening, Promises { ..no_promises(evening), has_lost }, edit board)
+  settle(evening, promises, edit board)
   board.timetable
 }
 
@@ -31,16 +27,7 @@ test "a request that lost its time takes the slot that costs the fewest meetings
 }
 
 // Adams only has time to get from Ash to Elm by way of Oak, whom Baker wants too.
-const long_walk = """
-  evening, 17:00-17:30
-  slot, 10
-  walk, Main, Hall, 0
-  walk, Hall, Gym, 0
-  walk, Main, Gym, 30
-  teacher, Ash, Main
-  teacher, Oak, Hall, 17:10-17:20
-  teacher, Elm, Gym
-  family, Adams
+const long_walk = samples.long_walk(oak: "17:10-17:20") + """
   family, Baker
   request, Baker, Oak
   request, Adams, Ash, Oak, Elm
