@@ -102,37 +102,27 @@ test "first choice includes a slot that needs a meeting on the way" {
   expect scheduled(file, [0, 1, 2], each(0, 1000)) == [0, 2, 1, none, none]
 }
 
-test "on small evenings, no request that lost its time is kept out by one that had none" {
-  work = each(0, 1000)
-  for seed in 0..400 {
-    evening = samples.evening(u32(seed), 5, 3, 12)
-    kept = samples.bookings(u32(seed), evening)
-    has_lost = List.filled_by(12, request => kept[request] is none and request % 2 == 0)
-    timetable = timetable_for(evening, Promises { kept, has_lost }, work)
-    ahead = List.filled_by(12, at => {
-      if has_lost[at] { timetable[at] } else { kept[at] }
-    })
-
-    for request in 0..12 {
-      if not has_lost[request] or timetable[request] is not none { continue }
-      for slot in 0..5 {
-        expect not plain.can_come(evening, request, slot)
-          or not plain.blockers(evening, ahead, request, slot).is_empty()
-      }
-    }
-  }
-}
-
 // Some meetings are kept in half of these, and two in three of the other requests lost their times.
 fn sample_promises(seed: u32, evening: Evening) -> Promises {
   kept = if seed % 2 == 0 { samples.bookings(seed, evening) } else { no_promises(evening).kept }
   Promises { kept, has_lost: List.filled_by(kept.size, at => kept[at] is none and at % 3 > 0) }
 }
 
+// The first 400 are small and draw kept meetings, and the rest are more crowded.
+fn first_choice_sample(number: Int) -> (Evening, Promises) {
+  seed = u32(number % 400)
+  if number >= 400 {
+    crowded = samples.evening(seed, 7, 4, 24)
+    return (crowded, sample_promises(seed, crowded))
+  }
+
+  small = samples.evening(seed, 5, 3, 12)
+  kept = samples.bookings(seed, small)
+  (small, Promises { kept, has_lost: List.filled_by(12, at => kept[at] is none and at % 2 == 0) })
+}
+
 test "no choice of meetings that had no time could be given up for a request that lost its own" {
-  seed = u32(each(0..200))
-  evening = samples.evening(seed, 7, 4, 24)
-  promises = sample_promises(seed, evening)
+  (evening, promises) = first_choice_sample(each(0..600))
   timetable = timetable_for(evening, promises, each(0, 30, 1000))
   expect not plain.keeps_out_a_lost_time(evening, promises, timetable)
 }
