@@ -2,6 +2,7 @@ import ./draft { Start }
 import ./first_pass
 import ./input
 import ./plain
+import ./promises { no_promises }
 import ./samples
 
 test "a family that's handed a slot has its wait shortened" {
@@ -21,14 +22,26 @@ test "a family that's handed a slot has its wait shortened" {
 }
 
 test "if no slot has to change hands, it's the plain shortening" (seed: u32) {
-  var board = Board.new(samples.evening(seed, 30, 12, 20))
+  evening = samples.evening(seed, 30, 12, 20)
+  var board = Board.new(evening)
   first_pass.book_all(edit board)
   var expected = copy board
-  shorten_in_rounds(edit board, 2000)
   shorten.shorten_waits(edit expected, 2000)
-  expect board.timetable == expected.timetable
-    or board.timetable.map(entry => entry is none) != expected.timetable.map(entry => entry is none)
+
+  // A move that shortens a wait can put a slot within reach, so this looks afterward too.
+  is_slot_owed = [board.timetable, expected.timetable].any(timetable => {
+    plain.loses_a_slot_unfairly(evening, no_promises(evening), timetable)
+  })
+
+  shorten_in_rounds(edit board, 2000)
+  if is_slot_owed {
+    expect board.timetable == expected.timetable or unplaced(board) != unplaced(expected)
+  } else {
+    expect board.timetable == expected.timetable
+  }
 }
+
+fn unplaced(board: Board) -> List<Bool> { board.timetable.map(entry => entry is none) }
 
 test "no pinned meeting moves, and no fewer are booked, in all or for lost times" (seed: u32) {
   evening = samples.evening(seed, 8, 5, 40)
