@@ -4,17 +4,10 @@
 `answers.py NAME` prints one school's file instead, to time the program on.
 """
 import hashlib
-import os
 import random
-import subprocess
 import sys
-import time
 
-START = 16 * 60
-
-
-def period(start, end):
-    return f"{start // 60:02}:{start % 60:02}-{end // 60:02}:{end % 60:02}"
+from program import START, period, run
 
 
 def school(seed, families=900, teachers=140, buildings=4, slots=48, asks=(4, 8), walks=(4, 7),
@@ -61,7 +54,7 @@ if __name__ == "__main__" and len(sys.argv) > 1:
     sys.stdout.buffer.write(SCHOOLS[sys.argv[1]][0].encode())
 elif __name__ == "__main__":
     for name, (file, digest) in SCHOOLS.items():
-        began = time.monotonic()
-        output = subprocess.check_output([os.environ["PROGRAM"]], input=file.encode())
-        print(f"{name}: {time.monotonic() - began:.3f} s")
-        assert hashlib.sha256(output).hexdigest()[:16] == digest, f"{name}'s timetable has changed"
+        result = run(input=file)
+        print(f"{name}: {result.seconds:.3f} s")
+        found = hashlib.sha256(result.output.encode()).hexdigest()[:16]
+        assert found == digest, f"{name}'s timetable has changed"

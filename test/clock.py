@@ -1,20 +1,14 @@
 #!/usr/bin/env python3
 """Checks that the built program, $PROGRAM, says the same of whole schools on either clock."""
-import os
 import re
-import subprocess
 from datetime import datetime
 from functools import cache
 
-from schools import START, period, typical
+from program import START, period, run
+from schools import typical
 
 TIME_24 = re.compile(r"(\d\d):(\d\d)-(\d\d):(\d\d)")
 TIME_12 = re.compile(r"([1-9]\d?:\d\d)( [ap]m)?-([1-9]\d?:\d\d)( [ap]m)")
-
-
-def run(file, *options):
-    command = [os.environ["PROGRAM"], "--work", "100000", *options]  # A longer search shows no more.
-    return subprocess.check_output(command, input=file, text=True)
 
 
 def moved(file, start):
@@ -45,7 +39,9 @@ def on_24_hour_clock(output):
 
 
 def expect_same(file, *options):
-    twelve, twenty_four = run(file, "--clock", "12", *options), run(file, *options)
+    options = ["--work", "100000", *options]  # A longer search shows no more.
+    twelve = run("--clock", "12", *options, input=file).output
+    twenty_four = run(*options, input=file).output
     assert re.sub("  +", "  ", on_24_hour_clock(twelve)) == re.sub("  +", "  ", twenty_four)
     return twelve
 

@@ -1,22 +1,13 @@
 #!/usr/bin/env python3
 """Saves whole schools' timetables with the built program, $PROGRAM, and keeps them through changes."""
-import os
 import re
-import subprocess
-import time
 
-from schools import START, check, typical
-
-
-def run(school, *options):
-    began = time.monotonic()
-    output = subprocess.check_output([os.environ["PROGRAM"], *options], input=school.file(), text=True)
-    assert time.monotonic() - began < 30, "it should take seconds"
-    return output
+from program import START, run
+from schools import check, typical
 
 
 def save(school, *options):
-    table = run(school, "--csv", *options)
+    table = run("--csv", *options, input=school.file()).output
     with open("sent.csv", "w") as file:
         file.write(table)
     return table
@@ -30,10 +21,10 @@ def bookings(table):
 
 def rerun(school, table):
     """Checks the rules, and that just the differences are listed. Returns the meetings that differ."""
-    report = run(school, "--keep", "sent.csv")
+    report = run("--keep", "sent.csv", input=school.file()).output
     section = re.search(r"^CHANGES\n(.*?)\n\n", report, re.M | re.S)
     check(school, report.replace(section[0], ""), has_kept=True)
-    old, new = bookings(table), bookings(run(school, "--keep", "sent.csv", "--csv"))
+    old, new = bookings(table), bookings(run("--keep", "sent.csv", "--csv", input=school.file()).output)
     changed = [key for key in {**old, **new} if old.get(key) != new.get(key)]
     expected = [
         [*key, f"was {old.get(key, 'not booked')}", f"now {new.get(key, 'not booked')}"]
@@ -48,7 +39,7 @@ for families, teachers, slots in [(600, 90, 42), (20_000, 2_000, 64)]:
 
     # Even a poor timetable stays as it is, with no limit on the work.
     table = save(school, "--work", "0")
-    assert run(school, "--keep", "sent.csv", "--csv", "--work", str(10**15)) == table
+    assert run("--keep", "sent.csv", "--csv", "--work", str(10**15), input=school.file()).output == table
     assert rerun(school, table) == []
 
     table = save(school)

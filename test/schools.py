@@ -1,18 +1,13 @@
 #!/usr/bin/env python3
 """Runs the built program, $PROGRAM, on whole schools, and checks what it prints against the rules."""
-import os
 import random
 import re
-import subprocess
-import time
 from collections import Counter, defaultdict
 
-START, SLOT, MEETING = 16 * 60, 5, 4
+from program import START, period, run
+
+SLOT, MEETING = 5, 4
 WALKS = [1, 3, 6, 8]  # The buildings stand in a row, and these are by how far apart two are.
-
-
-def period(start, end):
-    return f"{start // 60:02}:{start % 60:02}-{end // 60:02}:{end % 60:02}"
 
 
 class School:
@@ -162,14 +157,11 @@ def check(school, output, has_kept=False):
     return len(unplaced), wait
 
 
-def run(name, school):
-    began = time.monotonic()
-    output = subprocess.check_output([os.environ["PROGRAM"]], input=school.file(), text=True)
-    seconds = time.monotonic() - began
-    unplaced, wait = check(school, output)
+def run_and_check(name, school):
+    result = run(input=school.file())
+    unplaced, wait = check(school, result.output)
     print(f"{name}: {len(school.requests)} requests, {unplaced} unplaced,", end=" ")
-    print(f"{wait / len(school.families):.1f} minutes' wait a family, {seconds:.2f} s")
-    assert seconds < 30, "it should take seconds"
+    print(f"{wait / len(school.families):.1f} minutes' wait a family, {result.seconds:.2f} s")
     return unplaced, wait
 
 
@@ -181,6 +173,6 @@ if __name__ == "__main__":
         ("huge", typical(families=20_000, teachers=2_000, slots=64)),
         ("chained", chained(teachers=30_000, slots=3)),
     ]:
-        unplaced, wait = run(name, school)
+        unplaced, wait = run_and_check(name, school)
         assert unplaced == school.shortage(), "every request that could be booked should be"
         assert wait < 6 * len(school.families), "the waits should be short"
