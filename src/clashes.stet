@@ -73,6 +73,7 @@ pub fn Clashes.of(evening: Evening) -> Clashes {
     }
 
     for other in 0..count {
+      // The earlier rows are listed, and so is this row so far.
       invariant by_pair.size == booked * count + other and 0 <= longest_walk <= 1440
       invariant every a in 0..booked {
         every b in 0..count { is_listed(evening, by_pair, longest_walk, a, b) }

@@ -53,6 +53,8 @@ pub fn book_all(edit board: Board) {
 
   while agenda.take_tightest() is some((request, possible)) {
     decreases count - board.booked_count()
+
+    // Each slot that's left in a request's word is still open to it.
     invariant agenda.is_whole() and board.is_spaced() and agenda.possible.size == count
     invariant every waiting in 0..count {
       every slot in 0..64 {

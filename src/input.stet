@@ -68,6 +68,7 @@ pub fn parse(text: Str) -> Evening {
   var teacher_names = Names.new(), teachers = List<Teacher>()
   var family_names = Names.new(), families = List<Family>()
   for row in rows {
+    // Each name's number is its position in its list.
     invariant building_names.are_for(buildings) and buildings.size <= teachers.size
     invariant every teacher in teachers { teacher.building < buildings.size }
     invariant family_names.are_for(families.map(family => family.name))

@@ -20,6 +20,7 @@ pub fn book_more(edit board: Board, promised: [Bool], work: Int) {
   of_family = board.requests_by(:family)
   var steps_left = work
   for request in 0..board.meetings.size {
+    // Any change so far has booked more, and has left the promised families alone.
     invariant is_walkable(board)
     invariant board.timetable == (old board).timetable
       or (board.booked_count() > (old board).booked_count()

@@ -109,14 +109,6 @@ fn anneal(
 
   // The timetable is the bookings under other numbers, so it's as spaced and as costly as they are.
   spec done = search.packed
-  prove spacing.is_renumbered(
-    done.meetings,
-    done.slots(),
-    done.requests,
-    meetings,
-    timetable,
-    done.ids,
-  )
   proof renumbering_keeps_cost(
     done.meetings,
     done.slots(),
@@ -137,6 +129,7 @@ simd fn Search.run(edit self, movable: [Id], work: Int, first_tolerance: Toleran
   if movable.is_empty() { return }
   var rng = random.new(2), trail = [Undo {}; longest_chain], steps_left = work, turn = 0
   while steps_left > 0 and @cost > 0 {
+    // Between moves the bookings are sound, and the running cost has kept up with them.
     invariant @packed.is_sound() and 0 <= turn < movable.size and steps_left <= work
     invariant @cost - old @cost == packed_cost(@packed) - packed_cost(old @packed)
     invariant every id in movable { @packed.has(id) }

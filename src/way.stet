@@ -147,7 +147,6 @@ pub fn in_the_way(
   displaced = own + theirs
   spec after = moved(board.timetable, request, slot, displaced)
 
-  prove are_booked(board.timetable, displaced)
   proof same_walks(evening, moved(board.timetable, request, slot, first), after, family)
   proof if neighbor != family {
     same_walks(evening, moved(board.timetable, request, slot, second), after, neighbor)

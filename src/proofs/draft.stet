@@ -74,6 +74,7 @@ proof fn in_the_way_in_minutes(
       rules.shares_someone(evening, a, b) and first == second
     }
 
+  // Either meeting may be the earlier.
   legal.distance_in_minutes(evening.grid, rules.walk(evening, a, b), first, second)
   legal.distance_in_minutes(evening.grid, rules.walk(evening, b, a), second, first)
 }

@@ -285,8 +285,6 @@ pub proof fn view_is_kept(
   }
 
   claim is_view(view, meetings, clashes, after, id)
-
-  unfold is_view(view, meetings, clashes, before, id)
 }
 
 proof fn Packed.stored_view_is_right(self, id: Id) {
@@ -294,7 +292,6 @@ proof fn Packed.stored_view_is_right(self, id: Id) {
   claim @has_view(id, @bookings[id].view)
 
   spec then = @bookings[id].viewed_words
-  @siblings_are_together(id)
 
   view_is_kept(@bookings[id].view, @meetings, @clashes, slots_in(then), @slots(), id)
 }
