@@ -149,7 +149,7 @@ booked on either clock.
 ## Speed
 On one core, 900 families with 5,400 requests take about half a second and 2 MB. A million requests
 take about 7 seconds and 230 MB. With `--keep` they take 5 seconds and 440 MB if nothing has changed,
-and 11 to 18 seconds and up to 800 MB if every meeting has. At that size the default `--work` has no
+and 11 seconds and 800 MB if every meeting has. At that size the default `--work` has no
 steps to spare when a slot changes hands, so an overbooked school waits longer.
 
 ## Finding your way around the code
